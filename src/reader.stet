@@ -1,0 +1,165 @@
+// Reads a sheet's text. README.md describes the format.
+import ./amounts { Unit }
+import ./sheets { Diagonal, Door, Measurement, Room, Sheet, Side, Turn, Wall }
+
+pub data SheetError { line: Int, message: Text }
+
+type Reader { sheet: Sheet, line: Int = 1, has_unit: Bool = false, has_tolerance: Bool = false }
+
+pub fn parse(text: Str) -> Sheet {
+  var reader = Reader { sheet: Sheet { unit: :cm, tolerance: Unit.cm.tolerance } }
+  for index, line in text.lines() {
+    reader.line = index + 1
+    (content, _) = line.cut('#')
+    reader.read_line(content.words().list())
+  }
+
+  reader.check_complete()
+  reader.sheet
+}
+
+fn Reader.error(self, message: Str) -> SheetError { SheetError { line: @line, message } }
+
+table expected_form(keyword: Str) -> Str {
+  "units"     => "units mm|cm|m|inches"
+  "tolerance" => "tolerance LENGTH"
+  "room"      => "room NAME"
+  "wall"      => "wall NAME LENGTH left|right"
+  "diagonal"  => "diagonal WALL WALL LENGTH"
+  "door"      => "door NAME on WALL at LENGTH width LENGTH [thickness LENGTH]"
+  else        => "units, tolerance, room, wall, diagonal or door"
+}
+
+fn Reader.read_line(edit self, words: [Str]) {
+  match words {
+    [] => {}
+    ["units", name] if Unit.from_name(name) is some(unit) => @set_unit(unit)
+    ["tolerance", written] => @set_tolerance(written)
+    ["room", _, ..] => @add_room(words[1..].join(" "))
+    ["wall", name, length, word] if Turn.from_name(word) is some(turn) =>
+      @add_wall(name, length, turn)
+    ["diagonal", from, to, length] => @add_diagonal(from, to, length)
+    ["door", name, "on", wall, "at", offset, "width", width] =>
+      @add_door(name, wall, offset, width, none)
+    ["door", name, "on", wall, "at", offset, "width", width, "thickness", thickness] =>
+      @add_door(name, wall, offset, width, thickness)
+    else => fail @error("expected {expected_form(words[0])}")
+  }
+}
+
+fn Reader.set_unit(edit self, unit: Unit) {
+  if @has_unit or not @sheet.rooms.is_empty() {
+    fail @error("the units are set once, before the first room")
+  }
+
+  @has_unit = true
+  @sheet.unit = unit
+  if not @has_tolerance { @sheet.tolerance = unit.tolerance }
+}
+
+fn Reader.set_tolerance(edit self, written: Str) {
+  if @has_tolerance or not @sheet.rooms.is_empty() {
+    fail @error("the tolerance is set once, before the first room")
+  }
+
+  @has_tolerance = true
+  @sheet.tolerance = @amount(written)
+}
+
+fn Reader.amount(self, written: Str) -> amounts.Amount {
+  amounts.parse(written)
+    else fail @error("{written} isn't a length below a million with at most three decimals")
+}
+
+fn Reader.add_room(edit self, name: Str) {
+  if @sheet.rooms.any(room => room.name == name) { fail @error("there's already a room {name}") }
+  @sheet.rooms.push(Room { name, line: @line })
+}
+
+fn Reader.current_room(self) -> Size {
+  Size.of(@sheet.rooms.size - 1) else fail @error("expected a room line before this one")
+}
+
+fn Reader.add_measurement(edit self, label: Str, written: Str) -> Size {
+  room = @current_room()
+  value = if written == "?" { none } else { some(@amount(written)) }
+  @sheet.measurements.push(Measurement { room, label, line: @line, written, value })
+  @sheet.measurements.size - 1
+}
+
+// A room's walls form a ring, in which the newest wall leads back to the first.
+fn Reader.add_wall(edit self, name: Str, written: Str, turn: Turn) {
+  room = @current_room()
+  if @sheet.rooms[room].walls.any(wall => @sheet.walls[wall].name == name) {
+    fail @error("this room already has a wall {name}")
+  }
+
+  wall = @sheet.walls.size
+  previous = @sheet.rooms[room].walls.last() else wall
+  next = @sheet.rooms[room].walls.first() else wall
+  length = @add_measurement("wall {name}", written)
+  @sheet.walls.push(Wall { room, name, line: @line, previous, next, length, turn })
+  @sheet.walls[previous].next = wall
+  @sheet.walls[next].previous = wall
+  @sheet.rooms[room].walls.push(wall)
+}
+
+fn Reader.wall_named(self, name: Str) -> Size {
+  @sheet.rooms[@current_room()].walls.first_where(wall => @sheet.walls[wall].name == name)
+    else fail @error("this room has no wall {name} above this line")
+}
+
+fn Reader.add_diagonal(edit self, from_name: Str, to_name: Str, written: Str) {
+  from = @wall_named(from_name)
+  to = @wall_named(to_name)
+  if from == to { fail @error("a diagonal needs two different corners") }
+  length = @add_measurement("diagonal {from_name} to {to_name}", written)
+  @sheet.diagonals.push(Diagonal { from, to, length })
+}
+
+fn Reader.add_door(edit self, name: Str, wall: Str, offset: Str, width: Str, thickness: Str?) {
+  var side = Side {
+    wall: @wall_named(wall),
+    offset: @add_measurement("distance to door {name}", offset),
+    width: @add_measurement("width of door {name}", width),
+    thickness: none,
+  }
+
+  if thickness is some(written) {
+    side.thickness = @add_measurement("thickness at door {name}", written)
+  }
+
+  index = @sheet.doors.find_where(door => door.name == name) else {
+    @sheet.doors.push(Door { name, line: @line, front: side })
+    return
+  }
+
+  door = @sheet.doors[index]
+  if door.back is not none { fail @error("door {name} already joins two rooms") }
+  if @sheet.room_of(door.front) == @current_room() {
+    fail @error("this room already has a door {name}")
+  }
+
+  if door.front.thickness is none and side.thickness is none {
+    fail @error("door {name} needs the wall's thickness on one side, or \"thickness ?\"")
+  }
+
+  @sheet.doors[index].back = side
+}
+
+fn Reader.check_complete(self) {
+  if @sheet.rooms.is_empty() { fail @error("the sheet has no rooms") }
+  for room in @sheet.rooms {
+    if room.walls.is_empty() {
+      fail SheetError { line: room.line, message: "room {room.name} has no walls" }
+    }
+  }
+
+  // A thickness lies between two rooms, so this is most likely a door whose name is misspelled.
+  for door in @sheet.doors {
+    if door.back is none and door.front.thickness is not none {
+      message = "door {door.name} has a thickness, but no other room has a door of that name"
+      fail SheetError { line: door.line, message }
+    }
+  }
+}

@@ -1,0 +1,66 @@
+const two_rooms = """
+  units m  # as on the tape
+  room Front hall
+    wall A 4.12 right
+    wall B ? left
+    diagonal A B 4.12
+    door hall on B at 0.5 width 0.8 thickness 0.12
+
+  room Bath
+    wall A 2 right
+    door hall on A at 1 width ?
+  """
+
+test "reads rooms, walls, diagonals and doors" {
+  sheet = parse(two_rooms)
+  expect sheet.unit == :m and sheet.tolerance == 20
+  expect sheet.rooms.map(room => room.name) == ["Front hall", "Bath"]
+  expect sheet.walls.map(wall => (wall.previous, wall.next)) == [(1, 1), (0, 0), (2, 2)]
+  expect sheet.walls.map(wall => wall.turn.name).join(" ") == "right left right"
+  expect sheet.diagonals == [Diagonal { from: 0, to: 1, length: 2 }]
+  expect sheet.doors[0].sides().map(side => side.wall) == [1, 2]
+  expect sheet.measurements[1].value is none
+  expect sheet.measurements[5] == Measurement {
+    room: 0,
+    label: "thickness at door hall",
+    line: 6,
+    written: "0.12",
+    value: 120,
+  }
+}
+
+test "a tolerance is in the sheet's units, whichever comes first" {
+  top = each("units mm\ntolerance 5", "tolerance 5\nunits mm")
+  expect parse("{top}\nroom R\nwall A 1 left").tolerance == 5000
+}
+
+fn refusal(text: Str) -> Text {
+  _ = parse(text) catch e { return "{e.line}: {e.message}" }
+  "accepted"
+}
+
+test "a mistake is refused with its line" {
+  room = "room R\nwall A 1 left\n"
+  door = "door d on A at 0 width 1"
+  expect refusal("") == "1: the sheet has no rooms"
+  expect refusal("room R\n{room}") == "2: there's already a room R"
+  expect refusal("room S\n{room}") == "1: room S has no walls"
+  expect refusal("units feet") == "1: expected units mm|cm|m|inches"
+  expect refusal("wall A 1 left") == "1: expected a room line before this one"
+  expect refusal("{room}units m") == "3: the units are set once, before the first room"
+  expect refusal("{room}tolerance 1") == "3: the tolerance is set once, before the first room"
+  expect refusal("{room}window") == "3: expected units, tolerance, room, wall, diagonal or door"
+  expect refusal("{room}wall B 1 up") == "3: expected wall NAME LENGTH left|right"
+  expect refusal("{room}wall A 1 left") == "3: this room already has a wall A"
+  expect refusal("{room}wall B 1,5 left")
+    == "3: 1,5 isn't a length below a million with at most three decimals"
+  expect refusal("{room}diagonal A B 1") == "3: this room has no wall B above this line"
+  expect refusal("{room}diagonal A A 1") == "3: a diagonal needs two different corners"
+  expect refusal("{room}{door}\n{door}") == "4: this room already has a door d"
+  expect refusal("{room}{door} thickness 1")
+    == "3: door d has a thickness, but no other room has a door of that name"
+  expect refusal("{room}{door}\nroom S\nwall A 1 left\n{door}")
+    == "6: door d needs the wall's thickness on one side, or \"thickness ?\""
+  expect refusal("{two_rooms}\n{room}door hall on A at 0 width 1")
+    == "13: door hall already joins two rooms"
+}

@@ -1,0 +1,53 @@
+// What the renovator wrote down. Rooms, walls and measurements refer to each other by their
+// positions in the Sheet's lists.
+import ./amounts { Amount, Unit }
+
+pub table Turn | quarters: Int {
+  left         | -1
+  right        | 1
+}
+
+pub fn Turn.reversed(self) -> Turn {
+  if self is :left { :right } else { :left }
+}
+
+// One number on the sheet. It has no value if it's written as "?".
+pub data Measurement { room: Size, label: Text, line: Int, written: Text, value: Amount? }
+
+pub data Room { name: Text, line: Int, walls: List<Size> = [] }
+
+// `turn` is the turn at the wall's far end, onto the next wall.
+pub data Wall {
+  room: Size,
+  name: Text,
+  line: Int,
+  previous: Size,
+  next: Size,
+  length: Size,
+  turn: Turn,
+}
+
+// Runs between the corners at which two walls of one room start.
+pub data Diagonal { from: Size, to: Size, length: Size }
+
+// A door as it was measured from one room. `offset` runs from the wall's start to the nearer jamb.
+pub data Side { wall: Size, offset: Size, width: Size, thickness: Size? }
+
+// A door with no back leads out of the measured rooms.
+pub data Door { name: Text, line: Int, front: Side, back: Side? = none }
+
+pub data Sheet {
+  unit: Unit,
+  tolerance: Amount,
+  rooms: List<Room> = [],
+  walls: List<Wall> = [],
+  diagonals: List<Diagonal> = [],
+  doors: List<Door> = [],
+  measurements: List<Measurement> = [],
+}
+
+pub fn Door.sides(self) -> List<Side> {
+  if @back is some(back) { [@front, back] } else { [@front] }
+}
+
+pub fn Sheet.room_of(self, side: Side) -> Size { @walls[side.wall].room }
