@@ -1,0 +1,104 @@
+// Right-angled outlines on a page, where x runs east and y runs south.
+
+pub data Point { x: Int, y: Int }
+
+// The cases are in clockwise order.
+pub table Heading | dx: Int | dy: Int {
+  east            | 1       | 0
+  south           | 0       | 1
+  west            | -1      | 0
+  north           | 0       | -1
+}
+
+// Turns clockwise by this many right angles.
+pub fn Heading.turned(self, quarters: Int) -> Heading {
+  Heading.all[(Int(self) + quarters).floor_mod(4)]
+}
+
+// 1 if the heading runs up its axis, and -1 if it runs down.
+pub fn Heading.sign(self) -> Int { @dx + @dy }
+
+pub fn Heading.is_horizontal(self) -> Bool { @dy == 0 }
+
+pub data Leg { heading: Heading, length: Int }
+
+// Returns `start`, and then the end of each leg.
+pub fn walk(start: Point, legs: [Leg]) -> List<Point> {
+  var at = start, points: List<Point> = [start]
+  for leg in legs {
+    at = Point { x: at.x + leg.heading.dx * leg.length, y: at.y + leg.heading.dy * leg.length }
+    points.push(at)
+  }
+
+  points
+}
+
+pub data Rectangle { left: Int, top: Int, right: Int, bottom: Int }
+
+pub fn Rectangle.between(a: Point, b: Point) -> Rectangle {
+  Rectangle { left: min(a.x, b.x), top: min(a.y, b.y), right: max(a.x, b.x), bottom: max(a.y, b.y) }
+}
+
+fn Rectangle.touches(self, other: Rectangle) -> Bool {
+  @left <= other.right and other.left <= @right and @top <= other.bottom and other.top <= @bottom
+}
+
+// Rectangles that only share an edge don't overlap.
+fn Rectangle.overlaps(self, other: Rectangle) -> Bool {
+  max(@left, other.left) < min(@right, other.right)
+    and max(@top, other.top) < min(@bottom, other.bottom)
+}
+
+// Returns the positions of two legs of a closed walk that meet, though they aren't neighbors.
+pub fn first_crossing(points: [Point]) -> (Size, Size)? {
+  last = points.size - 2
+  for i in 0..last {
+    leg = Rectangle.between(points[i], points[i + 1])
+    for j in i + 2..=last {
+      are_neighbors = i == 0 and j == last
+      if not are_neighbors and leg.touches(Rectangle.between(points[j], points[j + 1])) {
+        return (i, j)
+      }
+    }
+  }
+
+  none
+}
+
+// What a closed walk encloses, cut into rectangles. The first of the points is also the last.
+pub type Floor { pub readonly points: List<Point>, pub readonly tiles: List<Rectangle> }
+
+// Returns none unless the legs lead back to `start`.
+pub fn Floor.enclosed_by(start: Point, legs: [Leg]) -> Floor? {
+  points = walk(start, legs)
+  if points[points.size - 1] != start { return none }
+  Floor { points, tiles: cut_into_tiles(points) }
+}
+
+// Between two neighboring levels of corners, the floor lies between every other pair of walls.
+fn cut_into_tiles(points: [Point]) -> List<Rectangle> {
+  var levels = points.map(point => point.y).sorted(), tiles = List<Rectangle>()
+  levels.dedup()
+  for level in 1..levels.size {
+    top = levels[level - 1]
+    var walls = List<Int>()
+    for i in 1..points.size {
+      if (points[i - 1].y <= top) != (points[i].y <= top) { walls.push(points[i].x) }
+    }
+
+    walls.sort()
+    for pair in walls.chunks(2) {
+      tiles.push(Rectangle { left: pair[0], top, right: pair[1], bottom: levels[level] })
+    }
+  }
+
+  tiles
+}
+
+pub fn Floor.area(self) -> F64 {
+  @tiles.sum(tile => F64(tile.right - tile.left) * F64(tile.bottom - tile.top))
+}
+
+pub fn Floor.overlaps(self, other: Floor) -> Bool {
+  @tiles.any(mine => other.tiles.any(theirs => mine.overlaps(theirs)))
+}
