@@ -51,3 +51,15 @@ pub fn Door.sides(self) -> List<Side> {
 }
 
 pub fn Sheet.room_of(self, side: Side) -> Size { @walls[side.wall].room }
+
+// The value of each measurement and the turn of each wall, which a correction may change.
+pub data Readings { lengths: List<Amount?>, turns: List<Turn> }
+
+pub fn Sheet.readings(self) -> Readings {
+  Readings {
+    lengths: @measurements.map(measurement => measurement.value),
+    turns: @walls.map(wall => wall.turn),
+  }
+}
+
+pub fn Sheet.all_rooms(self) -> List<Size> { List.filled_by(@rooms.size, room => room) }

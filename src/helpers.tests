@@ -1,0 +1,16 @@
+// Short ways to write sheets in tests.
+
+// Writes a room from walls such as "400r 300r ?l", which are named A, B, C and so on. Each of the
+// `extras` is a further line.
+pub fn room(name: Str, walls: Str, extras: [Str] = []) -> Text {
+  var text = "room {name}\n"
+  for index, wall in walls.words().list() {
+    turn = if wall.ends_with("r") { "right" } else { "left" }
+    text.add("wall {wall_name(index)} {wall[..wall.size - 1]} {turn}\n")
+  }
+
+  for line in extras { text.add("{line}\n") }
+  text
+}
+
+pub fn wall_name(index: Int) -> Text { "{Char(u8('A' + index))}" }
