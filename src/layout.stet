@@ -1,0 +1,186 @@
+// Puts rooms together from one set of readings, or finds a fault in them.
+//
+// Each wall is a line in the Ties, under its own number, and each door adds a line for each jamb.
+import ./bearings { Bearing }
+import ./faults { Fault, Problem }
+import ./geometry { Floor, Leg, Point }
+import ./plans { Piece, PlacedRoom, Plan }
+import ./sheets { Readings, Sheet, Side }
+import ./ties { Ties }
+
+// Measurements are tied in this order, and then shortest first. The one that completes a loop takes
+// up the tape's error, so a room's own gap goes to its longest wall, and no door reshapes a room.
+table Kind   | stage: Int {
+  wall       | 0
+  door_width | 1
+  thickness  | 2
+  offset     | 2
+}
+
+// A measurement as the distance between two lines. `sign` is -1 if it runs down its axis.
+data Span { measurement: Size, kind: Kind, from: Size, to: Size, sign: Int }
+
+// The span from a door's jamb to the far end of its wall, which nobody measures.
+data Clearance { door: Size, wall: Size, jamb: Size, sign: Int }
+
+type Frame {
+  sheet: read Sheet,
+  readings: read Readings,
+  rooms: [Size],
+  bearings: List<Bearing?>,
+  ties: Ties,
+  spans: List<Span> = [],
+  clearances: List<Clearance> = [],
+}
+
+// Lays out these rooms, as if the sheet had no others.
+pub fn lay_out(sheet: Sheet, readings: Readings, rooms: [Size]) -> Plan fails Fault {
+  var frame = Frame {
+    sheet,
+    readings,
+    rooms,
+    bearings: bearings.find(sheet, readings.turns, rooms),
+    ties: Ties.new(sheet.walls.size + 2 * sheet.doors.size),
+  }
+
+  frame.add_walls()
+  frame.add_doors()
+  frame.tie_spans()
+  frame.check_sizes()
+  frame.plan()
+}
+
+fn Frame.bearing(self, wall: Size) -> Bearing {
+  @bearings[wall] else panic("each wall of a room that's being laid out has a bearing")
+}
+
+fn Frame.wall_span(self, index: Size) -> Span {
+  wall = @sheet.walls[index]
+  sign = @bearing(index).along.sign()
+  Span { measurement: wall.length, kind: :wall, from: wall.previous, to: wall.next, sign }
+}
+
+fn Frame.add_walls(edit self) {
+  for wall in 0..@sheet.walls.size {
+    if @bearings[wall] is not none { @spans.push(@wall_span(wall)) }
+  }
+}
+
+fn Frame.add_doors(edit self) {
+  for index in 0..@sheet.doors.size {
+    sides = @sheet.doors[index].sides().filter(side => @bearings[side.wall] is not none)
+    for side in sides { @add_side(index, side) }
+    [front, back] = sides else continue
+    sign = -@bearing(front.wall).inward.sign()
+    for measurement in sides.filter_map(side => side.thickness) {
+      @spans.push(Span { measurement, kind: :thickness, from: front.wall, to: back.wall, sign })
+    }
+  }
+}
+
+// Both sides of a door share its jambs, which is what lines their rooms up.
+fn Frame.add_side(edit self, door: Size, side: Side) {
+  sign = @bearing(side.wall).along.sign()
+  low = @sheet.walls.size + 2 * door
+  (near, far) = if sign > 0 { (low, low + 1) } else { (low + 1, low) }
+  start = @sheet.walls[side.wall].previous
+  @spans.push(Span { measurement: side.offset, kind: :offset, from: start, to: near, sign })
+  @spans.push(Span { measurement: side.width, kind: :door_width, from: near, to: far, sign })
+  for jamb in [far, near] {
+    @clearances.push(Clearance { door, wall: side.wall, jamb, sign })
+  }
+}
+
+fn Frame.length(self, span: Span) -> Int? { span.sign * try @ties.distance(span.from, span.to) }
+
+// Blames the measurements that fix these lines, along with `others`.
+fn Frame.fault(self, problem: Problem, lines: [Size], others: [Size] = []) -> Fault {
+  Fault { problem, suspects: ties.distinct_sorted(@ties.reasons(lines) + others) }
+}
+
+fn Frame.tie_spans(edit self) {
+  given_spans = @spans
+    .filter_map(span => (span, Int(try @readings.lengths[span.measurement])))
+    .sorted_by(((span, given)) => (span.kind.stage, given))
+  for (span, given) in given_spans {
+    forced = @length(span) else {
+      @ties.tie(span.from, span.to, span.sign * given, [span.measurement])
+      continue
+    }
+
+    if (given - forced).abs() > @sheet.tolerance {
+      fail @fault(:gap(span.measurement, given, forced), [span.from, span.to], [span.measurement])
+    }
+  }
+}
+
+// Checks as much as is forced so far. A door may be flush with a corner, give or take the tape.
+fn Frame.check_sizes(self) {
+  for span in @spans {
+    forced = @length(span) else continue
+    shortest = if span.kind is :offset { -Int(@sheet.tolerance) } else { 1 }
+    if forced < shortest {
+      fail @fault(:too_short(span.measurement, forced), [span.from, span.to])
+    }
+  }
+
+  for clearance in @clearances {
+    end = @sheet.walls[clearance.wall].next
+    excess = clearance.sign * (@ties.distance(end, clearance.jamb) else continue)
+    if excess > @sheet.tolerance {
+      fail @fault(:door_past_corner(clearance.door, clearance.wall, excess), [end, clearance.jamb])
+    }
+  }
+}
+
+// Returns none if the length of a wall isn't forced.
+fn Frame.place(self, room: Size) -> PlacedRoom? {
+  walls = @sheet.rooms[room].walls
+  var legs = List<Leg>()
+  for wall in walls {
+    legs.push(Leg { heading: @bearing(wall).along, length: try @length(@wall_span(wall)) })
+  }
+
+  (x_line, y_line) = @corner_lines(walls[0])
+  x = @ties.place(x_line)
+  y = @ties.place(y_line)
+  floor = Floor.enclosed_by(Point { x: x.coordinate, y: y.coordinate }, legs)
+    else panic("lengths that are differences of coordinates add up to nothing")
+  if geometry.first_crossing(floor.points) is some((i, j)) {
+    fail @fault(:crossing(walls[i], walls[j]), walls)
+  }
+
+  PlacedRoom { room, piece: Piece { x_group: x.group, y_group: y.group }, floor }
+}
+
+// Returns the lines that give the x and the y of the corner where a wall starts.
+fn Frame.corner_lines(self, wall: Size) -> (Size, Size) {
+  previous = @sheet.walls[wall].previous
+  if @bearing(wall).along.is_horizontal() { (previous, wall) } else { (wall, previous) }
+}
+
+fn Frame.lengths(self) -> List<Int?> {
+  var lengths = List<Int?>.filled(@sheet.measurements.size, none)
+  for span in @spans { lengths[span.measurement] = @length(span) }
+  lengths
+}
+
+// Pretends to take each measurement that's still open, and so skips those that the others force.
+fn Frame.needed(self) -> List<Size> {
+  var pretended = copy @ties, needed = List<Size>()
+  for span in @spans {
+    if pretended.distance(span.from, span.to) is not none { continue }
+    pretended.tie(span.from, span.to, 0, [])
+    needed.push(span.measurement)
+  }
+
+  needed.sorted()
+}
+
+fn Frame.plan(self) -> Plan {
+  placed = @rooms.sorted().filter_map(room => @place(room))
+  Plan.new(placed, @bearings, @lengths(), @needed()) catch plans.Overlap(overlap) {
+    walls = @sheet.rooms[overlap.first_room].walls + @sheet.rooms[overlap.second_room].walls
+    fail @fault(:overlap(overlap.first_room, overlap.second_room), walls)
+  }
+}

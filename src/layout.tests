@@ -1,0 +1,88 @@
+import ./amounts
+import ./helpers { room }
+import ./reader
+
+fn plan_of(text: Str) -> Plan {
+  sheet = reader.parse(text)
+  lay_out(sheet, sheet.readings(), sheet.all_rooms())
+}
+
+fn lengths_of(text: Str) -> Text {
+  plan_of(text).lengths.map(length => length.map(known => amounts.show(known)) else "?").join(" ")
+}
+
+test "a gap within the tolerance goes to the longest wall, and a larger one is a fault" {
+  expect lengths_of(room("R", "402r 300r 400r 300r")) == "400 300 400 300"
+  expect plan_of(room("R", "402.1r 300r 400r 300r")) fails Fault {
+    problem: :gap(0, 402_100, 400_000),
+    suspects: [0, 2],
+  }
+}
+
+test "one missing wall on each axis is forced, and two aren't" {
+  expect lengths_of(room("R", "?r 200r 100l ?r 300r 500r")) == "400 200 100 300 300 500"
+  open = plan_of(room("R", "?r 300r ?r 300r"))
+  expect open.rooms.is_empty() and open.needed == [0]
+}
+
+test "a wall can't be forced to run backward, or through another" {
+  expect plan_of(room("R", "400r 200r 450l 300r ?r 500r")) fails Fault {
+    problem: :too_short(4, -50_000),
+    suspects: [0, 2],
+  }
+
+  expect plan_of(room("R", "900r 600r 300r 700l 300l 700r 300r 600r")) fails Fault {
+    problem: :crossing(0, 3),
+    ..,
+  }
+}
+
+test "a door has to be on its wall" {
+  expect plan_of(room("R", "400r 300r 400r 300r", ["door d on B at 222 width 80"])).has_room(0)
+  expect plan_of(room("R", "400r 300r 400r 300r", ["door d on B at 223 width 80"])) fails Fault {
+    problem: :door_past_corner(0, 1, 3000),
+    ..,
+  }
+}
+
+// The bath is east of the hall, behind a wall 10 thick.
+fn hall_and_bath(bath_walls: Str, bath_doors: [Str]) -> Text {
+  doors = ["door d on B at 20 width 80 thickness 10", "door e on B at 200 width 70 thickness ?"]
+  room("Hall", "400r 300r 400r 300r", doors) + room("Bath", bath_walls, bath_doors)
+}
+
+test "doors place a room, and force what's missing around their loop" {
+  text = hall_and_bath("200r 350r 200r 350r", [
+    "door d on D at 210 width ?",
+    "door e on D at ? width 70",
+  ])
+  expect lengths_of(text) == "400 300 400 300 20 80 10 200 70 10 200 350 200 350 210 80 40 70"
+  [hall, bath] = plan_of(text).rooms else panic("both rooms are placed")
+  expect hall.piece == bath.piece
+  expect bath.floor.points[0].x - hall.floor.points[0].x == 410_000
+  expect bath.floor.points[0].y - hall.floor.points[0].y == -40_000
+}
+
+test "two doors that don't line up blame the measurements between them" {
+  doors = ["door d on D at 210 width 80", "door e on D at 50 width 70"]
+  expect plan_of(hall_and_bath("200r 350r 200r 350r", doors)) fails Fault {
+    problem: :gap(14, 210_000, 220_000),
+    suspects: [4, 5, 7, 8, 14, 16],
+  }
+}
+
+// The bath is in the notch of an L-shaped hall, and touches the hall's wall C if `offset` is 70.
+fn bath_in_notch(offset: Int) -> Text {
+  room("Hall", "400r 200r 180l 300r 220r 500r", ["door d on D at 150 width 80 thickness 10"])
+    + room("Bath", "200r 300r 200r 300r", ["door d on D at {offset} width 80"])
+}
+
+test "rooms may touch, but not overlap" {
+  expect plan_of(bath_in_notch(70)).rooms.size == 2
+  expect plan_of(bath_in_notch(69)) fails Fault { problem: :overlap(0, 1), .. }
+}
+
+test "rooms that nothing joins are separate pieces" {
+  plan = plan_of(room("Hall", "4r 3r 4r 3r") + room("Shed", "4r 3r 4r 3r"))
+  expect plan.rooms[0].piece != plan.rooms[1].piece
+}
