@@ -5,6 +5,7 @@ pub type Problem =
   | door_faces_away(door: Size)
   | gap(measurement: Size, given: Int, forced: Int)
   | too_short(measurement: Size, forced: Int)
+  | impossible_diagonal(measurement: Size)
   | door_past_corner(door: Size, wall: Size, excess: Int)
   | crossing(first_wall: Size, second_wall: Size)
   | overlap(first_room: Size, second_room: Size)

@@ -1,11 +1,13 @@
 // Puts rooms together from one set of readings, or finds a fault in them.
 //
 // Each wall is a line in the Ties, under its own number, and each door adds a line for each jamb.
+part diagonals
+
 import ./bearings { Bearing }
 import ./faults { Fault, Problem }
 import ./geometry { Floor, Leg, Point }
 import ./plans { Piece, PlacedRoom, Plan }
-import ./sheets { Readings, Sheet, Side }
+import ./sheets { Diagonal, Readings, Sheet, Side }
 import ./ties { Ties }
 
 // Measurements are tied in this order, and then shortest first. The one that completes a loop takes
@@ -46,7 +48,8 @@ pub fn lay_out(sheet: Sheet, readings: Readings, rooms: [Size]) -> Plan fails Fa
   frame.add_walls()
   frame.add_doors()
   frame.tie_spans()
-  frame.check_sizes()
+  frame.check()
+  frame.solve_diagonals()
   frame.plan()
 }
 
@@ -114,7 +117,13 @@ fn Frame.tie_spans(edit self) {
   }
 }
 
-// Checks as much as is forced so far. A door may be flush with a corner, give or take the tape.
+// Checks as much as is forced so far.
+fn Frame.check(self) {
+  @check_sizes()
+  @check_diagonals()
+}
+
+// A door may be flush with a corner, give or take the tape.
 fn Frame.check_sizes(self) {
   for span in @spans {
     forced = @length(span) else continue
@@ -162,6 +171,7 @@ fn Frame.corner_lines(self, wall: Size) -> (Size, Size) {
 fn Frame.lengths(self) -> List<Int?> {
   var lengths = List<Int?>.filled(@sheet.measurements.size, none)
   for span in @spans { lengths[span.measurement] = @length(span) }
+  for diagonal in @diagonals() { lengths[diagonal.length] = @diagonal_length(diagonal) }
   lengths
 }
 

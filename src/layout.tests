@@ -86,3 +86,34 @@ test "rooms that nothing joins are separate pieces" {
   plan = plan_of(room("Hall", "4r 3r 4r 3r") + room("Shed", "4r 3r 4r 3r"))
   expect plan.rooms[0].piece != plan.rooms[1].piece
 }
+
+test "a diagonal checks a room" {
+  expect lengths_of(room("R", "400r 300r 400r 300r", ["diagonal A C 502"])) == "400 300 400 300 500"
+  expect lengths_of(room("R", "400r 100r 400r 100r", ["diagonal B D ?"])) == "400 100 400 100 412.3"
+  expect plan_of(room("R", "400r 300r 400r 300r", ["diagonal A C 503"])) fails Fault {
+    problem: :gap(4, 503_000, 500_000),
+    ..,
+  }
+}
+
+test "a diagonal forces two opposite walls" {
+  expect lengths_of(room("R", "?r 300r ?r 300r", ["diagonal B D 500"])) == "400 300 400 300 500"
+  expect plan_of(room("R", "?r 300r ?r 300r", ["diagonal B D {each(290, 300)}"])) fails Fault {
+    problem: :impossible_diagonal(4),
+    suspects: [1, 4],
+  }
+}
+
+test "a diagonal that two rooms would fit forces nothing, until another tells them apart" {
+  // Corner F is 400 south of corner B, and 300 either east or west of it.
+  walls = "500r 200l 400r 200r ?r 100l ?r 300r"
+  expect not plan_of(room("R", walls, ["diagonal B F 500"])).has_room(0)
+  expect lengths_of(room("R", walls, ["diagonal B F 500", "diagonal A F 447.2"]))
+    == "500 200 400 200 700 100 200 300 500 447.2"
+}
+
+test "the widest triangle gives a missing length" {
+  // By itself, the short diagonal would make wall C 36.1 long.
+  text = room("R", "?r 300r ?l 100r 360r 400r", ["diagonal B D 302.2", "diagonal A C 500"])
+  expect lengths_of(text) == "400 300 40 100 360 400 302.7 500"
+}
