@@ -9,6 +9,7 @@ pub type Problem =
   | door_past_corner(door: Size, wall: Size, excess: Int)
   | crossing(first_wall: Size, second_wall: Size)
   | overlap(first_room: Size, second_room: Size)
+  | undecided(room: Size)  // A correction leaves this room without a definite shape.
 
 // The problem remains for as long as the turns and the `suspects`, which are measurements, stay as
 // they are. The search for corrections relies on that.

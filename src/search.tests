@@ -1,0 +1,38 @@
+import ./helpers { room }
+import ./reader
+
+fn set(measurement: Size, length: Amount) -> Candidate {
+  :exact(:length(measurement, length * 1000, :wrong_digit))
+}
+
+// Returns the corrections that fit, and how many combinations failed on the way.
+fn outcome(text: Str, take options: List<List<Candidate>>) -> (List<Correction>?, Int) {
+  sheet = reader.parse(text)
+  var faults = List<Fault>()
+  fit = first_fit(sheet, sheet.all_rooms(), options, edit faults)
+  (fit?.corrections, faults.size)
+}
+
+test "a blank takes the value that the other measurements force" {
+  expect outcome(room("R", "437r 300r 400r 300r"), [[:blank(1), :blank(0)]]).0
+    == some([Correction.length(0, 400_000, :misread)])
+}
+
+test "a correction has to leave its room with a definite shape" {
+  expect outcome(room("R", "500r ?r 400r ?r"), [[set(0, 400), :blank(0)]]).0 is none
+}
+
+test "two gaps can't both correct the same measurement" {
+  expect outcome(room("R", "500r 300r 400r 300r"), [[set(0, 600)], [set(0, 400)]]).0 is none
+}
+
+test "gaps that have nothing to do with a fault aren't searched" {
+  var text = "", options = List<List<Candidate>>()
+  for index in 0..20 {
+    text.add(room("R{index}", "500r 300r 400r 300r"))
+    options.push([set(4 * index, 400), set(4 * index + 2, 500)])
+  }
+
+  options[19] = [set(76, 600), set(78, 600)]
+  expect outcome(text, options) == (none, 2)
+}
