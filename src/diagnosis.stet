@@ -1,0 +1,172 @@
+// Finds a sheet's gaps, and every single correction that would explain each of them.
+//
+// Rooms join the plan in turn, starting with those that close by themselves, so a correction is
+// judged against the rooms that there's no reason to doubt.
+import ./faults { Fault }
+import ./plans { Plan }
+import ./search { Candidate, Correction, Fit }
+import ./sheets { Sheet }
+import ./slips
+import ./ties
+
+// Something that's wrong, which any one of `corrections` would explain. The plan uses the first.
+pub data Gap { fault: Fault, corrections: List<Correction> }
+
+// A room that no single correction lets onto the plan. If one would close the room itself, then
+// `obstacle` is what rules it out.
+pub data Misfit { room: Size, fault: Fault, obstacle: Fault? }
+
+pub data Diagnosis { plan: Plan, gaps: List<Gap>, misfits: List<Misfit> }
+
+// The corrections that the plan is drawn with.
+pub fn Diagnosis.applied(self) -> List<Correction> { @gaps.map(gap => gap.corrections[0]) }
+
+// `options` has the candidates for each of the `faults`, and the first ones fit `rooms` together.
+type Inquiry {
+  sheet: read Sheet,
+  rooms: List<Size> = [],
+  faults: List<Fault> = [],
+  options: List<List<Candidate>> = [],
+  misfits: List<Misfit> = [],
+}
+
+pub fn diagnose(sheet: Sheet) -> Diagnosis {
+  var inquiry = Inquiry { sheet }
+  inquiry.admit(sheet.all_rooms().sorted_by(room => not closes_alone(sheet, room, [])))
+  inquiry.conclude()
+}
+
+fn closes_alone(sheet: Sheet, room: Size, picks: [Candidate]) -> Bool {
+  var faults = List<Fault>()
+  search.first_fit(sheet, [room], picks.map(pick => [pick]), edit faults) is not none
+}
+
+// Admits the rooms all at once if they fit, and otherwise half at a time.
+fn Inquiry.admit(edit self, newcomers: [Size]) {
+  var faults = List<Fault>()
+  if search.first_fit(@sheet, @rooms + newcomers, @options, edit faults) is some(fit) {
+    @rooms += newcomers
+    @prefer(fit)
+  } else if newcomers is [room] {
+    @explain(room, faults)
+  } else {
+    @admit(newcomers[..newcomers.size / 2])
+    @admit(newcomers[newcomers.size / 2..])
+  }
+}
+
+fn Inquiry.prefer(edit self, fit: Fit) {
+  for gap, pick in fit.picks { @options[gap].sort_by(candidate => candidate != pick) }
+}
+
+// The room has one of these faults, whichever way the earlier gaps are corrected.
+fn Inquiry.explain(edit self, room: Size, faults: [Fault]) {
+  rooms = @rooms + [room]
+  var fitting = List<Candidate>(), first: Fit? = none, obstacle: Fault? = none
+  may_have_obstacle = not closes_alone(@sheet, room, [])
+  for candidate in candidates(@sheet, faults) {
+    var objections = List<Fault>()
+    if search.first_fit(@sheet, rooms, @options + [[candidate]], edit objections) is some(fit) {
+      fitting.push(candidate)
+      if first is none { first = fit }
+    } else if may_have_obstacle and obstacle is none and closes_alone(@sheet, room, [candidate]) {
+      obstacle = objections[0]
+    }
+  }
+
+  fit = first else {
+    @misfits.push(Misfit { room, fault: faults[0], obstacle })
+    return
+  }
+
+  @rooms = rooms
+  @faults.push(faults[0])
+  @options.push(fitting)
+  @prefer(fit)
+}
+
+// Returns each single change that could remove one of the faults.
+fn candidates(sheet: Sheet, faults: [Fault]) -> List<Candidate> {
+  if faults[0].problem is :wrong_turns(room) {
+    return sheet.rooms[room].walls.map(wall => Candidate.exact(:turn(wall)))
+  }
+
+  var found = List<Candidate>()
+  for suspect in ties.distinct_sorted(faults.flat_map(fault => fault.suspects)) {
+    measurement = sheet.measurements[suspect]
+    value = measurement.value else continue
+    for original, slip in slips.originals(measurement.written, value) {
+      found.push(:exact(:length(suspect, original, slip)))
+    }
+
+    found.push(:blank(suspect))
+  }
+
+  found
+}
+
+// A candidate that fits the whole plan. A lower `rank` is a better explanation.
+data Verified { candidate: Candidate, correction: Correction, rank: (Bool, Int, Int) }
+
+// Rooms that came later may have ruled a candidate out, so each is tried again with all of them.
+fn Inquiry.verified(self, gap: Size) -> List<Verified> {
+  @options[gap]
+    .filter_map(candidate => {
+      var options = copy @options, faults = List<Fault>()
+      options[gap] = [candidate]
+      fit = try search.first_fit(@sheet, @rooms, options, edit faults)
+      correction = fit.corrections[gap]
+      likelihood = if correction is :length(_, _, slip) { Int(slip) } else { 0 }
+      Verified { candidate, correction, rank: (candidate is :blank(_), @slack(fit), likelihood) }
+    })
+    .sorted_by(verified => verified.rank)
+}
+
+// The total error that a fit puts down to the tape.
+fn Inquiry.slack(self, fit: Fit) -> Int {
+  var total = 0
+  for measurement, given in search.corrected(@sheet, fit.corrections).lengths {
+    if given is some(length) and fit.plan.lengths[measurement] is some(drawn) {
+      total += (length - drawn).abs()
+    }
+  }
+
+  total
+}
+
+fn Inquiry.conclude(self) -> Diagnosis {
+  ranked = List.filled_by(@options.size, gap => @verified(gap))
+  var faults = List<Fault>()
+  options = ranked.map(choices => choices.map(choice => choice.candidate))
+  fit = search.first_fit(@sheet, @rooms, options, edit faults) else @admitted_fit()
+  gaps = List.filled_by(ranked.size, gap => {
+    others = ranked[gap].filter(choice => choice.candidate != fit.picks[gap])
+    corrections = [fit.corrections[gap]] + others.map(choice => choice.correction)
+    Gap { fault: @faults[gap], corrections: without_repeats(corrections, @sheet.tolerance) }
+  })
+
+  Diagnosis { plan: fit.plan, gaps, misfits: @misfits }
+}
+
+// At the very edge of the tolerance, a search that starts elsewhere can miss the known fit.
+fn Inquiry.admitted_fit(self) -> Fit {
+  var faults = List<Fault>()
+  search.first_fit(@sheet, @rooms, @options, edit faults)
+    else panic("the first options fit the admitted rooms")
+}
+
+// A plain misreading adds nothing to an earlier correction that gives much the same length.
+fn without_repeats(corrections: [Correction], tolerance: Int) -> List<Correction> {
+  var kept = List<Correction>()
+  for correction in corrections {
+    is_repeat = correction is :length(measurement, value, :misread) and kept.any(earlier => {
+      earlier is :length(same, near, _)
+        and same == measurement
+        and (near - value).abs() <= tolerance
+    })
+
+    if not is_repeat { kept.push(correction) }
+  }
+
+  kept
+}

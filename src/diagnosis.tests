@@ -1,0 +1,87 @@
+import ./amounts
+import ./helpers { room }
+import ./reader
+
+// Returns each gap's corrections, such as "Hall A 412", and then the name of each misfit.
+fn findings(text: Str) -> List<Text> {
+  sheet = reader.parse("tolerance 0.5\n{text}")
+  diagnosis = diagnose(sheet)
+  gaps = diagnosis.gaps.map(gap => gap.corrections.map(fix => brief(sheet, fix)).join(", "))
+  gaps + diagnosis.misfits.map(misfit => "no {sheet.rooms[misfit.room].name}")
+}
+
+fn brief(sheet: Sheet, correction: Correction) -> Text {
+  name = sheet.rooms[correction.room(sheet)].name
+  match correction {
+    :length(measurement, value, _) =>
+      "{name} {sheet.measurements[measurement].label.trim_prefix("wall ")} {amounts.show(value)}"
+    :turn(wall) => "{name} turn {sheet.walls[wall].name}"
+  }
+}
+
+expect findings(room("R", "412r 300r 412r 300r")).is_empty()
+
+test "when either of two walls could have its digits swapped, both are shown" {
+  expect findings(room("R", "412r 300r 421r 300r")) == ["R A 421, R C 412"]
+}
+
+test "a diagonal settles a tie" {
+  expect findings(room("R", "412r 300r 421r 300r", ["diagonal A C 509.7"])) == ["R C 412"]
+}
+
+test "a slip of the pen comes before a plain misreading" {
+  expect findings(room("R", "400r 200r 158l 300r 215r 500r")) == ["R C 185, R A 373, R E 242"]
+}
+
+test "any reversed turn is found, even the last" {
+  expect findings(room("R", "400r 200r 185r 300r 215r 500r")) == ["R turn C"]
+  expect findings(room("R", "400r 200r 185l 300r 215r 500l")) == ["R turn F"]
+  expect findings(room("R", "400l 200l 185r 300r 215l 500l")) == ["R turn D"]
+}
+
+test "a room with two slips is left out, and the others are still drawn" {
+  expect findings(room("R", "412r 305r 421r 350r") + room("S", "4r 3r 4r 3r")) == ["no R"]
+}
+
+// The bath is in the notch of an L-shaped hall, with its wall A facing the hall's wall C. Its
+// door is 130 from wall C, so it overlaps the hall if it's more than 360 long.
+fn bath_in_notch(walls: Str) -> Text {
+  room("Bath", walls, ["door d on D at 130 width 80"])
+    + room("Hall", "400r 200r 180l 300r 220r 500r", ["door d on D at 150 width 80 thickness 10"])
+}
+
+test "a correction that would overlap another room isn't offered" {
+  expect findings(bath_in_notch("200r 354r 200r 345r")) == ["Bath B 345, Bath D 354"]
+  expect findings(bath_in_notch("200r 354r 200r 534r")) == ["Bath D 354"]
+  expect findings(bath_in_notch("200r 543r 200r 534r")) == ["no Bath"]
+  sheet = reader.parse(bath_in_notch("200r 543r 200r 534r"))
+  expect diagnose(sheet).misfits[0].obstacle?.problem == some(:overlap(0, 1))
+}
+
+// A U-shaped porch wraps around the hall, with a door to each end. Its wall C is as long as the
+// hall and two walls of 10, and its wall G is 200 longer than that.
+fn hall_in_porch(hall_walls: Str, porch_c: Int, porch_g: Int) -> Text {
+  hall_doors = [
+    "door d on D at 200 width 80 thickness 10",
+    "door e on B at 20 width 80 thickness 10",
+  ]
+  porch_doors = ["door d on B at 20 width 80", "door e on D at 220 width 80"]
+  room("Hall", hall_walls, hall_doors)
+    + room("Porch", "100r 320l {porch_c}l 320r 100r 420r {porch_g}r 420r", porch_doors)
+}
+
+test "a loop of doors settles a tie" {
+  expect findings(hall_in_porch("412r 300r 421r 300r", 432, 632)) == ["Hall C 412"]
+  expect findings(hall_in_porch("412r 300r 421r 300r", 441, 641)) == ["Hall A 421"]
+}
+
+test "corrections that only fit in pairs are all shown, and the plan uses a pair" {
+  expect findings(hall_in_porch("412r 300r 421r 300r", 432, 641))
+    == ["Hall C 412, Hall A 421", "Porch A 109, Porch E 109, Porch C 441, Porch G 632"]
+}
+
+test "a slip is found where every room closes, but the doors don't line up" {
+  expect findings(hall_in_porch("412r 300r 412r 300r", 441, 641))
+    == ["Hall thickness at door d 19, Hall thickness at door e 19"]
+  expect findings(hall_in_porch("?r 300r 421r 300r", 432, 632))[0].starts_with("Hall C 412, ")
+}
