@@ -21,6 +21,11 @@ pub data Diagnosis { plan: Plan, gaps: List<Gap>, misfits: List<Misfit> }
 // The corrections that the plan is drawn with.
 pub fn Diagnosis.applied(self) -> List<Correction> { @gaps.map(gap => gap.corrections[0]) }
 
+// True if there's nothing to measure again.
+pub fn Diagnosis.is_settled(self) -> Bool {
+  @gaps.is_empty() and @misfits.is_empty() and @plan.needed.is_empty()
+}
+
 // `options` has the candidates for each of the `faults`, and the first ones fit `rooms` together.
 type Inquiry {
   sheet: read Sheet,

@@ -39,6 +39,18 @@ pub fn Rectangle.between(a: Point, b: Point) -> Rectangle {
   Rectangle { left: min(a.x, b.x), top: min(a.y, b.y), right: max(a.x, b.x), bottom: max(a.y, b.y) }
 }
 
+pub fn bounds(points: [Point]) -> Rectangle {
+  require not points.is_empty()
+
+  var low = points[0], high = points[0]
+  for point in points {
+    low = Point { x: min(low.x, point.x), y: min(low.y, point.y) }
+    high = Point { x: max(high.x, point.x), y: max(high.y, point.y) }
+  }
+
+  Rectangle.between(low, high)
+}
+
 fn Rectangle.touches(self, other: Rectangle) -> Bool {
   @left <= other.right and other.left <= @right and @top <= other.bottom and other.top <= @bottom
 }

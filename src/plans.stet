@@ -37,3 +37,8 @@ pub fn Plan.new(
 }
 
 pub fn Plan.has_room(self, room: Size) -> Bool { @rooms.any(placed => placed.room == room) }
+
+// Returns the rooms of each piece, in the order of the sheet.
+pub fn Plan.pieces(self) -> List<List<PlacedRoom>> {
+  @rooms.group_by(placed => placed.piece).values()
+}

@@ -1,4 +1,5 @@
 // Reads a sheet's text. README.md describes the format.
+import printf
 import ./amounts { Unit }
 import ./sheets { Diagonal, Door, Measurement, Room, Sheet, Side, Turn, Wall }
 
@@ -11,7 +12,10 @@ pub fn parse(text: Str) -> Sheet {
   for index, line in text.lines() {
     reader.line = index + 1
     (content, _) = line.cut('#')
-    reader.read_line(content.words().list())
+
+    // Names end up in a terminal and in an SVG file, where control characters don't belong.
+    words = content.words().map(word => printf.replace_control_chars(word))
+    reader.read_line(words.map(word => word[..]))
   }
 
   reader.check_complete()

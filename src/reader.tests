@@ -64,3 +64,5 @@ test "a mistake is refused with its line" {
   expect refusal("{two_rooms}\n{room}door hall on A at 0 width 1")
     == "13: door hall already joins two rooms"
 }
+
+expect parse("room a\u{1b}[2J\nwall A 1 left").rooms[0].name == "a\u{fffd}[2J"

@@ -1,0 +1,69 @@
+import ./helpers { room }
+import ./reader
+
+// Returns the report from this heading on.
+fn report_from(heading: Str, text: Str) -> Text {
+  sheet = reader.parse(text)
+  (_, rest) = write(sheet, diagnosis.diagnose(sheet)).cut_text("{heading}\n\n")
+  (rest else panic("the report has no {heading}")).trim_end()
+}
+
+fn advice(text: Str) -> Text { report_from("MEASURE AGAIN", text) }
+
+test "a tie shows each correction, and says which one the plan uses" {
+  expect report_from("CHANGED FROM THE SHEET", room("Hall", "412r 300r 421r 300r")) == """
+      Hall, wall A (line 2)  412 -> 421  corrected
+
+    MEASURE AGAIN
+
+    1. Hall, wall C (line 4) is 421, but the rest make it 412: a gap of 9.
+       Any one of these corrections fits, and the plan uses the first:
+         Hall, wall A (line 2)  412 -> 421 (digits swapped); 422, 419 (one digit wrong)
+         Hall, wall C (line 4)  421 -> 412 (digits swapped); 411 (one digit wrong)
+    """
+}
+
+test "a reversed turn" {
+  expect report_from("CHANGED FROM THE SHEET", room("Hall", "400r 300l 400r 300r")) == """
+      Hall, turn after wall B (line 3)  left -> right  corrected
+
+    MEASURE AGAIN
+
+    1. Hall turns right 3 times and left 1 time, but a room turns one way 4 more times.
+       One correction fits:
+         Hall, turn after wall B (line 3)  left -> right (turn reversed)
+    """
+}
+
+test "a room with two slips, and one with too little measured" {
+  expect advice(room("Hall", "412r 305r 421r 350r") + room("Bath", "?r 200r ?r 200r")) == """
+    1. Hall, wall D (line 5) is 350, but the rest make it 305: a gap of 45.
+       No single correction fits, so Hall is left off the plan.
+       Measure:
+         Hall, wall B (line 3)  305
+         Hall, wall D (line 5)  350
+
+    2. Nothing forces these missing lengths:
+         Bath, wall A (line 7)  ?
+    """
+}
+
+test "each other problem is put in words" {
+  square = "400r 300r 400r 300r"
+  door = "door d on D at 150 width 80 thickness 10"
+  hall = room("Hall", "400r 200r 180l 300r 220r 500r", [door])
+  expect advice(room("R", "1r 1r 1r")).contains("and that no wall was left out.")
+  expect advice(room("R", "400r 200r 450l 300r ?r 500r"))
+    .contains("E (line 6) would have to be -50.")
+  expect advice(room("R", "?r 300r ?r 300r", ["diagonal A C 250"])).contains("fits no room")
+  expect advice(room("R", square, ["door d on B at 250 width 80"]))
+    .contains("In R, door d runs 30 past the end of wall B.")
+  expect advice(room("R", "900r 600r 300r 700l 300l 700r 300r 600r"))
+    .contains("In R, wall A runs into wall D.")
+  expect advice(hall + room("Bath", "200r 543r 200r 534r", ["door d on D at 130 width 80"]))
+    .contains("One would close the room, but for this: Hall overlaps Bath.")
+  expect advice(
+    room("R", square, [door, "door e on A at 0 width 80 thickness 10"])
+      + room("S", square, [door, "door e on C at 0 width 80"])
+  ).contains("don't face each other.")
+}
