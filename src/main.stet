@@ -1,8 +1,9 @@
-// roomsketch SHEET
+// roomsketch SHEET [--svg FILE]
 import cli
 import io
 import system
 import ./diagnosis
+import ./drawing
 import ./reader
 import ./report
 import ./sheets
@@ -10,9 +11,10 @@ import ./sheets
 // Assembles tape-measured rooms into a floor plan, and says what to measure again.
 data Options {
   sheet: cli.FileOrDash,  // the measurements, or - for standard input
+  svg: cli.File?,         // also draw the plan in this file
 }
 
-Options is cli.Cli { sheet as "SHEET" }
+Options is cli.Cli { sheet as "SHEET", svg as "--svg FILE" }
 
 // The ways that a run can fail. Each one holds the message for the user.
 type Failure = bad_input(Text) | write_failed(Text)
@@ -25,9 +27,23 @@ fn read_sheet(file: cli.FileOrDash) -> sheets.Sheet {
   }
 }
 
+fn check_paths(options: Options) {
+  input = options.sheet.path() else return
+  output = options.svg else return
+  is_same = io.is_same_file(input, output.path()) catch e { fail Failure.bad_input("{e}") }
+  if is_same { fail Failure.bad_input("--svg would overwrite the sheet") }
+}
+
 fn run(options: Options) -> u8 {
   sheet = read_sheet(options.sheet)
+  check_paths(options)
   found = diagnosis.diagnose(sheet)
+  if options.svg is some(file) {
+    io.save_or_print(file.path(), add => add(drawing.draw(sheet, found))) catch e {
+      fail Failure.write_failed("the drawing wasn't saved: {e}")
+    }
+  }
+
   io.with_stdout(add => add(report.write(sheet, found))) catch e {
     fail Failure.write_failed("the output is incomplete: {e.text()}")
   }

@@ -1,5 +1,5 @@
 // These tests run the real main on a simulated machine.
-import server/scenarios { CommandResult, run_command, start_command }
+import server/scenarios { CommandResult, read_file, run_command, start_command }
 import ./helpers { room }
 
 fn with_tool(scene: fn()) {
@@ -57,6 +57,16 @@ test "each exit code" with scenarios {
     }
 
     expect run_command("--help").stdout.contains("usage")
+  })
+}
+
+test "--svg saves a drawing, but never over the sheet" with scenarios {
+  with_tool(() => {
+    expect run_command("sound --svg plan.svg") == run_command("sound")
+    expect read_file("plan.svg") is some(picture) and picture.contains(">Hall</text>")
+    expect run_command("sound --svg ./sound")
+      == CommandResult { exit_code: 2, stderr: "roomsketch: --svg would overwrite the sheet\n" }
+    expect run_command("sound --svg nowhere/plan.svg").exit_code == 3
   })
 }
 

@@ -40,10 +40,9 @@ pub fn Ties.distance(self, from: Size, to: Size) -> Int? {
 
 // Fixes a distance that isn't forced yet.
 pub fn Ties.tie(edit self, from: Size, to: Size, distance: Int, take reasons: List<Size>) {
-  require @distance(from, to) is none
-
   start = @place(from)
   end = @place(to)
+  if start.group == end.group { panic("a distance that's forced can't be tied") }
   offset = start.coordinate + distance - end.coordinate
   if @sizes[start.group] >= @sizes[end.group] {
     @attach(end.group, start.group, offset)

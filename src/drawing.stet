@@ -1,0 +1,246 @@
+// Draws the plan as an SVG picture, with each dimension written inside its room.
+import markup
+import ./amounts { show }
+import ./bearings { Bearing }
+import ./changes
+import ./diagnosis { Diagnosis }
+import ./geometry { Heading, Point }
+import ./plans { PlacedRoom, Plan }
+import ./sheets { Sheet, Side }
+
+// These are in pixels. The scale makes a room of average area `typical_room` across.
+const typical_room = 400.0
+const margin = 40.0
+const outer_wall = 12.0
+const door_inset = 10.0
+const wall_inset = 28.0
+const legend_width = 720.0
+const legend_height = 70.0
+
+// How far a number on the plan can be trusted.
+table Mark | color: Str | meaning: Str {
+  measured | "#333333"  | "as written"
+  doubtful | "#c9281c"  | "measure again"
+  derived  | "#1763b8"  | "filled in, or moved within the tolerance"
+}
+
+data Pixel { x: F64, y: F64 }
+
+fn Pixel.moved(self, heading: Heading, distance: F64) -> Pixel {
+  Pixel { x: @x + F64(heading.dx) * distance, y: @y + F64(heading.dy) * distance }
+}
+
+fn Pixel.toward(self, other: Pixel, part: F64) -> Pixel {
+  Pixel { x: @x + (other.x - @x) * part, y: @y + (other.y - @y) * part }
+}
+
+fn Pixel.coordinates(self) -> Text { "{@x.to_fixed(1)},{@y.to_fixed(1)}" }
+
+// The layers are listed from the bottom up. A wall is a thick stroke whose inner half the floor
+// hides.
+type Canvas {
+  sheet: read Sheet,
+  plan: read Plan,
+  marks: List<Mark>,
+  scale: F64,
+  wall_layer: List<Html> = [],
+  floor_layer: List<Html> = [],
+  label_layer: List<Html> = [],
+}
+
+pub fn draw(sheet: Sheet, diagnosis: Diagnosis) -> Text {
+  plan = diagnosis.plan
+  var canvas = Canvas { sheet, plan, marks: marks(sheet, diagnosis), scale: scale(plan) }
+  var left = margin, bottom = margin
+  for piece in plan.pieces() {
+    bounds = geometry.bounds(piece.flat_map(placed => placed.floor.points))
+    origin = Pixel { x: left - canvas.pixels(bounds.left), y: margin - canvas.pixels(bounds.top) }
+    for placed in piece { canvas.add_room(placed, origin) }
+    left += canvas.pixels(bounds.right - bounds.left) + 2.0 * margin
+    bottom = max(bottom, 2.0 * margin + canvas.pixels(bounds.bottom - bounds.top))
+  }
+
+  width = max(left - margin, legend_width).to_fixed(0)
+  height = (bottom + legend_height).to_fixed(0)
+  picture: Html = """
+    <svg xmlns="http://www.w3.org/2000/svg" viewBox="0 0 {width} {height}" font-family="sans-serif">
+    <rect width="{width}" height="{height}" fill="white"/>
+    {canvas.wall_layer}{canvas.floor_layer}{canvas.label_layer}{legend(sheet, plan, bottom)}</svg>
+
+    """
+  picture.text()
+}
+
+fn scale(plan: Plan) -> F64 {
+  if plan.rooms.is_empty() { return 1.0 }
+  typical_room / (plan.rooms.sum(placed => placed.floor.area()) / F64(plan.rooms.size)).sqrt()
+}
+
+// A turn has no number of its own, so it marks the wall that it ends.
+fn marks(sheet: Sheet, diagnosis: Diagnosis) -> List<Mark> {
+  var found = List.filled(sheet.measurements.size, Mark.measured)
+  for index in changes.changed_lengths(sheet, diagnosis.plan) { found[index] = :derived }
+  for correction in diagnosis.gaps.flat_map(gap => gap.corrections) {
+    match correction {
+      :length(measurement, _, _) => found[measurement] = :doubtful
+      :turn(wall) => found[sheet.walls[wall].length] = :doubtful
+    }
+  }
+
+  for index in diagnosis.misfits.flat_map(misfit => misfit.fault.suspects) {
+    found[index] = :doubtful
+  }
+
+  found
+}
+
+fn legend(sheet: Sheet, plan: Plan, top: F64) -> Html {
+  var keys = List<Html>(), notes = "Lengths are in {sheet.unit.name}."
+  baseline = (top + 36.0).to_fixed(1)
+  for index, mark in Mark.all {
+    x = margin + 150.0 * F64(index)
+    keys.push(
+      "<text x='{x}' y='{baseline}' font-size='13' fill='{mark.color}'>■ {mark.meaning}</text>\n"
+    )
+  }
+
+  if plan.pieces().size > 1 { notes.add(" Nothing fixes the pieces to each other.") }
+  missing = sheet.rooms.size - plan.rooms.size
+  if missing > 0 {
+    notes.add(" Not drawn: {missing.with_noun("room")}, as the report explains.")
+  }
+
+  """
+    <text x="{margin}" y="{(top + 14.0).to_fixed(1)}" font-size="13">{notes}</text>
+    {keys}
+
+    """
+}
+
+fn Canvas.pixels(self, length: Int) -> F64 { F64(length) * @scale }
+
+fn Canvas.add_room(edit self, placed: PlacedRoom, origin: Pixel) {
+  room = @sheet.rooms[placed.room]
+  corners = placed.floor.points.map(point => @locate(point, origin))
+  outline = corners[1..].map(corner => corner.coordinates()).join(" ")
+  stroke = 2.0 * outer_wall
+  @wall_layer.push("<polygon points='{outline}' stroke='#3b3f45' stroke-width='{stroke}'/>\n")
+  @add_floor(corners[1..], "#faf6ec")
+  for at, wall in room.walls { @add_wall(wall, corners[at], corners[at + 1]) }
+  for diagonal in @sheet.diagonals {
+    from = room.walls.find(diagonal.from) else continue
+    to = room.walls.find(diagonal.to) else continue
+    @add_line(corners[from], corners[to], @marks[diagonal.length], "5 5")
+    @add_number(diagonal.length, "", corners[from].toward(corners[to], 0.27), :east, 12)
+  }
+
+  roomiest = placed.floor.tiles.max_by(tile => min(tile.right - tile.left, tile.bottom - tile.top))
+    else panic("a floor has a tile")
+  center = @locate(Point { x: roomiest.left, y: roomiest.top }, origin)
+    .toward(@locate(Point { x: roomiest.right, y: roomiest.bottom }, origin), 0.5)
+  @add_text(room.name, center.moved(:north, 10.0), :east, 17, :measured)
+  @add_text(
+    @sheet.unit.show_area(placed.floor.area()),
+    center.moved(:south, 10.0),
+    :east,
+    12,
+    :measured,
+  )
+}
+
+fn Canvas.locate(self, point: Point, origin: Pixel) -> Pixel {
+  Pixel { x: origin.x + @pixels(point.x), y: origin.y + @pixels(point.y) }
+}
+
+fn Canvas.add_wall(edit self, index: Size, start: Pixel, end: Pixel) {
+  wall = @sheet.walls[index]
+  bearing = @plan.bearings[index] else panic("a placed room's walls have bearings")
+  (from, to) = @add_dimension_line(wall.length, start, end, bearing, wall_inset)
+  @add_number(wall.length, "{wall.name}=", from.toward(to, 0.5), bearing.along, 13)
+  for door in @sheet.doors {
+    sides = door.sides()
+    side = sides.first_where(one => one.wall == index) else continue
+    thickness =
+      sides.filter_map(one => one.thickness).first_where(one => @plan.lengths[one] is not none)
+    @add_door(side, thickness, start, bearing)
+  }
+}
+
+// A door whose place isn't known is left out.
+fn Canvas.add_door(edit self, side: Side, thickness: Size?, corner: Pixel, bearing: Bearing) {
+  near = corner.moved(bearing.along, @pixels(@plan.lengths[side.offset] else return))
+  far = near.moved(bearing.along, @pixels(@plan.lengths[side.width] else return))
+  depth = if thickness is some(known) and @plan.lengths[known] is some(length) {
+    @pixels(length)
+  } else {
+    outer_wall
+  }
+
+  @add_floor(
+    [near, far, far.moved(bearing.inward, -depth), near.moved(bearing.inward, -depth)],
+    "#e9d9b4",
+  )
+  (from, to) = @add_dimension_line(side.width, near, far, bearing, door_inset)
+  @add_number(side.width, "", from.toward(to, 0.5), bearing.along, 10)
+
+  // The doors in one wall are all measured from its start, so each distance goes beside its door.
+  _ = @add_dimension_line(side.offset, corner, near, bearing, door_inset)
+  @add_number(side.offset, "", from.moved(bearing.along, -16.0), bearing.along, 10)
+  if side.thickness is some(measured_here) and side.thickness == thickness {
+    middle = near.toward(far, 0.5).moved(bearing.inward, -depth / 2.0)
+    @add_number(measured_here, "wall ", middle, bearing.along, 9)
+  }
+}
+
+// Draws a line inside the room, with a tick at each end, and returns those ends.
+fn Canvas.add_dimension_line(
+  edit self,
+  measurement: Size,
+  start: Pixel,
+  end: Pixel,
+  bearing: Bearing,
+  inset: F64,
+) -> (Pixel, Pixel) {
+  mark = @marks[measurement]
+  (from, to) = (start.moved(bearing.inward, inset), end.moved(bearing.inward, inset))
+  @add_line(from, to, mark, "none")
+  for tip in [from, to] {
+    @add_line(tip.moved(bearing.inward, -4.0), tip.moved(bearing.inward, 4.0), mark, "none")
+  }
+
+  (from, to)
+}
+
+fn Canvas.add_number(
+  edit self,
+  measurement: Size,
+  prefix: Str,
+  at: Pixel,
+  along: Heading,
+  font_size: Int,
+) {
+  length = @plan.lengths[measurement] else panic("only a known length is drawn")
+  @add_text(prefix + show(length), at, along, font_size, @marks[measurement])
+}
+
+fn Canvas.add_floor(edit self, corners: [Pixel], color: Str) {
+  points = corners.map(corner => corner.coordinates()).join(" ")
+  @floor_layer.push("<polygon points='{points}' fill='{color}'/>\n")
+}
+
+fn Canvas.add_line(edit self, from: Pixel, to: Pixel, mark: Mark, dashes: Str) {
+  points = "{from.coordinates()} {to.coordinates()}"
+  @floor_layer.push(
+    "<polyline points='{points}' stroke='{mark.color}' stroke-opacity='0.45' stroke-dasharray='{dashes}'/>\n"
+  )
+}
+
+// The text has a halo in the floor's color, which hides the lines behind it.
+fn Canvas.add_text(edit self, text: Str, at: Pixel, along: Heading, font_size: Int, mark: Mark) {
+  angle = if along.is_horizontal() { 0 } else { -90 }
+  @label_layer.push("""
+    <text transform="translate({at.coordinates()}) rotate({angle})" y="0.35em" font-size="{font_size}"
+      text-anchor="middle" fill="{mark.color}" stroke="#faf6ec" stroke-width="3" paint-order="stroke">{text}</text>
+
+    """)
+}

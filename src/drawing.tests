@@ -1,0 +1,31 @@
+import ./helpers { room }
+import ./reader
+
+fn picture_of(text: Str) -> Text {
+  sheet = reader.parse(text)
+  draw(sheet, diagnosis.diagnose(sheet))
+}
+
+// Returns the mark of the first label with this text.
+fn mark_of(picture: Str, label: Str) -> Mark? {
+  (before, rest) = picture.cut_text(">{label}</text>")
+  _ = try rest
+  tag = try before.cut_last('<').1
+  Mark.all.first_where(mark => tag.contains(mark.color))
+}
+
+test "a room is drawn to scale" {
+  expect picture_of(room("R", "400r 100r 400r 100r"))
+    .contains("840.0,40.0 840.0,240.0 40.0,240.0 40.0,40.0")
+}
+
+test "each length is labeled, and marked if it isn't as written" {
+  extras = ["diagonal A C 509.7", "door d on A at 25 width 80"]
+  picture = picture_of(room("R", "412r 300r 421r ?r", extras))
+  expect mark_of(picture, each("A=412", "B=300", "509.7", "25", "80")) == :measured
+  expect mark_of(picture, "C=412") == :doubtful
+  expect mark_of(picture, "D=300") == :derived
+}
+
+expect picture_of(room("<b>&", "4r 3r 4r 3r")).contains(">&lt;b&gt;&amp;</text>")
+expect picture_of(room("R", "?r 3r ?r 3r")).contains("Not drawn: 1 room")
