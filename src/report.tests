@@ -67,3 +67,9 @@ test "each other problem is put in words" {
       + room("S", square, [door, "door e on C at 0 width 80"])
   ).contains("don't face each other.")
 }
+
+test "what stands in the way of a correction is measured again too" {
+  hall = room("Hall", "400r 200r 180l 300r 220r 500r", ["door d on D at 150 width 80 thickness 10"])
+  bath = room("Bath", "200r 543r 200r 534r", ["door d on D at 130 width 80"])
+  expect advice(hall + bath).contains("Bath, distance to door d (line 14)")
+}
