@@ -22,10 +22,22 @@ pub fn Heading.is_horizontal(self) -> Bool { @dy == 0 }
 
 pub data Leg { heading: Heading, length: Int }
 
+spec fn eastward(legs: [Leg]) -> Int { legs.sum(leg => leg.heading.dx * leg.length) }
+
+spec fn southward(legs: [Leg]) -> Int { legs.sum(leg => leg.heading.dy * leg.length) }
+
 // Returns `start`, and then the end of each leg.
 pub fn walk(start: Point, legs: [Leg]) -> List<Point> {
+  claim result.size == legs.size + 1 and result[0] == start
+  claim result[legs.size].x == start.x + eastward(legs)
+  claim result[legs.size].y == start.y + southward(legs)
+
   var at = start, points: List<Point> = [start]
-  for leg in legs {
+  for index, leg in legs {
+    invariant points.size == index + 1 and points[0] == start and points[index] == at
+    invariant at.x == start.x + eastward(legs[..index])
+      and at.y == start.y + southward(legs[..index])
+
     at = Point { x: at.x + leg.heading.dx * leg.length, y: at.y + leg.heading.dy * leg.length }
     points.push(at)
   }
@@ -55,8 +67,19 @@ fn Rectangle.touches(self, other: Rectangle) -> Bool {
   @left <= other.right and other.left <= @right and @top <= other.bottom and other.top <= @bottom
 }
 
+// Whether it covers the smallest square whose top left corner is at (x, y).
+pub spec fn Rectangle.covers(self, x: Int, y: Int) -> Bool {
+  @left <= x < @right and @top <= y < @bottom
+}
+
 // Rectangles that only share an edge don't overlap.
 fn Rectangle.overlaps(self, other: Rectangle) -> Bool {
+  claim result == any x: Int, y: Int { @covers(x, y) and other.covers(x, y) }
+
+  spec x = max(@left, other.left)
+  spec y = max(@top, other.top)
+  prove (@covers(x, y) and other.covers(x, y))
+    == (x < min(@right, other.right) and y < min(@bottom, other.bottom))
   max(@left, other.left) < min(@right, other.right)
     and max(@top, other.top) < min(@bottom, other.bottom)
 }
@@ -79,9 +102,12 @@ pub fn first_crossing(points: [Point]) -> (Size, Size)? {
 
 // What a closed walk encloses, cut into rectangles. The first of the points is also the last.
 pub type Floor { pub readonly points: List<Point>, pub readonly tiles: List<Rectangle> }
+  claim @points.size > 0 and @points[0] == @points[@points.size - 1]
 
 // Returns none unless the legs lead back to `start`.
 pub fn Floor.enclosed_by(start: Point, legs: [Leg]) -> Floor? {
+  claim (result is not none) == (eastward(legs) == 0 and southward(legs) == 0)
+
   points = walk(start, legs)
   if points[points.size - 1] != start { return none }
   Floor { points, tiles: cut_into_tiles(points) }
@@ -111,6 +137,16 @@ pub fn Floor.area(self) -> F64 {
   @tiles.sum(tile => F64(tile.right - tile.left) * F64(tile.bottom - tile.top))
 }
 
+pub spec fn Floor.is_apart_from(self, other: Floor) -> Bool {
+  every mine in @tiles {
+    every theirs in other.tiles {
+      every x: Int, y: Int { not (mine.covers(x, y) and theirs.covers(x, y)) }
+    }
+  }
+}
+
 pub fn Floor.overlaps(self, other: Floor) -> Bool {
+  claim result == not @is_apart_from(other)
+
   @tiles.any(mine => other.tiles.any(theirs => mine.overlaps(theirs)))
 }

@@ -16,6 +16,16 @@ pub type Plan {
   pub readonly lengths: List<Int?>,
   pub readonly needed: List<Size>,
 }
+  claim are_apart(@rooms)
+
+// No spot lies on the floors of two rooms.
+spec fn are_apart(rooms: [PlacedRoom]) -> Bool {
+  every j in 0..rooms.size {
+    every i in 0..j {
+      if rooms[i].piece == rooms[j].piece { rooms[i].floor.is_apart_from(rooms[j].floor) }
+    }
+  }
+}
 
 pub data Overlap { first_room: Size, second_room: Size }
 
@@ -25,6 +35,9 @@ pub fn Plan.new(
   take lengths: List<Int?>,
   take needed: List<Size>,
 ) -> Plan {
+  claim succeeds == are_apart(old rooms)
+  claim if succeeds { result.rooms == old rooms }
+
   for j, second in rooms {
     for first in rooms[..j] {
       if first.piece == second.piece and first.floor.overlaps(second.floor) {

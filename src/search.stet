@@ -83,6 +83,10 @@ fn fit_avoiding(
 
 // The plan is laid out from just the numbers that the user will be shown.
 fn attempt(sheet: Sheet, rooms: [Size], take picks: List<Candidate>) -> Fit fails Fault {
+  claim if succeeds {
+    every correction in result.corrections { result.plan.has_room(correction.room(sheet)) }
+  }
+
   check_distinct(sheet, picks)
   corrections = fill_blanks(sheet, rooms, picks)
   plan = layout.lay_out(sheet, corrected(sheet, corrections), rooms)
