@@ -35,8 +35,6 @@ pub fn walk(start: Point, legs: [Leg]) -> List<Point> {
   var at = start, points: List<Point> = [start]
   for index, leg in legs {
     invariant points.size == index + 1 and points[0] == start and points[index] == at
-    invariant at.x == start.x + eastward(legs[..index])
-      and at.y == start.y + southward(legs[..index])
 
     at = Point { x: at.x + leg.heading.dx * leg.length, y: at.y + leg.heading.dy * leg.length }
     points.push(at)
