@@ -151,5 +151,9 @@ test "the tape's own error raises no alarm, and hides no slip" (
   at = room.walls[rng.below(room.walls.size)].length
   slipped = miscopied(edit rng, sketch, at)
   if (slipped.numbers[at] - sketch.numbers[at]).abs() <= 40 { return }
-  expect diagnose(slipped, 20).gaps[0].corrections.any(fix => applied(slipped, fix) == some(sketch))
+  offered = diagnose(slipped, 20).gaps[0].corrections.filter_map(fix => applied(slipped, fix))
+  expect offered.has(sketch)
+
+  // Whichever correction is copied onto the sheet, the next run has nothing more to say.
+  expect offered.all(other => diagnose(other, 20).is_settled())
 }

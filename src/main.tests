@@ -1,4 +1,5 @@
 // These tests run the real main on a simulated machine.
+import random
 import server/scenarios { CommandResult, read_file, run_command, start_command }
 import ./helpers { room }
 
@@ -76,4 +77,38 @@ test "a reader that goes away ends the tool with 141" with scenarios {
     process.close_output()
     expect process.wait_for_exit(1m) == 141
   })
+}
+
+const example: Str = embed "../examples/apartment.txt"
+
+// Does all that the command does with a sheet that can be read. It mustn't panic or hang.
+fn process(text: Str) {
+  sheet = reader.parse(text) catch _ { return }
+  found = diagnosis.diagnose(sheet)
+  expect report.write(sheet, found).contains("MEASURE AGAIN: nothing") == found.is_settled()
+  expect drawing.draw(sheet, found).ends_with("</svg>\n")
+}
+
+test "a damaged sheet is refused or diagnosed" (position: u16, new_byte: u8?) {
+  var input = copy example.bytes
+  index = Int(position) % input.size
+  if new_byte is some(byte) { input[index] = byte } else { input.truncate(index) }
+  process(input.utf8_lossy())
+}
+
+const odd_lengths: [Str] = ["?", "?", "0", "0.001", "1", "80", "300", "999999.999"]
+
+test "a sheet with odd lengths and turns is diagnosed" (seed: u32, edit_count: u8) {
+  set_time_limit(120s)
+  var rng = random.new(seed)
+  var lines = example.lines().map(line => line.words().map(word => Text(word)))
+  for _ in 0..edit_count % 40 {
+    edit words = lines[rng.below(lines.size)]
+    if words.is_empty() { continue }
+    edit word = words[rng.below(words.size)]
+    if word == "right" { word = "left" }
+    if word[0].is_digit() { word = odd_lengths[rng.below(odd_lengths.size)] }
+  }
+
+  process(lines.map(words => words.join(" ")).join("\n"))
 }

@@ -14,6 +14,8 @@ pub table Slip   | description: Str {
 // Returns each other length that one slip of the pen would turn into `written`, with the likeliest
 // such slip.
 pub fn originals(written: Str, value: Amount) -> Map<Amount, Slip> {
+  require written.is_ascii()
+
   var found = Map<Amount, Slip>()
   for slip in Slip.all {
     for spelling in spellings(written, value, slip) {

@@ -1,0 +1,50 @@
+#!/usr/bin/env python3
+# Runs the built program, $PROGRAM, on a building of 400 rooms with three slips in it.
+import os
+import subprocess
+import xml.dom.minidom
+
+ACROSS = 20
+widths = [310 + 7 * column for column in range(ACROSS)]
+depths = [280 + 9 * row for row in range(ACROSS)]
+
+lines = []
+for y, depth in enumerate(depths):
+    for x, width in enumerate(widths):
+        lines.append(f"room R{x}-{y}")
+        for name, length in zip("ABCD", [width, depth, width, depth]):
+            lines.append(f"wall {name} {length} right")
+        if x + 1 < ACROSS:
+            lines.append(f"door e{x}-{y} on B at 50 width 80 thickness 10")
+        if x > 0:
+            lines.append(f"door e{x - 1}-{y} on D at {depth - 130} width 80")
+        if y + 1 < ACROSS:
+            lines.append(f"door s{x}-{y} on C at 60 width 80 thickness 12")
+        if y > 0:
+            lines.append(f"door s{x}-{y - 1} on A at {width - 140} width 80")
+
+
+def run():
+    command = [os.environ["PROGRAM"], "-", "--svg", "plan.svg"]
+    return subprocess.run(command, input="\n".join(lines), capture_output=True, encoding="utf-8")
+
+
+def miscopy(room, below, right, wrong):
+    index = lines.index(f"room {room}") + below
+    assert right in lines[index]
+    lines[index] = lines[index].replace(right, wrong)
+
+
+sound = run()
+assert sound.returncode == 0 and "CHANGED FROM THE SHEET: nothing" in sound.stdout, sound.stderr
+
+miscopy("R2-3", 1, "324", "342")
+miscopy("R15-9", 2, "right", "left")
+miscopy("R7-17", 5, "at 50", "at 80")
+slipped = run()
+assert slipped.returncode == 1, slipped.stderr
+advice = slipped.stdout.split("MEASURE AGAIN")[1]
+for correction in ["342 -> 324 (digits", "left -> right (turn", "80 -> 50 (one digit"]:
+    assert correction in advice, advice
+assert "Not on the plan" not in slipped.stdout
+xml.dom.minidom.parse("plan.svg")
