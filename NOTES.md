@@ -17,3 +17,25 @@
 4. If several corrections fit, I'm shown all of them.
 5. A missing length is filled in only if my other measurements force it. It's never guessed.
 6. A sheet that's right is never called wrong.
+
+## Other rules that a user would notice
+- The tolerance applies to each gap as a whole, however many measurements add up to it.
+- A gap within the tolerance is taken up by the room's longest wall on that axis, or in a loop of
+  doors by the longest distance or thickness. It's reported, but isn't a reason to measure again.
+- A door may run past a corner by up to the tolerance. Two doors in one wall aren't compared.
+- Overlap is between floors, with no tolerance. Rooms may touch.
+- Rooms that no chain of doors fixes to each other are separate pieces, drawn side by side. Overlap
+  can't be checked between pieces, or with a room that isn't on the plan.
+- Each piece is turned so that the first wall of its earliest room runs east, which is left to
+  right on the page. The sheet says nothing of true north.
+- Rooms that close by themselves are trusted first. Among equals, it's the later room on the sheet
+  that's left off the plan.
+- A room that needs two corrections to join the plan gets none, even if the second is to a door.
+- A room gets no correction unless all its walls would then be known.
+- A "misread" length isn't shown if a named slip gives the same measurement a value within the
+  tolerance of it.
+- A diagonal fills in a length only when one side of its right triangle is already known, and only
+  one of the two mirror positions makes a room. Two diagonals aren't solved as a pair of equations,
+  and an overlap doesn't choose between the positions. Such lengths are listed to be measured.
+- What's worked out from a diagonal is rounded to 1 mm, or 1/8 inch.
+- Of missing lengths that would force each other, only one is listed to be measured.
