@@ -1,6 +1,7 @@
 // The whole diagnosis, on made-up apartments, against the plain judge in model.tests.
-import random { Rng }
+import random
 import ./diagnosis { Diagnosis }
+import ./mistakes { miscopied, neighbors, with_slip }
 import ./model { Sketch, apartment }
 import ./reader
 import ./search { Correction }
@@ -12,55 +13,11 @@ fn diagnose(sketch: Sketch, tolerance: Int, missing: [Int] = []) -> Diagnosis {
   diagnosis.diagnose(reader.parse(sketch.sheet(tolerance, missing)))
 }
 
-fn with_number(sketch: Sketch, at: Int, number: Int) -> Sketch {
-  var changed = copy sketch
-  changed.numbers[at] = number
-  changed
-}
-
-fn with_turn_reversed(sketch: Sketch, at: Int) -> Sketch {
-  var changed = copy sketch
-  changed.turns[at] *= -1
-  changed
-}
-
-// Returns none if the correction isn't a whole number, as no sketch's are.
-fn applied(sketch: Sketch, correction: Correction) -> Sketch? {
+fn applied(sketch: Sketch, correction: Correction) -> Sketch {
   match correction {
-    :length(at, value, _) if value % 1000 == 0 => with_number(sketch, at, value / 1000)
-    :length(_, _, _) => none
-    :turn(at) => with_turn_reversed(sketch, at)
+    :length(at, value, _) => sketch.with_number(at, value)
+    :turn(at) => sketch.with_turn_reversed(at)
   }
-}
-
-// The numbers of as many digits that have one digit different, or two neighbors swapped.
-fn lookalikes(number: Int) -> List<Int> {
-  digits = "{number}".size
-  var found = List<Int>()
-  for place in 0..digits {
-    unit = 10.pow(place)
-    digit = number / unit % 10
-    for other in 0..=9 { found.push(number + (other - digit) * unit) }
-    if place + 1 < digits {
-      found.push(number + (digit - number / unit / 10 % 10) * 9 * unit)
-    }
-  }
-
-  found.filter(other => other != number and "{other}".size == digits)
-}
-
-fn miscopied(edit rng: Rng, sketch: Sketch, at: Int) -> Sketch {
-  with_number(sketch, at, rng.choice(lookalikes(sketch.numbers[at])) else panic("there are some"))
-}
-
-// Every sketch that's one such slip, or one reversed turn, away.
-fn neighbors(sketch: Sketch) -> List<Sketch> {
-  var found = List.filled_by(sketch.turns.size, at => with_turn_reversed(sketch, at))
-  for at, number in sketch.numbers {
-    found += lookalikes(number).map(other => with_number(sketch, at, other))
-  }
-
-  found
 }
 
 test "after one slip, every correction fits, and every one that fits is shown" (
@@ -72,17 +29,12 @@ test "after one slip, every correction fits, and every one that fits is shown" (
   var rng = random.new(seed)
   truth = apartment(edit rng, across, down, 1)
   expect truth.is_plan()
-  sketch = if rng.chance(0.15) {
-    with_turn_reversed(truth, rng.below(truth.turns.size))
-  } else {
-    miscopied(edit rng, truth, rng.below(truth.numbers.size))
-  }
-
+  sketch = with_slip(edit rng, truth)
   found = diagnose(sketch, 0)
   expect found.is_settled() == sketch.is_plan()
   if sketch.is_plan() { return }
   expect found.gaps.size == 1 and found.misfits.is_empty()
-  offered = found.gaps[0].corrections.filter_map(correction => applied(sketch, correction))
+  offered = found.gaps[0].corrections.map(correction => applied(sketch, correction))
   expect offered.all(other => other.is_plan())
   expect offered.has(truth)
   expect neighbors(sketch).all(other => offered.has(other) or not other.is_plan())
@@ -103,14 +55,12 @@ test "with a slip in each of two rooms, just the corrections that fit in pairs a
   expect found.gaps.size == 2 and found.misfits.is_empty()
   for gap in 0..2 {
     for mine in found.gaps[gap].corrections {
-      half = applied(sketch, mine) else panic("a wall's correction is a whole number")
-      expect found.gaps[1 - gap].corrections.any(theirs => {
-        applied(half, theirs) is some(whole) and whole.is_plan()
-      })
+      half = applied(sketch, mine)
+      expect found.gaps[1 - gap].corrections.any(theirs => applied(half, theirs).is_plan())
     }
   }
 
-  offered = found.gaps.flat_map(gap => gap.corrections).filter_map(fix => applied(sketch, fix))
+  offered = found.gaps.flat_map(gap => gap.corrections).map(fix => applied(sketch, fix))
   for half in neighbors(sketch) {
     if not half.is_room(rooms[0]) { continue }
     can_be_finished = neighbors(half).any(whole => whole.is_room(rooms[1]) and whole.is_plan())
@@ -129,7 +79,7 @@ test "what's filled in is what was there" (seed: u32, across: Across, down: Down
   expect found.gaps.is_empty() and found.misfits.is_empty()
   for at, length in found.plan.lengths {
     if length is some(drawn) {
-      expect (drawn - truth.numbers[at] * 1000).abs() <= blur * 1000
+      expect (drawn - truth.numbers[at]).abs() <= blur * truth.notation.mark
     }
   }
 
@@ -144,14 +94,14 @@ test "the tape's own error raises no alarm, and hides no slip" (
 ) {
   set_time_limit(120s)
   var rng = random.new(seed), sketch = apartment(edit rng, across, down, 100)
-  for edit number in sketch.numbers { number += rng.between(-1, 1) }
+  for edit number in sketch.numbers { number += rng.between(-1, 1) * sketch.notation.mark }
   expect diagnose(sketch, 20).is_settled()
 
   room = sketch.rooms[rng.below(sketch.rooms.size)]
   at = room.walls[rng.below(room.walls.size)].length
   slipped = miscopied(edit rng, sketch, at)
-  if (slipped.numbers[at] - sketch.numbers[at]).abs() <= 40 { return }
-  offered = diagnose(slipped, 20).gaps[0].corrections.filter_map(fix => applied(slipped, fix))
+  if (slipped.numbers[at] - sketch.numbers[at]).abs() <= 40 * sketch.notation.mark { return }
+  offered = diagnose(slipped, 20).gaps[0].corrections.map(fix => applied(slipped, fix))
   expect offered.has(sketch)
 
   // Whichever correction is copied onto the sheet, the next run has nothing more to say.

@@ -8,13 +8,48 @@ pub data SketchWall { length: Int, turn: Int }
 pub data SketchDoor { name: Int, wall: Int, offset: Int, width: Int, thickness: Int }
 pub data SketchRoom { walls: List<SketchWall>, diagonal: Int?, doors: List<SketchDoor> }
 
-// `numbers` and `turns` are in the order of the sheet. A right turn is 1, and a left one is -1.
-// A room's diagonal runs from its first corner to its third.
-pub data Sketch { numbers: List<Int> = [], turns: List<Int> = [], rooms: List<SketchRoom> = [] }
+// `mark` is the finest mark on the tape, in thousandths of the unit.
+pub table Notation | mark: Int | decimals: Int {
+  mm               | 1000      | 0
+  cm               | 100       | 1
+  m                | 1         | 3
+  inches           | 125       | 3
+}
 
+// `numbers` and `turns` are in the order of the sheet. A number counts thousandths of the unit. A
+// right turn is 1, and a left one is -1. A room's diagonal runs from its first corner to its third.
+pub data Sketch {
+  notation: Notation,
+  numbers: List<Int> = [],
+  turns: List<Int> = [],
+  rooms: List<SketchRoom> = [],
+}
+
+pub fn Notation.write(self, number: Int) -> Text {
+  fraction = (number % 1000).zero_pad(3)
+  decimals = if number % 10.pow(3 - @decimals) == 0 { @decimals } else { 3 }
+  if decimals == 0 { "{number / 1000}" } else { "{number / 1000}.{fraction[..decimals]}" }
+}
+
+pub fn read_number(written: Str) -> Int? { (try written.to_float() * 1000.0).round().to_int() }
+
+pub fn Sketch.with_number(self, at: Int, number: Int) -> Sketch {
+  var changed = copy self
+  changed.numbers[at] = number
+  changed
+}
+
+pub fn Sketch.with_turn_reversed(self, at: Int) -> Sketch {
+  var changed = copy self
+  changed.turns[at] *= -1
+  changed
+}
+
+// `tolerance` counts marks, so 20 is the default of a metric sheet.
 pub fn Sketch.sheet(self, tolerance: Int, missing: [Int] = []) -> Text {
-  words = List.filled_by(@numbers.size, at => if missing.has(at) { "?" } else { "{@numbers[at]}" })
-  var text = "units mm\ntolerance {tolerance}\n"
+  var words = @numbers.map(number => @notation.write(number))
+  for at in missing { words[at] = "?" }
+  var text = "units {@notation.name}\ntolerance {@notation.write(tolerance * @notation.mark)}\n"
   for index, room in @rooms {
     text.add("room R{index}\n")
     for at, wall in room.walls {
@@ -52,17 +87,18 @@ fn Spot.way_to(self, other: Spot) -> Spot {
 
 data Doorway { name: Int, jambs: [Spot; 2], thickness: Int }
 
-fn Sketch.add_number(edit self, number: Int) -> Int {
-  @numbers.push(number)
+fn Sketch.add_number(edit self, marks: Int) -> Int {
+  @numbers.push(marks * @notation.mark)
   @numbers.size - 1
 }
 
 // A grid of rooms with notched corners, all joined by doors, which often form loops. Every length
-// is a multiple of `scale`, apart from the diagonals.
+// is a multiple of `scale` marks, apart from the diagonals.
 pub fn apartment(edit rng: Rng, columns: Int, rows: Int, scale: Int) -> Sketch {
   xs = spans(edit rng, columns, scale)
   ys = spans(edit rng, rows, scale)
-  var doorways = List.filled(columns * rows, List<Doorway>()), sketch = Sketch {}
+  var doorways = List.filled(columns * rows, List<Doorway>())
+  var sketch = Sketch { notation: Notation.all[rng.below(Notation.all.size)] }
   for room in 0..columns * rows {
     (column, row) = (room % columns, room / columns)
     if column > 0 {
@@ -178,19 +214,37 @@ fn Sketch.trace(self, room: SketchRoom, first: Int, start: Spot, first_way: Spot
   if at == start and way == first_way { corners } else { none }
 }
 
-pub fn Sketch.is_room(self, room: SketchRoom) -> Bool {
-  corners = @trace(room, 0, Spot { x: 0, y: 0 }, Spot { x: 1, y: 0 }) else return false
-  if room.diagonal is some(length) and @numbers[length] != corners[0].distance(corners[2]) {
-    return false
-  }
+// The distance between two spots, to the nearest mark.
+fn Sketch.taped(self, from: Spot, to: Spot) -> Int {
+  marks = F64(from.x - to.x).hypot(F64(from.y - to.y)) / F64(@notation.mark)
+  @notation.mark * (marks.round().to_int() else panic("a sketch is small"))
+}
 
-  var visited = Set<Spot>()
-  for at, corner in corners {
-    next = corners[(at + 1) % corners.size]
+// Whether a walk around the corners never visits a spot twice. Only the order of the coordinates
+// matters, so each is replaced by its rank, which keeps the walk short.
+fn is_simple(corners: [Spot]) -> Bool {
+  ranked = corners.map(corner => Spot {
+    x: corners.count(other => other.x < corner.x),
+    y: corners.count(other => other.y < corner.y),
+  })
+
+  var visited = Set<Spot>(), steps = 0
+  for at, corner in ranked {
+    next = ranked[(at + 1) % ranked.size]
+    steps += corner.distance(next)
     for step in 0..corner.distance(next) { visited.add(corner.plus(corner.way_to(next), step)) }
   }
 
-  visited.size == room.walls.sum(wall => @numbers[wall.length]) and room.doors.all(door => {
+  visited.size == steps
+}
+
+pub fn Sketch.is_room(self, room: SketchRoom) -> Bool {
+  corners = @trace(room, 0, Spot { x: 0, y: 0 }, Spot { x: 1, y: 0 }) else return false
+  if room.diagonal is some(length) and @numbers[length] != @taped(corners[0], corners[2]) {
+    return false
+  }
+
+  is_simple(corners) and room.doors.all(door => {
     end = @numbers[door.offset] + @numbers[door.width]
     @numbers[door.width] > 0
       and @numbers[door.thickness] > 0

@@ -1,0 +1,63 @@
+// What goes wrong between an apartment and its sheet. This uses none of the program's code.
+import random { Rng }
+import ./model { Notation, Sketch, read_number }
+
+// The numbers that a slip which README.md names would turn into this one.
+pub fn lookalikes(notation: Notation, number: Int) -> List<Int> {
+  written = notation.write(number)
+  var spellings = List<Text>()
+  for at in 0..=written.size {
+    (before, rest) = (written[..at], written[at..])
+    for digit in 0..=9 { spellings.push("{before}{digit}{rest}") }
+    if rest.is_empty() or rest.starts_with(".") { continue }
+    for digit in 0..=9 { spellings.push("{before}{digit}{rest[1..]}") }
+    spellings.push("{before}{rest[1..]}")
+    next = if rest[1..].starts_with(".") { 2 } else { 1 }
+    if next < rest.size {
+      spellings.push("{before}{rest[next..next + 1]}{rest[1..next]}{rest[..1]}{rest[next + 1..]}")
+    }
+  }
+
+  var found = spellings.filter(spelling => is_natural(spelling)).filter_map(one => read_number(one))
+  for factor in [10, 100, 1000] {
+    found.push(number * factor)
+    if number % factor == 0 { found.push(number / factor) }
+  }
+
+  Set.of(found).keys().filter(other => other != number and other < 1_000_000_000)
+}
+
+fn is_natural(spelling: Str) -> Bool {
+  (whole, fraction) = spelling.cut('.')
+  whole.to_int() is some(units) and "{units}" == whole and 1 <= (fraction else "0").size <= 3
+}
+
+// Most slips keep the number of digits, and those are the hardest to find.
+pub fn miscopied(edit rng: Rng, sketch: Sketch, at: Int) -> Sketch {
+  right = sketch.numbers[at]
+  keeps_size = rng.chance(0.6)
+  loop {
+    wrong = rng.choice(lookalikes(sketch.notation, right)) else panic("there are some")
+    is_resized = sketch.notation.write(wrong).size != sketch.notation.write(right).size
+    if keeps_size and is_resized { continue }
+    if lookalikes(sketch.notation, wrong).has(right) { return sketch.with_number(at, wrong) }
+  }
+}
+
+pub fn with_slip(edit rng: Rng, sketch: Sketch) -> Sketch {
+  if rng.chance(0.15) {
+    return sketch.with_turn_reversed(rng.below(sketch.turns.size))
+  }
+
+  miscopied(edit rng, sketch, rng.below(sketch.numbers.size))
+}
+
+// Every sketch that's one such slip, or one reversed turn, away.
+pub fn neighbors(sketch: Sketch) -> List<Sketch> {
+  var found = List.filled_by(sketch.turns.size, at => sketch.with_turn_reversed(at))
+  for at, number in sketch.numbers {
+    found += lookalikes(sketch.notation, number).map(other => sketch.with_number(at, other))
+  }
+
+  found
+}
