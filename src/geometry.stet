@@ -61,8 +61,10 @@ pub fn bounds(points: [Point]) -> Rectangle {
   Rectangle.between(low, high)
 }
 
-fn Rectangle.touches(self, other: Rectangle) -> Bool {
-  @left <= other.right and other.left <= @right and @top <= other.bottom and other.top <= @bottom
+// Whether they'd still touch if either were moved by as much as `leeway`.
+fn Rectangle.touches(self, other: Rectangle, leeway: Int) -> Bool {
+  min(other.right - @left, @right - other.left) >= leeway
+    and min(other.bottom - @top, @bottom - other.top) >= leeway
 }
 
 // Whether it covers the smallest square whose top left corner is at (x, y).
@@ -82,14 +84,15 @@ fn Rectangle.overlaps(self, other: Rectangle) -> Bool {
     and max(@top, other.top) < min(@bottom, other.bottom)
 }
 
-// Returns the positions of two legs of a closed walk that meet, though they aren't neighbors.
-pub fn first_crossing(points: [Point]) -> (Size, Size)? {
+// Returns the positions of two legs of a closed walk that meet, though they aren't neighbors, and
+// that moving the corners by `leeway` wouldn't part.
+pub fn first_crossing(points: [Point], leeway: Int = 0) -> (Size, Size)? {
   last = points.size - 2
   for i in 0..last {
     leg = Rectangle.between(points[i], points[i + 1])
     for j in i + 2..=last {
       are_neighbors = i == 0 and j == last
-      if not are_neighbors and leg.touches(Rectangle.between(points[j], points[j + 1])) {
+      if not are_neighbors and leg.touches(Rectangle.between(points[j], points[j + 1]), leeway) {
         return (i, j)
       }
     }

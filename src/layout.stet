@@ -33,6 +33,7 @@ type Frame {
   ties: Ties,
   spans: List<Span> = [],
   clearances: List<Clearance> = [],
+  excused: Blurs = Map(),  // What the checks overlook. It's empty, except in a trial.
 }
 
 // Lays out these rooms, as if the sheet had no others.
@@ -128,7 +129,7 @@ fn Frame.check_sizes(self) {
   for span in @spans {
     forced = @length(span) else continue
     shortest = if span.kind is :offset { -Int(@sheet.tolerance) } else { 1 }
-    if forced < shortest {
+    if forced < shortest and shortest - forced > @leeway([span.from, span.to]) {
       fail @fault(:too_short(span.measurement, forced), [span.from, span.to])
     }
   }
@@ -136,7 +137,7 @@ fn Frame.check_sizes(self) {
   for clearance in @clearances {
     end = @sheet.walls[clearance.wall].next
     excess = clearance.sign * (@ties.distance(end, clearance.jamb) else continue)
-    if excess > @sheet.tolerance {
+    if excess > @sheet.tolerance and excess - @sheet.tolerance > @leeway([end, clearance.jamb]) {
       fail @fault(:door_past_corner(clearance.door, clearance.wall, excess), [end, clearance.jamb])
     }
   }
@@ -155,7 +156,7 @@ fn Frame.place(self, room: Size) -> PlacedRoom? {
   y = @ties.place(y_line)
   floor = Floor.enclosed_by(Point { x: x.coordinate, y: y.coordinate }, legs)
     else panic("lengths that are differences of coordinates add up to nothing")
-  if geometry.first_crossing(floor.points) is some((i, j)) {
+  if geometry.first_crossing(floor.points, @leeway(walls)) is some((i, j)) {
     fail @fault(:crossing(walls[i], walls[j]), walls)
   }
 

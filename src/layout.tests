@@ -98,10 +98,9 @@ test "a diagonal checks a room" {
 
 test "a diagonal forces two opposite walls" {
   expect lengths_of(room("R", "?r 300r ?r 300r", ["diagonal B D 500"])) == "400 300 400 300 500"
-  expect plan_of(room("R", "?r 300r ?r 300r", ["diagonal B D {each(290, 300)}"])) fails Fault {
-    problem: :impossible_diagonal(4),
-    suspects: [1, 4],
-  }
+  expect plan_of(room("R", "?r 300r ?r 300r", [
+    "diagonal B D {each("290", "297.9")}",
+  ])) fails Fault { problem: :impossible_diagonal(4), suspects: [1, 4] }
 }
 
 test "a diagonal that two rooms would fit forces nothing, until another tells them apart" {
@@ -116,4 +115,34 @@ test "the widest triangle gives a missing length" {
   // By itself, the short diagonal would make wall C 36.1 long.
   text = room("R", "?r 300r ?l 100r 360r 400r", ["diagonal B D 302.2", "diagonal A C 500"])
   expect lengths_of(text) == "400 300 40 100 360 400 302.7 500"
+}
+
+test "a diagonal that runs nearly along a wall is no fault, and forces nothing" {
+  // Wall B is 16, but anything up to 40 would make a diagonal within the tolerance of these.
+  text = room("R", "452l ?r 26l ?l 478l 265l", ["diagonal D A {each(478, 479, 480)}"])
+  expect lengths_of(text) == "452 ? 26 ? 478 265 ?" and plan_of(text).needed == [1]
+  expect plan_of(room("R", "?r 300r ?r 300r", ["diagonal B D {each(298, 300)}"])).needed == [0]
+}
+
+test "a smaller tolerance lets a thinner triangle force a length" {
+  text = room("R", "?r 600r ?r 600r", ["diagonal A C 606.7"])
+  expect lengths_of(text) == "? 600 ? 600 ?"
+  expect lengths_of("tolerance 0.2\n{text}") == "89.9 600 89.9 600 606.7"
+}
+
+test "error that a triangle has magnified is no fault, but a larger one is" {
+  // The diagonal makes wall A 145.7, and allows it to be as much as 153.4.
+  walls = "?r 540r ?r 540r"
+  diagonal = "diagonal A C 559.3"
+  expect plan_of(room("R", walls, [diagonal, "door d on A at 75 width 80"])).needed == [0]
+  expect plan_of(room("R", walls, [diagonal, "door d on A at 76 width 80"])) fails Fault { .. }
+  expect plan_of(room("R", walls, [diagonal, "diagonal B D 563.3"])).needed == [0]
+  expect plan_of(room("R", walls, [diagonal, "diagonal B D 564"])) fails Fault { .. }
+}
+
+test "walls that cross by less than a triangle's error are no fault" {
+  // The notch is 597 deep, and the diagonals make the room 596.4 and 581.7 deep.
+  walls = "900r ?r 300r 597l 300l 597r 300r ?r"
+  expect plan_of(room("R", walls, ["diagonal A C 1079.7"])).needed == [1]
+  expect plan_of(room("R", walls, ["diagonal A C 1071.6"])) fails Fault { .. }
 }
