@@ -1,13 +1,14 @@
 // The whole diagnosis, on made-up apartments, against the plain judge in model.tests.
 import random
+import ./builder { apartment }
 import ./diagnosis { Diagnosis }
 import ./mistakes { miscopied, neighbors, with_slip }
-import ./model { Sketch, apartment }
+import ./model { Sketch }
 import ./reader
 import ./search { Correction }
 
-type Across = Int where 1 <= it <= 3
-type Down = Int where 1 <= it <= 2
+type RoomCount = Int where 1 <= it <= 12
+type FewRooms = Int where 2 <= it <= 4
 
 fn diagnose(sketch: Sketch, tolerance: Int, missing: [Int] = []) -> Diagnosis {
   diagnosis.diagnose(reader.parse(sketch.sheet(tolerance, missing)))
@@ -22,12 +23,11 @@ fn applied(sketch: Sketch, correction: Correction) -> Sketch {
 
 test "after one slip, every correction fits, and every one that fits is shown" (
   seed: u32,
-  across: Across,
-  down: Down,
+  room_count: RoomCount,
 ) {
   set_time_limit(120s)
   var rng = random.new(seed)
-  truth = apartment(edit rng, across, down, 1)
+  truth = apartment(edit rng, room_count, 1)
   expect truth.is_plan()
   sketch = with_slip(edit rng, truth)
   found = diagnose(sketch, 0)
@@ -42,10 +42,10 @@ test "after one slip, every correction fits, and every one that fits is shown" (
 
 test "with a slip in each of two rooms, just the corrections that fit in pairs are shown" (
   seed: u32,
-  down: Down,
+  room_count: FewRooms,
 ) {
   set_time_limit(120s)
-  var rng = random.new(seed), sketch = apartment(edit rng, 2, down, 1)
+  var rng = random.new(seed), sketch = apartment(edit rng, room_count, 1)
   rooms = rng.sample(sketch.rooms, 2)
   for room in rooms {
     sketch = miscopied(edit rng, sketch, room.walls[rng.below(room.walls.size)].length)
@@ -68,13 +68,13 @@ test "with a slip in each of two rooms, just the corrections that fit in pairs a
   }
 }
 
-test "what's filled in is what was there" (seed: u32, across: Across, down: Down) {
+test "what's filled in is what was there" (seed: u32, room_count: RoomCount) {
   var rng = random.new(seed)
-  truth = apartment(edit rng, across, down, 100)
+  truth = apartment(edit rng, room_count, 100)
   missing = List.filled_by(rng.below(truth.numbers.size / 2), _ => rng.below(truth.numbers.size))
 
   // A diagonal is written to the nearest 1, which blurs a length that's worked out from it.
-  blur = if truth.rooms.any(room => room.diagonal is not none) { 20 } else { 0 }
+  blur = if truth.rooms.any(room => not room.diagonals.is_empty()) { 20 } else { 0 }
   found = diagnose(truth, blur, missing)
   expect found.gaps.is_empty() and found.misfits.is_empty()
   for at, length in found.plan.lengths {
@@ -87,14 +87,13 @@ test "what's filled in is what was there" (seed: u32, across: Across, down: Down
   expect diagnose(truth, blur, still_missing).plan.lengths.all(length => length is not none)
 }
 
-test "the tape's own error raises no alarm, and hides no slip" (
-  seed: u32,
-  across: Across,
-  down: Down,
-) {
+test "the tape's own error raises no alarm, and hides no slip" (seed: u32, room_count: RoomCount) {
   set_time_limit(120s)
-  var rng = random.new(seed), sketch = apartment(edit rng, across, down, 100)
-  for edit number in sketch.numbers { number += rng.between(-1, 1) * sketch.notation.mark }
+  var rng = random.new(seed), sketch = apartment(edit rng, room_count, 100)
+  for edit number in sketch.numbers {
+    number = max(number + rng.between(-1, 1) * sketch.notation.mark, 0)
+  }
+
   expect diagnose(sketch, 20).is_settled()
 
   room = sketch.rooms[rng.below(sketch.rooms.size)]
@@ -106,4 +105,18 @@ test "the tape's own error raises no alarm, and hides no slip" (
 
   // Whichever correction is copied onto the sheet, the next run has nothing more to say.
   expect offered.all(other => diagnose(other, 20).is_settled())
+}
+
+test "the made-up apartments have every kind of thing that a sheet can" {
+  var rng = random.new(1)
+  sketches = List.filled_by(30, _ => apartment(edit rng, 8, 100))
+  sheets = sketches.map(sketch => reader.parse(sketch.sheet(0)))
+  doors = sheets.flat_map(sheet => sheet.doors)
+  expect Set.of(sheets.map(sheet => sheet.unit)).size == 4
+  expect doors.any(door => door.back is none)
+  expect doors.any(door => door.back is some(back) and back.thickness is none)
+  expect doors.any(door => door.back is not none and door.front.thickness is none)
+  expect sheets.any(sheet => sheet.doors.count(door => door.back is not none) >= 10)
+  expect sketches.any(sketch => sketch.pieces() is some(pieces) and pieces.size > 1)
+  expect sketches.any(sketch => sketch.rooms.any(room => room.diagonals.size > 1))
 }

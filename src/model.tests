@@ -1,12 +1,17 @@
-// Made-up apartments, and a plain judge of whether one is a floor plan. The judge follows the tape
-// from room to room, allows no error, and uses none of the program's code.
-import random { Rng }
+// An apartment's measurements, and a plain judge of whether they're a floor plan. The judge follows
+// the tape from room to room, allows no error, and uses none of the program's code.
 import ./helpers { wall_name }
 
 // Each length is a position in the Sketch's `numbers`, and each turn a position in its `turns`.
 pub data SketchWall { length: Int, turn: Int }
-pub data SketchDoor { name: Int, wall: Int, offset: Int, width: Int, thickness: Int }
-pub data SketchRoom { walls: List<SketchWall>, diagonal: Int?, doors: List<SketchDoor> }
+pub data SketchDoor { name: Int, wall: Int, offset: Int, width: Int, thickness: Int? }
+pub data SketchDiagonal { from: Int, to: Int, length: Int }
+
+pub data SketchRoom {
+  walls: List<SketchWall>,
+  diagonals: List<SketchDiagonal>,
+  doors: List<SketchDoor>,
+}
 
 // `mark` is the finest mark on the tape, in thousandths of the unit.
 pub table Notation | mark: Int | decimals: Int {
@@ -17,7 +22,7 @@ pub table Notation | mark: Int | decimals: Int {
 }
 
 // `numbers` and `turns` are in the order of the sheet. A number counts thousandths of the unit. A
-// right turn is 1, and a left one is -1. A room's diagonal runs from its first corner to its third.
+// right turn is 1, and a left one is -1.
 pub data Sketch {
   notation: Notation,
   numbers: List<Int> = [],
@@ -57,148 +62,36 @@ pub fn Sketch.sheet(self, tolerance: Int, missing: [Int] = []) -> Text {
       text.add("wall {wall_name(at)} {words[wall.length]} {turn}\n")
     }
 
-    if room.diagonal is some(length) { text.add("diagonal A C {words[length]}\n") }
+    for diagonal in room.diagonals {
+      text.add("diagonal {wall_name(diagonal.from)} {wall_name(diagonal.to)} ")
+      text.add("{words[diagonal.length]}\n")
+    }
+
     for door in room.doors {
       text.add("door d{door.name} on {wall_name(door.wall)} at {words[door.offset]} ")
-      text.add("width {words[door.width]} thickness {words[door.thickness]}\n")
+      text.add("width {words[door.width]}")
+      text.add(if door.thickness is some(at) { " thickness {words[at]}\n" } else { "\n" })
     }
   }
 
   text
 }
 
-data Spot { x: Int, y: Int }
+pub data Spot { x: Int, y: Int }
 
-fn Spot.plus(self, way: Spot, times: Int) -> Spot {
+pub fn Spot.plus(self, way: Spot, times: Int) -> Spot {
   Spot { x: @x + way.x * times, y: @y + way.y * times }
 }
 
-fn Spot.turned(self, turn: Int) -> Spot { Spot { x: -@y * turn, y: @x * turn } }
+pub fn Spot.turned(self, turn: Int) -> Spot { Spot { x: -@y * turn, y: @x * turn } }
 
-fn Spot.distance(self, other: Spot) -> Int {
+pub fn Spot.distance(self, other: Spot) -> Int {
   F64(@x - other.x).hypot(F64(@y - other.y)).round().to_int() else panic("a sketch is small")
 }
 
-fn Spot.way_to(self, other: Spot) -> Spot {
+pub fn Spot.way_to(self, other: Spot) -> Spot {
   Spot { x: (other.x - @x).sign(), y: (other.y - @y).sign() }
 }
-
-// Making one up
-
-data Doorway { name: Int, jambs: [Spot; 2], thickness: Int }
-
-fn Sketch.add_number(edit self, marks: Int) -> Int {
-  @numbers.push(marks * @notation.mark)
-  @numbers.size - 1
-}
-
-// A grid of rooms with notched corners, all joined by doors, which often form loops. Every length
-// is a multiple of `scale` marks, apart from the diagonals.
-pub fn apartment(edit rng: Rng, columns: Int, rows: Int, scale: Int) -> Sketch {
-  xs = spans(edit rng, columns, scale)
-  ys = spans(edit rng, rows, scale)
-  var doorways = List.filled(columns * rows, List<Doorway>())
-  var sketch = Sketch { notation: Notation.all[rng.below(Notation.all.size)] }
-  for room in 0..columns * rows {
-    (column, row) = (room % columns, room / columns)
-    if column > 0 {
-      (from, to) = opening(edit rng, ys[row], scale)
-      walls = [(room - 1, xs[column - 1].1), (room, xs[column].0)]
-      for (side, x) in walls {
-        jambs = [Spot { x, y: from }, Spot { x, y: to }]
-        doorways[side].push(Doorway { name: 2 * room, jambs, thickness: walls[1].1 - walls[0].1 })
-      }
-    }
-
-    if row > 0 and (column == 0 or rng.chance(0.5)) {
-      (from, to) = opening(edit rng, xs[column], scale)
-      walls = [(room - columns, ys[row - 1].1), (room, ys[row].0)]
-      for (side, y) in walls {
-        jambs = [Spot { x: from, y }, Spot { x: to, y }]
-        thickness = walls[1].1 - walls[0].1
-        doorways[side].push(Doorway { name: 2 * room + 1, jambs, thickness })
-      }
-    }
-  }
-
-  for room, doors in doorways {
-    corners = outline(edit rng, xs[room % columns], ys[room / columns], scale)
-    sketch.measure(corners, doors, rng.chance(0.3))
-  }
-
-  sketch
-}
-
-// Where each column or row starts and ends, with a wall between each and the next.
-fn spans(edit rng: Rng, count: Int, scale: Int) -> List<(Int, Int)> {
-  var found = List<(Int, Int)>(), start = 0
-  for _ in 0..count {
-    end = start + scale * rng.between(30, 70)
-    found.push((start, end))
-    start = end + scale * rng.between(1, 4)
-  }
-
-  found
-}
-
-// Doors keep clear of the notches, which reach at most 9 from a corner.
-fn opening(edit rng: Rng, span: (Int, Int), scale: Int) -> (Int, Int) {
-  width = rng.between(6, 9)
-  from = span.0 + scale * rng.between(10, (span.1 - span.0) / scale - 10 - width)
-  (from, from + scale * width)
-}
-
-// The corners, from any one of them, and in either direction.
-fn outline(edit rng: Rng, xs: (Int, Int), ys: (Int, Int), scale: Int) -> List<Spot> {
-  var corners = List<Spot>(), arriving = Spot { x: 0, y: -1 }
-  for (x, y) in [(xs.0, ys.0), (xs.1, ys.0), (xs.1, ys.1), (xs.0, ys.1)] {
-    leaving = arriving.turned(1)
-    if rng.chance(0.2) {
-      (back, on) = (scale * rng.between(4, 9), scale * rng.between(4, 9))
-      early = Spot { x, y }.plus(arriving, -back)
-      corners += [early, early.plus(leaving, on), Spot { x, y }.plus(leaving, on)]
-    } else {
-      corners.push(Spot { x, y })
-    }
-
-    arriving = leaving
-  }
-
-  if rng.chance(0.5) { corners.reverse() }
-  start = rng.below(corners.size)
-  corners[start..] + corners[..start]
-}
-
-fn Sketch.measure(edit self, corners: [Spot], doorways: [Doorway], has_diagonal: Bool) {
-  ring = corners + corners[..2]
-  var room = SketchRoom { walls: [], diagonal: none, doors: [] }
-  for at in 0..corners.size {
-    is_right = ring[at].way_to(ring[at + 1]).turned(1) == ring[at + 1].way_to(ring[at + 2])
-    length = @add_number(ring[at].distance(ring[at + 1]))
-    room.walls.push(SketchWall { length, turn: @turns.size })
-    @turns.push(if is_right { 1 } else { -1 })
-  }
-
-  if has_diagonal { room.diagonal = @add_number(ring[0].distance(ring[2])) }
-  for doorway in doorways {
-    [a, b] = doorway.jambs
-    for wall in 0..corners.size {
-      if ring[wall].way_to(a) != a.way_to(ring[wall + 1]) { continue }
-      if ring[wall].way_to(a) != ring[wall].way_to(ring[wall + 1]) { continue }
-      room.doors.push(SketchDoor {
-        name: doorway.name,
-        wall,
-        offset: @add_number(min(ring[wall].distance(a), ring[wall].distance(b))),
-        width: @add_number(a.distance(b)),
-        thickness: @add_number(doorway.thickness),
-      })
-    }
-  }
-
-  @rooms.push(room)
-}
-
-// Judging one
 
 // Follows the tape from the start of one wall, and returns each wall's start if the room closes.
 fn Sketch.trace(self, room: SketchRoom, first: Int, start: Spot, first_way: Spot) -> List<Spot>? {
@@ -240,14 +133,16 @@ fn is_simple(corners: [Spot]) -> Bool {
 
 pub fn Sketch.is_room(self, room: SketchRoom) -> Bool {
   corners = @trace(room, 0, Spot { x: 0, y: 0 }, Spot { x: 1, y: 0 }) else return false
-  if room.diagonal is some(length) and @numbers[length] != @taped(corners[0], corners[2]) {
-    return false
+  for diagonal in room.diagonals {
+    if @numbers[diagonal.length] != @taped(corners[diagonal.from], corners[diagonal.to]) {
+      return false
+    }
   }
 
   is_simple(corners) and room.doors.all(door => {
     end = @numbers[door.offset] + @numbers[door.width]
     @numbers[door.width] > 0
-      and @numbers[door.thickness] > 0
+      and not (door.thickness is some(at) and @numbers[at] <= 0)
       and end <= @numbers[room.walls[door.wall].length]
   })
 }
@@ -265,8 +160,10 @@ fn Sketch.trace_beyond(
   far_room: SketchRoom,
   far_door: SketchDoor,
 ) -> List<Spot>? {
-  (width, thickness) = (@numbers[door.width], @numbers[door.thickness])
-  if (width, thickness) != (@numbers[far_door.width], @numbers[far_door.thickness]) { return none }
+  width = @numbers[door.width]
+  thicknesses = [door.thickness, far_door.thickness].filter_map(at => @numbers[try at])
+  thickness = thicknesses[0]
+  if width != @numbers[far_door.width] or thicknesses.last() != thickness { return none }
   way = corners[door.wall].way_to(corners[(door.wall + 1) % corners.size])
   outward = way.turned(-@handedness(room))
   far_way = outward.turned(-@handedness(far_room))
@@ -288,25 +185,45 @@ fn holds(corners: [Spot], x: Int, y: Int) -> Bool {
   is_inside
 }
 
-pub fn Sketch.is_plan(self) -> Bool {
-  if not @rooms.all(room => @is_room(room)) { return false }
-
-  // Each room has a door to an earlier one, so it has been placed by the time it's reached.
-  first = @trace(@rooms[0], 0, Spot { x: 0, y: 0 }, Spot { x: 1, y: 0 }) else return false
-  var placed = Map.of_pairs([(0, first)])
-  for index, room in @rooms {
-    for door in room.doors {
+// Returns the outlines of the rooms that can be reached from this one, if their doors agree.
+fn Sketch.piece(self, first: Int) -> Map<Int, List<Spot>>? {
+  outline = try @trace(@rooms[first], 0, Spot { x: 0, y: 0 }, Spot { x: 1, y: 0 })
+  var placed = Map.of_pairs([(first, outline)]), waiting: List<Int> = [first]
+  while waiting.pop() is some(index) {
+    for door in @rooms[index].doors {
       for far, far_room in @rooms {
         far_door = far_room.doors.first_where(other => other.name == door.name) else continue
-        if far <= index { continue }
-        corners = placed.get(index) else panic("rooms are placed in order")
-        traced = @trace_beyond(room, corners, door, far_room, far_door) else return false
-        if placed.get_or_insert(far, traced) != traced { return false }
+        if far == index { continue }
+        corners = placed.get(index) else panic("a room is placed before it waits")
+        traced = try @trace_beyond(@rooms[index], corners, door, far_room, far_door)
+        if not placed.has(far) { waiting.push(far) }
+        if placed.get_or_insert(far, traced) != traced { return none }
       }
     }
   }
 
-  outlines = placed.values()
-  corners = outlines.flat_map(each_outline => each_outline)
-  corners.all(a => corners.all(b => outlines.count(around => holds(around, a.x, b.y)) <= 1))
+  placed
+}
+
+// Each piece has the outlines of rooms that doors join. Its earliest room starts eastward.
+pub fn Sketch.pieces(self) -> List<Map<Int, List<Spot>>>? {
+  var pieces = List<Map<Int, List<Spot>>>()
+  for room in 0..@rooms.size {
+    if not pieces.any(piece => piece.has(room)) { pieces.push(try @piece(room)) }
+  }
+
+  pieces
+}
+
+fn are_apart(outlines: [List<Spot>]) -> Bool {
+  corners = outlines.flat_map(outline => outline)
+  xs = Set.of(corners.map(corner => corner.x))
+  ys = Set.of(corners.map(corner => corner.y))
+  xs.all(x => ys.all(y => outlines.count(outline => holds(outline, x, y)) <= 1))
+}
+
+pub fn Sketch.is_plan(self) -> Bool {
+  @rooms.all(room => @is_room(room))
+    and @pieces() is some(pieces)
+    and pieces.all(piece => are_apart(piece.values()))
 }
