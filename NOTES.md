@@ -37,9 +37,10 @@
 - A diagonal fills in a length only when one side of its right triangle is already known, and only
   one of the two mirror positions makes a room. Two diagonals aren't solved as a pair of equations,
   and an overlap doesn't choose between the positions. Such lengths are listed to be measured.
-- A thin triangle magnifies the tape's error. So a diagonal fills in a length only if an error as
-  large as the tolerance would move it by at most five tolerances, or by the unit's default
-  tolerance if that's more. If the length that's worked out makes no room, but such an error could
-  explain that, it's listed to be measured, and the sheet isn't called wrong.
+- A thin triangle magnifies the tape's error. So a diagonal gives the missing side of its triangle
+  only if an error as large as the tolerance would move that side by at most five tolerances, or by
+  the unit's default tolerance if that's more. A wall that rests on two such sides has both errors.
+- If the side that's worked out makes no room, but its error could explain that, it's listed to be
+  measured, and the sheet isn't called wrong.
 - What's worked out from a diagonal is rounded to 1 mm, or 1/8 inch.
 - Of missing lengths that would force each other, only one is listed to be measured.

@@ -49,22 +49,23 @@ fn Frame.could_stretch(self, diagonal: Diagonal, length: Int) -> Bool {
   shortest - @sheet.tolerance <= length <= @hypotenuse(width + dx, depth + dy) + @sheet.tolerance
 }
 
-// For each diagonal that has filled in a run, how far off the tape's error may have put that run.
-type Blurs = Map<Size, Int>
-
-// How far off the distances among these lines may be.
-fn Frame.blur(self, lines: [Size], blurs: Blurs) -> Int {
-  if blurs.is_empty() { return 0 }
-  @ties.reasons(lines).sum(measurement => blurs.get(measurement) else 0)
+fn Frame.leeway(self, lines: [Size]) -> Int {
+  if @excuses_blur { @ties.blur(lines) } else { 0 }
 }
-
-fn Frame.leeway(self, lines: [Size]) -> Int { @blur(lines, @excused) }
 
 // A length that's any less certain than this isn't forced, and has to be measured.
 fn Frame.max_blur(self) -> Int { max(5 * @sheet.tolerance, @sheet.unit.tolerance) }
 
-// A diagonal with one known run, which gives the size of the `open` one but not its sign.
-data Triangle { measurement: Size, hypotenuse: Int, known: Run, known_size: Int, open: Run }
+// A diagonal with one known run, which gives the size of the `open` one but not its sign. `error`
+// is how far the tape may have put the hypotenuse out, compared with the known run.
+data Triangle {
+  measurement: Size,
+  hypotenuse: Int,
+  known: Run,
+  known_size: Int,
+  open: Run,
+  error: F64,
+}
 
 fn Frame.triangle(self, diagonal: Diagonal) -> Triangle? {
   hypotenuse = try @readings.lengths[diagonal.length]
@@ -72,7 +73,8 @@ fn Frame.triangle(self, diagonal: Diagonal) -> Triangle? {
   (known, open) = if @ties.distance(x.from, x.to) is none { (y, x) } else { (x, y) }
   if @ties.distance(open.from, open.to) is not none { return none }
   known_size = try @run_size(known)
-  Triangle { measurement: diagonal.length, hypotenuse, known, known_size, open }
+  error = F64(@sheet.tolerance + @ties.blur([known.from, known.to])) + F64(@sheet.unit.step) / 2.0
+  Triangle { measurement: diagonal.length, hypotenuse, known, known_size, open, error }
 }
 
 // The size of the open run, if the diagonal is really longer by `error`. One that the tape has made
@@ -82,17 +84,22 @@ fn Frame.open_size(self, triangle: Triangle, error: F64) -> Int {
   if hypotenuse <= side { 0 } else { @rounded(((hypotenuse - side) * (hypotenuse + side)).sqrt()) }
 }
 
-// A thin triangle magnifies the tape's error in its short side, so the widest are used first.
+// How far off the open run may be. A thin triangle magnifies the tape's error in its short side.
+fn Frame.blur(self, triangle: Triangle) -> Int {
+  size = @open_size(triangle, 0.0)
+  max(@open_size(triangle, triangle.error) - size, size - @open_size(triangle, -triangle.error))
+}
+
+// The sharpest triangles are used first.
 fn Frame.solve_diagonals(edit self) {
-  var blurs: Blurs = Map()
   loop {
     triangles = @diagonals()
       .filter_map(diagonal => @triangle(diagonal))
-      .sorted_by(triangle => F64(triangle.known_size + 1) / F64(triangle.hypotenuse + 1))
+      .sorted_by(triangle => @blur(triangle))
     var has_solved_one = false
     for triangle in triangles {
       if @ties.distance(triangle.open.from, triangle.open.to) is not none { continue }
-      if @solve(triangle, edit blurs) { has_solved_one = true }
+      if @solve(triangle) { has_solved_one = true }
     }
 
     if not has_solved_one { return }
@@ -101,23 +108,19 @@ fn Frame.solve_diagonals(edit self) {
 
 // Ties the open run if it's forced: just one of its signs could make a room, the size that's worked
 // out does make one, and no very different size would match the diagonal too.
-fn Frame.solve(edit self, triangle: Triangle, edit blurs: Blurs) -> Bool {
-  Triangle { measurement, hypotenuse, known, known_size, open } = triangle
+fn Frame.solve(edit self, triangle: Triangle) -> Bool {
+  Triangle { measurement, hypotenuse, known, known_size, open, error } = triangle
   problem = Problem.impossible_diagonal(measurement)
-  error = F64(@sheet.tolerance + @blur([known.from, known.to], blurs)) + F64(@sheet.unit.step) / 2.0
   if F64(known_size - hypotenuse) > error {
     fail @fault(problem, [known.from, known.to], [measurement])
   }
 
   size = @open_size(triangle, 0.0)
-  blur = max(@open_size(triangle, error) - size, size - @open_size(triangle, -error))
-  var new_blurs = copy blurs
-  new_blurs[measurement] = blur
-
+  blur = @blur(triangle)
   distances: List<Int> = if size == 0 { [0] } else { [size, -size] }
   var reasons = @ties.reasons([known.from, known.to]) + [measurement], possible = List<Int>()
   for distance in distances {
-    match @verdict(triangle, distance, new_blurs) {
+    match @verdict(triangle, distance, blur) {
       :fits => possible.push(distance)
       :might_fit => return false
       :ruled_out(fault) => reasons += fault.suspects
@@ -127,20 +130,19 @@ fn Frame.solve(edit self, triangle: Triangle, edit blurs: Blurs) -> Bool {
   if possible.is_empty() { fail @fault(problem, [], reasons) }
   [distance] = possible else return false
   if blur > @max_blur() { return false }
-  @ties.tie(open.from, open.to, distance, ties.distinct_sorted(reasons))
-  blurs = new_blurs
+  @ties.tie(open.from, open.to, distance, ties.distinct_sorted(reasons), blur)
   true
 }
 
 // With `might_fit`, the distance itself makes no room, but one within its blur may.
 type Verdict = fits | might_fit | ruled_out(Fault)
 
-fn Frame.verdict(self, triangle: Triangle, distance: Int, blurs: Blurs) -> Verdict {
+fn Frame.verdict(self, triangle: Triangle, distance: Int, blur: Int) -> Verdict {
   room = @sheet.measurements[triangle.measurement].room
   var trial = copy self
-  trial.ties.tie(triangle.open.from, triangle.open.to, distance, [triangle.measurement])
+  trial.ties.tie(triangle.open.from, triangle.open.to, distance, [], blur)
   if trial.objection(room) is none { return :fits }
-  trial.excused = blurs
+  trial.excuses_blur = true
   if trial.objection(room) is some(fault) { :ruled_out(fault) } else { :might_fit }
 }
 

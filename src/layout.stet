@@ -33,7 +33,7 @@ type Frame {
   ties: Ties,
   spans: List<Span> = [],
   clearances: List<Clearance> = [],
-  excused: Blurs = Map(),  // What the checks overlook. It's empty, except in a trial.
+  excuses_blur: Bool = false,  // Only a diagonal's trial sets this, and makes no plan.
 }
 
 // Lays out these rooms, as if the sheet had no others.

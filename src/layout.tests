@@ -146,3 +146,12 @@ test "walls that cross by less than a triangle's error are no fault" {
   expect plan_of(room("R", walls, ["diagonal A C 1079.7"])).needed == [1]
   expect plan_of(room("R", walls, ["diagonal A C 1071.6"])) fails Fault { .. }
 }
+
+test "a triangle magnifies the error in a side that another has filled in" {
+  // The first diagonal makes wall A 300, and the second then makes wall H about 100.
+  diagonals = ["diagonal A C 500", "diagonal H B 316.2"]
+  walls = "400r ?r ?l 100r ?r 250l ?r"
+  expect plan_of(room("R", "300r {walls}", diagonals)).lengths[7] == 99_900
+  chained = plan_of(room("R", "?r {walls}", diagonals))
+  expect chained.lengths[0] == 300_000 and chained.lengths[7] is none
+}

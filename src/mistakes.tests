@@ -61,3 +61,39 @@ pub fn neighbors(sketch: Sketch) -> List<Sketch> {
 
   found
 }
+
+// Errors that add up to at most `budget` marks, so that no gap can be larger. They either come of
+// reading to the nearest ten marks, or are a few larger ones.
+pub fn with_tape_error(edit rng: Rng, truth: Sketch, budget: Int) -> Sketch {
+  var sketch = copy truth, left = budget
+  is_rounded = rng.chance(0.5)
+  for at in rng.sample(List.filled_by(truth.numbers.size, at => at), truth.numbers.size) {
+    marks = truth.numbers[at] / truth.notation.mark
+    reading = if is_rounded {
+      (marks + 5) / 10 * 10
+    } else {
+      max(marks + rng.between(-left, left), 0)
+    }
+
+    if (reading - marks).abs() > left { continue }
+    left -= (reading - marks).abs()
+    sketch.numbers[at] = reading * truth.notation.mark
+  }
+
+  sketch
+}
+
+// Some lengths to leave out. Walls often go in parallel pairs, which takes a diagonal or a loop of
+// doors to fill in.
+pub fn some_missing(edit rng: Rng, sketch: Sketch) -> List<Int> {
+  count = sketch.numbers.size
+  var missing = List.filled_by(rng.below(count / 6 + 2), _ => rng.below(count))
+  for room in sketch.rooms {
+    while rng.chance(if room.diagonals.is_empty() { 0.1 } else { 0.5 }) {
+      first = rng.below(room.walls.size)
+      missing += [room.walls[first].length, room.walls[(first + 2) % room.walls.size].length]
+    }
+  }
+
+  missing
+}

@@ -131,7 +131,8 @@ fn is_simple(corners: [Spot]) -> Bool {
   visited.size == steps
 }
 
-pub fn Sketch.is_room(self, room: SketchRoom) -> Bool {
+// A door may run past a corner by `overhang`.
+pub fn Sketch.is_room(self, room: SketchRoom, overhang: Int = 0) -> Bool {
   corners = @trace(room, 0, Spot { x: 0, y: 0 }, Spot { x: 1, y: 0 }) else return false
   for diagonal in room.diagonals {
     if @numbers[diagonal.length] != @taped(corners[diagonal.from], corners[diagonal.to]) {
@@ -143,7 +144,8 @@ pub fn Sketch.is_room(self, room: SketchRoom) -> Bool {
     end = @numbers[door.offset] + @numbers[door.width]
     @numbers[door.width] > 0
       and not (door.thickness is some(at) and @numbers[at] <= 0)
-      and end <= @numbers[room.walls[door.wall].length]
+      and @numbers[door.offset] >= -overhang
+      and end <= @numbers[room.walls[door.wall].length] + overhang
   })
 }
 
@@ -222,8 +224,8 @@ fn are_apart(outlines: [List<Spot>]) -> Bool {
   xs.all(x => ys.all(y => outlines.count(outline => holds(outline, x, y)) <= 1))
 }
 
-pub fn Sketch.is_plan(self) -> Bool {
-  @rooms.all(room => @is_room(room))
+pub fn Sketch.is_plan(self, overhang: Int = 0) -> Bool {
+  @rooms.all(room => @is_room(room, overhang))
     and @pieces() is some(pieces)
     and pieces.all(piece => are_apart(piece.values()))
 }

@@ -4,8 +4,9 @@
 // and every measurement but a diagonal is the difference between two of them. Lines that a chain of
 // measurements joins form a group, within which every distance is known.
 
-// `reasons` are the measurements that the tie rests on.
-type Tie { from: Size, to: Size, reasons: List<Size> }
+// `reasons` are the measurements that the tie rests on. If it's worked out from a diagonal, `blur`
+// is how far off the tape's error may have put it.
+type Tie { from: Size, to: Size, reasons: List<Size>, blur: Int }
 
 // A union-find forest, in which each line has its offset from its parent.
 pub type Ties { parents: List<Size>, offsets: List<Int>, sizes: List<Int>, ties: List<Tie> = [] }
@@ -39,7 +40,14 @@ pub fn Ties.distance(self, from: Size, to: Size) -> Int? {
 }
 
 // Fixes a distance that isn't forced yet.
-pub fn Ties.tie(edit self, from: Size, to: Size, distance: Int, take reasons: List<Size>) {
+pub fn Ties.tie(
+  edit self,
+  from: Size,
+  to: Size,
+  distance: Int,
+  take reasons: List<Size>,
+  blur: Int = 0,
+) {
   start = @place(from)
   end = @place(to)
   if start.group == end.group { panic("a distance that's forced can't be tied") }
@@ -50,7 +58,7 @@ pub fn Ties.tie(edit self, from: Size, to: Size, distance: Int, take reasons: Li
     @attach(start.group, end.group, -offset)
   }
 
-  @ties.push(Tie { from, to, reasons })
+  @ties.push(Tie { from, to, reasons, blur })
 }
 
 fn Ties.attach(edit self, child: Size, parent: Size, offset: Int) {
@@ -61,6 +69,14 @@ fn Ties.attach(edit self, child: Size, parent: Size, offset: Int) {
 
 // Returns the measurements on which the distances among these lines rest, in ascending order.
 pub fn Ties.reasons(self, lines: [Size]) -> List<Size> {
+  distinct_sorted(@paths(lines).flat_map(index => @ties[index].reasons))
+}
+
+// How far off the distances among these lines may be, for having been worked out from diagonals.
+pub fn Ties.blur(self, lines: [Size]) -> Int { @paths(lines).sum(index => @ties[index].blur) }
+
+// Returns the positions of the ties that join these lines to each other.
+fn Ties.paths(self, lines: [Size]) -> List<Size> {
   // The ties form a forest, so trimming its other leaves keeps just the paths between the lines.
   // Each line has the sum of its remaining ties' positions, which for a leaf names its only tie.
   var degrees = List.filled(@parents.size, 0), sums = List.filled(@parents.size, 0)
@@ -85,12 +101,7 @@ pub fn Ties.reasons(self, lines: [Size]) -> List<Size> {
     }
   }
 
-  var reasons = List<Size>()
-  for index, tie in @ties {
-    if is_kept[index] { reasons.extend(tie.reasons) }
-  }
-
-  distinct_sorted(reasons)
+  List<Size>.filled_by(@ties.size, index => index).filter(index => is_kept[index])
 }
 
 pub fn distinct_sorted(take measurements: List<Size>) -> List<Size> {
