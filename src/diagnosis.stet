@@ -1,7 +1,8 @@
 // Finds a sheet's gaps, and every single correction that would explain each of them.
 //
-// Rooms join the plan in turn, starting with those that close by themselves, so a correction is
-// judged against the rooms that there's no reason to doubt.
+// Unless one correction explains the whole sheet, rooms join the plan in turn, starting with those
+// that close by themselves, so a correction is judged against the rooms that there's no reason to
+// doubt.
 import ./faults { Fault }
 import ./plans { Plan }
 import ./search { Candidate, Correction, Fit }
@@ -37,13 +38,34 @@ type Inquiry {
 
 pub fn diagnose(sheet: Sheet) -> Diagnosis {
   var inquiry = Inquiry { sheet }
-  inquiry.admit(sheet.all_rooms().sorted_by(room => not closes_alone(sheet, room, [])))
+  if not inquiry.admit_whole_sheet() {
+    inquiry.admit(sheet.all_rooms().sorted_by(room => not closes_alone(sheet, room, [])))
+  }
+
   inquiry.conclude()
 }
 
-fn closes_alone(sheet: Sheet, room: Size, picks: [Candidate]) -> Bool {
+fn fits(sheet: Sheet, rooms: [Size], picks: [Candidate]) -> Bool {
   var faults = List<Fault>()
-  search.first_fit(sheet, [room], picks.map(pick => [pick]), edit faults) is not none
+  search.first_fit(sheet, rooms, picks.map(pick => [pick]), edit faults) is not none
+}
+
+fn closes_alone(sheet: Sheet, room: Size, picks: [Candidate]) -> Bool { fits(sheet, [room], picks) }
+
+// Returns false if that takes more than one correction. Doors to other rooms can spread the tape's
+// error over more loops, so a correction that fits the whole sheet may not fit a part of it.
+fn Inquiry.admit_whole_sheet(edit self) -> Bool {
+  rooms = @sheet.all_rooms()
+  var faults = List<Fault>()
+  if search.first_fit(@sheet, rooms, [], edit faults) is none {
+    fitting = candidates(@sheet, faults).filter(candidate => fits(@sheet, rooms, [candidate]))
+    if fitting.is_empty() { return false }
+    @faults.push(faults[0])
+    @options.push(fitting)
+  }
+
+  @rooms = rooms
+  true
 }
 
 // Admits the rooms all at once if they fit, and otherwise half at a time.
@@ -96,15 +118,21 @@ fn candidates(sheet: Sheet, faults: [Fault]) -> List<Candidate> {
     return sheet.rooms[room].walls.map(wall => Candidate.exact(:turn(wall)))
   }
 
+  suspects = faults.flat_map(fault => fault.suspects)
   var found = List<Candidate>()
-  for suspect in ties.distinct_sorted(faults.flat_map(fault => fault.suspects)) {
-    measurement = sheet.measurements[suspect]
+  for index in ties.distinct_sorted(suspects + faults.flat_map(fault => fault.rivals)) {
+    measurement = sheet.measurements[index]
     value = measurement.value else continue
+
+    // A rival's old and new values both have to be within the tolerance of what its loop makes it.
+    is_suspect = suspects.has(index)
     for original, slip in slips.originals(measurement.written, value) {
-      found.push(:exact(:length(suspect, original, slip)))
+      if is_suspect or (original - value).abs() <= 2 * sheet.tolerance {
+        found.push(:exact(:length(index, original, slip)))
+      }
     }
 
-    found.push(:blank(suspect))
+    if is_suspect { found.push(:blank(index)) }
   }
 
   found

@@ -3,8 +3,8 @@ import ./helpers { room }
 import ./reader
 
 // Returns each gap's corrections, such as "Hall A 412", and then the name of each misfit.
-fn findings(text: Str) -> List<Text> {
-  sheet = reader.parse("tolerance 0.5\n{text}")
+fn findings(text: Str, tolerance: Str = "0.5") -> List<Text> {
+  sheet = reader.parse("tolerance {tolerance}\n{text}")
   diagnosis = diagnose(sheet)
   gaps = diagnosis.gaps.map(gap => gap.corrections.map(fix => brief(sheet, fix)).join(", "))
   gaps + diagnosis.misfits.map(misfit => "no {sheet.rooms[misfit.room].name}")
@@ -84,4 +84,16 @@ test "a slip is found where every room closes, but the doors don't line up" {
   expect findings(hall_in_porch("412r 300r 412r 300r", 441, 641))
     == ["Hall thickness at door d 19, Hall thickness at door e 19"]
   expect findings(hall_in_porch("?r 300r 421r 300r", 432, 632))[0].starts_with("Hall C 412, ")
+}
+
+test "in a loop of doors, a correction to one wall of a rectangle is offered for the other too" {
+  // The porch leaves 450 for the hall, so the shorter of its two walls can be at most 452.
+  [offered] = findings(hall_in_porch("454r 300r 454r 300r", 470, 670), "2") else panic("one gap")
+  expect offered.contains(each("Hall A 452", "Hall C 452"))
+}
+
+test "a width that's written on both sides can be corrected on either" {
+  hall = room("Hall", "400r 300r 400r 300r", ["door d on B at 218 width 85 thickness 10"])
+  bath = room("Bath", "200r 300r 200r 300r", ["door d on D at 100 width 85"])
+  expect findings(hall + bath, "2")[0].contains("{each("Hall", "Bath")} width of door d 84")
 }

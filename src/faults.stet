@@ -11,6 +11,9 @@ pub type Problem =
   | overlap(first_room: Size, second_room: Size)
   | undecided(room: Size)  // A correction leaves this room without a definite shape.
 
-// The problem remains for as long as the turns and the `suspects`, which are measurements, stay as
-// they are. The search for corrections relies on that.
-pub data Fault { problem: Problem, suspects: List<Size> = [] }
+// The `suspects` are the measurements that the problem rests on. A `rival` only took up the tape's
+// error in a loop with one of them, but would hand that job to the suspect if it were shorter.
+//
+// There's no plan for as long as the turns, the suspects and the rivals stay as they are. The
+// search for corrections relies on that.
+pub data Fault { problem: Problem, suspects: List<Size> = [], rivals: List<Size> = [] }

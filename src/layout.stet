@@ -48,10 +48,35 @@ pub fn lay_out(sheet: Sheet, readings: Readings, rooms: [Size]) -> Plan fails Fa
 
   frame.add_walls()
   frame.add_doors()
-  frame.tie_spans()
-  frame.check()
-  frame.solve_diagonals()
-  frame.plan()
+  frame.assemble() catch fault { fail Fault { ..fault, rivals: frame.rivals(fault) } }
+}
+
+fn Frame.assemble(edit self) -> Plan {
+  @tie_spans()
+  @check()
+  @solve_diagonals()
+  @plan()
+}
+
+// A suspect stays tied unless a span of the same stage, whose loop runs through it, comes first.
+fn Frame.rivals(self, fault: Fault) -> List<Size> {
+  // No rival can help if the gap is more than all its suspects together could take up.
+  suspects = fault.suspects
+  most = suspects.size * @sheet.tolerance + @sheet.unit.step
+  if fault.problem is :gap(_, given, forced) and (given - forced).abs() > most { return [] }
+
+  stages = @spans.filter(span => suspects.has(span.measurement)).map(span => span.kind.stage)
+  rest = @ties.without(suspects)
+  @spans
+    .filter(
+      span => stages.has(span.kind.stage)
+        and rest.distance(span.from, span.to) is none
+        and @length(span) is not none
+    )
+    .map(span => span.measurement)
+    .filter(
+      measurement => @readings.lengths[measurement] is not none and not suspects.has(measurement)
+    )
 }
 
 fn Frame.bearing(self, wall: Size) -> Bearing {

@@ -16,6 +16,7 @@ test "a gap within the tolerance goes to the longest wall, and a larger one is a
   expect plan_of(room("R", "402.1r 300r 400r 300r")) fails Fault {
     problem: :gap(0, 402_100, 400_000),
     suspects: [0, 2],
+    ..,
   }
 }
 
@@ -29,6 +30,7 @@ test "a wall can't be forced to run backward, or through another" {
   expect plan_of(room("R", "400r 200r 450l 300r ?r 500r")) fails Fault {
     problem: :too_short(4, -50_000),
     suspects: [0, 2],
+    ..,
   }
 
   expect plan_of(room("R", "900r 600r 300r 700l 300l 700r 300r 600r")) fails Fault {
@@ -68,6 +70,7 @@ test "two doors that don't line up blame the measurements between them" {
   expect plan_of(hall_and_bath("200r 350r 200r 350r", doors)) fails Fault {
     problem: :gap(14, 210_000, 220_000),
     suspects: [4, 5, 7, 8, 14, 16],
+    ..,
   }
 }
 
@@ -100,7 +103,7 @@ test "a diagonal forces two opposite walls" {
   expect lengths_of(room("R", "?r 300r ?r 300r", ["diagonal B D 500"])) == "400 300 400 300 500"
   expect plan_of(room("R", "?r 300r ?r 300r", [
     "diagonal B D {each("290", "297.9")}",
-  ])) fails Fault { problem: :impossible_diagonal(4), suspects: [1, 4] }
+  ])) fails Fault { problem: :impossible_diagonal(4), suspects: [1, 4], rivals: [3] }
 }
 
 test "a diagonal that two rooms would fit forces nothing, until another tells them apart" {

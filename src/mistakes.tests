@@ -52,6 +52,16 @@ pub fn with_slip(edit rng: Rng, sketch: Sketch) -> Sketch {
   miscopied(edit rng, sketch, rng.below(sketch.numbers.size))
 }
 
+// A slip of at most this many marks, which leaves a sheet at the edge of its tolerance.
+pub fn with_slight_slip(edit rng: Rng, sketch: Sketch, marks: Int) -> Sketch {
+  loop {
+    at = rng.below(sketch.numbers.size)
+    slipped = miscopied(edit rng, sketch, at)
+    size = (slipped.numbers[at] - sketch.numbers[at]).abs() / sketch.notation.mark
+    if marks / 4 <= size <= marks { return slipped }
+  }
+}
+
 // Every sketch that's one such slip, or one reversed turn, away.
 pub fn neighbors(sketch: Sketch) -> List<Sketch> {
   var found = List.filled_by(sketch.turns.size, at => sketch.with_turn_reversed(at))
@@ -81,6 +91,12 @@ pub fn with_tape_error(edit rng: Rng, truth: Sketch, budget: Int) -> Sketch {
   }
 
   sketch
+}
+
+// Every length is read to the nearest ten marks, which on a metric tape is the nearest cm.
+pub fn rounded(truth: Sketch) -> Sketch {
+  ten = 10 * truth.notation.mark
+  Sketch { ..truth, numbers: truth.numbers.map(number => (number + ten / 2) / ten * ten) }
 }
 
 // Some lengths to leave out. Walls often go in parallel pairs, which takes a diagonal or a loop of

@@ -30,7 +30,8 @@ fn Candidate.measurement(self) -> Size? {
 
 // A fault doesn't say which turns it rests on, so any of them may matter.
 fn Candidate.bears_on(self, fault: Fault) -> Bool {
-  fault.suspects.has(@measurement() else return true)
+  measurement = @measurement() else return true
+  fault.suspects.has(measurement) or fault.rivals.has(measurement)
 }
 
 pub fn corrected(sheet: Sheet, corrections: [Correction]) -> Readings {
@@ -59,8 +60,8 @@ pub fn first_fit(
   }
 }
 
-// Only a change to a suspect can help. Each list in turn is the first to make one, so no
-// combination is tried twice, and gaps that have nothing to do with the fault aren't searched.
+// Only a change to a suspect or a rival can help. Each list in turn is the first to make one, so
+// no combination is tried twice, and gaps that have nothing to do with the fault aren't searched.
 fn fit_avoiding(
   fault: Fault,
   sheet: Sheet,

@@ -1,22 +1,36 @@
 // The whole diagnosis, on made-up apartments whose sheets are like real ones: they have the default
 // tolerance, tape error and a few missing lengths.
-import random
+import random { Rng }
 import ./builder { apartment }
 import ./diagnosis
-import ./mistakes { some_missing, with_tape_error }
+import ./layout
+import ./mistakes {
+  lookalikes, rounded, some_missing, with_slight_slip, with_slip, with_tape_error,
+}
 import ./model { Sketch }
 import ./plans { Plan }
 import ./reader
+import ./search { Correction }
+import ./sheets { Sheet }
 
 const tolerance = 20  // This counts marks.
 
 type RoomCount = Int where 1 <= it <= 12
+type SomeRooms = Int where 2 <= it <= 6
 
 // The judge needs every length, so it passes a plan that has some missing.
 fn passes_judge(sketch: Sketch, plan: Plan) -> Bool {
-  numbers = plan.lengths.filter_map(length => length)
-  numbers.size < sketch.numbers.size
-    or Sketch { ..sketch, numbers }.is_plan(tolerance * sketch.notation.mark)
+  var drawn = Sketch { ..sketch, numbers: plan.lengths.filter_map(length => length) }
+  if drawn.numbers.size < sketch.numbers.size { return true }
+  ways = plan.bearings.filter_map(bearing => bearing?.along)
+  for room in sketch.rooms {
+    for at, wall in room.walls {
+      (way, next) = (ways[wall.turn], ways[room.walls[(at + 1) % room.walls.size].turn])
+      drawn.turns[wall.turn] = way.dx * next.dy - way.dy * next.dx
+    }
+  }
+
+  drawn.is_plan(tolerance * sketch.notation.mark)
 }
 
 test "a right sheet isn't called wrong, and what's filled in is near what was there" (
@@ -41,5 +55,89 @@ test "a right sheet isn't called wrong, and what's filled in is near what was th
         expect (drawn - truth.numbers[at]).abs() <= limit * truth.notation.mark
       }
     }
+  }
+}
+
+// A correction, without the name of its slip.
+type Change = length(at: Int, value: Int) | turn(at: Int)
+
+fn change_of(correction: Correction) -> Change {
+  match correction {
+    :length(at, value, _) => :length(at, value)
+    :turn(at) => :turn(at)
+  }
+}
+
+fn every_change(sketch: Sketch, missing: [Int]) -> List<Change> {
+  var changes = List.filled_by(sketch.turns.size, at => Change.turn(at))
+  for at, number in sketch.numbers {
+    if missing.has(at) { continue }
+    changes += lookalikes(sketch.notation, number).map(value => Change.length(at, value))
+  }
+
+  changes
+}
+
+// Changes fit if, once they're copied onto the sheet, it has no fault and their rooms are drawn.
+// This uses the program's layout, which the judge checks, and none of its search.
+fn plan_with(sheet: Sheet, changes: [Change]) -> Plan? {
+  var readings = sheet.readings(), rooms = List<Size>()
+  for change in changes {
+    match change {
+      :length(at, value) => {
+        readings.lengths[at] = value
+        rooms.push(sheet.measurements[at].room)
+      }
+      :turn(at) => {
+        readings.turns[at] = readings.turns[at].reversed()
+        rooms.push(sheet.walls[at].room)
+      }
+    }
+  }
+
+  plan = layout.lay_out(sheet, readings, sheet.all_rooms()) catch _ { return none }
+  if rooms.all(room => plan.has_room(room)) { plan } else { none }
+}
+
+fn taped_apartment(edit rng: Rng, room_count: Int) -> Sketch {
+  truth = apartment(edit rng, room_count, 100)
+  if rng.chance(0.5) { rounded(truth) } else { with_tape_error(edit rng, truth, tolerance) }
+}
+
+fn check_one_slip(sketch: Sketch, missing: [Int]) {
+  sheet = reader.parse(sketch.sheet(tolerance, missing))
+  found = diagnosis.diagnose(sheet)
+  is_sound = plan_with(sheet, []) is not none
+  expect is_sound == (found.gaps.is_empty() and found.misfits.is_empty())
+  if is_sound { return }
+
+  offered = found.gaps.flat_map(gap => gap.corrections).map(correction => change_of(correction))
+  fitting = every_change(sketch, missing).filter(change => plan_with(sheet, [change]) is not none)
+  expect fitting.filter(change => not offered.has(change)) == []
+  if fitting.is_empty() { return }
+  expect found.gaps.size == 1 and found.misfits.is_empty()
+  expect offered.all(
+    change => plan_with(sheet, [change]) is some(plan) and passes_judge(sketch, plan)
+  )
+}
+
+test "after one slip, the corrections shown are those that would settle the sheet" (
+  seed: u32,
+  room_count: RoomCount,
+) {
+  set_time_limit(120s)
+  var rng = random.new(seed)
+  sketch = taped_apartment(edit rng, room_count)
+  missing = some_missing(edit rng, sketch)
+  check_one_slip(with_slip(edit rng, sketch), missing)
+}
+
+test "the same holds at the edge of the tolerance" (seed: u32, room_count: SomeRooms) {
+  set_time_limit(120s)
+  var rng = random.new(seed)
+  sketch = taped_apartment(edit rng, room_count)
+  missing = some_missing(edit rng, sketch)
+  for _ in 0..4 {
+    check_one_slip(with_slight_slip(edit rng, sketch, 2 * tolerance), missing)
   }
 }

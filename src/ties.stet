@@ -67,6 +67,17 @@ fn Ties.attach(edit self, child: Size, parent: Size, offset: Int) {
   @sizes[parent] += @sizes[child]
 }
 
+// Returns the groups that are left if these measurements are struck out. Its distances are all 0.
+pub fn Ties.without(self, measurements: [Size]) -> Ties {
+  struck = Set.of(measurements)
+  var rest = Ties.new(@parents.size)
+  for tie in @ties {
+    if not tie.reasons.any(reason => struck.has(reason)) { rest.tie(tie.from, tie.to, 0, []) }
+  }
+
+  rest
+}
+
 // Returns the measurements on which the distances among these lines rest, in ascending order.
 pub fn Ties.reasons(self, lines: [Size]) -> List<Size> {
   distinct_sorted(@paths(lines).flat_map(index => @ties[index].reasons))
