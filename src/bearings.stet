@@ -6,13 +6,17 @@ import ./sheets { Sheet, Turn }
 // `along` is the way that the wall was measured, and `inward` points into its room.
 pub data Bearing { along: Heading, inward: Heading }
 
+// A room is walked clockwise if its turns add up to 4, and the other way if they add up to -4.
+pub fn total_turn(sheet: Sheet, turns: [Turn], room: Size) -> Int {
+  sheet.rooms[room].walls.sum(wall => turns[wall].quarters)
+}
+
 // Returns a bearing for each wall of these rooms, and none for the others. Of rooms that doors
 // join, the earliest on the sheet has its first wall running east.
 pub fn find(sheet: Sheet, turns: [Turn], rooms: [Size]) -> List<Bearing?> {
-  // A room is walked clockwise if its turns add up to 4, and the other way if they add up to -4.
   var inward_turns = List<Int?>.filled(sheet.rooms.size, none)
   for room in rooms {
-    quarters = sheet.rooms[room].walls.sum(wall => turns[wall].quarters)
+    quarters = total_turn(sheet, turns, room)
     if quarters.abs() != 4 { fail Fault { problem: :wrong_turns(room) } }
     inward_turns[room] = quarters.sign()
   }

@@ -4,6 +4,7 @@
 // that close by themselves, so a correction is judged against the rooms that there's no reason to
 // doubt.
 import ./faults { Fault }
+import ./layout { Loops }
 import ./plans { Plan }
 import ./search { Candidate, Correction, Fit }
 import ./sheets { Sheet }
@@ -58,7 +59,8 @@ fn Inquiry.admit_whole_sheet(edit self) -> Bool {
   rooms = @sheet.all_rooms()
   var faults = List<Fault>()
   if search.first_fit(@sheet, rooms, [], edit faults) is none {
-    fitting = candidates(@sheet, faults).filter(candidate => fits(@sheet, rooms, [candidate]))
+    fitting =
+      candidates(@sheet, rooms, [], faults).filter(candidate => fits(@sheet, rooms, [candidate]))
     if fitting.is_empty() { return false }
     @faults.push(faults[0])
     @options.push(fitting)
@@ -91,7 +93,7 @@ fn Inquiry.explain(edit self, room: Size, faults: [Fault]) {
   rooms = @rooms + [room]
   var fitting = List<Candidate>(), first: Fit? = none, obstacle: Fault? = none
   may_have_obstacle = not closes_alone(@sheet, room, [])
-  for candidate in candidates(@sheet, faults) {
+  for candidate in candidates(@sheet, rooms, @options, faults) {
     var objections = List<Fault>()
     if search.first_fit(@sheet, rooms, @options + [[candidate]], edit objections) is some(fit) {
       fitting.push(candidate)
@@ -112,21 +114,31 @@ fn Inquiry.explain(edit self, room: Size, faults: [Fault]) {
   @prefer(fit)
 }
 
-// Returns each single change that could remove one of the faults.
-fn candidates(sheet: Sheet, faults: [Fault]) -> List<Candidate> {
+// Returns each single change that could remove one of the faults. `others` are the options for the
+// other gaps.
+fn candidates(
+  sheet: Sheet,
+  rooms: [Size],
+  others: [List<Candidate>],
+  faults: [Fault],
+) -> List<Candidate> {
   if faults[0].problem is :wrong_turns(room) {
     return sheet.rooms[room].walls.map(wall => Candidate.exact(:turn(wall)))
   }
 
   suspects = faults.flat_map(fault => fault.suspects)
+  doubted = others.flat_map(options => options.filter_map(option => option.measurement()))
+  loops = Loops.new(sheet, rooms, Set.of(doubted))
   var found = List<Candidate>()
   for index in ties.distinct_sorted(suspects + faults.flat_map(fault => fault.rivals)) {
     measurement = sheet.measurements[index]
     value = measurement.value else continue
+    estimate = loops.estimate(index)
 
     // A rival's old and new values both have to be within the tolerance of what its loop makes it.
     is_suspect = suspects.has(index)
     for original, slip in slips.originals(measurement.written, value) {
+      if estimate is some(near) and not near.allows(original) { continue }
       if is_suspect or (original - value).abs() <= 2 * sheet.tolerance {
         found.push(:exact(:length(index, original, slip)))
       }

@@ -1,7 +1,7 @@
 // Puts rooms together from one set of readings, or finds a fault in them.
 //
 // Each wall is a line in the Ties, under its own number, and each door adds a line for each jamb.
-part diagonals
+part diagonals, loops
 
 import ./bearings { Bearing }
 import ./faults { Fault, Problem }
@@ -32,12 +32,18 @@ type Frame {
   bearings: List<Bearing?>,
   ties: Ties,
   spans: List<Span> = [],
+  spares: List<Span> = [],  // The measured spans that the others had already forced.
   clearances: List<Clearance> = [],
   excuses_blur: Bool = false,  // Only a diagonal's trial sets this, and makes no plan.
 }
 
 // Lays out these rooms, as if the sheet had no others.
 pub fn lay_out(sheet: Sheet, readings: Readings, rooms: [Size]) -> Plan fails Fault {
+  var frame = Frame.new(sheet, readings, rooms)
+  frame.assemble() catch fault { fail Fault { ..fault, rivals: frame.rivals(fault) } }
+}
+
+fn Frame.new(sheet: Sheet, readings: Readings, rooms: [Size]) -> Frame {
   var frame = Frame {
     sheet,
     readings,
@@ -48,7 +54,7 @@ pub fn lay_out(sheet: Sheet, readings: Readings, rooms: [Size]) -> Plan fails Fa
 
   frame.add_walls()
   frame.add_doors()
-  frame.assemble() catch fault { fail Fault { ..fault, rivals: frame.rivals(fault) } }
+  frame
 }
 
 fn Frame.assemble(edit self) -> Plan {
@@ -61,22 +67,20 @@ fn Frame.assemble(edit self) -> Plan {
 // A suspect stays tied unless a span of the same stage, whose loop runs through it, comes first.
 fn Frame.rivals(self, fault: Fault) -> List<Size> {
   // No rival can help if the gap is more than all its suspects together could take up.
-  suspects = fault.suspects
-  most = suspects.size * @sheet.tolerance + @sheet.unit.step
+  most = fault.suspects.size * @sheet.tolerance + @sheet.unit.step
   if fault.problem is :gap(_, given, forced) and (given - forced).abs() > most { return [] }
 
-  stages = @spans.filter(span => suspects.has(span.measurement)).map(span => span.kind.stage)
-  rest = @ties.without(suspects)
-  @spans
-    .filter(
-      span => stages.has(span.kind.stage)
-        and rest.distance(span.from, span.to) is none
-        and @length(span) is not none
-    )
+  var is_suspect = List.filled(@sheet.measurements.size, false), stages = List<Int>()
+  for suspect in fault.suspects { is_suspect[suspect] = true }
+  for span in @spans {
+    if is_suspect[span.measurement] { stages.push_unique(span.kind.stage) }
+  }
+
+  rest = @ties.without(is_suspect)
+  @spares
+    .filter(span => stages.has(span.kind.stage) and rest.distance(span.from, span.to) is none)
     .map(span => span.measurement)
-    .filter(
-      measurement => @readings.lengths[measurement] is not none and not suspects.has(measurement)
-    )
+    .filter(measurement => not is_suspect[measurement])
 }
 
 fn Frame.bearing(self, wall: Size) -> Bearing {
@@ -140,6 +144,8 @@ fn Frame.tie_spans(edit self) {
     if (given - forced).abs() > @sheet.tolerance {
       fail @fault(:gap(span.measurement, given, forced), [span.from, span.to], [span.measurement])
     }
+
+    @spares.push(span)
   }
 }
 

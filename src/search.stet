@@ -21,7 +21,7 @@ pub fn Correction.room(self, sheet: Sheet) -> Size {
   }
 }
 
-fn Candidate.measurement(self) -> Size? {
+pub fn Candidate.measurement(self) -> Size? {
   match self {
     :exact(:length(measurement, _, _)) | :blank(measurement) => measurement
     :exact(:turn(_)) => none

@@ -67,12 +67,11 @@ fn Ties.attach(edit self, child: Size, parent: Size, offset: Int) {
   @sizes[parent] += @sizes[child]
 }
 
-// Returns the groups that are left if these measurements are struck out. Its distances are all 0.
-pub fn Ties.without(self, measurements: [Size]) -> Ties {
-  struck = Set.of(measurements)
+// Returns the groups that are left if some measurements are struck out. Its distances are all 0.
+pub fn Ties.without(self, is_struck: [Bool]) -> Ties {
   var rest = Ties.new(@parents.size)
   for tie in @ties {
-    if not tie.reasons.any(reason => struck.has(reason)) { rest.tie(tie.from, tie.to, 0, []) }
+    if not tie.reasons.any(reason => is_struck[reason]) { rest.tie(tie.from, tie.to, 0, []) }
   }
 
   rest
