@@ -41,6 +41,7 @@ pub fn diagnose(sheet: Sheet) -> Diagnosis {
   var inquiry = Inquiry { sheet }
   if not inquiry.admit_whole_sheet() {
     inquiry.admit(sheet.all_rooms().sorted_by(room => not closes_alone(sheet, room, [])))
+    for gap in reverse 0..inquiry.options.size { inquiry.reconsider(gap) }
   }
 
   inquiry.conclude()
@@ -114,6 +115,30 @@ fn Inquiry.explain(edit self, room: Size, faults: [Fault]) {
   @prefer(fit)
 }
 
+// Rooms that came later may let more corrections fit, or leave this gap with no need of one.
+fn Inquiry.reconsider(edit self, gap: Size) {
+  others = @options[..gap] + @options[gap + 1..]
+  var faults = List<Fault>()
+  if search.first_fit(@sheet, @rooms, others, edit faults) is some(fit) {
+    @faults.remove(gap)
+    @options = others
+    @prefer(fit)
+    return
+  }
+
+  for candidate in candidates(@sheet, @rooms, others, faults) {
+    if not @options[gap].has(candidate) and @fit_with(gap, candidate) is not none {
+      @options[gap].push(candidate)
+    }
+  }
+}
+
+fn Inquiry.fit_with(self, gap: Size, candidate: Candidate) -> Fit? {
+  var options = copy @options, faults = List<Fault>()
+  options[gap] = [candidate]
+  search.first_fit(@sheet, @rooms, options, edit faults)
+}
+
 // Returns each single change that could remove one of the faults. `others` are the options for the
 // other gaps.
 fn candidates(
@@ -157,9 +182,7 @@ data Verified { candidate: Candidate, correction: Correction, rank: (Bool, Int, 
 fn Inquiry.verified(self, gap: Size) -> List<Verified> {
   @options[gap]
     .filter_map(candidate => {
-      var options = copy @options, faults = List<Fault>()
-      options[gap] = [candidate]
-      fit = try search.first_fit(@sheet, @rooms, options, edit faults)
+      fit = try @fit_with(gap, candidate)
       correction = fit.corrections[gap]
       likelihood = if correction is :length(_, _, slip) { Int(slip) } else { 0 }
       Verified { candidate, correction, rank: (candidate is :blank(_), @slack(fit), likelihood) }

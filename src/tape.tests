@@ -141,3 +141,36 @@ test "the same holds at the edge of the tolerance" (seed: u32, room_count: SomeR
     check_one_slip(with_slight_slip(edit rng, sketch, 2 * tolerance), missing)
   }
 }
+
+fn are_alternatives(a: Change, b: Change) -> Bool {
+  a == b or (a is :length(at, _) and b is :length(other, _) and at == other)
+}
+
+fn check_two_slips(seed: u32, room_count: Int) {
+  var rng = random.new(seed), sketch = taped_apartment(edit rng, room_count)
+  missing = some_missing(edit rng, sketch)
+  sketch = with_slip(edit rng, sketch)
+  sketch = with_slight_slip(edit rng, sketch, 2 * tolerance)
+  sheet = reader.parse(sketch.sheet(tolerance, missing))
+  found = diagnosis.diagnose(sheet)
+  if found.gaps.size != 2 or not found.misfits.is_empty() { return }
+
+  offered = found.gaps.map(gap => gap.corrections.map(correction => change_of(correction)))
+  for gap in 0..2 {
+    (mine, theirs) = (offered[gap], offered[1 - gap])
+    expect mine.all(change => theirs.any(other => plan_with(sheet, [change, other]) is not none))
+    unshown = every_change(sketch, missing)
+      .filter(change => not mine.has(change) and not are_alternatives(change, theirs[0]))
+    expect unshown.filter(change => plan_with(sheet, [change, theirs[0]]) is not none) == []
+  }
+}
+
+test "after two slips, each gap shows all that would settle the sheet along with the other's first" (
+  seed: u32,
+  room_count: SomeRooms,
+) {
+  set_time_limit(120s)
+  check_two_slips(seed, room_count)
+}
+
+test "a correction that only fits once later rooms have joined is shown" { check_two_slips(305, 6) }
