@@ -159,17 +159,12 @@ fn candidates(
     measurement = sheet.measurements[index]
     value = measurement.value else continue
     estimate = loops.estimate(index)
-
-    // A rival's old and new values both have to be within the tolerance of what its loop makes it.
-    is_suspect = suspects.has(index)
     for original, slip in slips.originals(measurement.written, value) {
       if estimate is some(near) and not near.allows(original) { continue }
-      if is_suspect or (original - value).abs() <= 2 * sheet.tolerance {
-        found.push(:exact(:length(index, original, slip)))
-      }
+      found.push(:exact(:length(index, original, slip)))
     }
 
-    if is_suspect { found.push(:blank(index)) }
+    if suspects.has(index) { found.push(:blank(index)) }
   }
 
   found

@@ -97,3 +97,23 @@ test "a width that's written on both sides can be corrected on either" {
   bath = room("Bath", "200r 300r 200r 300r", ["door d on D at 100 width 85"])
   expect findings(hall + bath, "2")[0].contains("{each("Hall", "Bath")} width of door d 84")
 }
+
+test "a correction is found among the measurements that the layout hadn't reached" {
+  // The thicknesses add up to 2.6 too much. Either one at door e could take the error off d's.
+  hall = room("Hall", "400r 300r 400r 300r", [
+    "door d on D at 200 width 80 thickness 17",
+    "door e on B at 20 width 80 thickness 18.5",
+  ])
+  porch = room("Porch", "100r 320l 432.9l 320r 100r 420r 632.9r 420r", [
+    "door d on B at 20 width 80",
+    "door e on D at 220 width 80 thickness 18.5",
+  ])
+  expect findings(hall + porch, "2")[0].contains("{each("Hall", "Porch")} thickness at door e 16.5")
+}
+
+test "either of two diagonals can be the one that fills in a wall" {
+  extras = ["diagonal B D 372", "diagonal D B 372", "door d on C at 70 width 80 thickness 10"]
+  hall = room("Hall", "500l 220l ?r 180l ?l 400l", extras)
+  bath = room("Bath", "200r 300r 200r 300r", ["door d on D at 69 width 80"])
+  expect findings(hall + bath, "10")[0].contains("Hall diagonal {each("B to D", "D to B")} 382")
+}

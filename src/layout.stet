@@ -32,7 +32,6 @@ type Frame {
   bearings: List<Bearing?>,
   ties: Ties,
   spans: List<Span> = [],
-  spares: List<Span> = [],  // The measured spans that the others had already forced.
   clearances: List<Clearance> = [],
   excuses_blur: Bool = false,  // Only a diagonal's trial sets this, and makes no plan.
 }
@@ -65,6 +64,7 @@ fn Frame.assemble(edit self) -> Plan {
 }
 
 // A suspect stays tied unless a span of the same stage, whose loop runs through it, comes first.
+// Likewise, one diagonal can take over from another in filling in a room.
 fn Frame.rivals(self, fault: Fault) -> List<Size> {
   // No rival can help if the gap is more than all its suspects together could take up.
   most = fault.suspects.size * @sheet.tolerance + @sheet.unit.step
@@ -77,10 +77,17 @@ fn Frame.rivals(self, fault: Fault) -> List<Size> {
   }
 
   rest = @ties.without(is_suspect)
-  @spares
-    .filter(span => stages.has(span.kind.stage) and rest.distance(span.from, span.to) is none)
-    .map(span => span.measurement)
-    .filter(measurement => not is_suspect[measurement])
+  spans = @spans.filter(span => {
+    stages.has(span.kind.stage)
+      and rest.distance(span.from, span.to) is none
+      and @length(span) is not none
+  })
+
+  diagonals = @diagonals().map(diagonal => diagonal.length)
+  rooms = diagonals.filter(at => is_suspect[at]).map(at => @sheet.measurements[at].room)
+  found = spans.map(span => span.measurement)
+    + diagonals.filter(at => rooms.has(@sheet.measurements[at].room))
+  found.filter(at => @readings.lengths[at] is not none and not is_suspect[at])
 }
 
 fn Frame.bearing(self, wall: Size) -> Bearing {
@@ -144,8 +151,6 @@ fn Frame.tie_spans(edit self) {
     if (given - forced).abs() > @sheet.tolerance {
       fail @fault(:gap(span.measurement, given, forced), [span.from, span.to], [span.measurement])
     }
-
-    @spares.push(span)
   }
 }
 
