@@ -62,7 +62,10 @@ fn dimension_rows(sheet: Sheet, plan: Plan) -> List<List<List<Text>>> {
 
   var rows = List.filled(sheet.rooms.size, List<List<Text>>())
   for index, measurement in sheet.measurements {
-    length = plan.lengths[index].map(drawn => show(drawn)) else "?"
+    length = plan.lengths[index].map(drawn => show(drawn)) else measurement.written
+
+    // A thickness isn't on the plan if the room behind it isn't.
+    if plan.lengths[index] is none and measurement.value is not none { notes[index] = "not drawn" }
     rows[measurement.room].push([measurement.label, length, notes[index]])
   }
 

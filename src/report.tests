@@ -73,3 +73,9 @@ test "what stands in the way of a correction is measured again too" {
   bath = room("Bath", "200r 543r 200r 534r", ["door d on D at 130 width 80"])
   expect advice(hall + bath).contains("Bath, distance to door d (line 14)")
 }
+
+test "a thickness isn't shown as missing when the room behind it is left off the plan" {
+  hall = room("Hall", "400r 300r 400r 300r", ["door d on B at 20 width 80 thickness 10"])
+  bath = room("Bath", "412r 305r 421r 350r", ["door d on D at 130 width 80"])
+  expect report_from("PLAN, in cm", hall + bath).contains("thickness at door d   10  not drawn")
+}
