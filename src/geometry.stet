@@ -1,4 +1,5 @@
 // Right-angled outlines on a page, where x runs east and y runs south.
+part proofs/geometry
 
 pub data Point { x: Int, y: Int }
 
@@ -26,15 +27,31 @@ spec fn eastward(legs: [Leg]) -> Int { legs.sum(leg => leg.heading.dx * leg.leng
 
 spec fn southward(legs: [Leg]) -> Int { legs.sum(leg => leg.heading.dy * leg.length) }
 
+pub spec fn leads(from: Point, heading: Heading, length: Int, to: Point) -> Bool {
+  match heading {
+    :east => to.x == from.x + length and to.y == from.y
+    :south => to.x == from.x and to.y == from.y + length
+    :west => to.x == from.x - length and to.y == from.y
+    :north => to.x == from.x and to.y == from.y - length
+  }
+}
+
+// Each leg leads from one of the points to the next.
+pub spec fn is_walk(points: [Point], legs: [Leg]) -> Bool {
+  points.size == legs.size + 1
+    and every at, leg in legs { leads(points[at], leg.heading, leg.length, points[at + 1]) }
+}
+
 // Returns `start`, and then the end of each leg.
 pub fn walk(start: Point, legs: [Leg]) -> List<Point> {
-  claim result.size == legs.size + 1 and result[0] == start
+  claim is_walk(result, legs) and result[0] == start
   claim result[legs.size].x == start.x + eastward(legs)
   claim result[legs.size].y == start.y + southward(legs)
 
   var at = start, points: List<Point> = [start]
   for index, leg in legs {
     invariant points.size == index + 1 and points[0] == start and points[index] == at
+    invariant is_walk(points, legs[..index])
 
     at = Point { x: at.x + leg.heading.dx * leg.length, y: at.y + leg.heading.dy * leg.length }
     points.push(at)
@@ -101,13 +118,30 @@ pub fn first_crossing(points: [Point], leeway: Int = 0) -> (Size, Size)? {
   none
 }
 
+// Whether the wall from `a` to `b` runs past the squares whose top edges are at `y`.
+spec fn passes(a: Point, b: Point, y: Int) -> Bool { min(a.y, b.y) <= y < max(a.y, b.y) }
+
+// How many walls lie due west of the smallest square whose top left corner is at (x, y).
+spec fn walls_west(points: [Point], x: Int, y: Int) -> Int {
+  range_list(1, points.size).count(i => passes(points[i - 1], points[i], y) and points[i].x <= x)
+}
+
+spec fn layers(tiles: [Rectangle], x: Int, y: Int) -> Int { tiles.count(tile => tile.covers(x, y)) }
+
 // What a closed walk encloses, cut into rectangles. The first of the points is also the last.
 pub type Floor { pub readonly points: List<Point>, pub readonly tiles: List<Rectangle> }
   claim @points.size > 0 and @points[0] == @points[@points.size - 1]
 
+  // Each square inside the walls is in just one tile, and no other square is in any.
+  claim every x: Int, y: Int { layers(@tiles, x, y) == walls_west(@points, x, y) % 2 }
+
+// A square is inside if the way out of it crosses an odd number of walls.
+spec fn Floor.holds(self, x: Int, y: Int) -> Bool { walls_west(@points, x, y) % 2 == 1 }
+
 // Returns none unless the legs lead back to `start`.
 pub fn Floor.enclosed_by(start: Point, legs: [Leg]) -> Floor? {
   claim (result is not none) == (eastward(legs) == 0 and southward(legs) == 0)
+  claim if result is some(floor) { floor.points[0] == start and is_walk(floor.points, legs) }
 
   points = walk(start, legs)
   if points[points.size - 1] != start { return none }
@@ -116,19 +150,101 @@ pub fn Floor.enclosed_by(start: Point, legs: [Leg]) -> Floor? {
 
 // Between two neighboring levels of corners, the floor lies between every other pair of walls.
 fn cut_into_tiles(points: [Point]) -> List<Rectangle> {
-  var levels = points.map(point => point.y).sorted(), tiles = List<Rectangle>()
-  levels.dedup()
+  claim every x: Int, y: Int { layers(result, x, y) == walls_west(points, x, y) % 2 }
+
+  levels = levels_of(points)
+  var tiles = List<Rectangle>()
   for level in 1..levels.size {
-    top = levels[level - 1]
-    var walls = List<Int>()
-    for i in 1..points.size {
-      if (points[i - 1].y <= top) != (points[i].y <= top) { walls.push(points[i].x) }
+    invariant every x: Int, y: Int {
+      layers(tiles, x, y)
+        == if level > 1 and levels[0] <= y < levels[level - 1] {
+          walls_west(points, x, y) % 2
+        } else {
+          0
+        }
     }
 
-    walls.sort()
-    for pair in walls.chunks(2) {
-      tiles.push(Rectangle { left: pair[0], top, right: pair[1], bottom: levels[level] })
+    (top, bottom) = (levels[level - 1], levels[level])
+    strip = tile_strip(walls_across(points, top), top, bottom)
+    prove every point in points { point.y <= top or bottom <= point.y }
+    prove every x: Int, y: Int {
+      if top <= y < bottom { walls_west(points, x, y) == walls_west(points, x, top) }
+    } by {
+      same_between_levels(points, x, top, y)
     }
+
+    prove every x: Int, y: Int {
+      layers(tiles + strip, x, y) == layers(tiles, x, y) + layers(strip, x, y)
+    }
+
+    tiles += strip
+  }
+
+  prove every x: Int, y: Int {
+    if levels.size == 0 or y < levels[0] or levels[levels.size - 1] <= y {
+      walls_west(points, x, y) == 0
+    }
+  } by {
+    none_beyond_levels(points, x, y)
+  }
+
+  tiles
+}
+
+fn levels_of(points: [Point]) -> List<Int> {
+  claim every point in points { result.has(point.y) }
+  claim every j in 0..result.size {
+    every i in 0..j { result[i] < result[j] }
+  }
+
+  var levels = points.map(point => point.y).sorted()
+  levels.dedup()
+  levels
+}
+
+// Returns the x of each wall that passes this level, from west to east.
+fn walls_across(points: [Point], y: Int) -> List<Int> {
+  claim result.is_sorted()
+  claim every x: Int { count_to(result, x) == walls_west(points, x, y) }
+
+  var walls = List<Int>()
+  for at in 1..points.size {
+    invariant every x: Int {
+      count_to(walls, x)
+        == range_list(1, at).count(i => passes(points[i - 1], points[i], y) and points[i].x <= x)
+    }
+
+    if (points[at - 1].y <= y) != (points[at].y <= y) { walls.push(points[at].x) }
+  }
+
+  walls.sort()
+  walls
+}
+
+spec fn count_to(walls: [Int], x: Int) -> Int { walls.count(wall => wall <= x) }
+
+fn tile_strip(walls: [Int], top: Int, bottom: Int) -> List<Rectangle> {
+  require walls.size % 2 == 0  // A closed walk comes back across each level that it crosses.
+  proved require walls.is_sorted()
+  claim every x: Int, y: Int {
+    layers(result, x, y) == if top <= y < bottom { count_to(walls, x) % 2 } else { 0 }
+  }
+
+  var tiles = List<Rectangle>()
+  for pair in 0..walls.size / 2 {
+    invariant every x: Int, y: Int {
+      layers(tiles, x, y) == if top <= y < bottom { count_to(walls[..2 * pair], x) % 2 } else { 0 }
+    }
+
+    (left, right) = (walls[2 * pair], walls[2 * pair + 1])
+    prove every x: Int {
+      count_to(walls[..2 * pair + 2], x) % 2
+        == count_to(walls[..2 * pair], x) % 2 + Int(left <= x < right)
+    } by {
+      one_more_pair(walls, pair, x)
+    }
+
+    tiles.push(Rectangle { left, top, right, bottom })
   }
 
   tiles
@@ -138,16 +254,21 @@ pub fn Floor.area(self) -> F64 {
   @tiles.sum(tile => F64(tile.right - tile.left) * F64(tile.bottom - tile.top))
 }
 
+// No spot is inside the walls of both.
 pub spec fn Floor.is_apart_from(self, other: Floor) -> Bool {
-  every mine in @tiles {
-    every theirs in other.tiles {
-      every x: Int, y: Int { not (mine.covers(x, y) and theirs.covers(x, y)) }
-    }
-  }
+  every x: Int, y: Int { not (@holds(x, y) and other.holds(x, y)) }
 }
 
 pub fn Floor.overlaps(self, other: Floor) -> Bool {
   claim result == not @is_apart_from(other)
+
+  prove every x: Int, y: Int {
+    @holds(x, y) == any tile in @tiles { tile.covers(x, y) }
+  }
+
+  prove every x: Int, y: Int {
+    other.holds(x, y) == any tile in other.tiles { tile.covers(x, y) }
+  }
 
   @tiles.any(mine => other.tiles.any(theirs => mine.overlaps(theirs)))
 }
