@@ -38,6 +38,10 @@ type Frame {
 
 // Lays out these rooms, as if the sheet had no others.
 pub fn lay_out(sheet: Sheet, readings: Readings, rooms: [Size]) -> Plan fails Fault {
+  claim if succeeds {
+    result.is_drawn_as_listed(sheet) and result.draws_all(sheet, rooms)
+  }
+
   var frame = Frame.new(sheet, readings, rooms)
   frame.assemble() catch fault { fail Fault { ..fault, rivals: frame.rivals(fault) } }
 }
@@ -180,11 +184,19 @@ fn Frame.check_sizes(self) {
 }
 
 // Returns none if the length of a wall isn't forced.
-fn Frame.place(self, room: Size) -> PlacedRoom? {
+fn Frame.place(self, room: Size, lengths: [Int?]) -> PlacedRoom? {
+  claim if succeeds {
+    (result is not none) == plans.has_every_wall(@sheet, room, lengths)
+  }
+
+  claim if succeeds and result is some(placed) {
+    placed.room == room and plans.is_outline(placed.floor, @sheet, room, @bearings, lengths)
+  }
+
   walls = @sheet.rooms[room].walls
   var legs = List<Leg>()
   for wall in walls {
-    legs.push(Leg { heading: @bearing(wall).along, length: try @length(@wall_span(wall)) })
+    legs.push(Leg { heading: @bearing(wall).along, length: try lengths[@sheet.walls[wall].length] })
   }
 
   (x_line, y_line) = @corner_lines(walls[0])
@@ -225,8 +237,13 @@ fn Frame.needed(self) -> List<Size> {
 }
 
 fn Frame.plan(self) -> Plan {
-  placed = @rooms.sorted().filter_map(room => @place(room))
-  Plan.new(placed, @bearings, @lengths(), @needed()) catch plans.Overlap(overlap) {
+  claim if succeeds {
+    result.is_drawn_as_listed(@sheet) and result.draws_all(@sheet, @rooms)
+  }
+
+  lengths = @lengths()
+  placed = @rooms.sorted().filter_map(room => @place(room, lengths))
+  Plan.new(placed, @bearings, lengths, @needed()) catch plans.Overlap(overlap) {
     walls = @sheet.rooms[overlap.first_room].walls + @sheet.rooms[overlap.second_room].walls
     fail @fault(:overlap(overlap.first_room, overlap.second_room), walls)
   }

@@ -1,6 +1,7 @@
 // Rooms that have been put together.
 import ./bearings { Bearing }
 import ./geometry { Floor }
+import ./sheets { Readings, Sheet }
 
 // Rooms are in the same piece if the measurements fix where one is from the other, both east to
 // west and north to south. Coordinates in different pieces have nothing to do with each other.
@@ -27,6 +28,46 @@ spec fn are_apart(rooms: [PlacedRoom]) -> Bool {
   }
 }
 
+// Each of the room's walls leads from one corner of the floor to the next.
+pub spec fn is_outline(
+  floor: Floor,
+  sheet: Sheet,
+  room: Int,
+  bearings: [Bearing?],
+  lengths: [Int?],
+) -> Bool {
+  walls = sheet.rooms.get(room)?.walls else return false
+  floor.points.size == walls.size + 1 and every at, index in walls {
+    sheet.walls.get(index) is some(wall)
+      and bearings.get(index) is some(some(bearing))
+      and lengths.get(wall.length) is some(some(length))
+      and geometry.leads(floor.points[at], bearing.along, length, floor.points[at + 1])
+  }
+}
+
+// The floors are drawn with the lengths and the bearings that the plan lists.
+pub spec fn Plan.is_drawn_as_listed(self, sheet: Sheet) -> Bool {
+  every placed in @rooms {
+    is_outline(placed.floor, sheet, placed.room, @bearings, @lengths)
+  }
+}
+
+pub spec fn has_every_wall(sheet: Sheet, room: Int, lengths: [Int?]) -> Bool {
+  walls = sheet.rooms.get(room)?.walls else return false
+  every index in walls {
+    sheet.walls.get(index) is some(wall) and lengths.get(wall.length) is some(some(_))
+  }
+}
+
+// None of these rooms is left off, unless the length of a wall isn't known.
+pub spec fn Plan.draws_all(self, sheet: Sheet, rooms: [Size]) -> Bool {
+  every room in rooms {
+    if has_every_wall(sheet, room, @lengths) {
+      any placed in @rooms { placed.room == room }
+    }
+  }
+}
+
 pub data Overlap { first_room: Size, second_room: Size }
 
 pub fn Plan.new(
@@ -36,7 +77,9 @@ pub fn Plan.new(
   take needed: List<Size>,
 ) -> Plan {
   claim succeeds == are_apart(old rooms)
-  claim if succeeds { result.rooms == old rooms }
+  claim if succeeds {
+    result.rooms == old rooms and result.bearings == old bearings and result.lengths == old lengths
+  }
 
   for j, second in rooms {
     for first in rooms[..j] {
