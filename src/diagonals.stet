@@ -28,7 +28,18 @@ fn Frame.diagonal_length(self, diagonal: Diagonal) -> Int? {
   @hypotenuse(try @run_size(x), try @run_size(y))
 }
 
+spec fn Frame.meets_diagonals(self) -> Bool {
+  every diagonal in @sheet.diagonals {
+    if @bearings.get(diagonal.from) is some(some(_))
+        and @diagonal_length(diagonal) is some(length) {
+      plans.is_near(length, @readings, diagonal.length, @sheet.tolerance)
+    }
+  }
+}
+
 fn Frame.check_diagonals(self) {
+  claim if succeeds and not @excuses_blur { @meets_diagonals() }
+
   for diagonal in @diagonals() {
     given = @readings.lengths[diagonal.length] else continue
     forced = @diagonal_length(diagonal) else continue
@@ -42,6 +53,7 @@ fn Frame.check_diagonals(self) {
 
 // Whether the leeway in its runs could bring a diagonal within the tolerance of this length.
 fn Frame.could_stretch(self, diagonal: Diagonal, length: Int) -> Bool {
+  if not @excuses_blur { return false }
   (x, y) = @runs(diagonal)
   (some(width), some(depth)) = (@run_size(x), @run_size(y)) else return true
   (dx, dy) = (@leeway([x.from, x.to]), @leeway([y.from, y.to]))
@@ -90,14 +102,24 @@ fn Frame.blur(self, triangle: Triangle) -> Int {
   max(@open_size(triangle, triangle.error) - size, size - @open_size(triangle, -triangle.error))
 }
 
-// The sharpest triangles are used first.
+// Checks the frame, and fills in what the diagonals force. The sharpest triangles are used first.
 fn Frame.solve_diagonals(edit self) {
+  proved require not @excuses_blur
+  claim @ties.extends(old @ties)
+  claim if succeeds { @meets_diagonals() }
+
   loop {
+    invariant @ties.extends(old @ties)
+
+    @check()
     triangles = @diagonals()
       .filter_map(diagonal => @triangle(diagonal))
       .sorted_by(triangle => @blur(triangle))
     var has_solved_one = false
     for triangle in triangles {
+      invariant @ties.extends(old @ties)
+      invariant has_solved_one or @meets_diagonals()
+
       if @ties.distance(triangle.open.from, triangle.open.to) is not none { continue }
       if @solve(triangle) { has_solved_one = true }
     }
@@ -109,6 +131,9 @@ fn Frame.solve_diagonals(edit self) {
 // Ties the open run if it's forced: just one of its signs could make a room, the size that's worked
 // out does make one, and no very different size would match the diagonal too.
 fn Frame.solve(edit self, triangle: Triangle) -> Bool {
+  claim @ties.extends(old @ties)
+  claim if succeeds and not result { identical(self, old self) }
+
   Triangle { measurement, hypotenuse, known, known_size, open, error } = triangle
   problem = Problem.impossible_diagonal(measurement)
   if F64(known_size - hypotenuse) > error {

@@ -21,6 +21,7 @@ table Kind   | stage: Int {
 
 // A measurement as the distance between two lines. `sign` is -1 if it runs down its axis.
 data Span { measurement: Size, kind: Kind, from: Size, to: Size, sign: Int }
+  where sign == 1 or sign == -1
 
 // The span from a door's jamb to the far end of its wall, which nobody measures.
 data Clearance { door: Size, wall: Size, jamb: Size, sign: Int }
@@ -42,6 +43,8 @@ pub fn lay_out(sheet: Sheet, readings: Readings, rooms: [Size]) -> Plan fails Fa
     result.is_drawn_as_listed(sheet) and result.draws_all(sheet, rooms)
   }
 
+  claim if succeeds { plans.are_near(result.lengths, readings, sheet.tolerance) }
+
   var frame = Frame.new(sheet, readings, rooms)
   frame.assemble() catch fault { fail Fault { ..fault, rivals: frame.rivals(fault) } }
 }
@@ -61,8 +64,14 @@ fn Frame.new(sheet: Sheet, readings: Readings, rooms: [Size]) -> Frame {
 }
 
 fn Frame.assemble(edit self) -> Plan {
+  proved require not @excuses_blur
+  claim if succeeds {
+    result.is_drawn_as_listed(@sheet) and result.draws_all(@sheet, @rooms)
+  }
+
+  claim if succeeds { plans.are_near(result.lengths, @readings, @sheet.tolerance) }
+
   @tie_spans()
-  @check()
   @solve_diagonals()
   @plan()
 }
@@ -142,11 +151,34 @@ fn Frame.fault(self, problem: Problem, lines: [Size], others: [Size] = []) -> Fa
   Fault { problem, suspects: ties.distinct_sorted(@ties.reasons(lines) + others) }
 }
 
+// If the span was measured, the ties force it to be within the tolerance of that.
+spec fn is_met(span: Span, ties: Ties, readings: Readings, tolerance: Int) -> Bool {
+  if readings.lengths.get(span.measurement) is not some(some(_)) { return true }
+  distance = ties.apart(span.from, span.to)
+  ties.joins(span.from, span.to)
+    and plans.is_near(
+      if span.sign > 0 { distance } else { -distance },
+      readings,
+      span.measurement,
+      tolerance,
+    )
+}
+
+spec fn Frame.meets_spans(self) -> Bool {
+  every span in @spans { is_met(span, @ties, @readings, @sheet.tolerance) }
+}
+
 fn Frame.tie_spans(edit self) {
+  claim if succeeds { @meets_spans() }
+
   given_spans = @spans
     .filter_map(span => (span, Int(try @readings.lengths[span.measurement])))
     .sorted_by(((span, given)) => (span.kind.stage, given))
-  for (span, given) in given_spans {
+  for at, (span, given) in given_spans {
+    invariant every done in 0..at {
+      is_met(given_spans[done].0, @ties, @readings, @sheet.tolerance)
+    }
+
     forced = @length(span) else {
       @ties.tie(span.from, span.to, span.sign * given, [span.measurement])
       continue
@@ -160,6 +192,8 @@ fn Frame.tie_spans(edit self) {
 
 // Checks as much as is forced so far.
 fn Frame.check(self) {
+  claim if succeeds and not @excuses_blur { @meets_diagonals() }
+
   @check_sizes()
   @check_diagonals()
 }
@@ -218,6 +252,10 @@ fn Frame.corner_lines(self, wall: Size) -> (Size, Size) {
 }
 
 fn Frame.lengths(self) -> List<Int?> {
+  claim if @meets_spans() and @meets_diagonals() {
+    plans.are_near(result, @readings, @sheet.tolerance)
+  }
+
   var lengths = List<Int?>.filled(@sheet.measurements.size, none)
   for span in @spans { lengths[span.measurement] = @length(span) }
   for diagonal in @diagonals() { lengths[diagonal.length] = @diagonal_length(diagonal) }
@@ -239,6 +277,10 @@ fn Frame.needed(self) -> List<Size> {
 fn Frame.plan(self) -> Plan {
   claim if succeeds {
     result.is_drawn_as_listed(@sheet) and result.draws_all(@sheet, @rooms)
+  }
+
+  claim if succeeds and @meets_spans() and @meets_diagonals() {
+    plans.are_near(result.lengths, @readings, @sheet.tolerance)
   }
 
   lengths = @lengths()

@@ -68,6 +68,18 @@ pub spec fn Plan.draws_all(self, sheet: Sheet, rooms: [Size]) -> Bool {
   }
 }
 
+// No length is further from its reading than the tolerance.
+pub spec fn are_near(lengths: [Int?], readings: Readings, tolerance: Int) -> Bool {
+  every at, length in lengths {
+    if length is some(drawn) { is_near(drawn, readings, at, tolerance) }
+  }
+}
+
+pub spec fn is_near(length: Int, readings: Readings, measurement: Int, tolerance: Int) -> Bool {
+  not (readings.lengths.get(measurement) is some(some(given))
+    and (given - length).abs() > tolerance)
+}
+
 pub data Overlap { first_room: Size, second_room: Size }
 
 pub fn Plan.new(

@@ -9,13 +9,57 @@
 type Tie { from: Size, to: Size, reasons: List<Size>, blur: Int }
 
 // A union-find forest, in which each line has its offset from its parent.
-pub type Ties { parents: List<Size>, offsets: List<Int>, sizes: List<Int>, ties: List<Tie> = [] }
+pub type Ties {
+  parents: List<Size>,
+  offsets: List<Int>,
+  sizes: List<Int>,
+  ties: List<Tie> = [],
+  positions: ProofOnly<List<Position>>,
+}
+  claim @offsets.size == @parents.size and @positions.size == @parents.size
+  claim every line, parent in @parents {
+    parent < @positions.size
+      and if parent == line {
+        @positions[line] == Position { group: line, coordinate: 0 }
+      } else {
+        @positions[line].group == @positions[parent].group
+          and @positions[line].coordinate == @positions[parent].coordinate + @offsets[line]
+      }
+  }
+
+// Where a line is from the root of its tree.
+spec data Position { group: Int, coordinate: Int }
+
+pub spec fn Ties.joins(self, from: Int, to: Int) -> Bool {
+  0 <= from < @positions.size
+    and 0 <= to < @positions.size
+    and @positions[from].group == @positions[to].group
+}
+
+// The distance between two lines, if they're joined.
+pub spec fn Ties.apart(self, from: Int, to: Int) -> Int {
+  if @joins(from, to) { @positions[to].coordinate - @positions[from].coordinate } else { 0 }
+}
+
+// Every distance that was forced earlier is still the same.
+pub spec fn Ties.extends(self, earlier: Ties) -> Bool {
+  every a: Int, b: Int {
+    if earlier.joins(a, b) { @joins(a, b) and @apart(a, b) == earlier.apart(a, b) }
+  }
+}
 
 pub fn Ties.new(line_count: Size) -> Ties {
+  claim every a: Int, b: Int {
+    if result.joins(a, b) { a == b }
+  }
+
   Ties {
     parents: List.filled_by(line_count, line => line),
     offsets: List.filled(line_count, 0),
     sizes: List.filled(line_count, 1),
+    positions: proof_only(
+      range_list(0, line_count).map(line => Position { group: line, coordinate: 0 })
+    ),
   }
 }
 
@@ -23,8 +67,17 @@ pub fn Ties.new(line_count: Size) -> Ties {
 pub data Place { group: Size, coordinate: Int }
 
 pub fn Ties.place(self, line: Size) -> Place {
+  claim line < @positions.size and @parents.get(result.group) == some(result.group)
+  claim result.group == @positions[line].group and result.coordinate == @positions[line].coordinate
+
   var group = line, coordinate = 0
   while @parents[group] != group {
+    invariant group == line or (line < @positions.size and group < @positions.size)
+    invariant if line < @positions.size {
+      @positions[line].group == @positions[group].group
+        and @positions[line].coordinate == @positions[group].coordinate + coordinate
+    }
+
     coordinate += @offsets[group]
     group = @parents[group]
   }
@@ -34,6 +87,9 @@ pub fn Ties.place(self, line: Size) -> Place {
 
 // Returns the coordinate of `to` less that of `from`, or none if nothing forces it.
 pub fn Ties.distance(self, from: Size, to: Size) -> Int? {
+  claim (result is not none) == @joins(from, to)
+  claim if result is some(distance) { distance == @apart(from, to) }
+
   start = @place(from)
   end = @place(to)
   if start.group == end.group { end.coordinate - start.coordinate } else { none }
@@ -48,23 +104,39 @@ pub fn Ties.tie(
   take reasons: List<Size>,
   blur: Int = 0,
 ) {
+  claim @joins(from, to) and @apart(from, to) == distance and @extends(old self)
+
+  // Nothing else becomes forced, except by a chain through this tie.
+  claim every a: Int, b: Int {
+    if @joins(a, b) and not (old self).joins(a, b) {
+      ((old self).joins(a, from) and (old self).joins(to, b))
+        or ((old self).joins(a, to) and (old self).joins(from, b))
+    }
+  }
+
   start = @place(from)
   end = @place(to)
   if start.group == end.group { panic("a distance that's forced can't be tied") }
   offset = start.coordinate + distance - end.coordinate
-  if @sizes[start.group] >= @sizes[end.group] {
-    @attach(end.group, start.group, offset)
+  (child, parent, shift) = if @sizes[start.group] >= @sizes[end.group] {
+    (end.group, start.group, offset)
   } else {
-    @attach(start.group, end.group, -offset)
+    (start.group, end.group, -offset)
   }
 
-  @ties.push(Tie { from, to, reasons, blur })
-}
-
-fn Ties.attach(edit self, child: Size, parent: Size, offset: Int) {
   @parents[child] = parent
-  @offsets[child] = offset
+  @offsets[child] = shift
   @sizes[parent] += @sizes[child]
+  @ties.push(Tie { from, to, reasons, blur })
+  @positions = proof_only(
+    @positions.map(position => {
+      if position.group == child {
+        Position { group: parent, coordinate: position.coordinate + shift }
+      } else {
+        position
+      }
+    })
+  )
 }
 
 // Returns the groups that are left if some measurements are struck out. Its distances are all 0.
