@@ -9,7 +9,7 @@ spec fn is_written(measurement: Measurement, length: Int) -> Bool {
 }
 
 // With y running south, a right turn takes (dx, dy) to (-dy, dx).
-spec fn is_turn(from: Heading, onto: Heading, turn: Turn) -> Bool {
+pub spec fn is_turn(from: Heading, onto: Heading, turn: Turn) -> Bool {
   match turn {
     :right => onto.dx == -from.dy and onto.dy == from.dx
     :left => onto.dx == from.dy and onto.dy == -from.dx

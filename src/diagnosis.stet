@@ -18,7 +18,33 @@ pub data Gap { fault: Fault, corrections: List<Correction> }
 // `obstacle` is what rules it out.
 pub data Misfit { room: Size, fault: Fault, obstacle: Fault? }
 
-pub data Diagnosis { plan: Plan, gaps: List<Gap>, misfits: List<Misfit> }
+// `rooms` are all but the misfits. Those whose walls are all known are on the plan.
+pub data Diagnosis { rooms: List<Size>, plan: Plan, gaps: List<Gap>, misfits: List<Misfit> }
+
+// There's a plan of these rooms with this correction for the gap, and one for each other gap.
+spec fn is_sound(
+  correction: Correction,
+  gap: Int,
+  gap_count: Int,
+  sheet: Sheet,
+  rooms: [Size],
+) -> Bool {
+  any fit: Fit {
+    fit.explains(gap_count, sheet, rooms) and fit.corrections.get(gap) == some(correction)
+  }
+}
+
+// Every correction that's offered is sound, and the plan has the first for each gap.
+spec fn Diagnosis.is_true_to(self, sheet: Sheet) -> Bool {
+  (every index, gap in @gaps {
+    every correction in gap.corrections { is_sound(correction, index, @gaps.size, sheet, @rooms) }
+  })
+    and any used: Fit {
+      used.explains(@gaps.size, sheet, @rooms)
+        and identical(used.plan, @plan)
+        and every index, gap in @gaps { gap.corrections.get(0) == used.corrections.get(index) }
+    }
+}
 
 // The corrections that the plan is drawn with.
 pub fn Diagnosis.applied(self) -> List<Correction> { @gaps.map(gap => gap.corrections[0]) }
@@ -37,7 +63,23 @@ type Inquiry {
   misfits: List<Misfit> = [],
 }
 
+spec fn is_among(room: Int, rooms: [Size], misfits: [Misfit]) -> Bool {
+  (any one in rooms { one == room }) or any misfit in misfits { misfit.room == room }
+}
+
+// It has dealt with the newcomers, as well as the rooms that it had earlier.
+spec fn Inquiry.adds(self, newcomers: [Size], earlier: Inquiry) -> Bool {
+  every room: Size {
+    if newcomers.has(room) or is_among(room, earlier.rooms, earlier.misfits) {
+      is_among(room, @rooms, @misfits)
+    }
+  }
+}
+
 pub fn diagnose(sheet: Sheet) -> Diagnosis {
+  claim result.is_true_to(sheet)
+  claim every room in 0..sheet.rooms.size { is_among(room, result.rooms, result.misfits) }
+
   var inquiry = Inquiry { sheet }
   if not inquiry.admit_whole_sheet() {
     inquiry.admit(sheet.all_rooms().sorted_by(room => not closes_alone(sheet, room, [])))
@@ -73,6 +115,8 @@ fn Inquiry.admit_whole_sheet(edit self) -> Bool {
 
 // Admits the rooms all at once if they fit, and otherwise half at a time.
 fn Inquiry.admit(edit self, newcomers: [Size]) {
+  claim @adds(newcomers, old self)
+
   var faults = List<Fault>()
   if search.first_fit(@sheet, @rooms + newcomers, @options, edit faults) is some(fit) {
     @rooms += newcomers
@@ -91,6 +135,8 @@ fn Inquiry.prefer(edit self, fit: Fit) {
 
 // The room has one of these faults, whichever way the earlier gaps are corrected.
 fn Inquiry.explain(edit self, room: Size, faults: [Fault]) {
+  claim @adds([room], old self)
+
   rooms = @rooms + [room]
   var fitting = List<Candidate>(), first: Fit? = none, obstacle: Fault? = none
   may_have_obstacle = not closes_alone(@sheet, room, [])
@@ -175,6 +221,10 @@ data Verified { candidate: Candidate, correction: Correction, rank: (Bool, Int, 
 
 // Rooms that came later may have ruled a candidate out, so each is tried again with all of them.
 fn Inquiry.verified(self, gap: Size) -> List<Verified> {
+  claim every choice in result {
+    is_sound(choice.correction, gap, @options.size, @sheet, @rooms)
+  }
+
   @options[gap]
     .filter_map(candidate => {
       fit = try @fit_with(gap, candidate)
@@ -198,6 +248,8 @@ fn Inquiry.slack(self, fit: Fit) -> Int {
 }
 
 fn Inquiry.conclude(self) -> Diagnosis {
+  claim result.is_true_to(@sheet) and result.rooms == @rooms and result.misfits == @misfits
+
   ranked = List.filled_by(@options.size, gap => @verified(gap))
   var faults = List<Fault>()
   options = ranked.map(choices => choices.map(choice => choice.candidate))
@@ -208,7 +260,7 @@ fn Inquiry.conclude(self) -> Diagnosis {
     Gap { fault: @faults[gap], corrections: without_repeats(corrections, @sheet.tolerance) }
   })
 
-  Diagnosis { plan: fit.plan, gaps, misfits: @misfits }
+  Diagnosis { rooms: @rooms, plan: fit.plan, gaps, misfits: @misfits }
 }
 
 // At the very edge of the tolerance, a search that starts elsewhere can miss the known fit.
@@ -220,6 +272,9 @@ fn Inquiry.admitted_fit(self) -> Fit {
 
 // A plain misreading adds nothing to an earlier correction that gives much the same length.
 fn without_repeats(corrections: [Correction], tolerance: Int) -> List<Correction> {
+  claim every correction in result { corrections.has(correction) }
+  claim result.get(0) == corrections.get(0)
+
   var kept = List<Correction>()
   for correction in corrections {
     is_repeat = correction is :length(measurement, value, :misread) and kept.any(earlier => {

@@ -1,5 +1,6 @@
 // Looks for corrections, one for each gap, that together make a plan.
 import ./amounts { Amount }
+import ./changes
 import ./faults { Fault }
 import ./layout
 import ./plans { Plan }
@@ -13,6 +14,50 @@ pub type Candidate = exact(Correction) | blank(measurement: Size)
 
 // `corrections` are the `picks` with each blank filled in.
 pub data Fit { picks: List<Candidate>, corrections: List<Correction>, plan: Plan }
+
+spec fn Correction.sets(self, measurement: Int) -> Bool {
+  self is :length(at, _, _) and at == measurement
+}
+
+// The plan has the correction and its room. A corrected length may take up the tape's error, as any
+// other may.
+spec fn Correction.is_on(self, plan: Plan, sheet: Sheet) -> Bool {
+  match self {
+    :length(at, value, _) => sheet.measurements.get(at) is some(measurement)
+      and plan.has_room(measurement.room)
+      and plan.lengths.get(at) is some(some(drawn))
+      and (drawn - value).abs() <= sheet.tolerance
+    :turn(at) => sheet.walls.get(at) is some(wall)
+      and plan.has_room(wall.room)
+      and plan.bearings.get(at) is some(some(from))
+      and plan.bearings.get(wall.next) is some(some(onto))
+      and changes.is_turn(from.along, onto.along, if wall.turn is :left { :right } else { :left })
+  }
+}
+
+// The plan is of these rooms and has these corrections, and every other length on it is within the
+// tolerance of what's written. Like any Plan, its floors close and don't overlap.
+pub spec fn is_plan_with(
+  plan: Plan,
+  corrections: [Correction],
+  sheet: Sheet,
+  rooms: [Size],
+) -> Bool {
+  opaque
+  plan.is_drawn_as_listed(sheet)
+    and plan.draws_all(sheet, rooms)
+    and (every correction in corrections { correction.is_on(plan, sheet) })
+    and every at, measurement in sheet.measurements {
+      if measurement.value is some(written) and plan.lengths.get(at) is some(some(drawn)) {
+        (drawn - written).abs() <= sheet.tolerance
+          or any correction in corrections { correction.sets(at) }
+      }
+    }
+}
+
+pub spec fn Fit.explains(self, gap_count: Int, sheet: Sheet, rooms: [Size]) -> Bool {
+  @corrections.size == gap_count and is_plan_with(@plan, @corrections, sheet, rooms)
+}
 
 pub fn Correction.room(self, sheet: Sheet) -> Size {
   match self {
@@ -35,6 +80,21 @@ fn Candidate.bears_on(self, fault: Fault) -> Bool {
 }
 
 pub fn corrected(sheet: Sheet, corrections: [Correction]) -> Readings {
+  claim result.lengths.size == sheet.measurements.size
+  claim every at, measurement in sheet.measurements {
+    result.lengths[at] == measurement.value or any correction in corrections { correction.sets(at) }
+  }
+
+  claim every correction in corrections {
+    if correction is :length(at, _, _) {
+      any other in corrections {
+        other is :length(same, value, _)
+          and same == at
+          and result.lengths.get(at) == some(some(value))
+      }
+    }
+  }
+
   var readings = sheet.readings()
   for correction in corrections {
     match correction {
@@ -54,6 +114,8 @@ pub fn first_fit(
   take options: List<List<Candidate>>,
   edit faults: List<Fault>,
 ) -> Fit? {
+  claim if result is some(fit) { fit.explains((old options).size, sheet, rooms) }
+
   attempt(sheet, rooms, options.map(candidates => candidates[0])) catch fault {
     faults.push(fault)
     return fit_avoiding(fault, sheet, rooms, options, edit faults)
@@ -69,6 +131,8 @@ fn fit_avoiding(
   take options: List<List<Candidate>>,
   edit faults: List<Fault>,
 ) -> Fit? {
+  claim if result is some(fit) { fit.explains((old options).size, sheet, rooms) }
+
   for gap in 0..options.size {
     first = options[gap][0]
     could_help = options[gap][1..].filter(other => first.bears_on(fault) or other.bears_on(fault))
@@ -84,36 +148,82 @@ fn fit_avoiding(
 
 // The plan is laid out from just the numbers that the user will be shown.
 fn attempt(sheet: Sheet, rooms: [Size], take picks: List<Candidate>) -> Fit fails Fault {
-  claim if succeeds {
-    every correction in result.corrections { result.plan.has_room(correction.room(sheet)) }
-  }
+  claim if succeeds { result.explains((old picks).size, sheet, rooms) }
 
   check_distinct(sheet, picks)
   corrections = fill_blanks(sheet, rooms, picks)
   plan = layout.lay_out(sheet, corrected(sheet, corrections), rooms)
+  prove every a in corrections {
+    every b in corrections {
+      if a is :length(at, _, _) and b.sets(at) { a == b }
+    }
+  }
 
-  // A room with no definite shape can't be said to close, or to overlap nothing.
-  for correction in corrections {
-    room = correction.room(sheet)
-    if not plan.has_room(room) { fail Fault { problem: :undecided(room) } }
+  for at, correction in corrections {
+    invariant every done in 0..at { corrections[done].is_on(plan, sheet) }
+
+    check_drawn(sheet, plan, correction)
   }
 
   Fit { picks, corrections, plan }
+}
+
+// A room with no definite shape can't be said to close, or to overlap nothing.
+fn check_drawn(sheet: Sheet, plan: Plan, correction: Correction) {
+  proved require if correction is :length(at, value, _)
+      and plan.lengths.get(at) is some(some(drawn)) {
+    (drawn - value).abs() <= sheet.tolerance
+  }
+
+  claim if succeeds { correction.is_on(plan, sheet) }
+
+  room = correction.room(sheet)
+  if not plan.has_room(room) { fail Fault { problem: :undecided(room) } }
+  is_drawn = match correction {
+    :length(at, _, _) => plan.lengths[at] is not none
+    :turn(at) => plan.bearings[at] is some(from)
+      and plan.bearings[sheet.walls[at].next] is some(onto)
+      and from.along.turned(-sheet.walls[at].turn.quarters) == onto.along
+  }
+
+  if not is_drawn { panic("a room is laid out with its corrections") }
 }
 
 fn undecided(sheet: Sheet, take measurements: List<Size>) -> Fault {
   Fault { problem: :undecided(sheet.measurements[measurements[0]].room), suspects: measurements }
 }
 
+spec fn are_distinct(picks: [Candidate]) -> Bool {
+  every j in 0..picks.size {
+    every i in 0..j {
+      picks[i].measurement() is none or picks[i].measurement() != picks[j].measurement()
+    }
+  }
+}
+
 fn check_distinct(sheet: Sheet, picks: [Candidate]) {
+  claim if succeeds { are_distinct(picks) }
+
   var seen = Set<Size>()
-  for measurement in picks.filter_map(pick => pick.measurement()) {
+  for at, pick in picks {
+    invariant are_distinct(picks[..at])
+    invariant every done in 0..at {
+      if picks[done].measurement() is some(earlier) { seen.has(earlier) }
+    }
+
+    measurement = pick.measurement() else continue
     if seen.has(measurement) { fail undecided(sheet, [measurement]) }
     seen.add(measurement)
   }
 }
 
 fn fill_blanks(sheet: Sheet, rooms: [Size], picks: [Candidate]) -> List<Correction> {
+  claim if succeeds {
+    result.size == picks.size and every gap, correction in result {
+      if correction is :length(at, _, _) { picks[gap].measurement() == some(at) }
+    }
+  }
+
   exact = picks.filter_map(pick => if pick is :exact(correction) { correction } else { none })
   if exact.size == picks.size { return exact }
 
