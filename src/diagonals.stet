@@ -109,15 +109,12 @@ fn Frame.solve_diagonals(edit self) {
   claim if succeeds { @meets_diagonals() }
 
   loop {
-    invariant @ties.extends(old @ties)
-
     @check()
     triangles = @diagonals()
       .filter_map(diagonal => @triangle(diagonal))
       .sorted_by(triangle => @blur(triangle))
     var has_solved_one = false
     for triangle in triangles {
-      invariant @ties.extends(old @ties)
       invariant has_solved_one or @meets_diagonals()
 
       if @ties.distance(triangle.open.from, triangle.open.to) is not none { continue }

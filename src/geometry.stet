@@ -51,7 +51,6 @@ pub fn walk(start: Point, legs: [Leg]) -> List<Point> {
   var at = start, points: List<Point> = [start]
   for index, leg in legs {
     invariant points.size == index + 1 and points[0] == start and points[index] == at
-    invariant is_walk(points, legs[..index])
 
     at = Point { x: at.x + leg.heading.dx * leg.length, y: at.y + leg.heading.dy * leg.length }
     points.push(at)
@@ -166,15 +165,10 @@ fn cut_into_tiles(points: [Point]) -> List<Rectangle> {
 
     (top, bottom) = (levels[level - 1], levels[level])
     strip = tile_strip(walls_across(points, top), top, bottom)
-    prove every point in points { point.y <= top or bottom <= point.y }
     prove every x: Int, y: Int {
       if top <= y < bottom { walls_west(points, x, y) == walls_west(points, x, top) }
     } by {
       same_between_levels(points, x, top, y)
-    }
-
-    prove every x: Int, y: Int {
-      layers(tiles + strip, x, y) == layers(tiles, x, y) + layers(strip, x, y)
     }
 
     tiles += strip
@@ -209,11 +203,6 @@ fn walls_across(points: [Point], y: Int) -> List<Int> {
 
   var walls = List<Int>()
   for at in 1..points.size {
-    invariant every x: Int {
-      count_to(walls, x)
-        == range_list(1, at).count(i => passes(points[i - 1], points[i], y) and points[i].x <= x)
-    }
-
     if (points[at - 1].y <= y) != (points[at].y <= y) { walls.push(points[at].x) }
   }
 
@@ -240,8 +229,6 @@ fn tile_strip(walls: [Int], top: Int, bottom: Int) -> List<Rectangle> {
     prove every x: Int {
       count_to(walls[..2 * pair + 2], x) % 2
         == count_to(walls[..2 * pair], x) % 2 + Int(left <= x < right)
-    } by {
-      one_more_pair(walls, pair, x)
     }
 
     tiles.push(Rectangle { left, top, right, bottom })

@@ -175,6 +175,7 @@ fn Frame.tie_spans(edit self) {
     .filter_map(span => (span, Int(try @readings.lengths[span.measurement])))
     .sorted_by(((span, given)) => (span.kind.stage, given))
   for at, (span, given) in given_spans {
+    // A new tie changes no distance that was forced, so a span that's met stays met.
     invariant every done in 0..at {
       is_met(given_spans[done].0, @ties, @readings, @sheet.tolerance)
     }

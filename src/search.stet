@@ -153,11 +153,6 @@ fn attempt(sheet: Sheet, rooms: [Size], take picks: List<Candidate>) -> Fit fail
   check_distinct(sheet, picks)
   corrections = fill_blanks(sheet, rooms, picks)
   plan = layout.lay_out(sheet, corrected(sheet, corrections), rooms)
-  prove every a in corrections {
-    every b in corrections {
-      if a is :length(at, _, _) and b.sets(at) { a == b }
-    }
-  }
 
   for at, correction in corrections {
     invariant every done in 0..at { corrections[done].is_on(plan, sheet) }
@@ -206,7 +201,6 @@ fn check_distinct(sheet: Sheet, picks: [Candidate]) {
 
   var seen = Set<Size>()
   for at, pick in picks {
-    invariant are_distinct(picks[..at])
     invariant every done in 0..at {
       if picks[done].measurement() is some(earlier) { seen.has(earlier) }
     }

@@ -73,6 +73,8 @@ pub fn Ties.place(self, line: Size) -> Place {
   var group = line, coordinate = 0
   while @parents[group] != group {
     invariant group == line or (line < @positions.size and group < @positions.size)
+
+    // `coordinate` is the line's offset from the ancestor that's been reached.
     invariant if line < @positions.size {
       @positions[line].group == @positions[group].group
         and @positions[line].coordinate == @positions[group].coordinate + coordinate
