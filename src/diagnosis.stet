@@ -83,6 +83,7 @@ pub fn diagnose(sheet: Sheet) -> Diagnosis {
   var inquiry = Inquiry { sheet }
   if not inquiry.admit_whole_sheet() {
     inquiry.admit(sheet.all_rooms().sorted_by(room => not closes_alone(sheet, room, [])))
+    inquiry.retry_misfits()
     for gap in reverse 0..inquiry.options.size { inquiry.reconsider(gap) }
   }
 
@@ -127,6 +128,14 @@ fn Inquiry.admit(edit self, newcomers: [Size]) {
     @admit(newcomers[..newcomers.size / 2])
     @admit(newcomers[newcomers.size / 2..])
   }
+}
+
+// The rooms that came later may have filled in a misfit's walls, or taken up some of its error.
+fn Inquiry.retry_misfits(edit self) {
+  claim @adds([], old self)
+
+  waiting = replace(edit @misfits, []).map(misfit => misfit.room)
+  if not waiting.is_empty() { @admit(waiting) }
 }
 
 fn Inquiry.prefer(edit self, fit: Fit) {

@@ -117,3 +117,24 @@ test "either of two diagonals can be the one that fills in a wall" {
   bath = room("Bath", "200r 300r 200r 300r", ["door d on D at 69 width 80"])
   expect findings(hall + bath, "10")[0].contains("Hall diagonal {each("B to D", "D to B")} 382")
 }
+
+test "a room that only fits along with a later one isn't blamed for the slips of others" {
+  // The hall's door runs 3 past its corner, but only 2 with the width that the bath gives.
+  hall = room("Hall", "400r 300r 400r 300r", ["door d on B at 218 width 85 thickness 10"])
+  bath = room("Bath", "212r 300r 221r 300r", ["door d on D at 8 width 84"])
+  shed = room("Shed", "400r 300l 400r 300r")
+  expect findings(hall + bath, "2").map(gap => gap.first_bytes(6)) == ["Bath A"]
+  expect findings(hall + bath + shed, "2").map(gap => gap.first_bytes(6)) == ["Bath A", "Shed t"]
+}
+
+test "one correction that settles the whole sheet is found, though its parts take two" {
+  // The door runs past a corner in each room, and the bath's true width would pull it in for both.
+  hall = room("Hall", "400r 300r 400r 300r", ["door d on B at 218 width 85 thickness 10"])
+  bath = room("Bath", "200r 300r 200r 300r", ["door d on D at 218 width 94"])
+  expect findings(hall + bath, "2") == ["Bath width of door d 84"]
+}
+
+test "a room gets its corrections once a later room has filled in its walls" {
+  found = findings(hall_in_porch("?r 300r ?r 390r", 432, 641))
+  expect found.size == 2 and found[0].starts_with("Porch") and found[1] == "Hall D 300"
+}

@@ -188,6 +188,7 @@ test "the printed rooms close, and are where the judge puts them" (
   for piece in copied.pieces() else [] {
     origin = rooms[piece.keys()[0]].corners[0]
     for room, outline in piece {
+      expect rooms[room].piece == rooms[piece.keys()[0]].piece
       expect rooms[room].corners.starts_with(outline.map(corner => corner.plus(origin, 1)))
     }
   }

@@ -36,3 +36,11 @@ test "gaps that have nothing to do with a fault aren't searched" {
   options[19] = [set(76, 600), set(78, 600)]
   expect outcome(text, options) == (none, 2)
 }
+
+test "a change to a rival is tried, as well as one to a suspect" {
+  // The bath overlaps the hall by 1. That rests on its wall B, until wall D is the shorter.
+  hall = room("Hall", "400r 200r 180l 300r 220r 500r", ["door d on D at 150 width 80 thickness 10"])
+  bath = room("Bath", "200r 300r 200r 300r", ["door d on D at 69 width 80"])
+  expect outcome(bath + hall, [[set(3, 301), set(3, 299)]]).0
+    == some([Correction.length(3, 299_000, :wrong_digit)])
+}

@@ -153,6 +153,12 @@ fn check_two_slips(seed: u32, room_count: Int) {
   sketch = with_slight_slip(edit rng, sketch, 2 * tolerance)
   sheet = reader.parse(sketch.sheet(tolerance, missing))
   found = diagnosis.diagnose(sheet)
+  if found.gaps.size == 1 and found.misfits.size == 1 {
+    used = change_of(found.applied()[0])
+    others = every_change(sketch, missing).filter(change => not are_alternatives(change, used))
+    expect others.filter(change => plan_with(sheet, [change, used]) is not none) == []
+  }
+
   if found.gaps.size != 2 or not found.misfits.is_empty() { return }
 
   offered = found.gaps.map(gap => gap.corrections.map(correction => change_of(correction)))
