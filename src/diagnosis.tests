@@ -138,3 +138,16 @@ test "a room gets its corrections once a later room has filled in its walls" {
   found = findings(hall_in_porch("?r 300r ?r 390r", 432, 641))
   expect found.size == 2 and found[0].starts_with("Porch") and found[1] == "Hall D 300"
 }
+
+const overlap_sample: Str = embed "samples/overlap.txt"
+const triangles_sample: Str = embed "samples/triangles.txt"
+
+fn is_offered(text: Str, wanted: Str) -> Bool {
+  sheet = reader.parse(text)
+  diagnose(sheet).gaps.any(gap => gap.corrections.any(fix => brief(sheet, fix) == wanted))
+}
+
+test "a correction is found that has another triangle fill in a length" {
+  expect is_offered(overlap_sample, "R4 I 0.476")
+  expect is_offered(triangles_sample, "R0 distance to door d5 3.606")
+}

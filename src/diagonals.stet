@@ -156,6 +156,21 @@ fn Frame.solve(edit self, triangle: Triangle) -> Bool {
   true
 }
 
+// If a diagonal is a suspect, another could take over from it in filling in a length. Returns the
+// measurements of each triangle that's open in `rest`, which is what's forced without the suspects.
+fn Frame.rival_triangles(self, is_suspect: [Bool], rest: Ties) -> List<Size> {
+  var found = List<Size>()
+  if not @diagonals().any(diagonal => is_suspect[diagonal.length]) { return found }
+  for diagonal in @diagonals() {
+    (x, y) = @runs(diagonal)
+    if rest.distance(x.from, x.to) is none or rest.distance(y.from, y.to) is none {
+      found += @ties.reasons([x.from, x.to, y.from, y.to]) + [diagonal.length]
+    }
+  }
+
+  found
+}
+
 // With `might_fit`, the distance itself makes no room, but one within its blur may.
 type Verdict = fits | might_fit | ruled_out(Fault)
 

@@ -77,7 +77,6 @@ fn Frame.assemble(edit self) -> Plan {
 }
 
 // A suspect stays tied unless a span of the same stage, whose loop runs through it, comes first.
-// Likewise, one diagonal can take over from another in filling in a room.
 fn Frame.rivals(self, fault: Fault) -> List<Size> {
   // No rival can help if the gap is more than all its suspects together could take up.
   most = fault.suspects.size * @sheet.tolerance + @sheet.unit.step
@@ -96,10 +95,9 @@ fn Frame.rivals(self, fault: Fault) -> List<Size> {
       and @length(span) is not none
   })
 
-  diagonals = @diagonals().map(diagonal => diagonal.length)
-  rooms = diagonals.filter(at => is_suspect[at]).map(at => @sheet.measurements[at].room)
-  found = spans.map(span => span.measurement)
-    + diagonals.filter(at => rooms.has(@sheet.measurements[at].room))
+  // A gap is found before any triangle fills in a length.
+  var found = spans.map(span => span.measurement)
+  if fault.problem is not :gap(_, _, _) { found += @rival_triangles(is_suspect, rest) }
   found.filter(at => @readings.lengths[at] is not none and not is_suspect[at])
 }
 
