@@ -8,6 +8,10 @@
   may each have a slip, and their corrections have to fit together.
 - **Is a length that's no slip of the pen away from the right one "miscopied"?** Yes. It's offered
   too, after the slips that have a name.
+- **How much error can a sheet have and still be right?** Each gap may be as large as the tolerance,
+  however many measurements add up to it. So a long loop of doors can be called wrong though each
+  length is right to the nearest cm, as about one made-up apartment in 2,000 is. Allowing more in
+  longer loops would hide small slips there.
 
 ## Rules that must always hold
 1. Nothing that I wrote is drawn differently unless the report tells me.
@@ -19,9 +23,9 @@
 6. A sheet that's right is never called wrong.
 
 ## Other rules that a user would notice
-- The tolerance applies to each gap as a whole, however many measurements add up to it.
 - A gap within the tolerance is taken up by the room's longest wall on that axis, or in a loop of
   doors by the longest distance or thickness. It's reported, but isn't a reason to measure again.
+  A corrected length can take up such a gap too.
 - A door may run past a corner by up to the tolerance. Two doors in one wall aren't compared.
 - Overlap is between floors, with no tolerance. Rooms may touch.
 - Rooms that no chain of doors fixes to each other are separate pieces, drawn side by side. Overlap
@@ -43,4 +47,6 @@
 - If the side that's worked out makes no room, but its error could explain that, it's listed to be
   measured, and the sheet isn't called wrong.
 - What's worked out from a diagonal is rounded to 1 mm, or 1/8 inch.
-- Of missing lengths that would force each other, only one is listed to be measured.
+- Of missing lengths that would force each other, only one is listed to be measured. Very rarely,
+  taking it changes which diagonals are used, and another is then listed.
+- A thickness whose other room isn't laid out is printed as written, and marked "not drawn".

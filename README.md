@@ -61,17 +61,33 @@ Many slips among doors that form loops take longer, since their corrections are 
 
 ## What's proved, and what's tested
 
-Proved, for every input:
-- A room's floor is made just when its walls, as they're drawn, lead back to where they started.
-- No two floors in one piece of a plan overlap. That's proved of the rectangles that a floor is cut
-  into, and the cutting is only tested.
+Proved, for every sheet on which the program finishes:
+- Every floor on a plan closes. Its corners are where its walls lead, with the lengths and
+  directions that the plan lists.
+- No spot is inside the walls of two rooms in one piece. The rectangles that a floor's area is added
+  up from cover each spot inside its walls once, and no other. Which rooms form a piece, and where a
+  door puts a room, are only tested.
 - The lists of changes have just those lengths and turns that the plan doesn't have as written.
-  Printing the lists, and drawing the floors with the plan's lengths, are only tested.
+- No length on the plan is further than the tolerance from what you wrote, or from its correction.
+- For each correction that's offered, there's such a plan that has it, its room, and one correction
+  for each other gap. That plan leaves off only the rooms that no correction was found for, and
+  those with a wall whose length it doesn't know. The plan that you get has each gap's first
+  correction.
 
-Checked on every run: before a correction is offered, a plan is laid out with it, in which its room
-has to have such a floor. So it closes the room and overlaps no other in its piece.
+Parts of those hold because they're checked on every run: a plan is refused if two floors overlap, a
+correction is dropped if its room isn't on its plan, and the program stops if a corrected turn or
+length is missing from it.
 
-Only tested: that every correction that fits is shown, that what's filled in is right, and that a
-sound sheet raises no alarm. Those tests plant slips in made-up apartments, and compare the answers
-with a separate judge that tries every wrong digit, swap and turn. The sheet's format, the other
-kinds of slip, the report and the drawing are tested by examples.
+Only tested, on made-up apartments of up to twelve rooms, in every unit, with tape error, missing
+lengths and up to two slips:
+- Every correction that fits is shown. The tests try every named slip on every number. On exact
+  sheets, a separate judge says which fit. On the others, the program's own layout says so, and the
+  judge checks the plans that it makes. Nothing checks that every "misread" length is shown.
+- A sheet whose errors add up to no more than the tolerance isn't called wrong.
+- What's filled in on such a sheet is within the tolerance of the truth, or within five tolerances
+  for each diagonal. A diagonal that runs too nearly along a wall fills in nothing.
+- The report and the picture show the plan. The tests read both back, and compare them with the
+  sheet, the judge and each other.
+
+The sheet's format, the report's wording and sheets with more slips are tested by examples. That the
+program never crashes or hangs is only tested, on damaged sheets.
