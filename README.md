@@ -70,7 +70,7 @@ Proved, for every sheet on which the program finishes:
 - The lists of changes have just those lengths and turns that the plan doesn't have as written.
 - No length on the plan is further than the tolerance from what you wrote, or from its correction.
 - For each correction that's offered, there's such a plan that has it, its room, and one correction
-  for each other gap. That plan leaves off only the rooms that no correction was found for, and
+  for each other gap. That plan leaves off only the rooms listed as having no correction, and
   those with a wall whose length it doesn't know. The plan that you get has each gap's first
   correction.
 
@@ -85,7 +85,7 @@ lengths and up to two slips:
   judge checks the plans that it makes. Nothing checks that every "misread" length is shown.
 - A sheet whose errors add up to no more than the tolerance isn't called wrong.
 - What's filled in on such a sheet is within the tolerance of the truth, or within five tolerances
-  for each diagonal. A diagonal that runs too nearly along a wall fills in nothing.
+  for each diagonal on the sheet. A diagonal that runs too nearly along a wall fills in nothing.
 - The report and the picture show the plan. The tests read both back, and compare them with the
   sheet, the judge and each other.
 

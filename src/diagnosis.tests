@@ -151,3 +151,16 @@ test "a correction is found that has another triangle fill in a length" {
   expect is_offered(overlap_sample, "R4 I 0.476")
   expect is_offered(triangles_sample, "R0 distance to door d5 3.606")
 }
+
+test "one correction is found for two rooms that neither could have alone" {
+  // The hall needs the porch to fill in its walls, and the porch needs the hall's narrower door.
+  hall = room("Hall", "?r 300r ?r 390r", [
+    "door d on D at 200 width 80 thickness 10",
+    "door e on B at 0 width 102 thickness 10",
+  ])
+  porch = room("Porch", "100r 320l 432l 320r 100r ?r 632r ?r", [
+    "door d on B at 20 width 80",
+    "door e on D at 220 width 103",
+  ])
+  expect findings(hall + porch, "2") == ["Hall D 300"]
+}
