@@ -221,6 +221,7 @@ fn tile_strip(walls: [Int], top: Int, bottom: Int) -> List<Rectangle> {
 
   var tiles = List<Rectangle>()
   for pair in 0..walls.size / 2 {
+    // The tiles so far cover what has an odd number of the walls so far to its west.
     invariant every x: Int, y: Int {
       layers(tiles, x, y) == if top <= y < bottom { count_to(walls[..2 * pair], x) % 2 } else { 0 }
     }
