@@ -71,6 +71,15 @@ test "--svg saves a drawing, but never over the sheet" with scenarios {
   })
 }
 
+test "--svg doesn't overwrite a sheet that came in on standard input" with scenarios {
+  with_tool(() => {
+    sheet = read_file("sound") else panic("the machine has this file")
+    expect run_command("- --svg sound", input: sheet)
+      == CommandResult { exit_code: 2, stderr: "roomsketch: --svg would overwrite the sheet\n" }
+    expect read_file("sound") == sheet
+  })
+}
+
 test "a reader that goes away ends the tool with 141" with scenarios {
   with_tool(() => {
     process = start_command("sound")
