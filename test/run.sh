@@ -27,3 +27,21 @@ expect_text err 'no such file or folder'
 
 expect_exit 0 "$PROGRAM" --help
 expect_text out usage
+
+# However the sheet comes in, and whichever of its names --svg is given, it stays as it was.
+cp sheet original
+ln -s sheet soft
+ln sheet hard
+for name in sheet ./sheet soft hard; do
+  for command in '"$0" sheet' '"$0" soft' '< sheet "$0" -' 'cat sheet | "$0" -' \
+    'cat sheet | "$0" /dev/stdin'; do
+    expect_exit 2 sh -c "$command --svg $name" "$PROGRAM"
+    expect_text err 'would overwrite the sheet'
+    cmp "$name" original
+  done
+done
+
+# Any other file is replaced, even one of the sheet's size.
+tr 4 5 < sheet > other
+expect_exit 0 "$PROGRAM" - --svg other < sheet
+expect_text other '</svg>'
