@@ -19,24 +19,29 @@ Options is cli.Cli { sheet as "SHEET", svg as "--svg FILE" }
 // The ways that a run can fail. Each one holds the message for the user.
 type Failure = bad_input(Text) | write_failed(Text)
 
-fn read_sheet(file: cli.FileOrDash) -> sheets.Sheet {
-  bytes = io.reader_or_stdin(file.path()).read_all() catch e { fail Failure.bad_input("{e}") }
+fn parse_sheet(file: cli.FileOrDash, bytes: [u8]) -> sheets.Sheet {
   text = bytes.utf8() else fail Failure.bad_input("{file.text()} isn't UTF-8 text")
   reader.parse(text) catch e {
     fail Failure.bad_input("{file.text()}:{e.line}: {e.message}")
   }
 }
 
-fn check_paths(options: Options) {
-  input = options.sheet.path() else return
-  output = options.svg else return
-  is_same = io.is_same_file(input, output.path()) catch e { fail Failure.bad_input("{e}") }
-  if is_same { fail Failure.bad_input("--svg would overwrite the sheet") }
+// A sheet that came through standard input or a pipe has no name, so it's known by its bytes.
+fn would_overwrite(options: Options, input: [u8]) -> Bool {
+  output = options.svg else return false
+  if options.sheet.path() is some(path) and io.is_same_file(path, output.path()) { return true }
+  stat = io.stat(output.path()) else return false
+  stat.kind is :file and stat.size == input.size and io.read(output.path()) == input
 }
 
 fn run(options: Options) -> u8 {
-  sheet = read_sheet(options.sheet)
-  check_paths(options)
+  input = io.reader_or_stdin(options.sheet.path()).read_all() catch e {
+    fail Failure.bad_input("{e}")
+  }
+
+  sheet = parse_sheet(options.sheet, input)
+  is_sheet = would_overwrite(options, input) catch e { fail Failure.bad_input("{e}") }
+  if is_sheet { fail Failure.bad_input("--svg would overwrite the sheet") }
   found = diagnosis.diagnose(sheet)
   if options.svg is some(file) {
     io.save_or_print(file.path(), add => add(drawing.draw(sheet, found))) catch e {
