@@ -33,6 +33,10 @@ test "a slip of the pen comes before a plain misreading" {
   expect findings(room("R", "400r 200r 158l 300r 215r 500r")) == ["R C 185, R A 373, R E 242"]
 }
 
+test "the length that closes the room exactly is shown, though a slip of the pen comes near it" {
+  expect findings(room("R", "380r 300r 358r 300r"), "2") == ["R A 360, R C 378, R A 358, R C 380"]
+}
+
 test "any reversed turn is found, even the last" {
   expect findings(room("R", "400r 200r 185r 300r 215r 500r")) == ["R turn C"]
   expect findings(room("R", "400r 200r 185l 300r 215r 500l")) == ["R turn F"]
