@@ -78,6 +78,20 @@ fn every_change(sketch: Sketch, missing: [Int]) -> List<Change> {
   changes
 }
 
+// Sets each length aside in turn, and returns what the others then force it to be.
+fn every_misreading(sheet: Sheet) -> List<Change> {
+  var changes = List<Change>()
+  for at, measurement in sheet.measurements {
+    if measurement.value is none { continue }
+    var readings = sheet.readings()
+    readings.lengths[at] = none
+    plan = layout.lay_out(sheet, readings, sheet.all_rooms()) catch _ { continue }
+    if plan.lengths[at] is some(forced) and forced >= 0 { changes.push(:length(at, forced)) }
+  }
+
+  changes
+}
+
 // Changes fit if, once they're copied onto the sheet, it has no fault and their rooms are drawn.
 // This uses the program's layout, which the judge checks, and none of its search.
 fn plan_with(sheet: Sheet, changes: [Change]) -> Plan? {
@@ -112,7 +126,9 @@ fn check_one_slip(sketch: Sketch, missing: [Int]) {
   if is_sound { return }
 
   offered = found.gaps.flat_map(gap => gap.corrections).map(correction => change_of(correction))
-  fitting = every_change(sketch, missing).filter(change => plan_with(sheet, [change]) is not none)
+  fitting = (every_change(sketch, missing) + every_misreading(sheet)).filter(
+    change => plan_with(sheet, [change]) is not none
+  )
   expect fitting.filter(change => not offered.has(change)) == []
   if fitting.is_empty() { return }
   expect found.gaps.size == 1 and found.misfits.is_empty()
