@@ -36,8 +36,6 @@
   that's left off the plan.
 - A room that needs two corrections to join the plan gets none, even if the second is to a door.
 - A room gets no correction unless all its walls would then be known.
-- A "misread" length isn't shown if a named slip gives the same measurement a value within the
-  tolerance of it.
 - A diagonal fills in a length only when one side of its right triangle is already known, and only
   one of the two mirror positions makes a room. Two diagonals aren't solved as a pair of equations,
   and an overlap doesn't choose between the positions. Such lengths are listed to be measured.

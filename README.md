@@ -80,9 +80,9 @@ length is missing from it.
 
 Only tested, on made-up apartments of up to twelve rooms, in every unit, with tape error, missing
 lengths and up to two slips:
-- Every correction that fits is shown. The tests try every named slip on every number. On exact
-  sheets, a separate judge says which fit. On the others, the program's own layout says so, and the
-  judge checks the plans that it makes. Nothing checks that every "misread" length is shown.
+- Every correction that fits is shown. The tests try every named slip on every number, and set
+  each one aside. On exact sheets, a separate judge says which slips fit. On the others, the
+  program's own layout says so, and the judge checks the plans that it makes.
 - A sheet whose errors add up to no more than the tolerance isn't called wrong.
 - What's filled in on such a sheet is within the tolerance of the truth, or within five tolerances
   for each diagonal on the sheet. A diagonal that runs too nearly along a wall fills in nothing.

@@ -266,7 +266,7 @@ fn Inquiry.conclude(self) -> Diagnosis {
   gaps = List.filled_by(ranked.size, gap => {
     others = ranked[gap].filter(choice => choice.candidate != fit.picks[gap])
     corrections = [fit.corrections[gap]] + others.map(choice => choice.correction)
-    Gap { fault: @faults[gap], corrections: without_repeats(corrections, @sheet.tolerance) }
+    Gap { fault: @faults[gap], corrections: without_repeats(corrections) }
   })
 
   Diagnosis { rooms: @rooms, plan: fit.plan, gaps, misfits: @misfits }
@@ -279,21 +279,12 @@ fn Inquiry.admitted_fit(self) -> Fit {
     else panic("the first options fit the admitted rooms")
 }
 
-// A plain misreading adds nothing to an earlier correction that gives much the same length.
-fn without_repeats(corrections: [Correction], tolerance: Int) -> List<Correction> {
+// A blank may be filled in with a length that a named slip gives too.
+fn without_repeats(corrections: [Correction]) -> List<Correction> {
   claim every correction in result { corrections.has(correction) }
   claim result.get(0) == corrections.get(0)
 
   var kept = List<Correction>()
-  for correction in corrections {
-    is_repeat = correction is :length(measurement, value, :misread) and kept.any(earlier => {
-      earlier is :length(same, near, _)
-        and same == measurement
-        and (near - value).abs() <= tolerance
-    })
-
-    if not is_repeat { kept.push(correction) }
-  }
-
+  for correction in corrections { kept.push_unique(correction) }
   kept
 }

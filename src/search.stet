@@ -231,7 +231,7 @@ fn fill_blanks(sheet: Sheet, rooms: [Size], picks: [Candidate]) -> List<Correcti
       forced = plan.lengths[measurement]
         else fail undecided(sheet, blanks.filter(blank => plan.lengths[blank] is none))
       value = Amount.of(forced) else fail undecided(sheet, [measurement])
-      Correction.length(measurement, value, :misread)
+      Correction.length(measurement, value, slips.between(value, sheet.measurements[measurement]))
     }
   })
 }

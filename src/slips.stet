@@ -1,5 +1,6 @@
 // The ways in which a number gets miscopied.
 import ./amounts { Amount }
+import ./sheets { Measurement }
 
 // The likeliest come first. `misread` stands for any other mistake.
 pub table Slip   | description: Str {
@@ -27,6 +28,12 @@ pub fn originals(written: Str, value: Amount) -> Map<Amount, Slip> {
   }
 
   found
+}
+
+// The likeliest way for `original` to have become what's written.
+pub fn between(original: Amount, measurement: Measurement) -> Slip {
+  value = measurement.value else panic("only a written length is corrected")
+  originals(measurement.written, value).get(original) else :misread
 }
 
 // Nobody reads "015" from a tape, so that's not where "105" came from.
