@@ -84,6 +84,27 @@ test "corrections that only fit in pairs are all shown, and the plan uses a pair
     == ["Hall C 412, Hall A 421", "Porch A 109, Porch E 109, Porch C 441, Porch G 632"]
 }
 
+test "a misread length is shown for each correction to another gap that it goes with" {
+  // The bath's door e is really at 30, and the wall at door f is really 78 thick.
+  hall = room("Hall", "400r 300r 400r 300r", [
+    "door d on B at 20 width 80 thickness 10",
+    "door e on B at 200 width 70 thickness 10",
+    "door f on C at 220 width 80 thickness 34",
+  ])
+  bath = room("Bath", "200r 300r 200r 300r", [
+    "door d on D at 200 width 80",
+    "door e on D at 47 width 70",
+    "door g on C at 80 width 80 thickness 78",
+  ])
+  den = room("Den", "610r 300r 610r 300r", [
+    "door f on A at 100 width 80",
+    "door g on A at 450 width 80",
+  ])
+  [first, second] = findings(hall + bath + den, "2") else panic("two gaps")
+  expect first.contains("Bath distance to door e 30")
+  expect second.contains("Hall thickness at door f 78")
+}
+
 test "a slip is found where every room closes, but the doors don't line up" {
   expect findings(hall_in_porch("412r 300r 412r 300r", 441, 641))
     == ["Hall thickness at door d 19, Hall thickness at door e 19"]
