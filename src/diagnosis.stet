@@ -21,23 +21,28 @@ pub data Misfit { room: Size, fault: Fault, obstacle: Fault? }
 // `rooms` are all but the misfits. Those whose walls are all known are on the plan.
 pub data Diagnosis { rooms: List<Size>, plan: Plan, gaps: List<Gap>, misfits: List<Misfit> }
 
-// There's a plan of these rooms with this correction for the gap, and one for each other gap.
-spec fn is_sound(
-  correction: Correction,
-  gap: Int,
-  gap_count: Int,
-  sheet: Sheet,
-  rooms: [Size],
-) -> Bool {
-  any fit: Fit {
-    fit.explains(gap_count, sheet, rooms) and fit.corrections.get(gap) == some(correction)
-  }
+// There's a plan of these rooms that has all of these corrections.
+spec fn fit_together(corrections: [Correction], sheet: Sheet, rooms: [Size]) -> Bool {
+  any plan: Plan { search.is_plan_with(plan, corrections, sheet, rooms) }
 }
 
-// Every correction that's offered is sound, and the plan has the first for each gap.
+// They're one of those that are offered for each gap.
+spec fn are_offered(corrections: [Correction], gaps: [Gap]) -> Bool {
+  corrections.size == gaps.size
+    and every index, gap in gaps { gap.corrections.has(corrections[index]) }
+}
+
+// Every correction that's offered fits along with one that's offered for each other gap, and the
+// plan has the first for each gap.
 spec fn Diagnosis.is_true_to(self, sheet: Sheet) -> Bool {
   (every index, gap in @gaps {
-    every correction in gap.corrections { is_sound(correction, index, @gaps.size, sheet, @rooms) }
+    every correction in gap.corrections {
+      any chosen: List<Correction> {
+        chosen.get(index) == some(correction)
+          and are_offered(chosen, @gaps)
+          and fit_together(chosen, sheet, @rooms)
+      }
+    }
   })
     and any used: Fit {
       used.explains(@gaps.size, sheet, @rooms)
@@ -231,7 +236,9 @@ data Verified { candidate: Candidate, correction: Correction, rank: (Bool, Int, 
 // Rooms that came later may have ruled a candidate out, so each is tried again with all of them.
 fn Inquiry.verified(self, gap: Size) -> List<Verified> {
   claim every choice in result {
-    is_sound(choice.correction, gap, @options.size, @sheet, @rooms)
+    any fit: Fit {
+      fit.explains(@options.size, @sheet, @rooms) and fit.corrections.get(gap) == some(choice.correction)
+    }
   }
 
   @options[gap]
