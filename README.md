@@ -69,10 +69,10 @@ Proved, for every sheet on which the program finishes:
   door puts a room, are only tested.
 - The lists of changes have just those lengths and turns that the plan doesn't have as written.
 - No length on the plan is further than the tolerance from what you wrote, or from its correction.
-- For each correction that's offered, there's such a plan that has it, its room, and one correction
-  for each other gap. That plan leaves off only the rooms listed as having no correction, and
-  those with a wall whose length it doesn't know. The plan that you get has each gap's first
-  correction.
+- For each correction that's offered, there's such a plan that has it, its room, and one of those
+  that are offered for each other gap. That plan leaves off only the rooms listed as having no
+  correction, and those with a wall whose length it doesn't know. The plan that you get has each
+  gap's first correction.
 
 Parts of those hold because they're checked on every run: a plan is refused if two floors overlap, a
 correction is dropped if its room isn't on its plan, and the program stops if a corrected turn or

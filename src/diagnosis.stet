@@ -230,25 +230,34 @@ fn candidates(
   found
 }
 
-// A candidate that fits the whole plan. A lower `rank` is a better explanation.
-data Verified { candidate: Candidate, correction: Correction, rank: (Bool, Int, Int) }
+// A correction for each gap, which together fit the whole plan.
+data Choice { picks: List<Candidate>, corrections: List<Correction>, slack: Int }
+
+// The lower it is, the better the choice explains this gap.
+fn Choice.rank(self, gap: Size) -> (Bool, Int, Int) {
+  :length(_, _, slip) = @corrections[gap] else return (false, @slack, 0)
+  (slip is :misread, @slack, Int(slip))
+}
+
+spec fn Inquiry.are_sound(self, choices: [Choice]) -> Bool {
+  every choice in choices {
+    choice.corrections.size == @options.size and fit_together(choice.corrections, @sheet, @rooms)
+  }
+}
+
+fn Inquiry.choice(self, fit: Fit) -> Choice {
+  claim result.corrections == fit.corrections
+
+  Choice { picks: fit.picks, corrections: fit.corrections, slack: @slack(fit) }
+}
 
 // Rooms that came later may have ruled a candidate out, so each is tried again with all of them.
-fn Inquiry.verified(self, gap: Size) -> List<Verified> {
-  claim every choice in result {
-    any fit: Fit {
-      fit.explains(@options.size, @sheet, @rooms) and fit.corrections.get(gap) == some(choice.correction)
-    }
-  }
+fn Inquiry.verified(self, gap: Size) -> List<Choice> {
+  claim @are_sound(result)
 
   @options[gap]
-    .filter_map(candidate => {
-      fit = try @fit_with(gap, candidate)
-      correction = fit.corrections[gap]
-      likelihood = if correction is :length(_, _, slip) { Int(slip) } else { 0 }
-      Verified { candidate, correction, rank: (candidate is :blank(_), @slack(fit), likelihood) }
-    })
-    .sorted_by(verified => verified.rank)
+    .filter_map(candidate => @choice(try @fit_with(gap, candidate)))
+    .sorted_by(choice => choice.rank(gap))
 }
 
 // The total error that a fit puts down to the tape.
@@ -266,16 +275,23 @@ fn Inquiry.slack(self, fit: Fit) -> Int {
 fn Inquiry.conclude(self) -> Diagnosis {
   claim result.is_true_to(@sheet) and result.rooms == @rooms and result.misfits == @misfits
 
-  ranked = List.filled_by(@options.size, gap => @verified(gap))
-  var faults = List<Fault>()
-  options = ranked.map(choices => choices.map(choice => choice.candidate))
+  var choices = List<Choice>(), options = List<List<Candidate>>(), faults = List<Fault>()
+  for gap in 0..@options.size {
+    invariant @are_sound(choices) and options.size == gap
+
+    ranked = @verified(gap)
+    options.push(ranked.map(choice => choice.picks[gap]))
+    choices += ranked
+  }
+
   fit = search.first_fit(@sheet, @rooms, options, edit faults) else @admitted_fit()
-  gaps = List.filled_by(ranked.size, gap => {
-    others = ranked[gap].filter(choice => choice.candidate != fit.picks[gap])
-    corrections = [fit.corrections[gap]] + others.map(choice => choice.correction)
-    Gap { fault: @faults[gap], corrections: without_repeats(corrections) }
+  used = @choice(fit)
+  gaps = List.filled_by(@options.size, gap => {
+    Gap { fault: @faults[gap], corrections: offered(gap, used, choices) }
   })
 
+  prove are_offered(used.corrections, gaps) and fit_together(used.corrections, @sheet, @rooms)
+  prove every choice in choices { are_offered(choice.corrections, gaps) }
   Diagnosis { rooms: @rooms, plan: fit.plan, gaps, misfits: @misfits }
 }
 
@@ -286,12 +302,20 @@ fn Inquiry.admitted_fit(self) -> Fit {
     else panic("the first options fit the admitted rooms")
 }
 
-// A blank may be filled in with a length that a named slip gives too.
-fn without_repeats(corrections: [Correction]) -> List<Correction> {
-  claim every correction in result { corrections.has(correction) }
-  claim result.get(0) == corrections.get(0)
+// What a blank is filled in with depends on the other gaps' picks. So a gap offers its part of
+// every choice, whichever gap that was found for.
+fn offered(gap: Size, used: Choice, choices: [Choice]) -> List<Correction> {
+  claim result.get(0) == used.corrections.get(gap) and result.size > 0
+  claim every choice in choices { choice.corrections.get(gap) is some(one) and result.has(one) }
+  claim every correction in result {
+    used.corrections.get(gap) == some(correction)
+      or any choice in choices { choice.corrections.get(gap) == some(correction) }
+  }
 
-  var kept = List<Correction>()
-  for correction in corrections { kept.push_unique(correction) }
-  kept
+  var corrections: List<Correction> = [used.corrections[gap]]
+  for choice in choices.sorted_by(choice => choice.rank(gap)) {
+    corrections.push_unique(choice.corrections[gap])
+  }
+
+  corrections
 }
