@@ -165,6 +165,7 @@ test "a room gets its corrections once a later room has filled in its walls" {
 }
 
 const overlap_sample: Str = embed "samples/overlap.txt"
+const widths_sample: Str = embed "samples/widths.txt"
 const triangles_sample: Str = embed "samples/triangles.txt"
 
 fn is_offered(text: Str, wanted: Str) -> Bool {
@@ -175,6 +176,10 @@ fn is_offered(text: Str, wanted: Str) -> Bool {
 test "a correction is found that has another triangle fill in a length" {
   expect is_offered(overlap_sample, "R4 I 0.476")
   expect is_offered(triangles_sample, "R0 distance to door d5 3.606")
+}
+
+test "a correction is found that fits with the misread length that the plan uses for another gap" {
+  expect is_offered(widths_sample, "R2 width of door d3 79.5")
 }
 
 test "one correction is found for two rooms that neither could have alone" {
