@@ -52,6 +52,13 @@ pub fn with_slip(edit rng: Rng, sketch: Sketch) -> Sketch {
   miscopied(edit rng, sketch, rng.below(sketch.numbers.size))
 }
 
+// A length that's off by more than the tape could be, and by no particular slip.
+pub fn misread(edit rng: Rng, sketch: Sketch, at: Int) -> Sketch {
+  error = rng.between(50, 300) * sketch.notation.mark
+  is_low = sketch.numbers[at] > error and rng.chance(0.5)
+  sketch.with_number(at, sketch.numbers[at] + if is_low { -error } else { error })
+}
+
 // A slip of at most this many marks, which leaves a sheet at the edge of its tolerance.
 pub fn with_slight_slip(edit rng: Rng, sketch: Sketch, marks: Int) -> Sketch {
   loop {

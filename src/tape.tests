@@ -5,13 +5,13 @@ import ./builder { apartment }
 import ./diagnosis
 import ./layout
 import ./mistakes {
-  lookalikes, rounded, some_missing, with_slight_slip, with_slip, with_tape_error,
+  lookalikes, misread, rounded, some_missing, with_slight_slip, with_slip, with_tape_error,
 }
 import ./model { Sketch }
 import ./plans { Plan }
 import ./reader
 import ./search { Correction }
-import ./sheets { Sheet }
+import ./sheets { Readings, Sheet }
 
 const tolerance = 20  // This counts marks.
 
@@ -78,14 +78,26 @@ fn every_change(sketch: Sketch, missing: [Int]) -> List<Change> {
   changes
 }
 
-// Sets each length aside in turn, and returns what the others then force it to be.
-fn every_misreading(sheet: Sheet) -> List<Change> {
+fn readings_with(sheet: Sheet, changes: [Change]) -> Readings {
+  var readings = sheet.readings()
+  for change in changes {
+    match change {
+      :length(at, value) => readings.lengths[at] = value
+      :turn(at) => readings.turns[at] = readings.turns[at].reversed()
+    }
+  }
+
+  readings
+}
+
+// Sets each length aside in turn, and returns what the rest then force it to be.
+fn every_misreading(sheet: Sheet, rooms: [Size], others: [Change]) -> List<Change> {
   var changes = List<Change>()
   for at, measurement in sheet.measurements {
     if measurement.value is none { continue }
-    var readings = sheet.readings()
+    var readings = readings_with(sheet, others)
     readings.lengths[at] = none
-    plan = layout.lay_out(sheet, readings, sheet.all_rooms()) catch _ { continue }
+    plan = layout.lay_out(sheet, readings, rooms) catch _ { continue }
     if plan.lengths[at] is some(forced) and forced >= 0 { changes.push(:length(at, forced)) }
   }
 
@@ -94,23 +106,18 @@ fn every_misreading(sheet: Sheet) -> List<Change> {
 
 // Changes fit if, once they're copied onto the sheet, it has no fault and their rooms are drawn.
 // This uses the program's layout, which the judge checks, and none of its search.
-fn plan_with(sheet: Sheet, changes: [Change]) -> Plan? {
-  var readings = sheet.readings(), rooms = List<Size>()
-  for change in changes {
-    match change {
-      :length(at, value) => {
-        readings.lengths[at] = value
-        rooms.push(sheet.measurements[at].room)
-      }
-      :turn(at) => {
-        readings.turns[at] = readings.turns[at].reversed()
-        rooms.push(sheet.walls[at].room)
-      }
-    }
-  }
+fn plan_of(sheet: Sheet, rooms: [Size], changes: [Change]) -> Plan? {
+  plan = layout.lay_out(sheet, readings_with(sheet, changes), rooms) catch _ { return none }
+  are_drawn = changes.all(change => match change {
+    :length(at, _) => plan.has_room(sheet.measurements[at].room)
+    :turn(at) => plan.has_room(sheet.walls[at].room)
+  })
 
-  plan = layout.lay_out(sheet, readings, sheet.all_rooms()) catch _ { return none }
-  if rooms.all(room => plan.has_room(room)) { plan } else { none }
+  if are_drawn { plan } else { none }
+}
+
+fn plan_with(sheet: Sheet, changes: [Change]) -> Plan? {
+  plan_of(sheet, sheet.all_rooms(), changes)
 }
 
 fn taped_apartment(edit rng: Rng, room_count: Int) -> Sketch {
@@ -126,7 +133,7 @@ fn check_one_slip(sketch: Sketch, missing: [Int]) {
   if is_sound { return }
 
   offered = found.gaps.flat_map(gap => gap.corrections).map(correction => change_of(correction))
-  fitting = (every_change(sketch, missing) + every_misreading(sheet)).filter(
+  fitting = (every_change(sketch, missing) + every_misreading(sheet, sheet.all_rooms(), [])).filter(
     change => plan_with(sheet, [change]) is not none
   )
   expect fitting.filter(change => not offered.has(change)) == []
@@ -196,3 +203,42 @@ test "after two slips, each gap shows all that would settle the sheet along with
 }
 
 test "a correction that only fits once later rooms have joined is shown" { check_two_slips(305, 6) }
+
+// Half of the mistakes are in where a door is, since those gaps affect each other the most.
+fn check_several_mistakes(seed: u32, room_count: Int) {
+  var rng = random.new(seed), sketch = rounded(apartment(edit rng, room_count, 100))
+  missing = if rng.chance(0.5) { some_missing(edit rng, sketch) } else { List<Int>() }
+  doors = sketch.rooms.flat_map(room => room.doors)
+  for _ in 0..rng.between(2, 4) {
+    sketch = if rng.chance(0.5) and rng.choice(doors) is some(door) {
+      misread(edit rng, sketch, door.offset)
+    } else {
+      with_slip(edit rng, sketch)
+    }
+  }
+
+  sheet = reader.parse(sketch.sheet(tolerance, missing))
+  found = diagnosis.diagnose(sheet)
+  used = found.applied().map(correction => change_of(correction))
+  for index, gap in found.gaps {
+    others = used[..index] + used[index + 1..]
+    offered = gap.corrections.map(correction => change_of(correction))
+    unshown = (every_change(sketch, missing) + every_misreading(sheet, found.rooms, others))
+      .filter(change => not offered.has(change))
+      .filter(change => not others.any(other => are_alternatives(change, other)))
+    expect unshown.filter(change => plan_of(sheet, found.rooms, others + [change]) is not none)
+      == []
+  }
+}
+
+test "after up to four mistakes, each gap shows all that fits with the rest of the plan" (
+  seed: u32,
+  room_count: SomeRooms,
+) {
+  set_time_limit(120s)
+  check_several_mistakes(seed, room_count)
+}
+
+test "the same holds where the plan's correction for another gap is a misread length" {
+  check_several_mistakes(339, 3)
+}
