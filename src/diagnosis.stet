@@ -187,16 +187,16 @@ fn Inquiry.reconsider(edit self, gap: Size) {
   }
 
   for candidate in candidates(@sheet, @rooms, others, faults) {
-    if not @options[gap].has(candidate) and @fit_with(gap, candidate) is not none {
+    if not @options[gap].has(candidate) and @fit_with(@options, gap, candidate) is not none {
       @options[gap].push(candidate)
     }
   }
 }
 
-fn Inquiry.fit_with(self, gap: Size, candidate: Candidate) -> Fit? {
-  var options = copy @options, faults = List<Fault>()
-  options[gap] = [candidate]
-  search.first_fit(@sheet, @rooms, options, edit faults)
+fn Inquiry.fit_with(self, options: [List<Candidate>], gap: Size, candidate: Candidate) -> Fit? {
+  var narrowed = copy options, faults = List<Fault>()
+  narrowed[gap] = [candidate]
+  search.first_fit(@sheet, @rooms, narrowed, edit faults)
 }
 
 // Returns each single change that could remove one of the faults. `others` are the options for the
@@ -256,8 +256,21 @@ fn Inquiry.verified(self, gap: Size) -> List<Choice> {
   claim @are_sound(result)
 
   @options[gap]
-    .filter_map(candidate => @choice(try @fit_with(gap, candidate)))
+    .filter_map(candidate => @choice(try @fit_with(@options, gap, candidate)))
     .sorted_by(choice => choice.rank(gap))
+}
+
+// The plan's blanks are filled in by now, and more may fit with just those lengths.
+fn Inquiry.variations(self, used: Choice, gap: Size) -> List<Choice> {
+  claim @are_sound(result)
+
+  options =
+    List.filled_by(@options.size, at => List.filled(1, Candidate.exact(used.corrections[at])))
+  var faults = List<Fault>()
+  others = options[..gap] + options[gap + 1..]
+  if search.first_fit(@sheet, @rooms, others, edit faults) is not none { return [] }
+  candidates(@sheet, @rooms, others, faults)
+    .filter_map(candidate => @choice(try @fit_with(options, gap, candidate)))
 }
 
 // The total error that a fit puts down to the tape.
@@ -286,6 +299,12 @@ fn Inquiry.conclude(self) -> Diagnosis {
 
   fit = search.first_fit(@sheet, @rooms, options, edit faults) else @admitted_fit()
   used = @choice(fit)
+  for gap in 0..@options.size {
+    invariant @are_sound(choices)
+
+    choices += @variations(used, gap)
+  }
+
   gaps = List.filled_by(@options.size, gap => {
     Gap { fault: @faults[gap], corrections: offered(gap, used, choices) }
   })
