@@ -79,3 +79,9 @@ test "a thickness isn't shown as missing when the room behind it is left off the
   bath = room("Bath", "412r 305r 421r 350r", ["door d on D at 130 width 80"])
   expect report_from("PLAN, in cm", hall + bath).contains("thickness at door d   10  not drawn")
 }
+
+test "a width that may be miscopied is listed, though its room's walls aren't all known" {
+  hall = room("Hall", "?r 300r ?r 300r", ["door d on B at 20 width 58 thickness 10"])
+  bath = room("Bath", "400r 300r 400r 300r", ["door d on D at 200 width 85"])
+  expect advice(hall + bath).contains("Hall, width of door d (line 6)")
+}
