@@ -5,7 +5,7 @@ import ./builder { apartment }
 import ./diagnosis { Diagnosis }
 import ./drawing
 import ./helpers { wall_name }
-import ./mistakes { rounded, some_missing, with_slip }
+import ./mistakes { misread, rounded, some_missing, with_slip, with_tape_error }
 import ./model { Sketch, SketchRoom, Spot, read_number }
 import ./reader
 import ./report
@@ -26,6 +26,10 @@ fn run(seed: u32, room_count: Int) -> Run {
   var rng = random.new(seed), sketch = rounded(apartment(edit rng, room_count, 100))
   for _ in 0..rng.below(3) { sketch = with_slip(edit rng, sketch) }
   missing = if rng.chance(0.7) { some_missing(edit rng, sketch) } else { List<Int>() }
+  run_on(sketch, missing)
+}
+
+fn run_on(take sketch: Sketch, take missing: List<Int>) -> Run {
   sheet = reader.parse(sketch.sheet(20, missing))
   found = diagnosis.diagnose(sheet)
   Run {
@@ -211,6 +215,49 @@ test "the report prints every correction that was found" (seed: u32, room_count:
       })
     })
   }
+}
+
+fn Run.is_listed(self, at: Int) -> Bool {
+  measurement = @sheet.measurements[at]
+  not @mentions("MEASURE AGAIN", measurement.room, measurement.label, measurement.line).is_empty()
+}
+
+fn check_mistake_is_listed(seed: u32, room_count: Int) {
+  var rng = random.new(seed)
+  right = with_tape_error(edit rng, apartment(edit rng, room_count, 100), 20)
+  missing = some_missing(edit rng, right)
+  for _ in 0..4 {
+    sketch = if rng.chance(0.5) {
+      with_slip(edit rng, right)
+    } else {
+      misread(edit rng, right, rng.below(right.numbers.size))
+    }
+
+    output = run_on(copy sketch, copy missing)
+    if output.found.gaps.is_empty() and output.found.misfits.is_empty() { continue }
+    for at, number in sketch.numbers {
+      if number != right.numbers[at] { expect output.is_listed(at) }
+    }
+
+    for at, wall in output.sheet.walls {
+      if sketch.turns[at] == right.turns[at] { continue }
+      expect output.report.contains("in the room (line {output.sheet.rooms[wall.room].line})")
+        or output.mentions(
+          "MEASURE AGAIN",
+          wall.room,
+          "turn after wall {wall.name}",
+          wall.line,
+        ).size == 1
+    }
+  }
+}
+
+test "if one mistake makes a sheet wrong, it's among the things to measure again" (
+  seed: u32,
+  room_count: RoomCount,
+) {
+  set_time_limit(120s)
+  check_mistake_is_listed(seed, room_count)
 }
 
 // The corners of each polygon that has this color, in thousandths of a pixel.
