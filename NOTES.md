@@ -35,7 +35,9 @@
 - Rooms that close by themselves are trusted first. Among equals, it's the later room on the sheet
   that's left off the plan.
 - A room that needs two corrections to join the plan gets none, even if the second is to a door.
-- A room gets no correction unless all its walls would then be known.
+- A room gets no correction unless all its walls would then be known. If one of its lengths or turns
+  could be the mistake, it's listed under the gap without a correction. So is a length that could
+  be the mistake, but that no named slip mends and nothing forces.
 - A diagonal fills in a length only when one side of its right triangle is already known, and only
   one of the two mirror positions makes a room. Two diagonals aren't solved as a pair of equations,
   and an overlap doesn't choose between the positions. Such lengths are listed to be measured.

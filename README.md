@@ -83,6 +83,7 @@ lengths and up to two slips:
 - Every correction that fits is shown. The tests try every named slip on every number, and set
   each one aside. On exact sheets, a separate judge says which slips fit. On the others, the
   program's own layout says so, and the judge checks the plans that it makes.
+- If one mistake makes a sheet wrong, it's among the things to measure again.
 - A sheet whose errors add up to no more than the tolerance isn't called wrong.
 - What's filled in on such a sheet is within the tolerance of the truth, or within five tolerances
   for each diagonal on the sheet. A diagonal that runs too nearly along a wall fills in nothing.

@@ -16,8 +16,8 @@ fn advice_section(sheet: Sheet, diagnosis: Diagnosis) -> Text {
 
 fn gap_advice(sheet: Sheet, gap: Gap) -> Text {
   var rows = List<List<Text>>()
-  for name, corrections in gap.corrections.group_by(correction => target_name(sheet, correction)) {
-    rows.push([name, alternatives(sheet, corrections)])
+  for entry, corrections in gap.corrections.group_by(correction => correction.entry()) {
+    rows.push([entry_name(sheet, entry), alternatives(sheet, corrections)])
   }
 
   lead = if gap.corrections.size == 1 {
@@ -26,33 +26,42 @@ fn gap_advice(sheet: Sheet, gap: Gap) -> Text {
     "Any one of these corrections fits, and the plan uses the first:"
   }
 
-  "{describe(sheet, gap.fault.problem)}\n{lead}\n{indented_table(rows, [])}"
+  var text = "{describe(sheet, gap.fault.problem)}\n{lead}\n{indented_table(rows, [])}"
+  if not gap.unchecked.is_empty() {
+    text.add("The mistake could also be here, where too little is known to offer a correction:\n")
+    text.add(entry_list(sheet, gap.unchecked))
+  }
+
+  text
 }
 
-fn target_name(sheet: Sheet, correction: Correction) -> Text {
-  match correction {
-    :length(measurement, _, _) => length_name(sheet, measurement)
+fn entry_name(sheet: Sheet, entry: Entry) -> Text {
+  match entry {
+    :length(measurement) => length_name(sheet, measurement)
     :turn(wall) => turn_name(sheet, wall)
+  }
+}
+
+fn as_written(sheet: Sheet, entry: Entry) -> Text {
+  match entry {
+    :length(measurement) => sheet.measurements[measurement].written
+    :turn(wall) => sheet.walls[wall].turn.name
   }
 }
 
 // Words the corrections to one thing, as in "421 -> 412 (digits swapped); 411, 413 (misread)".
 fn alternatives(sheet: Sheet, corrections: [Correction]) -> Text {
-  var written = "", values = Map<Text, List<Text>>()
+  var values = Map<Text, List<Text>>()
   for correction in corrections {
-    match correction {
-      :length(measurement, value, slip) => {
-        written = sheet.measurements[measurement].written
-        values.get_or_insert(slip.description, []).push(show(value))
-      }
-      :turn(wall) => {
-        turn = sheet.walls[wall].turn
-        written = turn.name
-        values.get_or_insert("turn reversed", []).push(turn.reversed().name)
-      }
+    (cause, value) = match correction {
+      :length(_, length, slip) => (Text(slip.description), show(length))
+      :turn(wall) => (Text("turn reversed"), Text(sheet.walls[wall].turn.reversed().name))
     }
+
+    values.get_or_insert(cause, []).push(value)
   }
 
+  written = as_written(sheet, corrections[0].entry())
   "{written} -> {values.map((cause, shown) => "{shown.join(", ")} ({cause})").join("; ")}"
 }
 
@@ -85,8 +94,12 @@ fn misfit_advice(sheet: Sheet, misfit: Misfit) -> Text {
 }
 
 fn length_list(sheet: Sheet, measurements: [Size]) -> Text {
+  entry_list(sheet, measurements.map(measurement => Entry.length(measurement)))
+}
+
+fn entry_list(sheet: Sheet, entries: [Entry]) -> Text {
   rows: List<List<Text>> =
-    measurements.map(index => [length_name(sheet, index), sheet.measurements[index].written])
+    entries.map(entry => [entry_name(sheet, entry), as_written(sheet, entry)])
   indented_table(rows, [])
 }
 

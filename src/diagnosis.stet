@@ -7,12 +7,13 @@ import ./faults { Fault }
 import ./layout { Loops }
 import ./plans { Plan }
 import ./search { Candidate, Correction, Fit }
-import ./sheets { Sheet }
+import ./sheets { Entry, Readings, Sheet }
 import ./slips
 import ./ties
 
 // Something that's wrong, which any one of `corrections` would explain. The plan uses the first.
-pub data Gap { fault: Fault, corrections: List<Correction> }
+// The `unchecked` could be the mistake too, but the sheet says too little to offer a correction.
+pub data Gap { fault: Fault, corrections: List<Correction>, unchecked: List<Entry> }
 
 // A room that no single correction lets onto the plan. If one would close the room itself, then
 // `obstacle` is what rules it out.
@@ -305,13 +306,51 @@ fn Inquiry.conclude(self) -> Diagnosis {
     choices += @variations(used, gap)
   }
 
+  // A mistake that can't be corrected may have been taken for several that can.
+  behind_all = possible_mistakes(@sheet, @sheet.all_rooms(), [])
   gaps = List.filled_by(@options.size, gap => {
-    Gap { fault: @faults[gap], corrections: offered(gap, used, choices) }
+    corrections = offered(gap, used, choices)
+    others = used.corrections[..gap] + used.corrections[gap + 1..]
+    unchecked = @unchecked(corrections, others, behind_all)
+    Gap { fault: @faults[gap], corrections, unchecked }
   })
 
   prove are_offered(used.corrections, gaps) and fit_together(used.corrections, @sheet, @rooms)
   prove every choice in choices { are_offered(choice.corrections, gaps) }
   Diagnosis { rooms: @rooms, plan: fit.plan, gaps, misfits: @misfits }
+}
+
+// Returns what could be behind a gap, but has neither one of its `corrections` nor one of the
+// `others`, which the plan uses for the other gaps.
+fn Inquiry.unchecked(
+  self,
+  corrections: [Correction],
+  others: [Correction],
+  behind_all: [Entry],
+) -> List<Entry> {
+  listed = (corrections + others).map(correction => correction.entry())
+  var entries = possible_mistakes(@sheet, @rooms, others)
+  for entry in behind_all { entries.push_unique(entry) }
+  entries.filter(entry => not listed.has(entry))
+}
+
+// Returns what could be the one mistake that's left after these corrections, whether or not it can
+// be corrected. Nothing may force its length, or its room may have no definite shape.
+fn possible_mistakes(sheet: Sheet, rooms: [Size], corrections: [Correction]) -> List<Entry> {
+  readings = search.corrected(sheet, corrections)
+  fault = fault_in(sheet, rooms, readings) else return []
+  suspects = if fault.problem is :wrong_turns(room) {
+    sheet.rooms[room].walls.map(wall => Entry.turn(wall))
+  } else {
+    fault.suspects.map(measurement => Entry.length(measurement))
+  }
+
+  suspects.filter(entry => fault_in(sheet, rooms, readings.without(entry)) is none)
+}
+
+fn fault_in(sheet: Sheet, rooms: [Size], readings: Readings) -> Fault? {
+  _ = layout.lay_out(sheet, readings, rooms) catch fault { return fault }
+  none
 }
 
 // At the very edge of the tolerance, a search that starts elsewhere can miss the known fit.

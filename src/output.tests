@@ -260,6 +260,10 @@ test "if one mistake makes a sheet wrong, it's among the things to measure again
   check_mistake_is_listed(seed, room_count)
 }
 
+test "the same holds where two corrections elsewhere would make up for the mistake" {
+  check_mistake_is_listed(4596, 5)
+}
+
 // The corners of each polygon that has this color, in thousandths of a pixel.
 fn polygons(picture: Str, color: Str) -> List<List<Spot>> {
   picture.lines()

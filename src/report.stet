@@ -10,7 +10,7 @@ import ./faults { Problem }
 import ./geometry { Point }
 import ./plans { PlacedRoom, Plan }
 import ./search { Correction }
-import ./sheets { Sheet }
+import ./sheets { Entry, Sheet }
 
 pub fn write(sheet: Sheet, diagnosis: Diagnosis) -> Text {
   sections = [

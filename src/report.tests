@@ -83,5 +83,9 @@ test "a thickness isn't shown as missing when the room behind it is left off the
 test "a width that may be miscopied is listed, though its room's walls aren't all known" {
   hall = room("Hall", "?r 300r ?r 300r", ["door d on B at 20 width 58 thickness 10"])
   bath = room("Bath", "400r 300r 400r 300r", ["door d on D at 200 width 85"])
-  expect advice(hall + bath).contains("Hall, width of door d (line 6)")
+  expect advice(hall + bath).contains("""
+         Bath, width of door d (line 12)  85 -> 58 (digits swapped)
+       The mistake could also be here, where too little is known to offer a correction:
+         Hall, width of door d (line 6)  58
+    """)
 }

@@ -4,7 +4,7 @@ import ./changes
 import ./faults { Fault }
 import ./layout
 import ./plans { Plan }
-import ./sheets { Readings, Sheet }
+import ./sheets { Entry, Readings, Sheet }
 import ./slips { Slip }
 
 pub type Correction = length(measurement: Size, value: Amount, slip: Slip) | turn(wall: Size)
@@ -57,6 +57,13 @@ pub spec fn is_plan_with(
 
 pub spec fn Fit.explains(self, gap_count: Int, sheet: Sheet, rooms: [Size]) -> Bool {
   @corrections.size == gap_count and is_plan_with(@plan, @corrections, sheet, rooms)
+}
+
+pub fn Correction.entry(self) -> Entry {
+  match self {
+    :length(measurement, _, _) => :length(measurement)
+    :turn(wall) => :turn(wall)
+  }
 }
 
 pub fn Correction.room(self, sheet: Sheet) -> Size {

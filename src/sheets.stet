@@ -62,4 +62,18 @@ pub fn Sheet.readings(self) -> Readings {
   }
 }
 
+// Something on the sheet that could be wrong.
+pub type Entry = length(measurement: Size) | turn(wall: Size)
+
+// The readings if this one is wrong. A length is then unknown, and a turn goes the other way.
+pub fn Readings.without(self, entry: Entry) -> Readings {
+  var rest = copy self
+  match entry {
+    :length(measurement) => rest.lengths[measurement] = none
+    :turn(wall) => rest.turns[wall] = @turns[wall].reversed()
+  }
+
+  rest
+}
+
 pub fn Sheet.all_rooms(self) -> List<Size> { List.filled_by(@rooms.size, room => room) }
