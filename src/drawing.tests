@@ -27,5 +27,11 @@ test "each length is labeled, and marked if it isn't as written" {
   expect mark_of(picture, "D=300") == :derived
 }
 
+test "a length that stands in the way of a correction is marked" {
+  hall = room("Hall", "400r 200r 180l 300r 220r 500r", ["door d on D at 150 width 80 thickness 10"])
+  bath = room("Bath", "200r 543r 200r 534r", ["door d on D at 130 width 80"])
+  expect mark_of(picture_of(hall + bath), "150") == :doubtful
+}
+
 expect picture_of(room("<b>&", "4r 3r 4r 3r")).contains(">&lt;b&gt;&amp;</text>")
 expect picture_of(room("R", "?r 3r ?r 3r")).contains("Not drawn: 1 room")
