@@ -332,16 +332,20 @@ fn labeled(printed: Printed, room: SketchRoom) -> List<(Text, Int)> {
   found
 }
 
-data Label { text: Text, is_marked: Bool }
+data Label { text: Text, is_marked: Bool, is_red: Bool }
 
-test "the picture has the printed lengths, and marks those that aren't as written" (
+test "the picture has the printed lengths, and marks those that are changed or in doubt" (
   seed: u32,
   room_count: RoomCount,
 ) {
   set_time_limit(120s)
   output = run(seed, room_count)
   var rest = output.picture.lines().filter(line => line.contains("text-anchor")).map(line => {
-    Label { text: between(line, ">", "<"), is_marked: not line.contains("#333333") }
+    Label {
+      text: between(line, ">", "<"),
+      is_marked: not line.contains("#333333"),
+      is_red: line.contains("#c9281c"),
+    }
   })
 
   for printed in output.printed_rooms() {
@@ -365,6 +369,17 @@ test "the picture has the printed lengths, and marks those that aren't as writte
   }
 }
 
+// A turn that's in doubt marks the wall that it ends.
+fn Run.is_in_doubt(self, at: Int) -> Bool {
+  @is_listed(at) or @sheet.walls.any(wall => {
+    wall.length == at
+      and not @mentions("MEASURE AGAIN", wall.room, "turn after wall {wall.name}", wall.line)
+        .is_empty()
+  })
+}
+
 fn Run.is_label(self, label: Label, prefix: Str, printed: Printed, at: Int) -> Bool {
-  label.text == "{prefix}{printed.row(at)[1]}" and (label.is_marked or not @is_changed(printed, at))
+  label.text == "{prefix}{printed.row(at)[1]}"
+    and (label.is_marked or not @is_changed(printed, at))
+    and label.is_red == @is_in_doubt(at)
 }
