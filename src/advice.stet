@@ -69,13 +69,12 @@ fn misfit_advice(sheet: Sheet, misfit: Misfit) -> Text {
   room = sheet.rooms[misfit.room]
   var text = "{describe(sheet, misfit.fault.problem)}\n"
   text.add("No single correction fits, so {room.name} is left off the plan.\n")
-  var suspects = copy misfit.fault.suspects
   if misfit.obstacle is some(obstacle) {
-    suspects += obstacle.suspects
     text.add("One would close the room, but for this: {describe(sheet, obstacle.problem)}\n")
   }
 
   // What's missing from the room may be all that keeps a correction from being found.
+  suspects = misfit.suspects()
   to_check = List<Size>.filled_by(sheet.measurements.size, index => index).filter(index => {
     measurement = sheet.measurements[index]
     suspects.has(index) or (measurement.room == misfit.room and measurement.value is none)

@@ -55,6 +55,17 @@ spec fn Diagnosis.is_true_to(self, sheet: Sheet) -> Bool {
 // The corrections that the plan is drawn with.
 pub fn Diagnosis.applied(self) -> List<Correction> { @gaps.map(gap => gap.corrections[0]) }
 
+// The written lengths that keep the room off the plan.
+pub fn Misfit.suspects(self) -> List<Size> {
+  ties.distinct_sorted(@fault.suspects + (@obstacle?.suspects else []))
+}
+
+// Everything that's written on the sheet and may be wrong.
+pub fn Diagnosis.doubts(self) -> List<Entry> {
+  @gaps.flat_map(gap => gap.corrections.map(correction => correction.entry()) + gap.unchecked)
+    + @misfits.flat_map(misfit => misfit.suspects().map(measurement => Entry.length(measurement)))
+}
+
 // True if there's nothing to measure again.
 pub fn Diagnosis.is_settled(self) -> Bool {
   @gaps.is_empty() and @misfits.is_empty() and @plan.needed.is_empty()

@@ -80,15 +80,11 @@ fn scale(plan: Plan) -> F64 {
 fn marks(sheet: Sheet, diagnosis: Diagnosis) -> List<Mark> {
   var found = List.filled(sheet.measurements.size, Mark.measured)
   for index in changes.changed_lengths(sheet, diagnosis.plan) { found[index] = :derived }
-  for correction in diagnosis.gaps.flat_map(gap => gap.corrections) {
-    match correction {
-      :length(measurement, _, _) => found[measurement] = :doubtful
+  for entry in diagnosis.doubts() {
+    match entry {
+      :length(measurement) => found[measurement] = :doubtful
       :turn(wall) => found[sheet.walls[wall].length] = :doubtful
     }
-  }
-
-  for index in diagnosis.misfits.flat_map(misfit => misfit.fault.suspects) {
-    found[index] = :doubtful
   }
 
   found
