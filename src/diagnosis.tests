@@ -62,6 +62,20 @@ test "a correction that would overlap another room isn't offered" {
   expect diagnose(sheet).misfits[0].obstacle?.problem == some(:overlap(0, 1))
 }
 
+test "a correction isn't offered if the room would overlap another wherever its door is" {
+  // The bath stands in a recess that's 432 wide.
+  door = "door d on C at 100 width 80 thickness 10"
+  hall = room("Hall", "100r 320l 432l 320r 100r 420r 632r 420r", [door])
+  bath = room("Bath", "412r 300r 512r 300r", ["door d on A at ? width 80"])
+  expect findings(hall + bath) == ["Bath C 412"]
+}
+
+test "a correction isn't offered if it makes a door wider than its wall" {
+  hall = room("Hall", "400r 300r 400r 300r", ["door d on B at ? width 800 thickness 10"])
+  bath = room("Bath", "400r 300r 400r 300r", ["door d on D at ? width 80"])
+  expect findings(hall + bath) == ["Hall width of door d 80"]
+}
+
 // A U-shaped porch wraps around the hall, with a door to each end. Its wall C is as long as the
 // hall and two walls of 10, and its wall G is 200 longer than that.
 fn hall_in_porch(hall_walls: Str, porch_c: Int, porch_g: Int) -> Text {
