@@ -1,9 +1,10 @@
 // The whole diagnosis, on made-up apartments, against the plain judge in model.tests.
-import random
+import random { Rng }
 import ./builder { apartment }
 import ./diagnosis { Diagnosis }
+import ./layout
 import ./mistakes { miscopied, neighbors, with_slip }
-import ./model { Sketch }
+import ./model { Sketch, SketchDoor, SketchRoom }
 import ./reader
 import ./search { Correction }
 
@@ -85,6 +86,44 @@ test "what's filled in is what was there" (seed: u32, room_count: RoomCount) {
 
   still_missing = missing.filter(at => not found.plan.needed.has(at))
   expect diagnose(truth, blur, still_missing).plan.lengths.all(length => length is not none)
+}
+
+// Makes the room longer one way, or this door wider on both of its sides.
+fn stretched(edit rng: Rng, truth: Sketch, room: SketchRoom, door: SketchDoor) -> Sketch {
+  first = rng.below(room.walls.size)
+  places = if rng.chance(0.8) {
+    [room.walls[first].length, room.walls[(first + 2) % room.walls.size].length].list()
+  } else {
+    truth.rooms
+      .flat_map(one => one.doors)
+      .filter(one => one.name == door.name)
+      .map(one => one.width)
+  }
+
+  var sketch = copy truth
+  extra = rng.between(1, 60) * truth.notation.mark
+  for at in places { sketch.numbers[at] += extra }
+  sketch
+}
+
+test "where a door's place is missing, there's a plan just if some place for it makes one" (
+  seed: u32,
+  room_count: RoomCount,
+) {
+  set_time_limit(120s)
+  var rng = random.new(seed)
+  truth = apartment(edit rng, room_count, 1)
+  for room in truth.rooms {
+    door = rng.choice(room.doors) else continue
+    sketch = stretched(edit rng, truth, room, door)
+    marks = sketch.numbers[room.walls[door.wall].length] / sketch.notation.mark
+    has_place = List
+      .filled_by(marks, at => at * sketch.notation.mark)
+      .any(offset => sketch.with_number(door.offset, offset).is_plan())
+    sheet = reader.parse(sketch.sheet(0, [door.offset]))
+    plan = some(layout.lay_out(sheet, sheet.readings(), sheet.all_rooms())) catch _ { none }
+    expect (plan is not none) == has_place
+  }
 }
 
 test "the tape's own error raises no alarm, and hides no slip" (seed: u32, room_count: RoomCount) {
