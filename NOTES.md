@@ -28,8 +28,9 @@
   A corrected length can take up such a gap too.
 - A door may run past a corner by up to the tolerance. Two doors in one wall aren't compared.
 - Overlap is between floors, with no tolerance. Rooms may touch.
-- Rooms that no chain of doors fixes to each other are separate pieces, drawn side by side. Overlap
-  can't be checked between pieces, or with a room that isn't on the plan.
+- Rooms that no chain of doors fixes to each other are separate pieces, drawn side by side. If just a
+  door's place along its wall is missing, its two pieces mustn't overlap wherever it is. Overlap
+  isn't otherwise checked between pieces, or with a room that isn't on the plan.
 - Each piece is turned so that the first wall of its earliest room runs east, which is left to
   right on the page. The sheet says nothing of true north.
 - Rooms that close by themselves are trusted first. Among equals, it's the later room on the sheet

@@ -110,7 +110,7 @@ fn describe(sheet: Sheet, problem: Problem) -> Text {
       "{sheet.rooms[room].name} turns right {rights.with_noun("time")} and left "
         + "{(walls.size - rights).with_noun("time")}, but a room turns one way 4 more times."
     }
-    :door_faces_away(door) => "The two sides of door {sheet.doors[door].name} (line {sheet.doors[door].line}) don't face each other."
+    :door_faces_away(door) => "The two sides of {door_name(sheet, door)} don't face each other."
     :gap(measurement, given, forced) =>
       "{length_name(sheet, measurement)} is {show(given)}, but the rest make it {show(forced)}: "
         + "a gap of {show((given - forced).abs())}."
@@ -125,8 +125,13 @@ fn describe(sheet: Sheet, problem: Problem) -> Text {
       "In {wall_room(sheet, first)}, wall {sheet.walls[first].name} runs into "
         + "wall {sheet.walls[second].name}."
     :overlap(first, second) => "{sheet.rooms[first].name} overlaps {sheet.rooms[second].name}."
+    :no_place(door) => "Wherever {door_name(sheet, door)} is on its wall, two rooms overlap."
     :undecided(room) => "The measurements don't settle the shape of {sheet.rooms[room].name}."
   }
 }
 
 fn wall_room(sheet: Sheet, wall: Size) -> Text { sheet.rooms[sheet.walls[wall].room].name }
+
+fn door_name(sheet: Sheet, door: Size) -> Text {
+  "door {sheet.doors[door].name} (line {sheet.doors[door].line})"
+}

@@ -9,6 +9,7 @@ pub type Problem =
   | door_past_corner(door: Size, wall: Size, excess: Int)
   | crossing(first_wall: Size, second_wall: Size)
   | overlap(first_room: Size, second_room: Size)
+  | no_place(door: Size)   // Rooms overlap wherever the door is on its wall.
   | undecided(room: Size)  // A correction leaves this room without a definite shape.
 
 // The `suspects` are the measurements that the problem rests on. A `rival` only took up the tape's

@@ -1,7 +1,7 @@
 // Puts rooms together from one set of readings, or finds a fault in them.
 //
 // Each wall is a line in the Ties, under its own number, and each door adds a line for each jamb.
-part diagonals, loops
+part diagonals, loops, slides
 
 import ./bearings { Bearing }
 import ./faults { Fault, Problem }
@@ -129,11 +129,16 @@ fn Frame.add_doors(edit self) {
   }
 }
 
-// Both sides of a door share its jambs, which is what lines their rooms up.
+// Both sides of a door share its jambs, which is what lines their rooms up. The lower comes first.
+fn Frame.jambs(self, door: Size) -> (Size, Size) {
+  low = @sheet.walls.size + 2 * door
+  (low, low + 1)
+}
+
 fn Frame.add_side(edit self, door: Size, side: Side) {
   sign = @bearing(side.wall).along.sign()
-  low = @sheet.walls.size + 2 * door
-  (near, far) = if sign > 0 { (low, low + 1) } else { (low + 1, low) }
+  (low, high) = @jambs(door)
+  (near, far) = if sign > 0 { (low, high) } else { (high, low) }
   start = @sheet.walls[side.wall].previous
   @spans.push(Span { measurement: side.offset, kind: :offset, from: start, to: near, sign })
   @spans.push(Span { measurement: side.width, kind: :door_width, from: near, to: far, sign })
@@ -209,7 +214,12 @@ fn Frame.check_sizes(self) {
 
   for clearance in @clearances {
     end = @sheet.walls[clearance.wall].next
-    excess = clearance.sign * (@ties.distance(end, clearance.jamb) else continue)
+    distance = @ties.distance(end, clearance.jamb) else {
+      @check_width(clearance.door, clearance.wall)
+      continue
+    }
+
+    excess = clearance.sign * distance
     if excess > @sheet.tolerance and excess - @sheet.tolerance > @leeway([end, clearance.jamb]) {
       fail @fault(:door_past_corner(clearance.door, clearance.wall, excess), [end, clearance.jamb])
     }
@@ -284,8 +294,11 @@ fn Frame.plan(self) -> Plan {
 
   lengths = @lengths()
   placed = @rooms.sorted().filter_map(room => @place(room, lengths))
-  Plan.new(placed, @bearings, lengths, @needed()) catch plans.Overlap(overlap) {
+  plan = Plan.new(placed, @bearings, lengths, @needed()) catch plans.Overlap(overlap) {
     walls = @sheet.rooms[overlap.first_room].walls + @sheet.rooms[overlap.second_room].walls
     fail @fault(:overlap(overlap.first_room, overlap.second_room), walls)
   }
+
+  for door in 0..@sheet.doors.size { @check_slide(plan, door) }
+  plan
 }

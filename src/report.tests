@@ -66,6 +66,11 @@ test "each other problem is put in words" {
     room("R", square, [door, "door e on A at 0 width 80 thickness 10"])
       + room("S", square, [door, "door e on C at 0 width 80"])
   ).contains("don't face each other.")
+  expect advice(
+    room("R", "100r 320l 432l 320r 100r 420r 632r 420r", [
+      "door d on C at 100 width 80 thickness 10",
+    ]) + room("S", "512r 300r 512r 300r", ["door d on A at ? width 80"])
+  ).contains("Wherever door d (line 10) is on its wall, two rooms overlap.")
 }
 
 test "what stands in the way of a correction is measured again too" {

@@ -1,0 +1,97 @@
+// Doors whose place on a wall isn't known. The rooms behind such a door can slide along the wall,
+// but only as far as the door stays on it, and that may not be far enough to avoid an overlap.
+part of layout
+
+// From `low` to `high`, along one axis.
+data Stretch { low: Int, high: Int }
+
+// A rectangle of a room's floor, as it lies along a wall and across it.
+data Strip { room: Size, along: Stretch, across: Stretch }
+
+fn strips(plan: Plan, piece: Piece, is_horizontal: Bool) -> List<Strip> {
+  plan.rooms.filter(placed => placed.piece == piece).flat_map(placed => {
+    placed.floor.tiles.map(tile => {
+      x = Stretch { low: tile.left, high: tile.right }
+      y = Stretch { low: tile.top, high: tile.bottom }
+      (along, across) = if is_horizontal { (x, y) } else { (y, x) }
+      Strip { room: placed.room, along, across }
+    })
+  })
+}
+
+// Two rooms overlap if the far one slides by more than `shifts.low` and less than `shifts.high`.
+data Clash { shifts: Stretch, rooms: [Size; 2] }
+
+fn clashes(near_strips: [Strip], far_strips: [Strip]) -> List<Clash> {
+  var found = List<Clash>()
+  for near in near_strips {
+    for far in far_strips {
+      if far.across.high <= near.across.low or near.across.high <= far.across.low { continue }
+      shifts = Stretch {
+        low: near.along.low - far.along.high,
+        high: near.along.high - far.along.low,
+      }
+
+      found.push(Clash { shifts, rooms: [near.room, far.room] })
+    }
+  }
+
+  found
+}
+
+// Where the door's lower jamb can be, in the coordinates of the room on this side.
+fn Frame.jamb_range(self, door: Size, side: Side) -> Stretch {
+  wall = @sheet.walls[side.wall]
+  (low, high) = @jambs(door)
+  (start, end, jamb) = (@ties.place(wall.previous), @ties.place(wall.next), @ties.place(low))
+  if jamb.group == start.group {
+    return Stretch { low: jamb.coordinate, high: jamb.coordinate }
+  }
+
+  width = @ties.distance(low, high) else 0
+  Stretch {
+    low: min(start.coordinate, end.coordinate) - @sheet.tolerance,
+    high: max(start.coordinate, end.coordinate) + @sheet.tolerance - width,
+  }
+}
+
+// Fails if the two pieces that this door joins would overlap wherever it is.
+fn Frame.check_slide(self, plan: Plan, door: Size) {
+  front = @sheet.doors[door].front
+  back = @sheet.doors[door].back else return
+  if @ties.distance(front.wall, back.wall) is none { return }
+  if @ties.distance(@sheet.walls[front.wall].next, @sheet.walls[back.wall].next) is not none {
+    return
+  }
+
+  near = plan.rooms.first_where(placed => placed.room == @sheet.room_of(front)) else return
+  far = plan.rooms.first_where(placed => placed.room == @sheet.room_of(back)) else return
+
+  is_horizontal = @bearing(front.wall).along.is_horizontal()
+  found = clashes(strips(plan, near.piece, is_horizontal), strips(plan, far.piece, is_horizontal))
+  (near_range, far_range) = (@jamb_range(door, front), @jamb_range(door, back))
+
+  // The far piece starts at one end of its travel, and moves past whatever is in its way.
+  var shift = near_range.low - far_range.high, rooms: List<Size> = [near.room, far.room]
+  for clash in found.sorted_by(clash => clash.shifts.low) {
+    if not (clash.shifts.low < shift < clash.shifts.high) { continue }
+    shift = clash.shifts.high
+    rooms.extend(clash.rooms)
+    if shift > near_range.high - far_range.low {
+      (low, high) = @jambs(door)
+      fail @fault(:no_place(door), rooms.flat_map(room => @sheet.rooms[room].walls) + [low, high])
+    }
+  }
+}
+
+// A door that may be anywhere on its wall still has to fit there.
+fn Frame.check_width(self, door: Size, wall: Size) {
+  (low, high) = @jambs(door)
+  (start, end) = (@sheet.walls[wall].previous, @sheet.walls[wall].next)
+  width = @ties.distance(low, high) else return
+  length = @length(@wall_span(wall)) else return
+  excess = width - length
+  if excess > 2 * @sheet.tolerance + @leeway([low, high, start, end]) {
+    fail @fault(:door_past_corner(door, wall, excess), [low, high, start, end])
+  }
+}
