@@ -39,6 +39,11 @@ test "a wall can't be forced to run backward, or through another" {
   }
 }
 
+test "a missing wall that's too short for the tape to show is no fault, and has to be measured" {
+  // Wall C is 1, and walls A and E are really 400 and 399.
+  expect plan_of(room("R", "399r 200r ?l 100r 399.5r 300r")).needed == [2]
+}
+
 test "a door has to be on its wall" {
   expect plan_of(room("R", "400r 300r 400r 300r", ["door d on B at 222 width 80"])).has_room(0)
   expect plan_of(room("R", "400r 300r 400r 300r", ["door d on B at 223 width 80"])) fails Fault {
