@@ -7,7 +7,7 @@ import ./layout
 import ./mistakes {
   lookalikes, misread, rounded, some_missing, with_slight_slip, with_slip, with_tape_error,
 }
-import ./model { Sketch }
+import ./model { Sketch, SketchRoom }
 import ./plans { Plan }
 import ./reader
 import ./search { Correction }
@@ -54,6 +54,33 @@ test "a right sheet isn't called wrong, and what's filled in is near what was th
       if length is some(drawn) {
         expect (drawn - truth.numbers[at]).abs() <= limit * truth.notation.mark
       }
+    }
+  }
+}
+
+// Cuts a wall down to this many marks, and adds the rest to the next wall that's parallel to it.
+fn with_short_wall(truth: Sketch, room: SketchRoom, at: Int, marks: Int) -> Sketch {
+  var sketch = copy truth
+  (short, beyond) = (room.walls[at].length, room.walls[(at + 2) % room.walls.size].length)
+  sketch.numbers[short] = marks * truth.notation.mark
+  sketch.numbers[beyond] += truth.numbers[short] - sketch.numbers[short]
+  sketch
+}
+
+test "a right sheet isn't called wrong for a missing wall, however short that is" (seed: u32) {
+  var rng = random.new(seed)
+  for _ in 0..10 {
+    var deep = apartment(edit rng, 1, 100)
+    deep.rooms[0].diagonals.clear()
+    deep.rooms[0].doors.clear()
+    room = deep.rooms[0]
+    for at, wall in room.walls {
+      truth = with_short_wall(deep, room, at, rng.between(1, 2 * tolerance))
+      if not truth.is_plan() { continue }
+      sheet = with_tape_error(edit rng, truth, tolerance).sheet(tolerance, [wall.length])
+      found = diagnosis.diagnose(reader.parse(sheet))
+      expect found.gaps.is_empty() and found.misfits.is_empty()
+      expect found.plan.has_room(0) or found.plan.needed == [wall.length]
     }
   }
 }
