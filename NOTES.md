@@ -47,6 +47,8 @@
   the unit's default tolerance if that's more. A wall that rests on two such sides has both errors.
 - If the side that's worked out makes no room, but its error could explain that, it's listed to be
   measured, and the sheet isn't called wrong.
+- A missing wall that comes out as 0, or as negative by less than the tolerance, is listed to be
+  measured, and the sheet isn't called wrong.
 - What's worked out from a diagonal is rounded to 1 mm, or 1/8 inch.
 - Of missing lengths that would force each other, only one is listed to be measured. Very rarely,
   taking it changes which diagonals are used, and another is then listed.

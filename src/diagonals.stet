@@ -178,7 +178,11 @@ fn Frame.verdict(self, triangle: Triangle, distance: Int, blur: Int) -> Verdict 
   room = @sheet.measurements[triangle.measurement].room
   var trial = copy self
   trial.ties.tie(triangle.open.from, triangle.open.to, distance, [], blur)
-  if trial.objection(room) is none { return :fits }
+  if trial.objection(room) is none {
+    swallows_wall = @spans.any(span => trial.is_swallowed(span) and not @is_swallowed(span))
+    return if swallows_wall { :might_fit } else { :fits }
+  }
+
   trial.excuses_blur = true
   if trial.objection(room) is some(fault) { :ruled_out(fault) } else { :might_fit }
 }

@@ -202,11 +202,25 @@ fn Frame.check(self) {
   @check_diagonals()
 }
 
-// A door may be flush with a corner, give or take the tape.
+fn Frame.is_missing_wall(self, span: Span) -> Bool {
+  span.kind is :wall and @readings.lengths[span.measurement] is none
+}
+
+// Give or take the tape, a door may be flush with a corner, and a missing wall may be very short.
+fn Frame.shortest(self, span: Span) -> Int {
+  if span.kind is :offset { return -Int(@sheet.tolerance) }
+  if @is_missing_wall(span) { 1 - @sheet.tolerance } else { 1 }
+}
+
+// A missing wall that the tape's error has swallowed has no length to draw.
+fn Frame.is_swallowed(self, span: Span) -> Bool {
+  @is_missing_wall(span) and @length(span) is some(forced) and forced <= 0
+}
+
 fn Frame.check_sizes(self) {
   for span in @spans {
     forced = @length(span) else continue
-    shortest = if span.kind is :offset { -Int(@sheet.tolerance) } else { 1 }
+    shortest = @shortest(span)
     if forced < shortest and shortest - forced > @leeway([span.from, span.to]) {
       fail @fault(:too_short(span.measurement, forced), [span.from, span.to])
     }
@@ -266,7 +280,10 @@ fn Frame.lengths(self) -> List<Int?> {
   }
 
   var lengths = List<Int?>.filled(@sheet.measurements.size, none)
-  for span in @spans { lengths[span.measurement] = @length(span) }
+  for span in @spans {
+    if not @is_swallowed(span) { lengths[span.measurement] = @length(span) }
+  }
+
   for diagonal in @diagonals() { lengths[diagonal.length] = @diagonal_length(diagonal) }
   lengths
 }
@@ -275,6 +292,7 @@ fn Frame.lengths(self) -> List<Int?> {
 fn Frame.needed(self) -> List<Size> {
   var pretended = copy @ties, needed = List<Size>()
   for span in @spans {
+    if @is_swallowed(span) { needed.push(span.measurement) }
     if pretended.distance(span.from, span.to) is not none { continue }
     pretended.tie(span.from, span.to, 0, [])
     needed.push(span.measurement)
