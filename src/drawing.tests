@@ -35,3 +35,8 @@ test "a length that stands in the way of a correction is marked" {
 
 expect picture_of(room("<b>&", "4r 3r 4r 3r")).contains(">&lt;b&gt;&amp;</text>")
 expect picture_of(room("R", "?r 3r ?r 3r")).contains("Not drawn: 1 room")
+
+test "a name that XML can't hold doesn't spoil the picture" {
+  name = "a{each("\u{fffe}", "\u{ffff}")}b"
+  expect picture_of(room(name, "4r 3r 4r 3r")).contains(">a\u{fffd}b</text>")
+}
