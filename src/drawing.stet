@@ -68,7 +68,7 @@ pub fn draw(sheet: Sheet, diagnosis: Diagnosis) -> Text {
     {canvas.wall_layer}{canvas.floor_layer}{canvas.label_layer}{legend(sheet, plan, bottom)}</svg>
 
     """
-  picture.text()
+  picture.xml()
 }
 
 fn scale(plan: Plan) -> F64 {
