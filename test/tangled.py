@@ -2,7 +2,9 @@
 # Runs the built program, $PROGRAM, on sheets whose gaps could be corrected in more ways than it
 # could ever try. It has to answer in good time.
 import os
+import random
 import subprocess
+from concurrent.futures import ThreadPoolExecutor
 
 SECONDS = 120
 
@@ -20,10 +22,40 @@ def ambiguous_turns():
     return "\n".join(lines)
 
 
+def taped_building(across, seed):
+    """A grid of rooms with no slip, but each length is off by up to 1 cm, and that adds up."""
+    rng = random.Random(seed)
+    widths = [rng.randint(280, 450) for _ in range(across)]
+    depths = [rng.randint(280, 450) for _ in range(across)]
+
+    def tape(length):
+        return f"{length + rng.randint(-10, 10) / 10:.1f}"
+
+    def door(name, wall, offset):
+        return f"door {name} on {wall} at {tape(offset)} width {tape(80)}"
+
+    lines = []
+    for y, depth in enumerate(depths):
+        for x, width in enumerate(widths):
+            lines.append(f"room R{x}-{y}")
+            for name, length in zip("ABCD", [width, depth, width, depth]):
+                lines.append(f"wall {name} {tape(length)} right")
+            if x + 1 < across:
+                lines.append(f"{door(f'e{x}-{y}', 'B', 50)} thickness {tape(10)}")
+            if x > 0:
+                lines.append(door(f"e{x - 1}-{y}", "D", depth - 130))
+            if y + 1 < across:
+                lines.append(f"{door(f's{x}-{y}', 'C', 60)} thickness {tape(12)}")
+            if y > 0:
+                lines.append(door(f"s{x}-{y - 1}", "A", width - 140))
+    return "\n".join(lines)
+
+
 def check(sheet):
     command = [os.environ["PROGRAM"], "-"]
     run = subprocess.run(command, input=sheet, capture_output=True, encoding="utf-8", timeout=SECONDS)
     assert run.returncode == 1 and "MEASURE AGAIN" in run.stdout, run.stderr
 
 
-check(ambiguous_turns())
+with ThreadPoolExecutor() as pool:
+    list(pool.map(check, [ambiguous_turns(), taped_building(5, 0), taped_building(6, 0)]))
