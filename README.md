@@ -57,7 +57,9 @@ others force it to be as "misread". A room that no single correction explains is
 with a list of what to measure.
 
 An apartment takes a few hundredths of a second, and 400 rooms with three slips take a few seconds.
-Many slips among doors that form loops take longer, since their corrections are tried together.
+Many gaps among doors that form loops take longer, since their corrections are tried together. After
+some ten seconds of that, it tries each gap's corrections with just one for each of the others, and
+the report says that more may fit.
 
 ## What's proved, and what's tested
 

@@ -11,6 +11,13 @@ fn advice_section(sheet: Sheet, diagnosis: Diagnosis) -> Text {
 
   var text = "MEASURE AGAIN\n"
   for index, item in items { text.add("\n{index + 1}. {item.lines().join("\n   ")}\n") }
+  if diagnosis.is_cut_short {
+    text.add(
+      "\nThese gaps have too many combinations to try them all, so other corrections may fit.\n"
+    )
+    text.add("If the gaps are small, the tolerance may be too tight for your tape.\n")
+  }
+
   text
 }
 

@@ -6,7 +6,7 @@
 import ./faults { Fault }
 import ./layout { Loops }
 import ./plans { Plan }
-import ./search { Candidate, Correction, Fit }
+import ./search { Budget, Candidate, Correction, Fit }
 import ./sheets { Entry, Readings, Sheet }
 import ./slips
 import ./ties
@@ -19,8 +19,15 @@ pub data Gap { fault: Fault, corrections: List<Correction>, unchecked: List<Entr
 // `obstacle` is what rules it out.
 pub data Misfit { room: Size, fault: Fault, obstacle: Fault? }
 
-// `rooms` are all but the misfits. Those whose walls are all known are on the plan.
-pub data Diagnosis { rooms: List<Size>, plan: Plan, gaps: List<Gap>, misfits: List<Misfit> }
+// `rooms` are all but the misfits. Those whose walls are all known are on the plan. If it
+// `is_cut_short`, not every combination of corrections was tried.
+pub data Diagnosis {
+  rooms: List<Size>,
+  plan: Plan,
+  gaps: List<Gap>,
+  misfits: List<Misfit>,
+  is_cut_short: Bool,
+}
 
 // There's a plan of these rooms that has all of these corrections.
 spec fn fit_together(corrections: [Correction], sheet: Sheet, rooms: [Size]) -> Bool {
@@ -74,6 +81,7 @@ pub fn Diagnosis.is_settled(self) -> Bool {
 // `options` has the candidates for each of the `faults`, and the first ones fit `rooms` together.
 type Inquiry {
   sheet: read Sheet,
+  budget: Budget,
   rooms: List<Size> = [],
   faults: List<Fault> = [],
   options: List<List<Candidate>> = [],
@@ -93,11 +101,14 @@ spec fn Inquiry.adds(self, newcomers: [Size], earlier: Inquiry) -> Bool {
   }
 }
 
-pub fn diagnose(sheet: Sheet) -> Diagnosis {
+// This lasts some ten seconds.
+const usual_budget = 150_000_000
+
+pub fn diagnose(sheet: Sheet, budget: Int = usual_budget) -> Diagnosis {
   claim result.is_true_to(sheet)
   claim every room in 0..sheet.rooms.size { is_among(room, result.rooms, result.misfits) }
 
-  var inquiry = Inquiry { sheet }
+  var inquiry = Inquiry { sheet, budget: Budget.new(budget) }
   if not inquiry.admit_whole_sheet() {
     inquiry.admit(sheet.all_rooms().sorted_by(room => not closes_alone(sheet, room, [])))
     inquiry.retry_misfits()
@@ -107,23 +118,30 @@ pub fn diagnose(sheet: Sheet) -> Diagnosis {
   inquiry.conclude()
 }
 
-fn fits(sheet: Sheet, rooms: [Size], picks: [Candidate]) -> Bool {
-  var faults = List<Fault>()
-  search.first_fit(sheet, rooms, picks.map(pick => [pick]), edit faults) is not none
+fn fit_of(sheet: Sheet, rooms: [Size], picks: [Candidate]) -> Fit? {
+  claim if result is some(fit) { fit.explains(picks.size, sheet, rooms) }
+
+  search.attempt(sheet, rooms, copy picks) catch _ { none }
 }
 
-fn closes_alone(sheet: Sheet, room: Size, picks: [Candidate]) -> Bool { fits(sheet, [room], picks) }
+fn fault_in(sheet: Sheet, rooms: [Size], readings: Readings) -> Fault? {
+  _ = layout.lay_out(sheet, readings, rooms) catch fault { return fault }
+  none
+}
+
+fn closes_alone(sheet: Sheet, room: Size, picks: [Candidate]) -> Bool {
+  fit_of(sheet, [room], picks) is not none
+}
 
 // Returns false if that takes more than one correction. Doors to other rooms can spread the tape's
 // error over more loops, so a correction that fits the whole sheet may not fit a part of it.
 fn Inquiry.admit_whole_sheet(edit self) -> Bool {
   rooms = @sheet.all_rooms()
-  var faults = List<Fault>()
-  if search.first_fit(@sheet, rooms, [], edit faults) is none {
-    fitting =
-      candidates(@sheet, rooms, [], faults).filter(candidate => fits(@sheet, rooms, [candidate]))
+  if fault_in(@sheet, rooms, @sheet.readings()) is some(fault) {
+    fitting = candidates(@sheet, rooms, [], [fault])
+      .filter(candidate => fit_of(@sheet, rooms, [candidate]) is not none)
     if fitting.is_empty() { return false }
-    @faults.push(faults[0])
+    @faults.push(fault)
     @options.push(fitting)
   }
 
@@ -136,7 +154,8 @@ fn Inquiry.admit(edit self, newcomers: [Size]) {
   claim @adds(newcomers, old self)
 
   var faults = List<Fault>()
-  if search.first_fit(@sheet, @rooms + newcomers, @options, edit faults) is some(fit) {
+  if search.first_fit(@sheet, @rooms + newcomers, @options, edit faults, edit @budget)
+      is some(fit) {
     @rooms += newcomers
     @prefer(fit)
   } else if newcomers is [room] {
@@ -168,7 +187,8 @@ fn Inquiry.explain(edit self, room: Size, faults: [Fault]) {
   may_have_obstacle = not closes_alone(@sheet, room, [])
   for candidate in candidates(@sheet, rooms, @options, faults) {
     var objections = List<Fault>()
-    if search.first_fit(@sheet, rooms, @options + [[candidate]], edit objections) is some(fit) {
+    if search.first_fit(@sheet, rooms, @options + [[candidate]], edit objections, edit @budget)
+        is some(fit) {
       fitting.push(candidate)
       if first is none { first = fit }
     } else if may_have_obstacle and obstacle is none and closes_alone(@sheet, room, [candidate]) {
@@ -191,7 +211,7 @@ fn Inquiry.explain(edit self, room: Size, faults: [Fault]) {
 fn Inquiry.reconsider(edit self, gap: Size) {
   others = @options[..gap] + @options[gap + 1..]
   var faults = List<Fault>()
-  if search.first_fit(@sheet, @rooms, others, edit faults) is some(fit) {
+  if search.first_fit(@sheet, @rooms, others, edit faults, edit @budget) is some(fit) {
     @faults.remove(gap)
     @options = others
     @prefer(fit)
@@ -199,16 +219,16 @@ fn Inquiry.reconsider(edit self, gap: Size) {
   }
 
   for candidate in candidates(@sheet, @rooms, others, faults) {
-    if not @options[gap].has(candidate) and @fit_with(@options, gap, candidate) is not none {
+    if not @options[gap].has(candidate) and @fit_with(gap, candidate) is not none {
       @options[gap].push(candidate)
     }
   }
 }
 
-fn Inquiry.fit_with(self, options: [List<Candidate>], gap: Size, candidate: Candidate) -> Fit? {
-  var narrowed = copy options, faults = List<Fault>()
-  narrowed[gap] = [candidate]
-  search.first_fit(@sheet, @rooms, narrowed, edit faults)
+fn Inquiry.fit_with(edit self, gap: Size, candidate: Candidate) -> Fit? {
+  var options = copy @options, faults = List<Fault>()
+  options[gap] = [candidate]
+  search.first_fit(@sheet, @rooms, options, edit faults, edit @budget)
 }
 
 // Returns each single change that could remove one of the faults. `others` are the options for the
@@ -245,6 +265,10 @@ fn candidates(
 // A correction for each gap, which together fit the whole plan.
 data Choice { picks: List<Candidate>, corrections: List<Correction>, slack: Int }
 
+fn Choice.others(self, gap: Size) -> List<Correction> {
+  @corrections[..gap] + @corrections[gap + 1..]
+}
+
 // The lower it is, the better the choice explains this gap.
 fn Choice.rank(self, gap: Size) -> (Bool, Int, Int) {
   :length(_, _, slip) = @corrections[gap] else return (false, @slack, 0)
@@ -264,25 +288,31 @@ fn Inquiry.choice(self, fit: Fit) -> Choice {
 }
 
 // Rooms that came later may have ruled a candidate out, so each is tried again with all of them.
-fn Inquiry.verified(self, gap: Size) -> List<Choice> {
+fn Inquiry.verified(edit self, gap: Size) -> List<Choice> {
   claim @are_sound(result)
 
-  @options[gap]
-    .filter_map(candidate => @choice(try @fit_with(@options, gap, candidate)))
-    .sorted_by(choice => choice.rank(gap))
+  var choices = List<Choice>()
+  for candidate in copy @options[gap] {
+    fit = @fit_with(gap, candidate) else continue
+    choices.push(@choice(fit))
+  }
+
+  choices.sorted_by(choice => choice.rank(gap))
 }
 
 // The plan's blanks are filled in by now, and more may fit with just those lengths.
 fn Inquiry.variations(self, used: Choice, gap: Size) -> List<Choice> {
+  proved require used.corrections.size == @options.size
   claim @are_sound(result)
 
-  options =
-    List.filled_by(@options.size, at => List.filled(1, Candidate.exact(used.corrections[at])))
-  var faults = List<Fault>()
-  others = options[..gap] + options[gap + 1..]
-  if search.first_fit(@sheet, @rooms, others, edit faults) is not none { return [] }
-  candidates(@sheet, @rooms, others, faults)
-    .filter_map(candidate => @choice(try @fit_with(options, gap, candidate)))
+  others = used.others(gap)
+  fault = fault_in(@sheet, @rooms, search.corrected(@sheet, others)) else return []
+  candidates(@sheet, @rooms, others.map(other => List.filled(1, Candidate.exact(other))), [fault])
+    .filter_map(candidate => {
+      var picks = used.corrections.map(correction => Candidate.exact(correction))
+      picks[gap] = candidate
+      @choice(try fit_of(@sheet, @rooms, picks))
+    })
 }
 
 // The total error that a fit puts down to the tape.
@@ -297,7 +327,7 @@ fn Inquiry.slack(self, fit: Fit) -> Int {
   total
 }
 
-fn Inquiry.conclude(self) -> Diagnosis {
+fn Inquiry.conclude(edit self) -> Diagnosis {
   claim result.is_true_to(@sheet) and result.rooms == @rooms and result.misfits == @misfits
 
   var choices = List<Choice>(), options = List<List<Candidate>>(), faults = List<Fault>()
@@ -309,7 +339,7 @@ fn Inquiry.conclude(self) -> Diagnosis {
     choices += ranked
   }
 
-  fit = search.first_fit(@sheet, @rooms, options, edit faults) else @admitted_fit()
+  fit = search.first_fit(@sheet, @rooms, options, edit faults, edit @budget) else @admitted_fit()
   used = @choice(fit)
   for gap in 0..@options.size {
     invariant @are_sound(choices)
@@ -321,14 +351,19 @@ fn Inquiry.conclude(self) -> Diagnosis {
   behind_all = possible_mistakes(@sheet, @sheet.all_rooms(), [])
   gaps = List.filled_by(@options.size, gap => {
     corrections = offered(gap, used, choices)
-    others = used.corrections[..gap] + used.corrections[gap + 1..]
-    unchecked = @unchecked(corrections, others, behind_all)
+    unchecked = @unchecked(corrections, used.others(gap), behind_all)
     Gap { fault: @faults[gap], corrections, unchecked }
   })
 
   prove are_offered(used.corrections, gaps) and fit_together(used.corrections, @sheet, @rooms)
   prove every choice in choices { are_offered(choice.corrections, gaps) }
-  Diagnosis { rooms: @rooms, plan: fit.plan, gaps, misfits: @misfits }
+  Diagnosis {
+    rooms: @rooms,
+    plan: fit.plan,
+    gaps,
+    misfits: @misfits,
+    is_cut_short: @budget.has_run_out,
+  }
 }
 
 // Returns what could be behind a gap, but has neither one of its `corrections` nor one of the
@@ -359,15 +394,9 @@ fn possible_mistakes(sheet: Sheet, rooms: [Size], corrections: [Correction]) -> 
   suspects.filter(entry => fault_in(sheet, rooms, readings.without(entry)) is none)
 }
 
-fn fault_in(sheet: Sheet, rooms: [Size], readings: Readings) -> Fault? {
-  _ = layout.lay_out(sheet, readings, rooms) catch fault { return fault }
-  none
-}
-
 // At the very edge of the tolerance, a search that starts elsewhere can miss the known fit.
 fn Inquiry.admitted_fit(self) -> Fit {
-  var faults = List<Fault>()
-  search.first_fit(@sheet, @rooms, @options, edit faults)
+  fit_of(@sheet, @rooms, @options.map(candidates => candidates[0]))
     else panic("the first options fit the admitted rooms")
 }
 

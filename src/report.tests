@@ -94,3 +94,11 @@ test "a width that may be miscopied is listed, though its room's walls aren't al
          Hall, width of door d (line 6)  58
     """)
 }
+
+test "a search that's cut short says so" {
+  turns = room("R", "?r ?r 100r 100r 300r 300r") + room("S", "412r 305r 421r 350r")
+  sheet = reader.parse(turns)
+  note = "too many combinations to try them all"
+  expect write(sheet, diagnosis.diagnose(sheet, budget: 0)).contains(note)
+  expect not write(sheet, diagnosis.diagnose(sheet)).contains(note)
+}

@@ -113,19 +113,38 @@ pub fn corrected(sheet: Sheet, corrections: [Correction]) -> Readings {
   readings
 }
 
+// The combinations multiply with each gap, so the searches for one sheet share a limit. It counts
+// the measurements that are laid out, and each search's first combination is free.
+pub type Budget { left: Int, pub readonly has_run_out: Bool = false }
+
+pub fn Budget.new(measurement_count: Int) -> Budget { Budget { left: measurement_count } }
+
+// Returns false if there isn't enough left to lay out the sheet once more.
+fn Budget.spend(edit self, sheet: Sheet) -> Bool {
+  if @left < sheet.measurements.size {
+    @has_run_out = true
+    return false
+  }
+
+  @left -= sheet.measurements.size
+  true
+}
+
 // Returns a fit that takes one candidate from each list of `options`, preferring the earlier ones.
-// If there's none, then every such combination has one of the faults that this adds to `faults`.
+// If there's none, then every such combination has one of the faults that this adds to `faults`,
+// or else the budget has run out.
 pub fn first_fit(
   sheet: Sheet,
   rooms: [Size],
   take options: List<List<Candidate>>,
   edit faults: List<Fault>,
+  edit budget: Budget,
 ) -> Fit? {
   claim if result is some(fit) { fit.explains((old options).size, sheet, rooms) }
 
   attempt(sheet, rooms, options.map(candidates => candidates[0])) catch fault {
     faults.push(fault)
-    return fit_avoiding(fault, sheet, rooms, options, edit faults)
+    return fit_avoiding(fault, sheet, rooms, options, edit faults, edit budget)
   }
 }
 
@@ -137,6 +156,7 @@ fn fit_avoiding(
   rooms: [Size],
   take options: List<List<Candidate>>,
   edit faults: List<Fault>,
+  edit budget: Budget,
 ) -> Fit? {
   claim if result is some(fit) { fit.explains((old options).size, sheet, rooms) }
 
@@ -144,9 +164,10 @@ fn fit_avoiding(
     first = options[gap][0]
     could_help = options[gap][1..].filter(other => first.bears_on(fault) or other.bears_on(fault))
     if could_help.is_empty() { continue }
+    if not budget.spend(sheet) { return none }
     var branch = copy options
     branch[gap] = could_help
-    if first_fit(sheet, rooms, branch, edit faults) is some(fit) { return fit }
+    if first_fit(sheet, rooms, branch, edit faults, edit budget) is some(fit) { return fit }
     options[gap].retain(candidate => not could_help.has(candidate))
   }
 
@@ -154,7 +175,7 @@ fn fit_avoiding(
 }
 
 // The plan is laid out from just the numbers that the user will be shown.
-fn attempt(sheet: Sheet, rooms: [Size], take picks: List<Candidate>) -> Fit fails Fault {
+pub fn attempt(sheet: Sheet, rooms: [Size], take picks: List<Candidate>) -> Fit fails Fault {
   claim if succeeds { result.explains((old picks).size, sheet, rooms) }
 
   check_distinct(sheet, picks)

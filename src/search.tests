@@ -8,8 +8,8 @@ fn set(measurement: Size, length: Amount) -> Candidate {
 // Returns the corrections that fit, and how many combinations failed on the way.
 fn outcome(text: Str, take options: List<List<Candidate>>) -> (List<Correction>?, Int) {
   sheet = reader.parse(text)
-  var faults = List<Fault>()
-  fit = first_fit(sheet, sheet.all_rooms(), options, edit faults)
+  var faults = List<Fault>(), budget = Budget.new(1_000_000)
+  fit = first_fit(sheet, sheet.all_rooms(), options, edit faults, edit budget)
   (fit?.corrections, faults.size)
 }
 

@@ -2,7 +2,7 @@
 // tolerance, tape error and a few missing lengths.
 import random { Rng }
 import ./builder { apartment }
-import ./diagnosis
+import ./diagnosis { Diagnosis }
 import ./layout
 import ./mistakes {
   lookalikes, misread, rounded, some_missing, with_slight_slip, with_slip, with_tape_error,
@@ -245,7 +245,18 @@ fn check_several_mistakes(seed: u32, room_count: Int) {
   }
 
   sheet = reader.parse(sketch.sheet(tolerance, missing))
-  found = diagnosis.diagnose(sheet)
+  whole = diagnosis.diagnose(sheet)
+  hurried = diagnosis.diagnose(sheet, budget: rng.below(2000))
+  expect not whole.is_cut_short
+  check_gaps(sketch, missing, sheet, whole)
+  if hurried.is_cut_short {
+    check_gaps(sketch, missing, sheet, hurried)
+  } else {
+    expect hurried.gaps == whole.gaps and hurried.misfits == whole.misfits
+  }
+}
+
+fn check_gaps(sketch: Sketch, missing: [Int], sheet: Sheet, found: Diagnosis) {
   used = found.applied().map(correction => change_of(correction))
   for index, gap in found.gaps {
     others = used[..index] + used[index + 1..]
