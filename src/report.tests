@@ -102,3 +102,10 @@ test "a search that's cut short says so" {
   expect write(sheet, diagnosis.diagnose(sheet, budget: 0)).contains(note)
   expect not write(sheet, diagnosis.diagnose(sheet)).contains(note)
 }
+
+test "a gap isn't described with a correction that the plan doesn't use" {
+  // By itself, the hall would be best mended by making its door 480 wide.
+  hall = room("Hall", "251r 580r 251r 580r", ["door d on B at 52 width 840"])
+  bath = room("Bath", "422r 263r 422r 263r", ["door d on B at 217 width 84 thickness 12"])
+  expect advice(hall + bath).contains("2. In Bath, door d runs 38 past the end of wall B.")
+}
