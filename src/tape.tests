@@ -3,6 +3,7 @@
 import random { Rng }
 import ./builder { apartment }
 import ./diagnosis { Diagnosis }
+import ./faults { Problem }
 import ./layout
 import ./mistakes {
   lookalikes, misread, rounded, some_missing, with_slight_slip, with_slip, with_tape_error,
@@ -256,10 +257,18 @@ fn check_several_mistakes(seed: u32, room_count: Int) {
   }
 }
 
+// Whether the length that the report gives for the problem is the one in these readings.
+fn quotes(problem: Problem, readings: Readings) -> Bool {
+  :gap(at, given, _) = problem else return true
+  readings.lengths[at] is some(length) and length == given
+}
+
 fn check_gaps(sketch: Sketch, missing: [Int], sheet: Sheet, found: Diagnosis) {
   used = found.applied().map(correction => change_of(correction))
+  expect found.misfits.all(misfit => quotes(misfit.fault.problem, readings_with(sheet, used)))
   for index, gap in found.gaps {
     others = used[..index] + used[index + 1..]
+    expect quotes(gap.fault.problem, readings_with(sheet, others))
     offered = gap.corrections.map(correction => change_of(correction))
     unshown = (every_change(sketch, missing) + every_misreading(sheet, found.rooms, others))
       .filter(change => not offered.has(change))
