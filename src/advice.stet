@@ -118,9 +118,12 @@ fn describe(sheet: Sheet, problem: Problem) -> Text {
         + "{(walls.size - rights).with_noun("time")}, but a room turns one way 4 more times."
     }
     :door_faces_away(door) => "The two sides of {door_name(sheet, door)} don't face each other."
-    :gap(measurement, given, forced) =>
-      "{length_name(sheet, measurement)} is {show(given)}, but the rest make it {show(forced)}: "
-        + "a gap of {show((given - forced).abs())}."
+    :gap(measurement, given, forced) => {
+      is_as_written = sheet.measurements[measurement].value is some(written) and written == given
+      when = if is_as_written { "" } else { " once corrected" }
+      "{length_name(sheet, measurement)} is {show(given)}{when}, "
+        + "but the rest make it {show(forced)}: a gap of {show((given - forced).abs())}."
+    }
     :too_short(measurement, forced) =>
       "{length_name(sheet, measurement)} would have to be {show(forced)}."
     :impossible_diagonal(measurement) =>

@@ -328,7 +328,8 @@ fn Inquiry.slack(self, fit: Fit) -> Int {
 }
 
 fn Inquiry.conclude(edit self) -> Diagnosis {
-  claim result.is_true_to(@sheet) and result.rooms == @rooms and result.misfits == @misfits
+  claim result.is_true_to(@sheet) and result.rooms == @rooms
+  claim result.misfits.map(misfit => misfit.room) == @misfits.map(misfit => misfit.room)
 
   var choices = List<Choice>(), options = List<List<Candidate>>(), faults = List<Fault>()
   for gap in 0..@options.size {
@@ -351,19 +352,25 @@ fn Inquiry.conclude(edit self) -> Diagnosis {
   behind_all = possible_mistakes(@sheet, @sheet.all_rooms(), [])
   gaps = List.filled_by(@options.size, gap => {
     corrections = offered(gap, used, choices)
-    unchecked = @unchecked(corrections, used.others(gap), behind_all)
-    Gap { fault: @faults[gap], corrections, unchecked }
+    others = used.others(gap)
+    fault = @restated(@faults[gap], @rooms, others)
+    Gap { fault, corrections, unchecked: @unchecked(corrections, others, behind_all) }
+  })
+
+  misfits = @misfits.map(misfit => {
+    rooms = copy @rooms + [misfit.room]
+    Misfit { ..misfit, fault: @restated(misfit.fault, rooms, used.corrections) }
   })
 
   prove are_offered(used.corrections, gaps) and fit_together(used.corrections, @sheet, @rooms)
   prove every choice in choices { are_offered(choice.corrections, gaps) }
-  Diagnosis {
-    rooms: @rooms,
-    plan: fit.plan,
-    gaps,
-    misfits: @misfits,
-    is_cut_short: @budget.has_run_out,
-  }
+  Diagnosis { rooms: @rooms, plan: fit.plan, gaps, misfits, is_cut_short: @budget.has_run_out }
+}
+
+// A fault was found with whichever corrections came first at the time. This returns the one that's
+// left with the plan's. There's none if the trouble is only that a corrected room has no shape.
+fn Inquiry.restated(self, fault: Fault, rooms: [Size], corrections: [Correction]) -> Fault {
+  fault_in(@sheet, rooms, search.corrected(@sheet, corrections)) else fault
 }
 
 // Returns what could be behind a gap, but has neither one of its `corrections` nor one of the

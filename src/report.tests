@@ -109,3 +109,9 @@ test "a gap isn't described with a correction that the plan doesn't use" {
   bath = room("Bath", "422r 263r 422r 263r", ["door d on B at 217 width 84 thickness 12"])
   expect advice(hall + bath).contains("2. In Bath, door d runs 38 past the end of wall B.")
 }
+
+test "a length that isn't the sheet's is said to be corrected" {
+  sheet = reader.parse(room("R", "412r 300r 421r 300r"))
+  expect describe(sheet, :gap(0, 421_000, 400_000))
+    == "R, wall A (line 2) is 421 once corrected, but the rest make it 400: a gap of 21."
+}
