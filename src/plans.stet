@@ -104,7 +104,11 @@ pub fn Plan.new(
   Plan { rooms, bearings, lengths, needed }
 }
 
-pub fn Plan.has_room(self, room: Size) -> Bool { @rooms.any(placed => placed.room == room) }
+pub fn Plan.has_room(self, room: Size) -> Bool {
+  claim result == any placed in @rooms { placed.room == room }
+
+  @rooms.any(placed => placed.room == room)
+}
 
 // Returns the rooms of each piece, in the order of the sheet.
 pub fn Plan.pieces(self) -> List<List<PlacedRoom>> {

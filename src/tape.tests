@@ -204,6 +204,7 @@ fn check_two_slips(seed: u32, room_count: Int) {
   sketch = with_slight_slip(edit rng, sketch, 2 * tolerance)
   sheet = reader.parse(sketch.sheet(tolerance, missing))
   found = diagnosis.diagnose(sheet)
+  expect (plan_with(sheet, []) is not none) == (found.gaps.is_empty() and found.misfits.is_empty())
   if found.gaps.size == 1 and found.misfits.size == 1 {
     used = change_of(found.applied()[0])
     others = every_change(sketch, missing).filter(change => not are_alternatives(change, used))
