@@ -1,41 +1,53 @@
 # Notes
 
 ## Open questions about the spec
+- **How much error can a sheet have and still be right?** Each gap may be as large as the tolerance,
+  however many measurements add up to it, so a loop of doors can be called wrong with no slip in it.
+  On made-up apartments with many doors, and each length off by up to 5 mm, that happens to 2% of
+  those with five rooms and 14% of those with twelve. With errors of up to 1 cm, it's 40% and 80%.
+  `tolerance 4` all but ends it for errors of 5 mm. The default could be raised, or longer loops
+  could be allowed more, but either would hide small slips.
 - **When do corrections "fit equally well"?** A tape is never exact, so the right correction may
   leave a larger gap than a wrong one. Every correction that closes the plan to within the sheet's
   tolerance therefore counts as fitting, and all are shown, closest first.
 - **Is it a single slip in each room, or in the whole sheet?** It's one for each gap. Several rooms
-  may each have a slip, and their corrections have to fit together.
+  may each have a slip, and their corrections have to fit together, though the report doesn't say
+  which go with which. But rooms join the plan one at a time, with one correction each. So with
+  slips at two of a hall's doors, the hall is left off if it's last on the sheet, and mended if it's
+  first. Trying two corrections for a room would mend more, but offer more guesses.
 - **Is a length that's no slip of the pen away from the right one "miscopied"?** Yes. It's offered
-  too, after the slips that have a name.
-- **How much error can a sheet have and still be right?** Each gap may be as large as the tolerance,
-  however many measurements add up to it. So a long loop of doors can be called wrong though each
-  length is right to the nearest cm, as about one made-up apartment in 2,000 is. Allowing more in
-  longer loops would hide small slips there.
+  too, after the slips that have a name, unless it's the one that the plan uses.
+- **Must all corrections be shown, however long that takes?** No. Some sheets have more combinations
+  than could be tried in hours, so the search has a limit, and the report says if it's reached.
+- **Can a wall be 0 thick, as between two parts of an open plan?** No. It's taken for a slip.
+- **Is it a slip if two doors in one wall overlap?** They aren't compared, so it goes unnoticed.
 
 ## Rules that must always hold
-1. Nothing that I wrote is drawn differently unless the report tells me.
-2. A correction that I'm offered closes the room.
+1. Nothing that I wrote is drawn differently unless the report tells me, and my sheet is never
+   overwritten.
+2. A correction that I'm offered closes the room, along with one that I'm offered for each other
+   gap.
 3. A correction that I'm offered leaves the room overlapping no other, and no two rooms on the plan
    overlap.
-4. If several corrections fit, I'm shown all of them.
+4. If several corrections fit, I'm shown all of them, or told that more may fit.
 5. A missing length is filled in only if my other measurements force it. It's never guessed.
-6. A sheet that's right is never called wrong.
+6. A sheet whose errors add up to no more than the tolerance is never called wrong.
+7. If one mistake makes my sheet wrong, it's among the things that I'm told to measure again.
 
 ## Other rules that a user would notice
 - A gap within the tolerance is taken up by the room's longest wall on that axis, or in a loop of
   doors by the longest distance or thickness. It's reported, but isn't a reason to measure again.
   A corrected length can take up such a gap too.
-- A door may run past a corner by up to the tolerance. Two doors in one wall aren't compared.
+- A door may run past a corner by up to the tolerance.
 - Overlap is between floors, with no tolerance. Rooms may touch.
-- Rooms that no chain of doors fixes to each other are separate pieces, drawn side by side. If just a
-  door's place along its wall is missing, its two pieces mustn't overlap wherever it is. Overlap
+- Rooms that no chain of doors fixes to each other are separate pieces, drawn side by side. If just
+  a door's place along its wall is missing, some place has to keep its two pieces apart. Overlap
   isn't otherwise checked between pieces, or with a room that isn't on the plan.
-- Each piece is turned so that the first wall of its earliest room runs east, which is left to
-  right on the page. The sheet says nothing of true north.
+- Rooms that doors join are turned so that the first wall of the earliest runs east, which is left
+  to right on the page. The sheet says nothing of true north.
 - Rooms that close by themselves are trusted first. Among equals, it's the later room on the sheet
   that's left off the plan.
-- A room that needs two corrections to join the plan gets none, even if the second is to a door.
+- A room is also left off if it would leave a corrected room's walls unknown, which is very rare.
 - A room gets no correction unless all its walls would then be known. If one of its lengths or turns
   could be the mistake, it's listed under the gap without a correction. So is a length that could
   be the mistake, but that no named slip mends and nothing forces.
@@ -49,7 +61,9 @@
   measured, and the sheet isn't called wrong.
 - A missing wall that comes out as 0, or as negative by less than the tolerance, is listed to be
   measured, and the sheet isn't called wrong.
-- What's worked out from a diagonal is rounded to 1 mm, or 1/8 inch.
-- Of missing lengths that would force each other, only one is listed to be measured. Very rarely,
-  taking it changes which diagonals are used, and another is then listed.
+- What's worked out from a diagonal is rounded to 1 mm, or 1/8 inch. That counts as an error, so
+  a tolerance below it can call a right diagonal wrong.
+- Of missing lengths that would force each other, only one is listed to be measured, but both sides
+  of a diagonal's triangle may be. Very rarely, taking one changes which diagonals are used, and
+  another is then listed.
 - A thickness whose other room isn't laid out is printed as written, and marked "not drawn".

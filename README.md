@@ -51,10 +51,10 @@ at its end. Write `?` for any length that you didn't take.
 
 ## The slips that it tries
 
-It tries a reversed turn, two neighboring digits swapped, a wrong unit or decimal point, and one
-digit wrong, added or left out. It also sets each suspect length aside, and offers whatever the
-others force it to be as "misread". A room that no single correction explains is left off the plan,
-with a list of what to measure.
+It tries a reversed turn, two neighboring digits swapped, a wrong metric unit or decimal point, and
+one digit wrong, added or left out. It also sets each suspect length aside, and offers whatever the
+others force it to be as "misread". If too little is known to correct a suspect, it's just listed. A
+room that no single correction explains is left off the plan, with a list of what to measure.
 
 An apartment takes a few hundredths of a second, and 400 rooms with three slips take a few seconds.
 Many gaps among doors that form loops take longer, since their corrections are tried together. After
@@ -71,6 +71,7 @@ Proved, for every sheet on which the program finishes:
   door puts a room, are only tested.
 - The lists of changes have just those lengths and turns that the plan doesn't have as written.
 - No length on the plan is further than the tolerance from what you wrote, or from its correction.
+  That a diagonal's length on the plan is the distance between its corners is only tested.
 - For each correction that's offered, there's such a plan that has it, its room, and one of those
   that are offered for each other gap. That plan leaves off only the rooms listed as having no
   correction, and those with a wall whose length it doesn't know. The plan that you get has each
@@ -78,14 +79,17 @@ Proved, for every sheet on which the program finishes:
 
 Parts of those hold because they're checked on every run: a plan is refused if two floors overlap, a
 correction is dropped if its room isn't on its plan, and the program stops if a corrected turn or
-length is missing from it.
+length is missing from it. None of them says that a correction is ever found, or that a room is left
+off only for good reason.
 
 Only tested, on made-up apartments of up to twelve rooms, in every unit, with tape error, missing
 lengths and up to two slips:
 - Every correction that fits is shown. The tests try every named slip on every number, and set
   each one aside. On exact sheets, a separate judge says which slips fit. On the others, the
-  program's own layout says so, and the judge checks the plans that it makes.
+  program's own layout says so, and the judge checks the plans that it makes. With up to four
+  mistakes in six rooms, each gap shows all that fit with the plan's other corrections.
 - If one mistake makes a sheet wrong, it's among the things to measure again.
+- If one door's place is missing, there's a plan just if some place for it makes one.
 - A sheet whose errors add up to no more than the tolerance isn't called wrong.
 - What's filled in on such a sheet is within the tolerance of the truth, or within five tolerances
   for each diagonal on the sheet. A diagonal that runs too nearly along a wall fills in nothing.
@@ -93,4 +97,5 @@ lengths and up to two slips:
   sheet, the judge and each other.
 
 The sheet's format, the report's wording and sheets with more slips are tested by examples. That the
-program never crashes or hangs is only tested, on damaged sheets.
+program never crashes or hangs is only tested, on damaged sheets and three with many gaps. So is that
+it never overwrites the sheet.
