@@ -97,5 +97,5 @@ lengths and up to two slips:
   sheet, the judge and each other.
 
 The sheet's format, the report's wording and sheets with more slips are tested by examples. That the
-program never crashes or hangs is only tested, on damaged sheets and three with many gaps. So is that
-it never overwrites the sheet.
+program never crashes or hangs is only tested, on damaged sheets and three with many gaps. So is
+that it never overwrites the sheet.
