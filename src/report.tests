@@ -115,3 +115,10 @@ test "a length that isn't the sheet's is said to be corrected" {
   expect describe(sheet, :gap(0, 421_000, 400_000))
     == "R, wall A (line 2) is 421 once corrected, but the rest make it 400: a gap of 21."
 }
+
+test "two doors in the same stretch of wall are a gap" {
+  doors = ["door front on A at 30 width 90", "door yard on A at 100 width 80"]
+  text = advice(room("Hall", "400r 300r 400r 300r", doors))
+  expect text.starts_with("1. In Hall, door front overlaps door yard by 20.\n")
+  expect text.contains("100 -> 200, 300, 120, 130, 140, 150, 160, 170, 180, 190 (one digit wrong)")
+}
