@@ -115,7 +115,13 @@ test "where a door's place is missing, there's a plan just if some place for it 
   truth = apartment(edit rng, room_count, 1)
   for room in truth.rooms {
     door = rng.choice(room.doors) else continue
-    sketch = stretched(edit rng, truth, room, door)
+    var sketch = stretched(edit rng, truth, room, door)
+
+    // A door isn't compared with the others in its wall, unless a loop of doors gives its place.
+    if diagnose(truth, 0, [door.offset]).plan.lengths[door.offset] is none {
+      sketch.unplaced = [door.offset]
+    }
+
     marks = sketch.numbers[room.walls[door.wall].length] / sketch.notation.mark
     has_place = List
       .filled_by(marks, at => at * sketch.notation.mark)
@@ -123,6 +129,27 @@ test "where a door's place is missing, there's a plan just if some place for it 
     sheet = reader.parse(sketch.sheet(0, [door.offset]))
     plan = some(layout.lay_out(sheet, sheet.readings(), sheet.all_rooms())) catch _ { none }
     expect (plan is not none) == has_place
+  }
+}
+
+test "with one more door in a wall, there's a plan just if it's clear of the others" (
+  seed: u32,
+  room_count: FewRooms,
+) {
+  var rng = random.new(seed)
+  truth = apartment(edit rng, room_count, 1)
+  mark = truth.notation.mark
+  for index, room in truth.rooms {
+    for door in room.doors {
+      var sketch = copy truth
+      at = sketch.numbers.size
+      start = max(truth.numbers[door.offset] + rng.between(-12, 12) * mark, 0)
+      sketch.numbers += [start, rng.between(1, 12) * mark]
+      extra = SketchDoor { name: 0, wall: door.wall, offset: at, width: at + 1, thickness: none }
+      sketch.rooms[index].doors.push(extra)
+      tolerance = rng.below(4)
+      expect diagnose(sketch, tolerance).is_settled() == sketch.is_plan(tolerance * mark)
+    }
   }
 }
 

@@ -143,10 +143,26 @@ fn Builder.opening(edit self, start: Spot, end: Spot) -> [Spot; 2] {
   [start.plus(start.way_to(end), offset), start.plus(start.way_to(end), offset + width)]
 }
 
+// Whether the room already has a door in some of the wall between these jambs.
+fn Builder.is_taken(self, room: Int, jambs: [Spot; 2]) -> Bool {
+  [a, b] = jambs
+  way = a.way_to(b)
+  @rooms[room].doorways.any(doorway => {
+    [c, d] = doorway.jambs
+    (from, to) = (along(way, c.plus(a, -1)), along(way, d.plus(a, -1)))
+    c == a.plus(way, from)
+      and d == a.plus(way, to)
+      and max(from, to) > 0
+      and min(from, to) < a.distance(b)
+  })
+}
+
 fn Builder.add_door(edit self, facing: Facing) {
   [a, b] = @opening(facing.start, facing.end)
   outward = facing.start.way_to(facing.end).turned(-1)
   unmeasured_side = @rng.below(3)
+  beyond = [a.plus(outward, facing.thickness), b.plus(outward, facing.thickness)]
+  if @is_taken(facing.room, [a, b]) or @is_taken(facing.far_room, beyond) { return }
   for side, room in [facing.room, facing.far_room] {
     depth = side * facing.thickness
     jambs = [a.plus(outward, depth), b.plus(outward, depth)]
@@ -167,6 +183,7 @@ fn Builder.add_doors(edit self) {
     (start, end) = @rng.choice(walls(@rooms[room].corners)) else panic("a room has walls")
     if start.distance(end) >= 9 * @scale and @rng.chance(0.3) {
       jambs = @opening(start, end)
+      if @is_taken(room, jambs) { continue }
       @rooms[room].doorways.push(Doorway { name: @door_count, jambs, thickness: none })
     }
   }

@@ -44,6 +44,7 @@ pub fn lay_out(sheet: Sheet, readings: Readings, rooms: [Size]) -> Plan fails Fa
   }
 
   claim if succeeds { plans.are_near(result.lengths, readings, sheet.tolerance) }
+  claim if succeeds { plans.keeps_doors_apart(result.lengths, sheet) }
 
   var frame = Frame.new(sheet, readings, rooms)
   frame.assemble() catch fault { fail Fault { ..fault, rivals: frame.rivals(fault) } }

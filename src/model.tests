@@ -22,12 +22,13 @@ pub table Notation | mark: Int | decimals: Int {
 }
 
 // `numbers` and `turns` are in the order of the sheet. A number counts thousandths of the unit. A
-// right turn is 1, and a left one is -1.
+// right turn is 1, and a left one is -1. A door whose offset is `unplaced` may overlap others.
 pub data Sketch {
   notation: Notation,
   numbers: List<Int> = [],
   turns: List<Int> = [],
   rooms: List<SketchRoom> = [],
+  unplaced: List<Int> = [],
 }
 
 pub fn Notation.write(self, number: Int) -> Text {
@@ -131,8 +132,20 @@ fn is_simple(corners: [Spot]) -> Bool {
   visited.size == steps
 }
 
-// A door may run past a corner by `overhang`.
+// Each door ends before the other starts, or is so narrow that it doesn't matter.
+fn Sketch.have_room(self, doors: [SketchDoor], overhang: Int) -> Bool {
+  doors.all(door => doors.all(other => {
+    door == other or door.wall != other.wall or [(door, other), (other, door)].any(((a, b)) => {
+      @numbers[a.offset] + @numbers[a.width] <= @numbers[b.offset] + overhang
+        or @numbers[a.width] <= overhang
+    })
+  }))
+}
+
+// A door may run past a corner, or into another door, by `overhang`.
 pub fn Sketch.is_room(self, room: SketchRoom, overhang: Int = 0) -> Bool {
+  compared = room.doors.filter(door => not @unplaced.has(door.offset))
+  if not @have_room(compared, overhang) { return false }
   corners = @trace(room, 0, Spot { x: 0, y: 0 }, Spot { x: 1, y: 0 }) else return false
   for diagonal in room.diagonals {
     if @numbers[diagonal.length] != @taped(corners[diagonal.from], corners[diagonal.to]) {

@@ -1,7 +1,7 @@
 // Rooms that have been put together.
 import ./bearings { Bearing }
 import ./geometry { Floor }
-import ./sheets { Readings, Sheet }
+import ./sheets { Opening, Readings, Sheet }
 
 // Rooms are in the same piece if the measurements fix where one is from the other, both east to
 // west and north to south. Coordinates in different pieces have nothing to do with each other.
@@ -78,6 +78,32 @@ pub spec fn are_near(lengths: [Int?], readings: Readings, tolerance: Int) -> Boo
 pub spec fn is_near(length: Int, readings: Readings, measurement: Int, tolerance: Int) -> Bool {
   not (readings.lengths.get(measurement) is some(some(given))
     and (given - length).abs() > tolerance)
+}
+
+// No stretch of wall that's longer than the tolerance lies within both doors.
+pub spec fn are_clear(first: Opening, second: Opening, lengths: [Int?], tolerance: Int) -> Bool {
+  every from: Int, to: Int {
+    if covers(first, lengths, from, to) and covers(second, lengths, from, to) {
+      to - from <= tolerance
+    }
+  }
+}
+
+spec fn covers(opening: Opening, lengths: [Int?], from: Int, to: Int) -> Bool {
+  lengths.get(opening.offset) is some(some(offset))
+    and lengths.get(opening.width) is some(some(width))
+    and offset <= from
+    and to <= offset + width
+}
+
+pub spec fn keeps_doors_apart(lengths: [Int?], sheet: Sheet) -> Bool {
+  every wall in sheet.walls {
+    every j in 0..wall.openings.size {
+      every i in 0..j {
+        are_clear(wall.openings[i], wall.openings[j], lengths, sheet.tolerance)
+      }
+    }
+  }
 }
 
 pub data Overlap { first_room: Size, second_room: Size }

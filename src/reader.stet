@@ -1,7 +1,7 @@
 // Reads a sheet's text. README.md describes the format.
 import printf
 import ./amounts { Unit }
-import ./sheets { Diagonal, Door, Measurement, Room, Sheet, Side, Turn, Wall }
+import ./sheets { Diagonal, Door, Measurement, Opening, Room, Sheet, Side, Turn, Wall }
 
 pub data SheetError { line: Int, message: Text }
 
@@ -133,7 +133,10 @@ fn Reader.add_door(edit self, name: Str, wall: Str, offset: Str, width: Str, thi
     side.thickness = @add_measurement("thickness at door {name}", written)
   }
 
-  index = @sheet.doors.find_where(door => door.name == name) else {
+  index = @sheet.doors.find_where(door => door.name == name) else @sheet.doors.size
+  opening = Opening { door: index, offset: side.offset, width: side.width }
+  @sheet.walls[side.wall].openings.push(opening)
+  if index == @sheet.doors.size {
     @sheet.doors.push(Door { name, line: @line, front: side })
     return
   }

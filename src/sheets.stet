@@ -16,7 +16,11 @@ pub data Measurement { room: Size, label: Text, line: Int, written: Text, value:
 
 pub data Room { name: Text, line: Int, walls: List<Size> = [] }
 
-// `turn` is the turn at the wall's far end, onto the next wall.
+// A door in a wall, with the measurements that say where it is.
+pub data Opening { door: Size, offset: Size, width: Size }
+
+// `turn` is the turn at the wall's far end, onto the next wall. `openings` are in the sheet's
+// order.
 pub data Wall {
   room: Size,
   name: Text,
@@ -25,6 +29,7 @@ pub data Wall {
   next: Size,
   length: Size,
   turn: Turn,
+  openings: List<Opening> = [],
 }
 
 // Runs between the corners at which two walls of one room start.
