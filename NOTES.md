@@ -20,7 +20,6 @@
 - **Must all corrections be shown, however long that takes?** No. Some sheets have more combinations
   than could be tried in hours, so the search has a limit, and the report says if it's reached.
 - **Can a wall be 0 thick, as between two parts of an open plan?** No. It's taken for a slip.
-- **Is it a slip if two doors in one wall overlap?** They aren't compared, so it goes unnoticed.
 
 ## Rules that must always hold
 1. Nothing that I wrote is drawn differently unless the report tells me, and my sheet is never
@@ -33,13 +32,16 @@
 5. A missing length is filled in only if my other measurements force it. It's never guessed.
 6. A sheet whose errors add up to no more than the tolerance is never called wrong.
 7. If one mistake makes my sheet wrong, it's among the things that I'm told to measure again.
+8. No two doors on the plan overlap in one wall by more than the tolerance.
 
 ## Other rules that a user would notice
 - A gap within the tolerance is taken up by the room's longest wall on that axis, or in a loop of
   doors by the longest distance or thickness. It's reported, but isn't a reason to measure again.
   A corrected length can take up such a gap too.
 - A door may run past a corner by up to the tolerance.
-- Overlap is between floors, with no tolerance. Rooms may touch.
+- Two doors that overlap by more than the tolerance are a gap, and are named in the order that their
+  room has them. A door whose place or width is neither written nor forced isn't compared.
+- Rooms overlap if their floors do, with no tolerance. They may touch.
 - Rooms that no chain of doors fixes to each other are separate pieces, drawn side by side. If just
   a door's place along its wall is missing, some place has to keep its two pieces apart. Overlap
   isn't otherwise checked between pieces, or with a room that isn't on the plan.

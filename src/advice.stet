@@ -131,6 +131,9 @@ fn describe(sheet: Sheet, problem: Problem) -> Text {
     :door_past_corner(door, wall, excess) =>
       "In {wall_room(sheet, wall)}, door {sheet.doors[door].name} runs {show(excess)} past the end "
         + "of wall {sheet.walls[wall].name}."
+    :doors_overlap(first, second, wall, shared) =>
+      "In {wall_room(sheet, wall)}, door {sheet.doors[first].name} overlaps "
+        + "door {sheet.doors[second].name} by {show(shared)}."
     :crossing(first, second) =>
       "In {wall_room(sheet, first)}, wall {sheet.walls[first].name} runs into "
         + "wall {sheet.walls[second].name}."

@@ -76,6 +76,13 @@ test "a correction isn't offered if it makes a door wider than its wall" {
   expect findings(hall + bath) == ["Hall width of door d 80"]
 }
 
+test "a correction isn't offered if it makes two doors overlap" {
+  // The door is 85 wide on one side and 58 on the other, and the hall's next door starts 70 on.
+  doors = ["door d on B at 20 width 58 thickness 10", "door yard on B at 90 width 80"]
+  bath = room("Bath", "400r 300r 400r 300r", ["door d on D at 200 width 85"])
+  expect findings(room("Hall", "400r 300r 400r 300r", doors) + bath) == ["Bath width of door d 58"]
+}
+
 // A U-shaped porch wraps around the hall, with a door to each end. Its wall C is as long as the
 // hall and two walls of 10, and its wall G is 200 longer than that.
 fn hall_in_porch(hall_walls: Str, porch_c: Int, porch_g: Int) -> Text {

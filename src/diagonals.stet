@@ -189,6 +189,8 @@ fn Frame.verdict(self, triangle: Triangle, distance: Int, blur: Int) -> Verdict 
 
 fn Frame.objection(self, room: Size) -> Fault? {
   @check() catch fault { return fault }
-  _ = @place(room, @lengths()) catch fault { return fault }
+  lengths = @lengths()
+  @check_doors(lengths) catch fault { return fault }
+  _ = @place(room, lengths) catch fault { return fault }
   none
 }

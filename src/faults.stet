@@ -7,6 +7,7 @@ pub type Problem =
   | too_short(measurement: Size, forced: Int)
   | impossible_diagonal(measurement: Size)
   | door_past_corner(door: Size, wall: Size, excess: Int)
+  | doors_overlap(first_door: Size, second_door: Size, wall: Size, shared: Int)
   | crossing(first_wall: Size, second_wall: Size)
   | overlap(first_room: Size, second_room: Size)
   | no_place(door: Size)   // Rooms overlap wherever the door is on its wall.

@@ -7,7 +7,7 @@ import ./bearings { Bearing }
 import ./faults { Fault, Problem }
 import ./geometry { Floor, Leg, Point }
 import ./plans { Piece, PlacedRoom, Plan }
-import ./sheets { Diagonal, Readings, Sheet, Side }
+import ./sheets { Diagonal, Opening, Readings, Sheet, Side }
 import ./ties { Ties }
 
 // Measurements are tied in this order, and then shortest first. The one that completes a loop takes
@@ -71,6 +71,7 @@ fn Frame.assemble(edit self) -> Plan {
   }
 
   claim if succeeds { plans.are_near(result.lengths, @readings, @sheet.tolerance) }
+  claim if succeeds { plans.keeps_doors_apart(result.lengths, @sheet) }
 
   @tie_spans()
   @solve_diagonals()
@@ -241,6 +242,35 @@ fn Frame.check_sizes(self) {
   }
 }
 
+// How much wall two doors share, or none if the place or the width of either isn't known.
+fn overlap_of(first: Opening, second: Opening, lengths: [Int?]) -> Int? {
+  (a, b) = (try lengths[first.offset], try lengths[second.offset])
+  min(a + try lengths[first.width], b + try lengths[second.width]) - max(a, b)
+}
+
+fn Frame.check_doors(self, lengths: [Int?]) {
+  claim if succeeds and not @excuses_blur { plans.keeps_doors_apart(lengths, @sheet) }
+
+  for index, wall in @sheet.walls {
+    for j, second in wall.openings {
+      for first in wall.openings[..j] { @check_pair(index, first, second, lengths) }
+    }
+  }
+}
+
+fn Frame.check_pair(self, wall: Size, first: Opening, second: Opening, lengths: [Int?]) {
+  claim if succeeds and not @excuses_blur {
+    plans.are_clear(first, second, lengths, @sheet.tolerance)
+  }
+
+  overlap = overlap_of(first, second, lengths) else return
+  if overlap <= @sheet.tolerance { return }
+  ((a, b), (c, d)) = (@jambs(first.door), @jambs(second.door))
+  if overlap - @sheet.tolerance > @leeway([a, b, c, d]) {
+    fail @fault(:doors_overlap(first.door, second.door, wall, overlap), [a, b, c, d])
+  }
+}
+
 // Returns none if the length of a wall isn't forced.
 fn Frame.place(self, room: Size, lengths: [Int?]) -> PlacedRoom? {
   claim if succeeds {
@@ -311,7 +341,10 @@ fn Frame.plan(self) -> Plan {
     plans.are_near(result.lengths, @readings, @sheet.tolerance)
   }
 
+  claim if succeeds and not @excuses_blur { plans.keeps_doors_apart(result.lengths, @sheet) }
+
   lengths = @lengths()
+  @check_doors(lengths)
   placed = @rooms.sorted().filter_map(room => @place(room, lengths))
   plan = Plan.new(placed, @bearings, lengths, @needed()) catch plans.Overlap(overlap) {
     walls = @sheet.rooms[overlap.first_room].walls + @sheet.rooms[overlap.second_room].walls

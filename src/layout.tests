@@ -52,6 +52,29 @@ test "a door has to be on its wall" {
   }
 }
 
+fn hall_with_doors(first: Str, second: Str) -> Text {
+  room("Hall", "400r 300r 400r 300r", ["door front on A at {first}", "door yard on A at {second}"])
+}
+
+test "two doors in one wall may overlap by the tolerance, and no more" {
+  expect lengths_of(hall_with_doors("30 width 90", "118 width 80"))
+    == "400 300 400 300 30 90 118 80"
+  expect plan_of(hall_with_doors("30 width 90", "117.9 width 80")) fails Fault {
+    problem: :doors_overlap(0, 1, 0, 2100),
+    suspects: [4, 5, 6, 7],
+    ..,
+  }
+
+  expect plan_of(hall_with_doors("50 width 60", "30 width 90")) fails Fault {
+    problem: :doors_overlap(0, 1, 0, 60_000),
+    ..,
+  }
+}
+
+test "a door whose place or width isn't known isn't compared" {
+  expect plan_of(hall_with_doors("30 width 350", each("? width 80", "100 width ?"))).has_room(0)
+}
+
 // The bath is east of the hall, behind a wall 10 thick.
 fn hall_and_bath(bath_walls: Str, bath_doors: [Str]) -> Text {
   doors = ["door d on B at 20 width 80 thickness 10", "door e on B at 200 width 70 thickness ?"]

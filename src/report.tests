@@ -122,3 +122,10 @@ test "two doors in the same stretch of wall are a gap" {
   expect text.starts_with("1. In Hall, door front overlaps door yard by 20.\n")
   expect text.contains("100 -> 200, 300, 120, 130, 140, 150, 160, 170, 180, 190 (one digit wrong)")
 }
+
+test "doors that overlap are named in the order that their room has them" {
+  hall = room("Hall", "400r 300r 400r 300r", ["door d on B at 20 width 80 thickness 10"])
+  doors = ["door yard on D at 150 width 80", "door d on D at 200 width 80"]
+  expect advice(hall + room("Bath", "200r 300r 200r 300r", doors))
+    .starts_with("1. In Bath, door yard overlaps door d by 30.")
+}
