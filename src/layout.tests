@@ -42,6 +42,9 @@ test "a wall can't be forced to run backward, or through another" {
 test "a missing wall that's too short for the tape to show is no fault, and has to be measured" {
   // Wall C is 1, and walls A and E are really 400 and 399.
   expect plan_of(room("R", "399r 200r ?l 100r 399.5r 300r")).needed == [2]
+
+  // Wall C is 0.5, and each of the other three that run its way is 1 off.
+  expect plan_of(room("R", "399r 200r ?l 50r 200.5l 50r 201r 300r")).needed == [2]
 }
 
 test "a door has to be on its wall" {

@@ -100,6 +100,18 @@ pub fn with_tape_error(edit rng: Rng, truth: Sketch, budget: Int) -> Sketch {
   sketch
 }
 
+// Every length is off by up to this many marks. On some sheets, each is off by all of that or none.
+pub fn with_errors(edit rng: Rng, truth: Sketch, marks: Int) -> Sketch {
+  var sketch = copy truth
+  is_coarse = rng.chance(0.3)
+  for edit number in sketch.numbers {
+    error = if is_coarse { marks * rng.between(-1, 1) } else { rng.between(-marks, marks) }
+    number = max(number + error * truth.notation.mark, 0)
+  }
+
+  sketch
+}
+
 // Every length is read to the nearest ten marks, which on a metric tape is the nearest cm.
 pub fn rounded(truth: Sketch) -> Sketch {
   ten = 10 * truth.notation.mark

@@ -162,7 +162,7 @@ pub fn Sketch.is_room(self, room: SketchRoom, overhang: Int = 0) -> Bool {
   })
 }
 
-fn Sketch.handedness(self, room: SketchRoom) -> Int {
+pub fn Sketch.handedness(self, room: SketchRoom) -> Int {
   room.walls.sum(wall => @turns[wall.turn]).sign()
 }
 
