@@ -1,12 +1,6 @@
 # Notes
 
 ## Open questions about the spec
-- **How much error can a sheet have and still be right?** Each gap may be as large as the tolerance,
-  however many measurements add up to it, so a loop of doors can be called wrong with no slip in it.
-  On made-up apartments with many doors, and each length off by up to 5 mm, that happens to 2% of
-  those with five rooms and 14% of those with twelve. With errors of up to 1 cm, it's 40% and 80%.
-  `tolerance 4` all but ends it for errors of 5 mm. The default could be raised, or longer loops
-  could be allowed more, but either would hide small slips.
 - **When do corrections "fit equally well"?** A tape is never exact, so the right correction may
   leave a larger gap than a wrong one. Every correction that closes the plan to within the sheet's
   tolerance therefore counts as fitting, and all are shown, closest first.
@@ -30,7 +24,8 @@
    overlap.
 4. If several corrections fit, I'm shown all of them, or told that more may fit.
 5. A missing length is filled in only if my other measurements force it. It's never guessed.
-6. A sheet whose errors add up to no more than the tolerance is never called wrong.
+6. If every length is within half the tolerance of the truth, I'm never told of a gap in a room's
+   walls or a loop of doors. If the errors add up to no more than the tolerance, I'm told of none.
 7. If one mistake makes my sheet wrong, it's among the things that I'm told to measure again.
 8. No two doors on the plan overlap in one wall by more than the tolerance.
 

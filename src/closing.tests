@@ -7,6 +7,7 @@ import ./faults { Fault }
 import ./layout
 import ./mistakes { some_missing, with_errors }
 import ./model { Sketch }
+import ./plans { Plan }
 import ./reader
 import ./sheets { Sheet }
 
@@ -123,6 +124,11 @@ test "if every length is within half the tolerance, no walls or doors have a gap
   expect not found.misfits.any(misfit => is_in_a_loop(sheet, misfit.fault))
 }
 
+fn move_of(tape: Tape, sketch: Sketch, plan: Plan) -> Int {
+  drawn = plan.lengths[tape.number] else panic("a sheet with nothing missing is drawn in full")
+  (drawn - sketch.numbers[tape.number]).abs()
+}
+
 test "a gap is shared if it can be, and only by the lengths on a loop with it" (
   seed: u32,
   room_count: SomeRooms,
@@ -147,9 +153,12 @@ test "a gap is shared if it can be, and only by the lengths on a loop with it" (
       continue
     }
 
-    for tape in tapes {
-      if plan.lengths[tape.number] == some(sketch.numbers[tape.number]) { continue }
-      expect not can_close(sketch, loops_through(tape, tapes), 0)
-    }
+    unmoved = tapes.filter(tape => move_of(tape, sketch, plan) == 0)
+    moved = tapes.filter(tape => not unmoved.has(tape))
+    expect moved.all(tape => not can_close(sketch, loops_through(tape, tapes), 0))
+
+    // A length moves by more than half the tolerance only if each has a loop's gap to itself.
+    expect moved.all(tape => move_of(tape, sketch, plan) <= half)
+      or moved.all(tape => not can_close(sketch, unmoved + [tape], 0))
   }
 }

@@ -243,11 +243,10 @@ fn candidates(
     return sheet.rooms[room].walls.map(wall => Candidate.exact(:turn(wall)))
   }
 
-  suspects = faults.flat_map(fault => fault.suspects)
   doubted = others.flat_map(options => options.filter_map(option => option.measurement()))
   loops = Loops.new(sheet, rooms, Set.of(doubted))
   var found = List<Candidate>()
-  for index in ties.distinct_sorted(suspects + faults.flat_map(fault => fault.rivals)) {
+  for index in implicated(sheet, rooms, faults) {
     measurement = sheet.measurements[index]
     value = measurement.value else continue
     estimate = loops.estimate(index)
@@ -256,10 +255,17 @@ fn candidates(
       found.push(:exact(:length(index, original, slip)))
     }
 
-    if suspects.has(index) { found.push(:blank(index)) }
+    found.push(:blank(index))
   }
 
   found
+}
+
+// Returns the measurements that one of the faults could be removed by changing.
+fn implicated(sheet: Sheet, rooms: [Size], faults: [Fault]) -> List<Size> {
+  var found = faults.flat_map(fault => fault.suspects + fault.rivals)
+  if faults.any(fault => fault.is_delicate) { found += Loops.new(sheet, rooms, Set()).members() }
+  ties.distinct_sorted(found)
 }
 
 // A correction for each gap, which together fit the whole plan.
@@ -300,6 +306,28 @@ fn Inquiry.verified(edit self, gap: Size) -> List<Choice> {
   choices.sorted_by(choice => choice.rank(gap))
 }
 
+// If the choice leaves this gap blank, other picks for another gap may force other lengths on it.
+fn Inquiry.other_misreadings(edit self, choice: Choice, gap: Size) -> List<Choice> {
+  proved require choice.picks.size == @options.size
+  claim @are_sound(result)
+
+  :blank(blank) = choice.picks[gap] else return []
+  grounds = search.grounds(@sheet, @rooms, choice.picks, blank) catch _ { return [] }
+  var choices = List<Choice>()
+  for other_gap, options in copy @options {
+    if other_gap == gap { continue }
+    for option in options {
+      if not [option, choice.picks[other_gap]].any(one => one.is_among(grounds)) { continue }
+      if not @budget.spend(@sheet) { return choices }
+      var picks = copy choice.picks
+      picks[other_gap] = option
+      choices.push(@choice(fit_of(@sheet, @rooms, picks) else continue))
+    }
+  }
+
+  choices
+}
+
 // The plan's blanks are filled in by now, and more may fit with just those lengths.
 fn Inquiry.variations(self, used: Choice, gap: Size) -> List<Choice> {
   proved require used.corrections.size == @options.size
@@ -338,6 +366,7 @@ fn Inquiry.conclude(edit self) -> Diagnosis {
     ranked = @verified(gap)
     options.push(ranked.map(choice => choice.picks[gap]))
     choices += ranked
+    for choice in ranked { choices += @other_misreadings(choice, gap) }
   }
 
   fit = search.first_fit(@sheet, @rooms, options, edit faults, edit @budget) else @admitted_fit()
@@ -395,7 +424,7 @@ fn possible_mistakes(sheet: Sheet, rooms: [Size], corrections: [Correction]) -> 
   suspects = if fault.problem is :wrong_turns(room) {
     sheet.rooms[room].walls.map(wall => Entry.turn(wall))
   } else {
-    fault.suspects.map(measurement => Entry.length(measurement))
+    implicated(sheet, rooms, [fault]).map(measurement => Entry.length(measurement))
   }
 
   suspects.filter(entry => fault_in(sheet, rooms, readings.without(entry)) is none)

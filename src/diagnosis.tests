@@ -101,8 +101,11 @@ test "a loop of doors settles a tie" {
 }
 
 test "corrections that only fit in pairs are all shown, and the plan uses a pair" {
-  expect findings(hall_in_porch("412r 300r 421r 300r", 432, 641))
-    == ["Hall C 412, Hall A 421", "Porch A 109, Porch E 109, Porch C 441, Porch G 632"]
+  expect findings(hall_in_porch("412r 300r 421r 300r", 432, 641)) == [
+    "Hall C 412, Hall A 421",
+    "Porch A 109, Porch E 109, Porch A 110, Porch A 108, Porch E 110, Porch E 108, Porch G 631, "
+      + "Porch C 442, Porch C 441, Porch G 632",
+  ]
 }
 
 test "a misread length is shown for each correction to another gap that it goes with" {
@@ -127,14 +130,33 @@ test "a misread length is shown for each correction to another gap that it goes 
 }
 
 test "a slip is found where every room closes, but the doors don't line up" {
-  expect findings(hall_in_porch("412r 300r 412r 300r", 441, 641))
-    == ["Hall thickness at door d 19, Hall thickness at door e 19"]
+  expect findings(hall_in_porch("412r 300r 412r 300r", 441, 641)) == [
+    "Hall thickness at door d 19, Hall thickness at door e 19, Hall thickness at door d 20, "
+      + "Hall thickness at door d 18, Hall thickness at door e 20, Hall thickness at door e 18",
+  ]
   expect findings(hall_in_porch("?r 300r 421r 300r", 432, 632))[0].starts_with("Hall C 412, ")
 }
 
+// These rooms close if each thickness at door y takes up a gap of 2, but not by sharing. So the
+// other rooms on their sheet can't share a gap either.
+fn unshareable() -> Text {
+  shed = room("Shed", "400r 300r 400r 300r", [
+    "door x on D at 200 width 80 thickness 5",
+    "door y on B at 20 width 80 thickness 18",
+  ])
+  shed + room("Yard", "100r 320l 425l 320r 100r 420r 625r 420r", [
+    "door x on B at 20 width 80",
+    "door y on D at 220 width 80 thickness 22",
+  ])
+}
+
+expect findings(unshareable(), "2").is_empty()
+
 test "in a loop of doors, a correction to one wall of a rectangle is offered for the other too" {
   // The porch leaves 450 for the hall, so the shorter of its two walls can be at most 452.
-  [offered] = findings(hall_in_porch("454r 300r 454r 300r", 470, 670), "2") else panic("one gap")
+  text = hall_in_porch("454r 300r 454r 300r", 470, 670)
+  expect findings(text, "2").is_empty()
+  [offered] = findings(text + unshareable(), "2") else panic("one gap")
   expect offered.contains(each("Hall A 452", "Hall C 452"))
 }
 
@@ -154,7 +176,8 @@ test "a correction is found among the measurements that the layout hadn't reache
     "door d on B at 20 width 80",
     "door e on D at 220 width 80 thickness 18.5",
   ])
-  expect findings(hall + porch, "2")[0].contains("{each("Hall", "Porch")} thickness at door e 16.5")
+  expect findings(hall + porch + unshareable(), "2")[0]
+    .contains("{each("Hall", "Porch")} thickness at door e 16.5")
 }
 
 test "either of two diagonals can be the one that fills in a wall" {

@@ -46,7 +46,8 @@ fn Frame.check_diagonals(self) {
     if (given - forced).abs() > @sheet.tolerance and not @could_stretch(diagonal, given) {
       (x, y) = @runs(diagonal)
       problem = Problem.gap(diagonal.length, given, forced)
-      fail @fault(problem, [x.from, x.to, y.from, y.to], [diagonal.length])
+      excess = (given - forced).abs() - @sheet.tolerance - @sheet.unit.step
+      fail @fault(problem, [x.from, x.to, y.from, y.to], [diagonal.length], excess)
     }
   }
 }

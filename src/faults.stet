@@ -1,4 +1,5 @@
 // The ways in which a set of readings can fail to be a floor plan.
+import ./ties
 
 pub type Problem =
   | wrong_turns(room: Size)
@@ -16,6 +17,20 @@ pub type Problem =
 // The `suspects` are the measurements that the problem rests on. A `rival` only took up the tape's
 // error in a loop with one of them, but would hand that job to the suspect if it were shorter.
 //
-// There's no plan for as long as the turns, the suspects and the rivals stay as they are. The
-// search for corrections relies on that.
-pub data Fault { problem: Problem, suspects: List<Size> = [], rivals: List<Size> = [] }
+// There's no plan for as long as the turns, the suspects and the rivals stay as they are, unless
+// the fault `is_delicate`. Then any length in a loop might remove it, by changing how the gaps are
+// shared. The search for corrections relies on all that.
+pub data Fault {
+  problem: Problem,
+  suspects: List<Size> = [],
+  rivals: List<Size> = [],
+  excess: Int = 0,  // To remove the fault, the suspects have to move at least this far in all.
+  is_delicate: Bool = false,
+}
+
+// The readings have both faults, in different ways of laying them out, and removing either would
+// do.
+pub fn Fault.along_with(self, other: Fault) -> Fault {
+  rivals = ties.distinct_sorted(@rivals + other.suspects + other.rivals)
+  Fault { ..self, rivals: rivals.filter(rival => not @suspects.has(rival)) }
+}

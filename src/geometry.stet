@@ -260,3 +260,16 @@ pub fn Floor.overlaps(self, other: Floor) -> Bool {
 
   @tiles.any(mine => other.tiles.any(theirs => mine.overlaps(theirs)))
 }
+
+// The floors have a square of this size in common, and maybe a larger one.
+pub fn Floor.depth_in(self, other: Floor) -> Int {
+  var depth = 0
+  for a in @tiles {
+    for b in other.tiles {
+      width = min(a.right, b.right) - max(a.left, b.left)
+      depth = max(depth, min(width, min(a.bottom, b.bottom) - max(a.top, b.top)))
+    }
+  }
+
+  depth
+}

@@ -1,22 +1,24 @@
 // Puts rooms together from one set of readings, or finds a fault in them.
 //
 // Each wall is a line in the Ties, under its own number, and each door adds a line for each jamb.
-part diagonals, loops, slides
+part diagonals, loops, shares, slides
 
 import ./bearings { Bearing }
 import ./faults { Fault, Problem }
 import ./geometry { Floor, Leg, Point }
 import ./plans { Piece, PlacedRoom, Plan }
+import ./sharing { Rod }
 import ./sheets { Diagonal, Opening, Readings, Sheet, Side }
 import ./ties { Ties }
 
 // Measurements are tied in this order, and then shortest first. The one that completes a loop takes
 // up the tape's error, so a room's own gap goes to its longest wall, and no door reshapes a room.
-table Kind   | stage: Int {
-  wall       | 0
-  door_width | 1
-  thickness  | 2
-  offset     | 2
+// If the error has to be shared instead, `stiffness` keeps it off the walls where that's possible.
+table Kind   | stage: Int | stiffness: Int {
+  wall       | 0          | 100
+  door_width | 1          | 1
+  thickness  | 2          | 1
+  offset     | 2          | 1
 }
 
 // A measurement as the distance between two lines. `sign` is -1 if it runs down its axis.
@@ -34,20 +36,20 @@ type Frame {
   ties: Ties,
   spans: List<Span> = [],
   clearances: List<Clearance> = [],
+  is_shared: Bool = false,
   excuses_blur: Bool = false,  // Only a diagonal's trial sets this, and makes no plan.
 }
 
 // Lays out these rooms, as if the sheet had no others.
 pub fn lay_out(sheet: Sheet, readings: Readings, rooms: [Size]) -> Plan fails Fault {
-  claim if succeeds {
-    result.is_drawn_as_listed(sheet) and result.draws_all(sheet, rooms)
-  }
-
-  claim if succeeds { plans.are_near(result.lengths, readings, sheet.tolerance) }
-  claim if succeeds { plans.keeps_doors_apart(result.lengths, sheet) }
+  claim if succeeds { result.is_plan_of(sheet, readings, rooms) }
 
   var frame = Frame.new(sheet, readings, rooms)
-  frame.assemble() catch fault { fail Fault { ..fault, rivals: frame.rivals(fault) } }
+  frame.assemble() catch fault {
+    first = Fault { ..fault, rivals: frame.rivals(fault) }
+    if not frame.could_yield(first, frame.half_tolerance()) { fail first }
+    frame.assemble_shared(first)
+  }
 }
 
 fn Frame.new(sheet: Sheet, readings: Readings, rooms: [Size]) -> Frame {
@@ -66,23 +68,22 @@ fn Frame.new(sheet: Sheet, readings: Readings, rooms: [Size]) -> Frame {
 
 fn Frame.assemble(edit self) -> Plan {
   proved require not @excuses_blur
-  claim if succeeds {
-    result.is_drawn_as_listed(@sheet) and result.draws_all(@sheet, @rooms)
-  }
-
-  claim if succeeds { plans.are_near(result.lengths, @readings, @sheet.tolerance) }
-  claim if succeeds { plans.keeps_doors_apart(result.lengths, @sheet) }
+  claim if succeeds { result.is_plan_of(@sheet, @readings, @rooms) }
 
   @tie_spans()
   @solve_diagonals()
   @plan()
 }
 
+// No rival can help if the gap is more than all its suspects together could take up.
+fn Frame.is_beyond_doubt(self, fault: Fault) -> Bool {
+  most = fault.suspects.size * @sheet.tolerance + @sheet.unit.step
+  fault.problem is :gap(_, given, forced) and (given - forced).abs() > most
+}
+
 // A suspect stays tied unless a span of the same stage, whose loop runs through it, comes first.
 fn Frame.rivals(self, fault: Fault) -> List<Size> {
-  // No rival can help if the gap is more than all its suspects together could take up.
-  most = fault.suspects.size * @sheet.tolerance + @sheet.unit.step
-  if fault.problem is :gap(_, given, forced) and (given - forced).abs() > most { return [] }
+  if @is_beyond_doubt(fault) { return [] }
 
   var is_suspect = List.filled(@sheet.measurements.size, false), stages = List<Int>()
   for suspect in fault.suspects { is_suspect[suspect] = true }
@@ -152,8 +153,14 @@ fn Frame.add_side(edit self, door: Size, side: Side) {
 fn Frame.length(self, span: Span) -> Int? { span.sign * try @ties.distance(span.from, span.to) }
 
 // Blames the measurements that fix these lines, along with `others`.
-fn Frame.fault(self, problem: Problem, lines: [Size], others: [Size] = []) -> Fault {
-  Fault { problem, suspects: ties.distinct_sorted(@ties.reasons(lines) + others) }
+fn Frame.fault(
+  self,
+  problem: Problem,
+  lines: [Size],
+  others: [Size] = [],
+  excess: Int = 0,
+) -> Fault {
+  Fault { problem, suspects: ties.distinct_sorted(@ties.reasons(lines) + others), excess }
 }
 
 // If the span was measured, the ties force it to be within the tolerance of that.
@@ -173,12 +180,17 @@ spec fn Frame.meets_spans(self) -> Bool {
   every span in @spans { is_met(span, @ties, @readings, @sheet.tolerance) }
 }
 
+// The spans that were measured, with their lengths, in the order that they're tied.
+fn Frame.given_spans(self) -> List<(Span, Int)> {
+  @spans
+    .filter_map(span => (span, Int(try @readings.lengths[span.measurement])))
+    .sorted_by(((span, given)) => (span.kind.stage, given))
+}
+
 fn Frame.tie_spans(edit self) {
   claim if succeeds { @meets_spans() }
 
-  given_spans = @spans
-    .filter_map(span => (span, Int(try @readings.lengths[span.measurement])))
-    .sorted_by(((span, given)) => (span.kind.stage, given))
+  given_spans = @given_spans()
   for at, (span, given) in given_spans {
     // A new tie changes no distance that was forced, so a span that's met stays met.
     invariant every done in 0..at {
@@ -190,8 +202,10 @@ fn Frame.tie_spans(edit self) {
       continue
     }
 
-    if (given - forced).abs() > @sheet.tolerance {
-      fail @fault(:gap(span.measurement, given, forced), [span.from, span.to], [span.measurement])
+    gap = (given - forced).abs()
+    if gap > @sheet.tolerance {
+      problem = Problem.gap(span.measurement, given, forced)
+      fail @fault(problem, [span.from, span.to], [span.measurement], excess: gap)
     }
   }
 }
@@ -211,7 +225,8 @@ fn Frame.is_missing_wall(self, span: Span) -> Bool {
 // Give or take the tape, a door may be flush with a corner, and a missing wall may be very short.
 fn Frame.shortest(self, span: Span) -> Int {
   if span.kind is :offset { return -Int(@sheet.tolerance) }
-  if @is_missing_wall(span) { 1 - @sheet.tolerance } else { 1 }
+  if not @is_missing_wall(span) { return 1 }
+  1 - max(@sheet.tolerance, if @is_shared { @tape_error([span.from, span.to]) } else { 0 })
 }
 
 // A missing wall that the tape's error has swallowed has no length to draw.
@@ -222,9 +237,10 @@ fn Frame.is_swallowed(self, span: Span) -> Bool {
 fn Frame.check_sizes(self) {
   for span in @spans {
     forced = @length(span) else continue
-    shortest = @shortest(span)
-    if forced < shortest and shortest - forced > @leeway([span.from, span.to]) {
-      fail @fault(:too_short(span.measurement, forced), [span.from, span.to])
+    if forced > 0 { continue }
+    excess = @shortest(span) - forced
+    if excess > 0 and excess > @leeway([span.from, span.to]) {
+      fail @fault(:too_short(span.measurement, forced), [span.from, span.to], excess: excess)
     }
   }
 
@@ -235,9 +251,11 @@ fn Frame.check_sizes(self) {
       continue
     }
 
-    excess = clearance.sign * distance
-    if excess > @sheet.tolerance and excess - @sheet.tolerance > @leeway([end, clearance.jamb]) {
-      fail @fault(:door_past_corner(clearance.door, clearance.wall, excess), [end, clearance.jamb])
+    overhang = clearance.sign * distance
+    excess = overhang - @sheet.tolerance
+    if excess > 0 and excess > @leeway([end, clearance.jamb]) {
+      problem = Problem.door_past_corner(clearance.door, clearance.wall, overhang)
+      fail @fault(problem, [end, clearance.jamb], excess: excess)
     }
   }
 }
@@ -264,10 +282,15 @@ fn Frame.check_pair(self, wall: Size, first: Opening, second: Opening, lengths: 
   }
 
   overlap = overlap_of(first, second, lengths) else return
-  if overlap <= @sheet.tolerance { return }
+  excess = overlap - @sheet.tolerance
+  if excess <= 0 { return }
   ((a, b), (c, d)) = (@jambs(first.door), @jambs(second.door))
-  if overlap - @sheet.tolerance > @leeway([a, b, c, d]) {
-    fail @fault(:doors_overlap(first.door, second.door, wall, overlap), [a, b, c, d])
+  if excess > @leeway([a, b, c, d]) {
+    fail @fault(
+      :doors_overlap(first.door, second.door, wall, overlap),
+      [a, b, c, d],
+      excess: excess,
+    )
   }
 }
 
@@ -348,7 +371,7 @@ fn Frame.plan(self) -> Plan {
   placed = @rooms.sorted().filter_map(room => @place(room, lengths))
   plan = Plan.new(placed, @bearings, lengths, @needed()) catch plans.Overlap(overlap) {
     walls = @sheet.rooms[overlap.first_room].walls + @sheet.rooms[overlap.second_room].walls
-    fail @fault(:overlap(overlap.first_room, overlap.second_room), walls)
+    fail @fault(:overlap(overlap.first_room, overlap.second_room), walls, excess: overlap.depth)
   }
 
   for door in 0..@sheet.doors.size { @check_slide(plan, door) }

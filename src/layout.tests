@@ -20,6 +20,38 @@ test "a gap within the tolerance goes to the longest wall, and a larger one is a
   }
 }
 
+test "a larger gap is shared by the lengths of its loop, and by no others" {
+  door = "door d on A at 20 width 80"
+  expect lengths_of(room("R", "466r 540r 309r 140l 154r 400r", [door]))
+    == "465 540 310 140 155 400 20 80"
+  expect plan_of(room("R", "466.1r 540r 309r 140l 154r 400r")) fails Fault {
+    problem: :gap(0, 466_100, 463_000),
+    suspects: [0, 2, 4],
+    ..,
+  }
+}
+
+test "half of an odd tolerance is rounded up only if the loop needs that" {
+  metric = "units m\ntolerance 0.005\n"
+  expect lengths_of(metric + room("R", "4.006r 5r 3r 1l 1r 4r")) == "4.004 5 3.002 1 1.002 4"
+  expect lengths_of(metric + room("R", "4.007r 5r 3r 1l 1r 4r")) == "4.005 5 3.002 1 1.003 4"
+  expect plan_of(metric + room("R", "4.008r 5r 3r 1l 1r 4r")) fails Fault { .. }
+}
+
+test "sharing shortens no wall to nothing, and doesn't excuse a thickness of 0" {
+  expect lengths_of(room("R", "462r 540r 463.9r 140l 0.5r 400r"))
+    == "462.901 540 462.9 140 0.001 400"
+  expect plan_of(room("R", "462r 540r 464r 140l 0.5r 400r")) fails Fault { .. }
+  hall = room("Hall", "400r 300r 400r 300r", ["door d on B at 20 width 80 thickness 0"])
+  bath = room("Bath", "200r 300r 200r 300r", ["door d on D at 200 width 80 thickness 1"])
+  expect plan_of(hall + bath) fails Fault { problem: :too_short(6, 0), .. }
+}
+
+test "a gap is shared if giving it to the longest wall would put a door past its corner" {
+  expect lengths_of(room("R", "402r 300r 400r 300r", ["door d on A at 323 width 80"]))
+    == "401 300 401 300 323 80"
+}
+
 test "one missing wall on each axis is forced, and two aren't" {
   expect lengths_of(room("R", "?r 200r 100l ?r 300r 500r")) == "400 200 100 300 300 500"
   open = plan_of(room("R", "?r 300r ?r 300r"))
@@ -134,7 +166,7 @@ test "a diagonal forces two opposite walls" {
   expect lengths_of(room("R", "?r 300r ?r 300r", ["diagonal B D 500"])) == "400 300 400 300 500"
   expect plan_of(room("R", "?r 300r ?r 300r", [
     "diagonal B D {each("290", "297.9")}",
-  ])) fails Fault { problem: :impossible_diagonal(4), suspects: [1, 4], rivals: [3] }
+  ])) fails Fault { problem: :impossible_diagonal(4), suspects: [1, 4], rivals: [3], .. }
 }
 
 test "a diagonal that two rooms would fit forces nothing, until another tells them apart" {

@@ -52,3 +52,6 @@ pub fn Loops.estimate(self, measurement: Size) -> Estimate? {
 
   none
 }
+
+// The measurements that are in some loop.
+pub fn Loops.members(self) -> List<Size> { @spans.keys().filter(at => @estimate(at) is not none) }

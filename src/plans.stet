@@ -106,7 +106,15 @@ pub spec fn keeps_doors_apart(lengths: [Int?], sheet: Sheet) -> Bool {
   }
 }
 
-pub data Overlap { first_room: Size, second_room: Size }
+// All of the above hold, for these readings.
+pub spec fn Plan.is_plan_of(self, sheet: Sheet, readings: Readings, rooms: [Size]) -> Bool {
+  @is_drawn_as_listed(sheet)
+    and @draws_all(sheet, rooms)
+    and are_near(@lengths, readings, sheet.tolerance)
+    and keeps_doors_apart(@lengths, sheet)
+}
+
+pub data Overlap { first_room: Size, second_room: Size, depth: Int }
 
 pub fn Plan.new(
   take rooms: List<PlacedRoom>,
@@ -122,7 +130,8 @@ pub fn Plan.new(
   for j, second in rooms {
     for first in rooms[..j] {
       if first.piece == second.piece and first.floor.overlaps(second.floor) {
-        fail Overlap { first_room: first.room, second_room: second.room }
+        depth = first.floor.depth_in(second.floor)
+        fail Overlap { first_room: first.room, second_room: second.room, depth }
       }
     }
   }

@@ -82,10 +82,13 @@ pub fn Candidate.measurement(self) -> Size? {
   }
 }
 
-// A fault doesn't say which turns it rests on, so any of them may matter.
+// Nothing says which turns a length or a fault rests on, so any of them may matter.
+pub fn Candidate.is_among(self, measurements: [Size]) -> Bool {
+  measurements.has(@measurement() else return true)
+}
+
 fn Candidate.bears_on(self, fault: Fault) -> Bool {
-  measurement = @measurement() else return true
-  fault.suspects.has(measurement) or fault.rivals.has(measurement)
+  fault.is_delicate or @is_among(fault.suspects) or @is_among(fault.rivals)
 }
 
 pub fn corrected(sheet: Sheet, corrections: [Correction]) -> Readings {
@@ -122,7 +125,7 @@ pub type Budget { left: Int, pub readonly has_run_out: Bool = false }
 pub fn Budget.new(measurement_count: Int) -> Budget { Budget { left: measurement_count } }
 
 // Returns false if there isn't enough left to lay out the sheet once more.
-fn Budget.spend(edit self, sheet: Sheet) -> Bool {
+pub fn Budget.spend(edit self, sheet: Sheet) -> Bool {
   if @left < sheet.measurements.size {
     @has_run_out = true
     return false
@@ -182,7 +185,11 @@ pub fn attempt(sheet: Sheet, rooms: [Size], take picks: List<Candidate>) -> Fit 
 
   check_distinct(sheet, picks)
   corrections = fill_blanks(sheet, rooms, picks)
-  plan = layout.lay_out(sheet, corrected(sheet, corrections), rooms)
+  plan = layout.lay_out(sheet, corrected(sheet, corrections), rooms) catch fault {
+    blanks = blanks_in(picks).filter(blank => Candidate.blank(blank).bears_on(fault))
+    behind = blanks.flat_map(blank => grounds(sheet, rooms, picks, blank))
+    fail Fault { ..fault, rivals: fault.rivals + behind }
+  }
 
   for at, correction in corrections {
     invariant every done in 0..at { corrections[done].is_on(plan, sheet) }
@@ -241,6 +248,25 @@ fn check_distinct(sheet: Sheet, picks: [Candidate]) {
   }
 }
 
+fn exact_in(picks: [Candidate]) -> List<Correction> {
+  picks.filter_map(pick => if pick is :exact(correction) { correction } else { none })
+}
+
+fn blanks_in(picks: [Candidate]) -> List<Size> {
+  picks.filter_map(pick => if pick is :blank(measurement) { measurement } else { none })
+}
+
+fn with_blanks(sheet: Sheet, picks: [Candidate]) -> Readings {
+  var readings = corrected(sheet, exact_in(picks))
+  for measurement in blanks_in(picks) { readings.lengths[measurement] = none }
+  readings
+}
+
+// Returns the measurements that decide what this blank among the picks is filled in with.
+pub fn grounds(sheet: Sheet, rooms: [Size], picks: [Candidate], blank: Size) -> List<Size> {
+  layout.grounds(sheet, with_blanks(sheet, picks), rooms, blank)
+}
+
 fn fill_blanks(sheet: Sheet, rooms: [Size], picks: [Candidate]) -> List<Correction> {
   claim if succeeds {
     result.size == picks.size and every gap, correction in result {
@@ -248,18 +274,18 @@ fn fill_blanks(sheet: Sheet, rooms: [Size], picks: [Candidate]) -> List<Correcti
     }
   }
 
-  exact = picks.filter_map(pick => if pick is :exact(correction) { correction } else { none })
+  exact = exact_in(picks)
   if exact.size == picks.size { return exact }
 
-  blanks = picks.filter_map(pick => if pick is :blank(measurement) { measurement } else { none })
-  var readings = corrected(sheet, exact)
-  for measurement in blanks { readings.lengths[measurement] = none }
-  plan = layout.lay_out(sheet, readings, rooms)
+  blanks = blanks_in(picks)
+  readings = with_blanks(sheet, picks)
+  _ = layout.lay_out(sheet, readings, rooms)
+  lengths = layout.forced_lengths(sheet, readings, rooms)
   picks.map(pick => match pick {
     :exact(correction) => correction
     :blank(measurement) => {
-      forced = plan.lengths[measurement]
-        else fail undecided(sheet, blanks.filter(blank => plan.lengths[blank] is none))
+      forced = lengths[measurement]
+        else fail undecided(sheet, blanks.filter(blank => lengths[blank] is none))
       value = Amount.of(forced) else fail undecided(sheet, [measurement])
       Correction.length(measurement, value, slips.between(value, sheet.measurements[measurement]))
     }

@@ -90,8 +90,12 @@ fn Frame.check_width(self, door: Size, wall: Size) {
   (start, end) = (@sheet.walls[wall].previous, @sheet.walls[wall].next)
   width = @ties.distance(low, high) else return
   length = @length(@wall_span(wall)) else return
-  excess = width - length
-  if excess > 2 * @sheet.tolerance + @leeway([low, high, start, end]) {
-    fail @fault(:door_past_corner(door, wall, excess), [low, high, start, end])
+  excess = width - length - 2 * @sheet.tolerance
+  if excess > @leeway([low, high, start, end]) {
+    fail @fault(
+      :door_past_corner(door, wall, width - length),
+      [low, high, start, end],
+      excess: excess,
+    )
   }
 }

@@ -125,8 +125,10 @@ fn every_misreading(sheet: Sheet, rooms: [Size], others: [Change]) -> List<Chang
     if measurement.value is none { continue }
     var readings = readings_with(sheet, others)
     readings.lengths[at] = none
-    plan = layout.lay_out(sheet, readings, rooms) catch _ { continue }
-    if plan.lengths[at] is some(forced) and forced >= 0 { changes.push(:length(at, forced)) }
+    _ = layout.lay_out(sheet, readings, rooms) catch _ { continue }
+    if layout.forced_lengths(sheet, readings, rooms)[at] is some(forced) and forced >= 0 {
+      changes.push(:length(at, forced))
+    }
   }
 
   changes

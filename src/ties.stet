@@ -141,6 +141,20 @@ pub fn Ties.tie(
   )
 }
 
+pub fn Ties.line_count(self) -> Size { @parents.size }
+
+// Returns the same ties, with each line moved by its shift.
+pub fn Ties.shifted(self, shifts: [Int]) -> Ties {
+  var moved = Ties.new(@parents.size)
+  for tie in @ties {
+    Tie { from, to, reasons, blur } = tie
+    distance = @distance(from, to) else panic("a tie joins its lines")
+    moved.tie(from, to, distance + shifts[to] - shifts[from], reasons, blur)
+  }
+
+  moved
+}
+
 // Returns the groups that are left if some measurements are struck out. Its distances are all 0.
 pub fn Ties.without(self, is_struck: [Bool]) -> Ties {
   var rest = Ties.new(@parents.size)

@@ -44,7 +44,7 @@ miscopy("R7-17", 5, "at 50", "at 80")
 slipped = run()
 assert slipped.returncode == 1, slipped.stderr
 advice = slipped.stdout.split("MEASURE AGAIN")[1]
-for correction in ["342 -> 324 (digits", "left -> right (turn", "80 -> 50 (one digit"]:
+for correction in ["342 -> 324 (digits", "left -> right (turn", "80 -> 50, 40, 60 (one"]:
     assert correction in advice, advice
 assert "Not on the plan" not in slipped.stdout
 xml.dom.minidom.parse("plan.svg")

@@ -22,14 +22,14 @@ def ambiguous_turns():
     return "\n".join(lines)
 
 
-def taped_building(across, seed):
-    """A grid of rooms with no slip, but each length is off by up to 1 cm, and that adds up."""
+def taped_building(across, seed, most):
+    """A grid of rooms with no slip, but each length is off by up to `most` mm."""
     rng = random.Random(seed)
     widths = [rng.randint(280, 450) for _ in range(across)]
     depths = [rng.randint(280, 450) for _ in range(across)]
 
     def tape(length):
-        return f"{length + rng.randint(-10, 10) / 10:.1f}"
+        return f"{length + rng.randint(-most, most) / 10:.1f}"
 
     def door(name, wall, offset):
         return f"door {name} on {wall} at {tape(offset)} width {tape(80)}"
@@ -51,11 +51,15 @@ def taped_building(across, seed):
     return "\n".join(lines)
 
 
-def check(sheet):
+def check(sheet, exit_code=1):
     command = [os.environ["PROGRAM"], "-"]
     run = subprocess.run(command, input=sheet, capture_output=True, encoding="utf-8", timeout=SECONDS)
-    assert run.returncode == 1 and "MEASURE AGAIN" in run.stdout, run.stderr
+    assert run.returncode == exit_code and "MEASURE AGAIN" in run.stdout, run.stderr
 
 
 with ThreadPoolExecutor() as pool:
-    list(pool.map(check, [ambiguous_turns(), taped_building(5, 0), taped_building(6, 0)]))
+    list(pool.map(check, [ambiguous_turns(), taped_building(5, 0, 20), taped_building(6, 0, 20)]))
+
+# Errors of up to half the tolerance leave no gap, however many loops they're in.
+for across in [5, 6, 20]:
+    check(taped_building(across, 0, 10), exit_code=0)

@@ -1,0 +1,124 @@
+// The second way to close a sheet, in which the lengths of each loop share its gap.
+part of layout
+
+// The furthest that sharing can move a length. Half of an odd tolerance is rounded up.
+fn Frame.half_tolerance(self) -> Int { (@sheet.tolerance + 1) / 2 }
+
+// Lays the rooms out again, where the first way has led to this fault.
+fn Frame.assemble_shared(self, first: Fault) -> Plan {
+  proved require not @excuses_blur
+  claim if succeeds { result.is_plan_of(@sheet, @readings, @rooms) }
+
+  var frame = Frame { ..self, ties: Ties.new(@ties.line_count()), is_shared: true }
+  frame.tie_as_written()
+  frame.share_gaps() catch fault {
+    fail if frame.is_beyond_doubt(fault) { fault } else { fault.along_with(first) }
+  }
+
+  frame.assemble() catch fault {
+    is_delicate = frame.could_yield(fault, 2 * @half_tolerance())
+    fail Fault { ..fault, rivals: frame.rivals(fault), is_delicate }.along_with(first)
+  }
+}
+
+// Whether the fault might go, if each of its suspects moved this far. A diagonal that fills in a
+// length magnifies that, and may even turn it around.
+fn Frame.could_yield(self, fault: Fault, play: Int) -> Bool {
+  if play == 0 { return false }
+  fault.excess <= fault.suspects.size * play or @diagonals().any(diagonal => {
+    fault.suspects.has(diagonal.length)
+      and not (fault.problem is :gap(measurement, _, _) and measurement == diagonal.length)
+  })
+}
+
+// Ties the lengths as tie_spans does, but takes no notice of gaps.
+fn Frame.tie_as_written(edit self) {
+  for (span, given) in @given_spans() {
+    if @length(span) is none {
+      @ties.tie(span.from, span.to, span.sign * given, [span.measurement])
+    }
+  }
+}
+
+fn Frame.unshared(sheet: Sheet, readings: Readings, rooms: [Size]) -> Frame {
+  var frame = Frame.new(sheet, readings, rooms)
+  frame.tie_as_written()
+  frame.solve_diagonals() catch _ {}  // What they haven't filled in by then stays unknown.
+  frame
+}
+
+// Returns each length as the written numbers force it, with no gap shared among them.
+pub fn forced_lengths(sheet: Sheet, readings: Readings, rooms: [Size]) -> List<Int?> {
+  Frame.unshared(sheet, readings, rooms).lengths()
+}
+
+// Returns the measurements on which it depends what a missing one is forced to be.
+pub fn grounds(sheet: Sheet, readings: Readings, rooms: [Size], missing: Size) -> List<Size> {
+  frame = Frame.unshared(sheet, readings, rooms)
+  var lines = List<Size>()
+  for span in frame.spans {
+    if span.measurement == missing { lines += [span.from, span.to] }
+  }
+
+  for diagonal in frame.diagonals() {
+    (x, y) = frame.runs(diagonal)
+    if diagonal.length == missing { lines += [x.from, x.to, y.from, y.to] }
+  }
+
+  fault = frame.fault(:undecided(sheet.measurements[missing].room), lines)
+  fault.suspects + frame.rivals(fault)
+}
+
+// Shifts the lines of a frame that's as written, so that all its loops close.
+fn Frame.share_gaps(edit self) {
+  spans = @given_spans()
+  for (span, given) in spans {
+    if given == 0 and span.kind is not :offset {
+      fail Fault { problem: :too_short(span.measurement, 0), suspects: [span.measurement] }
+    }
+  }
+
+  shifts = @shifts(spans) catch sharing.Jam(jam) {
+    (span, given) = spans[jam.rods[0].0]
+    forced = -jam.rods[1..].sum(((at, way)) => way * spans[at].1)
+    fail Fault {
+      problem: :gap(span.measurement, given, forced),
+      suspects: jam.rods.map(((at, _)) => spans[at].0.measurement).sorted(),
+      excess: (given - forced).abs(),
+    }
+  }
+
+  @ties = @ties.shifted(shifts)
+}
+
+// Half of an odd tolerance is finer than a length can be. If it takes all of that to close the
+// loops, they're closed in halves, and the lines are then rounded.
+fn Frame.shifts(self, spans: [(Span, Int)]) -> List<Int> {
+  @shifts_in_parts(spans, 1) catch jam {
+    if @sheet.tolerance % 2 == 0 { fail jam }
+    @shifts_in_parts(spans, 2)
+  }
+}
+
+fn Frame.shifts_in_parts(self, spans: [(Span, Int)], parts: Int) -> List<Int> {
+  play = parts * @sheet.tolerance / 2
+  rods = spans.map(((span, given)) => {
+    length = @length(span) else panic("each length that's given has been tied")
+    (from, to) = if span.sign > 0 { (span.from, span.to) } else { (span.to, span.from) }
+    low = if span.kind is :offset { -play } else { -min(play, parts * (given - 1)) }
+    error = parts * (length - given)
+    Rod { from, to, error, low, high: play, stiffness: span.kind.stiffness }
+  })
+
+  sharing.share(@ties.line_count(), rods).map(shift => shift.floor_div(parts))
+}
+
+// How far the distance between these lines may be from the truth, on a sheet that's right.
+fn Frame.tape_error(self, lines: [Size]) -> Int {
+  reasons = @ties.reasons(lines)
+  @spans.filter(span => reasons.has(span.measurement)).sum(span => {
+    (some(drawn), some(given)) = (@length(span), @readings.lengths[span.measurement])
+      else panic("a reason is a length that's given and tied")
+    (drawn - given).abs() + @half_tolerance()
+  })
+}
