@@ -6,7 +6,8 @@ import ./diagnosis { Diagnosis }
 import ./faults { Problem }
 import ./layout
 import ./mistakes {
-  lookalikes, misread, rounded, some_missing, with_slight_slip, with_slip, with_tape_error,
+  lookalikes, misread, rounded, some_missing, with_errors, with_slight_slip, with_slip,
+  with_tape_error,
 }
 import ./model { Sketch, SketchRoom }
 import ./plans { Plan }
@@ -291,4 +292,35 @@ test "after up to four mistakes, each gap shows all that fits with the rest of t
 
 test "the same holds where the plan's correction for another gap is a misread length" {
   check_several_mistakes(339, 3)
+}
+
+// Every length is within half the tolerance, but for the slips. Returns what's missing too.
+fn ordinary_job(seed: u32, room_count: Int, slip_count: Int) -> (Sketch, List<Int>) {
+  var rng = random.new(seed)
+  truth = apartment(edit rng, room_count, 100)
+  missing = if rng.chance(0.5) { some_missing(edit rng, truth) } else { List<Int>() }
+  var sketch = with_errors(edit rng, truth, tolerance / 2)
+  doors = sketch.rooms.flat_map(room => room.doors)
+  for _ in 0..slip_count {
+    sketch = if rng.chance(0.3) and rng.choice(doors) is some(door) {
+      misread(edit rng, sketch, door.offset)
+    } else if rng.chance(0.2) {
+      with_slight_slip(edit rng, sketch, 5 * tolerance)
+    } else {
+      with_slip(edit rng, sketch)
+    }
+  }
+
+  (sketch, missing)
+}
+
+fn reaches_limit(seed: u32, room_count: Int, slip_count: Int) -> Bool {
+  (sketch, missing) = ordinary_job(seed, room_count, slip_count)
+  diagnosis.diagnose(reader.parse(sketch.sheet(tolerance, missing))).is_cut_short
+}
+
+test "the limit isn't reached where diagonals raise false alarms" {
+  set_time_limit(120s)
+  expect not reaches_limit(2126, 12, 2)
+  expect not reaches_limit(2154, 12, 2)
 }
