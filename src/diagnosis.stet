@@ -102,7 +102,7 @@ spec fn Inquiry.adds(self, newcomers: [Size], earlier: Inquiry) -> Bool {
 }
 
 // This lasts some ten seconds.
-const usual_budget = 150_000_000
+pub const usual_budget = 150_000_000
 
 pub fn diagnose(sheet: Sheet, budget: Int = usual_budget) -> Diagnosis {
   claim result.is_true_to(sheet)

@@ -314,13 +314,39 @@ fn ordinary_job(seed: u32, room_count: Int, slip_count: Int) -> (Sketch, List<In
   (sketch, missing)
 }
 
+// So as to catch a job that only comes near the limit, this allows a twentieth of it.
 fn reaches_limit(seed: u32, room_count: Int, slip_count: Int) -> Bool {
   (sketch, missing) = ordinary_job(seed, room_count, slip_count)
-  diagnosis.diagnose(reader.parse(sketch.sheet(tolerance, missing))).is_cut_short
+  sheet = reader.parse(sketch.sheet(tolerance, missing))
+  diagnosis.diagnose(sheet, budget: diagnosis.usual_budget / 20).is_cut_short
 }
 
 test "the limit isn't reached where diagonals raise false alarms" {
   set_time_limit(120s)
   expect not reaches_limit(2126, 12, 2)
   expect not reaches_limit(2154, 12, 2)
+}
+
+test "an ordinary job never reaches the limit" (seed: u32) {
+  set_time_limit(120s)
+  expect not reaches_limit(seed, 12, 2)
+}
+
+test "on an ordinary job with one slip, the corrections shown are those that would settle it" (
+  seed: u32,
+  room_count: SomeRooms,
+) {
+  set_time_limit(120s)
+  (sketch, missing) = ordinary_job(seed, room_count, 1)
+  check_one_slip(sketch, missing)
+}
+
+test "on an ordinary job with two slips, each gap shows all that fits with the rest of the plan" (
+  seed: u32,
+  room_count: SomeRooms,
+) {
+  set_time_limit(120s)
+  (sketch, missing) = ordinary_job(seed, room_count, 2)
+  sheet = reader.parse(sketch.sheet(tolerance, missing))
+  check_gaps(sketch, missing, sheet, diagnosis.diagnose(sheet))
 }
