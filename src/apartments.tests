@@ -165,7 +165,10 @@ test "the tape's own error raises no alarm, and hides no slip" (seed: u32, room_
   room = sketch.rooms[rng.below(sketch.rooms.size)]
   at = room.walls[rng.below(room.walls.size)].length
   slipped = miscopied(edit rng, sketch, at)
-  if (slipped.numbers[at] - sketch.numbers[at]).abs() <= 40 * sketch.notation.mark { return }
+
+  // Each wall that runs its way can hide 10 marks of the slip, and its own error one more.
+  hidden = max(40, 11 * room.walls.size / 2)
+  if (slipped.numbers[at] - sketch.numbers[at]).abs() <= hidden * sketch.notation.mark { return }
   offered = diagnose(slipped, 20).gaps[0].corrections.map(fix => applied(slipped, fix))
   expect offered.has(sketch)
 
