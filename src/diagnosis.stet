@@ -101,14 +101,22 @@ spec fn Inquiry.adds(self, newcomers: [Size], earlier: Inquiry) -> Bool {
   }
 }
 
-// This lasts some ten seconds.
+// An ordinary job has up to this many rooms, and mustn't reach the limit on the search.
+const ordinary_rooms = 12
+
+// This lasts ten seconds to a minute. The hardest of 2,600 made-up ordinary jobs took half of it,
+// so a sheet of their size gets four times as much.
 pub const usual_budget = 150_000_000
 
-pub fn diagnose(sheet: Sheet, budget: Int = usual_budget) -> Diagnosis {
+fn budget_for(sheet: Sheet) -> Int {
+  if sheet.rooms.size <= ordinary_rooms { 4 * usual_budget } else { usual_budget }
+}
+
+pub fn diagnose(sheet: Sheet, budget: Int? = none) -> Diagnosis {
   claim result.is_true_to(sheet)
   claim every room in 0..sheet.rooms.size { is_among(room, result.rooms, result.misfits) }
 
-  var inquiry = Inquiry { sheet, budget: Budget.new(budget) }
+  var inquiry = Inquiry { sheet, budget: Budget.new(budget else budget_for(sheet)) }
   if not inquiry.admit_whole_sheet() {
     inquiry.admit(sheet.all_rooms().sorted_by(room => not closes_alone(sheet, room, [])))
     inquiry.retry_misfits()
@@ -138,8 +146,9 @@ fn closes_alone(sheet: Sheet, room: Size, picks: [Candidate]) -> Bool {
 fn Inquiry.admit_whole_sheet(edit self) -> Bool {
   rooms = @sheet.all_rooms()
   if fault_in(@sheet, rooms, @sheet.readings()) is some(fault) {
-    fitting = candidates(@sheet, rooms, [], [fault])
+    var fitting = candidates(@sheet, rooms, [], [fault])
       .filter(candidate => fit_of(@sheet, rooms, [candidate]) is not none)
+    if fitting.is_empty() { fitting = @long_shots(rooms, [], fault) }
     if fitting.is_empty() { return false }
     @faults.push(fault)
     @options.push(fitting)
@@ -196,6 +205,12 @@ fn Inquiry.explain(edit self, room: Size, faults: [Fault]) {
     }
   }
 
+  if first is none {
+    picks = @options.map(options => options[0])
+    fitting = @long_shots(rooms, picks, faults[0])
+    if fitting is [shot, ..] { first = fit_of(@sheet, rooms, picks + [shot]) }
+  }
+
   fit = first else {
     @misfits.push(Misfit { room, fault: faults[0], obstacle })
     return
@@ -243,10 +258,20 @@ fn candidates(
     return sheet.rooms[room].walls.map(wall => Candidate.exact(:turn(wall)))
   }
 
+  measurements = faults.flat_map(fault => fault.suspects + fault.rivals)
+  changes_to(ties.distinct_sorted(measurements), sheet, rooms, others)
+}
+
+fn changes_to(
+  measurements: [Size],
+  sheet: Sheet,
+  rooms: [Size],
+  others: [List<Candidate>],
+) -> List<Candidate> {
   doubted = others.flat_map(options => options.filter_map(option => option.measurement()))
   loops = Loops.new(sheet, rooms, Set.of(doubted))
   var found = List<Candidate>()
-  for index in implicated(sheet, rooms, faults) {
+  for index in measurements {
     measurement = sheet.measurements[index]
     value = measurement.value else continue
     estimate = loops.estimate(index)
@@ -261,11 +286,26 @@ fn candidates(
   found
 }
 
-// Returns the measurements that one of the faults could be removed by changing.
-fn implicated(sheet: Sheet, rooms: [Size], faults: [Fault]) -> List<Size> {
-  var found = faults.flat_map(fault => fault.suspects + fault.rivals)
-  if faults.any(fault => fault.is_delicate) { found += Loops.new(sheet, rooms, Set()).members() }
-  ties.distinct_sorted(found)
+// The measurements that could remove a fault just by changing how the gaps are shared.
+fn bystanders(sheet: Sheet, rooms: [Size], fault: Fault) -> List<Size> {
+  var found = copy fault.bystanders
+  if fault.is_delicate { found += Loops.new(sheet, rooms, Set()).members() }
+  ties.distinct_sorted(found).filter(at => not fault.suspects.has(at) and not fault.rivals.has(at))
+}
+
+// Returns the changes to a bystander that fit along with the `others`, whose fault this is. There
+// are thousands to try, so they aren't combined with any other corrections.
+fn Inquiry.long_shots(
+  edit self,
+  rooms: [Size],
+  others: [Candidate],
+  fault: Fault,
+) -> List<Candidate> {
+  measurements = bystanders(@sheet, rooms, fault)
+  if measurements.is_empty() { return [] }
+  shots = changes_to(measurements, @sheet, rooms, others.map(other => List.filled(1, other)))
+  if @sheet.rooms.size > ordinary_rooms and not @budget.spend(@sheet, shots.size) { return [] }
+  shots.filter(shot => fit_of(@sheet, rooms, others + [shot]) is not none)
 }
 
 // A correction for each gap, which together fit the whole plan.
@@ -329,18 +369,21 @@ fn Inquiry.other_misreadings(edit self, choice: Choice, gap: Size) -> List<Choic
 }
 
 // The plan's blanks are filled in by now, and more may fit with just those lengths.
-fn Inquiry.variations(self, used: Choice, gap: Size) -> List<Choice> {
+fn Inquiry.variations(edit self, used: Choice, gap: Size) -> List<Choice> {
   proved require used.corrections.size == @options.size
   claim @are_sound(result)
 
   others = used.others(gap)
   fault = fault_in(@sheet, @rooms, search.corrected(@sheet, others)) else return []
-  candidates(@sheet, @rooms, others.map(other => List.filled(1, Candidate.exact(other))), [fault])
-    .filter_map(candidate => {
-      var picks = used.corrections.map(correction => Candidate.exact(correction))
-      picks[gap] = candidate
-      @choice(try fit_of(@sheet, @rooms, picks))
-    })
+  fixed = others.map(other => Candidate.exact(other))
+  shots = @long_shots(@rooms, fixed, fault)
+  (
+    candidates(@sheet, @rooms, fixed.map(other => List.filled(1, other)), [fault]) + shots
+  ).filter_map(candidate => {
+    var picks = used.corrections.map(correction => Candidate.exact(correction))
+    picks[gap] = candidate
+    @choice(try fit_of(@sheet, @rooms, picks))
+  })
 }
 
 // The total error that a fit puts down to the tape.
@@ -424,7 +467,7 @@ fn possible_mistakes(sheet: Sheet, rooms: [Size], corrections: [Correction]) -> 
   suspects = if fault.problem is :wrong_turns(room) {
     sheet.rooms[room].walls.map(wall => Entry.turn(wall))
   } else {
-    implicated(sheet, rooms, [fault]).map(measurement => Entry.length(measurement))
+    fault.suspects.map(measurement => Entry.length(measurement))
   }
 
   suspects.filter(entry => fault_in(sheet, rooms, readings.without(entry)) is none)

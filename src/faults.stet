@@ -1,5 +1,4 @@
 // The ways in which a set of readings can fail to be a floor plan.
-import ./ties
 
 pub type Problem =
   | wrong_turns(room: Size)
@@ -17,20 +16,18 @@ pub type Problem =
 // The `suspects` are the measurements that the problem rests on. A `rival` only took up the tape's
 // error in a loop with one of them, but would hand that job to the suspect if it were shorter.
 //
-// There's no plan for as long as the turns, the suspects and the rivals stay as they are, unless
-// the fault `is_delicate`. Then any length in a loop might remove it, by changing how the gaps are
-// shared. The search for corrections relies on all that.
+// There's no plan for as long as the turns, the suspects and the rivals stay as they are. If the
+// fault has a `margin`, there's none until the suspects have changed by that much in all. The
+// search for corrections relies on that.
+//
+// The exception is a change to a bystander, which only alters what takes up the tape's error. If
+// the fault `is_delicate`, then every length in a loop is one.
 pub data Fault {
   problem: Problem,
   suspects: List<Size> = [],
   rivals: List<Size> = [],
-  excess: Int = 0,  // To remove the fault, the suspects have to move at least this far in all.
+  excess: Int = 0,  // To remove the fault, the suspects have to move at least this far on the plan.
+  margin: Int? = none,
+  bystanders: List<Size> = [],
   is_delicate: Bool = false,
-}
-
-// The readings have both faults, in different ways of laying them out, and removing either would
-// do.
-pub fn Fault.along_with(self, other: Fault) -> Fault {
-  rivals = ties.distinct_sorted(@rivals + other.suspects + other.rivals)
-  Fault { ..self, rivals: rivals.filter(rival => not @suspects.has(rival)) }
 }

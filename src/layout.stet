@@ -46,9 +46,15 @@ pub fn lay_out(sheet: Sheet, readings: Readings, rooms: [Size]) -> Plan fails Fa
 
   var frame = Frame.new(sheet, readings, rooms)
   frame.assemble() catch fault {
-    first = Fault { ..fault, rivals: frame.rivals(fault) }
-    if not frame.could_yield(first, frame.half_tolerance()) { fail first }
-    frame.assemble_shared(first)
+    if sheet.tolerance == 0 or frame.margin(fault, frame.half_tolerance()) is not none {
+      fail frame.weighed(fault, sheet.tolerance)
+    }
+
+    frame.assemble_shared() catch second {
+      // A change that gets the first way past its fault might still make a plan.
+      if frame.margin(second, frame.half_tolerance() + sheet.tolerance) is not none { fail second }
+      fail Fault { ..second, bystanders: fault.suspects + frame.rivals(fault) }
+    }
   }
 }
 
@@ -75,16 +81,27 @@ fn Frame.assemble(edit self) -> Plan {
   @plan()
 }
 
-// No rival can help if the gap is more than all its suspects together could take up.
-fn Frame.is_beyond_doubt(self, fault: Fault) -> Bool {
-  most = fault.suspects.size * @sheet.tolerance + @sheet.unit.step
-  fault.problem is :gap(_, given, forced) and (given - forced).abs() > most
+// What's left of a fault's excess, if each suspect may move by `play`. Nothing is sure to be left
+// if a diagonal fills in one of the lengths, since that magnifies a move.
+fn Frame.margin(self, fault: Fault, play: Int) -> Int? {
+  margin = fault.excess - fault.suspects.size * play
+  if margin <= 0 { return none }
+  is_magnified = @sheet.diagonals.any(diagonal => {
+    fault.suspects.has(diagonal.length)
+      and not (fault.problem is :gap(measurement, _, _) and measurement == diagonal.length)
+  })
+
+  if is_magnified { none } else { margin }
+}
+
+// Adds what it would take to remove the fault, in a plan whose lengths are within `play` of these.
+fn Frame.weighed(self, fault: Fault, play: Int) -> Fault {
+  margin = @margin(fault, play) else return Fault { ..fault, rivals: @rivals(fault) }
+  Fault { ..fault, margin }
 }
 
 // A suspect stays tied unless a span of the same stage, whose loop runs through it, comes first.
 fn Frame.rivals(self, fault: Fault) -> List<Size> {
-  if @is_beyond_doubt(fault) { return [] }
-
   var is_suspect = List.filled(@sheet.measurements.size, false), stages = List<Int>()
   for suspect in fault.suspects { is_suspect[suspect] = true }
   for span in @spans {

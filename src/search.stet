@@ -88,7 +88,35 @@ pub fn Candidate.is_among(self, measurements: [Size]) -> Bool {
 }
 
 fn Candidate.bears_on(self, fault: Fault) -> Bool {
-  fault.is_delicate or @is_among(fault.suspects) or @is_among(fault.rivals)
+  @is_among(fault.suspects) or @is_among(fault.rivals)
+}
+
+fn Candidate.stands_by(self, fault: Fault) -> Bool {
+  fault.is_delicate or (not fault.bystanders.is_empty() and @is_among(fault.bystanders))
+}
+
+// How far this changes one of the fault's suspects from what's written, or none if that isn't
+// known.
+fn Candidate.change_to(self, fault: Fault, sheet: Sheet) -> Int? {
+  if not @is_among(fault.suspects) { return 0 }
+  :exact(:length(at, value, _)) = self else return none
+  Int(value) - try sheet.measurements[at].value
+}
+
+// Whether taking `other` in its place could help to remove the fault. If this many gaps have a
+// choice, one of them has to make up its share of the margin.
+fn Candidate.could_yield_to(
+  self,
+  other: Candidate,
+  fault: Fault,
+  sheet: Sheet,
+  gap_count: Int,
+) -> Bool {
+  margin = fault.margin else return @bears_on(fault) or other.bears_on(fault)
+  (some(mine), some(theirs)) =
+    (@change_to(fault, sheet), other.change_to(fault, sheet)) else return true
+  is_same = @measurement() == other.measurement()
+  gap_count * (if is_same { (mine - theirs).abs() } else { mine.abs() + theirs.abs() }) >= margin
 }
 
 pub fn corrected(sheet: Sheet, corrections: [Correction]) -> Readings {
@@ -124,21 +152,53 @@ pub type Budget { left: Int, pub readonly has_run_out: Bool = false }
 
 pub fn Budget.new(measurement_count: Int) -> Budget { Budget { left: measurement_count } }
 
-// Returns false if there isn't enough left to lay out the sheet once more.
-pub fn Budget.spend(edit self, sheet: Sheet) -> Bool {
-  if @left < sheet.measurements.size {
+// Returns false if there isn't enough left to lay out the sheet this many more times.
+pub fn Budget.spend(edit self, sheet: Sheet, times: Int = 1) -> Bool {
+  if @left < times * sheet.measurements.size {
     @has_run_out = true
     return false
   }
 
-  @left -= sheet.measurements.size
+  @left -= times * sheet.measurements.size
   true
 }
 
 // Returns a fit that takes one candidate from each list of `options`, preferring the earlier ones.
 // If there's none, then every such combination has one of the faults that this adds to `faults`,
 // or else the budget has run out.
+//
+// There are too many changes to a fault's bystanders to combine, so they're only tried singly.
 pub fn first_fit(
+  sheet: Sheet,
+  rooms: [Size],
+  take options: List<List<Candidate>>,
+  edit faults: List<Fault>,
+  edit budget: Budget,
+) -> Fit? {
+  claim if result is some(fit) { fit.explains((old options).size, sheet, rooms) }
+
+  start = faults.size
+  if fit_among(sheet, rooms, copy options, edit faults, edit budget) is some(fit) { return fit }
+  fault = copy faults[start]
+  firsts = options.map(candidates => candidates[0])
+  for gap, first in firsts {
+    for other in options[gap][1..] {
+      if not (first.stands_by(fault) or other.stands_by(fault)) { continue }
+      if first.could_yield_to(other, fault, sheet, 1) { continue }  // That's been tried.
+      if not budget.spend(sheet) { return none }
+      var picks = copy firsts
+      picks[gap] = other
+      return attempt(sheet, rooms, picks) catch next {
+        faults.push(next)
+        continue
+      }
+    }
+  }
+
+  none
+}
+
+fn fit_among(
   sheet: Sheet,
   rooms: [Size],
   take options: List<List<Candidate>>,
@@ -165,14 +225,16 @@ fn fit_avoiding(
 ) -> Fit? {
   claim if result is some(fit) { fit.explains((old options).size, sheet, rooms) }
 
+  gap_count = options.count(candidates => candidates.size > 1)
   for gap in 0..options.size {
     first = options[gap][0]
-    could_help = options[gap][1..].filter(other => first.bears_on(fault) or other.bears_on(fault))
+    could_help =
+      options[gap][1..].filter(other => first.could_yield_to(other, fault, sheet, gap_count))
     if could_help.is_empty() { continue }
     if not budget.spend(sheet) { return none }
     var branch = copy options
     branch[gap] = could_help
-    if first_fit(sheet, rooms, branch, edit faults, edit budget) is some(fit) { return fit }
+    if fit_among(sheet, rooms, branch, edit faults, edit budget) is some(fit) { return fit }
     options[gap].retain(candidate => not could_help.has(candidate))
   }
 
@@ -187,8 +249,9 @@ pub fn attempt(sheet: Sheet, rooms: [Size], take picks: List<Candidate>) -> Fit 
   corrections = fill_blanks(sheet, rooms, picks)
   plan = layout.lay_out(sheet, corrected(sheet, corrections), rooms) catch fault {
     blanks = blanks_in(picks).filter(blank => Candidate.blank(blank).bears_on(fault))
+    if blanks.is_empty() { fail fault }
     behind = blanks.flat_map(blank => grounds(sheet, rooms, picks, blank))
-    fail Fault { ..fault, rivals: fault.rivals + behind }
+    fail Fault { ..fault, rivals: fault.rivals + behind, margin: none }
   }
 
   for at, correction in corrections {

@@ -44,3 +44,13 @@ test "a change to a rival is tried, as well as one to a suspect" {
   expect outcome(bath + hall, [[set(3, 301), set(3, 299)]]).0
     == some([Correction.length(3, 299_000, :wrong_digit)])
 }
+
+test "changes that are too small to remove a gap aren't tried" {
+  small = List.filled_by(9, step => set(0, 501 + step))
+  options: List<List<Candidate>> = [small, [set(1, 301), set(2, 451), set(2, 501)]]
+  expect outcome(room("R", "500r 300r 400r 300r"), copy options[..1]) == (none, 1)
+  expect outcome(room("R", "500r 300r 400r 300r"), options).0 == some([
+    Correction.length(0, 501_000, :wrong_digit),
+    Correction.length(2, 501_000, :wrong_digit),
+  ])
+}

@@ -4,31 +4,23 @@ part of layout
 // The furthest that sharing can move a length. Half of an odd tolerance is rounded up.
 fn Frame.half_tolerance(self) -> Int { (@sheet.tolerance + 1) / 2 }
 
-// Lays the rooms out again, where the first way has led to this fault.
-fn Frame.assemble_shared(self, first: Fault) -> Plan {
+// Lays the rooms out again, where the first way has led to a fault.
+fn Frame.assemble_shared(self) -> Plan {
   proved require not @excuses_blur
   claim if succeeds { result.is_plan_of(@sheet, @readings, @rooms) }
 
   var frame = Frame { ..self, ties: Ties.new(@ties.line_count()), is_shared: true }
   frame.tie_as_written()
   frame.share_gaps() catch fault {
-    fail if frame.is_beyond_doubt(fault) { fault } else { fault.along_with(first) }
+    fail Fault { ..fault, margin: frame.margin(fault, @half_tolerance()) }
   }
 
+  // Each length has moved by up to half the tolerance, and another plan could move it the other
+  // way.
   frame.assemble() catch fault {
-    is_delicate = frame.could_yield(fault, 2 * @half_tolerance())
-    fail Fault { ..fault, rivals: frame.rivals(fault), is_delicate }.along_with(first)
+    weighed = frame.weighed(fault, 2 * @half_tolerance())
+    fail Fault { ..weighed, is_delicate: weighed.margin is none }
   }
-}
-
-// Whether the fault might go, if each of its suspects moved this far. A diagonal that fills in a
-// length magnifies that, and may even turn it around.
-fn Frame.could_yield(self, fault: Fault, play: Int) -> Bool {
-  if play == 0 { return false }
-  fault.excess <= fault.suspects.size * play or @diagonals().any(diagonal => {
-    fault.suspects.has(diagonal.length)
-      and not (fault.problem is :gap(measurement, _, _) and measurement == diagonal.length)
-  })
 }
 
 // Ties the lengths as tie_spans does, but takes no notice of gaps.
