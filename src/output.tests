@@ -1,11 +1,12 @@
 // Reads the report and the picture of made-up apartments as a renovator would, and compares them
 // with the sheet and with each other. Nothing here looks at the program's plan.
-import random
+import random { Rng }
 import ./builder { apartment }
 import ./diagnosis { Diagnosis }
 import ./drawing
 import ./helpers { wall_name }
-import ./mistakes { misread, rounded, some_missing, with_slip, with_tape_error }
+import ./layout
+import ./mistakes { misread, rounded, some_missing, with_errors, with_slip, with_tape_error }
 import ./model { Sketch, SketchRoom, Spot, read_number }
 import ./reader
 import ./report
@@ -225,7 +226,10 @@ fn Run.is_listed(self, at: Int) -> Bool {
 fn check_mistake_is_listed(seed: u32, room_count: Int) {
   var rng = random.new(seed)
   right = with_tape_error(edit rng, apartment(edit rng, room_count, 100), 20)
-  missing = some_missing(edit rng, right)
+  check_mistakes_in(edit rng, right, some_missing(edit rng, right))
+}
+
+fn check_mistakes_in(edit rng: Rng, right: Sketch, missing: List<Int>) {
   for _ in 0..4 {
     sketch = if rng.chance(0.5) {
       with_slip(edit rng, right)
@@ -258,6 +262,24 @@ test "if one mistake makes a sheet wrong, it's among the things to measure again
 ) {
   set_time_limit(120s)
   check_mistake_is_listed(seed, room_count)
+}
+
+fn check_mistake_among_errors(seed: u32, room_count: Int) {
+  var rng = random.new(seed)
+  right = with_errors(edit rng, apartment(edit rng, room_count, 100), 10)
+  missing = some_missing(edit rng, right)
+  sheet = reader.parse(right.sheet(20, missing))
+  _ = layout.lay_out(sheet, sheet.readings(), sheet.all_rooms()) catch _ { return }
+  check_mistakes_in(edit rng, right, missing)
+}
+
+test "the same holds with an error in every length" (seed: u32, room_count: RoomCount) {
+  set_time_limit(300s)
+  check_mistake_among_errors(seed, room_count)
+}
+
+test "the same holds where the other lengths would put the mistaken door past its corner" {
+  check_mistake_among_errors(1_379_305_106, 11)
 }
 
 test "the same holds where two corrections elsewhere would make up for the mistake" {

@@ -129,3 +129,16 @@ test "doors that overlap are named in the order that their room has them" {
   expect advice(hall + room("Bath", "200r 300r 200r 300r", doors))
     .starts_with("1. In Bath, door yard overlaps door d by 30.")
 }
+
+test "a mistake is listed if it only shows by stretching another room" {
+  // Door y is really at 320 in the study, whose own walls aren't known. The loop can take up the
+  // slip of 5 only by shortening the hall's wall B, which its diagonal then disagrees with.
+  hall = room("Hall", "100r 300r 50l 200r 50r 500r", [
+    "diagonal A C 318",
+    "door x on B at 20 width 80 thickness 10",
+    "door y on D at 20 width 80 thickness 60",
+  ])
+  study =
+    room("Study", "600l ?l 600l ?l", ["door x on A at 20 width 80", "door y on A at 315 width 80"])
+  expect advice(hall + study).contains("Study, distance to door y")
+}

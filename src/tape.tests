@@ -344,3 +344,22 @@ test "on an ordinary job with two slips, each gap shows all that fits with the r
   sheet = reader.parse(sketch.sheet(tolerance, missing))
   check_gaps(sketch, missing, sheet, diagnosis.diagnose(sheet))
 }
+
+test "on an ordinary job, each gap shows all that fits with any correction for the other" (
+  seed: u32,
+  room_count: SomeRooms,
+) {
+  set_time_limit(120s)
+  (sketch, missing) = ordinary_job(seed, room_count, 2)
+  sheet = reader.parse(sketch.sheet(tolerance, missing))
+  found = diagnosis.diagnose(sheet)
+  if found.gaps.size != 2 { return }
+  offered = found.gaps.map(gap => gap.corrections.map(correction => change_of(correction)))
+  for gap in 0..2 {
+    theirs = offered[1 - gap][Int(seed) % offered[1 - gap].size]
+    unshown = (
+      every_change(sketch, missing) + every_misreading(sheet, found.rooms, [theirs])
+    ).filter(change => not offered[gap].has(change) and not are_alternatives(change, theirs))
+    expect unshown.filter(change => plan_of(sheet, found.rooms, [theirs, change]) is not none) == []
+  }
+}
