@@ -3,6 +3,7 @@
 // Unless one correction explains the whole sheet, rooms join the plan in turn, starting with those
 // that close by themselves, so a correction is judged against the rooms that there's no reason to
 // doubt.
+import ./amounts { Amount }
 import ./faults { Fault }
 import ./layout { Loops }
 import ./plans { Plan }
@@ -431,7 +432,8 @@ fn Inquiry.conclude(edit self) -> Diagnosis {
 
   misfits = @misfits.map(misfit => {
     rooms = copy @rooms + [misfit.room]
-    Misfit { ..misfit, fault: @restated(misfit.fault, rooms, used.corrections) }
+    fault = @restated(misfit.fault, rooms, used.corrections)
+    Misfit { ..misfit, fault: blaming(behind_all, fault) }
   })
 
   prove are_offered(used.corrections, gaps) and fit_together(used.corrections, @sheet, @rooms)
@@ -443,6 +445,13 @@ fn Inquiry.conclude(edit self) -> Diagnosis {
 // left with the plan's. There's none if the trouble is only that a corrected room has no shape.
 fn Inquiry.restated(self, fault: Fault, rooms: [Size], corrections: [Correction]) -> Fault {
   fault_in(@sheet, rooms, search.corrected(@sheet, corrections)) else fault
+}
+
+// If the fault only comes of sharing, these possible mistakes are suspects too.
+fn blaming(mistakes: [Entry], fault: Fault) -> Fault {
+  if not fault.is_from_sharing { return fault }
+  lengths = mistakes.filter_map(entry => if entry is :length(at) { at } else { none })
+  Fault { ..fault, suspects: fault.suspects + lengths }
 }
 
 // Returns what could be behind a gap, but has neither one of its `corrections` nor one of the
@@ -464,13 +473,39 @@ fn Inquiry.unchecked(
 fn possible_mistakes(sheet: Sheet, rooms: [Size], corrections: [Correction]) -> List<Entry> {
   readings = search.corrected(sheet, corrections)
   fault = fault_in(sheet, rooms, readings) else return []
-  suspects = if fault.problem is :wrong_turns(room) {
-    sheet.rooms[room].walls.map(wall => Entry.turn(wall))
-  } else {
-    fault.suspects.map(measurement => Entry.length(measurement))
+  if fault.problem is :wrong_turns(room) {
+    turns = sheet.rooms[room].walls.map(wall => Entry.turn(wall))
+    return turns.filter(turn => fault_in(sheet, rooms, readings.without(turn)) is none)
   }
 
-  suspects.filter(entry => fault_in(sheet, rooms, readings.without(entry)) is none)
+  var suspects = copy fault.suspects
+  if fault.is_from_sharing { suspects += bystanders(sheet, rooms, fault) }
+  suspects
+    .filter(suspect => could_be_behind(fault, suspect, sheet, rooms, readings))
+    .map(suspect => Entry.length(suspect))
+}
+
+// Whether there's a plan without this measurement, or with some other length for it.
+fn could_be_behind(
+  fault: Fault,
+  at: Size,
+  sheet: Sheet,
+  rooms: [Size],
+  readings: Readings,
+) -> Bool {
+  var rest = readings.without(:length(at))
+  left = fault_in(sheet, rooms, rest) else return true
+  if not (left.is_delicate and left.suspects.any(one => fault.suspects.has(one))) { return false }
+
+  // What the others force has all of their error, which can put a door past its corner, say.
+  lengths = layout.forced_lengths(sheet, rest, rooms) catch _ { return false }
+  forced = lengths[at] else return false
+  for halves in -left.suspects.size..=left.suspects.size {
+    rest.lengths[at] = Amount.of(forced + halves * sheet.tolerance / 2) else continue
+    if fault_in(sheet, rooms, rest) is none { return true }
+  }
+
+  false
 }
 
 // At the very edge of the tolerance, a search that starts elsewhere can miss the known fit.

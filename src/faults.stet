@@ -30,4 +30,5 @@ pub data Fault {
   margin: Int? = none,
   bystanders: List<Size> = [],
   is_delicate: Bool = false,
+  is_from_sharing: Bool = false,  // Then a bystander may be the mistake that's behind it.
 }

@@ -53,7 +53,9 @@ pub fn lay_out(sheet: Sheet, readings: Readings, rooms: [Size]) -> Plan fails Fa
     frame.assemble_shared() catch second {
       // A change that gets the first way past its fault might still make a plan.
       if frame.margin(second, frame.half_tolerance() + sheet.tolerance) is not none { fail second }
-      fail Fault { ..second, bystanders: fault.suspects + frame.rivals(fault) }
+      bystanders = fault.suspects + frame.rivals(fault)
+      is_from_sharing = second.is_delicate and second.problem != fault.problem
+      fail Fault { ..second, bystanders, is_from_sharing }
     }
   }
 }
