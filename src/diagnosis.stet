@@ -349,7 +349,7 @@ fn Inquiry.verified(edit self, gap: Size) -> List<Choice> {
 
 // If the choice leaves this gap blank, other picks for another gap may force other lengths on it.
 fn Inquiry.other_misreadings(edit self, choice: Choice, gap: Size) -> List<Choice> {
-  proved require choice.picks.size == @options.size
+  require choice.picks.size == @options.size
   claim @are_sound(result)
 
   :blank(blank) = choice.picks[gap] else return []
