@@ -118,10 +118,30 @@ test "if every length is within half the tolerance, no walls or doors have a gap
   var rng = random.new(seed)
   truth = apartment(edit rng, room_count, 100)
   missing = if rng.chance(0.5) { some_missing(edit rng, truth) } else { List<Int>() }
-  sheet = reader.parse(with_errors(edit rng, truth, 10).sheet(20, missing))
+  check_no_loop_is_blamed(with_errors(edit rng, truth, 10).sheet(20, missing))
+}
+
+fn check_no_loop_is_blamed(text: Str) {
+  sheet = reader.parse(text)
   found = diagnosis.diagnose(sheet)
   expect not found.gaps.any(gap => is_in_a_loop(sheet, gap.fault))
   expect not found.misfits.any(misfit => is_in_a_loop(sheet, misfit.fault))
+}
+
+fn check_worst_errors(seed: u32) {
+  var rng = random.new(seed), sketch = apartment(edit rng, 2 + Int(seed % 3), 100)
+  error = 10 * sketch.notation.mark
+  for edit number in sketch.numbers { number = max(number + 2 * error * rng.below(2) - error, 0) }
+  check_no_loop_is_blamed(sketch.sheet(20))
+}
+
+test "the same holds if every length is off by just half the tolerance" (seed: u32) {
+  set_time_limit(120s)
+  check_worst_errors(seed)
+}
+
+test "the same holds where a correction for a diagonal would open a loop" {
+  check_worst_errors(2_633_870_275)
 }
 
 fn move_of(tape: Tape, sketch: Sketch, plan: Plan) -> Int {
