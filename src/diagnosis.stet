@@ -443,8 +443,14 @@ fn Inquiry.conclude(edit self) -> Diagnosis {
 
 // A fault was found with whichever corrections came first at the time. This returns the one that's
 // left with the plan's. There's none if the trouble is only that a corrected room has no shape.
+//
+// If the loops close as they're written, a gap in one is only the work of those corrections.
 fn Inquiry.restated(self, fault: Fault, rooms: [Size], corrections: [Correction]) -> Fault {
-  fault_in(@sheet, rooms, search.corrected(@sheet, corrections)) else fault
+  left = fault_in(@sheet, rooms, search.corrected(@sheet, corrections)) else fault
+  :gap(at, _, _) = left.problem else return left
+  if @sheet.diagonals.any(diagonal => diagonal.length == at) { return left }
+  written = fault_in(@sheet, rooms, @sheet.readings()) else return left
+  if written.is_delicate { written } else { left }
 }
 
 // If the fault only comes of sharing, these possible mistakes are suspects too.
