@@ -1,19 +1,20 @@
 # Notes
 
 ## Open questions about the spec
-- **When do corrections "fit equally well"?** A tape is never exact, so the right correction may
-  leave a larger gap than a wrong one. Every correction that closes the plan to within the sheet's
-  tolerance therefore counts as fitting, and all are shown, closest first.
-- **Is it a single slip in each room, or in the whole sheet?** It's one for each gap. Several rooms
-  may each have a slip, and their corrections have to fit together, though the report doesn't say
-  which go with which. But rooms join the plan one at a time, with one correction each. So with
-  slips at two of a hall's doors, the hall is left off if it's last on the sheet, and mended if it's
-  first. Trying two corrections for a room would mend more, but offer more guesses.
-- **Is a length that's no slip of the pen away from the right one "miscopied"?** Yes. It's offered
-  too, after the slips that have a name, unless it's the one that the plan uses.
-- **Must all corrections be shown, however long that takes?** No. Some sheets have more combinations
-  than could be tried in hours, so the search has a limit, and the report says if it's reached.
-- **Can a wall be 0 thick, as between two parts of an open plan?** No. It's taken for a slip.
+- **Should sharing be steered so that diagonals and doors fit too?** It isn't. With every length off
+  by up to 1 cm, 12% of made-up five-room apartments and 20% of twelve-room ones are still called
+  wrong, mostly for a diagonal and otherwise for a door at a corner. Steering could end most of
+  that, but would hide more small slips.
+- **Does a change "fit" if it only alters what takes up the tape's error?** A length elsewhere in a
+  loop can mend a diagonal that's just out, by shifting how the gaps are shared. It's shown if it
+  fits with the plan's corrections for the other gaps. It isn't tried with all their other
+  corrections, since that took minutes. This is the one known exception to rule 4 on an ordinary
+  job.
+- **Is a gap shared if the longest length could take it up, but a diagonal, a door or an overlap
+  would then be wrong?** Yes. Such a sheet didn't close before, and now it does if sharing passes
+  the same checks.
+- **What's half of a tolerance such as 0.005 m?** Lengths have three decimals, so they move by 0.002
+  at most if that's enough. If it takes 0.0025, rule 6 comes first, and some move by 0.003.
 
 ## Rules that must always hold
 1. Nothing that I wrote is drawn differently unless the report tells me, and my sheet is never
@@ -22,17 +23,32 @@
    gap.
 3. A correction that I'm offered leaves the room overlapping no other, and no two rooms on the plan
    overlap.
-4. If several corrections fit, I'm shown all of them, or told that more may fit.
+4. On an ordinary job, I'm shown every correction that fits. That's up to twelve rooms and two
+   slips, with every other length within half the tolerance. On a large or badly wrong sheet, I may
+   be told instead that more may fit.
 5. A missing length is filled in only if my other measurements force it. It's never guessed.
 6. If every length is within half the tolerance of the truth, I'm never told of a gap in a room's
-   walls or a loop of doors. If the errors add up to no more than the tolerance, I'm told of none.
+   walls or a loop of doors. If the errors add up to no more than the tolerance, no gap at all.
 7. If one mistake makes my sheet wrong, it's among the things that I'm told to measure again.
 8. No two doors on the plan overlap in one wall by more than the tolerance.
 
 ## Other rules that a user would notice
-- A gap within the tolerance is taken up by the room's longest wall on that axis, or in a loop of
-  doors by the longest distance or thickness. It's reported, but isn't a reason to measure again.
-  A corrected length can take up such a gap too.
+- If no gap is over the tolerance, each is taken up by the room's longest wall on that axis, or in a
+  loop of doors by the longest distance or thickness. It's reported, but isn't a reason to measure
+  again. A corrected length can take up such a gap too.
+- Otherwise all the sheet's gaps are shared, with the least change in all. Walls move only where the
+  doors' lengths can't do it, or in a room's own gap, and nothing is shortened to 0 but the distance
+  to a door. The same sheet is always shared the same way.
+- Every correction that closes the plan fits equally well, and all are shown, closest first. Misread
+  lengths come after the slips that have a name, unless the plan uses one.
+- A misread length is what the written numbers force, with no gap shared. Where several loops give
+  it, just one counts: walls come first, and then the shortest lengths. It's shown for each
+  correction to another gap that it fits with.
+- A room gets one correction as it joins the plan. So with slips at two of a hall's doors, the hall
+  is left off if it's last on the sheet, and mended if it's first.
+- The corrections of different gaps have to fit together, but the report doesn't say which go with
+  which.
+- A thickness of 0 is a slip.
 - A door may run past a corner by up to the tolerance.
 - Two doors that overlap by more than the tolerance are a gap, and are named in the order that their
   room has them. A door whose place or width is neither written nor forced isn't compared.
@@ -56,8 +72,9 @@
   the unit's default tolerance if that's more. A wall that rests on two such sides has both errors.
 - If the side that's worked out makes no room, but its error could explain that, it's listed to be
   measured, and the sheet isn't called wrong.
-- A missing wall that comes out as 0, or as negative by less than the tolerance, is listed to be
-  measured, and the sheet isn't called wrong.
+- A missing wall that comes out as 0 or less is listed to be measured, and the sheet isn't called
+  wrong, if it's negative by less than the tolerance, or than half of that for each length behind
+  it.
 - What's worked out from a diagonal is rounded to 1 mm, or 1/8 inch. That counts as an error, so
   a tolerance below it can call a right diagonal wrong.
 - Of missing lengths that would force each other, only one is listed to be measured, but both sides

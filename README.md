@@ -24,7 +24,7 @@ Walk around each room in either direction, from any corner, and write down each 
 at its end. Write `?` for any length that you didn't take.
 
     units cm        # or mm, m or inches. The default is cm.
-    tolerance 1     # the largest gap to blame on the tape. The default is 2 cm or 0.75 inches.
+    tolerance 1     # twice the error to blame on the tape. The default is 2 cm or 0.75 inches.
 
     room Hall
       wall A 400 right
@@ -46,8 +46,29 @@ at its end. Write `?` for any length that you didn't take.
 - `door NAME on WALL at LENGTH width LENGTH` is a door, and `at` runs from the start of its wall to
   the nearer side of the opening. Give a door the same name in two rooms to join them, and add the
   wall's `thickness` in at least one. A door that's in only one room leads outside.
+- Two doors in one wall may overlap by the tolerance at most.
+- A wall can't be 0 thick, so measure an open plan as one room.
 - A length is below a million, and has at most three decimals. Diagonals and doors come after the
   walls that they name.
+
+## When a sheet closes
+
+A room's walls form loops, and so do doors that lead around to the same room. A sheet closes if one
+length in each loop can take up its gap, by moving no more than the tolerance. It also closes if all
+its loops can be closed at once with no length moved by more than half the tolerance. So at the
+default, a rectangle may have a gap of 2 cm, three walls 3 cm, and a loop of ten lengths 10 cm. Each
+length that's moved is listed as "within the tolerance".
+
+**A small slip can hide in a long loop.** If 46 is copied as 40 in a loop of ten lengths, the others
+take it up, and there's nothing to measure again. A smaller tolerance hides less.
+
+**A right sheet can still be called wrong,** though not for a gap in its walls or a loop of doors,
+if every length is within half the tolerance. These are checked on the plan, with no more allowance
+for resting on several lengths:
+- A diagonal has to be within the tolerance of the distance between its corners.
+- A door may run past a corner, or into another door, by the tolerance at most.
+- Rooms can't overlap at all, nor can a room's walls meet, and a missing thickness or width has to
+  come out above 0. Only a very thin wall or a very narrow step makes that likely.
 
 ## The slips that it tries
 
@@ -56,10 +77,12 @@ one digit wrong, added or left out. It also sets each suspect length aside, and 
 others force it to be as "misread". If too little is known to correct a suspect, it's just listed. A
 room that no single correction explains is left off the plan, with a list of what to measure.
 
-An apartment takes a few hundredths of a second, and 400 rooms with three slips take a few seconds.
-Many gaps among doors that form loops take longer, since their corrections are tried together. After
-some ten seconds of that, it tries each gap's corrections with just one for each of the others, and
-the report says that more may fit.
+An apartment usually takes a few hundredths of a second, and 400 rooms with three slips take a few
+seconds, or longer if their gaps have to be shared. Several gaps take longer too, since their
+corrections are tried together, and about 1 in 100 twelve-room sheets with two slips takes from ten
+seconds to a minute. The search has a limit, which is for large or badly wrong sheets. Past it, each
+gap's corrections are tried with just one for each of the others, and the report says that more may
+fit. It says so too if a building is too large to try every length against a slight gap.
 
 ## What's proved, and what's tested
 
@@ -71,23 +94,31 @@ Proved, for every sheet on which the program finishes:
   door puts a room, are only tested.
 - The lists of changes have just those lengths and turns that the plan doesn't have as written.
 - No length on the plan is further than the tolerance from what you wrote, or from its correction.
-  That a diagonal's length on the plan is the distance between its corners is only tested.
+  That sharing moves a length by only half as much is only tested, and so is that a diagonal's
+  length on the plan is the distance between its corners.
+- No two doors in one wall overlap by more than the tolerance, if the plan has their places and
+  widths. Reading which wall a door is in is only tested.
 - For each correction that's offered, there's such a plan that has it, its room, and one of those
   that are offered for each other gap. That plan leaves off only the rooms listed as having no
   correction, and those with a wall whose length it doesn't know. The plan that you get has each
   gap's first correction.
 
-Parts of those hold because they're checked on every run: a plan is refused if two floors overlap, a
-correction is dropped if its room isn't on its plan, and the program stops if a corrected turn or
-length is missing from it. None of them says that a correction is ever found, or that a room is left
-off only for good reason.
+Parts of those hold because they're checked on every run: a plan is refused if two floors or two
+doors overlap, a correction is dropped if its room isn't on its plan, and the program stops if a
+corrected turn or length is missing from it. None of them says that a sheet ever closes, that a
+correction is ever found, or that a room is left off only for good reason.
 
 Only tested, on made-up apartments of up to twelve rooms, in every unit, with tape error, missing
 lengths and up to two slips:
 - Every correction that fits is shown. The tests try every named slip on every number, and set
   each one aside. On exact sheets, a separate judge says which slips fit. On the others, the
   program's own layout says so, and the judge checks the plans that it makes. With up to four
-  mistakes in six rooms, each gap shows all that fit with the plan's other corrections.
+  mistakes in six rooms, each gap shows all that fit with the plan's other corrections. With two,
+  it shows all that fit with any for the other gap, though NOTES.md has an exception.
+- With twelve rooms, two slips and every other length within half the tolerance, the search doesn't
+  reach its limit. The hardest of 2,600 such sheets took an eighth of it.
+- If every length is within half the tolerance, no gap is reported in walls or in a loop of doors.
+  A loop that's blamed can't be closed, and a length moves only if it's on a loop with a gap.
 - If one mistake makes a sheet wrong, it's among the things to measure again.
 - If one door's place is missing, there's a plan just if some place for it makes one.
 - A sheet whose errors add up to no more than the tolerance isn't called wrong.
