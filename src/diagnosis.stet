@@ -270,7 +270,7 @@ fn changes_to(
   others: [List<Candidate>],
 ) -> List<Candidate> {
   doubted = others.flat_map(options => options.filter_map(option => option.measurement()))
-  loops = Loops.new(sheet, rooms, Set.of(doubted))
+  loops = Loops.new(sheet, sheet.readings(), rooms, Set.of(doubted))
   var found = List<Candidate>()
   for index in measurements {
     measurement = sheet.measurements[index]
@@ -288,9 +288,9 @@ fn changes_to(
 }
 
 // The measurements that could remove a fault just by changing how the gaps are shared.
-fn bystanders(sheet: Sheet, rooms: [Size], fault: Fault) -> List<Size> {
+fn bystanders(sheet: Sheet, readings: Readings, rooms: [Size], fault: Fault) -> List<Size> {
   var found = copy fault.bystanders
-  if fault.is_delicate { found += Loops.new(sheet, rooms, Set()).members() }
+  if fault.is_delicate { found += Loops.new(sheet, readings, rooms, Set()).members() }
   ties.distinct_sorted(found).filter(at => not fault.suspects.has(at) and not fault.rivals.has(at))
 }
 
@@ -302,7 +302,8 @@ fn Inquiry.long_shots(
   others: [Candidate],
   fault: Fault,
 ) -> List<Candidate> {
-  measurements = bystanders(@sheet, rooms, fault)
+  readings = search.corrected(@sheet, search.exact_in(others))
+  measurements = bystanders(@sheet, readings, rooms, fault)
   if measurements.is_empty() { return [] }
   shots = changes_to(measurements, @sheet, rooms, others.map(other => List.filled(1, other)))
   if @sheet.rooms.size > ordinary_rooms and not @budget.spend(@sheet, shots.size) { return [] }
@@ -378,9 +379,8 @@ fn Inquiry.variations(edit self, used: Choice, gap: Size) -> List<Choice> {
   fault = fault_in(@sheet, @rooms, search.corrected(@sheet, others)) else return []
   fixed = others.map(other => Candidate.exact(other))
   shots = @long_shots(@rooms, fixed, fault)
-  (
-    candidates(@sheet, @rooms, fixed.map(other => List.filled(1, other)), [fault]) + shots
-  ).filter_map(candidate => {
+  likely = candidates(@sheet, @rooms, fixed.map(other => List.filled(1, other)), [fault])
+  (likely + shots).filter_map(candidate => {
     var picks = used.corrections.map(correction => Candidate.exact(correction))
     picks[gap] = candidate
     @choice(try fit_of(@sheet, @rooms, picks))
@@ -485,7 +485,7 @@ fn possible_mistakes(sheet: Sheet, rooms: [Size], corrections: [Correction]) -> 
   }
 
   var suspects = copy fault.suspects
-  if fault.is_from_sharing { suspects += bystanders(sheet, rooms, fault) }
+  if fault.is_from_sharing { suspects += bystanders(sheet, readings, rooms, fault) }
   suspects
     .filter(suspect => could_be_behind(fault, suspect, sheet, rooms, readings))
     .map(suspect => Entry.length(suspect))

@@ -14,8 +14,7 @@ pub type Loops {
 }
 
 // A room with a wrong turn is left out, since the way that its walls run isn't known.
-pub fn Loops.new(sheet: Sheet, rooms: [Size], doubted: Set<Size>) -> Loops {
-  readings = sheet.readings()
+pub fn Loops.new(sheet: Sheet, readings: Readings, rooms: [Size], doubted: Set<Size>) -> Loops {
   oriented = rooms.filter(room => bearings.total_turn(sheet, readings.turns, room).abs() == 4)
   var loops = Loops { tolerance: sheet.tolerance }
   frame = Frame.new(sheet, readings, oriented) catch _ { return loops }

@@ -311,7 +311,7 @@ fn check_distinct(sheet: Sheet, picks: [Candidate]) {
   }
 }
 
-fn exact_in(picks: [Candidate]) -> List<Correction> {
+pub fn exact_in(picks: [Candidate]) -> List<Correction> {
   picks.filter_map(pick => if pick is :exact(correction) { correction } else { none })
 }
 

@@ -345,11 +345,7 @@ test "on an ordinary job with two slips, each gap shows all that fits with the r
   check_gaps(sketch, missing, sheet, diagnosis.diagnose(sheet))
 }
 
-test "on an ordinary job, each gap shows all that fits with any correction for the other" (
-  seed: u32,
-  room_count: SomeRooms,
-) {
-  set_time_limit(120s)
+fn check_pairs(seed: u32, room_count: Int) {
   (sketch, missing) = ordinary_job(seed, room_count, 2)
   sheet = reader.parse(sketch.sheet(tolerance, missing))
   found = diagnosis.diagnose(sheet)
@@ -362,4 +358,16 @@ test "on an ordinary job, each gap shows all that fits with any correction for t
     ).filter(change => not offered[gap].has(change) and not are_alternatives(change, theirs))
     expect unshown.filter(change => plan_of(sheet, found.rooms, [theirs, change]) is not none) == []
   }
+}
+
+test "on an ordinary job, each gap shows all that fits with any correction for the other" (
+  seed: u32,
+  room_count: SomeRooms,
+) {
+  set_time_limit(120s)
+  check_pairs(seed, room_count)
+}
+
+test "the same holds for the lengths of a room whose turn is corrected" {
+  check_pairs(170_119_664, 4)
 }
