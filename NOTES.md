@@ -1,20 +1,12 @@
 # Notes
 
 ## Open questions about the spec
-- **Should sharing be steered so that diagonals and doors fit too?** It isn't. With every length off
-  by up to 1 cm, 12% of made-up five-room apartments and 20% of twelve-room ones are still called
-  wrong, mostly for a diagonal and otherwise for a door at a corner. Steering could end most of
-  that, but would hide more small slips.
-- **Does a change "fit" if it only alters what takes up the tape's error?** A length elsewhere in a
-  loop can mend a diagonal that's just out, by shifting how the gaps are shared. It's shown if it
-  fits with the plan's corrections for the other gaps. It isn't tried with all their other
-  corrections, since that took minutes. This is the one known exception to rule 4 on an ordinary
-  job.
-- **Is a gap shared if the longest length could take it up, but a diagonal, a door or an overlap
-  would then be wrong?** Yes. Such a sheet didn't close before, and now it does if sharing passes
-  the same checks.
-- **What's half of a tolerance such as 0.005 m?** Lengths have three decimals, so they move by 0.002
-  at most if that's enough. If it takes 0.0025, rule 6 comes first, and some move by 0.003.
+- **Is a door with no height named once, or for each of its rooms?** Once, at its first line, since
+  one height would serve both.
+- **Does a figure "need" the lengths that one of its own is filled in from?** Yes. It's `?` if a
+  length of its own can't be filled in without one that's listed with no correction.
+- **What's a figure that one of the offered corrections would leave unknown?** It's `?`, though the
+  plan has its room.
 
 ## Rules that must always hold
 1. Nothing that I wrote is drawn differently unless the report tells me, and my sheet is never
@@ -25,12 +17,18 @@
    overlap.
 4. On an ordinary job, I'm shown every correction that fits. That's up to twelve rooms and two
    slips, with every other length within half the tolerance. On a large or badly wrong sheet, I may
-   be told instead that more may fit.
+   be told instead that more may fit. There's one exception. A change that mends a gap only by
+   shifting how the tape's error is shared is shown if it fits with the plan's corrections for the
+   other gaps, and isn't tried with all their other corrections.
 5. A missing length is filled in only if my other measurements force it. It's never guessed.
 6. If every length is within half the tolerance of the truth, I'm never told of a gap in a room's
    walls or a loop of doors. If the errors add up to no more than the tolerance, no gap at all.
 7. If one mistake makes my sheet wrong, it's among the things that I'm told to measure again.
 8. No two doors on the plan overlap in one wall by more than the tolerance.
+9. No window on the plan overlaps a door or a window in its wall by more than the tolerance.
+10. If I write one offered correction for each gap into my sheet, and nothing is then left to
+    measure, each figure lies within the range that I was shown, or is the single number that I was
+    shown.
 
 ## Other rules that a user would notice
 - If no gap is over the tolerance, each is taken up by the room's longest wall on that axis, or in a
@@ -39,6 +37,11 @@
 - Otherwise all the sheet's gaps are shared, with the least change in all. Walls move only where the
   doors' lengths can't do it, or in a room's own gap, and nothing is shortened to 0 but the distance
   to a door. The same sheet is always shared the same way.
+- The gaps are also shared if the longest lengths could take them up, but a diagonal, a door or an
+  overlap would then be wrong. The sheet closes if sharing passes the same checks.
+- Sharing isn't steered to make diagonals and doors fit, so they can still make a right sheet wrong.
+- Lengths have three decimals. So with a tolerance such as 0.005 m, sharing moves them by 0.002 at
+  most if that's enough. If it takes 0.0025, rule 6 comes first, and some move by 0.003.
 - Every correction that closes the plan fits equally well, and all are shown, closest first. Misread
   lengths come after the slips that have a name, unless the plan uses one.
 - A misread length is what the written numbers force, with no gap shared. Where several loops give
@@ -81,3 +84,10 @@
   of a diagonal's triangle may be. Very rarely, taking one changes which diagonals are used, and
   another is then listed.
 - A thickness whose other room isn't laid out is printed as written, and marked "not drawn".
+- What these notes say of a door that leads outside goes for a window too. A window and a door may
+  have the same name.
+- `height ?` in a room leaves it with no height, whatever the ceiling's is. On one side of a door,
+  it's the same as giving none, so the other side's serves.
+- If several openings are too tall, the sheet is refused at the first of them.
+- A figure that's halfway between two hundredths is rounded up, except that a floor is rounded just
+  as the plan's area is, which may be either way.
