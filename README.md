@@ -46,10 +46,12 @@ at its end. Write `?` for any length that you didn't take.
 - `door NAME on WALL at LENGTH width LENGTH` is a door, and `at` runs from the start of its wall to
   the nearer side of the opening. Give a door the same name in two rooms to join them, and add the
   wall's `thickness` in at least one. A door that's in only one room leads outside.
-- Two doors in one wall may overlap by the tolerance at most.
+- `window NAME on WALL at LENGTH width LENGTH` is a window. It joins no rooms, so each room can use
+  the same names, and it follows every rule for a door that leads outside.
+- Two doors or windows in one wall may overlap by the tolerance at most.
 - A wall can't be 0 thick, so measure an open plan as one room.
-- A length is below a million, and has at most three decimals. Diagonals and doors come after the
-  walls that they name.
+- A length is below a million, and has at most three decimals. Diagonals, doors and windows come
+  after the walls that they name.
 
 ## When a sheet closes
 

@@ -129,11 +129,11 @@ fn describe(sheet: Sheet, problem: Problem) -> Text {
     :impossible_diagonal(measurement) =>
       "{length_name(sheet, measurement)} fits no room that has these walls."
     :door_past_corner(door, wall, excess) =>
-      "In {wall_room(sheet, wall)}, door {sheet.doors[door].name} runs {show(excess)} past the end "
+      "In {wall_room(sheet, wall)}, {sheet.doors[door].label()} runs {show(excess)} past the end "
         + "of wall {sheet.walls[wall].name}."
     :doors_overlap(first, second, wall, shared) =>
-      "In {wall_room(sheet, wall)}, door {sheet.doors[first].name} overlaps "
-        + "door {sheet.doors[second].name} by {show(shared)}."
+      "In {wall_room(sheet, wall)}, {sheet.doors[first].label()} overlaps "
+        + "{sheet.doors[second].label()} by {show(shared)}."
     :crossing(first, second) =>
       "In {wall_room(sheet, first)}, wall {sheet.walls[first].name} runs into "
         + "wall {sheet.walls[second].name}."

@@ -31,7 +31,8 @@ table expected_form(keyword: Str) -> Str {
   "wall"      => "wall NAME LENGTH left|right"
   "diagonal"  => "diagonal WALL WALL LENGTH"
   "door"      => "door NAME on WALL at LENGTH width LENGTH [thickness LENGTH]"
-  else        => "units, tolerance, room, wall, diagonal or door"
+  "window"    => "window NAME on WALL at LENGTH width LENGTH"
+  else        => "units, tolerance, room, wall, diagonal, door or window"
 }
 
 fn Reader.read_line(edit self, words: [Str]) {
@@ -47,6 +48,8 @@ fn Reader.read_line(edit self, words: [Str]) {
       @add_door(name, wall, offset, width, none)
     ["door", name, "on", wall, "at", offset, "width", width, "thickness", thickness] =>
       @add_door(name, wall, offset, width, thickness)
+    ["window", name, "on", wall, "at", offset, "width", width] =>
+      @add_window(name, wall, offset, width)
     else => fail @error("expected {expected_form(words[0])}")
   }
 }
@@ -121,23 +124,43 @@ fn Reader.add_diagonal(edit self, from_name: Str, to_name: Str, written: Str) {
   @sheet.diagonals.push(Diagonal { from, to, length })
 }
 
-fn Reader.add_door(edit self, name: Str, wall: Str, offset: Str, width: Str, thickness: Str?) {
-  var side = Side {
+fn Reader.read_side(edit self, label: Str, wall: Str, offset: Str, width: Str) -> Side {
+  Side {
     wall: @wall_named(wall),
-    offset: @add_measurement("distance to door {name}", offset),
-    width: @add_measurement("width of door {name}", width),
+    offset: @add_measurement("distance to {label}", offset),
+    width: @add_measurement("width of {label}", width),
     thickness: none,
   }
+}
 
+fn Reader.add_opening(edit self, door: Size, side: Side) {
+  @sheet.walls[side.wall].openings.push(Opening { door, offset: side.offset, width: side.width })
+}
+
+fn Reader.add_window(edit self, name: Str, wall: Str, offset: Str, width: Str) {
+  front = @read_side("window {name}", wall, offset, width)
+  is_taken = @sheet.doors.any(other => {
+    other.kind is :window
+      and other.name == name
+      and @sheet.room_of(other.front) == @sheet.room_of(front)
+  })
+
+  if is_taken { fail @error("this room already has a window {name}") }
+  @add_opening(@sheet.doors.size, front)
+  @sheet.doors.push(Door { kind: :window, name, line: @line, front })
+}
+
+fn Reader.add_door(edit self, name: Str, wall: Str, offset: Str, width: Str, thickness: Str?) {
+  var side = @read_side("door {name}", wall, offset, width)
   if thickness is some(written) {
     side.thickness = @add_measurement("thickness at door {name}", written)
   }
 
-  index = @sheet.doors.find_where(door => door.name == name) else @sheet.doors.size
-  opening = Opening { door: index, offset: side.offset, width: side.width }
-  @sheet.walls[side.wall].openings.push(opening)
+  index =
+    @sheet.doors.find_where(door => door.kind is :door and door.name == name) else @sheet.doors.size
+  @add_opening(index, side)
   if index == @sheet.doors.size {
-    @sheet.doors.push(Door { name, line: @line, front: side })
+    @sheet.doors.push(Door { kind: :door, name, line: @line, front: side })
     return
   }
 

@@ -49,7 +49,8 @@ test "a mistake is refused with its line" {
   expect refusal("wall A 1 left") == "1: expected a room line before this one"
   expect refusal("{room}units m") == "3: the units are set once, before the first room"
   expect refusal("{room}tolerance 1") == "3: the tolerance is set once, before the first room"
-  expect refusal("{room}window") == "3: expected units, tolerance, room, wall, diagonal or door"
+  expect refusal("{room}stairs")
+    == "3: expected units, tolerance, room, wall, diagonal, door or window"
   expect refusal("{room}wall B 1 up") == "3: expected wall NAME LENGTH left|right"
   expect refusal("{room}wall A 1 left") == "3: this room already has a wall A"
   expect refusal("{room}wall B 1,5 left")
@@ -63,6 +64,19 @@ test "a mistake is refused with its line" {
     == "6: door d needs the wall's thickness on one side, or \"thickness ?\""
   expect refusal("{two_rooms}\n{room}door hall on A at 0 width 1")
     == "13: door hall already joins two rooms"
+}
+
+test "a window joins no rooms, and its name need only differ from its room's other windows" {
+  room = "wall A 1 left\nwindow w on A at 0 width 1\n"
+  door = "door w on A at 0 width 1 thickness 1\n"
+  sheet = parse("room R\n{room}{door}room S\n{room}{door}")
+  expect sheet.doors.map(one => one.label()).join(", ") == "window w, door w, window w"
+  expect sheet.doors.map(one => one.sides().size) == [1, 2, 1]
+  expect sheet.walls.map(wall => wall.openings.map(opening => opening.door)) == [[0, 1], [2, 1]]
+  expect refusal("room R\n{room}wall B 1 left\nwindow w on B at 0 width 1")
+    == "5: this room already has a window w"
+  expect refusal("room R\n{room}window v on A at 0 width 1 thickness 1")
+    == "4: expected window NAME on WALL at LENGTH width LENGTH"
 }
 
 expect parse("room a\u{1b}[2J\nwall A 1 left").rooms[0].name == "a\u{fffd}[2J"

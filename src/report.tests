@@ -142,3 +142,14 @@ test "a mistake is listed if it only shows by stretching another room" {
     room("Study", "600l ?l 600l ?l", ["door x on A at 20 width 80", "door y on A at 315 width 80"])
   expect advice(hall + study).contains("Study, distance to door y")
 }
+
+test "a window is worded as a door is" {
+  square = "400r 300r 400r 300r"
+  expect advice(room("R", square, ["window w on B at 250 width 80"]))
+    .starts_with("1. In R, window w runs 30 past the end of wall B.")
+  windows = ["window w on A at 100 width 80", "window v on A at 30 width 90"]
+  expect advice(room("R", square, windows))
+    .starts_with("1. In R, window w overlaps window v by 20.")
+  expect advice(room("R", square, ["window w on B at 20 width ?"]))
+    .ends_with("R, width of window w (line 6)  ?")
+}

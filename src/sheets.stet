@@ -16,7 +16,7 @@ pub data Measurement { room: Size, label: Text, line: Int, written: Text, value:
 
 pub data Room { name: Text, line: Int, walls: List<Size> = [] }
 
-// A door in a wall, with the measurements that say where it is.
+// A door or a window in a wall, with the measurements that say where it is.
 pub data Opening { door: Size, offset: Size, width: Size }
 
 // `turn` is the turn at the wall's far end, onto the next wall. `openings` are in the sheet's
@@ -38,8 +38,11 @@ pub data Diagonal { from: Size, to: Size, length: Size }
 // A door as it was measured from one room. `offset` runs from the wall's start to the nearer jamb.
 pub data Side { wall: Size, offset: Size, width: Size, thickness: Size? }
 
-// A door with no back leads out of the measured rooms.
-pub data Door { name: Text, line: Int, front: Side, back: Side? = none }
+pub type DoorKind = door | window
+
+// A door with no back leads out of the measured rooms. A window follows every rule for such a door,
+// so it's kept as one, and whatever the layout and its claims say of doors covers windows too.
+pub data Door { kind: DoorKind, name: Text, line: Int, front: Side, back: Side? = none }
 
 pub data Sheet {
   unit: Unit,
@@ -50,6 +53,8 @@ pub data Sheet {
   doors: List<Door> = [],
   measurements: List<Measurement> = [],
 }
+
+pub fn Door.label(self) -> Text { "{@kind.name} {@name}" }
 
 pub fn Door.sides(self) -> List<Side> {
   if @back is some(back) { [@front, back] } else { [@front] }
