@@ -28,7 +28,7 @@ test "after one slip, every correction fits, and every one that fits is shown" (
 ) {
   set_time_limit(120s)
   var rng = random.new(seed)
-  truth = apartment(edit rng, room_count, 1)
+  truth = apartment(edit rng, room_count, 1, has_windows: seed % 2 == 0)
   expect truth.is_plan()
   sketch = with_slip(edit rng, truth)
   found = diagnose(sketch, 0)
@@ -132,12 +132,12 @@ test "where a door's place is missing, there's a plan just if some place for it 
   }
 }
 
-test "with one more door in a wall, there's a plan just if it's clear of the others" (
+test "with one more door or window in a wall, there's a plan just if it's clear of the others" (
   seed: u32,
   room_count: FewRooms,
 ) {
   var rng = random.new(seed)
-  truth = apartment(edit rng, room_count, 1)
+  truth = apartment(edit rng, room_count, 1, has_windows: seed % 2 == 0)
   mark = truth.notation.mark
   for index, room in truth.rooms {
     for door in room.doors {
@@ -146,7 +146,7 @@ test "with one more door in a wall, there's a plan just if it's clear of the oth
       start = max(truth.numbers[door.offset] + rng.between(-12, 12) * mark, 0)
       sketch.numbers += [start, rng.between(1, 12) * mark]
       extra = SketchDoor { name: 0, wall: door.wall, offset: at, width: at + 1, thickness: none }
-      sketch.rooms[index].doors.push(extra)
+      sketch.rooms[index].doors.push(SketchDoor { ..extra, is_window: rng.chance(0.5) })
       tolerance = rng.below(4)
       expect diagnose(sketch, tolerance).is_settled() == sketch.is_plan(tolerance * mark)
     }
@@ -178,11 +178,12 @@ test "the tape's own error raises no alarm, and hides no slip" (seed: u32, room_
 
 test "the made-up apartments have every kind of thing that a sheet can" {
   var rng = random.new(1)
-  sketches = List.filled_by(30, _ => apartment(edit rng, 8, 100))
+  sketches = List.filled_by(30, _ => apartment(edit rng, 8, 100, has_windows: true))
   sheets = sketches.map(sketch => reader.parse(sketch.sheet(0)))
   doors = sheets.flat_map(sheet => sheet.doors)
   expect Set.of(sheets.map(sheet => sheet.unit)).size == 4
-  expect doors.any(door => door.back is none)
+  expect doors.any(door => door.kind is :door and door.back is none)
+  expect doors.any(door => door.kind is :window)
   expect doors.any(door => door.back is some(back) and back.thickness is none)
   expect doors.any(door => door.back is not none and door.front.thickness is none)
   expect sheets.any(sheet => sheet.doors.count(door => door.back is not none) >= 10)

@@ -4,12 +4,13 @@ import ./model { Notation, Sketch, SketchDiagonal, SketchDoor, SketchRoom, Sketc
 
 // A room is some 50 times `scale` across. A small scale makes for many coincidences. The rooms come
 // in any order, their doors often form loops, and now and then no door joins two parts.
-pub fn apartment(edit rng: Rng, room_count: Int, scale: Int) -> Sketch {
+pub fn apartment(edit rng: Rng, room_count: Int, scale: Int, has_windows: Bool = false) -> Sketch {
   var builder = Builder { rng: random.new(rng.next()), scale }
   cells = if rng.chance(0.4) { builder.grid(room_count) } else { builder.partition(room_count) }
   for cell in cells { builder.add_room(cell) }
   rng.shuffle(edit builder.rooms)
   builder.add_doors()
+  if has_windows { builder.add_windows() }
 
   var sketch = Sketch { notation: Notation.all[rng.below(Notation.all.size)] }
   for room in builder.rooms { measure(edit rng, edit sketch, room) }
@@ -19,7 +20,7 @@ pub fn apartment(edit rng: Rng, room_count: Int, scale: Int) -> Sketch {
 // A rectangle. `bite` is the size of what another room takes from its top left corner.
 data Cell { low: Spot, size: Spot, bite: Spot? = none }
 
-data Doorway { name: Int, jambs: [Spot; 2], thickness: Int? }
+data Doorway { name: Int, jambs: [Spot; 2], thickness: Int?, is_window: Bool = false }
 
 // The corners go clockwise.
 data Shape { corners: List<Spot>, doorways: List<Doorway> = [] }
@@ -189,6 +190,19 @@ fn Builder.add_doors(edit self) {
   }
 }
 
+fn Builder.add_windows(edit self) {
+  for room in 0..@rooms.size {
+    for _ in 0..@rng.below(5) {
+      (start, end) = @rng.choice(walls(@rooms[room].corners)) else panic("a room has walls")
+      if start.distance(end) < 9 * @scale { continue }
+      jambs = @opening(start, end)
+      if @is_taken(room, jambs) { continue }
+      window = Doorway { name: @door_count, jambs, thickness: none, is_window: true }
+      @rooms[room].doorways.insert(@rng.between(0, @rooms[room].doorways.size), window)
+    }
+  }
+}
+
 fn write_down(edit sketch: Sketch, marks: Int) -> Int {
   sketch.numbers.push(marks * sketch.notation.mark)
   sketch.numbers.size - 1
@@ -221,7 +235,8 @@ fn measure(edit rng: Rng, edit sketch: Sketch, shape: Shape) {
     offset = write_down(edit sketch, min(corners[wall].distance(a), corners[wall].distance(b)))
     width = write_down(edit sketch, a.distance(b))
     thickness = doorway.thickness.map(marks => write_down(edit sketch, marks))
-    room.doors.push(SketchDoor { name: doorway.name, wall, offset, width, thickness })
+    Doorway { name, is_window, .. } = doorway
+    room.doors.push(SketchDoor { name, wall, offset, width, thickness, is_window })
   }
 
   sketch.rooms.push(room)

@@ -6,7 +6,7 @@ import ./changes
 import ./diagnosis { Diagnosis }
 import ./geometry { Heading, Point }
 import ./plans { PlacedRoom, Plan }
-import ./sheets { Sheet, Side }
+import ./sheets { DoorKind, Sheet, Side }
 
 // These are in pixels. The scale makes a room of average area `typical_room` across.
 const typical_room = 400.0
@@ -16,6 +16,8 @@ const door_inset = 10.0
 const wall_inset = 28.0
 const legend_width = 720.0
 const legend_height = 70.0
+
+const glass = "#a8dcf5"
 
 // How far a number on the plan can be trusted.
 table Mark | color: Str | meaning: Str {
@@ -35,6 +37,8 @@ fn Pixel.toward(self, other: Pixel, part: F64) -> Pixel {
 }
 
 fn Pixel.coordinates(self) -> Text { "{@x.to_fixed(1)},{@y.to_fixed(1)}" }
+
+fn point_list(pixels: [Pixel]) -> Text { pixels.map(pixel => pixel.coordinates()).join(" ") }
 
 // The layers are listed from the bottom up. A wall is a thick stroke whose inner half the floor
 // hides.
@@ -100,6 +104,12 @@ fn legend(sheet: Sheet, plan: Plan, top: F64) -> Html {
     )
   }
 
+  if sheet.doors.any(door => door.kind is :window) {
+    corner = Pixel { x: legend_width - 90.0, y: top + 37.0 }
+    keys.push(pane(corner, corner.moved(:east, 24.0), :north))
+    keys.push("<text x='{corner.x + 30.0}' y='{baseline}' font-size='13'>window</text>\n")
+  }
+
   if plan.pieces().size > 1 { notes.add(" Nothing fixes the pieces to each other.") }
   missing = sheet.rooms.size - plan.rooms.size
   if missing > 0 {
@@ -113,12 +123,23 @@ fn legend(sheet: Sheet, plan: Plan, top: F64) -> Html {
     """
 }
 
+// A door is a break in the wall, but a window is glass in a frame, with a line down its middle.
+fn pane(near: Pixel, far: Pixel, outward: Heading) -> Html {
+  frame = [near, far, far.moved(outward, outer_wall), near.moved(outward, outer_wall)]
+  middle = [near, far].map(end => end.moved(outward, outer_wall / 2.0))
+  """
+    <polygon points='{point_list(frame)}' fill='{glass}' stroke='black'/>
+    <polyline points='{point_list(middle)}' stroke='black'/>
+
+    """
+}
+
 fn Canvas.pixels(self, length: Int) -> F64 { F64(length) * @scale }
 
 fn Canvas.add_room(edit self, placed: PlacedRoom, origin: Pixel) {
   room = @sheet.rooms[placed.room]
   corners = placed.floor.points.map(point => @locate(point, origin))
-  outline = corners[1..].map(corner => corner.coordinates()).join(" ")
+  outline = point_list(corners[1..])
   stroke = 2.0 * outer_wall
   @wall_layer.push("<polygon points='{outline}' stroke='#3b3f45' stroke-width='{stroke}'/>\n")
   @add_floor(corners[1..], "#faf6ec")
@@ -158,12 +179,19 @@ fn Canvas.add_wall(edit self, index: Size, start: Pixel, end: Pixel) {
     side = sides.first_where(one => one.wall == index) else continue
     thickness =
       sides.filter_map(one => one.thickness).first_where(one => @plan.lengths[one] is not none)
-    @add_door(side, thickness, start, bearing)
+    @add_door(door.kind, side, thickness, start, bearing)
   }
 }
 
-// A door whose place isn't known is left out.
-fn Canvas.add_door(edit self, side: Side, thickness: Size?, corner: Pixel, bearing: Bearing) {
+// A door or a window whose place isn't known is left out.
+fn Canvas.add_door(
+  edit self,
+  kind: DoorKind,
+  side: Side,
+  thickness: Size?,
+  corner: Pixel,
+  bearing: Bearing,
+) {
   near = corner.moved(bearing.along, @pixels(@plan.lengths[side.offset] else return))
   far = near.moved(bearing.along, @pixels(@plan.lengths[side.width] else return))
   depth = if thickness is some(known) and @plan.lengths[known] is some(length) {
@@ -172,10 +200,14 @@ fn Canvas.add_door(edit self, side: Side, thickness: Size?, corner: Pixel, beari
     outer_wall
   }
 
-  @add_floor(
-    [near, far, far.moved(bearing.inward, -depth), near.moved(bearing.inward, -depth)],
-    "#e9d9b4",
-  )
+  match kind {
+    :door => @add_floor(
+      [near, far, far.moved(bearing.inward, -depth), near.moved(bearing.inward, -depth)],
+      "#e9d9b4",
+    )
+    :window => @floor_layer.push(pane(near, far, bearing.inward.turned(2)))
+  }
+
   (from, to) = @add_dimension_line(side.width, near, far, bearing, door_inset)
   @add_number(side.width, "", from.toward(to, 0.5), bearing.along, 10)
 
@@ -220,8 +252,7 @@ fn Canvas.add_number(
 }
 
 fn Canvas.add_floor(edit self, corners: [Pixel], color: Str) {
-  points = corners.map(corner => corner.coordinates()).join(" ")
-  @floor_layer.push("<polygon points='{points}' fill='{color}'/>\n")
+  @floor_layer.push("<polygon points='{point_list(corners)}' fill='{color}'/>\n")
 }
 
 fn Canvas.add_line(edit self, from: Pixel, to: Pixel, mark: Mark, dashes: Str) {

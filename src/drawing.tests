@@ -40,3 +40,13 @@ test "a name that XML can't hold doesn't spoil the picture" {
   name = "a{each("\u{fffe}", "\u{ffff}")}b"
   expect picture_of(room(name, "4r 3r 4r 3r")).contains(">a\u{fffd}b</text>")
 }
+
+test "a window is glass where a door is a break in the wall, and is in the legend" {
+  window = picture_of(room("R", "400r 100r 400r 100r", ["window w on A at 25 width 80"]))
+  door = picture_of(room("R", "400r 100r 400r 100r", ["door d on A at 25 width 80"]))
+  opening = "<polygon points='90.0,40.0 250.0,40.0 250.0,28.0 90.0,28.0'"
+  expect window.contains("{opening} fill='{glass}'") and not window.contains("#e9d9b4")
+  expect door.contains("{opening} fill='#e9d9b4'") and not door.contains(glass)
+  expect mark_of(window, each("25", "80")) == :measured
+  expect window.contains(">window</text>") and not door.contains("window")
+}

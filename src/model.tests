@@ -4,8 +4,16 @@ import ./helpers { wall_name }
 
 // Each length is a position in the Sketch's `numbers`, and each turn a position in its `turns`.
 pub data SketchWall { length: Int, turn: Int }
-pub data SketchDoor { name: Int, wall: Int, offset: Int, width: Int, thickness: Int? }
 pub data SketchDiagonal { from: Int, to: Int, length: Int }
+
+pub data SketchDoor {
+  name: Int,
+  wall: Int,
+  offset: Int,
+  width: Int,
+  thickness: Int?,
+  is_window: Bool = false,
+}
 
 pub data SketchRoom {
   walls: List<SketchWall>,
@@ -69,7 +77,8 @@ pub fn Sketch.sheet(self, tolerance: Int, missing: [Int] = []) -> Text {
     }
 
     for door in room.doors {
-      text.add("door d{door.name} on {wall_name(door.wall)} at {words[door.offset]} ")
+      kind = if door.is_window { "window" } else { "door" }
+      text.add("{kind} d{door.name} on {wall_name(door.wall)} at {words[door.offset]} ")
       text.add("width {words[door.width]}")
       text.add(if door.thickness is some(at) { " thickness {words[at]}\n" } else { "\n" })
     }

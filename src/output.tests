@@ -24,7 +24,8 @@ data Run {
 }
 
 fn run(seed: u32, room_count: Int) -> Run {
-  var rng = random.new(seed), sketch = rounded(apartment(edit rng, room_count, 100))
+  var rng = random.new(seed)
+  var sketch = rounded(apartment(edit rng, room_count, 100, has_windows: seed % 2 == 0))
   for _ in 0..rng.below(3) { sketch = with_slip(edit rng, sketch) }
   missing = if rng.chance(0.7) { some_missing(edit rng, sketch) } else { List<Int>() }
   run_on(sketch, missing)
@@ -218,6 +219,22 @@ test "the report prints every correction that was found" (seed: u32, room_count:
   }
 }
 
+test "a window gets the report that a door which leads outside would" (
+  seed: u32,
+  room_count: RoomCount,
+) {
+  set_time_limit(120s)
+  output = run(seed & ~1, room_count)
+  var sketch = copy output.sketch
+  for edit room in sketch.rooms {
+    for edit door in room.doors { door.is_window = false }
+  }
+
+  // The word's length changes how the columns line up.
+  expect output.report.replace("window", "door").words().list()
+    == run_on(sketch, output.missing).report.words().list()
+}
+
 fn Run.is_listed(self, at: Int) -> Bool {
   measurement = @sheet.measurements[at]
   not @mentions("MEASURE AGAIN", measurement.room, measurement.label, measurement.line).is_empty()
@@ -311,7 +328,7 @@ fn extent(spots: [Spot]) -> F64 {
   F64(xs[xs.size - 1] - xs[0] + ys[ys.size - 1] - ys[0])
 }
 
-test "the picture has the printed rooms and their doors, all to one scale" (
+test "the picture has the printed rooms, doors and windows, all to one scale" (
   seed: u32,
   room_count: RoomCount,
 ) {
@@ -319,6 +336,7 @@ test "the picture has the printed rooms and their doors, all to one scale" (
   output = run(seed, room_count)
   rooms = output.printed_rooms()
   (outlines, openings) = (polygons(output.picture, "#3b3f45"), polygons(output.picture, "#e9d9b4"))
+  panes = polygons(output.picture, "#a8dcf5")
   expect outlines.size == rooms.size and outlines == polygons(output.picture, "#faf6ec")
   pieces = List.filled_by(rooms.size, at => at).group_by(at => rooms[at].piece).values()
   largest = pieces.max_by(piece => extent(piece.flat_map(at => outlines[at]))) else return
@@ -336,7 +354,8 @@ test "the picture has the printed rooms and their doors, all to one scale" (
           read_number(printed.row(door.offset)[1]) else continue,
         )
         far = near.plus(way, read_number(printed.row(door.width)[1]) else continue)
-        expect openings.any(opening => shows(opening[..2], from, [near, far], origin, scale))
+        drawn = if door.is_window { panes } else { openings }
+        expect drawn.any(opening => shows(opening[..2], from, [near, far], origin, scale))
       }
     }
   }

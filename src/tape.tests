@@ -297,7 +297,7 @@ test "the same holds where the plan's correction for another gap is a misread le
 // Every length is within half the tolerance, but for the slips. Returns what's missing too.
 fn ordinary_job(seed: u32, room_count: Int, slip_count: Int) -> (Sketch, List<Int>) {
   var rng = random.new(seed)
-  truth = apartment(edit rng, room_count, 100)
+  truth = apartment(edit rng, room_count, 100, has_windows: seed % 2 == 1)
   missing = if rng.chance(0.5) { some_missing(edit rng, truth) } else { List<Int>() }
   var sketch = with_errors(edit rng, truth, tolerance / 2)
   doors = sketch.rooms.flat_map(room => room.doors)
