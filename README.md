@@ -49,6 +49,10 @@ at its end. Write `?` for any length that you didn't take.
 - `window NAME on WALL at LENGTH width LENGTH` is a window. It joins no rooms, so each room can use
   the same names, and it follows every rule for a door that leads outside.
 - Two doors or windows in one wall may overlap by the tolerance at most.
+- `height LENGTH` before the first room is the ceiling's height, and in a room it's that room's. A
+  door's or window's line may end with its own `height LENGTH`, which for a door serves both rooms,
+  unless each gives one. A height can't be 0, nor an opening taller than its room. Heights are never
+  corrected, filled in or drawn, and may be left out.
 - A wall can't be 0 thick, so measure an open plan as one room.
 - A length is below a million, and has at most three decimals. Diagonals, doors and windows come
   after the walls that they name.

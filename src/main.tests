@@ -246,6 +246,17 @@ test "a window that overlaps a door is a gap" with scenarios {
   })
 }
 
+test "a window that's taller than its room is refused" with scenarios {
+  window = "window north on A at 200 width 120 height 1400"
+  sheet = "height 250\n" + room("Hall", "400r 300r 400r 300r", [window])
+  with_tool(() => {
+    expect run_command("-", input: sheet) == CommandResult {
+      exit_code: 2,
+      stderr: "roomsketch: -:7: window north is 1400 high, but Hall is only 250\n",
+    }
+  })
+}
+
 test "each exit code" with scenarios {
   with_tool(() => {
     expect run_command("sound").exit_code == 0

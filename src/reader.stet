@@ -1,11 +1,18 @@
 // Reads a sheet's text. README.md describes the format.
 import printf
-import ./amounts { Unit }
+import ./amounts { Amount, Unit, show }
 import ./sheets { Diagonal, Door, Measurement, Opening, Room, Sheet, Side, Turn, Wall }
 
 pub data SheetError { line: Int, message: Text }
 
-type Reader { sheet: Sheet, line: Int = 1, has_unit: Bool = false, has_tolerance: Bool = false }
+type Reader {
+  sheet: Sheet,
+  line: Int = 1,
+  has_unit: Bool = false,
+  has_tolerance: Bool = false,
+  has_height: Bool = false,  // This is about the current room, once there is one.
+  ceiling: Amount? = none,
+}
 
 pub fn parse(text: Str) -> Sheet {
   var reader = Reader { sheet: Sheet { unit: :cm, tolerance: Unit.cm.tolerance } }
@@ -19,6 +26,7 @@ pub fn parse(text: Str) -> Sheet {
   }
 
   reader.check_complete()
+  reader.check_heights()
   reader.sheet
 }
 
@@ -27,12 +35,13 @@ fn Reader.error(self, message: Str) -> SheetError { SheetError { line: @line, me
 table expected_form(keyword: Str) -> Str {
   "units"     => "units mm|cm|m|inches"
   "tolerance" => "tolerance LENGTH"
+  "height"    => "height LENGTH"
   "room"      => "room NAME"
   "wall"      => "wall NAME LENGTH left|right"
   "diagonal"  => "diagonal WALL WALL LENGTH"
-  "door"      => "door NAME on WALL at LENGTH width LENGTH [thickness LENGTH]"
-  "window"    => "window NAME on WALL at LENGTH width LENGTH"
-  else        => "units, tolerance, room, wall, diagonal, door or window"
+  "door"      => "door NAME on WALL at LENGTH width LENGTH [thickness LENGTH] [height LENGTH]"
+  "window"    => "window NAME on WALL at LENGTH width LENGTH [height LENGTH]"
+  else        => "units, tolerance, height, room, wall, diagonal, door or window"
 }
 
 fn Reader.read_line(edit self, words: [Str]) {
@@ -40,16 +49,26 @@ fn Reader.read_line(edit self, words: [Str]) {
     [] => {}
     ["units", name] if Unit.from_name(name) is some(unit) => @set_unit(unit)
     ["tolerance", written] => @set_tolerance(written)
+    ["height", written] => @set_height(written)
     ["room", _, ..] => @add_room(words[1..].join(" "))
     ["wall", name, length, word] if Turn.from_name(word) is some(turn) =>
       @add_wall(name, length, turn)
     ["diagonal", from, to, length] => @add_diagonal(from, to, length)
+    ["door" | "window", _, _, _, _, _, _, _, ..] if words[words.size - 2] == "height" =>
+      @read_opening(words[..words.size - 2], words[words.size - 1])
+    ["door" | "window", ..] => @read_opening(words, "?")
+    else => fail @error("expected {expected_form(words[0])}")
+  }
+}
+
+fn Reader.read_opening(edit self, words: [Str], height: Str) {
+  match words {
     ["door", name, "on", wall, "at", offset, "width", width] =>
-      @add_door(name, wall, offset, width, none)
+      @add_door(name, @read_side("door {name}", wall, offset, width, height), none)
     ["door", name, "on", wall, "at", offset, "width", width, "thickness", thickness] =>
-      @add_door(name, wall, offset, width, thickness)
+      @add_door(name, @read_side("door {name}", wall, offset, width, height), thickness)
     ["window", name, "on", wall, "at", offset, "width", width] =>
-      @add_window(name, wall, offset, width)
+      @add_window(name, @read_side("window {name}", wall, offset, width, height))
     else => fail @error("expected {expected_form(words[0])}")
   }
 }
@@ -73,14 +92,36 @@ fn Reader.set_tolerance(edit self, written: Str) {
   @sheet.tolerance = @amount(written)
 }
 
-fn Reader.amount(self, written: Str) -> amounts.Amount {
+fn Reader.set_height(edit self, written: Str) {
+  if @has_height {
+    fail @error("a height is set once before the first room, and once in each room")
+  }
+
+  @has_height = true
+  height = @height(written)
+  if @sheet.rooms.is_empty() {
+    @ceiling = height
+  } else {
+    @sheet.rooms[@current_room()].height = height
+  }
+}
+
+fn Reader.height(self, written: Str) -> Amount? {
+  if written == "?" { return none }
+  height = @amount(written)
+  if height == 0 { fail @error("a height can't be 0") }
+  height
+}
+
+fn Reader.amount(self, written: Str) -> Amount {
   amounts.parse(written)
     else fail @error("{written} isn't a length below a million with at most three decimals")
 }
 
 fn Reader.add_room(edit self, name: Str) {
   if @sheet.rooms.any(room => room.name == name) { fail @error("there's already a room {name}") }
-  @sheet.rooms.push(Room { name, line: @line })
+  @sheet.rooms.push(Room { name, line: @line, height: @ceiling })
+  @has_height = false
 }
 
 fn Reader.current_room(self) -> Size {
@@ -124,12 +165,21 @@ fn Reader.add_diagonal(edit self, from_name: Str, to_name: Str, written: Str) {
   @sheet.diagonals.push(Diagonal { from, to, length })
 }
 
-fn Reader.read_side(edit self, label: Str, wall: Str, offset: Str, width: Str) -> Side {
+fn Reader.read_side(
+  edit self,
+  label: Str,
+  wall: Str,
+  offset: Str,
+  width: Str,
+  height: Str,
+) -> Side {
   Side {
+    line: @line,
     wall: @wall_named(wall),
     offset: @add_measurement("distance to {label}", offset),
     width: @add_measurement("width of {label}", width),
     thickness: none,
+    height: @height(height),
   }
 }
 
@@ -137,8 +187,7 @@ fn Reader.add_opening(edit self, door: Size, side: Side) {
   @sheet.walls[side.wall].openings.push(Opening { door, offset: side.offset, width: side.width })
 }
 
-fn Reader.add_window(edit self, name: Str, wall: Str, offset: Str, width: Str) {
-  front = @read_side("window {name}", wall, offset, width)
+fn Reader.add_window(edit self, name: Str, front: Side) {
   is_taken = @sheet.doors.any(other => {
     other.kind is :window
       and other.name == name
@@ -147,11 +196,10 @@ fn Reader.add_window(edit self, name: Str, wall: Str, offset: Str, width: Str) {
 
   if is_taken { fail @error("this room already has a window {name}") }
   @add_opening(@sheet.doors.size, front)
-  @sheet.doors.push(Door { kind: :window, name, line: @line, front })
+  @sheet.doors.push(Door { kind: :window, name, front })
 }
 
-fn Reader.add_door(edit self, name: Str, wall: Str, offset: Str, width: Str, thickness: Str?) {
-  var side = @read_side("door {name}", wall, offset, width)
+fn Reader.add_door(edit self, name: Str, take side: Side, thickness: Str?) {
   if thickness is some(written) {
     side.thickness = @add_measurement("thickness at door {name}", written)
   }
@@ -160,7 +208,7 @@ fn Reader.add_door(edit self, name: Str, wall: Str, offset: Str, width: Str, thi
     @sheet.doors.find_where(door => door.kind is :door and door.name == name) else @sheet.doors.size
   @add_opening(index, side)
   if index == @sheet.doors.size {
-    @sheet.doors.push(Door { kind: :door, name, line: @line, front: side })
+    @sheet.doors.push(Door { kind: :door, name, front: side })
     return
   }
 
@@ -189,7 +237,24 @@ fn Reader.check_complete(self) {
   for door in @sheet.doors {
     if door.back is none and door.front.thickness is not none {
       message = "door {door.name} has a thickness, but no other room has a door of that name"
-      fail SheetError { line: door.line, message }
+      fail SheetError { line: door.front.line, message }
     }
   }
+}
+
+// A room's height may come after its doors, so this waits for the whole sheet.
+fn Reader.check_heights(self) {
+  var errors = List<SheetError>()
+  for door in @sheet.doors {
+    for side in door.sides() {
+      room = @sheet.rooms[@sheet.room_of(side)]
+      source = door.height_source(side)
+      (some(height), some(ceiling)) = (source.height, room.height) else continue
+      if height <= ceiling { continue }
+      message = "{door.label()} is {show(height)} high, but {room.name} is only {show(ceiling)}"
+      errors.push(SheetError { line: source.line, message })
+    }
+  }
+
+  if errors.min_by(error => error.line) is some(first) { fail first }
 }

@@ -50,7 +50,7 @@ test "a mistake is refused with its line" {
   expect refusal("{room}units m") == "3: the units are set once, before the first room"
   expect refusal("{room}tolerance 1") == "3: the tolerance is set once, before the first room"
   expect refusal("{room}stairs")
-    == "3: expected units, tolerance, room, wall, diagonal, door or window"
+    == "3: expected units, tolerance, height, room, wall, diagonal, door or window"
   expect refusal("{room}wall B 1 up") == "3: expected wall NAME LENGTH left|right"
   expect refusal("{room}wall A 1 left") == "3: this room already has a wall A"
   expect refusal("{room}wall B 1,5 left")
@@ -76,7 +76,56 @@ test "a window joins no rooms, and its name need only differ from its room's oth
   expect refusal("room R\n{room}wall B 1 left\nwindow w on B at 0 width 1")
     == "5: this room already has a window w"
   expect refusal("room R\n{room}window v on A at 0 width 1 thickness 1")
-    == "4: expected window NAME on WALL at LENGTH width LENGTH"
+    == "4: expected window NAME on WALL at LENGTH width LENGTH [height LENGTH]"
+}
+
+test "a room has its own height, or else the ceiling's" {
+  wall = "wall A 1 left\n"
+  sheet =
+    parse("height 2.5\nunits m\nroom R\n{wall}height 3\nroom S\n{wall}room T\nheight ?\n{wall}")
+  expect sheet.rooms.map(room => room.height else 0) == [3000, 2500, 0]
+  expect sheet.measurements.size == 3
+  expect parse("{each("", "height ?\n")}room R\n{wall}").rooms[0].height is none
+}
+
+// The door is on lines 3 and 7, in a hall that's 250 high and a loft that's 200.
+fn hall_and_loft(hall_end: Str, loft_end: Str) -> Text {
+  door = "wall A 1 left\ndoor d on A at 0 width 1"
+  "room Hall\n{door} thickness 1 {hall_end}\nheight 250\nroom Loft\n{door} {loft_end}\nheight 200"
+}
+
+fn door_heights(hall_end: Str, loft_end: Str) -> List<Int> {
+  door = parse(hall_and_loft(hall_end, loft_end)).doors[0]
+  door.sides().map(side => (door.height_source(side).height else 0) / 1000)
+}
+
+test "a door's known height serves both its rooms, unless each gives one" {
+  unknown = each("", "height ?")
+  expect door_heights("height 200", unknown) == [200, 200]
+  expect door_heights(unknown, "height 190") == [190, 190]
+  expect door_heights("height 250", "height 190") == [250, 190]
+  expect door_heights(unknown, unknown) == [0, 0]
+}
+
+test "a height is refused if it's 0, or given twice, or too great for a room that it serves" {
+  room = "room R\nwall A 1 left\n"
+  window = "window w on A at 0 width 1"
+  twice = "a height is set once before the first room, and once in each room"
+  expect refusal("height ?\nheight 1\n{room}") == "2: {twice}"
+  expect refusal("height 1\n{room}height 1\nheight 1") == "5: {twice}"
+  expect refusal("height 0\n{room}height 1") == "1: a height can't be 0"
+  expect refusal("{room}{each("", window)} height 0.0") == "3: a height can't be 0"
+  expect refusal("{room}height") == "3: expected height LENGTH"
+  expect refusal("{room}{window} {each("height", "height 1 height 1")}")
+    .starts_with("3: expected w")
+  expect refusal("{room}door d on A at 0 width 1 height 1 thickness 1").starts_with("3: expected d")
+  expect refusal("height 2\n{room}{window} height 2.001")
+    == "4: window w is 2.001 high, but R is only 2"
+  expect refusal("height 2\n{room}{window} height 3\nheight {each("3", "?")}") == "accepted"
+  expect refusal(hall_and_loft("height 210", "")) == "3: door d is 210 high, but Loft is only 200"
+  expect refusal(hall_and_loft("height 190", "height 210")).starts_with("7: ")
+  expect refusal(hall_and_loft("", "height 260")).starts_with("7: ")
+  expect refusal(hall_and_loft("height 190\n{window} height 251", "height 210")).starts_with("4: ")
 }
 
 expect parse("room a\u{1b}[2J\nwall A 1 left").rooms[0].name == "a\u{fffd}[2J"

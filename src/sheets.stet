@@ -14,7 +14,8 @@ pub fn Turn.reversed(self) -> Turn {
 // One number on the sheet. It has no value if it's written as "?".
 pub data Measurement { room: Size, label: Text, line: Int, written: Text, value: Amount? }
 
-pub data Room { name: Text, line: Int, walls: List<Size> = [] }
+// `height` is the room's own, or else the ceiling's.
+pub data Room { name: Text, line: Int, height: Amount?, walls: List<Size> = [] }
 
 // A door or a window in a wall, with the measurements that say where it is.
 pub data Opening { door: Size, offset: Size, width: Size }
@@ -36,13 +37,21 @@ pub data Wall {
 pub data Diagonal { from: Size, to: Size, length: Size }
 
 // A door as it was measured from one room. `offset` runs from the wall's start to the nearer jamb.
-pub data Side { wall: Size, offset: Size, width: Size, thickness: Size? }
+// `height` is just what's written on this side.
+pub data Side {
+  line: Int,
+  wall: Size,
+  offset: Size,
+  width: Size,
+  thickness: Size?,
+  height: Amount?,
+}
 
 pub type DoorKind = door | window
 
 // A door with no back leads out of the measured rooms. A window follows every rule for such a door,
 // so it's kept as one, and whatever the layout and its claims say of doors covers windows too.
-pub data Door { kind: DoorKind, name: Text, line: Int, front: Side, back: Side? = none }
+pub data Door { kind: DoorKind, name: Text, front: Side, back: Side? = none }
 
 pub data Sheet {
   unit: Unit,
@@ -58,6 +67,13 @@ pub fn Door.label(self) -> Text { "{@kind.name} {@name}" }
 
 pub fn Door.sides(self) -> List<Side> {
   if @back is some(back) { [@front, back] } else { [@front] }
+}
+
+// Returns the side whose height serves this one. A known height serves both of a door's rooms,
+// unless each gives one.
+pub fn Door.height_source(self, side: Side) -> Side {
+  if side.height is not none { return side }
+  @sides().first_where(other => other.height is not none) else side
 }
 
 pub fn Sheet.room_of(self, side: Side) -> Size { @walls[side.wall].room }
