@@ -57,6 +57,17 @@ at its end. Write `?` for any length that you didn't take.
 - A length is below a million, and has at most three decimals. Diagonals, doors and windows come
   after the walls that they name.
 
+## Quantities
+
+`--quantities` ends the report with what to order, in meters, or in feet for a sheet in inches:
+
+    Hall: floor 12.00 m², skirting 13.10 m, walls 31.43 m²
+
+Figures use the lengths as drawn. Skirting is the length of a room's walls, less its doors. Walls is
+that length times the room's height, less its doors and windows. A figure is `?` if its room isn't on
+the plan, or it needs a length or a height that's unknown, or a length that's listed to measure again
+with no correction. Whatever has no height is named after the total.
+
 ## When a sheet closes
 
 A room's walls form loops, and so do doors that lead around to the same room. A sheet closes if one

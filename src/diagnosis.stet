@@ -74,6 +74,15 @@ pub fn Diagnosis.doubts(self) -> List<Entry> {
     + @misfits.flat_map(misfit => misfit.suspects().map(measurement => Entry.length(measurement)))
 }
 
+// The written lengths that are listed to measure again with no correction.
+pub fn Diagnosis.uncorrected_lengths(self) -> List<Size> {
+  lengths_in(@gaps.flat_map(gap => gap.unchecked)) + @misfits.flat_map(misfit => misfit.suspects())
+}
+
+fn lengths_in(entries: [Entry]) -> List<Size> {
+  entries.filter_map(entry => if entry is :length(at) { at } else { none })
+}
+
 // True if there's nothing to measure again.
 pub fn Diagnosis.is_settled(self) -> Bool {
   @gaps.is_empty() and @misfits.is_empty() and @plan.needed.is_empty()
@@ -456,8 +465,7 @@ fn Inquiry.restated(self, fault: Fault, rooms: [Size], corrections: [Correction]
 // If the fault only comes of sharing, these possible mistakes are suspects too.
 fn blaming(mistakes: [Entry], fault: Fault) -> Fault {
   if not fault.is_from_sharing { return fault }
-  lengths = mistakes.filter_map(entry => if entry is :length(at) { at } else { none })
-  Fault { ..fault, suspects: fault.suspects + lengths }
+  Fault { ..fault, suspects: fault.suspects + lengths_in(mistakes) }
 }
 
 // Returns what could be behind a gap, but has neither one of its `corrections` nor one of the

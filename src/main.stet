@@ -1,9 +1,10 @@
-// roomsketch SHEET [--svg FILE]
+// roomsketch SHEET [--svg FILE] [--quantities]
 import cli
 import io
 import system
 import ./diagnosis
 import ./drawing
+import ./estimates
 import ./reader
 import ./report
 import ./sheets
@@ -12,6 +13,7 @@ import ./sheets
 data Options {
   sheet: cli.FileOrDash,  // the measurements, or - for standard input
   svg: cli.File?,         // also draw the plan in this file
+  quantities: Bool,       // also list the flooring, skirting and paint to order
 }
 
 Options is cli.Cli { sheet as "SHEET", svg as "--svg FILE" }
@@ -49,7 +51,12 @@ fn run(options: Options) -> u8 {
     }
   }
 
-  io.with_stdout(add => add(report.write(sheet, found))) catch e {
+  var text = report.write(sheet, found)
+  if options.quantities {
+    text.add("\n{report.quantities_section(sheet, estimates.estimate(sheet, found))}")
+  }
+
+  io.with_stdout(add => add(text)) catch e {
     fail Failure.write_failed("the output is incomplete: {e.text()}")
   }
 

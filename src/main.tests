@@ -307,6 +307,7 @@ fn process(text: Str) {
   sheet = reader.parse(text) catch _ { return }
   found = diagnosis.diagnose(sheet)
   expect report.write(sheet, found).contains("MEASURE AGAIN: nothing") == found.is_settled()
+  expect report.quantities_section(sheet, estimates.estimate(sheet, found)).contains("\nTotal: ")
   expect drawing.draw(sheet, found).ends_with("</svg>\n")
 }
 
@@ -332,4 +333,202 @@ test "a sheet with odd lengths and turns is diagnosed" (seed: u32, edit_count: u
   }
 
   process(lines.map(words => words.join(" ")).join("\n"))
+}
+
+// The option adds its section, and changes nothing else.
+fn check_report(sheet: Str, exit_code: u8, expected: Str) {
+  with_tool(() => {
+    expect run_command("- --quantities --svg a.svg", input: sheet)
+      == CommandResult { exit_code, stdout: expected }
+    expect run_command("- --svg b.svg", input: sheet)
+      == CommandResult { exit_code, stdout: expected.cut_text("\nQUANTITIES").0 }
+    expect read_file("a.svg") == read_file("b.svg")
+  })
+}
+
+test "--quantities lists what to order" with scenarios {
+  sheet = """
+    height 250
+    room Hall
+      wall A 400 right
+      wall B 300 right
+      wall C 400 right
+      wall D 300 right
+      door front on A at 30 width 90 height 210
+      window north on A at 200 width 120 height 140
+    """
+  check_report(sheet, 0, """
+    PLAN, in cm
+
+    Hall: 12.00 m², wall A starts at 0 east, 0 south
+      wall A                    400  east
+      wall B                    300  south
+      wall C                    400  west
+      wall D                    300  north
+      distance to door front     30
+      width of door front        90
+      distance to window north  200
+      width of window north     120
+
+    CHANGED FROM THE SHEET: nothing
+
+    MEASURE AGAIN: nothing
+
+    QUANTITIES
+
+    Hall: floor 12.00 m², skirting 13.10 m, walls 31.43 m²
+    Total: floor 12.00 m², skirting 13.10 m, walls 31.43 m²
+
+    """)
+}
+
+test "a room has its own height, and a door's serves both its rooms" with scenarios {
+  sheet = """
+    height 250
+    room Hall
+      wall A 400 right
+      wall B 300 right
+      wall C 400 right
+      wall D 300 right
+      window north on A at 200 width 120 height 140
+      door kitchen on B at 20 width 80 thickness 10 height 200
+    room Kitchen
+      height 230
+      wall A 465 right
+      wall B 540 right
+      wall C 310 right
+      wall D 140 left
+      wall E ? right
+      wall F 400 right
+      door kitchen on F at 300 width 80
+      window north on A at 100 width 150 height 100
+    """
+  check_report(sheet, 0, """
+    PLAN, in cm
+
+    Hall: 12.00 m², wall A starts at 0 east, 0 south
+      wall A                     400  east
+      wall B                     300  south
+      wall C                     400  west
+      wall D                     300  north
+      distance to window north   200
+      width of window north      120
+      distance to door kitchen    20
+      width of door kitchen       80
+      thickness at door kitchen   10
+
+    Kitchen: 22.94 m², wall A starts at 410 east, 0 south
+      wall A                    465  east
+      wall B                    540  south
+      wall C                    310  west
+      wall D                    140  north
+      wall E                    155  west
+      wall F                    400  north
+      distance to door kitchen  300
+      width of door kitchen      80
+      distance to window north  100
+      width of window north     150
+
+    CHANGED FROM THE SHEET
+
+      Kitchen, wall E (line 15)  ? -> 155  filled in
+
+    MEASURE AGAIN: nothing
+
+    QUANTITIES
+
+    Hall: floor 12.00 m², skirting 13.20 m, walls 31.72 m²
+    Kitchen: floor 22.94 m², skirting 19.30 m, walls 43.13 m²
+    Total: floor 34.94 m², skirting 32.50 m, walls 74.85 m²
+
+    """)
+}
+
+test "a figure is unknown if its room is off the plan, or has no height" with scenarios {
+  sheet = """
+    room Hall
+      wall A 400 right
+      wall B 300 right
+      wall C 400 right
+      wall D 300 right
+      window north on A at ? width 120 height 140
+    room Shed
+      wall A 412 right
+      wall B 305 right
+      wall C 421 right
+      wall D 350 right
+      height 220
+    """
+  check_report(sheet, 1, """
+    PLAN, in cm
+
+    Hall: 12.00 m², wall A starts at 0 east, 0 south
+      wall A                    400  east
+      wall B                    300  south
+      wall C                    400  west
+      wall D                    300  north
+      distance to window north    ?
+      width of window north     120
+
+    Not on the plan: Shed
+
+    CHANGED FROM THE SHEET: nothing
+
+    MEASURE AGAIN
+
+    1. Shed, wall D (line 11) is 350, but the rest make it 305: a gap of 45.
+       No single correction fits, so Shed is left off the plan.
+       Measure:
+         Shed, wall B (line 9)   305
+         Shed, wall D (line 11)  350
+
+    2. Nothing forces these missing lengths:
+         Hall, distance to window north (line 6)  ?
+
+    QUANTITIES
+
+    Hall: floor 12.00 m², skirting 14.00 m, walls ?
+    Shed: floor ?, skirting ?, walls ?
+    Total: floor ?, skirting ?, walls ?
+
+    No height: Hall (line 1)
+
+    """)
+}
+
+test "a sheet in inches gives feet" with scenarios {
+  sheet = """
+    units inches
+    height 96
+    room Den
+      wall A 150 right
+      wall B 126 right
+      wall C 150 right
+      wall D 126 right
+      door patio on A at 12 width 36 height 80
+      window east on B at 40 width 48 height 51
+    """
+  check_report(sheet, 0, """
+    PLAN, in inches
+
+    Den: 131.25 sq ft, wall A starts at 0 east, 0 south
+      wall A                   150  east
+      wall B                   126  south
+      wall C                   150  west
+      wall D                   126  north
+      distance to door patio    12
+      width of door patio       36
+      distance to window east   40
+      width of window east      48
+
+    CHANGED FROM THE SHEET: nothing
+
+    MEASURE AGAIN: nothing
+
+    QUANTITIES
+
+    Den: floor 131.25 sq ft, skirting 43.00 ft, walls 331.00 sq ft
+    Total: floor 131.25 sq ft, skirting 43.00 ft, walls 331.00 sq ft
+
+    """)
 }

@@ -1,14 +1,16 @@
 // The text that the command prints: the plan's dimensions, how they differ from the sheet, and what
 // to measure again.
-part advice
+part advice, order
 
 import unicode
-import ./amounts { show }
+import ./amounts { Unit, show }
 import ./changes
 import ./diagnosis { Diagnosis, Gap, Misfit }
 import ./faults { Problem }
 import ./geometry { Point }
+import ./intervals { Interval }
 import ./plans { PlacedRoom, Plan }
+import ./quantities { Figures, Quantities }
 import ./search { Correction }
 import ./sheets { Entry, Sheet }
 

@@ -1,0 +1,84 @@
+import ./helpers { room }
+import ./reader
+import ./report
+
+const square = "400r 300r 400r 300r"
+
+// Returns the lines of the section, from the first room's on.
+fn lines_for(text: Str) -> List<Text> {
+  sheet = reader.parse(text)
+  section = report.quantities_section(sheet, estimate(sheet, diagnosis.diagnose(sheet)))
+  section.lines()[2..].map(line => Text(line))
+}
+
+test "figures use the lengths as drawn" {
+  expect lines_for("height 250\n" + room("R", "402r ?r 400r 300r"))[0]
+    == "R: floor 12.00 m², skirting 14.00 m, walls 35.00 m²"
+}
+
+test "totals are added before rounding" {
+  closet = "1.001r 1.001r 1.001r 1.001r"
+  expect lines_for(
+    "units m\nheight 1\n" + ["R", "S", "T"].map(name => room(name, closet)).join("")
+  )[2..]
+    == [
+      "T: floor 1.00 m², skirting 4.00 m, walls 4.00 m²",
+      "Total: floor 3.01 m², skirting 12.01 m, walls 12.01 m²",
+    ]
+}
+
+test "no figure goes below 0, or takes anything from another room's" {
+  doors = List.filled_by(4, door => "door d{door} on A at ? width 390 height 250")
+  expect lines_for("height 250\n" + room("R", square, doors) + room("S", square)) == [
+    "R: floor 12.00 m², skirting 0.00 m, walls 0.00 m²",
+    "S: floor 12.00 m², skirting 14.00 m, walls 35.00 m²",
+    "Total: floor 24.00 m², skirting 14.00 m, walls 35.00 m²",
+  ]
+}
+
+test "the largest room that can be written doesn't overflow" {
+  walls = "999999r 999999r 999999l ".repeat(4)  // This is a cross.
+  expect lines_for("units m\nheight 999999\n" + room("R", walls))[0]
+    .ends_with("skirting 11999988.00 m, walls 11999976000012.00 m²")
+}
+
+test "an unknown width spoils just the figures that need it" {
+  expect lines_for("height 250\n" + room("R", square, ["window w on A at 9 width ? height 9"]))[0]
+    == "R: floor 12.00 m², skirting 14.00 m, walls ?"
+  expect lines_for("height 250\n" + room("R", square, ["door d on A at 9 width ? height 9"]))[0]
+    == "R: floor 12.00 m², skirting ?, walls ?"
+}
+
+test "each side of a door has its own height, if both give one" {
+  hall = room("R", square, ["door d on B at 20 width 100 thickness 10 height 200"])
+  bath = room("S", square, ["door d on D at 20 width 100 height 210"])
+  expect lines_for("height 250\n" + hall + bath)[..2] == [
+    "R: floor 12.00 m², skirting 13.00 m, walls 33.00 m²",
+    "S: floor 12.00 m², skirting 13.00 m, walls 32.90 m²",
+  ]
+}
+
+test "what has no height is named in the sheet's order, and a door just once" {
+  hall = room("R", square, [
+    "window w on C at 0 width 1 height ?",
+    "door d on B at 20 width 80 thickness 10",
+    "height 250",
+  ])
+  bath = room("S", square, ["door d on D at 20 width 80", "window w on A at 0 width 1"])
+  expect lines_for(hall + bath)[3..] == [
+    "",
+    "No height: R, window w (line 6)",
+    "No height: R, door d (line 7)",
+    "No height: S (line 9)",
+    "No height: S, window w (line 15)",
+  ]
+}
+
+test "a wall that's listed with no correction spoils its room's figures" {
+  // Any correction to the bath would have it overlap the hall.
+  hall = room("Hall", "400r 200r 180l 300r 220r 500r", ["door d on D at 150 width 80 thickness 10"])
+  bath = room("Bath", "200r 543r 200r 534r", ["door d on D at 130 width 80"])
+  lines = lines_for(hall + bath + room("Shed", square))
+  expect lines[0] == "Hall: floor ?, skirting ?, walls ?"
+  expect lines[2] == "Shed: floor 12.00 m², skirting 14.00 m, walls ?"
+}

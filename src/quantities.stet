@@ -1,0 +1,66 @@
+// How much flooring, skirting and paint a plan takes.
+import ./intervals { Interval, exactly, total }
+import ./plans { Plan }
+import ./sheets { Opening, Sheet }
+
+// These count thousandths of the sheet's unit, or their squares. One that's unknown is none.
+pub data Figures { floor: Interval?, skirting: Interval?, walls: Interval? }
+
+pub data Quantities { rooms: List<Figures>, total: Figures }
+
+// The area of each room that's on a plan, and the length of each measurement that's known.
+pub data Sizes { floors: List<Interval?>, lengths: List<Interval?> }
+
+pub fn sizes_on(plan: Plan, sheet: Sheet) -> Sizes {
+  var floors = List<Interval?>.filled(sheet.rooms.size, none)
+  for placed in plan.rooms {
+    area = placed.floor.tiles.sum(tile => i128(tile.right - tile.left) * (tile.bottom - tile.top))
+    floors[placed.room] = exactly(area)
+  }
+
+  Sizes { floors, lengths: plan.lengths.map(length => length.map(drawn => exactly(drawn))) }
+}
+
+pub fn tally(sheet: Sheet, sizes: Sizes) -> Quantities {
+  rooms = List.filled_by(sheet.rooms.size, room => figures_of(room, sheet, sizes))
+  sums = Figures {
+    floor: total(rooms.map(figures => figures.floor)),
+    skirting: total(rooms.map(figures => figures.skirting)),
+    walls: total(rooms.map(figures => figures.walls)),
+  }
+
+  Quantities { rooms, total: sums }
+}
+
+const unknown = Figures { floor: none, skirting: none, walls: none }
+
+fn figures_of(index: Size, sheet: Sheet, sizes: Sizes) -> Figures {
+  room = sheet.rooms[index]
+  floor = sizes.floors[index] else return unknown
+  around =
+    total(room.walls.map(wall => sizes.lengths[sheet.walls[wall].length])) else return unknown
+  var widths = List<Interval?>(), areas = List<Interval?>()
+  for wall in room.walls {
+    for opening in sheet.walls[wall].openings {
+      if sheet.doors[opening.door].kind is :door { widths.push(sizes.lengths[opening.width]) }
+      areas.push(area_of(opening, sheet, sizes))
+    }
+  }
+
+  Figures {
+    floor,
+    skirting: total(widths).map(doors => around.less(doors)),
+    walls: if room.height is some(height) and total(areas) is some(holes) {
+      around.times(height).less(holes)
+    } else {
+      none
+    },
+  }
+}
+
+fn area_of(opening: Opening, sheet: Sheet, sizes: Sizes) -> Interval? {
+  door = sheet.doors[opening.door]
+  side = door.sides().first_where(one => one.width == opening.width)
+    else panic("an opening is one side of its door")
+  (try sizes.lengths[opening.width]).times(try door.height_source(side).height)
+}
