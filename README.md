@@ -62,11 +62,18 @@ at its end. Write `?` for any length that you didn't take.
 `--quantities` ends the report with what to order, in meters, or in feet for a sheet in inches:
 
     Hall: floor 12.00 m², skirting 13.10 m, walls 31.43 m²
+    Kitchen: floor 12.54 to 12.84 m², skirting 13.42 to 13.62 m, walls ?
+    Total: floor 24.54 to 24.84 m², skirting 26.52 to 26.72 m, walls ?
+
+    No height: Kitchen, window sink (line 17)
 
 Figures use the lengths as drawn. Skirting is the length of a room's walls, less its doors. Walls is
 that length times the room's height, less its doors and windows. A figure is `?` if its room isn't on
 the plan, or it needs a length or a height that's unknown, or a length that's listed to measure again
 with no correction. Whatever has no height is named after the total.
+
+While there's a gap, a figure runs from the least to the most that it comes to with the corrections
+that are offered. With several gaps, it's worked out for every combination that closes.
 
 ## When a sheet closes
 

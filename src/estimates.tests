@@ -82,3 +82,44 @@ test "a wall that's listed with no correction spoils its room's figures" {
   expect lines[0] == "Hall: floor ?, skirting ?, walls ?"
   expect lines[2] == "Shed: floor 12.00 m², skirting 14.00 m, walls ?"
 }
+
+test "a range is one number if both of its ends print the same" {
+  // The door is either 9.1 or 9.4 wide.
+  text = "tolerance 0\n"
+    + room("R", square, ["door d on B at ? width 9.4 thickness 10"])
+    + room("S", square, ["door d on D at 20 width 9.1"])
+  expect lines_for(text)[0] == "R: floor 12.00 m², skirting 13.91 m, walls ?"
+}
+
+test "a total is the least and the most that it comes to, and not the sum of its parts' ends" {
+  // The porch wraps around the hall and the study, so what one of them gains the other loses.
+  hall = room("Hall", "412r 300r 421r 300r", [
+    "door d on D at 200 width 80 thickness 10",
+    "door e on B at 20 width 80 thickness 10",
+  ])
+  study = room("Study", "?r 300r ?r 300r", [
+    "door e on D at 200 width 80",
+    "door f on B at 20 width 80 thickness 10",
+  ])
+  porch = room("Porch", "100r 320l 830l 320r 100r 420r 1030r 420r", [
+    "door d on B at 20 width 80",
+    "door f on D at 220 width 80",
+  ])
+  expect lines_for("tolerance 0\n" + hall + study + porch)[..4] == [
+    "Hall: floor 12.36 to 12.63 m², skirting 12.64 to 12.82 m, walls ?",
+    "Study: floor 11.37 to 11.64 m², skirting 11.98 to 12.16 m, walls ?",
+    "Porch: floor 16.70 m², skirting 33.80 m, walls ?",
+    "Total: floor 40.70 m², skirting 58.60 m, walls ?",
+  ]
+}
+
+test "a width is unknown if it's filled in from one that's listed with no correction" {
+  // The door runs past the hall's corner, but the hall has no shape to try a correction on.
+  hall = room("Hall", "?r 300r ?r 300r", ["door d on B at 250 width 80 thickness 10"])
+  bath = room("Bath", square, ["door d on D at 200 width ?"])
+  expect lines_for(hall + bath)[1] == "Bath: floor 12.00 m², skirting ?, walls ?"
+
+  // Here it runs past the bath's corner, which a correction to its place would mend.
+  wide = room("Hall", "?r 300r ?r 300r", ["door d on B at 20 width 180 thickness 10"])
+  expect lines_for(wide + bath)[1] == "Bath: floor 12.00 m², skirting ?, walls ?"
+}

@@ -6,6 +6,23 @@ pub fn exactly(number: i128) -> Interval { Interval { low: number, high: number 
 
 pub spec fn Interval.has(self, number: Int) -> Bool { @low <= number <= @high }
 
+// What's unknown covers anything, and is covered by nothing else.
+pub spec fn covers(outer: Interval?, inner: Interval?) -> Bool {
+  wide = outer else return true
+  inner is some(narrow) and wide.low <= narrow.low and narrow.high <= wide.high
+}
+
+// The narrowest that covers both.
+pub fn hull(first: Interval?, second: Interval?) -> Interval? {
+  claim covers(result, first) and covers(result, second)
+  claim every other: Interval? {
+    if covers(other, first) and covers(other, second) { covers(other, result) }
+  }
+
+  (a, b) = (try first, try second)
+  Interval { low: min(a.low, b.low), high: max(a.high, b.high) }
+}
+
 pub fn Interval.plus(self, other: Interval) -> Interval {
   claim every a: Int, b: Int {
     if @has(a) and other.has(b) { result.has(a + b) }

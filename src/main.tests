@@ -532,3 +532,110 @@ test "a sheet in inches gives feet" with scenarios {
 
     """)
 }
+
+test "a gap makes a figure a range" with scenarios {
+  sheet = """
+    units cm
+    height 250
+
+    room Hall
+      wall A 400 right
+      wall B 300 right
+      wall C 400 right
+      wall D 300 right
+      door kitchen on B at 20 width 90 thickness 10 height 210
+      window north on A at 200 width 120 height 140
+
+    room Kitchen
+      wall A 412 right
+      wall B 305 right
+      wall C 421 right
+      wall D 305 right
+      window sink on B at 100 width 100
+      door kitchen on D at 195 width 90
+    """
+  check_report(sheet, 1, """
+    PLAN, in cm
+
+    Hall: 12.00 m², wall A starts at 0 east, 0 south
+      wall A                     400  east
+      wall B                     300  south
+      wall C                     400  west
+      wall D                     300  north
+      distance to door kitchen    20
+      width of door kitchen       90
+      thickness at door kitchen   10
+      distance to window north   200
+      width of window north      120
+
+    Kitchen: 12.84 m², wall A starts at 410 east, 0 south
+      wall A                    421  east
+      wall B                    305  south
+      wall C                    421  west
+      wall D                    305  north
+      distance to window sink   100
+      width of window sink      100
+      distance to door kitchen  195
+      width of door kitchen      90
+
+    CHANGED FROM THE SHEET
+
+      Kitchen, wall A (line 13)  412 -> 421  corrected
+
+    MEASURE AGAIN
+
+    1. Kitchen, wall C (line 15) is 421, but the rest make it 412: a gap of 9.
+       Any one of these corrections fits, and the plan uses the first:
+         Kitchen, wall A (line 13)  412 -> 421 (digits swapped); 422, 419 (one digit wrong)
+         Kitchen, wall C (line 15)  421 -> 412 (digits swapped); 411 (one digit wrong)
+
+    QUANTITIES
+
+    Hall: floor 12.00 m², skirting 13.10 m, walls 31.43 m²
+    Kitchen: floor 12.54 to 12.84 m², skirting 13.42 to 13.62 m, walls ?
+    Total: floor 24.54 to 24.84 m², skirting 26.52 to 26.72 m, walls ?
+
+    No height: Kitchen, window sink (line 17)
+
+    """)
+}
+
+test "the range is over the corrections to a door too" with scenarios {
+  sheet = """
+    height 240
+    room Hall
+      wall A 400 right
+      wall B 300 right
+      wall C 400 right
+      wall D 300 right
+      door front on A at 350 width 90 height 200
+    """
+  check_report(sheet, 1, """
+    PLAN, in cm
+
+    Hall: 12.00 m², wall A starts at 0 east, 0 south
+      wall A                  400  east
+      wall B                  300  south
+      wall C                  400  west
+      wall D                  300  north
+      distance to door front  305
+      width of door front      90
+
+    CHANGED FROM THE SHEET
+
+      Hall, distance to door front (line 7)  350 -> 305  corrected
+
+    MEASURE AGAIN
+
+    1. In Hall, door front runs 40 past the end of wall A.
+       Any one of these corrections fits, and the plan uses the first:
+         Hall, distance to door front (line 7)  350 -> 305 (digits swapped); 35, 3.5, 0.35 (wrong unit or decimal point); 150, 250, 300, 310 (one digit wrong); 50, 30 (one digit too many)
+         Hall, width of door front (line 7)     90 -> 9, 0.9, 0.09 (wrong unit or decimal point); 10, 20, 30, 40, 50 (one digit wrong)
+
+    QUANTITIES
+
+    Hall: floor 12.00 m², skirting 13.10 to 14.00 m, walls 31.80 to 33.60 m²
+    Total: floor 12.00 m², skirting 13.10 to 14.00 m, walls 31.80 to 33.60 m²
+
+    """)
+}

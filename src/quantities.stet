@@ -1,5 +1,5 @@
 // How much flooring, skirting and paint a plan takes.
-import ./intervals { Interval, exactly, total }
+import ./intervals { Interval, covers, exactly, hull, total }
 import ./plans { Plan }
 import ./sheets { Opening, Sheet }
 
@@ -7,6 +7,34 @@ import ./sheets { Opening, Sheet }
 pub data Figures { floor: Interval?, skirting: Interval?, walls: Interval? }
 
 pub data Quantities { rooms: List<Figures>, total: Figures }
+
+spec fn Figures.covers(self, other: Figures) -> Bool {
+  covers(@floor, other.floor) and covers(@skirting, other.skirting) and covers(@walls, other.walls)
+}
+
+pub spec fn Quantities.covers(self, other: Quantities) -> Bool {
+  @total.covers(other.total)
+    and @rooms.size == other.rooms.size
+    and every at, figures in @rooms { figures.covers(other.rooms[at]) }
+}
+
+fn Figures.joined(self, other: Figures) -> Figures {
+  Figures {
+    floor: hull(@floor, other.floor),
+    skirting: hull(@skirting, other.skirting),
+    walls: hull(@walls, other.walls),
+  }
+}
+
+// The totals are widened by themselves, since a correction may add to one room what it takes from
+// another.
+pub fn Quantities.joined(self, other: Quantities) -> Quantities {
+  require @rooms.size == other.rooms.size
+  claim result.covers(self) and result.covers(other)
+
+  rooms = List.filled_by(@rooms.size, at => @rooms[at].joined(other.rooms[at]))
+  Quantities { rooms, total: @total.joined(other.total) }
+}
 
 // The area of each room that's on a plan, and the length of each measurement that's known.
 pub data Sizes { floors: List<Interval?>, lengths: List<Interval?> }
@@ -30,6 +58,10 @@ pub fn tally(sheet: Sheet, sizes: Sizes) -> Quantities {
   }
 
   Quantities { rooms, total: sums }
+}
+
+pub fn all_unknown(sheet: Sheet) -> Quantities {
+  Quantities { rooms: List.filled(sheet.rooms.size, unknown), total: unknown }
 }
 
 const unknown = Figures { floor: none, skirting: none, walls: none }
