@@ -17,6 +17,23 @@ pub fn apartment(edit rng: Rng, room_count: Int, scale: Int, has_windows: Bool =
   sketch
 }
 
+// Gives everything a height, though some rooms have the ceiling's, and some doors their other
+// side's.
+pub fn with_heights(edit rng: Rng, take sketch: Sketch) -> Sketch {
+  mark = sketch.notation.mark
+  sketch.ceiling = 2500 * mark
+  var named = Set<Int>()
+  for edit room in reverse sketch.rooms {
+    if rng.chance(0.3) { room.height = rng.between(2200, 3000) * mark }
+    for edit door in room.doors {
+      if not named.has(door.name) or rng.chance(0.3) { door.height = rng.between(900, 2200) * mark }
+      named.add(door.name)
+    }
+  }
+
+  sketch
+}
+
 // A rectangle. `bite` is the size of what another room takes from its top left corner.
 data Cell { low: Spot, size: Spot, bite: Spot? = none }
 

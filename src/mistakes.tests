@@ -1,5 +1,6 @@
 // What goes wrong between an apartment and its sheet. This uses none of the program's code.
 import random { Rng }
+import ./builder { apartment }
 import ./model { Notation, Sketch, read_number }
 
 // The numbers that a slip which README.md names would turn into this one.
@@ -131,4 +132,25 @@ pub fn some_missing(edit rng: Rng, sketch: Sketch) -> List<Int> {
   }
 
   missing
+}
+
+// Every length is within half of a tolerance of 20 marks, but for the slips.
+// Returns what's missing too.
+pub fn ordinary_job(seed: u32, room_count: Int, slip_count: Int) -> (Sketch, List<Int>) {
+  var rng = random.new(seed)
+  truth = apartment(edit rng, room_count, 100, has_windows: seed % 2 == 1)
+  missing = if rng.chance(0.5) { some_missing(edit rng, truth) } else { List<Int>() }
+  var sketch = with_errors(edit rng, truth, 10)
+  doors = sketch.rooms.flat_map(room => room.doors)
+  for _ in 0..slip_count {
+    sketch = if rng.chance(0.3) and rng.choice(doors) is some(door) {
+      misread(edit rng, sketch, door.offset)
+    } else if rng.chance(0.2) {
+      with_slight_slip(edit rng, sketch, 100)
+    } else {
+      with_slip(edit rng, sketch)
+    }
+  }
+
+  (sketch, missing)
 }

@@ -3,6 +3,7 @@
 import ./helpers { wall_name }
 
 // Each length is a position in the Sketch's `numbers`, and each turn a position in its `turns`.
+// A height is just a number.
 pub data SketchWall { length: Int, turn: Int }
 pub data SketchDiagonal { from: Int, to: Int, length: Int }
 
@@ -13,12 +14,14 @@ pub data SketchDoor {
   width: Int,
   thickness: Int?,
   is_window: Bool = false,
+  height: Int? = none,
 }
 
 pub data SketchRoom {
   walls: List<SketchWall>,
   diagonals: List<SketchDiagonal>,
   doors: List<SketchDoor>,
+  height: Int? = none,
 }
 
 // `mark` is the finest mark on the tape, in thousandths of the unit.
@@ -37,6 +40,7 @@ pub data Sketch {
   turns: List<Int> = [],
   rooms: List<SketchRoom> = [],
   unplaced: List<Int> = [],
+  ceiling: Int? = none,
 }
 
 pub fn Notation.write(self, number: Int) -> Text {
@@ -64,8 +68,10 @@ pub fn Sketch.sheet(self, tolerance: Int, missing: [Int] = []) -> Text {
   var words = @numbers.map(number => @notation.write(number))
   for at in missing { words[at] = "?" }
   var text = "units {@notation.name}\ntolerance {@notation.write(tolerance * @notation.mark)}\n"
+  if @ceiling is some(height) { text.add("height {@notation.write(height)}\n") }
   for index, room in @rooms {
     text.add("room R{index}\n")
+    if room.height is some(height) { text.add("height {@notation.write(height)}\n") }
     for at, wall in room.walls {
       turn = if @turns[wall.turn] > 0 { "right" } else { "left" }
       text.add("wall {wall_name(at)} {words[wall.length]} {turn}\n")
@@ -80,7 +86,9 @@ pub fn Sketch.sheet(self, tolerance: Int, missing: [Int] = []) -> Text {
       kind = if door.is_window { "window" } else { "door" }
       text.add("{kind} d{door.name} on {wall_name(door.wall)} at {words[door.offset]} ")
       text.add("width {words[door.width]}")
-      text.add(if door.thickness is some(at) { " thickness {words[at]}\n" } else { "\n" })
+      if door.thickness is some(at) { text.add(" thickness {words[at]}") }
+      if door.height is some(height) { text.add(" height {@notation.write(height)}") }
+      text.add("\n")
     }
   }
 
@@ -250,4 +258,24 @@ pub fn Sketch.is_plan(self, overhang: Int = 0) -> Bool {
   @rooms.all(room => @is_room(room, overhang))
     and @pieces() is some(pieces)
     and pieces.all(piece => are_apart(piece.values()))
+}
+
+// A room's floor, skirting and walls. The room has to close, and everything has to have a height.
+pub fn Sketch.figures(self, room: SketchRoom) -> List<Int> {
+  corners = @trace(room, 0, Spot { x: 0, y: 0 }, Spot { x: 1, y: 0 }) else panic("it closes")
+  var twice = 0
+  for at, corner in corners {
+    next = corners[(at + 1) % corners.size]
+    twice += corner.x * next.y - next.x * corner.y
+  }
+
+  around = room.walls.sum(wall => @numbers[wall.length])
+  var skirting = around, paint = around * (room.height else @ceiling else panic("no height"))
+  for door in room.doors {
+    sides = @rooms.flat_map(one => one.doors).filter(other => other.name == door.name)
+    paint -= @numbers[door.width] * (door.height else sides.filter_map(side => side.height)[0])
+    if not door.is_window { skirting -= @numbers[door.width] }
+  }
+
+  [twice.abs() / 2, max(skirting, 0), max(paint, 0)]
 }

@@ -6,7 +6,7 @@ import ./diagnosis { Diagnosis }
 import ./faults { Problem }
 import ./layout
 import ./mistakes {
-  lookalikes, misread, rounded, some_missing, with_errors, with_slight_slip, with_slip,
+  lookalikes, misread, ordinary_job, rounded, some_missing, with_slight_slip, with_slip,
   with_tape_error,
 }
 import ./model { Sketch, SketchRoom }
@@ -292,26 +292,6 @@ test "after up to four mistakes, each gap shows all that fits with the rest of t
 
 test "the same holds where the plan's correction for another gap is a misread length" {
   check_several_mistakes(339, 3)
-}
-
-// Every length is within half the tolerance, but for the slips. Returns what's missing too.
-fn ordinary_job(seed: u32, room_count: Int, slip_count: Int) -> (Sketch, List<Int>) {
-  var rng = random.new(seed)
-  truth = apartment(edit rng, room_count, 100, has_windows: seed % 2 == 1)
-  missing = if rng.chance(0.5) { some_missing(edit rng, truth) } else { List<Int>() }
-  var sketch = with_errors(edit rng, truth, tolerance / 2)
-  doors = sketch.rooms.flat_map(room => room.doors)
-  for _ in 0..slip_count {
-    sketch = if rng.chance(0.3) and rng.choice(doors) is some(door) {
-      misread(edit rng, sketch, door.offset)
-    } else if rng.chance(0.2) {
-      with_slight_slip(edit rng, sketch, 5 * tolerance)
-    } else {
-      with_slip(edit rng, sketch)
-    }
-  }
-
-  (sketch, missing)
 }
 
 // So as to catch a job that only comes near the limit, this allows a quarter of it.

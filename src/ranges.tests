@@ -1,0 +1,109 @@
+// The quantities of made-up apartments. Corrections are written into the sheet, and the judge in
+// model.tests works out the figures for the plan that it then gets.
+import random { Rng }
+import ./builder { with_heights }
+import ./diagnosis { Diagnosis }
+import ./estimates
+import ./intervals { Interval }
+import ./layout
+import ./mistakes { ordinary_job }
+import ./model { Sketch }
+import ./quantities { Quantities }
+import ./reader
+import ./search { Correction }
+import ./sheets { Sheet }
+
+type RoomCount = Int where 1 <= it <= 12
+type SomeRooms = Int where 1 <= it <= 6
+type SlipCount = Int where 0 <= it <= 3
+
+data Job { sketch: Sketch, missing: List<Int>, sheet: Sheet, found: Diagnosis }
+
+fn job_of(seed: u32, room_count: Int, slip_count: Int) -> Job {
+  var rng = random.new(seed)
+  (flat, missing) = ordinary_job(seed, room_count, slip_count)
+  sketch = with_heights(edit rng, flat)
+  sheet = reader.parse(sketch.sheet(20, missing))
+  Job { sketch, missing, found: diagnosis.diagnose(sheet), sheet }
+}
+
+// Each room's three figures, and then the totals.
+fn in_order(quantities: Quantities) -> List<Interval?> {
+  (quantities.rooms + [quantities.total]).flat_map(
+    one => [one.floor, one.skirting, one.walls].list()
+  )
+}
+
+// The judge's figures in the same order, or none if the sheet still has something to measure.
+fn Job.figures_with(self, corrections: [Correction]) -> List<Int>? {
+  var sketch = copy @sketch
+  for correction in corrections {
+    match correction {
+      :length(at, value, _) => sketch.numbers[at] = value
+      :turn(at) => sketch.turns[at] = -@sketch.turns[at]
+    }
+  }
+
+  sheet = reader.parse(sketch.sheet(20, @missing))
+  plan = layout.lay_out(sheet, sheet.readings(), sheet.all_rooms()) catch _ { return none }
+  if not plan.needed.is_empty() { return none }
+  sketch.numbers = plan.lengths.map(length => length else panic("nothing is left to measure"))
+  rooms = sketch.rooms.map(room => sketch.figures(room))
+  rooms.flat_map(figures => figures)
+    + List.filled_by(3, kind => rooms.sum(figures => figures[kind]))
+}
+
+// Every correction is in at least one of these.
+fn Job.some_combinations(self, edit rng: Rng) -> List<List<Correction>> {
+  var combinations: List<List<Correction>> = [@found.applied()]
+  for index, gap in @found.gaps {
+    for correction in gap.corrections {
+      var chosen = @found.gaps.map(other => other.corrections[rng.below(other.corrections.size)])
+      chosen[index] = correction
+      combinations.push(chosen)
+    }
+  }
+
+  combinations
+}
+
+fn check_within(shown: [Interval?], outcomes: [List<Int>]) {
+  for figures in outcomes {
+    for at, figure in figures {
+      if shown[at] is some(range) { expect range.low <= figure <= range.high }
+    }
+  }
+}
+
+test "with one correction for each gap written in, each figure is within what was shown" (
+  seed: u32,
+  room_count: RoomCount,
+  slip_count: SlipCount,
+) {
+  set_time_limit(300s)
+  var rng = random.new(seed)
+  job = job_of(seed, room_count, slip_count)
+  outcomes = job.some_combinations(edit rng).filter_map(chosen => job.figures_with(chosen))
+  check_within(in_order(estimates.estimate(job.sheet, job.found)), outcomes)
+}
+
+test "with at most one gap, a figure runs from just the least to just the most" (
+  seed: u32,
+  room_count: SomeRooms,
+) {
+  set_time_limit(120s)
+  var rng = random.new(seed)
+  for slip_count in 0..=1 {
+    job = job_of(seed, room_count, slip_count)
+    if job.found.gaps.size > 1 or not job.found.uncorrected_lengths().is_empty() { continue }
+    combinations = job.some_combinations(edit rng)
+    outcomes = combinations.filter_map(chosen => job.figures_with(chosen))
+    if outcomes.size < combinations.size { continue }
+
+    // One gap is worked out in full, whatever the budget.
+    for at, shown in in_order(estimates.estimate(job.sheet, job.found, budget: 0)) {
+      figures = outcomes.map(outcome => outcome[at]).sorted()
+      expect shown == Interval { low: figures[0], high: figures[figures.size - 1] }
+    }
+  }
+}
