@@ -73,7 +73,9 @@ the plan, or it needs a length or a height that's unknown, or a length that's li
 with no correction. Whatever has no height is named after the total.
 
 While there's a gap, a figure runs from the least to the most that it comes to with the corrections
-that are offered. With several gaps, it's worked out for every combination that closes.
+that are offered. With several gaps, it's worked out for every combination that closes. If
+there are too many for a few seconds' work, the range is wider, and allows each length the tolerance
+either way. With more than twelve rooms, or more than two turns in doubt, every figure is then `?`.
 
 ## When a sheet closes
 

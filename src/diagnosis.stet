@@ -112,7 +112,7 @@ spec fn Inquiry.adds(self, newcomers: [Size], earlier: Inquiry) -> Bool {
 }
 
 // An ordinary job has up to this many rooms, and mustn't reach the limit on the search.
-const ordinary_rooms = 12
+pub const ordinary_rooms = 12
 
 // This lasts ten seconds to a minute. The hardest of 2,600 made-up ordinary jobs took half of it,
 // so a sheet of their size gets four times as much.

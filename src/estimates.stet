@@ -1,6 +1,6 @@
 // The quantities for a diagnosed sheet, as far as they can be relied on.
-import ./diagnosis { Diagnosis, Gap }
-import ./layout
+import ./diagnosis { Diagnosis, Gap, ordinary_rooms }
+import ./layout { Latitude }
 import ./quantities { Quantities, Sizes }
 import ./search { Correction }
 import ./sheets { Sheet }
@@ -8,47 +8,48 @@ import ./sheets { Sheet }
 // Like the search's budget, this counts the measurements that are laid out. It lasts a few seconds.
 const usual_budget = 5_000_000
 
+// An ordinary job has up to this many slips.
+const ordinary_slips = 2
+
 // Each figure covers what it comes to with any one correction for each gap, if those close.
 pub fn estimate(sheet: Sheet, diagnosis: Diagnosis, budget: Int = usual_budget) -> Quantities {
-  var found = quantities.tally(sheet, trusted_sizes(sheet, diagnosis))
-  gaps = diagnosis.gaps
-  if not can_try_all(sheet, gaps, budget) { return quantities.all_unknown(sheet) }
-  found = widened(found, sheet, diagnosis.rooms, gaps, [])
-
-  // The search can miss a combination that lets the misfits in, and they may move the other rooms.
-  if diagnosis.misfits.is_empty() {
-    found
+  planned = quantities.tally(sheet, trusted_sizes(sheet, diagnosis))
+  if can_try_all(sheet, diagnosis.gaps, budget) {
+    over_combinations(planned, sheet, diagnosis)
   } else {
-    widened(found, sheet, sheet.all_rooms(), gaps, [])
+    over_extremes(planned, sheet, diagnosis)
   }
 }
 
 // The search has laid out each correction once already, so that much is always affordable.
 fn can_try_all(sheet: Sheet, gaps: [Gap], budget: Int) -> Bool {
   most = max(budget / sheet.measurements.size, gaps.sum(gap => gap.corrections.size))
-  var combinations = 1
+  var count = 1
   for gap in gaps {
-    combinations *= gap.corrections.size
-    if combinations > most { return false }
+    count *= gap.corrections.size
+    if count > most { return false }
   }
 
   true
 }
 
-// Takes in each way to add one correction for each of these gaps to those that are chosen.
-fn widened(
-  take found: Quantities,
-  sheet: Sheet,
-  rooms: [Size],
-  gaps: [Gap],
-  chosen: [Correction],
-) -> Quantities {
-  if gaps.is_empty() {
-    return found.joined(quantities_with(chosen, sheet, rooms) else return found)
-  }
+// Returns each way to take one correction for each gap.
+fn combinations(gaps: [Gap]) -> List<List<Correction>> {
+  last = gaps.last() else return [[]]
+  combinations(gaps[..gaps.size - 1])
+    .flat_map(chosen => { last.corrections.map(correction => chosen + [correction]) })
+}
 
-  for correction in gaps[0].corrections {
-    found = widened(found, sheet, rooms, gaps[1..], chosen + [correction])
+fn over_combinations(take found: Quantities, sheet: Sheet, diagnosis: Diagnosis) -> Quantities {
+  for chosen in combinations(diagnosis.gaps) {
+    if quantities_with(chosen, sheet, diagnosis.rooms) is some(more) { found = found.joined(more) }
+
+    // The search can miss a combination that lets the misfits in, and they may move the other
+    // rooms.
+    if not diagnosis.misfits.is_empty()
+        and quantities_with(chosen, sheet, sheet.all_rooms()) is some(more) {
+      found = found.joined(more)
+    }
   }
 
   found
@@ -59,6 +60,37 @@ fn widened(
 fn quantities_with(corrections: [Correction], sheet: Sheet, rooms: [Size]) -> Quantities? {
   plan = layout.lay_out(sheet, search.corrected(sheet, corrections), rooms) catch _ { return none }
   quantities.tally(sheet, quantities.sizes_on(plan, sheet))
+}
+
+// This gives wider ranges, but only has to combine the corrections to turns.
+fn over_extremes(take found: Quantities, sheet: Sheet, diagnosis: Diagnosis) -> Quantities {
+  turning = diagnosis.gaps.filter(gap => gap.corrections[0] is :turn(_))
+  is_ordinary = sheet.rooms.size <= ordinary_rooms
+    and turning.count(gap => gap.corrections.size > 1) <= ordinary_slips
+  if not is_ordinary { return quantities.all_unknown(sheet) }
+
+  latitudes = List.filled_by(sheet.measurements.size, at => latitude(at, sheet, diagnosis.gaps))
+  for turns in combinations(turning) {
+    readings = search.corrected(sheet, turns)
+    sizes = layout.extremes(sheet, readings, diagnosis.rooms, latitudes, diagnosis.plan.lengths)
+      else continue
+    found = found.joined(quantities.tally(sheet, sizes))
+  }
+
+  found
+}
+
+// A length may stay as it's written, unless some gap has no correction but to it.
+fn latitude(at: Size, sheet: Sheet, gaps: [Gap]) -> Latitude? {
+  var values = gaps.flat_map(gap => gap.corrections).filter_map(correction => {
+    if correction is :length(same, value, _) and same == at { value } else { none }
+  })
+
+  if not gaps.any(gap => gap.corrections.all(correction => correction.entry() == :length(at))) {
+    values.push(try sheet.measurements[at].value)
+  }
+
+  Latitude { low: try values.min(), high: try values.max() }
 }
 
 // The sizes on the plan, but for each length that's listed to measure again with no correction, and

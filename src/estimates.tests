@@ -5,9 +5,9 @@ import ./report
 const square = "400r 300r 400r 300r"
 
 // Returns the lines of the section, from the first room's on.
-fn lines_for(text: Str) -> List<Text> {
+fn lines_for(text: Str, budget: Int = usual_budget) -> List<Text> {
   sheet = reader.parse(text)
-  section = report.quantities_section(sheet, estimate(sheet, diagnosis.diagnose(sheet)))
+  section = report.quantities_section(sheet, estimate(sheet, diagnosis.diagnose(sheet), budget))
   section.lines()[2..].map(line => Text(line))
 }
 
@@ -122,4 +122,39 @@ test "a width is unknown if it's filled in from one that's listed with no correc
   // Here it runs past the bath's corner, which a correction to its place would mend.
   wide = room("Hall", "?r 300r ?r 300r", ["door d on B at 20 width 180 thickness 10"])
   expect lines_for(wide + bath)[1] == "Bath: floor 12.00 m², skirting ?, walls ?"
+}
+
+// Each of these rooms has five corrections.
+fn slipped_rooms(count: Int) -> Text {
+  List.filled_by(count, at => room("R{at}", "412r 305r 421r 305r")).join("")
+}
+
+test "several gaps give just the range of their combinations, if those can all be tried" {
+  expect lines_for(slipped_rooms(3))[2..4] == [
+    "R2: floor 12.54 to 12.84 m², skirting 14.32 to 14.52 m, walls ?",
+    "Total: floor 37.61 to 38.52 m², skirting 42.96 to 43.56 m, walls ?",
+  ]
+}
+
+test "with too many combinations, each length is given the tolerance either way" {
+  bath = room("Bath", "?r 300r ?r 300r", ["diagonal A C 500"])
+  expect lines_for(slipped_rooms(10) + room("Hall", square) + bath)[9..12] == [
+    "R9: floor 12.42 to 12.99 m², skirting 14.26 to 14.60 m, walls ?",
+    "Hall: floor 11.86 to 12.14 m², skirting 13.92 to 14.08 m, walls ?",
+    "Bath: floor 11.80 to 12.20 m², skirting 13.88 to 14.12 m, walls ?",
+  ]
+}
+
+test "the wider ranges cover each way to correct a turn" {
+  // Any of three turns mends this room, and each gives it another shape.
+  text = room("R", "?r ?r 100r 100r 300r 300r") + slipped_rooms(1)
+  expect lines_for(text)[0] == "R: floor 7.00 to 13.00 m², skirting 12.00 to 16.00 m, walls ?"
+  expect lines_for(text, budget: 0)[0]
+    == "R: floor 6.80 to 13.24 m², skirting 11.84 to 16.16 m, walls ?"
+}
+
+test "a sheet that's beyond an ordinary job gets no figures if it has too many combinations" {
+  turns = List.filled_by(3, at => room("T{at}", "?r ?r 100r 100r 300r 300r")).join("")
+  expect lines_for(each(turns, slipped_rooms(13)), budget: 0)[0]
+    .ends_with(": floor ?, skirting ?, walls ?")
 }

@@ -40,6 +40,11 @@ pub fn Interval.times(self, factor: i128) -> Interval {
   Interval { low: min(a, b), high: max(a, b) }
 }
 
+pub fn Interval.times_any(self, factor: Interval) -> Interval {
+  (a, b) = (@times(factor.low), @times(factor.high))
+  Interval { low: min(a.low, b.low), high: max(a.high, b.high) }
+}
+
 // What's left when `other` is taken away, which is never below 0.
 pub fn Interval.less(self, other: Interval) -> Interval {
   claim result.low >= 0 and result.high >= 0

@@ -1,14 +1,18 @@
 // Puts rooms together from one set of readings, or finds a fault in them.
 //
 // Each wall is a line in the Ties, under its own number, and each door adds a line for each jamb.
-part diagonals, loops, shares, slides
+part diagonals, extremes, loops, shares, slides
 
+import ./amounts { Amount }
 import ./bearings { Bearing }
 import ./faults { Fault, Problem }
 import ./geometry { Floor, Leg, Point }
+import ./intervals { Interval }
 import ./plans { Piece, PlacedRoom, Plan }
+import ./quantities { Sizes }
 import ./sharing { Rod }
 import ./sheets { Diagonal, Opening, Readings, Sheet, Side }
+import ./spacings { Spacing }
 import ./ties { Ties }
 
 // Measurements are tied in this order, and then shortest first. The one that completes a loop takes

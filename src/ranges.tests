@@ -84,7 +84,18 @@ test "with one correction for each gap written in, each figure is within what wa
   var rng = random.new(seed)
   job = job_of(seed, room_count, slip_count)
   outcomes = job.some_combinations(edit rng).filter_map(chosen => job.figures_with(chosen))
-  check_within(in_order(estimates.estimate(job.sheet, job.found)), outcomes)
+  tried = in_order(estimates.estimate(job.sheet, job.found))
+  check_within(tried, outcomes)
+
+  // With no budget, several gaps get the wider ranges. On an ordinary job, they're still numbers.
+  wider = in_order(estimates.estimate(job.sheet, job.found, budget: 0))
+  check_within(wider, outcomes)
+  for at, figure in tried {
+    narrow = figure else continue
+    expect wider[at] is not none or slip_count > 2
+    wide = wider[at] else continue
+    expect 0 <= wide.low <= narrow.low and narrow.high <= wide.high
+  }
 }
 
 test "with at most one gap, a figure runs from just the least to just the most" (
