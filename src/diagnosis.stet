@@ -36,7 +36,7 @@ spec fn fit_together(corrections: [Correction], sheet: Sheet, rooms: [Size]) -> 
 }
 
 // They're one of those that are offered for each gap.
-spec fn are_offered(corrections: [Correction], gaps: [Gap]) -> Bool {
+pub spec fn are_offered(corrections: [Correction], gaps: [Gap]) -> Bool {
   corrections.size == gaps.size
     and every index, gap in gaps { gap.corrections.has(corrections[index]) }
 }

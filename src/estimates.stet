@@ -1,5 +1,5 @@
 // The quantities for a diagnosed sheet, as far as they can be relied on.
-import ./diagnosis { Diagnosis, Gap, ordinary_rooms }
+import ./diagnosis { Diagnosis, Gap, are_offered, ordinary_rooms }
 import ./layout { Latitude }
 import ./quantities { Quantities, Sizes }
 import ./search { Correction }
@@ -13,6 +13,12 @@ const ordinary_slips = 2
 
 // Each figure covers what it comes to with any one correction for each gap, if those close.
 pub fn estimate(sheet: Sheet, diagnosis: Diagnosis, budget: Int = usual_budget) -> Quantities {
+  claim every chosen: List<Correction> {
+    if can_try_all(sheet, diagnosis.gaps, budget) and are_offered(chosen, diagnosis.gaps) {
+      allows_for(result, chosen, sheet)
+    }
+  }
+
   planned = quantities.tally(sheet, trusted_sizes(sheet, diagnosis))
   if can_try_all(sheet, diagnosis.gaps, budget) {
     over_combinations(planned, sheet, diagnosis)
@@ -35,24 +41,51 @@ fn can_try_all(sheet: Sheet, gaps: [Gap], budget: Int) -> Bool {
 
 // Returns each way to take one correction for each gap.
 fn combinations(gaps: [Gap]) -> List<List<Correction>> {
+  claim every chosen: List<Correction> {
+    if are_offered(chosen, gaps) { result.has(chosen) }
+  }
+
   last = gaps.last() else return [[]]
-  combinations(gaps[..gaps.size - 1])
-    .flat_map(chosen => { last.corrections.map(correction => chosen + [correction]) })
+  count = gaps.size - 1
+  starts = combinations(gaps[..count])
+  all = starts.flat_map(start => last.corrections.map(correction => start + [correction]))
+  prove every chosen: List<Correction> {
+    if are_offered(chosen, gaps) { all.has(chosen) }
+  } by {
+    prove are_offered(chosen[..count], gaps[..count])
+    prove starts.has(chosen[..count]) and last.corrections.has(chosen[count])
+    prove chosen == chosen[..count] + [chosen[count]]
+  }
+
+  all
 }
 
 fn over_combinations(take found: Quantities, sheet: Sheet, diagnosis: Diagnosis) -> Quantities {
-  for chosen in combinations(diagnosis.gaps) {
-    if quantities_with(chosen, sheet, diagnosis.rooms) is some(more) { found = found.joined(more) }
+  claim result.covers(old found)
+  claim every chosen: List<Correction> {
+    if are_offered(chosen, diagnosis.gaps) { allows_for(result, chosen, sheet) }
+  }
 
-    // The search can miss a combination that lets the misfits in, and they may move the other
-    // rooms.
-    if not diagnosis.misfits.is_empty()
-        and quantities_with(chosen, sheet, sheet.all_rooms()) is some(more) {
+  all = combinations(diagnosis.gaps)
+  for at, chosen in all {
+    invariant found.covers(old found)
+      and every done in 0..at { allows_for(found, all[done], sheet) }
+
+    // The search can miss a combination that lets the misfits in, so the whole sheet is tried too.
+    if quantities_with(chosen, sheet, sheet.all_rooms()) is some(more) {
       found = found.joined(more)
     }
+
+    if diagnosis.misfits.is_empty() { continue }
+    if quantities_with(chosen, sheet, diagnosis.rooms) is some(more) { found = found.joined(more) }
   }
 
   found
+}
+
+// If the whole sheet closes with these corrections, its figures are within those that are shown.
+spec fn allows_for(shown: Quantities, corrections: [Correction], sheet: Sheet) -> Bool {
+  if quantities_with(corrections, sheet, sheet.all_rooms()) is some(real) { shown.covers(real) }
 }
 
 // What the rooms come to once the corrections are written into the sheet, or none if they don't

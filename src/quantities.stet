@@ -50,6 +50,10 @@ pub fn sizes_on(plan: Plan, sheet: Sheet) -> Sizes {
 }
 
 pub fn tally(sheet: Sheet, sizes: Sizes) -> Quantities {
+  claim (result.total.floor is none) == any room in result.rooms { room.floor is none }
+  claim (result.total.skirting is none) == any room in result.rooms { room.skirting is none }
+  claim (result.total.walls is none) == any room in result.rooms { room.walls is none }
+
   rooms = List.filled_by(sheet.rooms.size, room => figures_of(room, sheet, sizes))
   sums = Figures {
     floor: total(rooms.map(figures => figures.floor)),

@@ -45,9 +45,12 @@ fn Job.figures_with(self, corrections: [Correction]) -> List<Int>? {
   }
 
   sheet = reader.parse(sketch.sheet(20, @missing))
-  plan = layout.lay_out(sheet, sheet.readings(), sheet.all_rooms()) catch _ { return none }
-  if not plan.needed.is_empty() { return none }
-  sketch.numbers = plan.lengths.map(length => length else panic("nothing is left to measure"))
+
+  // For speed.
+  _ = layout.lay_out(sheet, sheet.readings(), sheet.all_rooms()) catch _ { return none }
+  found = diagnosis.diagnose(sheet)
+  if not found.is_settled() { return none }
+  sketch.numbers = found.plan.lengths.map(length => length else panic("nothing is left to measure"))
   rooms = sketch.rooms.map(room => sketch.figures(room))
   rooms.flat_map(figures => figures)
     + List.filled_by(3, kind => rooms.sum(figures => figures[kind]))
