@@ -53,8 +53,6 @@ fn combinations(gaps: [Gap]) -> List<List<Correction>> {
     if are_offered(chosen, gaps) { all.has(chosen) }
   } by {
     prove are_offered(chosen[..count], gaps[..count])
-    prove starts.has(chosen[..count]) and last.corrections.has(chosen[count])
-    prove chosen == chosen[..count] + [chosen[count]]
   }
 
   all
