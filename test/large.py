@@ -1,6 +1,7 @@
 #!/usr/bin/env python3
 # Runs the built program, $PROGRAM, on a building of 400 rooms with three slips in it.
 import os
+import re
 import subprocess
 import xml.dom.minidom
 
@@ -8,24 +9,25 @@ ACROSS = 20
 widths = [310 + 7 * column for column in range(ACROSS)]
 depths = [280 + 9 * row for row in range(ACROSS)]
 
-lines = []
+lines = ["height 250"]
 for y, depth in enumerate(depths):
     for x, width in enumerate(widths):
         lines.append(f"room R{x}-{y}")
         for name, length in zip("ABCD", [width, depth, width, depth]):
             lines.append(f"wall {name} {length} right")
+        lines.append("window w on A at 10 width 100 height 100")
         if x + 1 < ACROSS:
-            lines.append(f"door e{x}-{y} on B at 50 width 80 thickness 10")
+            lines.append(f"door e{x}-{y} on B at 50 width 80 thickness 10 height 200")
         if x > 0:
             lines.append(f"door e{x - 1}-{y} on D at {depth - 130} width 80")
         if y + 1 < ACROSS:
-            lines.append(f"door s{x}-{y} on C at 60 width 80 thickness 12")
+            lines.append(f"door s{x}-{y} on C at 60 width 80 thickness 12 height 200")
         if y > 0:
             lines.append(f"door s{x}-{y - 1} on A at {width - 140} width 80")
 
 
 def run():
-    command = [os.environ["PROGRAM"], "-", "--svg", "plan.svg"]
+    command = [os.environ["PROGRAM"], "-", "--svg", "plan.svg", "--quantities"]
     return subprocess.run(command, input="\n".join(lines), capture_output=True, encoding="utf-8")
 
 
@@ -40,7 +42,7 @@ assert sound.returncode == 0 and "CHANGED FROM THE SHEET: nothing" in sound.stdo
 
 miscopy("R2-3", 1, "324", "342")
 miscopy("R15-9", 2, "right", "left")
-miscopy("R7-17", 5, "at 50", "at 80")
+miscopy("R7-17", 6, "at 50", "at 80")
 slipped = run()
 assert slipped.returncode == 1, slipped.stderr
 advice = slipped.stdout.split("MEASURE AGAIN")[1]
@@ -48,3 +50,12 @@ for correction in ["342 -> 324 (digits", "left -> right (turn", "80 -> 50, 40, 6
     assert correction in advice, advice
 assert "Not on the plan" not in slipped.stdout
 xml.dom.minidom.parse("plan.svg")
+
+floor = sum(widths) * sum(depths) / 10_000
+around = 2 * ACROSS * (sum(widths) + sum(depths)) / 100
+doors = 4 * ACROSS * (ACROSS - 1) * 0.8
+truth = [floor, around - doors, around * 2.5 - doors * 2 - ACROSS**2]
+assert sound.stdout.endswith("Total: floor {:.2f} m², skirting {:.2f} m, walls {:.2f} m²\n".format(*truth))
+for figure, shown in zip(truth, slipped.stdout.split("Total:")[1].split(",")):
+    ends = [float(number) for number in re.findall(r"[\d.]+", shown)]
+    assert ends[0] <= round(figure, 2) <= ends[-1], shown

@@ -9,7 +9,7 @@ from pathlib import Path
 
 def check(name):
     sheet = (Path(__file__).parent / name).read_text()
-    command = [os.environ["PROGRAM"], "-"]
+    command = [os.environ["PROGRAM"], "-", "--quantities"]
     run = subprocess.run(command, input=sheet, capture_output=True, encoding="utf-8")
     assert run.returncode == 1 and "MEASURE AGAIN" in run.stdout, run.stderr
     assert "too many combinations" not in run.stdout, name

@@ -52,7 +52,7 @@ def taped_building(across, seed, most):
 
 
 def check(sheet, exit_code=1):
-    command = [os.environ["PROGRAM"], "-"]
+    command = [os.environ["PROGRAM"], "-", "--quantities"]
     run = subprocess.run(command, input=sheet, capture_output=True, encoding="utf-8", timeout=SECONDS)
     assert run.returncode == exit_code and "MEASURE AGAIN" in run.stdout, run.stderr
 
