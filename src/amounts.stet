@@ -10,13 +10,12 @@ type Thousandths = Decimal(3)
 
 // `step` is the finest mark on a tape, to which a square root is rounded. `tolerance` is the
 // largest gap that's put down to the tape, unless the sheet sets its own. Quantities are in meters
-// or feet, and `per_length` of the unit make one of those.
-pub table Unit | step: Int | tolerance: Amount | per_length: Int | length_name: Str
-    | area_name: Str {
-  mm     | 1000 | 20_000 | 1000 | "m"  | "m²"
-  cm     | 100  | 2000   | 100  | "m"  | "m²"
-  m      | 1    | 20     | 1    | "m"  | "m²"
-  inches | 125  | 750    | 12   | "ft" | "sq ft"
+// or feet, and `scale` of the unit make one of those.
+pub table Unit | step: Int | tolerance: Amount | scale: Int | length_name: Str | area_name: Str {
+  mm           | 1000      | 20_000            | 1000       | "m"              | "m²"
+  cm           | 100       | 2000              | 100        | "m"              | "m²"
+  m            | 1         | 20                | 1          | "m"              | "m²"
+  inches       | 125       | 750               | 12         | "ft"             | "sq ft"
 }
 
 // Reads digits with at most three decimal places, such as "412" or "4.125".
@@ -35,14 +34,14 @@ pub fn show(length: Int) -> Text { Thousandths.units(length).text().without_trai
 pub fn Unit.show_area(self, area: F64) -> Text { "{@area_number(area)} {@area_name}" }
 
 pub fn Unit.area_number(self, area: F64) -> Text {
-  (area / 1_000_000.0 / F64(@per_length.pow(2))).to_fixed(2)
+  (area / 1_000_000.0 / F64(@scale.pow(2))).to_fixed(2)
 }
 
 pub fn Unit.exact_area_number(self, area: i128) -> Text {
-  two_decimals(area, (1000 * @per_length).pow(2))
+  two_decimals(area, (1000 * @scale).pow(2))
 }
 
-pub fn Unit.length_number(self, length: i128) -> Text { two_decimals(length, 1000 * @per_length) }
+pub fn Unit.length_number(self, length: i128) -> Text { two_decimals(length, 1000 * @scale) }
 
 // Divides, and rounds a half up.
 fn two_decimals(count: i128, divisor: Int) -> Text {
