@@ -6,7 +6,7 @@
 - **Does a figure "need" the lengths that one of its own is filled in from?** Yes. It's `?` if a
   length of its own can't be filled in without one that's listed with no correction.
 - **What's a figure that one of the offered corrections would leave unknown?** It's `?`, though the
-  plan has its room.
+  plan has its room. The wider ranges just leave such a combination out.
 
 ## Rules that must always hold
 1. Nothing that I wrote is drawn differently unless the report tells me, and my sheet is never
@@ -91,3 +91,5 @@
 - If several openings are too tall, the sheet is refused at the first of them.
 - A figure that's halfway between two hundredths is rounded up, except that a floor is rounded just
   as the plan's area is, which may be either way.
+- A range allows only for the corrections that are offered. A turn that's listed with no correction
+  spoils no figure, and a length that is spoils only the figures that need it.

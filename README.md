@@ -1,7 +1,8 @@
 # roomsketch
 
 Assembles tape-measured rooms into a floor plan, fills in the lengths that the others force, and
-finds the miscopied length or wrong turn that would explain each gap.
+finds the miscopied length or wrong turn that would explain each gap. It also works out the
+flooring, skirting and paint to order.
 
     stet release -o out/roomsketch
     out/roomsketch examples/apartment.txt --svg plan.svg
@@ -25,6 +26,7 @@ at its end. Write `?` for any length that you didn't take.
 
     units cm        # or mm, m or inches. The default is cm.
     tolerance 1     # twice the error to blame on the tape. The default is 2 cm or 0.75 inches.
+    height 250
 
     room Hall
       wall A 400 right
@@ -32,7 +34,8 @@ at its end. Write `?` for any length that you didn't take.
       wall C ?   right
       wall D 300 right
       diagonal A C 500
-      door bath on B at 20 width 80 thickness 10
+      door bath on B at 20 width 80 thickness 10 height 200
+      window north on A at 200 width 120 height 140
 
     room Small bath
       wall A 200 right
@@ -68,14 +71,14 @@ at its end. Write `?` for any length that you didn't take.
     No height: Kitchen, window sink (line 17)
 
 Figures use the lengths as drawn. Skirting is the length of a room's walls, less its doors. Walls is
-that length times the room's height, less its doors and windows. A figure is `?` if its room isn't on
-the plan, or it needs a length or a height that's unknown, or a length that's listed to measure again
-with no correction. Whatever has no height is named after the total.
+that length times the room's height, less its doors and windows. A figure is `?` if its room isn't
+on the plan, or it needs a length or a height that's unknown, or a length that's listed to measure
+again with no correction. Whatever has no height is named after the total.
 
 While there's a gap, a figure runs from the least to the most that it comes to with the corrections
-that are offered. With several gaps, it's worked out for every combination that closes. If
-there are too many for a few seconds' work, the range is wider, and allows each length the tolerance
-either way. With more than twelve rooms, or more than two turns in doubt, every figure is then `?`.
+that are offered. With several gaps, it's worked out for every combination that closes. If there are
+too many for a few seconds' work, the range is wider, and allows each length the tolerance either
+way. With more than twelve rooms, or more than two turns in doubt, every figure is then `?`.
 
 ## When a sheet closes
 
@@ -122,15 +125,19 @@ Proved, for every sheet on which the program finishes:
 - No length on the plan is further than the tolerance from what you wrote, or from its correction.
   That sharing moves a length by only half as much is only tested, and so is that a diagonal's
   length on the plan is the distance between its corners.
-- No two doors in one wall overlap by more than the tolerance, if the plan has their places and
-  widths. Reading which wall a door is in is only tested.
+- No two doors or windows in one wall overlap by more than the tolerance, if the plan has their
+  places and widths. Reading which wall each is in is only tested.
 - For each correction that's offered, there's such a plan that has it, its room, and one of those
   that are offered for each other gap. That plan leaves off only the rooms listed as having no
   correction, and those with a wall whose length it doesn't know. The plan that you get has each
   gap's first correction.
+- If the combinations are few enough to try them all, and the whole sheet closes with one offered
+  correction for each gap, each figure for that plan lies within its range, unless that's `?`. A
+  total is `?` just if a room's figure is. Working out a plan's figures, printing them, and that
+  a rewritten sheet gets that same plan are only tested.
 
 Parts of those hold because they're checked on every run: a plan is refused if two floors or two
-doors overlap, a correction is dropped if its room isn't on its plan, and the program stops if a
+openings overlap, a correction is dropped if its room isn't on its plan, and the program stops if a
 corrected turn or length is missing from it. None of them says that a sheet ever closes, that a
 correction is ever found, or that a room is left off only for good reason.
 
@@ -150,9 +157,13 @@ lengths and up to two slips:
 - A sheet whose errors add up to no more than the tolerance isn't called wrong.
 - What's filled in on such a sheet is within the tolerance of the truth, or within five tolerances
   for each diagonal on the sheet. A diagonal that runs too nearly along a wall fills in nothing.
+- With one offered correction for each gap written into the sheet, and nothing left to measure, a
+  separate judge's figures lie within the ranges, and within the wider ones too. With one gap, they
+  reach both ends. With up to two slips, the wider ranges turn no figure into `?`.
+- A window gets the same report as a door that leads outside.
 - The report and the picture show the plan. The tests read both back, and compare them with the
   sheet, the judge and each other.
 
-The sheet's format, the report's wording and sheets with more slips are tested by examples. That the
-program never crashes or hangs is only tested, on damaged sheets and three with many gaps. So is
-that it never overwrites the sheet.
+The sheet's format, the report's wording, which figures are `?`, and sheets with more slips are
+tested by examples. That the program never crashes or hangs is only tested, on damaged sheets and
+three with many gaps. So is that it never overwrites the sheet.
