@@ -1,12 +1,11 @@
 # Notes
 
 ## Open questions about the spec
-- **Is a door with no height named once, or for each of its rooms?** Once, at its first line, since
-  one height would serve both.
-- **Does a figure "need" the lengths that one of its own is filled in from?** Yes. It's `?` if a
-  length of its own can't be filled in without one that's listed with no correction.
-- **What's a figure that one of the offered corrections would leave unknown?** It's `?`, though the
-  plan has its room. The wider ranges just leave such a combination out.
+- **How is a sixteenth printed?** Exactly, with four decimals, as in 149.0625, since rounding it
+  would break rules 1 and 6. But rule 11 still refuses four decimals on a sheet, so that's written
+  back as `149-1/16`. Sixteenths mixed with decimals can force a length that no form writes exactly.
+- **Whose digits does a slip change?** Those that were copied down. So `21'5` for `12'5` is reported
+  as "257 -> 149 (digits swapped)", and `16'2` for it, which is 194, is just "misread".
 
 ## Rules that must always hold
 1. Nothing that I wrote is drawn differently unless the report tells me, and my sheet is never
@@ -29,6 +28,9 @@
 10. If I write one offered correction for each gap into my sheet, and nothing is then left to
     measure, each figure lies within the range that I was shown, or is the single number that I was
     shown.
+11. A length that isn't in one of the forms that README.md gives is refused, and never guessed at.
+12. A sheet that has only plain decimals gets the answer that it got before feet and fractions could
+    be written.
 
 ## Other rules that a user would notice
 - If no gap is over the tolerance, each is taken up by the room's longest wall on that axis, or in a
@@ -40,8 +42,9 @@
 - The gaps are also shared if the longest lengths could take them up, but a diagonal, a door or an
   overlap would then be wrong. The sheet closes if sharing passes the same checks.
 - Sharing isn't steered to make diagonals and doors fit, so they can still make a right sheet wrong.
-- Lengths have three decimals. So with a tolerance such as 0.005 m, sharing moves them by 0.002 at
-  most if that's enough. If it takes 0.0025, rule 6 comes first, and some move by 0.003.
+- Half of the tolerance is rounded to three decimals, unless the tolerance itself has four. So with
+  0.005 m, sharing moves lengths by 0.002 at most if that's enough. If it takes 0.0025, rule 6 comes
+  first, and some move by 0.003.
 - Every correction that closes the plan fits equally well, and all are shown, closest first. Misread
   lengths come after the slips that have a name, unless the plan uses one.
 - A misread length is what the written numbers force, with no gap shared. Where several loops give
@@ -93,3 +96,12 @@
   as the plan's area is, which may be either way.
 - A range allows only for the corrections that are offered. A turn that's listed with no correction
   spoils no figure, and a length that is spoils only the figures that need it.
+- A door with no height is named once, at its first line, since one height would serve both rooms.
+- A figure is `?` if a length of its own can't be filled in without one that's listed with no
+  correction.
+- A figure is `?` if one of the offered corrections would leave it unknown, though the plan has its
+  room. The wider ranges just leave such a combination out.
+- Any number in a length may have leading zeros, as in `12'05`.
+- A sheet with no `units` line is metric, so feet, fractions and `"` are refused in it.
+- In a length with feet, a wrong decimal point is looked for only in its inches. It isn't looked for
+  in a length with a fraction. A `'` that's left out or mistaken for `"` is just "misread".
