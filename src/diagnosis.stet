@@ -515,7 +515,7 @@ fn could_be_behind(
   lengths = layout.forced_lengths(sheet, rest, rooms) catch _ { return false }
   forced = lengths[at] else return false
   for halves in -left.suspects.size..=left.suspects.size {
-    rest.lengths[at] = Amount.of(forced + halves * sheet.tolerance / 2) else continue
+    rest.lengths[at] = Amount.of(forced + sheet.tolerance_halves(halves)) else continue
     if fault_in(sheet, rooms, rest) is none { return true }
   }
 

@@ -47,7 +47,7 @@ fn Frame.spacing(self, latitudes: [Latitude?], known: [Int?]) -> Spacing {
     }
 
     if span.kind is not :offset and known[span.measurement] is not none {
-      spacing.limit(to, from, -1)
+      spacing.limit(to, from, -thousandth)
     }
   }
 
@@ -71,14 +71,20 @@ fn Frame.spacing(self, latitudes: [Latitude?], known: [Int?]) -> Spacing {
 // Narrows one side of a right triangle, given the limits on the other and on the hypotenuse.
 fn narrow(edit spacing: Spacing, run: Run, other: Run, shortest: Int, longest: Int) {
   (low, high) = spacing.between(other.from, other.to) else panic("the hypotenuse limits it")
-  most = (longest.pow(2) - max(max(low, -high), 0).pow(2)).isqrt()
-  least = max(shortest.pow(2) - max(-low, high).pow(2), 0).isqrt()
+  most = third_side(longest, max(max(low, -high), 0))
+  least = third_side(shortest, max(-low, high))
   spacing.confine(run.from, run.to, -most, most)
 
   // Its least size only helps if it can't be that long in one of its two directions.
   (back, forth) = spacing.between(run.from, run.to) else panic("it has just been confined")
   if back > -least { spacing.limit(run.to, run.from, -least) }
   if forth < least { spacing.limit(run.from, run.to, -least) }
+}
+
+// This works in whole thousandths, whose squares fit in an Int. The limits on a hypotenuse have
+// half a step to spare, which is more than that loses.
+fn third_side(hypotenuse: Int, side: Int) -> Int {
+  thousandth * max((hypotenuse / thousandth).pow(2) - (side / thousandth).pow(2), 0).isqrt()
 }
 
 // Each wall that's parallel to a base wall adds or removes the strip between itself and that wall.

@@ -14,3 +14,8 @@ pub fn room(name: Str, walls: Str, extras: [Str] = []) -> Text {
 }
 
 pub fn wall_name(index: Int) -> Text { "{Char(u8('A' + index))}" }
+
+// A length as the program counts it.
+pub fn units(length: F64) -> Int {
+  (length * 2000.0).round().to_int() else panic("it's a length")
+}

@@ -3,7 +3,7 @@
 // Each wall is a line in the Ties, under its own number, and each door adds a line for each jamb.
 part diagonals, extremes, loops, shares, slides
 
-import ./amounts { Amount }
+import ./amounts { Amount, thousandth }
 import ./bearings { Bearing }
 import ./faults { Fault, Problem }
 import ./geometry { Floor, Leg, Point }

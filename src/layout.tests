@@ -1,10 +1,16 @@
 import ./amounts
-import ./helpers { room }
+import ./helpers { room, units }
 import ./reader
 
 fn plan_of(text: Str) -> Plan {
   sheet = reader.parse(text)
   lay_out(sheet, sheet.readings(), sheet.all_rooms())
+}
+
+// The sheet's problem, and its suspects.
+fn blame(text: Str) -> (Problem, List<Size>) {
+  _ = plan_of(text) catch Fault(fault) { return (fault.problem, fault.suspects) }
+  panic("the sheet closes")
 }
 
 fn lengths_of(text: Str) -> Text {
@@ -13,22 +19,15 @@ fn lengths_of(text: Str) -> Text {
 
 test "a gap within the tolerance goes to the longest wall, and a larger one is a fault" {
   expect lengths_of(room("R", "402r 300r 400r 300r")) == "400 300 400 300"
-  expect plan_of(room("R", "402.1r 300r 400r 300r")) fails Fault {
-    problem: :gap(0, 402_100, 400_000),
-    suspects: [0, 2],
-    ..,
-  }
+  expect blame(room("R", "402.1r 300r 400r 300r")) == (:gap(0, units(402.1), units(400.0)), [0, 2])
 }
 
 test "a larger gap is shared by the lengths of its loop, and by no others" {
   door = "door d on A at 20 width 80"
   expect lengths_of(room("R", "466r 540r 309r 140l 154r 400r", [door]))
     == "465 540 310 140 155 400 20 80"
-  expect plan_of(room("R", "466.1r 540r 309r 140l 154r 400r")) fails Fault {
-    problem: :gap(0, 466_100, 463_000),
-    suspects: [0, 2, 4],
-    ..,
-  }
+  expect blame(room("R", "466.1r 540r 309r 140l 154r 400r"))
+    == (:gap(0, units(466.1), units(463.0)), [0, 2, 4])
 }
 
 test "half of an odd tolerance is rounded up only if the loop needs that" {
@@ -59,11 +58,7 @@ test "one missing wall on each axis is forced, and two aren't" {
 }
 
 test "a wall can't be forced to run backward, or through another" {
-  expect plan_of(room("R", "400r 200r 450l 300r ?r 500r")) fails Fault {
-    problem: :too_short(4, -50_000),
-    suspects: [0, 2],
-    ..,
-  }
+  expect blame(room("R", "400r 200r 450l 300r ?r 500r")) == (:too_short(4, units(-50.0)), [0, 2])
 
   expect plan_of(room("R", "900r 600r 300r 700l 300l 700r 300r 600r")) fails Fault {
     problem: :crossing(0, 3),
@@ -81,10 +76,8 @@ test "a missing wall that's too short for the tape to show is no fault, and has 
 
 test "a door has to be on its wall" {
   expect plan_of(room("R", "400r 300r 400r 300r", ["door d on B at 222 width 80"])).has_room(0)
-  expect plan_of(room("R", "400r 300r 400r 300r", ["door d on B at 223 width 80"])) fails Fault {
-    problem: :door_past_corner(0, 1, 3000),
-    ..,
-  }
+  expect blame(room("R", "400r 300r 400r 300r", ["door d on B at 223 width 80"])).0
+    == :door_past_corner(0, 1, units(3.0))
 }
 
 fn hall_with_doors(first: Str, second: Str) -> Text {
@@ -94,16 +87,11 @@ fn hall_with_doors(first: Str, second: Str) -> Text {
 test "two doors in one wall may overlap by the tolerance, and no more" {
   expect lengths_of(hall_with_doors("30 width 90", "118 width 80"))
     == "400 300 400 300 30 90 118 80"
-  expect plan_of(hall_with_doors("30 width 90", "117.9 width 80")) fails Fault {
-    problem: :doors_overlap(0, 1, 0, 2100),
-    suspects: [4, 5, 6, 7],
-    ..,
-  }
+  expect blame(hall_with_doors("30 width 90", "117.9 width 80"))
+    == (:doors_overlap(0, 1, 0, units(2.1)), [4, 5, 6, 7])
 
-  expect plan_of(hall_with_doors("50 width 60", "30 width 90")) fails Fault {
-    problem: :doors_overlap(0, 1, 0, 60_000),
-    ..,
-  }
+  expect blame(hall_with_doors("50 width 60", "30 width 90")).0
+    == :doors_overlap(0, 1, 0, units(60.0))
 }
 
 test "a door whose place or width isn't known isn't compared" {
@@ -124,17 +112,14 @@ test "doors place a room, and force what's missing around their loop" {
   expect lengths_of(text) == "400 300 400 300 20 80 10 200 70 10 200 350 200 350 210 80 40 70"
   [hall, bath] = plan_of(text).rooms else panic("both rooms are placed")
   expect hall.piece == bath.piece
-  expect bath.floor.points[0].x - hall.floor.points[0].x == 410_000
-  expect bath.floor.points[0].y - hall.floor.points[0].y == -40_000
+  expect bath.floor.points[0].x - hall.floor.points[0].x == units(410.0)
+  expect bath.floor.points[0].y - hall.floor.points[0].y == -units(40.0)
 }
 
 test "two doors that don't line up blame the measurements between them" {
   doors = ["door d on D at 210 width 80", "door e on D at 50 width 70"]
-  expect plan_of(hall_and_bath("200r 350r 200r 350r", doors)) fails Fault {
-    problem: :gap(14, 210_000, 220_000),
-    suspects: [4, 5, 7, 8, 14, 16],
-    ..,
-  }
+  expect blame(hall_and_bath("200r 350r 200r 350r", doors))
+    == (:gap(14, units(210.0), units(220.0)), [4, 5, 7, 8, 14, 16])
 }
 
 // The bath is in the notch of an L-shaped hall, and touches the hall's wall C if `offset` is 70.
@@ -156,10 +141,8 @@ test "rooms that nothing joins are separate pieces" {
 test "a diagonal checks a room" {
   expect lengths_of(room("R", "400r 300r 400r 300r", ["diagonal A C 502"])) == "400 300 400 300 500"
   expect lengths_of(room("R", "400r 100r 400r 100r", ["diagonal B D ?"])) == "400 100 400 100 412.3"
-  expect plan_of(room("R", "400r 300r 400r 300r", ["diagonal A C 503"])) fails Fault {
-    problem: :gap(4, 503_000, 500_000),
-    ..,
-  }
+  expect blame(room("R", "400r 300r 400r 300r", ["diagonal A C 503"])).0
+    == :gap(4, units(503.0), units(500.0))
 }
 
 test "a diagonal forces two opposite walls" {
@@ -217,14 +200,14 @@ test "a triangle magnifies the error in a side that another has filled in" {
   // The first diagonal makes wall A 300, and the second then makes wall H about 100.
   diagonals = ["diagonal A C 500", "diagonal H B 316.2"]
   walls = "400r ?r ?l 100r ?r 250l ?r"
-  expect plan_of(room("R", "300r {walls}", diagonals)).lengths[7] == 99_900
+  expect plan_of(room("R", "300r {walls}", diagonals)).lengths[7] == units(99.9)
   chained = plan_of(room("R", "?r {walls}", diagonals))
-  expect chained.lengths[0] == 300_000 and chained.lengths[7] is none
+  expect chained.lengths[0] == units(300.0) and chained.lengths[7] is none
 }
 
 test "the shortest loop of trusted measurements limits what a length can be" {
   sheet = reader.parse(room("R", "400r 200r 158l 300r 215r 500r", ["door d on A at 20 width 80"]))
   loops = Loops.new(sheet, sheet.readings(), [0], Set.of([Size(1)]))
-  expect loops.estimate(2) == Estimate { length: 185_000, play: 6000 }
+  expect loops.estimate(2) == Estimate { length: units(185.0), play: units(6.0) }
   expect loops.estimate(each(3, 6)) is none
 }

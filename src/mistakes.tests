@@ -22,10 +22,10 @@ pub fn lookalikes(notation: Notation, number: Int) -> List<Int> {
   var found = spellings.filter(spelling => is_natural(spelling)).filter_map(one => read_number(one))
   for factor in [10, 100, 1000] {
     found.push(number * factor)
-    if number % factor == 0 { found.push(number / factor) }
+    if number % (2 * factor) == 0 { found.push(number / factor) }
   }
 
-  Set.of(found).keys().filter(other => other != number and other < 1_000_000_000)
+  Set.of(found).keys().filter(other => other != number and other < 2_000_000_000)
 }
 
 fn is_natural(spelling: Str) -> Bool {

@@ -24,16 +24,17 @@ pub data SketchRoom {
   height: Int? = none,
 }
 
-// `mark` is the finest mark on the tape, in thousandths of the unit.
+// `mark` is the finest mark on the tape, in half-thousandths of the unit.
 pub table Notation | mark: Int | decimals: Int {
-  mm               | 1000      | 0
-  cm               | 100       | 1
-  m                | 1         | 3
-  inches           | 125       | 3
+  mm               | 2000      | 0
+  cm               | 200       | 1
+  m                | 2         | 3
+  inches           | 250       | 3
 }
 
-// `numbers` and `turns` are in the order of the sheet. A number counts thousandths of the unit. A
-// right turn is 1, and a left one is -1. A door whose offset is `unplaced` may overlap others.
+// `numbers` and `turns` are in the order of the sheet. A number counts half-thousandths of the
+// unit. A right turn is 1, and a left one is -1. A door whose offset is `unplaced` may overlap
+// others.
 pub data Sketch {
   notation: Notation,
   numbers: List<Int> = [],
@@ -43,13 +44,16 @@ pub data Sketch {
   ceiling: Int? = none,
 }
 
-pub fn Notation.write(self, number: Int) -> Text {
+pub fn Notation.write(self, length: Int) -> Text {
+  require length % 2 == 0
+
+  number = length / 2
   fraction = (number % 1000).zero_pad(3)
   decimals = if number % 10.pow(3 - @decimals) == 0 { @decimals } else { 3 }
   if decimals == 0 { "{number / 1000}" } else { "{number / 1000}.{fraction[..decimals]}" }
 }
 
-pub fn read_number(written: Str) -> Int? { (try written.to_float() * 1000.0).round().to_int() }
+pub fn read_number(written: Str) -> Int? { (try written.to_float() * 2000.0).round().to_int() }
 
 pub fn Sketch.with_number(self, at: Int, number: Int) -> Sketch {
   var changed = copy self

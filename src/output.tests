@@ -82,7 +82,7 @@ fn Run.printed_rooms(self) -> List<Printed> {
   for paragraph in between(@report, "PLAN", "CHANGED").split_text("\n\n") {
     if paragraph.starts_with("Piece") { piece += 1 }
     if not paragraph.starts_with("R") { continue }
-    room = number(between(paragraph, "R", ":")) / 1000
+    room = number(between(paragraph, "R", ":")) / 2000
     var at = Spot {
       x: number(between(paragraph, " at ", " ")),
       y: number(between(paragraph, "east, ", " ")),
@@ -162,7 +162,7 @@ fn area(sketch: Sketch, corners: [Spot]) -> F64 {
     twice += corners[at - 1].x * corners[at].y - corners[at].x * corners[at - 1].y
   }
 
-  side = if sketch.notation is :inches { 12_000 } else { 1000 * sketch.notation.mark }
+  side = if sketch.notation is :inches { 24_000 } else { 1000 * sketch.notation.mark }
   F64(twice.abs()) / F64(2 * side * side)
 }
 
@@ -176,7 +176,7 @@ test "the printed rooms close, and are where the judge puts them" (
   var copied = copy output.sketch, is_complete = rooms.size == room_count
   for printed in rooms {
     expect printed.corners.first() == printed.corners.last()
-    expect (F64(number(printed.area.cut(' ').0)) / 1000.0 - area(copied, printed.corners)).abs()
+    expect (F64(number(printed.area.cut(' ').0)) / 2000.0 - area(copied, printed.corners)).abs()
       < 0.0051
     for at, row in printed.rows {
       if row[1] == "?" { is_complete = false } else { copied.numbers[at] = number(row[1]) }
@@ -303,7 +303,7 @@ test "the same holds where two corrections elsewhere would make up for the mista
   check_mistake_is_listed(4596, 5)
 }
 
-// The corners of each polygon that has this color, in thousandths of a pixel.
+// The corners of each polygon that has this color, in half-thousandths of a pixel.
 fn polygons(picture: Str, color: Str) -> List<List<Spot>> {
   picture.lines()
     .filter(line => line.starts_with("<polygon") and line.contains(color))
@@ -319,7 +319,7 @@ fn polygons(picture: Str, color: Str) -> List<List<Spot>> {
 fn shows(polygon: [Spot], from: Spot, corners: [Spot], origin: Spot, scale: F64) -> Bool {
   polygon.size == corners.size and List.filled_by(corners.size, at => at).all(at => {
     (drawn, real) = (polygon[at].plus(from, -1), corners[at].plus(origin, -1))
-    (F64(drawn.x) - F64(real.x) * scale).hypot(F64(drawn.y) - F64(real.y) * scale) < 500.0
+    (F64(drawn.x) - F64(real.x) * scale).hypot(F64(drawn.y) - F64(real.y) * scale) < 1000.0
   })
 }
 

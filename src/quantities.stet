@@ -3,7 +3,7 @@ import ./intervals { Interval, covers, exactly, hull, total }
 import ./plans { Plan }
 import ./sheets { Opening, Sheet }
 
-// These count thousandths of the sheet's unit, or their squares. One that's unknown is none.
+// These are lengths, or products of two lengths. One that's unknown is none.
 pub data Figures { floor: Interval?, skirting: Interval?, walls: Interval? }
 
 pub data Quantities { rooms: List<Figures>, total: Figures }

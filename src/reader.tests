@@ -1,3 +1,5 @@
+import ./helpers { units }
+
 const two_rooms = """
   units m  # as on the tape
   room Front hall
@@ -13,7 +15,7 @@ const two_rooms = """
 
 test "reads rooms, walls, diagonals and doors" {
   sheet = parse(two_rooms)
-  expect sheet.unit == :m and sheet.tolerance == 20
+  expect sheet.unit == :m and sheet.tolerance == units(0.02)
   expect sheet.rooms.map(room => room.name) == ["Front hall", "Bath"]
   expect sheet.walls.map(wall => (wall.previous, wall.next)) == [(1, 1), (0, 0), (2, 2)]
   expect sheet.walls.map(wall => wall.turn.name).join(" ") == "right left right"
@@ -25,13 +27,13 @@ test "reads rooms, walls, diagonals and doors" {
     label: "thickness at door hall",
     line: 6,
     written: "0.12",
-    value: 120,
+    value: units(0.12),
   }
 }
 
 test "a tolerance is in the sheet's units, whichever comes first" {
   top = each("units mm\ntolerance 5", "tolerance 5\nunits mm")
-  expect parse("{top}\nroom R\nwall A 1 left").tolerance == 5000
+  expect parse("{top}\nroom R\nwall A 1 left").tolerance == units(5.0)
 }
 
 fn refusal(text: Str) -> Text {
@@ -83,7 +85,7 @@ test "a room has its own height, or else the ceiling's" {
   wall = "wall A 1 left\n"
   sheet =
     parse("height 2.5\nunits m\nroom R\n{wall}height 3\nroom S\n{wall}room T\nheight ?\n{wall}")
-  expect sheet.rooms.map(room => room.height else 0) == [3000, 2500, 0]
+  expect sheet.rooms.map(room => room.height else 0) == [units(3.0), units(2.5), 0]
   expect sheet.measurements.size == 3
   expect parse("{each("", "height ?\n")}room R\n{wall}").rooms[0].height is none
 }
@@ -96,7 +98,7 @@ fn hall_and_loft(hall_end: Str, loft_end: Str) -> Text {
 
 fn door_heights(hall_end: Str, loft_end: Str) -> List<Int> {
   door = parse(hall_and_loft(hall_end, loft_end)).doors[0]
-  door.sides().map(side => (door.height_source(side).height else 0) / 1000)
+  door.sides().map(side => (door.height_source(side).height else 0) / units(1.0))
 }
 
 test "a door's known height serves both its rooms, unless each gives one" {

@@ -1,4 +1,4 @@
-import ./helpers { room }
+import ./helpers { room, units }
 import ./reader
 
 // Returns the report from this heading on.
@@ -112,7 +112,7 @@ test "a gap isn't described with a correction that the plan doesn't use" {
 
 test "a length that isn't the sheet's is said to be corrected" {
   sheet = reader.parse(room("R", "412r 300r 421r 300r"))
-  expect describe(sheet, :gap(0, 421_000, 400_000))
+  expect describe(sheet, :gap(0, units(421.0), units(400.0)))
     == "R, wall A (line 2) is 421 once corrected, but the rest make it 400: a gap of 21."
 }
 

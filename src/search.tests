@@ -1,8 +1,8 @@
-import ./helpers { room }
+import ./helpers { room, units }
 import ./reader
 
 fn set(measurement: Size, length: Amount) -> Candidate {
-  :exact(:length(measurement, length * 1000, :wrong_digit))
+  :exact(:length(measurement, units(F64(length)), :wrong_digit))
 }
 
 // Returns the corrections that fit, and how many combinations failed on the way.
@@ -15,7 +15,7 @@ fn outcome(text: Str, take options: List<List<Candidate>>) -> (List<Correction>?
 
 test "a blank takes the value that the other measurements force" {
   expect outcome(room("R", "437r 300r 400r 300r"), [[:blank(1), :blank(0)]]).0
-    == some([Correction.length(0, 400_000, :misread)])
+    == some([Correction.length(0, units(400.0), :misread)])
 }
 
 test "a correction has to leave its room with a definite shape" {
@@ -42,7 +42,7 @@ test "a change to a rival is tried, as well as one to a suspect" {
   hall = room("Hall", "400r 200r 180l 300r 220r 500r", ["door d on D at 150 width 80 thickness 10"])
   bath = room("Bath", "200r 300r 200r 300r", ["door d on D at 69 width 80"])
   expect outcome(bath + hall, [[set(3, 301), set(3, 299)]]).0
-    == some([Correction.length(3, 299_000, :wrong_digit)])
+    == some([Correction.length(3, units(299.0), :wrong_digit)])
 }
 
 test "changes that are too small to remove a gap aren't tried" {
@@ -50,7 +50,7 @@ test "changes that are too small to remove a gap aren't tried" {
   options: List<List<Candidate>> = [small, [set(1, 301), set(2, 451), set(2, 501)]]
   expect outcome(room("R", "500r 300r 400r 300r"), copy options[..1]) == (none, 1)
   expect outcome(room("R", "500r 300r 400r 300r"), options).0 == some([
-    Correction.length(0, 501_000, :wrong_digit),
-    Correction.length(2, 501_000, :wrong_digit),
+    Correction.length(0, units(501.0), :wrong_digit),
+    Correction.length(2, units(501.0), :wrong_digit),
   ])
 }

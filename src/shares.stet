@@ -2,7 +2,7 @@
 part of layout
 
 // The furthest that sharing can move a length. Half of an odd tolerance is rounded up.
-fn Frame.half_tolerance(self) -> Int { (@sheet.tolerance + 1) / 2 }
+fn Frame.half_tolerance(self) -> Int { @sheet.tolerance - @sheet.tolerance_halves(1) }
 
 // Lays the rooms out again, where the first way has led to a fault.
 fn Frame.assemble_shared(self) -> Plan {
@@ -83,26 +83,27 @@ fn Frame.share_gaps(edit self) {
   @ties = @ties.shifted(shifts)
 }
 
-// Half of an odd tolerance is finer than a length can be. If it takes all of that to close the
+// Half of an odd tolerance is finer than the sheet's grain. If it takes all of that to close the
 // loops, they're closed in halves, and the lines are then rounded.
 fn Frame.shifts(self, spans: [(Span, Int)]) -> List<Int> {
   @shifts_in_parts(spans, 1) catch jam {
-    if @sheet.tolerance % 2 == 0 { fail jam }
-    @shifts_in_parts(spans, 2)
+    if 2 * @half_tolerance() == @sheet.tolerance { fail jam }
+    @shifts_in_parts(spans, 2).map(shift => shift.floor_div(2).round_down(@sheet.grain()))
   }
 }
 
 fn Frame.shifts_in_parts(self, spans: [(Span, Int)], parts: Int) -> List<Int> {
-  play = parts * @sheet.tolerance / 2
+  play = @sheet.tolerance_halves(parts)
   rods = spans.map(((span, given)) => {
     length = @length(span) else panic("each length that's given has been tied")
     (from, to) = if span.sign > 0 { (span.from, span.to) } else { (span.to, span.from) }
-    low = if span.kind is :offset { -play } else { -min(play, parts * (given - 1)) }
+    spare = parts * max(given - @sheet.grain(), 0)
+    low = if span.kind is :offset { -play } else { -min(play, spare) }
     error = parts * (length - given)
     Rod { from, to, error, low, high: play, stiffness: span.kind.stiffness }
   })
 
-  sharing.share(@ties.line_count(), rods).map(shift => shift.floor_div(parts))
+  sharing.share(@ties.line_count(), rods)
 }
 
 // How far the distance between these lines may be from the truth, on a sheet that's right.

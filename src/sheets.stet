@@ -1,6 +1,6 @@
 // What the renovator wrote down. Rooms, walls and measurements refer to each other by their
 // positions in the Sheet's lists.
-import ./amounts { Amount, Unit }
+import ./amounts { Amount, Unit, thousandth }
 
 pub table Turn | quarters: Int {
   left         | -1
@@ -74,6 +74,17 @@ pub fn Door.sides(self) -> List<Side> {
 pub fn Door.height_source(self, side: Side) -> Side {
   if side.height is not none { return side }
   @sides().first_where(other => other.height is not none) else side
+}
+
+// Parts of the tolerance are rounded to a multiple of this, so that sharing gives lengths a fourth
+// decimal only on a sheet that has one.
+pub fn Sheet.grain(self) -> Int {
+  if @tolerance % thousandth == 0 { thousandth } else { 1 }
+}
+
+// This many halves of the tolerance, rounded toward 0.
+pub fn Sheet.tolerance_halves(self, count: Int) -> Int {
+  count * @tolerance / (2 * @grain()) * @grain()
 }
 
 pub fn Sheet.room_of(self, side: Side) -> Size { @walls[side.wall].room }

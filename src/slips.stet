@@ -1,5 +1,5 @@
 // The ways in which a number gets miscopied.
-import ./amounts { Amount }
+import ./amounts { Amount, thousandth }
 import ./sheets { Measurement }
 
 // The likeliest come first. `misread` stands for any other mistake.
@@ -53,7 +53,7 @@ fn spellings(written: Str, value: Amount, slip: Slip) -> List<Text> {
     }
     :moved_point => for factor in [10, 100, 1000] {
       found.push(amounts.show(value * factor))
-      if value % factor == 0 { found.push(amounts.show(value / factor)) }
+      if value % (factor * thousandth) == 0 { found.push(amounts.show(value / factor)) }
     }
     :wrong_digit => for at in positions {
       for digit in 0..=9 { found.push("{written[..at]}{digit}{written[at + 1..]}") }
