@@ -51,7 +51,7 @@ fn entry_name(sheet: Sheet, entry: Entry) -> Text {
 
 fn as_written(sheet: Sheet, entry: Entry) -> Text {
   match entry {
-    :length(measurement) => sheet.measurements[measurement].written
+    :length(measurement) => sheet.measurements[measurement].shown()
     :turn(wall) => sheet.walls[wall].turn.name
   }
 }

@@ -3,6 +3,7 @@
 
 pub const thousandth = 2
 const per_unit = 1000 * thousandth
+const per_foot = 12 * per_unit
 pub const max_amount = 1_000_000 * per_unit - 1
 
 // A length that's below a million, as those on a sheet are.
@@ -20,8 +21,34 @@ pub table Unit | step: Int | tolerance: Amount | scale: Int | length_name: Str |
   inches       | 250       | 1500              | 12         | "ft"             | "sq ft"
 }
 
-// Reads digits with at most three decimal places, such as "412" or "4.125".
+// Reads a length in any form, such as 149.5 or 12'5-1/2". All but a plain decimal are in inches.
 pub fn parse(written: Str) -> Amount? {
+  (before, after) = written.cut('\'')
+  rest = after else return parse_inches(written)
+  feet = try Amount.of(try before.parse_digits(10))
+  inches = if rest.is_empty() { 0 } else { try parse_inches(rest) }
+  if inches >= per_foot { return none }
+  Amount.of(feet * per_foot + inches)
+}
+
+fn parse_inches(written: Str) -> Amount? {
+  number = written.trim_suffix(`"`)
+  if not number.has('/') { return parse_decimal(number) }
+  (whole, after) = number.cut('-')
+  fraction = after else return parse_fraction(number)
+  inches = try Amount.of(try whole.parse_digits(10))
+  Amount.of(inches * per_unit + try parse_fraction(fraction))
+}
+
+fn parse_fraction(written: Str) -> Amount? {
+  (before, after) = written.cut('/')
+  top = try before.parse_digits(10)
+  bottom = try (try after).parse_digits(10)
+  if bottom is 2 | 4 | 8 | 16 and 1 <= top < bottom { top * (per_unit / bottom) } else { none }
+}
+
+// Reads digits with at most three decimal places, such as "412" or "4.125".
+pub fn parse_decimal(written: Str) -> Amount? {
   (whole, fraction) = written.cut('.')
   places = fraction else "0"
   if places.size > 3 { return none }
@@ -29,6 +56,9 @@ pub fn parse(written: Str) -> Amount? {
   thousandths = try Amount.of(try places.parse_digits(10))
   Amount.of(units * per_unit + thousandths * 10.pow(3 - places.size) * thousandth)
 }
+
+// Whether it has feet, a fraction or an inch mark.
+pub fn is_imperial(written: Str) -> Bool { written.bytes.any(byte => byte is '\'' | '/' | '"') }
 
 pub fn show(length: Int) -> Text {
   Printed.units(length * (10_000 / per_unit)).text().without_trailing_zeros()

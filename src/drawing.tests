@@ -27,6 +27,12 @@ test "each length is labeled, and marked if it isn't as written" {
   expect mark_of(picture, "D=300") == :derived
 }
 
+test "feet and fractions are labeled in inches with decimals" {
+  picture = picture_of("units inches\n" + room("R", "12'5-1/16r 9'r ?r 108\"r"))
+  expect mark_of(picture, each("A=149.0625", "B=108", "D=108")) == :measured
+  expect mark_of(picture, "C=149.0625") == :derived
+}
+
 test "a length that stands in the way of a correction is marked" {
   hall = room("Hall", "400r 200r 180l 300r 220r 500r", ["door d on D at 150 width 80 thickness 10"])
   bath = room("Bath", "200r 543r 200r 534r", ["door d on D at 130 width 80"])

@@ -34,6 +34,9 @@ fn apart(spacing: Spacing, from: Size, to: Size) -> Interval? {
 }
 
 fn Frame.spacing(self, latitudes: [Latitude?], known: [Int?]) -> Spacing {
+  // Sixteenths and decimals can differ by less than a thousandth.
+  has_fractions = @sheet.measurements.any(measurement => measurement.written.has('/'))
+  finest = if has_fractions { 1 } else { @sheet.grain() }
   var spacing = Spacing.new(@ties.line_count())
   for span in @spans {
     (from, to) = if span.sign > 0 { (span.from, span.to) } else { (span.to, span.from) }
@@ -47,7 +50,7 @@ fn Frame.spacing(self, latitudes: [Latitude?], known: [Int?]) -> Spacing {
     }
 
     if span.kind is not :offset and known[span.measurement] is not none {
-      spacing.limit(to, from, -thousandth)
+      spacing.limit(to, from, -finest)
     }
   }
 

@@ -37,6 +37,21 @@ test "half of an odd tolerance is rounded up only if the loop needs that" {
   expect plan_of(metric + room("R", "4.008r 5r 3r 1l 1r 4r")) fails Fault { .. }
 }
 
+test "sixteenths add up exactly" {
+  text = "units inches\ntolerance 0\n" + room("R", "10'1/8r 9'r 5'1/16r 4'l 5'1/16r ?r")
+  expect lengths_of(text) == "120.125 108 60.0625 48 60.0625 60"
+}
+
+test "a tolerance of a sixteenth is shared to the last, and no further" {
+  top = "units inches\ntolerance 1/16\n"
+  expect lengths_of(top + room("R", "120.093r 9'r 5'r 4'l 5'r 5'r"))
+    == "120.062 108 60.031 48 60.031 60"
+  expect plan_of(top + room("R", "120.094r 9'r 5'r 4'l 5'r 5'r")) fails Fault { .. }
+
+  // Each of the four walls that run east or west is off by just 1/32.
+  expect plan_of(top + room("R", "10'1/8r 9'r 40r 2'l 40r 2'l 40r 5'r")).has_room(0)
+}
+
 test "sharing shortens no wall to nothing, and doesn't excuse a thickness of 0" {
   expect lengths_of(room("R", "462r 540r 463.9r 140l 0.5r 400r"))
     == "462.901 540 462.9 140 0.001 400"

@@ -639,3 +639,177 @@ test "the range is over the corrections to a door too" with scenarios {
 
     """)
 }
+
+test "feet and inches are reported as inches" with scenarios {
+  sheet = """
+    units inches
+    height 8'
+    room Den
+      wall A 12'6" right
+      wall B 10' right
+      wall C 150 right
+      wall D 120" right
+      door front on A at 1'3-1/2 width 2'6 height 6'8"
+      window bay on C at 3'1/2 width 4' height 3'
+    """
+  check_report(sheet, 0, """
+    PLAN, in inches
+
+    Den: 125.00 sq ft, wall A starts at 0 east, 0 south
+      wall A                   150  east
+      wall B                   120  south
+      wall C                   150  west
+      wall D                   120  north
+      distance to door front  15.5
+      width of door front       30
+      distance to window bay  36.5
+      width of window bay       48
+
+    CHANGED FROM THE SHEET: nothing
+
+    MEASURE AGAIN: nothing
+
+    QUANTITIES
+
+    Den: floor 125.00 sq ft, skirting 42.50 ft, walls 331.33 sq ft
+    Total: floor 125.00 sq ft, skirting 42.50 ft, walls 331.33 sq ft
+
+    """)
+}
+
+test "fractions fill in missing walls" with scenarios {
+  sheet = """
+    units inches
+    room Living
+      wall A 15'4-3/8 right
+      wall B 8'0-1/4" right
+      wall C 5'2.5 right
+      wall D 40-2/4 left
+      wall E ? right
+      wall F ? right
+    """
+  expected = """
+    PLAN, in inches
+
+    Living: 88.96 sq ft, wall A starts at 0 east, 0 south
+      wall A  184.375  east
+      wall B    96.25  south
+      wall C     62.5  west
+      wall D     40.5  north
+      wall E  121.875  west
+      wall F    55.75  north
+
+    CHANGED FROM THE SHEET
+
+      Living, wall E (line 7)  ? -> 121.875  filled in
+      Living, wall F (line 8)  ? -> 55.75    filled in
+
+    MEASURE AGAIN: nothing
+
+    """
+  with_tool(() => {
+    expect run_command("-", input: sheet) == CommandResult { stdout: expected }
+  })
+}
+
+test "the tolerance and the height may have feet and fractions above the units" with scenarios {
+  sheet = """
+    tolerance 1/2
+    height 7'6
+    units inches
+    room Office
+      wall A 12'5-1/2 right
+      wall B 9' right
+      wall C 12'5 right
+      wall D 9'0 right
+    """
+  check_report(sheet, 0, """
+    PLAN, in inches
+
+    Office: 111.75 sq ft, wall A starts at 0 east, 0 south
+      wall A  149  east
+      wall B  108  south
+      wall C  149  west
+      wall D  108  north
+
+    CHANGED FROM THE SHEET
+
+      Office, wall A (line 5)  149.5 -> 149  within the tolerance
+
+    MEASURE AGAIN: nothing
+
+    QUANTITIES
+
+    Office: floor 111.75 sq ft, skirting 42.83 ft, walls 321.25 sq ft
+    Total: floor 111.75 sq ft, skirting 42.83 ft, walls 321.25 sq ft
+
+    """)
+}
+
+test "a turn is corrected in a sheet of feet and fractions" with scenarios {
+  sheet = """
+    units inches
+    room Hall
+      wall A 4' right
+      wall B 3' right
+      wall C 4' right
+      wall D 3' right
+      diagonal A C 5'
+      door bath on A at 6-1/8 width 2'4 thickness 4-1/2
+    room Bath
+      wall A 8'2-3/4 right
+      wall B 5' left
+      wall C 8'2-3/4 right
+      wall D 5' right
+      door bath on C at 3/4 width 28
+    """
+  expected = """
+    PLAN, in inches
+
+    Hall: 12.00 sq ft, wall A starts at 63.875 east, 64.5 south
+      wall A                     48  east
+      wall B                     36  south
+      wall C                     48  west
+      wall D                     36  north
+      diagonal A to C            60
+      distance to door bath   6.125
+      width of door bath         28
+      thickness at door bath    4.5
+
+    Bath: 41.15 sq ft, wall A starts at 0 east, 0 south
+      wall A                 98.75  east
+      wall B                    60  south
+      wall C                 98.75  west
+      wall D                    60  north
+      distance to door bath   0.75
+      width of door bath        28
+
+    CHANGED FROM THE SHEET
+
+      Bath, turn after wall B (line 11)  left -> right  corrected
+
+    MEASURE AGAIN
+
+    1. Bath turns right 3 times and left 1 time, but a room turns one way 4 more times.
+       One correction fits:
+         Bath, turn after wall B (line 11)  left -> right (turn reversed)
+
+    """
+  with_tool(() => {
+    expect run_command("-", input: sheet) == CommandResult { exit_code: 1, stdout: expected }
+  })
+}
+
+test "a length in a wrong form is refused at its line" with scenarios {
+  (unit, walls, line) = each(
+    ("inches", "13'r 10'r 12'12r 10'r", 5),
+    ("inches", "12'5-1/2r 10'4-1/3r 12'5-1/2r 10'4r", 4),
+    ("inches", "12'6r 10'r 12'6r 9.5'r", 6),
+    ("cm", "412r 305-1/2r 412r 305.5r", 4),
+  )
+  with_tool(() => {
+    refused = run_command("-", input: "units {unit}\n" + room("Den", walls))
+    expect refused.exit_code == 2 and refused.stdout == ""
+    expect refused.stderr.contains(":{line}:") and refused.stderr.contains("such as")
+  })
+}

@@ -12,6 +12,7 @@ type Reader {
   has_tolerance: Bool = false,
   has_height: Bool = false,  // This is about the current room, once there is one.
   ceiling: Amount? = none,
+  if_metric: SheetError? = none,  // A length may come before the units, so its refusal can wait.
 }
 
 pub fn parse(text: Str) -> Sheet {
@@ -23,6 +24,7 @@ pub fn parse(text: Str) -> Sheet {
     // Names end up in a terminal and in an SVG file, where control characters don't belong.
     words = content.words().map(word => printf.replace_control_chars(word))
     reader.read_line(words.map(word => word[..]))
+    if reader.is_metric() and reader.if_metric is some(error) { fail error }
   }
 
   reader.check_complete()
@@ -31,6 +33,13 @@ pub fn parse(text: Str) -> Sheet {
 }
 
 fn Reader.error(self, message: Str) -> SheetError { SheetError { line: @line, message } }
+
+// This is false for as long as a later line could still make the units inches.
+fn Reader.is_metric(self) -> Bool {
+  @sheet.unit is not :inches and (@has_unit or not @sheet.rooms.is_empty())
+}
+
+const inch_examples = "such as 149.5, or in inches 12'5-1/2"
 
 table expected_form(keyword: Str) -> Str {
   "units"     => "units mm|cm|m|inches"
@@ -42,6 +51,13 @@ table expected_form(keyword: Str) -> Str {
   "door"      => "door NAME on WALL at LENGTH width LENGTH [thickness LENGTH] [height LENGTH]"
   "window"    => "window NAME on WALL at LENGTH width LENGTH [height LENGTH]"
   else        => "units, tolerance, height, room, wall, diagonal, door or window"
+}
+
+// A meter shows feet and inches with spaces between them, so that's the likely mistake.
+fn Reader.wrong_form(self, keyword: Str) -> SheetError {
+  form = expected_form(keyword)
+  if @is_metric() or not form.contains("LENGTH") { return @error("expected {form}") }
+  @error("expected {form}, where a length is one word, {inch_examples}")
 }
 
 fn Reader.read_line(edit self, words: [Str]) {
@@ -57,7 +73,7 @@ fn Reader.read_line(edit self, words: [Str]) {
     ["door" | "window", _, _, _, _, _, _, _, ..] if words[words.size - 2] == "height" =>
       @read_opening(words[..words.size - 2], words[words.size - 1])
     ["door" | "window", ..] => @read_opening(words, "?")
-    else => fail @error("expected {expected_form(words[0])}")
+    else => fail @wrong_form(words[0])
   }
 }
 
@@ -69,7 +85,7 @@ fn Reader.read_opening(edit self, words: [Str], height: Str) {
       @add_door(name, @read_side("door {name}", wall, offset, width, height), thickness)
     ["window", name, "on", wall, "at", offset, "width", width] =>
       @add_window(name, @read_side("window {name}", wall, offset, width, height))
-    else => fail @error("expected {expected_form(words[0])}")
+    else => fail @wrong_form(words[0])
   }
 }
 
@@ -106,16 +122,32 @@ fn Reader.set_height(edit self, written: Str) {
   }
 }
 
-fn Reader.height(self, written: Str) -> Amount? {
+fn Reader.height(edit self, written: Str) -> Amount? {
   if written == "?" { return none }
   height = @amount(written)
   if height == 0 { fail @error("a height can't be 0") }
   height
 }
 
-fn Reader.amount(self, written: Str) -> Amount {
-  amounts.parse(written)
-    else fail @error("{written} isn't a length below a million with at most three decimals")
+fn Reader.amount(edit self, written: Str) -> Amount {
+  length = amounts.parse(written) else fail @wrong_length(written)
+  if amounts.is_imperial(written) and @if_metric is none {
+    @if_metric = @error("{written} needs \"units inches\", or else write a number such as 30.5")
+  }
+
+  length
+}
+
+fn Reader.wrong_length(self, written: Str) -> SheetError {
+  limits = "below a million with at most three decimals"
+  if @is_metric() {
+    return @error("{written} isn't a length {limits}, such as 30.5")
+  }
+
+  @error(
+    "{written} isn't a length {inch_examples}. It has to be {limits}, with whole feet, "
+      + "less than 12 inches after them, and any fraction a proper one over 2, 4, 8 or 16"
+  )
 }
 
 fn Reader.add_room(edit self, name: Str) {

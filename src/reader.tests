@@ -56,7 +56,7 @@ test "a mistake is refused with its line" {
   expect refusal("{room}wall B 1 up") == "3: expected wall NAME LENGTH left|right"
   expect refusal("{room}wall A 1 left") == "3: this room already has a wall A"
   expect refusal("{room}wall B 1,5 left")
-    == "3: 1,5 isn't a length below a million with at most three decimals"
+    == "3: 1,5 isn't a length below a million with at most three decimals, such as 30.5"
   expect refusal("{room}diagonal A B 1") == "3: this room has no wall B above this line"
   expect refusal("{room}diagonal A A 1") == "3: a diagonal needs two different corners"
   expect refusal("{room}{door}\n{door}") == "4: this room already has a door d"
@@ -128,6 +128,52 @@ test "a height is refused if it's 0, or given twice, or too great for a room tha
   expect refusal(hall_and_loft("height 190", "height 210")).starts_with("7: ")
   expect refusal(hall_and_loft("", "height 260")).starts_with("7: ")
   expect refusal(hall_and_loft("height 190\n{window} height 251", "height 210")).starts_with("4: ")
+}
+
+test "any length in an inch sheet may have feet and fractions, even above the units" {
+  sheet = parse("""
+    tolerance 1/16
+    height 8'
+    units inches
+    room R
+      height 7'6"
+      wall A 12'5-1/2 left
+      wall B 10.5 left
+      diagonal A B 1'1/4
+      door d on A at 3/4 width 30" thickness 4-1/2 height 6'8
+    room S
+      wall A 1' left
+      door d on A at 0' width 2'6
+    """)
+  expect show(sheet.tolerance) == "0.0625" and sheet.doors[0].front.height == units(80.0)
+  expect sheet.rooms.map(room => room.height else 0) == [units(90.0), units(96.0)]
+  expect sheet.measurements.map(one => one.shown()).join(" ")
+    == "149.5 10.5 12.25 0.75 30 4.5 12 0 30"
+}
+
+test "a metric sheet refuses feet, fractions and inch marks at the first line that has one" {
+  length = each("8'", "3/4", "5-1/2", `96"`)
+  metric = each("", "units mm", "units cm", "units m")
+  message = "{length} needs \"units inches\", or else write a number such as 30.5"
+  expect refusal("tolerance {length}\nheight 9'\n{metric}\nroom R\nstairs") == "1: {message}"
+  expect refusal("{metric}\nheight {length}\nroom R\nwall A 1 left") == "2: {message}"
+  expect refusal("{metric}\nroom R\nwall A {length} left") == "3: {message}"
+  expect refusal("{metric}\nroom R\nwall A 1 left\nheight {length}") == "4: {message}"
+}
+
+test "a length in no known form is refused with one that's right" {
+  room = "units inches\nroom R\n"
+  examples = "such as 149.5, or in inches 12'5-1/2"
+  expect refusal("{room}wall A 12'12 left")
+    == "3: 12'12 isn't a length {examples}. It has to be below a million with at most three "
+      + "decimals, with whole feet, less than 12 inches after them, and any fraction a proper one "
+      + "over 2, 4, 8 or 16"
+  expect refusal("height 7.5'\n{room}").starts_with("1: 7.5' isn't a length {examples}.")
+  expect refusal("{room}wall A 12' 5 1/2\" left")
+    == "3: expected wall NAME LENGTH left|right, where a length is one word, {examples}"
+  expect refusal("{room}door d on A at 1' 3 width 30").ends_with(examples)
+  expect refusal("height 7' 6\n{room}").ends_with(examples)
+  expect refusal("height 0'0\n{room}") == "1: a height can't be 0"
 }
 
 expect parse("room a\u{1b}[2J\nwall A 1 left").rooms[0].name == "a\u{fffd}[2J"

@@ -64,7 +64,7 @@ fn dimension_rows(sheet: Sheet, plan: Plan) -> List<List<List<Text>>> {
 
   var rows = List.filled(sheet.rooms.size, List<List<Text>>())
   for index, measurement in sheet.measurements {
-    length = plan.lengths[index].map(drawn => show(drawn)) else measurement.written
+    length = plan.lengths[index].map(drawn => show(drawn)) else measurement.shown()
 
     // A thickness isn't on the plan if the room behind it isn't.
     if plan.lengths[index] is none and measurement.value is not none { notes[index] = "not drawn" }
@@ -93,7 +93,7 @@ fn changes_section(sheet: Sheet, diagnosis: Diagnosis) -> Text {
       "within the tolerance"
     }
 
-    rows.push([length_name(sheet, index), "{measurement.written} -> {show(drawn)}", reason])
+    rows.push([length_name(sheet, index), "{measurement.shown()} -> {show(drawn)}", reason])
   }
 
   if rows.is_empty() { return "CHANGED FROM THE SHEET: nothing\n" }

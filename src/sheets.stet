@@ -14,6 +14,12 @@ pub fn Turn.reversed(self) -> Turn {
 // One number on the sheet. It has no value if it's written as "?".
 pub data Measurement { room: Size, label: Text, line: Int, written: Text, value: Amount? }
 
+// The report gives feet and fractions as decimal inches, and anything else just as it's written.
+pub fn Measurement.shown(self) -> Text {
+  if @value is some(length) and amounts.is_imperial(@written) { return amounts.show(length) }
+  @written
+}
+
 // `height` is the room's own, or else the ceiling's.
 pub data Room { name: Text, line: Int, height: Amount?, walls: List<Size> = [] }
 
