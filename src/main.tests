@@ -813,3 +813,17 @@ test "a length in a wrong form is refused at its line" with scenarios {
     expect refused.stderr.contains(":{line}:") and refused.stderr.contains("such as")
   })
 }
+
+test "a slip is looked for in the feet and inches, and reported in inches" with scenarios {
+  sheet = "units inches\n" + room("Den", "12'5-1/16r 9'r 21'5-1/16r 9'r")
+  with_tool(() => {
+    found = run_command("-", input: sheet)
+    expect found.exit_code == 1 and found.stdout.ends_with("""
+      1. Den, wall C (line 5) is 257.0625, but the rest make it 149.0625: a gap of 108.
+         Any one of these corrections fits, and the plan uses the first:
+           Den, wall A (line 3)  149.0625 -> 257.0625 (digits swapped)
+           Den, wall C (line 5)  257.0625 -> 149.0625 (digits swapped)
+
+      """)
+  })
+}

@@ -13,14 +13,15 @@ pub table Slip   | description: Str {
 }
 
 // Returns each other length that one slip of the pen would turn into `written`, with the likeliest
-// such slip.
+// such slip. The digits are those that were copied down, so 21'5 may have come from 12'5.
 pub fn originals(written: Str, value: Amount) -> Map<Amount, Slip> {
   require written.is_ascii()
 
   var found = Map<Amount, Slip>()
   for slip in Slip.all {
-    for spelling in spellings(written, value, slip) {
+    for spelling in spellings(written.trim_suffix(`"`), slip) {
       original = amounts.parse(spelling) else continue
+      if has_padded_inches(spelling) and not has_padded_inches(written) { continue }
       if original != value and not is_padded(spelling) and not found.has(original) {
         found[original] = slip
       }
@@ -41,8 +42,26 @@ fn is_padded(spelling: Str) -> Bool {
   spelling.size > 1 and spelling[0] == '0' and spelling[1].is_digit()
 }
 
-// Some of the results may not be numbers.
-fn spellings(written: Str, value: Amount, slip: Slip) -> List<Text> {
+// Some meters show 12'05, though, and then so does the sheet.
+fn has_padded_inches(spelling: Str) -> Bool {
+  "'-/".bytes.any(mark => spelling.cut(mark).1 is some(rest) and is_padded(rest))
+}
+
+// Only the inches after any feet have a point to move, and only if they have no fraction.
+fn with_point_moved(written: Str) -> List<Text> {
+  start = written.find('\'').map(mark => mark + 1) else 0
+  value = amounts.parse_decimal(written[start..]) else return []
+  var found = List<Int>()
+  for factor in [10, 100, 1000] {
+    found.push(value * factor)
+    if value % (factor * thousandth) == 0 { found.push(value / factor) }
+  }
+
+  found.map(moved => written[..start] + amounts.show(moved))
+}
+
+// Some of the results may not be lengths.
+fn spellings(written: Str, slip: Slip) -> List<Text> {
   positions = List.filled_by(written.size, at => at).filter(at => written[at].is_digit())
   var found = List<Text>()
   match slip {
@@ -51,10 +70,7 @@ fn spellings(written: Str, value: Amount, slip: Slip) -> List<Text> {
       swapped.swap(positions[i - 1], positions[i])
       found.push(swapped.utf8_lossy())
     }
-    :moved_point => for factor in [10, 100, 1000] {
-      found.push(amounts.show(value * factor))
-      if value % (factor * thousandth) == 0 { found.push(amounts.show(value / factor)) }
-    }
+    :moved_point => found = with_point_moved(written)
     :wrong_digit => for at in positions {
       for digit in 0..=9 { found.push("{written[..at]}{digit}{written[at + 1..]}") }
     }

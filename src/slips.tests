@@ -12,3 +12,19 @@ expect slip_between("412", each("412", "412.0", "214", "433")) is none
 expect slip_between("15", "105") == :extra_digit
 expect slip_between("5", "500") == :moved_point
 expect slip_between("12", "201") is none
+
+expect slip_between("12'5", each("21'5", `15'2"`)) == :swapped_digits
+expect slip_between("1-3/4", "3-1/4") == :swapped_digits
+expect slip_between("12'5-3/16", each("13'5-3/16", "12'6-3/16", "12'5-2/16")) == :wrong_digit
+expect slip_between("12'1", each("112'1", "12'11")) == :extra_digit
+expect slip_between("12'5", each("2'5", "12'")) == :dropped_digit
+expect slip_between("12'5.5", "12'0.55") == :moved_point
+expect slip_between("150", `15"`) == :moved_point
+
+// These only look alike once they're turned into inches.
+expect slip_between(each("194", "14.9", "1490"), "12'5") is none
+expect slip_between("5", "1/2") is none
+
+// Nobody reads 12'01 from a meter, unless the sheet shows that it pads its inches.
+expect slip_between("12'1", "12'10") == :moved_point
+expect slip_between("13'05", "12'05") == :wrong_digit
