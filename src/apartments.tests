@@ -29,6 +29,17 @@ test "after one slip, every correction fits, and every one that fits is shown" (
   set_time_limit(120s)
   var rng = random.new(seed)
   truth = apartment(edit rng, room_count, 1, has_windows: seed % 2 == 0)
+  check_one_slip(edit rng, truth)
+}
+
+test "the same holds in feet and sixteenths" (seed: u32, room_count: RoomCount) {
+  set_time_limit(120s)
+  var rng = random.new(seed)
+  truth = apartment(edit rng, room_count, 40, is_in_feet: true)
+  check_one_slip(edit rng, truth)
+}
+
+fn check_one_slip(edit rng: Rng, truth: Sketch) {
   expect truth.is_plan()
   sketch = with_slip(edit rng, truth)
   found = diagnose(sketch, 0)

@@ -4,7 +4,13 @@ import ./model { Notation, Sketch, SketchDiagonal, SketchDoor, SketchRoom, Sketc
 
 // A room is some 50 times `scale` across. A small scale makes for many coincidences. The rooms come
 // in any order, their doors often form loops, and now and then no door joins two parts.
-pub fn apartment(edit rng: Rng, room_count: Int, scale: Int, has_windows: Bool = false) -> Sketch {
+pub fn apartment(
+  edit rng: Rng,
+  room_count: Int,
+  scale: Int,
+  has_windows: Bool = false,
+  is_in_feet: Bool = false,
+) -> Sketch {
   var builder = Builder { rng: random.new(rng.next()), scale }
   cells = if rng.chance(0.4) { builder.grid(room_count) } else { builder.partition(room_count) }
   for cell in cells { builder.add_room(cell) }
@@ -12,7 +18,11 @@ pub fn apartment(edit rng: Rng, room_count: Int, scale: Int, has_windows: Bool =
   builder.add_doors()
   if has_windows { builder.add_windows() }
 
-  var sketch = Sketch { notation: Notation.all[rng.below(Notation.all.size)] }
+  decimal = Notation.all.filter(notation => notation is not :feet)
+  var sketch = Sketch {
+    notation: if is_in_feet { :feet } else { decimal[rng.below(decimal.size)] },
+  }
+
   for room in builder.rooms { measure(edit rng, edit sketch, room) }
   sketch
 }
@@ -240,7 +250,9 @@ fn measure(edit rng: Rng, edit sketch: Sketch, shape: Shape) {
   while rng.chance(if room.diagonals.is_empty() { 0.4 } else { 0.55 }) {
     from = rng.below(corners.size)
     to = (from + rng.between(2, corners.size - 2)) % corners.size
-    length = write_down(edit sketch, corners[from].distance(corners[to]))
+    (origin, mark) = (Spot { x: 0, y: 0 }, sketch.notation.mark)
+    taped = sketch.taped(origin.plus(corners[from], mark), origin.plus(corners[to], mark))
+    length = write_down(edit sketch, taped / mark)
     room.diagonals.push(SketchDiagonal { from, to, length })
   }
 

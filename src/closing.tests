@@ -140,6 +140,17 @@ test "the same holds if every length is off by just half the tolerance" (seed: u
   check_worst_errors(seed)
 }
 
+test "the same holds in sixteenths, however half the tolerance has to be rounded" (seed: u32) {
+  set_time_limit(120s)
+  var rng = random.new(seed)
+  for tolerance in [20, 21, 22] {
+    var sketch = apartment(edit rng, 2 + Int(seed % 3), 100, is_in_feet: true)
+    error = tolerance / 2 * sketch.notation.mark
+    for edit number in sketch.numbers { number = max(number + 2 * error * rng.below(2) - error, 0) }
+    check_no_loop_is_blamed(sketch.sheet(tolerance))
+  }
+}
+
 test "the same holds where a correction for a diagonal would open a loop" {
   check_worst_errors(2_633_870_275)
 }

@@ -10,13 +10,18 @@ pub fn lookalikes(notation: Notation, number: Int) -> List<Int> {
   for at in 0..=written.size {
     (before, rest) = (written[..at], written[at..])
     for digit in 0..=9 { spellings.push("{before}{digit}{rest}") }
-    if rest.is_empty() or rest.starts_with(".") { continue }
+    if rest.is_empty() or not rest[0].is_digit() { continue }
     for digit in 0..=9 { spellings.push("{before}{digit}{rest[1..]}") }
     spellings.push("{before}{rest[1..]}")
-    next = if rest[1..].starts_with(".") { 2 } else { 1 }
+    next = if rest.size > 1 and not rest[1].is_digit() { 2 } else { 1 }
     if next < rest.size {
       spellings.push("{before}{rest[next..next + 1]}{rest[1..next]}{rest[..1]}{rest[next + 1..]}")
     }
+  }
+
+  // A moved point is left out here, since it would give lengths that aren't whole sixteenths.
+  if notation is :feet {
+    return Set.of(spellings.filter_map(one => read_feet(one))).keys().filter(one => one != number)
   }
 
   var found = spellings.filter(spelling => is_natural(spelling)).filter_map(one => read_number(one))
@@ -26,6 +31,21 @@ pub fn lookalikes(notation: Notation, number: Int) -> List<Int> {
   }
 
   Set.of(found).keys().filter(other => other != number and other < 2_000_000_000)
+}
+
+const separators = ascii_set("'-/")
+
+// Reads what a slip makes of 12'5 or 12'5-3/16.
+fn read_feet(spelling: Str) -> Int? {
+  parts = spelling.trim_suffix("'").split_in(separators).list()
+  if not parts.all(one => is_natural(one)) { return none }
+  match parts.filter_map(one => one.to_int()) {
+    [feet] => 24_000 * feet
+    [feet, inches] if inches < 12 => 24_000 * feet + 2000 * inches
+    [feet, inches, top, bottom] if inches < 12 and 0 < top < bottom and 16 % bottom == 0 =>
+      24_000 * feet + 2000 * inches + 2000 * top / bottom
+    else => none
+  }
 }
 
 fn is_natural(spelling: Str) -> Bool {
@@ -136,9 +156,14 @@ pub fn some_missing(edit rng: Rng, sketch: Sketch) -> List<Int> {
 
 // Every length is within half of a tolerance of 20 marks, but for the slips.
 // Returns what's missing too.
-pub fn ordinary_job(seed: u32, room_count: Int, slip_count: Int) -> (Sketch, List<Int>) {
+pub fn ordinary_job(
+  seed: u32,
+  room_count: Int,
+  slip_count: Int,
+  is_in_feet: Bool = false,
+) -> (Sketch, List<Int>) {
   var rng = random.new(seed)
-  truth = apartment(edit rng, room_count, 100, has_windows: seed % 2 == 1)
+  truth = apartment(edit rng, room_count, 100, has_windows: seed % 2 == 1, is_in_feet: is_in_feet)
   missing = if rng.chance(0.5) { some_missing(edit rng, truth) } else { List<Int>() }
   var sketch = with_errors(edit rng, truth, 10)
   doors = sketch.rooms.flat_map(room => room.doors)

@@ -24,12 +24,14 @@ pub data SketchRoom {
   height: Int? = none,
 }
 
-// `mark` is the finest mark on the tape, in half-thousandths of the unit.
-pub table Notation | mark: Int | decimals: Int {
-  mm               | 2000      | 0
-  cm               | 200       | 1
-  m                | 2         | 3
-  inches           | 250       | 3
+// `mark` is the finest mark on the tape, in half-thousandths of the unit, and a diagonal is read to
+// the nearest `step`. With `feet`, a length is written as 12'5-3/16.
+pub table Notation | unit: Str | mark: Int | step: Int | decimals: Int {
+  mm               | "mm"      | 2000      | 2000      | 0
+  cm               | "cm"      | 200       | 200       | 1
+  m                | "m"       | 2         | 2         | 3
+  inches           | "inches"  | 250       | 250       | 3
+  feet             | "inches"  | 125       | 250       | 3
 }
 
 // `numbers` and `turns` are in the order of the sheet. A number counts half-thousandths of the
@@ -44,9 +46,21 @@ pub data Sketch {
   ceiling: Int? = none,
 }
 
-pub fn Notation.write(self, length: Int) -> Text {
-  require length % 2 == 0
+pub fn Notation.can_write(self, length: Int) -> Bool { length % 2 == 0 or length % @mark == 0 }
 
+fn in_feet(length: Int) -> Text {
+  (feet, rest) = (length / 24_000, length % 24_000)
+  if rest % 125 != 0 { return "{feet}'{Notation.inches.write(rest)}" }
+  (inches, sixteenths) = (rest / 2000, rest % 2000 / 125)
+  if sixteenths == 0 { return "{feet}'{inches}" }
+  common = sixteenths.gcd(16)
+  "{feet}'{inches}-{sixteenths / common}/{16 / common}"
+}
+
+pub fn Notation.write(self, length: Int) -> Text {
+  require @can_write(length)
+
+  if self is :feet { return in_feet(length) }
   number = length / 2
   fraction = (number % 1000).zero_pad(3)
   decimals = if number % 10.pow(3 - @decimals) == 0 { @decimals } else { 3 }
@@ -71,7 +85,7 @@ pub fn Sketch.with_turn_reversed(self, at: Int) -> Sketch {
 pub fn Sketch.sheet(self, tolerance: Int, missing: [Int] = []) -> Text {
   var words = @numbers.map(number => @notation.write(number))
   for at in missing { words[at] = "?" }
-  var text = "units {@notation.name}\ntolerance {@notation.write(tolerance * @notation.mark)}\n"
+  var text = "units {@notation.unit}\ntolerance {@notation.write(tolerance * @notation.mark)}\n"
   if @ceiling is some(height) { text.add("height {@notation.write(height)}\n") }
   for index, room in @rooms {
     text.add("room R{index}\n")
@@ -129,10 +143,10 @@ fn Sketch.trace(self, room: SketchRoom, first: Int, start: Spot, first_way: Spot
   if at == start and way == first_way { corners } else { none }
 }
 
-// The distance between two spots, to the nearest mark.
-fn Sketch.taped(self, from: Spot, to: Spot) -> Int {
-  marks = F64(from.x - to.x).hypot(F64(from.y - to.y)) / F64(@notation.mark)
-  @notation.mark * (marks.round().to_int() else panic("a sketch is small"))
+// The distance between two spots, to the nearest step.
+pub fn Sketch.taped(self, from: Spot, to: Spot) -> Int {
+  steps = F64(from.x - to.x).hypot(F64(from.y - to.y)) / F64(@notation.step)
+  @notation.step * (steps.round().to_int() else panic("a sketch is small"))
 }
 
 // Whether a walk around the corners never visits a spot twice. Only the order of the coordinates

@@ -19,9 +19,9 @@ type SlipCount = Int where 0 <= it <= 3
 
 data Job { sketch: Sketch, missing: List<Int>, sheet: Sheet, found: Diagnosis }
 
-fn job_of(seed: u32, room_count: Int, slip_count: Int) -> Job {
+fn job_of(seed: u32, room_count: Int, slip_count: Int, is_in_feet: Bool = false) -> Job {
   var rng = random.new(seed)
-  (flat, missing) = ordinary_job(seed, room_count, slip_count)
+  (flat, missing) = ordinary_job(seed, room_count, slip_count, is_in_feet)
   sketch = with_heights(edit rng, flat)
   sheet = reader.parse(sketch.sheet(20, missing))
   Job { sketch, missing, found: diagnosis.diagnose(sheet), sheet }
@@ -44,6 +44,8 @@ fn Job.figures_with(self, corrections: [Correction]) -> List<Int>? {
     }
   }
 
+  // Sixteenths and decimals together can force a length that no form writes.
+  if not sketch.numbers.all(number => sketch.notation.can_write(number)) { return none }
   sheet = reader.parse(sketch.sheet(20, @missing))
 
   // For speed.
@@ -84,8 +86,21 @@ test "with one correction for each gap written in, each figure is within what wa
   slip_count: SlipCount,
 ) {
   set_time_limit(300s)
+  check_ranges(seed, room_count, slip_count, is_in_feet: false)
+}
+
+test "the same holds in feet and sixteenths" (
+  seed: u32,
+  room_count: SomeRooms,
+  slip_count: SlipCount,
+) {
+  set_time_limit(300s)
+  check_ranges(seed, room_count, slip_count, is_in_feet: true)
+}
+
+fn check_ranges(seed: u32, room_count: Int, slip_count: Int, is_in_feet: Bool) {
   var rng = random.new(seed)
-  job = job_of(seed, room_count, slip_count)
+  job = job_of(seed, room_count, slip_count, is_in_feet)
   outcomes = job.some_combinations(edit rng).filter_map(chosen => job.figures_with(chosen))
   tried = in_order(estimates.estimate(job.sheet, job.found))
   check_within(tried, outcomes)
