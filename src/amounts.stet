@@ -1,5 +1,6 @@
 // Lengths as they're written and printed. Everywhere else, a length is an Int that counts
 // half-thousandths of the sheet's unit, so that sums of decimals and of sixteenths are exact.
+part forms
 
 pub const thousandth = 2
 const per_unit = 1000 * thousandth
@@ -23,6 +24,12 @@ pub table Unit | step: Int | tolerance: Amount | scale: Int | length_name: Str |
 
 // Reads a length in any form, such as 149.5 or 12'5-1/2". All but a plain decimal are in inches.
 pub fn parse(written: Str) -> Amount? {
+  claim never panics
+  claim if result is some(length) { is_length(written, length) }
+  claim every length: Int {
+    if is_length(written, length) { result is some(found) and found == length }
+  }
+
   (before, after) = written.cut('\'')
   rest = after else return parse_inches(written)
   feet = try Amount.of(try before.parse_digits(10))
@@ -32,6 +39,13 @@ pub fn parse(written: Str) -> Amount? {
 }
 
 fn parse_inches(written: Str) -> Amount? {
+  claim if result is some(length) { is_inches(written, length) }
+  claim every length: Int {
+    if is_inches(written, length) and length <= max_amount {
+      result is some(found) and found == length
+    }
+  }
+
   number = written.trim_suffix(`"`)
   if not number.has('/') { return parse_decimal(number) }
   (whole, after) = number.cut('-')
@@ -41,6 +55,11 @@ fn parse_inches(written: Str) -> Amount? {
 }
 
 fn parse_fraction(written: Str) -> Amount? {
+  claim if result is some(length) { is_fraction(written, length) }
+  claim every length: Int {
+    if is_fraction(written, length) { result is some(found) and found == length }
+  }
+
   (before, after) = written.cut('/')
   top = try before.parse_digits(10)
   bottom = try (try after).parse_digits(10)
@@ -49,6 +68,13 @@ fn parse_fraction(written: Str) -> Amount? {
 
 // Reads digits with at most three decimal places, such as "412" or "4.125".
 pub fn parse_decimal(written: Str) -> Amount? {
+  claim if result is some(length) { is_decimal(written, length) }
+  claim every length: Int {
+    if is_decimal(written, length) and length <= max_amount {
+      result is some(found) and found == length
+    }
+  }
+
   (whole, fraction) = written.cut('.')
   places = fraction else "0"
   if places.size > 3 { return none }
@@ -58,7 +84,13 @@ pub fn parse_decimal(written: Str) -> Amount? {
 }
 
 // Whether it has feet, a fraction or an inch mark.
-pub fn is_imperial(written: Str) -> Bool { written.bytes.any(byte => byte is '\'' | '/' | '"') }
+pub fn is_imperial(written: Str) -> Bool {
+  claim every length: Int {
+    if is_length(written, length) { result == not is_decimal(written, length) }
+  }
+
+  written.bytes.any(byte => byte is '\'' | '/' | '"')
+}
 
 pub fn show(length: Int) -> Text {
   Printed.units(length * (10_000 / per_unit)).text().without_trailing_zeros()
