@@ -26,9 +26,19 @@ for y, depth in enumerate(depths):
             lines.append(f"door s{x}-{y - 1} on A at {width - 140} width 80")
 
 
-def run():
+def run(sheet=lines):
     command = [os.environ["PROGRAM"], "-", "--svg", "plan.svg", "--quantities"]
-    return subprocess.run(command, input="\n".join(lines), capture_output=True, encoding="utf-8")
+    return subprocess.run(command, input="\n".join(sheet), capture_output=True, encoding="utf-8")
+
+
+def in_feet(number):
+    inches, sixteenths = divmod(7 * int(number[0]), 16)
+    return f"{inches // 12}'{inches % 12}" + (f"-{sixteenths}/16" if sixteenths else "")
+
+
+def run_in_feet():
+    """Runs the same building, with 7/16 inch for each cm."""
+    return run(["units inches"] + [re.sub(r"(?<= )\d+\b", in_feet, line) for line in lines])
 
 
 def miscopy(room, below, right, wrong):
@@ -39,6 +49,8 @@ def miscopy(room, below, right, wrong):
 
 sound = run()
 assert sound.returncode == 0 and "CHANGED FROM THE SHEET: nothing" in sound.stdout, sound.stderr
+exact = run_in_feet()
+assert exact.returncode == 0 and "CHANGED FROM THE SHEET: nothing" in exact.stdout, exact.stderr
 
 miscopy("R2-3", 1, "324", "342")
 miscopy("R15-9", 2, "right", "left")
@@ -59,3 +71,9 @@ assert sound.stdout.endswith("Total: floor {:.2f} m², skirting {:.2f} m, walls 
 for figure, shown in zip(truth, slipped.stdout.split("Total:")[1].split(",")):
     ends = [float(number) for number in re.findall(r"[\d.]+", shown)]
     assert ends[0] <= round(figure, 2) <= ends[-1], shown
+
+imperial = run_in_feet()
+assert imperial.returncode == 1 and "Not on the plan" not in imperial.stdout, imperial.stderr
+advice = imperial.stdout.split("MEASURE AGAIN")[1].split("QUANTITIES")[0]
+for correction in ["149.625 -> 141.75 (misread)", "left -> right (turn", "21.875 (misread)"]:
+    assert correction in advice, advice
