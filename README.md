@@ -60,6 +60,28 @@ at its end. Write `?` for any length that you didn't take.
 - A length is below a million, and has at most three decimals. Diagonals, doors and windows come
   after the walls that they name.
 
+### Feet, inches and fractions
+
+With `units inches`, any length may also be written in these forms, as one word. That includes the
+tolerance and heights, even above the `units` line, and you can mix the forms.
+
+| Written | Inches |
+|-|-|
+| `12'` | 144 |
+| `12'5` or `12'5"` | 149 |
+| `12'5.5` or `12'5-1/2` | 149.5 |
+| `12'1/2` or `12'0-1/2` | 144.5 |
+| `30-3/8` or `30-3/8"` | 30.375 |
+| `3/4` | 0.75 |
+
+- Feet are a whole number. The inches after them may be left out, and come to less than 12.
+- A fraction's bottom is 2, 4, 8 or 16, and its top is at least 1 and less than that. Any inches
+  before it are a whole number.
+- A closing `"` may follow any inches.
+
+Any other form is refused, and so are these in a metric sheet. The report and the picture give
+inches with decimals. A sixteenth is kept exactly, so `12'5-1/16` is printed as 149.0625.
+
 ## Quantities
 
 `--quantities` ends the report with what to order, in meters, or in feet for a sheet in inches:
@@ -106,6 +128,9 @@ one digit wrong, added or left out. It also sets each suspect length aside, and 
 others force it to be as "misread". If too little is known to correct a suspect, it's just listed. A
 room that no single correction explains is left off the plan, with a list of what to measure.
 
+With feet and fractions, it tries the digits that you copied down. So if `12'5` was copied as
+`21'5`, the report says `257 -> 149 (digits swapped)`.
+
 An apartment usually takes a few hundredths of a second, and 400 rooms with three slips take a few
 seconds, or longer if their gaps have to be shared. Several gaps take longer too, since their
 corrections are tried together, and about 1 in 100 twelve-room sheets with two slips takes from ten
@@ -116,6 +141,9 @@ fit. It says so too if a building is too large to try every length against a sli
 ## What's proved, and what's tested
 
 Proved, for every sheet on which the program finishes:
+- A word is read as a length just if it's in one of the forms above and below a million, and then as
+  exactly the length that it stands for. Splitting a line into words, and refusing feet, fractions
+  and `"` in a metric sheet, are only tested.
 - Every floor on a plan closes. Its corners are where its walls lead, with the lengths and
   directions that the plan lists.
 - No spot is inside the walls of two rooms in one piece. The rectangles that a floor's area is added
@@ -160,6 +188,9 @@ lengths and up to two slips:
 - With one offered correction for each gap written into the sheet, and nothing left to measure, a
   separate judge's figures lie within the ranges, and within the wider ones too. With one gap, they
   reach both ends. With up to two slips, the wider ranges turn no figure into `?`.
+- In feet and sixteenths, the tests are fewer. On exact sheets with one slip, all that's shown fits,
+  and every slip of a digit or a turn that fits is shown. If every length is within half the
+  tolerance, no gap is reported in walls or a loop of doors. The figures lie within their ranges.
 - A window gets the same report as a door that leads outside.
 - The report and the picture show the plan. The tests read both back, and compare them with the
   sheet, the judge and each other.
