@@ -144,30 +144,32 @@ Proved, for every sheet on which the program finishes:
 - A word is read as a length just if it's in one of the forms above and below a million, and then as
   exactly the length that it stands for. Splitting a line into words, and refusing feet, fractions
   and `"` in a metric sheet, are only tested.
-- Every floor on a plan closes. Its corners are where its walls lead, with the lengths and
-  directions that the plan lists.
-- No spot is inside the walls of two rooms in one piece. The rectangles that a floor's area is added
-  up from cover each spot inside its walls once, and no other. Which rooms form a piece, and where a
-  door puts a room, are only tested.
-- The lists of changes have just those lengths and turns that the plan doesn't have as written.
+- Every room on the plan closes, with the lengths and directions that the plan lists. That its walls
+  don't cross is only tested.
+- No two rooms in one piece overlap. A piece is a set of rooms that doors fix to each other. Which
+  rooms form a piece, and where a door puts a room, are only tested. A thickness or a door's place
+  that stays `?` can split a piece, and rooms in different pieces may then overlap unnoticed.
+- A floor's area is added up from rectangles that cover its inside exactly once.
+- The list of changes has every length and turn that the plan doesn't have as written, and no other.
 - No length on the plan is further than the tolerance from what you wrote, or from its correction.
-  That sharing moves a length by only half as much is only tested, and so is that a diagonal's
+  That sharing a gap moves a length by only half as much is only tested. So is that a diagonal's
   length on the plan is the distance between its corners.
 - No two doors or windows in one wall overlap by more than the tolerance, if the plan has their
   places and widths. Reading which wall each is in is only tested.
-- For each correction that's offered, there's such a plan that has it, its room, and one of those
-  that are offered for each other gap. That plan leaves off only the rooms listed as having no
-  correction, and those with a wall whose length it doesn't know. The plan that you get has each
-  gap's first correction.
-- If the combinations are few enough to try them all, and the whole sheet closes with one offered
-  correction for each gap, each figure for that plan lies within its range, unless that's `?`. A
-  total is `?` just if a room's figure is. Working out a plan's figures, printing them, and that
-  a rewritten sheet gets that same plan are only tested.
+- Each correction that's offered closes its room, along with one that's offered for each other gap.
+  That it does so with your other turns as written, and leaves the room overlapping no other, is
+  only tested. The plan that you get has each gap's first correction.
+- A room is left off the plan only if the report lists it as having no correction, or the length of
+  one of its walls isn't known.
+- A figure's range, unless it's `?`, covers every way to close the whole sheet with one offered
+  correction for each gap. That's proved only where the combinations are few enough to try them all.
+  The figures' arithmetic, and that a rewritten sheet gets the same plan, are only tested.
 
-Parts of those hold because they're checked on every run: a plan is refused if two floors or two
+Some of those hold because they're checked on every run: a plan is refused if two rooms or two
 openings overlap, a correction is dropped if its room isn't on its plan, and the program stops if a
-corrected turn or length is missing from it. None of them says that a sheet ever closes, that a
-correction is ever found, or that a room is left off only for good reason.
+corrected turn or length is missing from it. The proofs stop short of printing the report and the
+picture. Nor do they say that a sheet ever closes, that a correction is ever found, or that a
+missing length is filled in whenever it can be, and only then.
 
 Only tested, on made-up apartments of up to twelve rooms, in every unit, with tape error, missing
 lengths and up to two slips:
