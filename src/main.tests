@@ -1,6 +1,6 @@
 // These tests run the real main on a simulated machine.
 import random
-import server/scenarios { CommandResult, read_file, run_command, start_command }
+import server/scenarios { CommandResult, read_file, run_command, start_command, write_file }
 import ./helpers { room }
 
 fn with_tool(scene: fn()) {
@@ -289,6 +289,31 @@ test "--svg doesn't overwrite a sheet that came in on standard input" with scena
     expect run_command("- --svg sound", input: sheet)
       == CommandResult { exit_code: 2, stderr: "roomsketch: --svg would overwrite the sheet\n" }
     expect read_file("sound") == sheet
+  })
+}
+
+test "--svg leaves another sheet alone, and replaces a picture" with scenarios {
+  study = room("Study", "400r 300r 400r 300r")
+  with_tool(() => {
+    write_file("a.txt", study)
+    write_file("b.txt", room("Bath", "200r 150r 200r 150r"))
+    write_file("plan.svg", "<svg xmlns=\"http://www.w3.org/2000/svg\"></svg>\n")
+    refused = run_command("--svg a.txt b.txt")
+    expect refused.exit_code == 2 and refused.stdout == "" and refused.stderr.contains("a.txt")
+    expect read_file("a.txt") == study
+
+    expect run_command("a.txt --svg plan.svg") == run_command("a.txt")
+    expect read_file("plan.svg") is some(picture) and picture.contains(">Study</text>")
+  })
+}
+
+test "--svg doesn't overwrite a sheet of which only a part came in" with scenarios {
+  walls = room("Study", "400r 300r 400r 300r")
+  whole = walls + "window w on A at 50 width 110\n"
+  with_tool(() => {
+    write_file("a.txt", whole)
+    expect run_command("- --svg a.txt", input: walls).exit_code == 2
+    expect read_file("a.txt") == whole
   })
 }
 
