@@ -1,6 +1,8 @@
 // These tests run the real main on a simulated machine.
 import random
-import server/scenarios { CommandResult, read_file, run_command, start_command, write_file }
+import server/scenarios {
+  CommandResult, read_file, read_file_bytes, run_command, start_command, write_file,
+}
 import ./helpers { room }
 
 fn with_tool(scene: fn()) {
@@ -314,6 +316,21 @@ test "--svg doesn't overwrite a sheet of which only a part came in" with scenari
     write_file("a.txt", whole)
     expect run_command("- --svg a.txt", input: walls).exit_code == 2
     expect read_file("a.txt") == whole
+  })
+}
+
+test "--svg replaces a file just if it's empty or a picture" (rest: List<u8>) with scenarios {
+  before = concat([each("", "<svg", "<sv", " <svg", "<SVG", "<?xml", "\u{feff}<svg", "room"), rest])
+  with_tool(() => {
+    write_file("old.svg", before)
+    run = run_command("sound --svg old.svg")
+    if before.is_empty() or before.starts_with("<svg") {
+      expect run == run_command("sound")
+      expect read_file("old.svg") is some(picture) and picture.contains(">Hall</text>")
+    } else {
+      expect read_file_bytes("old.svg") == before
+      expect run.exit_code == 2 and run.stdout == "" and run.stderr.contains("old.svg")
+    }
   })
 }
 
