@@ -1,11 +1,7 @@
 # Notes
 
 ## Open questions about the spec
-- **How is a sixteenth printed?** Exactly, with four decimals, as in 149.0625, since rounding it
-  would break rules 1 and 6. But rule 11 still refuses four decimals on a sheet, so that's written
-  back as `149-1/16`. Sixteenths mixed with decimals can force a length that no form writes exactly.
-- **Whose digits does a slip change?** Those that were copied down. So `21'5` for `12'5` is reported
-  as "257 -> 149 (digits swapped)", and `16'2` for it, which is 194, is just "misread".
+None.
 
 ## Rules that must always hold
 1. Nothing that I wrote is drawn differently unless the report tells me, and my sheet is never
@@ -31,6 +27,7 @@
 11. A length that isn't in one of the forms that README.md gives is refused, and never guessed at.
 12. A sheet that has only plain decimals gets the answer that it got before feet and fractions could
     be written.
+13. `--svg` never replaces a file that holds anything but a picture.
 
 ## Other rules that a user would notice
 - If no gap is over the tolerance, each is taken up by the room's longest wall on that axis, or in a
@@ -105,3 +102,8 @@
 - A sheet with no `units` line is metric, so feet, fractions and `"` are refused in it.
 - In a length with feet, a wrong decimal point is looked for only in its inches. It isn't looked for
   in a length with a fraction. A `'` that's left out or mistaken for `"` is just "misread".
+- A sixteenth is printed with four decimals, which a sheet can't have, so 149.0625 is written back
+  as `149-1/16`. Sixteenths mixed with decimals can force a length that no form writes exactly.
+- A slip changes the digits that were copied down. So `16'2` for `12'5`, which is 194 for 149, is
+  just "misread".
+- `--svg` refuses a file that it can't read, and a picture that begins with `<?xml`.

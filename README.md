@@ -17,7 +17,8 @@ example's report ends:
          Kitchen, wall C (line 28)  421 -> 412 (digits swapped); 411 (one digit wrong)
 
 It exits with 0 if there's nothing to measure, 1 if there is, 2 if the sheet or the command line
-can't be read, and 3 if the output can't be written. It never changes the sheet.
+can't be read, and 3 if the output can't be written. It never changes the sheet. `--svg` replaces a
+file only if it's empty or begins with `<svg`. Otherwise it prints no report, and exits with 2.
 
 ## The sheet
 
@@ -199,4 +200,4 @@ lengths and up to two slips:
 
 The sheet's format, the report's wording, which figures are `?`, and sheets with more slips are
 tested by examples. That the program never crashes or hangs is only tested, on damaged sheets and
-three with many gaps. So is that it never overwrites the sheet.
+three with many gaps. So is that it never overwrites the sheet, or any other file but a picture.

@@ -29,11 +29,35 @@ fn parse_sheet(file: cli.FileOrDash, bytes: [u8]) -> sheets.Sheet {
 }
 
 // A sheet that came through standard input or a pipe has no name, so it's known by its bytes.
-fn would_overwrite(options: Options, input: [u8]) -> Bool {
-  output = options.svg else return false
-  if options.sheet.path() is some(path) and io.is_same_file(path, output.path()) { return true }
+fn is_sheet(output: cli.File, sheet: cli.FileOrDash, input: [u8]) -> Bool {
+  if sheet.path() is some(path) and io.is_same_file(path, output.path()) { return true }
   stat = io.stat(output.path()) else return false
   stat.kind is :file and stat.size == input.size and io.read(output.path()) == input
+}
+
+// The picture is added to these streams, so it replaces nothing even if they lead to a file.
+const streams: [Str] = ["/dev/stdout", "/dev/stderr", "/dev/fd/1", "/dev/fd/2"]
+
+const picture_start = "<svg"
+
+fn would_lose_contents(output: cli.File) -> Bool {
+  if streams.has(output.text()) { return false }
+  stat = io.stat(output.path()) else return false
+  if stat.kind is not :file or stat.size == 0 { return false }
+  start = io.open(output.path()).read_exact(0, picture_start.size) else return true
+  start != picture_start.bytes
+}
+
+// A search can take minutes, so the file is looked at only when it's about to be replaced.
+fn save_picture(output: cli.File, picture: Str) {
+  is_in_use = would_lose_contents(output) catch e { fail Failure.bad_input("{e}") }
+  if is_in_use {
+    fail Failure.bad_input("--svg would overwrite {output.text()}, which isn't a picture")
+  }
+
+  io.save_or_print(output.path(), add => add(picture)) catch e {
+    fail Failure.write_failed("the drawing wasn't saved: {e}")
+  }
 }
 
 fn run(options: Options) -> u8 {
@@ -42,14 +66,15 @@ fn run(options: Options) -> u8 {
   }
 
   sheet = parse_sheet(options.sheet, input)
-  is_sheet = would_overwrite(options, input) catch e { fail Failure.bad_input("{e}") }
-  if is_sheet { fail Failure.bad_input("--svg would overwrite the sheet") }
-  found = diagnosis.diagnose(sheet)
   if options.svg is some(file) {
-    io.save_or_print(file.path(), add => add(drawing.draw(sheet, found))) catch e {
-      fail Failure.write_failed("the drawing wasn't saved: {e}")
+    is_input = is_sheet(file, options.sheet, input) catch e { fail Failure.bad_input("{e}") }
+    if is_input {
+      fail Failure.bad_input("--svg would overwrite the sheet, {file.text()}")
     }
   }
+
+  found = diagnosis.diagnose(sheet)
+  if options.svg is some(file) { save_picture(file, drawing.draw(sheet, found)) }
 
   var text = report.write(sheet, found)
   if options.quantities {

@@ -279,8 +279,11 @@ test "--svg saves a drawing, but never over the sheet" with scenarios {
   with_tool(() => {
     expect run_command("sound --svg plan.svg") == run_command("sound")
     expect read_file("plan.svg") is some(picture) and picture.contains(">Hall</text>")
-    expect run_command("sound --svg ./sound")
-      == CommandResult { exit_code: 2, stderr: "roomsketch: --svg would overwrite the sheet\n" }
+    expect run_command("sound --svg ./sound") == CommandResult {
+      exit_code: 2,
+      stderr: "roomsketch: --svg would overwrite the sheet, ./sound\n",
+    }
+
     expect run_command("sound --svg nowhere/plan.svg").exit_code == 3
   })
 }
@@ -288,8 +291,11 @@ test "--svg saves a drawing, but never over the sheet" with scenarios {
 test "--svg doesn't overwrite a sheet that came in on standard input" with scenarios {
   with_tool(() => {
     sheet = read_file("sound") else panic("the machine has this file")
-    expect run_command("- --svg sound", input: sheet)
-      == CommandResult { exit_code: 2, stderr: "roomsketch: --svg would overwrite the sheet\n" }
+    expect run_command("- --svg sound", input: sheet) == CommandResult {
+      exit_code: 2,
+      stderr: "roomsketch: --svg would overwrite the sheet, sound\n",
+    }
+
     expect read_file("sound") == sheet
   })
 }

@@ -41,7 +41,27 @@ for name in sheet ./sheet soft hard; do
   done
 done
 
-# Any other file is replaced, even one of the sheet's size.
+# So does any other file that isn't a picture, even behind a link.
 tr 4 5 < sheet > other
-expect_exit 0 "$PROGRAM" - --svg other < sheet
-expect_text other '</svg>'
+cp other original
+ln -s other linked
+for name in other linked; do
+  expect_exit 2 "$PROGRAM" - --svg $name < sheet
+  expect_text err "$name"
+  cmp other original
+  cmp out /dev/null
+done
+
+# Devices and pipes take the picture, and so does a stream that's being added to a file.
+expect_exit 0 "$PROGRAM" sheet --svg /dev/null
+mkfifo pipe
+timeout 20 cat pipe > piped &
+expect_exit 0 "$PROGRAM" sheet --svg pipe
+wait
+expect_text piped '</svg>'
+for stream in /dev/stdout /dev/stderr /dev/fd/1 /dev/fd/2; do
+  echo earlier > log
+  "$PROGRAM" sheet --svg $stream >> log 2>&1
+  expect_text log earlier
+  expect_text log '</svg>'
+done
