@@ -886,3 +886,41 @@ test "a slip is looked for in the feet and inches, and reported in inches" with 
       """)
   })
 }
+
+test "feet with leading zeros get their corrections" with scenarios {
+  sheet = """
+    units inches
+    room K
+    wall A 09'05 right
+    wall B 08'02 right
+    wall C 09'05 right
+    wall D 08'02 right
+    door d on A at 03'03 width 08'08
+    """
+  expected = """
+    PLAN, in inches
+
+    K: 76.90 sq ft, wall A starts at 0 east, 0 south
+      wall A              113  east
+      wall B               98  south
+      wall C              113  west
+      wall D               98  north
+      distance to door d    3
+      width of door d     104
+
+    CHANGED FROM THE SHEET
+
+      K, distance to door d (line 7)  39 -> 3  corrected
+
+    MEASURE AGAIN
+
+    1. In K, door d runs 30 past the end of wall A.
+       Any one of these corrections fits, and the plan uses the first:
+         K, distance to door d (line 7)  39 -> 3 (one digit wrong)
+         K, width of door d (line 7)     104 -> 8, 20, 32, 44, 56, 68 (one digit wrong)
+
+    """
+  with_tool(() => {
+    expect run_command("-", input: sheet) == CommandResult { exit_code: 1, stdout: expected }
+  })
+}

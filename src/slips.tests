@@ -28,3 +28,7 @@ expect slip_between("5", "1/2") is none
 // Nobody reads 12'01 from a meter, unless the sheet shows that it pads its inches.
 expect slip_between("12'1", "12'10") == :moved_point
 expect slip_between("13'05", "12'05") == :wrong_digit
+
+// A length that's written with leading zeros may have had them before the slip too.
+expect slip_between(each("10", "20", "30", "40", "50"), "080") == :wrong_digit
+expect slip_between("09'05", "06'05") == :wrong_digit
