@@ -1,3 +1,7 @@
+import random
+import ./mistakes { lookalikes }
+import ./model { Notation }
+
 fn slip_between(original: Str, written: Str) -> Slip? {
   originals(written, try amounts.parse(written)).get(try amounts.parse(original))
 }
@@ -32,3 +36,48 @@ expect slip_between("13'05", "12'05") == :wrong_digit
 // A length that's written with leading zeros may have had them before the slip too.
 expect slip_between(each("10", "20", "30", "40", "50"), "080") == :wrong_digit
 expect slip_between("09'05", "06'05") == :wrong_digit
+
+type Marks = Int where 0 <= it <= 9999
+
+// Puts up to two zeros before each number in a length, but for its decimals.
+fn with_zeros(edit rng: random.Rng, plain: Str) -> Text {
+  var padded = "0".repeat(rng.below(3))
+  for byte in plain.bytes {
+    padded.push_char(Char(byte))
+    if byte is '\'' | '-' | '/' { padded.add("0".repeat(rng.below(3))) }
+  }
+
+  padded
+}
+
+test "leading zeros cost no correction, and make none less likely" (
+  seed: u32,
+  notation: Notation,
+  marks: Marks,
+) {
+  var rng = random.new(seed)
+  value = marks * notation.mark
+  plain = notation.write(value)
+  found = originals(with_zeros(edit rng, plain), value)
+  expect lookalikes(notation, value).all(original => found.has(original))
+  for original, slip in originals(plain, value) {
+    expect found.get(original) is some(padded) and Int(padded) <= Int(slip)
+  }
+}
+
+test "a wrong digit is found wherever it is in a length with leading zeros" (
+  seed: u32,
+  notation: Notation,
+  marks: Marks,
+) {
+  var rng = random.new(seed)
+  value = marks * notation.mark
+  right = with_zeros(edit rng, notation.write(value))
+  for at, digit in right.bytes {
+    // A sheet has to show that it pads its numbers, so the slip leaves the zeros alone.
+    if digit is not '1'..='9' { continue }
+    wrong = "{right[..at]}{rng.between(1, 9)}{right[at + 1..]}"
+    if wrong == right or amounts.parse(wrong) is none { continue }
+    expect slip_between(right, wrong) is some(:wrong_digit | :swapped_digits | :moved_point)
+  }
+}
