@@ -25,9 +25,9 @@ None.
     measure, each figure lies within the range that I was shown, or is the single number that I was
     shown.
 11. A length that isn't in one of the forms that README.md gives is refused, and never guessed at.
-12. A sheet that has only plain decimals gets the answer that it got before feet and fractions could
-    be written.
+12. That feet and fractions can be written changes nothing for a sheet that has only plain decimals.
 13. `--svg` never replaces a file that holds anything but a picture.
+14. Leading zeros never cost me a correction.
 
 ## Other rules that a user would notice
 - If no gap is over the tolerance, each is taken up by the room's longest wall on that axis, or in a
@@ -98,7 +98,8 @@ None.
   correction.
 - A figure is `?` if one of the offered corrections would leave it unknown, though the plan has its
   room. The wider ranges just leave such a combination out.
-- Any number in a length may have leading zeros, as in `12'05`.
+- Any number in a length may have leading zeros, as in `12'05`. Slips are tried both with them and
+  without, and get the likelier name. So `080` for 8 is "digits swapped".
 - A sheet with no `units` line is metric, so feet, fractions and `"` are refused in it.
 - In a length with feet, a wrong decimal point is looked for only in its inches. It isn't looked for
   in a length with a fraction. A `'` that's left out or mistaken for `"` is just "misread".

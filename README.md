@@ -194,6 +194,7 @@ lengths and up to two slips:
 - In feet and sixteenths, the tests are fewer. On exact sheets with one slip, all that's shown fits,
   and every slip of a digit or a turn that fits is shown. If every length is within half the
   tolerance, no gap is reported in walls or a loop of doors. The figures lie within their ranges.
+- Leading zeros cost no correction. The test tries them on single lengths, in every unit.
 - A window gets the same report as a door that leads outside.
 - The report and the picture show the plan. The tests read both back, and compare them with the
   sheet, the judge and each other.

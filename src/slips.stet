@@ -18,12 +18,17 @@ pub fn originals(written: Str, value: Amount) -> Map<Amount, Slip> {
   require written.is_ascii()
 
   var found = Map<Amount, Slip>()
+
+  // Leading zeros may have been added in copying, and would then part digits that were neighbors.
+  var forms: List<Text> = [written.trim_suffix(`"`)]
+  forms.push_unique(without_padding(forms[0]))
   for slip in Slip.all {
-    for spelling in spellings(written.trim_suffix(`"`), slip) {
-      original = amounts.parse(spelling) else continue
-      if has_padded_inches(spelling) and not has_padded_inches(written) { continue }
-      if original != value and not is_padded(spelling) and not found.has(original) {
-        found[original] = slip
+    for form in forms {
+      for spelling in spellings(form, slip) {
+        original = amounts.parse(spelling) else continue
+        if original != value and not adds_padding(spelling, form) and not found.has(original) {
+          found[original] = slip
+        }
       }
     }
   }
@@ -37,14 +42,30 @@ pub fn between(original: Amount, measurement: Measurement) -> Slip {
   originals(measurement.written, value).get(original) else :misread
 }
 
-// Nobody reads "015" from a tape, so that's not where "105" came from.
+// Nobody reads "015" from a tape, so that's not where "105" came from. Some meters show 015 or
+// 12'05, though, and then so does the sheet.
+fn adds_padding(spelling: Str, written: Str) -> Bool {
+  (is_padded(spelling) and not is_padded(written))
+    or (has_padded_inches(spelling) and not has_padded_inches(written))
+}
+
 fn is_padded(spelling: Str) -> Bool {
   spelling.size > 1 and spelling[0] == '0' and spelling[1].is_digit()
 }
 
-// Some meters show 12'05, though, and then so does the sheet.
 fn has_padded_inches(spelling: Str) -> Bool {
   "'-/".bytes.any(mark => spelling.cut(mark).1 is some(rest) and is_padded(rest))
+}
+
+fn without_padding(written: Str) -> Text {
+  var plain = "", is_leading = true
+  for at, byte in written.bytes {
+    if is_leading and is_padded(written[at..]) { continue }
+    plain.push_char(Char(byte))
+    is_leading = byte is '\'' | '-' | '/'
+  }
+
+  plain
 }
 
 // Only the inches after any feet have a point to move, and only if they have no fraction.

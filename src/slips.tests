@@ -37,6 +37,9 @@ expect slip_between("13'05", "12'05") == :wrong_digit
 expect slip_between(each("10", "20", "30", "40", "50"), "080") == :wrong_digit
 expect slip_between("09'05", "06'05") == :wrong_digit
 
+expect slip_between("2'1", "01'02") == :swapped_digits
+expect without_padding("00'005-03/016") == "0'5-3/16" and without_padding("0100.05") == "100.05"
+
 type Marks = Int where 0 <= it <= 9999
 
 // Puts up to two zeros before each number in a length, but for its decimals.
