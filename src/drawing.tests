@@ -56,3 +56,52 @@ test "a window is glass where a door is a break in the wall, and is in the legen
   expect mark_of(window, each("25", "80")) == :measured
   expect window.contains(">window</text>") and not door.contains("window")
 }
+
+fn pixel_of(coordinates: Str) -> Pixel {
+  [x, y] = coordinates.split(',').filter_map(word => word.to_float()) else panic("it's a pair")
+  Pixel { x, y }
+}
+
+fn Pixel.distance(self, other: Pixel) -> F64 { (@x - other.x).hypot(@y - other.y) }
+
+fn between(text: Str, start: Str, end: Str) -> Text {
+  (text.cut_text(start).1 else panic("there's no {start} in {text}")).cut_text(end).0
+}
+
+// The points of each shape that has this tag.
+fn shapes(picture: Str, tag: Str) -> List<List<Pixel>> {
+  picture.split_text("<{tag} points='")
+    .list()[1..]
+    .map(rest => rest.cut('\'').0.words().map(pair => pixel_of(pair)))
+}
+
+// The numbers that stand by themselves, which are the distances and the widths.
+fn numbers(picture: Str) -> List<(Int, Pixel)> {
+  picture.split_text("translate(")
+    .list()[1..]
+    .filter_map(rest => (try between(rest, ">", "<").to_int(), pixel_of(rest.cut(')').0)))
+}
+
+// In a room of 420 by 300, this distance is written in the middle of a line that runs from the
+// wall's start to its opening. No other line runs along that one, so it can't be read as a pier.
+fn check_runs_from_corner(picture: Str, wall: Int, distance: Int) {
+  corners = shapes(picture, "polygon")[0]
+  (start, end) = (corners[(wall + 3) % 4], corners[wall])
+  length = F64(distance) * corners[3].distance(corners[0]) / 420.0
+  (_, label) = numbers(picture).first_where(((number, _)) => number == distance)
+    else panic("{distance} isn't in the picture")
+
+  // The lines that are level with the label, by how far along the wall their ends are.
+  (dx, dy) = ((end.x - start.x) / start.distance(end), (end.y - start.y) / start.distance(end))
+  level = shapes(picture, "polyline")
+    .filter(line => line.all(at => ((at.x - label.x) * dy - (at.y - label.y) * dx).abs() < 1.0))
+    .map(line => line.map(at => (at.x - start.x) * dx + (at.y - start.y) * dy))
+  own = level.filter(ends => ends[0] < length - 0.5)
+  expect own.size == 1 and own[0][0].abs() < 0.5 and (own[0][1] - length).abs() < 0.5
+  expect (((label.x - start.x) * dx + (label.y - start.y) * dy) - length / 2.0).abs() < 0.5
+}
+
+test "the distance to a wall's second window can't be taken for the pier" {
+  windows = ["window w on A at 50 width 110", "window v on A at 250 width 110"]
+  check_runs_from_corner(picture_of(room("R", "420r 300r 420r 300r", windows)), 0, each(250, 50))
+}
