@@ -1,4 +1,5 @@
-import ./helpers { room }
+import random
+import ./helpers { room, wall_name }
 import ./reader
 
 fn picture_of(text: Str) -> Text {
@@ -104,4 +105,21 @@ fn check_runs_from_corner(picture: Str, wall: Int, distance: Int) {
 test "the distance to a wall's second window can't be taken for the pier" {
   windows = ["window w on A at 50 width 110", "window v on A at 250 width 110"]
   check_runs_from_corner(picture_of(room("R", "420r 300r 420r 300r", windows)), 0, each(250, 50))
+}
+
+test "every distance runs from its corner, whatever else is in the wall" (seed: u32) {
+  var rng = random.new(seed), lines = List<Text>(), distances = List<(Int, Int)>()
+  for wall in 0..4 {
+    for slot in rng.sample([0, 1, 2, 3, 4, 5], rng.below(7)) {
+      // No two distances are the same, and none is a width.
+      distance = 48 * slot + 4 * rng.below(3) + wall + 1
+      kind = if rng.chance(0.5) { "door" } else { "window" }
+      lines.push("{kind} d{distance} on {wall_name(wall)} at {distance} width 30")
+      distances.push((wall, distance))
+    }
+  }
+
+  walls = if rng.chance(0.5) { "420r 300r 420r 300r" } else { "420l 300l 420l 300l" }
+  picture = picture_of(room("R", walls, lines.map(line => line[..])))
+  for (wall, distance) in distances { check_runs_from_corner(picture, wall, distance) }
 }
