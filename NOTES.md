@@ -108,3 +108,5 @@ None.
 - A slip changes the digits that were copied down. So `16'2` for `12'5`, which is 194 for 149, is
   just "misread".
 - `--svg` refuses a file that it can't read, and a picture that begins with `<?xml`.
+- In the picture, each distance to a door or a window has a line of its own, which runs from the
+  corner and has the number in its middle.

@@ -6,7 +6,7 @@ import ./changes
 import ./diagnosis { Diagnosis }
 import ./geometry { Heading, Point }
 import ./plans { PlacedRoom, Plan }
-import ./sheets { DoorKind, Sheet, Side }
+import ./sheets { Opening, Sheet }
 
 // These are in pixels. The scale makes a room of average area `typical_room` across.
 const typical_room = 400.0
@@ -14,6 +14,9 @@ const margin = 40.0
 const outer_wall = 12.0
 const door_inset = 10.0
 const wall_inset = 28.0
+const widest_lane = 14.0
+const narrowest_lane = 6.0
+const name_height = 50.0
 const legend_width = 720.0
 const legend_height = 70.0
 
@@ -34,6 +37,11 @@ fn Pixel.moved(self, heading: Heading, distance: F64) -> Pixel {
 
 fn Pixel.toward(self, other: Pixel, part: F64) -> Pixel {
   Pixel { x: @x + (other.x - @x) * part, y: @y + (other.y - @y) * part }
+}
+
+// How much further this is in one direction than the other pixel is.
+fn Pixel.beyond(self, other: Pixel, heading: Heading) -> F64 {
+  (@x - other.x) * F64(heading.dx) + (@y - other.y) * F64(heading.dy)
 }
 
 fn Pixel.coordinates(self) -> Text { "{@x.to_fixed(1)},{@y.to_fixed(1)}" }
@@ -143,7 +151,7 @@ fn Canvas.add_room(edit self, placed: PlacedRoom, origin: Pixel) {
   stroke = 2.0 * outer_wall
   @wall_layer.push("<polygon points='{outline}' stroke='#3b3f45' stroke-width='{stroke}'/>\n")
   @add_floor(corners[1..], "#faf6ec")
-  for at, wall in room.walls { @add_wall(wall, corners[at], corners[at + 1]) }
+  for at, wall in room.walls { @add_wall(wall, corners, at) }
   for diagonal in @sheet.diagonals {
     from = room.walls.find(diagonal.from) else continue
     to = room.walls.find(diagonal.to) else continue
@@ -169,38 +177,50 @@ fn Canvas.locate(self, point: Point, origin: Pixel) -> Pixel {
   Pixel { x: origin.x + @pixels(point.x), y: origin.y + @pixels(point.y) }
 }
 
-fn Canvas.add_wall(edit self, index: Size, start: Pixel, end: Pixel) {
+// The wall runs from the room's corner `at` to the next. Its doors are all measured from its start,
+// so each distance has a lane of its own, and the wall's length goes beyond them.
+fn Canvas.add_wall(edit self, index: Size, corners: [Pixel], at: Size) {
   wall = @sheet.walls[index]
   bearing = @plan.bearings[index] else panic("a placed room's walls have bearings")
-  (from, to) = @add_dimension_line(wall.length, start, end, bearing, wall_inset)
-  @add_number(wall.length, "{wall.name}=", from.toward(to, 0.5), bearing.along, 13)
-  for door in @sheet.doors {
-    sides = door.sides()
-    side = sides.first_where(one => one.wall == index) else continue
-    thickness =
-      sides.filter_map(one => one.thickness).first_where(one => @plan.lengths[one] is not none)
-    @add_door(door.kind, side, thickness, start, bearing)
+  start = corners[at]
+
+  // A door or a window whose place isn't known is left out.
+  openings = wall.openings
+    .filter(opening => [opening.offset, opening.width].all(one => @plan.lengths[one] is not none))
+    .sorted_by(opening => @known_length(opening.offset))
+  extra_lanes = F64(max(openings.size - 1, 0))
+  depth =
+    corners.map(corner => corner.beyond(start, bearing.inward)).max() else panic("it has corners")
+
+  // The lanes close up in a narrow room, to keep clear of the name in its middle.
+  spare = (depth - name_height) / 2.0 - wall_inset
+  lane = (spare / max(extra_lanes, 1.0)).clamp(narrowest_lane, widest_lane)
+  inset = wall_inset + extra_lanes * lane
+  @add_dimension(wall.length, "{wall.name}=", start, corners[at + 1], bearing, inset, 13)
+  for place, opening in openings {
+    @add_door(opening, start, bearing, door_inset + F64(place) * lane)
   }
 }
 
-// A door or a window whose place isn't known is left out.
+fn Canvas.known_length(self, measurement: Size) -> Int {
+  @plan.lengths[measurement] else panic("only a known length is drawn")
+}
+
 fn Canvas.add_door(
   edit self,
-  kind: DoorKind,
-  side: Side,
-  thickness: Size?,
+  opening: Opening,
   corner: Pixel,
   bearing: Bearing,
+  distance_inset: F64,
 ) {
-  near = corner.moved(bearing.along, @pixels(@plan.lengths[side.offset] else return))
-  far = near.moved(bearing.along, @pixels(@plan.lengths[side.width] else return))
-  depth = if thickness is some(known) and @plan.lengths[known] is some(length) {
-    @pixels(length)
-  } else {
-    outer_wall
-  }
-
-  match kind {
+  door = @sheet.doors[opening.door]
+  sides = door.sides()
+  thickness =
+    sides.filter_map(one => one.thickness).first_where(one => @plan.lengths[one] is not none)
+  near = corner.moved(bearing.along, @pixels(@known_length(opening.offset)))
+  far = near.moved(bearing.along, @pixels(@known_length(opening.width)))
+  depth = if thickness is some(known) { @pixels(@known_length(known)) } else { outer_wall }
+  match door.kind {
     :door => @add_floor(
       [near, far, far.moved(bearing.inward, -depth), near.moved(bearing.inward, -depth)],
       "#e9d9b4",
@@ -208,27 +228,29 @@ fn Canvas.add_door(
     :window => @floor_layer.push(pane(near, far, bearing.inward.turned(2)))
   }
 
-  (from, to) = @add_dimension_line(side.width, near, far, bearing, door_inset)
-  @add_number(side.width, "", from.toward(to, 0.5), bearing.along, 10)
+  @add_dimension(opening.width, "", near, far, bearing, door_inset, 10)
+  @add_dimension(opening.offset, "", corner, near, bearing, distance_inset, 10)
 
-  // The doors in one wall are all measured from its start, so each distance goes beside its door.
-  _ = @add_dimension_line(side.offset, corner, near, bearing, door_inset)
-  @add_number(side.offset, "", from.moved(bearing.along, -16.0), bearing.along, 10)
-  if side.thickness is some(measured_here) and side.thickness == thickness {
+  // This leads from the end of the distance back to its jamb.
+  @add_line(near, near.moved(bearing.inward, distance_inset), @marks[opening.offset], "none")
+  if thickness is some(known)
+      and sides.any(side => side.offset == opening.offset and side.thickness == known) {
     middle = near.toward(far, 0.5).moved(bearing.inward, -depth / 2.0)
-    @add_number(measured_here, "wall ", middle, bearing.along, 9)
+    @add_number(known, "wall ", middle, bearing.along, 9)
   }
 }
 
-// Draws a line inside the room, with a tick at each end, and returns those ends.
-fn Canvas.add_dimension_line(
+// Draws a line inside the room, with a tick at each end and its length in the middle.
+fn Canvas.add_dimension(
   edit self,
   measurement: Size,
+  prefix: Str,
   start: Pixel,
   end: Pixel,
   bearing: Bearing,
   inset: F64,
-) -> (Pixel, Pixel) {
+  font_size: Int,
+) {
   mark = @marks[measurement]
   (from, to) = (start.moved(bearing.inward, inset), end.moved(bearing.inward, inset))
   @add_line(from, to, mark, "none")
@@ -236,7 +258,7 @@ fn Canvas.add_dimension_line(
     @add_line(tip.moved(bearing.inward, -4.0), tip.moved(bearing.inward, 4.0), mark, "none")
   }
 
-  (from, to)
+  @add_number(measurement, prefix, from.toward(to, 0.5), bearing.along, font_size)
 }
 
 fn Canvas.add_number(
@@ -247,8 +269,7 @@ fn Canvas.add_number(
   along: Heading,
   font_size: Int,
 ) {
-  length = @plan.lengths[measurement] else panic("only a known length is drawn")
-  @add_text(prefix + show(length), at, along, font_size, @marks[measurement])
+  @add_text(prefix + show(@known_length(measurement)), at, along, font_size, @marks[measurement])
 }
 
 fn Canvas.add_floor(edit self, corners: [Pixel], color: Str) {

@@ -92,10 +92,14 @@ fn check_runs_from_corner(picture: Str, wall: Int, distance: Int) {
   (_, label) = numbers(picture).first_where(((number, _)) => number == distance)
     else panic("{distance} isn't in the picture")
 
-  // The lines that are level with the label, by how far along the wall their ends are.
+  // The lines that are level with the label, by how far along the wall their ends are. One with no
+  // number in its middle only marks a jamb in the next wall.
   (dx, dy) = ((end.x - start.x) / start.distance(end), (end.y - start.y) / start.distance(end))
   level = shapes(picture, "polyline")
     .filter(line => line.all(at => ((at.x - label.x) * dy - (at.y - label.y) * dx).abs() < 1.0))
+    .filter(
+      line => numbers(picture).any(((_, at)) => at.distance(line[0].toward(line[1], 0.5)) < 0.5)
+    )
     .map(line => line.map(at => (at.x - start.x) * dx + (at.y - start.y) * dy))
   own = level.filter(ends => ends[0] < length - 0.5)
   expect own.size == 1 and own[0][0].abs() < 0.5 and (own[0][1] - length).abs() < 0.5
