@@ -924,3 +924,58 @@ test "feet with leading zeros get their corrections" with scenarios {
     expect run_command("-", input: sheet) == CommandResult { exit_code: 1, stdout: expected }
   })
 }
+
+test "a distance that comes out just below 0 is filled in as 0" with scenarios {
+  sheet = """
+    room A
+    wall A 400 right
+    wall B 300 right
+    wall C 400 right
+    wall D 300 right
+    door x on B at 0 width 80 thickness 10
+    door y on B at 150 width 80 thickness 10
+    room B
+    wall A 300 left
+    wall B 200 left
+    wall C 300 left
+    wall D 200 left
+    door x on A at ? width 80
+    door y on A at 149 width 80
+    """
+  expected = """
+    PLAN, in cm
+
+    A: 12.00 m², wall A starts at 0 east, 0 south
+      wall A               400  east
+      wall B               300  south
+      wall C               400  west
+      wall D               300  north
+      distance to door x     0
+      width of door x       80
+      thickness at door x   10
+      distance to door y   149
+      width of door y       80
+      thickness at door y   10
+
+    B: 6.00 m², wall A starts at 410 east, 0 south
+      wall A              300  south
+      wall B              200  east
+      wall C              300  north
+      wall D              200  west
+      distance to door x    0
+      width of door x      80
+      distance to door y  149
+      width of door y      80
+
+    CHANGED FROM THE SHEET
+
+      A, distance to door y (line 7)   150 -> 149  within the tolerance
+      B, distance to door x (line 13)  ? -> 0      filled in
+
+    MEASURE AGAIN: nothing
+
+    """
+  with_tool(() => {
+    expect run_command("-", input: sheet) == CommandResult { stdout: expected }
+  })
+}
