@@ -6,8 +6,8 @@ import ./diagnosis { Diagnosis }
 import ./faults { Problem }
 import ./layout
 import ./mistakes {
-  lookalikes, misread, ordinary_job, rounded, some_missing, with_slight_slip, with_slip,
-  with_tape_error,
+  lookalikes, misread, ordinary_job, rounded, some_missing, with_errors, with_slight_slip,
+  with_slip, with_tape_error,
 }
 import ./model { Sketch, SketchRoom }
 import ./plans { Plan }
@@ -84,6 +84,45 @@ test "a right sheet isn't called wrong for a missing wall, however short that is
       expect found.gaps.is_empty() and found.misfits.is_empty()
       expect found.plan.has_room(0) or found.plan.needed == [wall.length]
     }
+  }
+}
+
+// Leaves out each distance to a door that's flush with its corner, one at a time and then together.
+fn check_flush_doors(truth: Sketch, sketch: Sketch, is_right: Bool) {
+  flush = truth.rooms
+    .flat_map(room => room.doors)
+    .map(door => door.offset)
+    .filter(at => truth.numbers[at] == 0)
+  for missing in flush.map(at => List.filled(1, at)) + [flush] {
+    sheet = reader.parse(sketch.sheet(tolerance, missing))
+    plan = layout.lay_out(sheet, sheet.readings(), sheet.all_rooms()) catch fault {
+      expect not is_right
+      if fault.problem is :gap(at, _, _) { expect sheet.diagonals.any(one => one.length == at) }
+      continue
+    }
+
+    expect missing.all(at => not (plan.lengths[at] is some(drawn) and drawn < 0))
+    expect passes_judge(sketch, plan)
+
+    // These errors are too small to need sharing, so the written numbers say what comes out.
+    [at] = missing else continue
+    forced = layout.forced_lengths(sheet, sheet.readings(), sheet.all_rooms())[at] else continue
+    if not is_right or forced >= 0 { continue }
+    written = reader.parse(sketch.with_number(at, 0).sheet(tolerance))
+    expect plan.lengths == layout.lay_out(written, written.readings(), written.all_rooms()).lengths
+  }
+}
+
+test "no distance is filled in below 0, and the plan is then as if 0 were written" (
+  seed: u32,
+  room_count: RoomCount,
+) {
+  set_time_limit(120s)
+  var rng = random.new(seed)
+  for _ in 0..5 {
+    truth = apartment(edit rng, room_count, 100)
+    check_flush_doors(truth, with_tape_error(edit rng, truth, tolerance), is_right: true)
+    check_flush_doors(truth, with_errors(edit rng, truth, tolerance / 2), is_right: false)
   }
 }
 
