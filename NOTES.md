@@ -1,7 +1,11 @@
 # Notes
 
 ## Open questions about the spec
-None.
+- **What if a distance that's filled in as 0 opens a gap in a loop of doors?** The ticket says to go
+  on as if 0 were written, but rule 6 comes first. So that distance stays `?` and is listed to be
+  measured, and no gap is reported.
+- **May a distance that I wrote be drawn below 0?** It still may, as in "0 -> -1 within the
+  tolerance", since the ticket only names distances that are filled in.
 
 ## Rules that must always hold
 1. Nothing that I wrote is drawn differently unless the report tells me, and my sheet is never
@@ -78,6 +82,8 @@ None.
 - A missing wall that comes out as 0 or less is listed to be measured, and the sheet isn't called
   wrong, if it's negative by less than the tolerance, or than half of that for each length behind
   it.
+- A missing distance to a door that comes out below 0 by the tolerance at most is filled in as 0,
+  and the sheet is laid out as if that were written. Sharing a gap may then lengthen it.
 - What's worked out from a diagonal is rounded to 1 mm, or 1/8 inch. That counts as an error, so
   a tolerance below it can call a right diagonal wrong.
 - Of missing lengths that would force each other, only one is listed to be measured, but both sides

@@ -188,6 +188,7 @@ lengths and up to two slips:
 - A sheet whose errors add up to no more than the tolerance isn't called wrong.
 - What's filled in on such a sheet is within the tolerance of the truth, or within five tolerances
   for each diagonal on the sheet. A diagonal that runs too nearly along a wall fills in nothing.
+- No distance is filled in below 0. Where it would be, the plan is the one with 0 written.
 - With one offered correction for each gap written into the sheet, and nothing left to measure, a
   separate judge's figures lie within the ranges, and within the wider ones too. With one gap, they
   reach both ends. With up to two slips, the wider ranges turn no figure into `?`.

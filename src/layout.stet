@@ -1,7 +1,7 @@
 // Puts rooms together from one set of readings, or finds a fault in them.
 //
 // Each wall is a line in the Ties, under its own number, and each door adds a line for each jamb.
-part diagonals, extremes, loops, shares, slides
+part diagonals, extremes, flush, loops, shares, slides
 
 import ./amounts { Amount, thousandth }
 import ./bearings { Bearing }
@@ -36,6 +36,7 @@ type Frame {
   sheet: read Sheet,
   readings: read Readings,
   rooms: [Size],
+  unused: [Size],
   bearings: List<Bearing?>,
   ties: Ties,
   spans: List<Span> = [],
@@ -48,13 +49,30 @@ type Frame {
 pub fn lay_out(sheet: Sheet, readings: Readings, rooms: [Size]) -> Plan fails Fault {
   claim if succeeds { result.is_plan_of(sheet, readings, rooms) }
 
-  var frame = Frame.new(sheet, readings, rooms)
-  frame.assemble() catch fault {
+  lay_out_without(sheet, readings, rooms, [])
+}
+
+// The `unused` are missing distances that aren't to be filled in.
+fn lay_out_without(sheet: Sheet, readings: Readings, rooms: [Size], unused: [Size]) -> Plan
+    fails Fault {
+  claim if succeeds { result.is_plan_of(sheet, readings, rooms) }
+
+  close(sheet, readings, rooms, unused) catch BelowZero(below) {
+    lay_out_flush(sheet, readings, rooms, unused, below.offsets)
+  }
+}
+
+// Tries both ways to take up the tape's error.
+fn close(sheet: Sheet, readings: Readings, rooms: [Size], unused: [Size]) -> Plan {
+  claim if succeeds { result.is_plan_of(sheet, readings, rooms) }
+
+  var frame = Frame.new(sheet, readings, rooms, unused)
+  frame.assemble() catch Fault(fault) {
     if sheet.tolerance == 0 or frame.margin(fault, frame.half_tolerance()) is not none {
       fail frame.weighed(fault, sheet.tolerance)
     }
 
-    frame.assemble_shared() catch second {
+    frame.assemble_shared() catch Fault(second) {
       // A change that gets the first way past its fault might still make a plan.
       if frame.margin(second, frame.half_tolerance() + sheet.tolerance) is not none { fail second }
       bystanders = fault.suspects + frame.rivals(fault)
@@ -64,11 +82,12 @@ pub fn lay_out(sheet: Sheet, readings: Readings, rooms: [Size]) -> Plan fails Fa
   }
 }
 
-fn Frame.new(sheet: Sheet, readings: Readings, rooms: [Size]) -> Frame {
+fn Frame.new(sheet: Sheet, readings: Readings, rooms: [Size], unused: [Size] = []) -> Frame {
   var frame = Frame {
     sheet,
     readings,
     rooms,
+    unused,
     bearings: bearings.find(sheet, readings.turns, rooms),
     ties: Ties.new(sheet.walls.size + 2 * sheet.doors.size),
   }
@@ -84,6 +103,7 @@ fn Frame.assemble(edit self) -> Plan {
 
   @tie_spans()
   @solve_diagonals()
+  @check_filled_offsets()
   @plan()
 }
 
@@ -247,13 +267,15 @@ fn Frame.is_missing_wall(self, span: Span) -> Bool {
 
 // Give or take the tape, a door may be flush with a corner, and a missing wall may be very short.
 fn Frame.shortest(self, span: Span) -> Int {
+  if @is_flush(span) { return 0 }
   if span.kind is :offset { return -Int(@sheet.tolerance) }
   if not @is_missing_wall(span) { return 1 }
   1 - max(@sheet.tolerance, if @is_shared { @tape_error([span.from, span.to]) } else { 0 })
 }
 
-// A missing wall that the tape's error has swallowed has no length to draw.
+// A missing wall or distance that the tape's error has swallowed has no length to draw.
 fn Frame.is_swallowed(self, span: Span) -> Bool {
+  if @unused.has(span.measurement) { return @is_below_zero(span) }
   @is_missing_wall(span) and @length(span) is some(forced) and forced <= 0
 }
 

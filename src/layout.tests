@@ -131,6 +131,41 @@ test "doors place a room, and force what's missing around their loop" {
   expect bath.floor.points[0].y - hall.floor.points[0].y == -units(40.0)
 }
 
+// Door e makes the distance to door d in the bath 180 less than its own.
+fn flush_bath(offset: Str, extras: [Str] = []) -> Text {
+  hall_and_bath(
+    "200l 350l 200l 350l",
+    ["door d on D at ? width 80", "door e on D at {offset} width 70"] + extras,
+  )
+}
+
+test "a missing distance is 0 if it comes out below that by the tolerance at most" {
+  expect plan_of(flush_bath(each("180", "179", "178"))).lengths[14] == 0
+  expect blame(flush_bath("177.9")).0 == :too_short(14, units(-2.1))
+}
+
+test "a door that's filled in as flush has to be clear of the next" {
+  expect plan_of(flush_bath("179", ["window w on D at 78 width 50"])).lengths[14] == 0
+  expect blame(flush_bath("179", ["window w on D at 77 width 50"]))
+    == (:doors_overlap(0, 2, 7, units(3.0)), [4, 5, 7, 14, 16, 18, 19])
+}
+
+test "a missing distance has to be measured if a 0 would open a gap in a loop" {
+  // Door y makes it -2, and door z would make it -4.
+  hall = room("Hall", "400r 400r 400r 400r", [
+    "door x on B at 20 width 80 thickness 10",
+    "door y on B at 120 width 80 thickness 10",
+    "door z on B at 220 width 80 thickness 10",
+  ])
+  bath = room("Bath", "400l 400l 400l 400l", [
+    "door x on D at ? width 80",
+    "door y on D at 98 width 80",
+    "door z on D at 196 width 80",
+  ])
+  plan = plan_of(hall + bath)
+  expect plan.rooms.size == 2 and plan.needed == [17] and plan.lengths[17] is none
+}
+
 test "two doors that don't line up blame the measurements between them" {
   doors = ["door d on D at 210 width 80", "door e on D at 50 width 70"]
   expect blame(hall_and_bath("200r 350r 200r 350r", doors))

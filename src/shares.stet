@@ -17,7 +17,7 @@ fn Frame.assemble_shared(self) -> Plan {
 
   // Each length has moved by up to half the tolerance, and another plan could move it the other
   // way.
-  frame.assemble() catch fault {
+  frame.assemble() catch Fault(fault) {
     weighed = frame.weighed(fault, 2 * @half_tolerance())
     fail Fault { ..weighed, is_delicate: weighed.margin is none }
   }
@@ -98,7 +98,7 @@ fn Frame.shifts_in_parts(self, spans: [(Span, Int)], parts: Int) -> List<Int> {
     length = @length(span) else panic("each length that's given has been tied")
     (from, to) = if span.sign > 0 { (span.from, span.to) } else { (span.to, span.from) }
     spare = parts * max(given - @sheet.grain(), 0)
-    low = if span.kind is :offset { -play } else { -min(play, spare) }
+    low = if span.kind is :offset and not @is_flush(span) { -play } else { -min(play, spare) }
     error = parts * (length - given)
     Rod { from, to, error, low, high: play, stiffness: span.kind.stiffness }
   })

@@ -1,0 +1,51 @@
+// Doors that are flush with a corner. If such a door's distance is missing, the tape's error can
+// make it come out a little below 0, and the layout then starts again as if 0 were written.
+part of layout
+
+data BelowZero { offsets: List<Size> }
+
+fn Frame.is_missing_offset(self, span: Span) -> Bool {
+  span.kind is :offset and @sheet.measurements[span.measurement].value is none
+}
+
+fn Frame.is_below_zero(self, span: Span) -> Bool {
+  @is_missing_offset(span) and @length(span) is some(forced) and forced < 0
+}
+
+// Whether it has been filled in as 0.
+fn Frame.is_flush(self, span: Span) -> Bool {
+  @is_missing_offset(span) and @readings.lengths[span.measurement] is not none
+}
+
+// One that's below 0 by more than the tolerance has already been found too short.
+fn Frame.check_filled_offsets(self) {
+  offsets = @spans
+    .filter(span => @is_below_zero(span) and not @is_swallowed(span))
+    .map(span => span.measurement)
+  if not offsets.is_empty() { fail BelowZero { offsets } }
+}
+
+fn lay_out_flush(
+  sheet: Sheet,
+  readings: Readings,
+  rooms: [Size],
+  unused: [Size],
+  offsets: [Size],
+) -> Plan fails Fault {
+  claim if succeeds { result.is_plan_of(sheet, readings, rooms) }
+
+  var flush = copy readings
+  for at in offsets { flush.lengths[at] = flush.lengths[at] else 0 }
+  lay_out_without(sheet, flush, rooms, unused) catch fault {
+    // The loops closed without these zeros, so a gap in one isn't the sheet's.
+    if fault.problem is :gap(_, _, _) | :too_short(_, _) {
+      return lay_out_without(sheet, readings, rooms, unused + offsets)
+    }
+
+    // Whatever made a distance come out below 0 may be the mistake.
+    involved = offsets.filter(at => fault.suspects.has(at) or fault.rivals.has(at))
+    if involved.is_empty() { fail fault }
+    behind = involved.flat_map(at => grounds(sheet, readings, rooms, at))
+    fail Fault { ..fault, suspects: ties.distinct_sorted(fault.suspects + behind), margin: none }
+  }
+}
