@@ -979,3 +979,52 @@ test "a distance that comes out just below 0 is filled in as 0" with scenarios {
     expect run_command("-", input: sheet) == CommandResult { stdout: expected }
   })
 }
+
+test "a side that a diagonal puts into the next room is listed to be measured" with scenarios {
+  sheet = """
+    room Living
+    wall A 800 right
+    wall B 417 right
+    wall C 293 right
+    wall D 117 left
+    wall E 507 right
+    wall F 300 right
+    door hall on D at 15 width 80 thickness 7
+    room Hall
+    wall A 500 left
+    wall B ? left
+    wall C 500 left
+    wall D ? left
+    diagonal A C 513.8
+    door hall on B at 15 width 80
+    """
+  expected = """
+    PLAN, in cm
+
+    Living: 27.43 m², wall A starts at 0 east, 0 south
+      wall A                  800  east
+      wall B                  417  south
+      wall C                  293  west
+      wall D                  117  north
+      wall E                  507  west
+      wall F                  300  north
+      distance to door hall    15
+      width of door hall       80
+      thickness at door hall    7
+
+    Not on the plan: Hall
+
+    CHANGED FROM THE SHEET: nothing
+
+    MEASURE AGAIN
+
+    1. Nothing forces these missing lengths:
+         Hall, wall B (line 11)  ?
+
+    """
+  with_tool(() => {
+    expect run_command("-", input: sheet) == CommandResult { exit_code: 1, stdout: expected }
+    expect run_command("-", input: sheet.replace("513.8", "531.8")).stdout
+      .contains("1. Living overlaps Hall.")
+  })
+}
