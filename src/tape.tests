@@ -60,6 +60,38 @@ test "a right sheet isn't called wrong, and what's filled in is near what was th
   }
 }
 
+// The walls between rooms are barely thicker than the tolerance, and a diagonal has all the error.
+fn check_magnified_error(seed: u32, room_count: Int) {
+  var rng = random.new(seed)
+  truth = apartment(edit rng, room_count, 25)
+  doors = truth.rooms.flat_map(room => room.doors)
+  for room in truth.rooms {
+    diagonal = rng.choice(room.diagonals) else continue
+    for at, wall in room.walls {
+      var missing = some_missing(edit rng, truth)
+      if rng.chance(0.5) { missing.clear() }
+      missing += [wall.length, room.walls[(at + 2) % room.walls.size].length]
+      if rng.choice(doors) is some(door) { missing.push(door.offset) }
+
+      // Reading a diagonal to the nearest mark is an error too.
+      for marks in [tolerance - 1, 1 - tolerance] {
+        length = truth.numbers[diagonal.length] + marks * truth.notation.mark
+        sketch = truth.with_number(diagonal.length, length)
+        found = diagnosis.diagnose(reader.parse(sketch.sheet(tolerance, missing)))
+        expect found.gaps.is_empty() and found.misfits.is_empty()
+      }
+    }
+  }
+}
+
+test "a right sheet isn't called wrong for the error that a diagonal magnifies" (
+  seed: u32,
+  room_count: SomeRooms,
+) {
+  set_time_limit(120s)
+  check_magnified_error(seed, room_count)
+}
+
 // Cuts a wall down to this many marks, and adds the rest to the next wall that's parallel to it.
 fn with_short_wall(truth: Sketch, room: SketchRoom, at: Int, marks: Int) -> Sketch {
   var sketch = copy truth
