@@ -3,7 +3,7 @@
 ## Open questions about the spec
 - **What if a distance that's filled in as 0 opens a gap in a loop of doors?** The ticket says to go
   on as if 0 were written, but rule 6 comes first. So that distance stays `?` and is listed to be
-  measured, and no gap is reported.
+  measured, and no gap is reported. So it is with any gap, if the distance rests on a diagonal.
 - **May a distance that I wrote be drawn below 0?** It still may, as in "0 -> -1 within the
   tolerance", since the ticket only names distances that are filled in.
 
@@ -77,8 +77,9 @@
 - A thin triangle magnifies the tape's error. So a diagonal gives the missing side of its triangle
   only if an error as large as the tolerance would move that side by at most five tolerances, or by
   the unit's default tolerance if that's more. A wall that rests on two such sides has both errors.
-- If the side that's worked out makes no room, but its error could explain that, it's listed to be
-  measured, and the sheet isn't called wrong.
+- If the side that's worked out makes no room, or makes rooms overlap, but its error could explain
+  that, it's listed to be measured, and the sheet isn't called wrong. Where a door's place is
+  missing too, the error in any such side of the rooms that clash is allowed for.
 - A missing wall that comes out as 0 or less is listed to be measured, and the sheet isn't called
   wrong, if it's negative by less than the tolerance, or than half of that for each length behind
   it.

@@ -120,7 +120,8 @@ for resting on several lengths:
 - A diagonal has to be within the tolerance of the distance between its corners.
 - A door may run past a corner, or into another door, by the tolerance at most.
 - Rooms can't overlap at all, nor can a room's walls meet, and a missing thickness or width has to
-  come out above 0. Only a very thin wall or a very narrow step makes that likely.
+  come out above 0. Only a very thin wall or a very narrow step makes that likely. If the error in a
+  side that's worked out from a diagonal could explain it, that side is just listed to be measured.
 
 ## The slips that it tries
 
@@ -185,7 +186,8 @@ lengths and up to two slips:
   A loop that's blamed can't be closed, and a length moves only if it's on a loop with a gap.
 - If one mistake makes a sheet wrong, it's among the things to measure again.
 - If one door's place is missing, there's a plan just if some place for it makes one.
-- A sheet whose errors add up to no more than the tolerance isn't called wrong.
+- A sheet whose errors add up to no more than the tolerance isn't called wrong, even if a diagonal
+  magnifies them and the walls are thin.
 - What's filled in on such a sheet is within the tolerance of the truth, or within five tolerances
   for each diagonal on the sheet. A diagonal that runs too nearly along a wall fills in nothing.
 - No distance is filled in below 0. Where it would be, the plan is the one with 0 written.

@@ -180,11 +180,12 @@ test "a correction is found among the measurements that the layout hadn't reache
     .contains("{each("Hall", "Porch")} thickness at door e 16.5")
 }
 
-test "either of two diagonals can be the one that fills in a wall" {
+test "an overlap that another reading of either diagonal would mend is no gap" {
   extras = ["diagonal B D 372", "diagonal D B 372", "door d on C at 70 width 80 thickness 10"]
   hall = room("Hall", "500l 220l ?r 180l ?l 400l", extras)
   bath = room("Bath", "200r 300r 200r 300r", ["door d on D at 69 width 80"])
-  expect findings(hall + bath, "10")[0].contains("Hall diagonal {each("B to D", "D to B")} 382")
+  expect findings(hall + bath, "10").is_empty()
+  expect findings(hall + bath, "0.5").size == 1
 }
 
 test "a room that only fits along with a later one isn't blamed for the slips of others" {

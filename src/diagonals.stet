@@ -81,6 +81,7 @@ data Triangle {
 }
 
 fn Frame.triangle(self, diagonal: Diagonal) -> Triangle? {
+  if @unused.has(diagonal.length) { return none }
   hypotenuse = try @readings.lengths[diagonal.length]
   (x, y) = @runs(diagonal)
   (known, open) = if @ties.distance(x.from, x.to) is none { (y, x) } else { (x, y) }

@@ -97,7 +97,7 @@ fn Frame.floor_area(self, room: Size, spacing: Spacing, lengths: [Interval?]) ->
   var low: i128 = 0, high = i128.max_value()
   for base in walls {
     is_horizontal = @bearing(base).along.is_horizontal()
-    parallel = walls.filter(wall => @bearing(wall).along.is_horizontal() == is_horizontal)
+    parallel = @walls_running(room, is_horizontal)
     area = try intervals.total(parallel.map(wall => {
       depth = (try apart(spacing, wall, base)).times(@bearing(wall).inward.sign())
       depth.times_any(try lengths[@sheet.walls[wall].length])

@@ -2,7 +2,8 @@
 // make it come out a little below 0, and the layout then starts again as if 0 were written.
 part of layout
 
-data BelowZero { offsets: List<Size> }
+// If it `is_blurred`, one of them rests on a side that's worked out from a diagonal.
+data BelowZero { offsets: List<Size>, is_blurred: Bool }
 
 fn Frame.is_missing_offset(self, span: Span) -> Bool {
   span.kind is :offset and @sheet.measurements[span.measurement].value is none
@@ -19,10 +20,12 @@ fn Frame.is_flush(self, span: Span) -> Bool {
 
 // One that's below 0 by more than the tolerance has already been found too short.
 fn Frame.check_filled_offsets(self) {
-  offsets = @spans
-    .filter(span => @is_below_zero(span) and not @is_swallowed(span))
-    .map(span => span.measurement)
-  if not offsets.is_empty() { fail BelowZero { offsets } }
+  spans = @spans.filter(span => @is_below_zero(span) and not @is_swallowed(span))
+  if spans.is_empty() { return }
+  fail BelowZero {
+    offsets: spans.map(span => span.measurement),
+    is_blurred: spans.any(span => @ties.blur([span.from, span.to]) > 0),
+  }
 }
 
 fn lay_out_flush(
@@ -30,15 +33,17 @@ fn lay_out_flush(
   readings: Readings,
   rooms: [Size],
   unused: [Size],
-  offsets: [Size],
+  below: BelowZero,
 ) -> Plan fails Fault {
   claim if succeeds { result.is_plan_of(sheet, readings, rooms) }
 
+  offsets = below.offsets
   var flush = copy readings
   for at in offsets { flush.lengths[at] = flush.lengths[at] else 0 }
   lay_out_without(sheet, flush, rooms, unused) catch fault {
-    // The loops closed without these zeros, so a gap in one isn't the sheet's.
-    if fault.problem is :gap(_, _, _) | :too_short(_, _) {
+    // The loops closed without these zeros, so a gap in one isn't the sheet's. And a zero that
+    // comes from a diagonal may be much further off than a written one.
+    if below.is_blurred or fault.problem is :gap(_, _, _) | :too_short(_, _) {
       return lay_out_without(sheet, readings, rooms, unused + offsets)
     }
 

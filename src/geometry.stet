@@ -89,7 +89,7 @@ pub spec fn Rectangle.covers(self, x: Int, y: Int) -> Bool {
 }
 
 // Rectangles that only share an edge don't overlap.
-fn Rectangle.overlaps(self, other: Rectangle) -> Bool {
+pub fn Rectangle.overlaps(self, other: Rectangle) -> Bool {
   claim result == any x: Int, y: Int { @covers(x, y) and other.covers(x, y) }
 
   spec x = max(@left, other.left)

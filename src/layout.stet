@@ -1,12 +1,12 @@
 // Puts rooms together from one set of readings, or finds a fault in them.
 //
 // Each wall is a line in the Ties, under its own number, and each door adds a line for each jamb.
-part diagonals, extremes, flush, loops, shares, slides
+part blurs, diagonals, extremes, flush, loops, shares, slides
 
 import ./amounts { Amount, thousandth }
 import ./bearings { Bearing }
 import ./faults { Fault, Problem }
-import ./geometry { Floor, Leg, Point }
+import ./geometry { Floor, Leg, Point, Rectangle }
 import ./intervals { Interval }
 import ./plans { Piece, PlacedRoom, Plan }
 import ./quantities { Sizes }
@@ -42,7 +42,7 @@ type Frame {
   spans: List<Span> = [],
   clearances: List<Clearance> = [],
   is_shared: Bool = false,
-  excuses_blur: Bool = false,  // Only a diagonal's trial sets this, and makes no plan.
+  excuses_blur: Bool = false,  // Only a trial sets this, and makes no plan.
 }
 
 // Lays out these rooms, as if the sheet had no others.
@@ -52,13 +52,19 @@ pub fn lay_out(sheet: Sheet, readings: Readings, rooms: [Size]) -> Plan fails Fa
   lay_out_without(sheet, readings, rooms, [])
 }
 
-// The `unused` are missing distances that aren't to be filled in.
+// The `unused` are diagonals that are to fill in nothing, and distances not to fill in as 0.
 fn lay_out_without(sheet: Sheet, readings: Readings, rooms: [Size], unused: [Size]) -> Plan
     fails Fault {
   claim if succeeds { result.is_plan_of(sheet, readings, rooms) }
 
-  close(sheet, readings, rooms, unused) catch BelowZero(below) {
-    lay_out_flush(sheet, readings, rooms, unused, below.offsets)
+  close(sheet, readings, rooms, unused) catch e {
+    match e {
+      BelowZero(below) => lay_out_flush(sheet, readings, rooms, unused, below)
+      Fault(fault) => {
+        if fault.blurred.is_empty() { fail fault }
+        lay_out_without(sheet, readings, rooms, unused + fault.blurred)
+      }
+    }
   }
 }
 
@@ -77,7 +83,8 @@ fn close(sheet: Sheet, readings: Readings, rooms: [Size], unused: [Size]) -> Pla
       if frame.margin(second, frame.half_tolerance() + sheet.tolerance) is not none { fail second }
       bystanders = fault.suspects + frame.rivals(fault)
       is_from_sharing = second.is_delicate and second.problem != fault.problem
-      fail Fault { ..second, bystanders, is_from_sharing }
+      blurred = if fault.blurred.is_empty() { second.blurred } else { fault.blurred }
+      fail Fault { ..second, bystanders, is_from_sharing, blurred }
     }
   }
 }
@@ -104,7 +111,7 @@ fn Frame.assemble(edit self) -> Plan {
   @tie_spans()
   @solve_diagonals()
   @check_filled_offsets()
-  @plan()
+  @plan() catch fault { fail @allowing_for_blur(fault) }
 }
 
 // What's left of a fault's excess, if each suspect may move by `play`. Nothing is sure to be left
@@ -415,10 +422,17 @@ fn Frame.plan(self) -> Plan {
   @check_doors(lengths)
   placed = @rooms.sorted().filter_map(room => @place(room, lengths))
   plan = Plan.new(placed, @bearings, lengths, @needed()) catch plans.Overlap(overlap) {
-    walls = @sheet.rooms[overlap.first_room].walls + @sheet.rooms[overlap.second_room].walls
-    fail @fault(:overlap(overlap.first_room, overlap.second_room), walls, excess: overlap.depth)
+    fail @overlap_fault(overlap.first_room, overlap.second_room, overlap.depth)
   }
 
-  for door in 0..@sheet.doors.size { @check_slide(plan, door) }
+  for door in 0..@sheet.doors.size { @check_slide(plan.rooms, door) }
   plan
+}
+
+fn Frame.overlap_fault(self, first: Size, second: Size, depth: Int) -> Fault {
+  @fault(
+    :overlap(first, second),
+    @sheet.rooms[first].walls + @sheet.rooms[second].walls,
+    excess: depth,
+  )
 }

@@ -246,6 +246,46 @@ test "walls that cross by less than a triangle's error are no fault" {
   expect plan_of(room("R", walls, ["diagonal A C 1071.6"])) fails Fault { .. }
 }
 
+// The hall is in the living room's corner, which has space for 500 by 117.
+fn hall_in_corner(hall_walls: Str, diagonal: Str, offset: Str = "15") -> Text {
+  room("Living", "800r 417r 293r 117l 507r 300r", ["door d on D at 15 width 80 thickness 7"])
+    + room("Hall", hall_walls, ["diagonal A C {diagonal}", "door d on B at {offset} width 80"])
+}
+
+test "rooms that overlap by less than a triangle's error are no fault" {
+  // A diagonal of 513.5 would just fit.
+  walls = "500l ?l 500l ?l"
+  expect plan_of(hall_in_corner(walls, "513.5")).rooms.size == 2
+  expect plan_of(hall_in_corner(walls, each("513.6", "515.5"))).needed == [10]
+  expect blame(hall_in_corner(walls, each("515.6", "531.8"))).0 == :overlap(0, 1)
+}
+
+test "an overlap is a fault if the side that's worked out has no part in it" {
+  // Here it's the hall's length that's worked out.
+  expect blame(hall_in_corner("?l 118l ?l 118l", "513.7")).0 == :overlap(0, 1)
+
+  // Here the diagonal gives the far side of the living room.
+  living = room("Living", "800r ?r 293r 117l 507r ?r", [
+    "diagonal A C 902.2",
+    "door d on D at 15 width 80 thickness 7",
+  ])
+  hall = room("Hall", "500l 118l 500l 118l", ["door d on B at 15 width 80"])
+  expect blame(living + hall).0 == :overlap(0, 1)
+}
+
+// The bath stands somewhere in a recess that's 132 wide.
+fn bath_in_recess(diagonal: Str) -> Text {
+  room("Hall", "100r 420l 132l 420r 100r 520r 332r 520r", [
+    "door d on C at 20 width 80 thickness 10",
+  ]) + room("Bath", "?r 400r ?r 400r", ["diagonal A C {diagonal}", "door d on A at ? width 80"])
+}
+
+test "a door needs no place if a triangle's error could make room for one" {
+  expect plan_of(bath_in_recess("421.2")).rooms.size == 2
+  expect plan_of(bath_in_recess(each("421.3", "423.2"))).needed == [11, 16]
+  expect blame(bath_in_recess("423.4")).0 == :no_place(0)
+}
+
 test "a triangle magnifies the error in a side that another has filled in" {
   // The first diagonal makes wall A 300, and the second then makes wall H about 100.
   diagonals = ["diagonal A C 500", "diagonal H B 316.2"]

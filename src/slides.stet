@@ -8,8 +8,8 @@ data Stretch { low: Int, high: Int }
 // A rectangle of a room's floor, as it lies along a wall and across it.
 data Strip { room: Size, along: Stretch, across: Stretch }
 
-fn strips(plan: Plan, piece: Piece, is_horizontal: Bool) -> List<Strip> {
-  plan.rooms.filter(placed => placed.piece == piece).flat_map(placed => {
+fn strips(rooms: [PlacedRoom], piece: Piece, is_horizontal: Bool) -> List<Strip> {
+  rooms.filter(placed => placed.piece == piece).flat_map(placed => {
     placed.floor.tiles.map(tile => {
       x = Stretch { low: tile.left, high: tile.right }
       y = Stretch { low: tile.top, high: tile.bottom }
@@ -20,19 +20,21 @@ fn strips(plan: Plan, piece: Piece, is_horizontal: Bool) -> List<Strip> {
 }
 
 // Two rooms overlap if the far one slides by more than `shifts.low` and less than `shifts.high`.
-data Clash { shifts: Stretch, rooms: [Size; 2] }
+// `depth` is how far either would have to move across the wall to pass the other.
+data Clash { shifts: Stretch, depth: Int, rooms: [Size; 2] }
 
 fn clashes(near_strips: [Strip], far_strips: [Strip]) -> List<Clash> {
   var found = List<Clash>()
   for near in near_strips {
     for far in far_strips {
-      if far.across.high <= near.across.low or near.across.high <= far.across.low { continue }
+      depth = min(far.across.high - near.across.low, near.across.high - far.across.low)
+      if depth <= 0 { continue }
       shifts = Stretch {
         low: near.along.low - far.along.high,
         high: near.along.high - far.along.low,
       }
 
-      found.push(Clash { shifts, rooms: [near.room, far.room] })
+      found.push(Clash { shifts, depth, rooms: [near.room, far.room] })
     }
   }
 
@@ -56,7 +58,7 @@ fn Frame.jamb_range(self, door: Size, side: Side) -> Stretch {
 }
 
 // Fails if the two pieces that this door joins would overlap wherever it is.
-fn Frame.check_slide(self, plan: Plan, door: Size) {
+fn Frame.check_slide(self, placed: [PlacedRoom], door: Size) {
   front = @sheet.doors[door].front
   back = @sheet.doors[door].back else return
   if @ties.distance(front.wall, back.wall) is none { return }
@@ -64,20 +66,25 @@ fn Frame.check_slide(self, plan: Plan, door: Size) {
     return
   }
 
-  near = plan.rooms.first_where(placed => placed.room == @sheet.room_of(front)) else return
-  far = plan.rooms.first_where(placed => placed.room == @sheet.room_of(back)) else return
+  near = placed.first_where(one => one.room == @sheet.room_of(front)) else return
+  far = placed.first_where(one => one.room == @sheet.room_of(back)) else return
 
   is_horizontal = @bearing(front.wall).along.is_horizontal()
-  found = clashes(strips(plan, near.piece, is_horizontal), strips(plan, far.piece, is_horizontal))
+  found = clashes(
+    strips(placed, near.piece, is_horizontal),
+    strips(placed, far.piece, is_horizontal),
+  ).filter(clash => clash.depth > @leeway_among(clash.rooms, is_horizontal))
   (near_range, far_range) = (@jamb_range(door, front), @jamb_range(door, back))
 
   // The far piece starts at one end of its travel, and moves past whatever is in its way.
   var shift = near_range.low - far_range.high, rooms: List<Size> = [near.room, far.room]
   for clash in found.sorted_by(clash => clash.shifts.low) {
     if not (clash.shifts.low < shift < clash.shifts.high) { continue }
-    shift = clash.shifts.high
     rooms.extend(clash.rooms)
-    if shift > near_range.high - far_range.low {
+    leeway = @leeway_among(rooms, not is_horizontal)
+    if shift - clash.shifts.low <= leeway { continue }
+    shift = clash.shifts.high
+    if shift - leeway > near_range.high - far_range.low {
       (low, high) = @jambs(door)
       fail @fault(:no_place(door), rooms.flat_map(room => @sheet.rooms[room].walls) + [low, high])
     }

@@ -92,6 +92,12 @@ test "a right sheet isn't called wrong for the error that a diagonal magnifies" 
   check_magnified_error(seed, room_count)
 }
 
+test "the same holds where that error would make two rooms overlap" { check_magnified_error(6, 4) }
+
+test "the same holds where it would put a door's missing distance just below 0" {
+  check_magnified_error(4_013_834_106, 6)
+}
+
 // Cuts a wall down to this many marks, and adds the rest to the next wall that's parallel to it.
 fn with_short_wall(truth: Sketch, room: SketchRoom, at: Int, marks: Int) -> Sketch {
   var sketch = copy truth
