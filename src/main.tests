@@ -1028,3 +1028,98 @@ test "a side that a diagonal puts into the next room is listed to be measured" w
       .contains("1. Living overlaps Hall.")
   })
 }
+
+test "a slip in a hall's door is one gap" with scenarios {
+  sheet = """
+    room Hall
+    wall A 1000 right
+    wall B 120 right
+    wall C 1000 right
+    wall D 120 right
+    door wc on A at 210 width 80 thickness 10
+    door kitchen on A at 300 width 80 thickness 10
+    door living on A at 700 width 80 thickness 10
+    room WC
+    wall A 100 left
+    wall B 200 left
+    wall C 100 left
+    wall D 200 left
+    door wc on A at 10 width 80
+    room Kitchen
+    wall A 400 left
+    wall B 200 left
+    wall C 400 left
+    wall D 200 left
+    door kitchen on A at 80 width 80
+    door dining on B at 50 width 80 thickness 10
+    room Living
+    wall A 370 left
+    wall B 200 left
+    wall C 370 left
+    wall D 200 left
+    door living on A at 70 width 80
+    door dining on D at 70 width 80
+    """
+  expected = """
+    PLAN, in cm
+
+    Hall: 12.00 m², wall A starts at 0 east, 210 south
+      wall A                     1000  east
+      wall B                      120  south
+      wall C                     1000  west
+      wall D                      120  north
+      distance to door wc         120
+      width of door wc             80
+      thickness at door wc         10
+      distance to door kitchen    300
+      width of door kitchen        80
+      thickness at door kitchen    10
+      distance to door living     700
+      width of door living         80
+      thickness at door living     10
+
+    WC: 2.00 m², wall A starts at 110 east, 200 south
+      wall A               100  east
+      wall B               200  north
+      wall C               100  west
+      wall D               200  south
+      distance to door wc   10
+      width of door wc      80
+
+    Kitchen: 8.00 m², wall A starts at 220 east, 200 south
+      wall A                    400  east
+      wall B                    200  north
+      wall C                    400  west
+      wall D                    200  south
+      distance to door kitchen   80
+      width of door kitchen      80
+      distance to door dining    50
+      width of door dining       80
+      thickness at door dining   10
+
+    Living: 7.40 m², wall A starts at 630 east, 200 south
+      wall A                   370  east
+      wall B                   200  north
+      wall C                   370  west
+      wall D                   200  south
+      distance to door living   70
+      width of door living      80
+      distance to door dining   70
+      width of door dining      80
+
+    CHANGED FROM THE SHEET
+
+      Hall, distance to door wc (line 6)  210 -> 120  corrected
+
+    MEASURE AGAIN
+
+    1. WC overlaps Kitchen.
+       Any one of these corrections fits, and the plan uses the first:
+         Hall, distance to door wc (line 6)   210 -> 120 (digits swapped); 21, 2.1, 0.21 (wrong unit or decimal point); 110 (one digit wrong); 10, 20 (one digit too many)
+         Hall, thickness at door wc (line 6)  10 -> 1000, 10000 (wrong unit or decimal point); 210, 310, 410, 510, 610, 710, 810, 910 (one digit left out)
+
+    """
+  with_tool(() => {
+    expect run_command("-", input: sheet) == CommandResult { exit_code: 1, stdout: expected }
+  })
+}

@@ -153,3 +153,49 @@ test "a window is worded as a door is" {
   expect advice(room("R", square, ["window w on B at 20 width ?"]))
     .ends_with("R, width of window w (line 6)  ?")
 }
+
+// Three rooms lie along one wall of a hall whose depth wasn't taken, and a door joins the last two.
+fn along_hall(wc_door: Str, kitchen_door: Str, living: Str = "370l 200l 370l 200l") -> Text {
+  room("Hall", "1000r ?r 1000r ?r", [
+    "door wc on A at {wc_door} thickness 10",
+    "door kitchen on A at {kitchen_door} thickness 10",
+    "door living on A at 700 width 80 thickness 10",
+  ])
+    + room("WC", "100l 200l 100l 200l", ["door wc on A at 10 width 80"])
+    + room("Kitchen", "400l 200l 400l 200l", [
+      "door kitchen on A at 80 width 80",
+      "door dining on B at 50 width 80 thickness 10",
+    ])
+    + room("Living", living, ["door living on A at 70 width 80", "door dining on D at 70 width 80"])
+}
+
+test "a correction isn't made if it would open a loop that closes as written" {
+  text = along_hall("210 width 80", "300 width 80")
+  [overlap, missing] = advice(text).split_text("\n\n").list() else panic("two items")
+  expect overlap.starts_with("1. WC overlaps Kitchen.\n")
+  expect overlap.contains("Hall, distance to door wc (line 6)")
+  expect missing == "2. Nothing forces these missing lengths:\n     Hall, wall B (line 3)  ?"
+  expect report_from("PLAN, in cm", text).contains("Living: 7.40 m²")
+  expect report_from("PLAN, in cm", text).contains("CHANGED FROM THE SHEET: nothing")
+}
+
+test "a miscopied width in a room that can't be drawn is one gap" {
+  // The bath is measured the other way around, so the door's width is on the loop.
+  hall = room("Hall", "1000r ?r 1000r ?r", [
+    "door bath on A at 300 width 60 thickness 10",
+    "door living on A at 700 width 80 thickness 10",
+  ])
+  bath = room("Bath", "400r 200r 400r 200r", [
+    "door bath on A at 230 width 90",
+    "door inner on D at 70 width 80 thickness 10",
+  ])
+  living = room("Living", "370l 200l 370l 200l", [
+    "door living on A at 70 width 80",
+    "door inner on D at 70 width 80",
+  ])
+  text = hall + bath + living
+  expect advice(text)
+    .starts_with("1. Bath, width of door bath (line 13) is 90, but the rest make it 60")
+  expect advice(text).count("a gap of") == 1 and advice(text).contains("Hall, width of door bath")
+  expect report_from("PLAN, in cm", text).contains("Not on the plan: Hall\n")
+}
