@@ -179,3 +179,30 @@ pub fn ordinary_job(
 
   (sketch, missing)
 }
+
+// A sheet that's exact but for its slips, with the depths of some rooms not taken. Most slips are
+// at the doors of those rooms, where they can't be corrected. Returns the truth, the sheet's sketch
+// and what's missing.
+pub fn unfinished_job(seed: u32, room_count: Int, slip_count: Int) -> (Sketch, Sketch, List<Int>) {
+  var rng = random.new(seed)
+  truth = apartment(edit rng, room_count, 100, has_windows: seed % 4 == 0)
+  var missing = if rng.chance(0.3) { some_missing(edit rng, truth) } else { List<Int>() }
+  var at_doors = List<Int>()
+  for room in rng.sample(truth.rooms, rng.between(1, (room_count + 1) / 2)) {
+    first = rng.below(room.walls.size)
+    missing += [room.walls[first].length, room.walls[(first + 2) % room.walls.size].length]
+    if rng.chance(0.7) { missing += room.diagonals.map(diagonal => diagonal.length) }
+    for door in room.doors { at_doors += [door.offset, door.width, door.thickness else door.offset] }
+  }
+
+  var sketch = copy truth
+  for _ in 0..slip_count {
+    sketch = if rng.chance(0.6) and rng.choice(at_doors) is some(at) {
+      miscopied(edit rng, sketch, at)
+    } else {
+      with_slip(edit rng, sketch)
+    }
+  }
+
+  (truth, sketch, missing)
+}
