@@ -32,6 +32,7 @@
 12. That feet and fractions can be written changes nothing for a sheet that has only plain decimals.
 13. `--svg` never replaces a file that holds anything but a picture.
 14. Leading zeros never cost me a correction.
+15. I'm never told of a gap that only the program's own correction opened.
 
 ## Other rules that a user would notice
 - If no gap is over the tolerance, each is taken up by the room's longest wall on that axis, or in a
@@ -67,7 +68,11 @@
   to right on the page. The sheet says nothing of true north.
 - Rooms that close by themselves are trusted first. Among equals, it's the later room on the sheet
   that's left off the plan.
-- A room is also left off if it would leave a corrected room's walls unknown, which is very rare.
+- If a correction would open a gap with a later room, or leave walls unknown there, and no other
+  correction fits both, the room that needed it is left off instead. If the loops force one length
+  that would mend both gaps, in a room that can't be drawn, that's the room that's left off.
+- Two slips that cancel out in a loop are still two gaps, each described by what's wrong as it's
+  written. Very rarely, both get the same description.
 - A room gets no correction unless all its walls would then be known. If one of its lengths or turns
   could be the mistake, it's listed under the gap without a correction. So is a length that could
   be the mistake, but that no named slip mends and nothing forces.

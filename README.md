@@ -185,6 +185,8 @@ lengths and up to two slips:
 - If every length is within half the tolerance, no gap is reported in walls or in a loop of doors.
   A loop that's blamed can't be closed, and a length moves only if it's on a loop with a gap.
 - If one mistake makes a sheet wrong, it's among the things to measure again.
+- With up to two slips, and rooms that can't be drawn, each gap that's reported rests on a slip, and
+  not just on a correction. Where the tape's error is shared, that's only tested by examples.
 - If one door's place is missing, there's a plan just if some place for it makes one.
 - A sheet whose errors add up to no more than the tolerance isn't called wrong, even if a diagonal
   magnifies them and the walls are thin.

@@ -3,6 +3,8 @@
 // Unless one correction explains the whole sheet, rooms join the plan in turn, starting with those
 // that close by themselves, so a correction is judged against the rooms that there's no reason to
 // doubt.
+part echoes
+
 import ./amounts { Amount }
 import ./faults { Fault }
 import ./layout { Loops }
@@ -89,11 +91,14 @@ pub fn Diagnosis.is_settled(self) -> Bool {
 }
 
 // `options` has the candidates for each of the `faults`, and the first ones fit `rooms` together.
+// `joiners` has the room that brought each fault. Those that are `barred` get no correction.
 type Inquiry {
   sheet: read Sheet,
   budget: Budget,
+  barred: List<Size> = [],
   rooms: List<Size> = [],
   faults: List<Fault> = [],
+  joiners: List<Size> = [],
   options: List<List<Candidate>> = [],
   misfits: List<Misfit> = [],
 }
@@ -127,13 +132,28 @@ pub fn diagnose(sheet: Sheet, budget: Int? = none) -> Diagnosis {
   claim every room in 0..sheet.rooms.size { is_among(room, result.rooms, result.misfits) }
 
   var inquiry = Inquiry { sheet, budget: Budget.new(budget else budget_for(sheet)) }
-  if not inquiry.admit_whole_sheet() {
-    inquiry.admit(sheet.all_rooms().sorted_by(room => not closes_alone(sheet, room, [])))
+  if inquiry.admit_whole_sheet() { return inquiry.conclude() }
+
+  var postponed = List<Size>()
+  loop {
+    inquiry.admit(sheet.all_rooms().sorted_by(room => {
+      (postponed.find(room) else -1, not closes_alone(sheet, room, []))
+    }))
+
     inquiry.retry_misfits()
     for gap in reverse 0..inquiry.options.size { inquiry.reconsider(gap) }
-  }
+    found = inquiry.conclude()
 
-  inquiry.conclude()
+    // A room that joins last has its corrections judged against all the others.
+    var barred = copy inquiry.barred
+    remedy = inquiry.remedy(found, postponed) else return found
+    match remedy {
+      :postpone(room) => postponed.push(room)
+      :bar(room) => barred.push(room)
+    }
+
+    inquiry = Inquiry { sheet, budget: inquiry.budget, barred }
+  }
 }
 
 fn fit_of(sheet: Sheet, rooms: [Size], picks: [Candidate]) -> Fit? {
@@ -161,6 +181,7 @@ fn Inquiry.admit_whole_sheet(edit self) -> Bool {
     if fitting.is_empty() { fitting = @long_shots(rooms, [], fault) }
     if fitting.is_empty() { return false }
     @faults.push(fault)
+    @joiners.push(rooms.size - 1)
     @options.push(fitting)
   }
 
@@ -201,6 +222,11 @@ fn Inquiry.prefer(edit self, fit: Fit) {
 fn Inquiry.explain(edit self, room: Size, faults: [Fault]) {
   claim @adds([room], old self)
 
+  if @barred.has(room) {
+    @misfits.push(Misfit { room, fault: faults[0], obstacle: none })
+    return
+  }
+
   rooms = @rooms + [room]
   var fitting = List<Candidate>(), first: Fit? = none, obstacle: Fault? = none
   may_have_obstacle = not closes_alone(@sheet, room, [])
@@ -228,6 +254,7 @@ fn Inquiry.explain(edit self, room: Size, faults: [Fault]) {
 
   @rooms = rooms
   @faults.push(faults[0])
+  @joiners.push(room)
   @options.push(fitting)
   @prefer(fit)
 }
@@ -238,6 +265,7 @@ fn Inquiry.reconsider(edit self, gap: Size) {
   var faults = List<Fault>()
   if search.first_fit(@sheet, @rooms, others, edit faults, edit @budget) is some(fit) {
     @faults.remove(gap)
+    @joiners.remove(gap)
     @options = others
     @prefer(fit)
     return
@@ -451,15 +479,13 @@ fn Inquiry.conclude(edit self) -> Diagnosis {
 }
 
 // A fault was found with whichever corrections came first at the time. This returns the one that's
-// left with the plan's. There's none if the trouble is only that a corrected room has no shape.
-//
-// If the loops close as they're written, a gap in one is only the work of those corrections.
+// left with the plan's.
 fn Inquiry.restated(self, fault: Fault, rooms: [Size], corrections: [Correction]) -> Fault {
-  left = fault_in(@sheet, rooms, search.corrected(@sheet, corrections)) else fault
-  :gap(at, _, _) = left.problem else return left
-  if @sheet.diagonals.any(diagonal => diagonal.length == at) { return left }
-  written = fault_in(@sheet, rooms, @sheet.readings()) else return left
-  if written.is_delicate { written } else { left }
+  _ = search.attempt(@sheet, rooms, corrections.map(one => Candidate.exact(one))) catch left {
+    return @behind_echo(left, fault, rooms, corrections) else left
+  }
+
+  fault
 }
 
 // If the fault only comes of sharing, these possible mistakes are suspects too.

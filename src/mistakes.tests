@@ -192,7 +192,9 @@ pub fn unfinished_job(seed: u32, room_count: Int, slip_count: Int) -> (Sketch, S
     first = rng.below(room.walls.size)
     missing += [room.walls[first].length, room.walls[(first + 2) % room.walls.size].length]
     if rng.chance(0.7) { missing += room.diagonals.map(diagonal => diagonal.length) }
-    for door in room.doors { at_doors += [door.offset, door.width, door.thickness else door.offset] }
+    for door in room.doors {
+      at_doors += [door.offset, door.width, door.thickness else door.offset]
+    }
   }
 
   var sketch = copy truth

@@ -179,6 +179,22 @@ test "a correction isn't made if it would open a loop that closes as written" {
   expect report_from("PLAN, in cm", text).contains("CHANGED FROM THE SHEET: nothing")
 }
 
+test "nor is that loop said to keep a room from its own correction" {
+  text = along_hall("210 width 80", "300 width 80", living: "370l 260l 370l 200l")
+  expect advice(text).contains("Living, wall B (line 24)  260 -> 200")
+  expect not advice(text).contains("780")
+}
+
+test "two slips that cancel out are each described as they're written" {
+  // The door is really 80 wide, so a correction to one side opens a gap with the other.
+  square = "400r 300r 400r 300r"
+  text = room("Hall", square, ["door d on B at 20 width 880 thickness 10"])
+    + room("Bath", square, ["door d on D at 200 width 880"])
+  expect advice(text).contains("1. In Hall, door d runs 600 past the end of wall B.")
+  expect advice(text).contains("2. In Bath, door d runs 780 past the end of wall D.")
+  expect advice(text).count("880 -> ") == 2
+}
+
 test "a miscopied width in a room that can't be drawn is one gap" {
   // The bath is measured the other way around, so the door's width is on the loop.
   hall = room("Hall", "1000r ?r 1000r ?r", [

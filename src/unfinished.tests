@@ -16,7 +16,8 @@ fn check_gaps_are_real(seed: u32, room_count: Int, slip_count: Int) {
   reported = found.gaps.map(gap => gap.fault) + found.misfits.map(misfit => misfit.fault)
   if sketch.turns == truth.turns {
     for fault in reported {
-      expect fault.suspects.any(at => sketch.numbers[at] != truth.numbers[at])
+      // Sharing can carry a slight slip's error over to lengths that are right.
+      expect fault.is_delicate or fault.suspects.any(at => sketch.numbers[at] != truth.numbers[at])
     }
   }
 
@@ -35,3 +36,5 @@ test "each gap that's reported rests on a slip, and not on a correction" (
   set_time_limit(300s)
   for slip_count in 1..=2 { check_gaps_are_real(seed, room_count, slip_count) }
 }
+
+test "the same holds on a sheet that once had a false gap" { check_gaps_are_real(2, 6, each(1, 2)) }
