@@ -1123,3 +1123,105 @@ test "a slip in a hall's door is one gap" with scenarios {
     expect run_command("-", input: sheet) == CommandResult { exit_code: 1, stdout: expected }
   })
 }
+
+test "a turn that's listed with no correction spoils its room's figures" with scenarios {
+  sheet = """
+    height 250
+    room Living
+    wall A 87 right
+    wall B 313 left
+    wall C ? right
+    wall D ? right
+    wall E 354 right
+    wall F ? left
+    diagonal B E 442
+    """
+  expected = """
+    PLAN, in cm
+
+    Living: 4.11 m², wall A starts at 0 east, 0 south
+      wall A              87  east
+      wall B             313  south
+      wall C             267  east
+      wall D            39.2  south
+      wall E             354  west
+      wall F           352.2  north
+      diagonal B to E    442
+
+    CHANGED FROM THE SHEET
+
+      Living, turn after wall F (line 8)  left -> right  corrected
+      Living, wall C (line 5)             ? -> 267       filled in
+      Living, wall D (line 6)             ? -> 39.2      filled in
+      Living, wall F (line 8)             ? -> 352.2     filled in
+
+    MEASURE AGAIN
+
+    1. Living turns right 4 times and left 2 times, but a room turns one way 4 more times.
+       One correction fits:
+         Living, turn after wall F (line 8)  left -> right (turn reversed)
+       The mistake could also be here, where too little is known to offer a correction:
+         Living, turn after wall B (line 4)  left
+
+    QUANTITIES
+
+    Living: floor ?, skirting ?, walls ?
+    Total: floor ?, skirting ?, walls ?
+
+    """
+  check_report(sheet, 1, expected)
+}
+
+test "a corrected width is unknown too, if its gap lists one with no correction" with scenarios {
+  sheet = """
+    height 250
+    room Hall
+    wall A 400 right
+    wall B ? right
+    wall C 400 right
+    wall D ? right
+    door bath on A at 50 width 9 thickness 10 height 200
+    room Bath
+    wall A 200 left
+    wall B 150 left
+    wall C 200 left
+    wall D 150 left
+    door bath on A at 20 width 90
+    """
+  expected = """
+    PLAN, in cm
+
+    Bath: 3.00 m², wall A starts at 0 east, 150 south
+      wall A                 200  east
+      wall B                 150  north
+      wall C                 200  west
+      wall D                 150  south
+      distance to door bath   20
+      width of door bath       9
+
+    Not on the plan: Hall
+
+    CHANGED FROM THE SHEET
+
+      Bath, width of door bath (line 13)  90 -> 9  corrected
+
+    MEASURE AGAIN
+
+    1. Bath, width of door bath (line 13) is 90, but the rest make it 9: a gap of 81.
+       Any one of these corrections fits, and the plan uses the first:
+         Bath, width of door bath (line 13)  90 -> 9 (wrong unit or decimal point); 10 (one digit wrong)
+       The mistake could also be here, where too little is known to offer a correction:
+         Hall, width of door bath (line 7)  9
+
+    2. Nothing forces these missing lengths:
+         Hall, wall B (line 4)  ?
+
+    QUANTITIES
+
+    Hall: floor ?, skirting ?, walls ?
+    Bath: floor 3.00 m², skirting ?, walls ?
+    Total: floor ?, skirting ?, walls ?
+
+    """
+  check_report(sheet, 1, expected)
+}
