@@ -1,7 +1,12 @@
 // Sheets with slips in rooms that can't be drawn, against the apartments that they came from.
+import random
+import ./builder { with_heights }
 import ./diagnosis
+import ./estimates
 import ./faults { Fault }
 import ./mistakes { unfinished_job }
+import ./model { Sketch }
+import ./quantities { Quantities }
 import ./reader
 
 const tolerance = 20  // This counts marks.
@@ -38,3 +43,47 @@ test "each gap that's reported rests on a slip, and not on a correction" (
 }
 
 test "the same holds on a sheet that once had a false gap" { check_gaps_are_real(2, 6, each(1, 2)) }
+
+// The judge's figures for each room, and then their totals.
+fn true_figures(truth: Sketch) -> List<List<Int>> {
+  rooms = truth.rooms.map(room => truth.figures(room))
+  rooms + [List.filled_by(3, kind => rooms.sum(figures => figures[kind]))]
+}
+
+fn covers(shown: Quantities, real: [List<Int>]) -> Bool {
+  for room, figures in shown.rooms + [shown.total] {
+    for kind, figure in [figures.floor, figures.skirting, figures.walls] {
+      if figure is some(range) and not (range.low <= real[room][kind] <= range.high) {
+        return false
+      }
+    }
+  }
+
+  true
+}
+
+fn check_true_figures(seed: u32, room_count: Int) {
+  var rng = random.new(seed)
+  (flat, slipped, missing) = unfinished_job(seed, room_count, 1)
+  truth = with_heights(edit rng, flat)
+
+  // A diagonal is written to the nearest mark, so a side that's worked out from it may not be
+  // exact.
+  right = reader.parse(truth.sheet(tolerance, missing))
+  lengths = diagnosis.diagnose(right).plan.lengths
+  if missing.any(at => lengths[at] is some(drawn) and drawn != truth.numbers[at]) { return }
+
+  sketch = Sketch { ..truth, numbers: slipped.numbers, turns: slipped.turns }
+  sheet = reader.parse(sketch.sheet(tolerance, missing))
+  found = diagnosis.diagnose(sheet)
+  if found.gaps.is_empty() and found.misfits.is_empty() { return }
+  expect covers(estimates.estimate(sheet, found), true_figures(truth))
+}
+
+test "after one slip, each true figure is within what's shown, or is unknown" (
+  seed: u32,
+  room_count: RoomCount,
+) {
+  set_time_limit(300s)
+  check_true_figures(seed, room_count)
+}
