@@ -33,6 +33,8 @@
 13. `--svg` never replaces a file that holds anything but a picture.
 14. Leading zeros never cost me a correction.
 15. I'm never told of a gap that only the program's own correction opened.
+16. If one slip that has a name makes an otherwise exact sheet wrong, each true figure is within
+    what I'm shown, or I'm shown `?`.
 
 ## Other rules that a user would notice
 - If no gap is over the tolerance, each is taken up by the room's longest wall on that axis, or in a
@@ -103,11 +105,9 @@
 - If several openings are too tall, the sheet is refused at the first of them.
 - A figure that's halfway between two hundredths is rounded up, except that a floor is rounded just
   as the plan's area is, which may be either way.
-- A range allows only for the corrections that are offered. A turn that's listed with no correction
-  spoils no figure, and a length that is spoils only the figures that need it.
 - A door with no height is named once, at its first line, since one height would serve both rooms.
-- A figure is `?` if a length of its own can't be filled in without one that's listed with no
-  correction.
+- A figure is `?` if a length of its own can't be filled in without one that would make it `?`, or
+  without the walls of a room whose turn would.
 - A figure is `?` if one of the offered corrections would leave it unknown, though the plan has its
   room. The wider ranges just leave such a combination out.
 - Any number in a length may have leading zeros, as in `12'05`. Slips are tried both with them and

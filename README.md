@@ -96,7 +96,9 @@ inches with decimals. A sixteenth is kept exactly, so `12'5-1/16` is printed as 
 Figures use the lengths as drawn. Skirting is the length of a room's walls, less its doors. Walls is
 that length times the room's height, less its doors and windows. A figure is `?` if its room isn't
 on the plan, or it needs a length or a height that's unknown, or a length that's listed to measure
-again with no correction. Whatever has no height is named after the total.
+again with no correction. Where a gap lists anything with no correction, that goes for every length
+and turn under the gap, and all of a room's figures need its turns. Whatever has no height is named
+after the total.
 
 While there's a gap, a figure runs from the least to the most that it comes to with the corrections
 that are offered. With several gaps, it's worked out for every combination that closes. If there are

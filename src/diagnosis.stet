@@ -72,13 +72,22 @@ pub fn Misfit.suspects(self) -> List<Size> {
 
 // Everything that's written on the sheet and may be wrong.
 pub fn Diagnosis.doubts(self) -> List<Entry> {
-  @gaps.flat_map(gap => gap.corrections.map(correction => correction.entry()) + gap.unchecked)
-    + @misfits.flat_map(misfit => misfit.suspects().map(measurement => Entry.length(measurement)))
+  @gaps.flat_map(gap => gap.entries()) + @misfit_entries()
 }
 
-// The written lengths that are listed to measure again with no correction.
-pub fn Diagnosis.uncorrected_lengths(self) -> List<Size> {
-  lengths_in(@gaps.flat_map(gap => gap.unchecked)) + @misfits.flat_map(misfit => misfit.suspects())
+// The doubts whose truth may lie beyond the corrections that are offered. If a gap lists anything
+// with no correction, each of its corrections may be to something that's right.
+pub fn Diagnosis.open_doubts(self) -> List<Entry> {
+  @gaps.filter(gap => not gap.unchecked.is_empty()).flat_map(gap => gap.entries())
+    + @misfit_entries()
+}
+
+fn Gap.entries(self) -> List<Entry> {
+  @corrections.map(correction => correction.entry()) + @unchecked
+}
+
+fn Diagnosis.misfit_entries(self) -> List<Entry> {
+  @misfits.flat_map(misfit => misfit.suspects().map(measurement => Entry.length(measurement)))
 }
 
 fn lengths_in(entries: [Entry]) -> List<Size> {

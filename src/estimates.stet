@@ -3,7 +3,7 @@ import ./diagnosis { Diagnosis, Gap, are_offered, ordinary_rooms }
 import ./layout { Latitude }
 import ./quantities { Quantities, Sizes }
 import ./search { Correction }
-import ./sheets { Sheet }
+import ./sheets { Entry, Sheet }
 
 // Like the search's budget, this counts the measurements that are laid out. It lasts a few seconds.
 const usual_budget = 5_000_000
@@ -124,11 +124,23 @@ fn latitude(at: Size, sheet: Sheet, gaps: [Gap]) -> Latitude? {
   Latitude { low: try values.min(), high: try values.max() }
 }
 
-// The sizes on the plan, but for each length that's listed to measure again with no correction, and
-// each that can't be filled in without those.
+// A turn decides which way its room's walls run, so none of them can be relied on without it.
+fn lengths_under(entry: Entry, sheet: Sheet) -> List<Size> {
+  match entry {
+    :length(at) => [at]
+    :turn(at) => {
+      walls = sheet.rooms[sheet.walls[at].room].walls
+      walls.map(wall => sheet.walls[wall].length)
+        + sheet.diagonals.filter(one => walls.has(one.from)).map(one => one.length)
+    }
+  }
+}
+
+// The sizes on the plan, but for each length that's in open doubt, and each that can't be filled in
+// without those.
 fn trusted_sizes(sheet: Sheet, diagnosis: Diagnosis) -> Sizes {
   var sizes = quantities.sizes_on(diagnosis.plan, sheet)
-  listed = diagnosis.uncorrected_lengths()
+  listed = diagnosis.open_doubts().flat_map(entry => lengths_under(entry, sheet))
   if listed.is_empty() { return sizes }
 
   var rest = search.corrected(sheet, diagnosis.applied())

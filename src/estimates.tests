@@ -124,6 +124,14 @@ test "a width is unknown if it's filled in from one that's listed with no correc
   expect lines_for(wide + bath)[1] == "Bath: floor 12.00 m², skirting ?, walls ?"
 }
 
+test "a turn with no correction spoils no figure of the next room that doesn't rest on it" {
+  extras = ["diagonal B E 442", "door d on B at 20 width 80 thickness 10"]
+  living = room("Living", "87r 313l ?r ?r 354r ?l", extras)
+  bath = room("Bath", "200r 150r 200r 150r", ["door d on D at 20 width ?"])
+  expect lines_for(living + bath)[..2]
+    == ["Living: floor ?, skirting ?, walls ?", "Bath: floor 3.00 m², skirting 6.20 m, walls ?"]
+}
+
 // Each of these rooms has five corrections.
 fn slipped_rooms(count: Int) -> Text {
   List.filled_by(count, at => room("R{at}", "412r 305r 421r 305r")).join("")

@@ -124,7 +124,7 @@ test "with at most one gap, a figure runs from just the least to just the most" 
   var rng = random.new(seed)
   for slip_count in 0..=1 {
     job = job_of(seed, room_count, slip_count)
-    if job.found.gaps.size > 1 or not job.found.uncorrected_lengths().is_empty() { continue }
+    if job.found.gaps.size > 1 or not job.found.open_doubts().is_empty() { continue }
     combinations = job.some_combinations(edit rng)
     outcomes = combinations.filter_map(chosen => job.figures_with(chosen))
     if outcomes.size < combinations.size { continue }
