@@ -4,6 +4,7 @@ import ./builder { with_heights }
 import ./diagnosis
 import ./estimates
 import ./faults { Fault }
+import ./layout
 import ./mistakes { unfinished_job }
 import ./model { Sketch }
 import ./quantities { Quantities }
@@ -67,16 +68,16 @@ fn check_true_figures(seed: u32, room_count: Int) {
   (flat, slipped, missing) = unfinished_job(seed, room_count, 1)
   truth = with_heights(edit rng, flat)
 
-  // A diagonal is written to the nearest mark, so a side that's worked out from it may not be
-  // exact.
-  right = reader.parse(truth.sheet(tolerance, missing))
-  lengths = diagnosis.diagnose(right).plan.lengths
-  if missing.any(at => lengths[at] is some(drawn) and drawn != truth.numbers[at]) { return }
-
   sketch = Sketch { ..truth, numbers: slipped.numbers, turns: slipped.turns }
   sheet = reader.parse(sketch.sheet(tolerance, missing))
   found = diagnosis.diagnose(sheet)
   if found.gaps.is_empty() and found.misfits.is_empty() { return }
+
+  // A diagonal is written to the nearest mark, so a side that's worked out from it may not be
+  // exact even without the slip.
+  right = reader.parse(truth.sheet(tolerance, missing))
+  lengths = layout.forced_lengths(right, right.readings(), found.rooms)
+  if missing.any(at => lengths[at] is some(drawn) and drawn != truth.numbers[at]) { return }
   expect covers(estimates.estimate(sheet, found), true_figures(truth))
 }
 
@@ -86,4 +87,17 @@ test "after one slip, each true figure is within what's shown, or is unknown" (
 ) {
   set_time_limit(300s)
   check_true_figures(seed, room_count)
+}
+
+test "the same holds where a correction to a right length is shared among others" {
+  (seed, room_count) = each((347, 6), (2560, 5), (17_279, 6))
+  check_true_figures(u32(seed), room_count)
+}
+
+test "the same holds where the true diagonal is too thin to give its room a shape" {
+  check_true_figures(40_458, 1)
+}
+
+test "the same holds where a slight slip only shows by putting a door past its corner" {
+  check_true_figures(60_596, 3)
 }
