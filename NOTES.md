@@ -110,6 +110,10 @@
   without the walls of a room whose turn would.
 - A figure is `?` if one of the offered corrections would leave it unknown, though the plan has its
   room. The wider ranges just leave such a combination out.
+- A figure is also `?` if another slip in a corrected length would fit, but isn't offered because a
+  diagonal would then give its room no shape.
+- While something is listed with no correction, a range also covers the plan that doesn't use it.
+  That can differ by the lengths that were moved within the tolerance.
 - Any number in a length may have leading zeros, as in `12'05`. Slips are tried both with them and
   without, and get the likelier name. So `080` for 8 is "digits swapped".
 - A sheet with no `units` line is metric, so feet, fractions and `"` are refused in it.

@@ -198,6 +198,8 @@ lengths and up to two slips:
 - With one offered correction for each gap written into the sheet, and nothing left to measure, a
   separate judge's figures lie within the ranges, and within the wider ones too. With one gap, they
   reach both ends. With up to two slips, the wider ranges turn no figure into `?`.
+- After one named slip in an otherwise exact sheet, each true figure is within what's shown, or is
+  `?`. A side that's worked out from a rounded diagonal counts as exact only if it comes out right.
 - In feet and sixteenths, the tests are fewer. On exact sheets with one slip, all that's shown fits,
   and every slip of a digit or a turn that fits is shown. If every length is within half the
   tolerance, no gap is reported in walls or a loop of doors. The figures lie within their ranges.

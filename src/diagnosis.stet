@@ -528,7 +528,10 @@ fn possible_mistakes(sheet: Sheet, rooms: [Size], corrections: [Correction]) -> 
   }
 
   var suspects = copy fault.suspects
-  if fault.is_from_sharing { suspects += bystanders(sheet, readings, rooms, fault) }
+  if fault.is_from_sharing {
+    suspects += ties.distinct_sorted(fault.rivals + bystanders(sheet, readings, rooms, fault))
+  }
+
   suspects
     .filter(suspect => could_be_behind(fault, suspect, sheet, rooms, readings))
     .map(suspect => Entry.length(suspect))

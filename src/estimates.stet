@@ -4,6 +4,7 @@ import ./layout { Latitude }
 import ./quantities { Quantities, Sizes }
 import ./search { Correction }
 import ./sheets { Entry, Sheet }
+import ./slips
 
 // Like the search's budget, this counts the measurements that are laid out. It lasts a few seconds.
 const usual_budget = 5_000_000
@@ -19,7 +20,7 @@ pub fn estimate(sheet: Sheet, diagnosis: Diagnosis, budget: Int = usual_budget) 
     }
   }
 
-  planned = quantities.tally(sheet, trusted_sizes(sheet, diagnosis))
+  planned = over_unoffered(trusted_figures(sheet, diagnosis), sheet, diagnosis)
   if can_try_all(sheet, diagnosis.gaps, budget) {
     over_combinations(planned, sheet, diagnosis)
   } else {
@@ -136,16 +137,19 @@ fn lengths_under(entry: Entry, sheet: Sheet) -> List<Size> {
   }
 }
 
-// The sizes on the plan, but for each length that's in open doubt, and each that can't be filled in
-// without those.
-fn trusted_sizes(sheet: Sheet, diagnosis: Diagnosis) -> Sizes {
+// The plan's figures, but for those that need a length that's in open doubt, or one that can't be
+// filled in without it.
+fn trusted_figures(sheet: Sheet, diagnosis: Diagnosis) -> Quantities {
   var sizes = quantities.sizes_on(diagnosis.plan, sheet)
   listed = diagnosis.open_doubts().flat_map(entry => lengths_under(entry, sheet))
-  if listed.is_empty() { return sizes }
+  if listed.is_empty() { return quantities.tally(sheet, sizes) }
 
   var rest = search.corrected(sheet, diagnosis.applied())
   for at in listed { rest.lengths[at] = none }
-  forced = (copy layout.lay_out(sheet, rest, diagnosis.rooms).lengths) catch _ {
+  without = some(layout.lay_out(sheet, rest, diagnosis.rooms)) catch _ { none }
+  forced = if without is some(plan) {
+    copy plan.lengths
+  } else {
     layout.forced_lengths(sheet, rest, diagnosis.rooms) catch _ {
       panic("the plan has these turns")
     }
@@ -157,5 +161,30 @@ fn trusted_sizes(sheet: Sheet, diagnosis: Diagnosis) -> Sizes {
     }
   }
 
-  sizes
+  // Right lengths may have been moved within the tolerance, just to suit those in doubt.
+  planned = quantities.tally(sheet, sizes)
+  unmoved = without else return planned
+  planned.joined(quantities.tally(sheet, quantities.sizes_on(unmoved, sheet)))
+}
+
+// A slip isn't offered if a diagonal would then no longer give its room a shape, but it may still
+// be the truth.
+fn over_unoffered(take found: Quantities, sheet: Sheet, diagnosis: Diagnosis) -> Quantities {
+  if sheet.diagonals.is_empty() { return found }
+  for index, gap in diagnosis.gaps {
+    for entry, offered in gap.corrections.group_by(correction => correction.entry()) {
+      :length(at) = entry else continue
+      measurement = sheet.measurements[at]
+      walls = sheet.rooms[measurement.room].walls.map(wall => sheet.walls[wall].length)
+      if walls.all(wall => sheet.measurements[wall].value is not none) { continue }
+      var chosen = diagnosis.applied()
+      for original, slip in slips.originals(measurement.written, measurement.value else continue) {
+        chosen[index] = :length(at, original, slip)
+        if offered.has(chosen[index]) { continue }
+        found = found.joined(quantities_with(chosen, sheet, diagnosis.rooms) else continue)
+      }
+    }
+  }
+
+  found
 }
