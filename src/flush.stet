@@ -39,7 +39,14 @@ fn lay_out_flush(
 
   offsets = below.offsets
   var flush = copy readings
-  for at in offsets { flush.lengths[at] = flush.lengths[at] else 0 }
+  for at in offsets {
+    invariant every other, given in readings.lengths {
+      if given is not none { flush.lengths.get(other) == some(given) }
+    }
+
+    flush.lengths[at] = flush.lengths[at] else 0
+  }
+
   lay_out_without(sheet, flush, rooms, unused) catch fault {
     // The loops closed without these zeros, so a gap in one isn't the sheet's. And a zero that
     // comes from a diagonal may be much further off than a written one.
