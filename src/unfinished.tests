@@ -74,9 +74,14 @@ fn check_true_figures(seed: u32, room_count: Int) {
   if found.gaps.is_empty() and found.misfits.is_empty() { return }
 
   // A diagonal is written to the nearest mark, so a side that's worked out from it may not be
-  // exact even without the slip.
+  // exact even without the slip. That includes a side that only a length in doubt would force.
   right = reader.parse(truth.sheet(tolerance, missing))
-  lengths = layout.forced_lengths(right, right.readings(), found.rooms)
+  var readings = right.readings()
+  for entry in found.open_doubts() {
+    if entry is :length(at) { readings.lengths[at] = none }
+  }
+
+  lengths = layout.forced_lengths(right, readings, found.rooms)
   if missing.any(at => lengths[at] is some(drawn) and drawn != truth.numbers[at]) { return }
   expect covers(estimates.estimate(sheet, found), true_figures(truth))
 }
