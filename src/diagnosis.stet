@@ -529,7 +529,17 @@ fn possible_mistakes(sheet: Sheet, rooms: [Size], corrections: [Correction]) -> 
 
   var suspects = copy fault.suspects
   if fault.is_from_sharing {
-    suspects += ties.distinct_sorted(fault.rivals + bystanders(sheet, readings, rooms, fault))
+    suspects += bystanders(sheet, readings, rooms, fault)
+
+    // A rival may have taken up more than the tape's error.
+    forced = layout.forced_lengths(sheet, readings, rooms) catch _ {
+      panic("sharing had these turns")
+    }
+
+    suspects += ties.distinct_sorted(copy fault.rivals).filter(at => {
+      (some(given), some(length)) = (readings.lengths[at], forced[at]) else return false
+      (given - length).abs() > sheet.tolerance and not fault.suspects.has(at)
+    })
   }
 
   suspects
