@@ -413,7 +413,13 @@ fn check_pairs(seed: u32, room_count: Int) {
     unshown = (
       every_change(sketch, missing) + every_misreading(sheet, found.rooms, [theirs])
     ).filter(change => not offered[gap].has(change) and not are_alternatives(change, theirs))
-    expect unshown.filter(change => plan_of(sheet, found.rooms, [theirs, change]) is not none) == []
+
+    // If both gaps offer `theirs`, the same pair may be shown the other way around.
+    is_mine_too = offered[gap].has(theirs)
+    expect unshown
+        .filter(change => not (is_mine_too and offered[1 - gap].has(change)))
+        .filter(change => plan_of(sheet, found.rooms, [theirs, change]) is not none)
+      == []
   }
 }
 
@@ -427,4 +433,8 @@ test "on an ordinary job, each gap shows all that fits with any correction for t
 
 test "the same holds for the lengths of a room whose turn is corrected" {
   check_pairs(170_119_664, 4)
+}
+
+test "the same holds where one correction is offered for both gaps" {
+  check_pairs(2_008_643_187, 6)
 }
