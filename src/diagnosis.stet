@@ -152,13 +152,16 @@ pub fn diagnose(sheet: Sheet, budget: Int? = none) -> Diagnosis {
     inquiry.retry_misfits()
     for gap in reverse 0..inquiry.options.size { inquiry.reconsider(gap) }
     found = inquiry.conclude()
+    remedies = inquiry.remedies(found, postponed)
+    if remedies.is_empty() { return found }
 
     // A room that joins last has its corrections judged against all the others.
     var barred = copy inquiry.barred
-    remedy = inquiry.remedy(found, postponed) else return found
-    match remedy {
-      :postpone(room) => postponed.push(room)
-      :bar(room) => barred.push(room)
+    for remedy in remedies {
+      match remedy {
+        :postpone(room) => postponed.push(room)
+        :bar(room) => barred.push(room)
+      }
     }
 
     inquiry = Inquiry { sheet, budget: inquiry.budget, barred }

@@ -209,6 +209,13 @@ test "a room gets its corrections once a later room has filled in its walls" {
   expect found.size == 2 and found[0].starts_with("Porch") and found[1] == "Hall D 300"
 }
 
+test "a room that's barred gets no correction, though one would fit" {
+  sheet = reader.parse(room("R", "412r 300r 421r 300r") + room("S", "412r 300r 421r 300r"))
+  var inquiry = Inquiry { sheet, budget: Budget.new(usual_budget), barred: [1] }
+  inquiry.admit(sheet.all_rooms())
+  expect inquiry.joiners == [0] and inquiry.misfits.map(misfit => misfit.room) == [1]
+}
+
 const overlap_sample: Str = embed "samples/overlap.txt"
 const widths_sample: Str = embed "samples/widths.txt"
 const triangles_sample: Str = embed "samples/triangles.txt"

@@ -8,32 +8,52 @@ type Remedy = postpone(room: Size) | bar(room: Size)
 // A fault that would be reported. It's either a gap's or a misfit's.
 data Finding { fault: Fault, gap: Size? = none, misfit: Size? = none }
 
-// Returns none if the diagnosis has no echo. No room is postponed or barred twice.
-fn Inquiry.remedy(self, found: Diagnosis, postponed: [Size]) -> Remedy? {
+// Returns nothing if the diagnosis has no echo. No room is postponed or barred in two rounds.
+fn Inquiry.remedies(self, found: Diagnosis, postponed: [Size]) -> List<Remedy> {
   findings = List.filled_by(found.gaps.size, gap => Finding { fault: found.gaps[gap].fault, gap })
     + found.misfits.map(misfit => Finding { fault: misfit.fault, misfit: misfit.room })
-  for finding in findings {
-    for gap, joiner in @joiners {
-      if finding.gap == gap { continue }
-      if @room_behind_both(found, gap, finding) is some(room) and not postponed.has(room) {
-        return :postpone(room)
-      }
 
-      if @opens(found, gap, finding) {
-        return if postponed.has(joiner) { :bar(joiner) } else { :postpone(joiner) }
-      }
+  // Two gaps may each look like the other's echo, but one remedy does for both.
+  var remedies = List<Remedy>(), dealt_with = List<Size?>()
+  for finding in findings {
+    if finding.gap is not none and dealt_with.has(finding.gap) { continue }
+    for gap in 0..found.gaps.size {
+      if finding.gap == gap or dealt_with.has(gap) { continue }
+      remedies.push(@remedy(found, gap, finding, postponed) else continue)
+      dealt_with += [gap, finding.gap]
+      break
     }
   }
+
+  if not remedies.is_empty() { return remedies }
 
   // A right length that was changed may also be what keeps a misfit from its own correction.
   for misfit in found.misfits {
     finding = Finding { fault: misfit.obstacle else continue, misfit: misfit.room }
     for gap, joiner in @joiners {
-      if not postponed.has(joiner) and @opens(found, gap, finding) { return :postpone(joiner) }
+      if postponed.has(joiner) or not @opens(found, gap, finding) { continue }
+      remedies.push(:postpone(joiner))
     }
   }
 
-  none
+  remedies
+}
+
+// Returns none unless the finding is an echo of this gap.
+fn Inquiry.remedy(
+  self,
+  found: Diagnosis,
+  gap: Size,
+  finding: Finding,
+  postponed: [Size],
+) -> Remedy? {
+  if @room_behind_both(found, gap, finding) is some(room) and not postponed.has(room) {
+    return :postpone(room)
+  }
+
+  if not @opens(found, gap, finding) { return none }
+  joiner = @joiners[gap]
+  if postponed.has(joiner) { :bar(joiner) } else { :postpone(joiner) }
 }
 
 fn Inquiry.rooms_with(self, finding: Finding) -> List<Size> {
