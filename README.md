@@ -194,10 +194,12 @@ lengths and up to two slips:
   magnifies them and the walls are thin.
 - What's filled in on such a sheet is within the tolerance of the truth, or within five tolerances
   for each diagonal on the sheet. A diagonal that runs too nearly along a wall fills in nothing.
-- No distance is filled in below 0. Where it would be, the plan is the one with 0 written.
+- No distance is filled in below 0. Where it would be, the plan is the one with 0 written, though
+  NOTES.md has an exception.
 - With one offered correction for each gap written into the sheet, and nothing left to measure, a
   separate judge's figures lie within the ranges, and within the wider ones too. With one gap, they
-  reach both ends. With up to two slips, the wider ranges turn no figure into `?`.
+  reach both ends, unless the truth may lie beyond the corrections that are offered. With up to two
+  slips, the wider ranges turn no figure into `?`.
 - After one named slip in an otherwise exact sheet, each true figure is within what's shown, or is
   `?`. A side that's worked out from a rounded diagonal counts as exact only if it comes out right.
 - In feet and sixteenths, the tests are fewer. On exact sheets with one slip, all that's shown fits,
@@ -206,7 +208,7 @@ lengths and up to two slips:
 - Leading zeros cost no correction. The test tries them on single lengths, in every unit.
 - A window gets the same report as a door that leads outside.
 - The report and the picture show the plan. The tests read both back, and compare them with the
-  sheet, the judge and each other.
+  sheet, the judge and each other. Each distance in the picture runs from its corner.
 
 The sheet's format, the report's wording, which figures are `?`, and sheets with more slips are
 tested by examples. That the program never crashes or hangs is only tested, on damaged sheets and

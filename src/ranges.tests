@@ -6,7 +6,7 @@ import ./diagnosis { Diagnosis }
 import ./estimates
 import ./intervals { Interval }
 import ./layout
-import ./mistakes { ordinary_job }
+import ./mistakes { lookalikes, ordinary_job }
 import ./model { Sketch }
 import ./quantities { Quantities }
 import ./reader
@@ -116,6 +116,31 @@ fn check_ranges(seed: u32, room_count: Int, slip_count: Int, is_in_feet: Bool) {
   }
 }
 
+// Whether a slip in a corrected length closes the sheet, but isn't offered. Its room has no shape.
+fn Job.has_unoffered_slip(self) -> Bool {
+  offered = @found.gaps.flat_map(gap => gap.corrections).filter_map(correction => {
+    if correction is :length(at, value, _) { (at, Int(value)) } else { none }
+  })
+
+  for at in Set.of(offered.map(((at, _)) => at)) {
+    var readings = @sheet.readings()
+    for value in lookalikes(@sketch.notation, @sketch.numbers[at]) {
+      if offered.has((at, value)) { continue }
+      readings.lengths[at] = value
+      plan = layout.lay_out(@sheet, readings, @sheet.all_rooms()) catch _ { continue }
+      if not plan.has_room(@sheet.measurements[at].room) { return true }
+    }
+  }
+
+  false
+}
+
+test "a figure is unknown if a slip that isn't offered may be the truth" {
+  job = job_of(16_284, 1, 1)
+  expect job.has_unoffered_slip() and job.found.open_doubts().is_empty()
+  expect estimates.estimate(job.sheet, job.found).total.floor is none
+}
+
 test "with at most one gap, a figure runs from just the least to just the most" (
   seed: u32,
   room_count: SomeRooms,
@@ -127,7 +152,7 @@ test "with at most one gap, a figure runs from just the least to just the most" 
     if job.found.gaps.size > 1 or not job.found.open_doubts().is_empty() { continue }
     combinations = job.some_combinations(edit rng)
     outcomes = combinations.filter_map(chosen => job.figures_with(chosen))
-    if outcomes.size < combinations.size { continue }
+    if outcomes.size < combinations.size or job.has_unoffered_slip() { continue }
 
     // One gap is worked out in full, whatever the budget.
     for at, shown in in_order(estimates.estimate(job.sheet, job.found, budget: 0)) {
