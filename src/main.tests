@@ -394,13 +394,16 @@ fn process_with_edits(text: Str, lengths: [Str], seed: u32, edit_count: u8) {
   process(lines.map(words => words.join(" ")).join("\n"))
 }
 
-// The option adds its section, and changes nothing else.
+// Checks all that the command prints for a sheet. If `expected` has the quantities, it also checks
+// that --quantities adds just that section, and that --svg changes nothing in the report.
 fn check_report(sheet: Str, exit_code: u8, expected: Str) {
+  (report, quantities) = expected.cut_text("\nQUANTITIES")
   with_tool(() => {
+    expect run_command("-", input: sheet) == CommandResult { exit_code, stdout: report }
+    if quantities is none { return }
     expect run_command("- --quantities --svg a.svg", input: sheet)
       == CommandResult { exit_code, stdout: expected }
-    expect run_command("- --svg b.svg", input: sheet)
-      == CommandResult { exit_code, stdout: expected.cut_text("\nQUANTITIES").0 }
+    expect run_command("- --svg b.svg", input: sheet) == CommandResult { exit_code, stdout: report }
     expect read_file("a.svg") == read_file("b.svg")
   })
 }
@@ -1224,4 +1227,418 @@ test "a corrected width is unknown too, if its gap lists one with no correction"
 
     """
   check_report(sheet, 1, expected)
+}
+
+test "rooms that no door joins are separate pieces" with scenarios {
+  sheet = """
+    # Nothing joins the shed to the bath.
+    units m
+    room Small bath
+    wall A ? right
+    wall B 1.5 right
+    wall C ? right
+    wall D 1.5 right
+    diagonal A C 2.5  # corner to corner
+    room Shed
+    wall A 3 left
+    wall B 2.25 left
+    wall C 3 left
+    wall D 2.25 left
+
+    """
+  check_report(sheet, 0, """
+    PLAN, in m
+
+    Piece 1 of 2, which nothing fixes to the others
+
+    Small bath: 3.00 m², wall A starts at 0 east, 0 south
+      wall A             2  east
+      wall B           1.5  south
+      wall C             2  west
+      wall D           1.5  north
+      diagonal A to C  2.5
+
+    Piece 2 of 2, which nothing fixes to the others
+
+    Shed: 6.75 m², wall A starts at 0 east, 2.25 south
+      wall A     3  east
+      wall B  2.25  north
+      wall C     3  west
+      wall D  2.25  south
+
+    CHANGED FROM THE SHEET
+
+      Small bath, wall A (line 4)  ? -> 2  filled in
+      Small bath, wall C (line 6)  ? -> 2  filled in
+
+    MEASURE AGAIN: nothing
+
+    """)
+}
+
+test "rooms are left off if their doors don't face each other, or a wall was left out"
+    with scenarios {
+  sheet = """
+    units mm
+    room Hall
+    wall A 4000 right
+    wall B 3000 right
+    wall C 4000 right
+    wall D 3000 right
+    door x on B at 200 width 800 thickness 100
+    door y on C at 500 width 800 thickness 100
+    room Study
+    wall A 3000 right
+    wall B 3000 right
+    wall C 3000 right
+    wall D 3000 right
+    door x on D at 2000 width 800
+    door y on D at 500 width 800
+    room Closet
+    wall A 900 right
+    wall B 600 right
+    wall C 900 right
+
+    """
+  check_report(sheet, 1, """
+    PLAN, in mm
+
+    Hall: 12.00 m², wall A starts at 0 east, 0 south
+      wall A               4000  east
+      wall B               3000  south
+      wall C               4000  west
+      wall D               3000  north
+      distance to door x    200
+      width of door x       800
+      thickness at door x   100  not drawn
+      distance to door y    500
+      width of door y       800
+      thickness at door y   100  not drawn
+
+    Not on the plan: Study, Closet
+
+    CHANGED FROM THE SHEET: nothing
+
+    MEASURE AGAIN
+
+    1. The two sides of door x (line 7) don't face each other.
+       No single correction fits, so Study is left off the plan.
+       Check which wall each door is on, and that no room has left and right swapped.
+
+    2. Closet turns right 3 times and left 0 times, but a room turns one way 4 more times.
+       No single correction fits, so Closet is left off the plan.
+       Check each turn in the room (line 16), and that no wall was left out.
+
+    """)
+}
+
+test "a correction that would overlap another room is blocked, and the report says by what"
+    with scenarios {
+  sheet = """
+    room Hall
+    wall A 400 right
+    wall B 200 right
+    wall C 180 left
+    wall D 300 right
+    wall E 220 right
+    wall F 500 right
+    door d on D at 150 width 80 thickness 10
+    room Bath
+    wall A 200 right
+    wall B 543 right
+    wall C 200 right
+    wall D 534 right
+    door d on D at 130 width 80
+
+    """
+  check_report(sheet, 1, """
+    PLAN, in cm
+
+    Hall: 14.60 m², wall A starts at 0 east, 0 south
+      wall A               400  east
+      wall B               200  south
+      wall C               180  west
+      wall D               300  south
+      wall E               220  west
+      wall F               500  north
+      distance to door d   150
+      width of door d       80
+      thickness at door d   10  not drawn
+
+    Not on the plan: Bath
+
+    CHANGED FROM THE SHEET: nothing
+
+    MEASURE AGAIN
+
+    1. Bath, wall B (line 11) is 543, but the rest make it 534: a gap of 9.
+       No single correction fits, so Bath is left off the plan.
+       One would close the room, but for this: Hall overlaps Bath.
+       Measure:
+         Hall, wall B (line 3)               200
+         Hall, wall C (line 4)               180
+         Hall, wall D (line 5)               300
+         Hall, wall E (line 6)               220
+         Hall, distance to door d (line 8)   150
+         Hall, width of door d (line 8)      80
+         Hall, thickness at door d (line 8)  10
+         Bath, wall A (line 10)              200
+         Bath, wall B (line 11)              543
+         Bath, wall D (line 13)              534
+         Bath, distance to door d (line 14)  130
+
+    """)
+}
+
+test "a slip in a room that can't be drawn is one gap, and is listed to be measured"
+    with scenarios {
+  sheet = """
+    room Hall
+    wall A 1000 right
+    wall B ? right
+    wall C 1000 right
+    wall D ? right
+    door wc on A at 210 width 80 thickness 10
+    door kitchen on A at 300 width 80 thickness 10
+    door living on A at 700 width 80 thickness 10
+    room WC
+    wall A 100 left
+    wall B 200 left
+    wall C 100 left
+    wall D 200 left
+    door wc on A at 10 width 80
+    room Kitchen
+    wall A 400 left
+    wall B 200 left
+    wall C 400 left
+    wall D 200 left
+    door kitchen on A at 80 width 80
+    door dining on B at 50 width 80 thickness 10
+    room Living
+    wall A 370 left
+    wall B 200 left
+    wall C 370 left
+    wall D 200 left
+    door living on A at 70 width 80
+    door dining on D at 70 width 80
+
+    """
+  check_report(sheet, 1, """
+    PLAN, in cm
+
+    WC: 2.00 m², wall A starts at 0 east, 200 south
+      wall A               100  east
+      wall B               200  north
+      wall C               100  west
+      wall D               200  south
+      distance to door wc   10
+      width of door wc      80
+
+    Living: 7.40 m², wall A starts at 430 east, 200 south
+      wall A                   370  east
+      wall B                   200  north
+      wall C                   370  west
+      wall D                   200  south
+      distance to door living   70
+      width of door living      80
+      distance to door dining   70
+      width of door dining      80
+
+    Not on the plan: Hall, Kitchen
+
+    CHANGED FROM THE SHEET: nothing
+
+    MEASURE AGAIN
+
+    1. WC overlaps Kitchen.
+       No single correction fits, so Kitchen is left off the plan.
+       Measure:
+         Hall, distance to door wc (line 6)           210
+         Hall, thickness at door wc (line 6)          10
+         Hall, distance to door kitchen (line 7)      300
+         Hall, thickness at door kitchen (line 7)     10
+         WC, wall A (line 10)                         100
+         WC, wall B (line 11)                         200
+         WC, distance to door wc (line 14)            10
+         Kitchen, wall A (line 16)                    400
+         Kitchen, wall B (line 17)                    200
+         Kitchen, distance to door kitchen (line 20)  80
+
+    2. Nothing forces these missing lengths:
+         Hall, wall B (line 3)  ?
+
+    """)
+}
+
+test "a missing distance stays unknown if a 0 would open a gap in a loop" with scenarios {
+  sheet = """
+    room Hall
+    wall A 400 right
+    wall B 400 right
+    wall C 400 right
+    wall D 400 right
+    door x on B at 20 width 80 thickness 10
+    door y on B at 120 width 80 thickness 10
+    door z on B at 220 width 80 thickness 10
+    room Bath
+    wall A 400 left
+    wall B 400 left
+    wall C 400 left
+    wall D 400 left
+    door x on D at ? width 80
+    door y on D at 98 width 80
+    door z on D at 196 width 80
+
+    """
+  check_report(sheet, 1, """
+    PLAN, in cm
+
+    Hall: 16.00 m², wall A starts at 0 east, 0 south
+      wall A               400  east
+      wall B               400  south
+      wall C               400  west
+      wall D               400  north
+      distance to door x    20
+      width of door x       80
+      thickness at door x   10
+      distance to door y   120
+      width of door y       80
+      thickness at door y   10
+      distance to door z   218
+      width of door z       80
+      thickness at door z   10
+
+    Bath: 16.00 m², wall A starts at 410 east, 422 south
+      wall A              400  east
+      wall B              400  north
+      wall C              400  west
+      wall D              400  south
+      distance to door x    ?
+      width of door x      80
+      distance to door y   98
+      width of door y      80
+      distance to door z  196
+      width of door z      80
+
+    CHANGED FROM THE SHEET
+
+      Hall, distance to door z (line 8)  220 -> 218  within the tolerance
+
+    MEASURE AGAIN
+
+    1. Nothing forces these missing lengths:
+         Bath, distance to door x (line 14)  ?
+
+    """)
+}
+
+test "with two gaps, a total runs over every combination of their corrections" with scenarios {
+  sheet = """
+    tolerance 0.5
+    height 250
+    room Kitchen
+    wall A 412 right
+    wall B 300 right
+    wall C 421 right
+    wall D 300 right
+    room Study
+    wall A 250 right
+    wall B 364 right
+    wall C 250 right
+    wall D 346 right
+
+    """
+  check_report(sheet, 1, """
+    PLAN, in cm
+
+    Piece 1 of 2, which nothing fixes to the others
+
+    Kitchen: 12.63 m², wall A starts at 0 east, 0 south
+      wall A  421  east
+      wall B  300  south
+      wall C  421  west
+      wall D  300  north
+
+    Piece 2 of 2, which nothing fixes to the others
+
+    Study: 8.65 m², wall A starts at 0 east, 0 south
+      wall A  250  east
+      wall B  346  south
+      wall C  250  west
+      wall D  346  north
+
+    CHANGED FROM THE SHEET
+
+      Kitchen, wall A (line 4)  412 -> 421  corrected
+      Study, wall B (line 10)   364 -> 346  corrected
+
+    MEASURE AGAIN
+
+    1. Kitchen, wall C (line 6) is 421, but the rest make it 412: a gap of 9.
+       Any one of these corrections fits, and the plan uses the first:
+         Kitchen, wall A (line 4)  412 -> 421 (digits swapped)
+         Kitchen, wall C (line 6)  421 -> 412 (digits swapped)
+
+    2. Study, wall B (line 10) is 364, but the rest make it 346: a gap of 18.
+       Any one of these corrections fits, and the plan uses the first:
+         Study, wall B (line 10)  364 -> 346 (digits swapped)
+         Study, wall D (line 12)  346 -> 364 (digits swapped)
+
+    QUANTITIES
+
+    Kitchen: floor 12.36 to 12.63 m², skirting 14.24 to 14.42 m, walls 35.60 to 36.05 m²
+    Study: floor 8.65 to 9.10 m², skirting 11.92 to 12.28 m, walls 29.80 to 30.70 m²
+    Total: floor 21.01 to 21.73 m², skirting 26.16 to 26.70 m, walls 65.40 to 66.75 m²
+
+    """)
+}
+
+test "a side that a diagonal can't settle is listed to be measured" with scenarios {
+  sheet = """
+    room Hall
+    wall A 100 right
+    wall B 420 left
+    wall C 132 left
+    wall D 420 right
+    wall E 100 right
+    wall F 520 right
+    wall G 332 right
+    wall H 520 right
+    door d on C at 20 width 80 thickness 10
+    room Bath
+    wall A ? right
+    wall B 400 right
+    wall C ? right
+    wall D 400 right
+    diagonal A C 422
+    door d on A at ? width 80
+
+    """
+  check_report(sheet, 1, """
+    PLAN, in cm
+
+    Hall: 11.72 m², wall A starts at 0 east, 0 south
+      wall A               100  east
+      wall B               420  south
+      wall C               132  east
+      wall D               420  north
+      wall E               100  east
+      wall F               520  south
+      wall G               332  west
+      wall H               520  north
+      distance to door d    20
+      width of door d       80
+      thickness at door d   10
+
+    Not on the plan: Bath
+
+    CHANGED FROM THE SHEET: nothing
+
+    MEASURE AGAIN
+
+    1. Nothing forces these missing lengths:
+         Bath, wall A (line 12)              ?
+         Bath, distance to door d (line 17)  ?
+
+    """)
 }
