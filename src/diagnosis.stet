@@ -99,18 +99,29 @@ pub fn Diagnosis.is_settled(self) -> Bool {
   @gaps.is_empty() and @misfits.is_empty() and @plan.needed.is_empty()
 }
 
-// `options` has the candidates for each of the `faults`, and the first ones fit `rooms` together.
-// `joiners` has the room that brought each fault. Those that are `barred` get no correction.
+// A gap that's still being looked into. `joiner` is the room that brought it onto the plan. It has
+// none if all the rooms came at once.
+data OpenGap { fault: Fault, joiner: Size?, candidates: List<Candidate> }
+
+// The first candidates of the `gaps` fit `rooms` together. Rooms that are `barred` get no
+// correction.
 type Inquiry {
   sheet: read Sheet,
   budget: Budget,
   barred: List<Size> = [],
   rooms: List<Size> = [],
-  faults: List<Fault> = [],
-  joiners: List<Size> = [],
-  options: List<List<Candidate>> = [],
+  gaps: List<OpenGap> = [],
   misfits: List<Misfit> = [],
 }
+
+// Each gap's candidates, for a search to take one of.
+fn Inquiry.options(self) -> List<List<Candidate>> {
+  claim result.size == @gaps.size
+
+  @gaps.map(gap => gap.candidates)
+}
+
+fn Inquiry.first_candidates(self) -> List<Candidate> { @gaps.map(gap => gap.candidates[0]) }
 
 spec fn is_among(room: Int, rooms: [Size], misfits: [Misfit]) -> Bool {
   (any one in rooms { one == room }) or any misfit in misfits { misfit.room == room }
@@ -150,7 +161,7 @@ pub fn diagnose(sheet: Sheet, budget: Int? = none) -> Diagnosis {
     }))
 
     inquiry.retry_misfits()
-    for gap in reverse 0..inquiry.options.size { inquiry.reconsider(gap) }
+    for gap in reverse 0..inquiry.gaps.size { inquiry.reconsider(gap) }
     found = inquiry.conclude()
     remedies = inquiry.remedies(found, postponed)
     if remedies.is_empty() { return found }
@@ -192,9 +203,7 @@ fn Inquiry.admit_whole_sheet(edit self) -> Bool {
       .filter(candidate => fit_of(@sheet, rooms, [candidate]) is not none)
     if fitting.is_empty() { fitting = @long_shots(rooms, [], fault) }
     if fitting.is_empty() { return false }
-    @faults.push(fault)
-    @joiners.push(rooms.size - 1)
-    @options.push(fitting)
+    @gaps.push(OpenGap { fault, joiner: none, candidates: fitting })
   }
 
   @rooms = rooms
@@ -206,7 +215,7 @@ fn Inquiry.admit(edit self, newcomers: [Size]) {
   claim @adds(newcomers, old self)
 
   var faults = List<Fault>()
-  if search.first_fit(@sheet, @rooms + newcomers, @options, edit faults, edit @budget)
+  if search.first_fit(@sheet, @rooms + newcomers, @options(), edit faults, edit @budget)
       is some(fit) {
     @rooms += newcomers
     @prefer(fit)
@@ -227,7 +236,9 @@ fn Inquiry.retry_misfits(edit self) {
 }
 
 fn Inquiry.prefer(edit self, fit: Fit) {
-  for gap, pick in fit.picks { @options[gap].sort_by(candidate => candidate != pick) }
+  for gap, pick in fit.picks {
+    @gaps[gap].candidates.sort_by(candidate => candidate != pick)
+  }
 }
 
 // The room has one of these faults, whichever way the earlier gaps are corrected.
@@ -242,9 +253,9 @@ fn Inquiry.explain(edit self, room: Size, faults: [Fault]) {
   rooms = @rooms + [room]
   var fitting = List<Candidate>(), first: Fit? = none, obstacle: Fault? = none
   may_have_obstacle = not closes_alone(@sheet, room, [])
-  for candidate in candidates(@sheet, rooms, @options, faults) {
+  for candidate in candidates(@sheet, rooms, @options(), faults) {
     var objections = List<Fault>()
-    if search.first_fit(@sheet, rooms, @options + [[candidate]], edit objections, edit @budget)
+    if search.first_fit(@sheet, rooms, @options() + [[candidate]], edit objections, edit @budget)
         is some(fit) {
       fitting.push(candidate)
       if first is none { first = fit }
@@ -254,7 +265,7 @@ fn Inquiry.explain(edit self, room: Size, faults: [Fault]) {
   }
 
   if first is none {
-    picks = @options.map(options => options[0])
+    picks = @first_candidates()
     fitting = @long_shots(rooms, picks, faults[0])
     if fitting is [shot, ..] { first = fit_of(@sheet, rooms, picks + [shot]) }
   }
@@ -265,33 +276,29 @@ fn Inquiry.explain(edit self, room: Size, faults: [Fault]) {
   }
 
   @rooms = rooms
-  @faults.push(faults[0])
-  @joiners.push(room)
-  @options.push(fitting)
+  @gaps.push(OpenGap { fault: faults[0], joiner: room, candidates: fitting })
   @prefer(fit)
 }
 
 // Rooms that came later may let more corrections fit, or leave this gap with no need of one.
 fn Inquiry.reconsider(edit self, gap: Size) {
-  others = @options[..gap] + @options[gap + 1..]
-  var faults = List<Fault>()
+  var others = @options(), faults = List<Fault>()
+  others.remove(gap)
   if search.first_fit(@sheet, @rooms, others, edit faults, edit @budget) is some(fit) {
-    @faults.remove(gap)
-    @joiners.remove(gap)
-    @options = others
+    @gaps.remove(gap)
     @prefer(fit)
     return
   }
 
   for candidate in candidates(@sheet, @rooms, others, faults) {
-    if not @options[gap].has(candidate) and @fit_with(gap, candidate) is not none {
-      @options[gap].push(candidate)
+    if not @gaps[gap].candidates.has(candidate) and @fit_with(gap, candidate) is not none {
+      @gaps[gap].candidates.push(candidate)
     }
   }
 }
 
 fn Inquiry.fit_with(edit self, gap: Size, candidate: Candidate) -> Fit? {
-  var options = copy @options, faults = List<Fault>()
+  var options = @options(), faults = List<Fault>()
   options[gap] = [candidate]
   search.first_fit(@sheet, @rooms, options, edit faults, edit @budget)
 }
@@ -374,7 +381,7 @@ fn Choice.rank(self, gap: Size) -> (Bool, Int, Int) {
 
 spec fn Inquiry.are_sound(self, choices: [Choice]) -> Bool {
   every choice in choices {
-    choice.corrections.size == @options.size and fit_together(choice.corrections, @sheet, @rooms)
+    choice.corrections.size == @gaps.size and fit_together(choice.corrections, @sheet, @rooms)
   }
 }
 
@@ -389,7 +396,7 @@ fn Inquiry.verified(edit self, gap: Size) -> List<Choice> {
   claim @are_sound(result)
 
   var choices = List<Choice>()
-  for candidate in copy @options[gap] {
+  for candidate in copy @gaps[gap].candidates {
     fit = @fit_with(gap, candidate) else continue
     choices.push(@choice(fit))
   }
@@ -399,13 +406,13 @@ fn Inquiry.verified(edit self, gap: Size) -> List<Choice> {
 
 // If the choice leaves this gap blank, other picks for another gap may force other lengths on it.
 fn Inquiry.other_misreadings(edit self, choice: Choice, gap: Size) -> List<Choice> {
-  require choice.picks.size == @options.size
+  require choice.picks.size == @gaps.size
   claim @are_sound(result)
 
   :blank(blank) = choice.picks[gap] else return []
   grounds = search.grounds(@sheet, @rooms, choice.picks, blank) catch _ { return [] }
   var choices = List<Choice>()
-  for other_gap, options in copy @options {
+  for other_gap, options in @options() {
     if other_gap == gap { continue }
     for option in options {
       if not [option, choice.picks[other_gap]].any(one => one.is_among(grounds)) { continue }
@@ -421,7 +428,7 @@ fn Inquiry.other_misreadings(edit self, choice: Choice, gap: Size) -> List<Choic
 
 // The plan's blanks are filled in by now, and more may fit with just those lengths.
 fn Inquiry.variations(edit self, used: Choice, gap: Size) -> List<Choice> {
-  proved require used.corrections.size == @options.size
+  proved require used.corrections.size == @gaps.size
   claim @are_sound(result)
 
   others = used.others(gap)
@@ -453,7 +460,7 @@ fn Inquiry.conclude(edit self) -> Diagnosis {
   claim result.misfits.map(misfit => misfit.room) == @misfits.map(misfit => misfit.room)
 
   var choices = List<Choice>(), options = List<List<Candidate>>(), faults = List<Fault>()
-  for gap in 0..@options.size {
+  for gap in 0..@gaps.size {
     invariant @are_sound(choices) and options.size == gap
 
     ranked = @verified(gap)
@@ -464,7 +471,7 @@ fn Inquiry.conclude(edit self) -> Diagnosis {
 
   fit = search.first_fit(@sheet, @rooms, options, edit faults, edit @budget) else @admitted_fit()
   used = @choice(fit)
-  for gap in 0..@options.size {
+  for gap in 0..@gaps.size {
     invariant @are_sound(choices)
 
     choices += @variations(used, gap)
@@ -472,10 +479,10 @@ fn Inquiry.conclude(edit self) -> Diagnosis {
 
   // A mistake that can't be corrected may have been taken for several that can.
   behind_all = possible_mistakes(@sheet, @sheet.all_rooms(), [])
-  gaps = List.filled_by(@options.size, gap => {
+  gaps = List.filled_by(@gaps.size, gap => {
     corrections = offered(gap, used, choices)
     others = used.others(gap)
-    fault = @restated(@faults[gap], @rooms, others)
+    fault = @restated(@gaps[gap].fault, @rooms, others)
     Gap { fault, corrections, unchecked: @unchecked(corrections, others, behind_all) }
   })
 
@@ -575,8 +582,7 @@ fn could_be_behind(
 
 // At the very edge of the tolerance, a search that starts elsewhere can miss the known fit.
 fn Inquiry.admitted_fit(self) -> Fit {
-  fit_of(@sheet, @rooms, @options.map(candidates => candidates[0]))
-    else panic("the first options fit the admitted rooms")
+  fit_of(@sheet, @rooms, @first_candidates()) else panic("the first options fit the admitted rooms")
 }
 
 // What a blank is filled in with depends on the other gaps' picks. So a gap offers its part of

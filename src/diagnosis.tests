@@ -213,7 +213,8 @@ test "a room that's barred gets no correction, though one would fit" {
   sheet = reader.parse(room("R", "412r 300r 421r 300r") + room("S", "412r 300r 421r 300r"))
   var inquiry = Inquiry { sheet, budget: Budget.new(usual_budget), barred: [1] }
   inquiry.admit(sheet.all_rooms())
-  expect inquiry.joiners == [0] and inquiry.misfits.map(misfit => misfit.room) == [1]
+  expect inquiry.gaps.map(gap => gap.joiner) == [0]
+  expect inquiry.misfits.map(misfit => misfit.room) == [1]
 }
 
 const overlap_sample: Str = embed "samples/overlap.txt"

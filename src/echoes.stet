@@ -5,22 +5,30 @@ part of diagnosis
 // What to do differently when the inquiry starts again.
 type Remedy = postpone(room: Size) | bar(room: Size)
 
-// A fault that would be reported. It's either a gap's or a misfit's.
-data Finding { fault: Fault, gap: Size? = none, misfit: Size? = none }
+// A fault that would be reported, and what it would be reported for.
+data Finding { fault: Fault, subject: Subject }
+
+type Subject = gap(index: Size) | misfit(room: Size)
 
 // Returns nothing if the diagnosis has no echo. No room is postponed or barred in two rounds.
 fn Inquiry.remedies(self, found: Diagnosis, postponed: [Size]) -> List<Remedy> {
-  findings = List.filled_by(found.gaps.size, gap => Finding { fault: found.gaps[gap].fault, gap })
-    + found.misfits.map(misfit => Finding { fault: misfit.fault, misfit: misfit.room })
+  var findings = List<Finding>()
+  for index, gap in found.gaps {
+    findings.push(Finding { fault: gap.fault, subject: :gap(index) })
+  }
+
+  for misfit in found.misfits {
+    findings.push(Finding { fault: misfit.fault, subject: :misfit(misfit.room) })
+  }
 
   // Two gaps may each look like the other's echo, but one remedy does for both.
-  var remedies = List<Remedy>(), dealt_with = List<Size?>()
+  var remedies = List<Remedy>(), dealt_with = List<Subject>()
   for finding in findings {
-    if finding.gap is not none and dealt_with.has(finding.gap) { continue }
+    if dealt_with.has(finding.subject) { continue }
     for gap in 0..found.gaps.size {
-      if finding.gap == gap or dealt_with.has(gap) { continue }
+      if finding.subject == :gap(gap) or dealt_with.has(:gap(gap)) { continue }
       remedies.push(@remedy(found, gap, finding, postponed) else continue)
-      dealt_with += [gap, finding.gap]
+      dealt_with += [:gap(gap), finding.subject]
       break
     }
   }
@@ -29,8 +37,9 @@ fn Inquiry.remedies(self, found: Diagnosis, postponed: [Size]) -> List<Remedy> {
 
   // A right length that was changed may also be what keeps a misfit from its own correction.
   for misfit in found.misfits {
-    finding = Finding { fault: misfit.obstacle else continue, misfit: misfit.room }
-    for gap, joiner in @joiners {
+    finding = Finding { fault: misfit.obstacle else continue, subject: :misfit(misfit.room) }
+    for gap in 0..@gaps.size {
+      joiner = @gaps[gap].joiner else continue
       if postponed.has(joiner) or not @opens(found, gap, finding) { continue }
       remedies.push(:postpone(joiner))
     }
@@ -52,12 +61,12 @@ fn Inquiry.remedy(
   }
 
   if not @opens(found, gap, finding) { return none }
-  joiner = @joiners[gap]
+  joiner = try @gaps[gap].joiner
   if postponed.has(joiner) { :bar(joiner) } else { :postpone(joiner) }
 }
 
 fn Inquiry.rooms_with(self, finding: Finding) -> List<Size> {
-  if finding.misfit is some(room) { @rooms + [room] } else { @rooms }
+  if finding.subject is :misfit(room) { @rooms + [room] } else { @rooms }
 }
 
 // Whether the finding is only there because of the plan's correction for this gap.
@@ -126,8 +135,9 @@ fn Inquiry.room_behind_both(self, found: Diagnosis, gap: Size, finding: Finding)
 // The readings with no correction for this gap or for the finding. Returns none if setting the
 // other gaps aside is enough to remove the finding.
 fn Inquiry.uncorrected(self, found: Diagnosis, gap: Size, finding: Finding) -> Readings? {
-  others =
-    List<Size>.filled_by(found.gaps.size, at => at).filter(at => at != gap and finding.gap != at)
+  others = List<Size>
+    .filled_by(found.gaps.size, at => at)
+    .filter(at => at != gap and finding.subject != :gap(at))
   rest = @setting_aside(others.map(at => found.gaps[at].corrections[0]))
   correction = found.gaps[gap].corrections[0]
   var mended = rest.without(correction.entry())
