@@ -1,7 +1,7 @@
 // Puts rooms together from one set of readings, or finds a fault in them.
 //
 // Each wall is a line in the Ties, under its own number, and each door adds a line for each jamb.
-part blurs, diagonals, extremes, flush, loops, shares, slides
+part blurs, diagonals, extremes, flush, forced, loops, shares, slides
 
 import ./amounts { Amount, thousandth }
 import ./bearings { Bearing }
@@ -133,10 +133,15 @@ fn Frame.weighed(self, fault: Fault, play: Int) -> Fault {
   Fault { ..fault, margin }
 }
 
-// A suspect stays tied unless a span of the same stage, whose loop runs through it, comes first.
+// A gap is found before any triangle fills in a length.
 fn Frame.rivals(self, fault: Fault) -> List<Size> {
+  @rivals_of(fault.suspects, with_triangles: fault.problem is not :gap(_, _, _))
+}
+
+// A suspect stays tied unless a span of the same stage, whose loop runs through it, comes first.
+fn Frame.rivals_of(self, suspects: [Size], with_triangles: Bool) -> List<Size> {
   var is_suspect = List.filled(@sheet.measurements.size, false), stages = List<Int>()
-  for suspect in fault.suspects { is_suspect[suspect] = true }
+  for suspect in suspects { is_suspect[suspect] = true }
   for span in @spans {
     if is_suspect[span.measurement] { stages.push_unique(span.kind.stage) }
   }
@@ -148,9 +153,8 @@ fn Frame.rivals(self, fault: Fault) -> List<Size> {
       and @length(span) is not none
   })
 
-  // A gap is found before any triangle fills in a length.
   var found = spans.map(span => span.measurement)
-  if fault.problem is not :gap(_, _, _) { found += @rival_triangles(is_suspect, rest) }
+  if with_triangles { found += @rival_triangles(is_suspect, rest) }
   found.filter(at => @readings.lengths[at] is not none and not is_suspect[at])
 }
 
@@ -256,6 +260,15 @@ fn Frame.tie_spans(edit self) {
     if gap > @sheet.tolerance {
       problem = Problem.gap(span.measurement, given, forced)
       fail @fault(problem, [span.from, span.to], [span.measurement], excess: gap)
+    }
+  }
+}
+
+// Ties the lengths as tie_spans does, but takes no notice of gaps.
+fn Frame.tie_as_written(edit self) {
+  for (span, given) in @given_spans() {
+    if @length(span) is none {
+      @ties.tie(span.from, span.to, span.sign * given, [span.measurement])
     }
   }
 }

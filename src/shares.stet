@@ -23,44 +23,6 @@ fn Frame.assemble_shared(self) -> Plan {
   }
 }
 
-// Ties the lengths as tie_spans does, but takes no notice of gaps.
-fn Frame.tie_as_written(edit self) {
-  for (span, given) in @given_spans() {
-    if @length(span) is none {
-      @ties.tie(span.from, span.to, span.sign * given, [span.measurement])
-    }
-  }
-}
-
-fn Frame.unshared(sheet: Sheet, readings: Readings, rooms: [Size]) -> Frame {
-  var frame = Frame.new(sheet, readings, rooms)
-  frame.tie_as_written()
-  frame.solve_diagonals() catch _ {}  // What they haven't filled in by then stays unknown.
-  frame
-}
-
-// Returns each length as the written numbers force it, with no gap shared among them.
-pub fn forced_lengths(sheet: Sheet, readings: Readings, rooms: [Size]) -> List<Int?> {
-  Frame.unshared(sheet, readings, rooms).lengths()
-}
-
-// Returns the measurements on which it depends what a missing one is forced to be.
-pub fn grounds(sheet: Sheet, readings: Readings, rooms: [Size], missing: Size) -> List<Size> {
-  frame = Frame.unshared(sheet, readings, rooms)
-  var lines = List<Size>()
-  for span in frame.spans {
-    if span.measurement == missing { lines += [span.from, span.to] }
-  }
-
-  for diagonal in frame.diagonals() {
-    (x, y) = frame.runs(diagonal)
-    if diagonal.length == missing { lines += [x.from, x.to, y.from, y.to] }
-  }
-
-  fault = frame.fault(:undecided(sheet.measurements[missing].room), lines)
-  fault.suspects + frame.rivals(fault)
-}
-
 // Shifts the lines of a frame that's as written, so that all its loops close.
 fn Frame.share_gaps(edit self) {
   spans = @given_spans()
