@@ -2,17 +2,21 @@
 // that's worked out from a diagonal. The layout then starts again, and leaves that side unknown.
 part of layout
 
+// The error in the sides that these diagonals fill in could explain all that's wrong.
+data Blurred { diagonals: List<Size> }
+
 fn Frame.diagonals_among(self, measurements: [Size]) -> List<Size> {
   @sheet.diagonals.map(diagonal => diagonal.length).filter(at => measurements.has(at))
 }
 
-// Returns the plan's fault with the diagonals that could explain it, or else one that none could.
-fn Frame.allowing_for_blur(self, fault: Fault) -> Fault {
+// Returns the diagonals whose error could explain the plan's fault, if any. Fails if the plan also
+// has a fault that none could explain.
+fn Frame.diagonals_to_blame(self, fault: Fault) -> List<Size> {
   suspected = @diagonals_among(fault.suspects)
-  if suspected.is_empty() { return fault }
+  if suspected.is_empty() { return [] }
   trial = Frame { ..self, excuses_blur: true }
-  parting = trial.check_placement() catch worse { return worse }
-  Fault { ..fault, blurred: if fault.problem is :overlap(_, _) { parting } else { suspected } }
+  parting = trial.check_placement()
+  if fault.problem is :overlap(_, _) { parting } else { suspected }
 }
 
 // Checks the rooms as `plan` does, but with leeway. Returns the diagonals that overlaps are put

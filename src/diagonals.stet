@@ -81,7 +81,7 @@ data Triangle {
 }
 
 fn Frame.triangle(self, diagonal: Diagonal) -> Triangle? {
-  if @unused.has(diagonal.length) { return none }
+  if @withheld.diagonals.has(diagonal.length) { return none }
   hypotenuse = try @readings.lengths[diagonal.length]
   (x, y) = @runs(diagonal)
   (known, open) = if @ties.distance(x.from, x.to) is none { (y, x) } else { (x, y) }
@@ -181,8 +181,8 @@ fn Frame.verdict(self, triangle: Triangle, distance: Int, blur: Int) -> Verdict 
   var trial = copy self
   trial.ties.tie(triangle.open.from, triangle.open.to, distance, [], blur)
   if trial.objection(room) is none {
-    swallows_wall = @spans.any(span => trial.is_swallowed(span) and not @is_swallowed(span))
-    return if swallows_wall { :might_fit } else { :fits }
+    loses_a_length = @spans.any(span => trial.is_undrawable(span) and not @is_undrawable(span))
+    return if loses_a_length { :might_fit } else { :fits }
   }
 
   trial.excuses_blur = true

@@ -31,5 +31,4 @@ pub data Fault {
   bystanders: List<Size> = [],
   is_delicate: Bool = false,
   is_from_sharing: Bool = false,  // Then a bystander may be the mistake that's behind it.
-  blurred: List<Size> = [],  // The error in what these diagonals fill in could explain the fault.
 }

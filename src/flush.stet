@@ -18,9 +18,14 @@ fn Frame.is_flush(self, span: Span) -> Bool {
   @is_missing_offset(span) and @readings.lengths[span.measurement] is not none
 }
 
+// Whether it's left unknown, because an earlier attempt found that it can't be filled in as 0.
+fn Frame.stays_below_zero(self, span: Span) -> Bool {
+  @withheld.offsets.has(span.measurement) and @is_below_zero(span)
+}
+
 // One that's below 0 by more than the tolerance has already been found too short.
 fn Frame.check_filled_offsets(self) {
-  spans = @spans.filter(span => @is_below_zero(span) and not @is_swallowed(span))
+  spans = @spans.filter(span => @is_below_zero(span) and not @stays_below_zero(span))
   if spans.is_empty() { return }
   fail BelowZero {
     offsets: spans.map(span => span.measurement),
@@ -28,18 +33,14 @@ fn Frame.check_filled_offsets(self) {
   }
 }
 
-fn lay_out_flush(
-  sheet: Sheet,
-  readings: Readings,
-  rooms: [Size],
-  unused: [Size],
-  below: BelowZero,
-) -> Plan fails Fault {
-  claim if succeeds { result.is_plan_of(sheet, readings, rooms) }
+// Returns the readings with 0 for each of these distances.
+fn BelowZero.filled_in(self, readings: Readings) -> Readings {
+  claim every at, given in readings.lengths {
+    if given is not none { result.lengths.get(at) == some(given) }
+  }
 
-  offsets = below.offsets
   var flush = copy readings
-  for at in offsets {
+  for at in @offsets {
     invariant every other, given in readings.lengths {
       if given is not none { flush.lengths.get(other) == some(given) }
     }
@@ -47,17 +48,26 @@ fn lay_out_flush(
     flush.lengths[at] = flush.lengths[at] else 0
   }
 
-  lay_out_without(sheet, flush, rooms, unused) catch fault {
-    // The loops closed without these zeros, so a gap in one isn't the sheet's. And a zero that
-    // comes from a diagonal may be much further off than a written one.
-    if below.is_blurred or fault.problem is :gap(_, _, _) | :too_short(_, _) {
-      return lay_out_without(sheet, readings, rooms, unused + offsets)
-    }
+  flush
+}
 
-    // Whatever made a distance come out below 0 may be the mistake.
-    involved = offsets.filter(at => fault.suspects.has(at) or fault.rivals.has(at))
-    if involved.is_empty() { fail fault }
-    behind = involved.flat_map(at => grounds(sheet, readings, rooms, at))
-    fail Fault { ..fault, suspects: ties.distinct_sorted(fault.suspects + behind), margin: none }
-  }
+// Whether the zeros may be all that's behind this fault. The loops closed without them, so a gap in
+// one isn't the sheet's. And a zero that comes from a diagonal may be much further off than a
+// written one.
+fn BelowZero.could_cause(self, fault: Fault) -> Bool {
+  @is_blurred or fault.problem is :gap(_, _, _) | :too_short(_, _)
+}
+
+// If the fault rests on a zero, whatever made that distance come out below 0 may be the mistake.
+fn BelowZero.traced_back(
+  self,
+  fault: Fault,
+  sheet: Sheet,
+  readings: Readings,
+  rooms: [Size],
+) -> Fault {
+  involved = @offsets.filter(at => fault.suspects.has(at) or fault.rivals.has(at))
+  if involved.is_empty() { return fault }
+  behind = involved.flat_map(at => grounds(sheet, readings, rooms, at))
+  Fault { ..fault, suspects: ties.distinct_sorted(fault.suspects + behind), margin: none }
 }

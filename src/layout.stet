@@ -1,7 +1,7 @@
 // Puts rooms together from one set of readings, or finds a fault in them.
 //
 // Each wall is a line in the Ties, under its own number, and each door adds a line for each jamb.
-part blurs, diagonals, extremes, flush, forced, loops, shares, slides
+part attempts, blurs, diagonals, extremes, flush, forced, loops, shares, slides
 
 import ./amounts { Amount, thousandth }
 import ./bearings { Bearing }
@@ -36,7 +36,7 @@ type Frame {
   sheet: read Sheet,
   readings: read Readings,
   rooms: [Size],
-  unused: [Size],
+  withheld: Withheld,
   bearings: List<Bearing?>,
   ties: Ties,
   spans: List<Span> = [],
@@ -49,52 +49,20 @@ type Frame {
 pub fn lay_out(sheet: Sheet, readings: Readings, rooms: [Size]) -> Plan fails Fault {
   claim if succeeds { result.is_plan_of(sheet, readings, rooms) }
 
-  lay_out_without(sheet, readings, rooms, [])
+  lay_out_withholding(sheet, readings, rooms, Withheld {})
 }
 
-// The `unused` are diagonals that are to fill in nothing, and distances not to fill in as 0.
-fn lay_out_without(sheet: Sheet, readings: Readings, rooms: [Size], unused: [Size]) -> Plan
-    fails Fault {
-  claim if succeeds { result.is_plan_of(sheet, readings, rooms) }
-
-  close(sheet, readings, rooms, unused) catch e {
-    match e {
-      BelowZero(below) => lay_out_flush(sheet, readings, rooms, unused, below)
-      Fault(fault) => {
-        if fault.blurred.is_empty() { fail fault }
-        lay_out_without(sheet, readings, rooms, unused + fault.blurred)
-      }
-    }
-  }
-}
-
-// Tries both ways to take up the tape's error.
-fn close(sheet: Sheet, readings: Readings, rooms: [Size], unused: [Size]) -> Plan {
-  claim if succeeds { result.is_plan_of(sheet, readings, rooms) }
-
-  var frame = Frame.new(sheet, readings, rooms, unused)
-  frame.assemble() catch Fault(fault) {
-    if sheet.tolerance == 0 or frame.margin(fault, frame.half_tolerance()) is not none {
-      fail frame.weighed(fault, sheet.tolerance)
-    }
-
-    frame.assemble_shared() catch Fault(second) {
-      // A change that gets the first way past its fault might still make a plan.
-      if frame.margin(second, frame.half_tolerance() + sheet.tolerance) is not none { fail second }
-      bystanders = fault.suspects + frame.rivals(fault)
-      is_from_sharing = second.is_delicate and second.problem != fault.problem
-      blurred = if fault.blurred.is_empty() { second.blurred } else { fault.blurred }
-      fail Fault { ..second, bystanders, is_from_sharing, blurred }
-    }
-  }
-}
-
-fn Frame.new(sheet: Sheet, readings: Readings, rooms: [Size], unused: [Size] = []) -> Frame {
+fn Frame.new(
+  sheet: Sheet,
+  readings: Readings,
+  rooms: [Size],
+  take withheld: Withheld = Withheld {},
+) -> Frame {
   var frame = Frame {
     sheet,
     readings,
     rooms,
-    unused,
+    withheld,
     bearings: bearings.find(sheet, readings.turns, rooms),
     ties: Ties.new(sheet.walls.size + 2 * sheet.doors.size),
   }
@@ -111,7 +79,11 @@ fn Frame.assemble(edit self) -> Plan {
   @tie_spans()
   @solve_diagonals()
   @check_filled_offsets()
-  @plan() catch fault { fail @allowing_for_blur(fault) }
+  @plan() catch fault {
+    diagonals = @diagonals_to_blame(fault)
+    if diagonals.is_empty() { fail fault }
+    fail Blurred { diagonals }
+  }
 }
 
 // What's left of a fault's excess, if each suspect may move by `play`. Nothing is sure to be left
@@ -293,11 +265,14 @@ fn Frame.shortest(self, span: Span) -> Int {
   1 - max(@sheet.tolerance, if @is_shared { @tape_error([span.from, span.to]) } else { 0 })
 }
 
-// A missing wall or distance that the tape's error has swallowed has no length to draw.
+// Whether the tape's error has left nothing of a missing wall.
 fn Frame.is_swallowed(self, span: Span) -> Bool {
-  if @unused.has(span.measurement) { return @is_below_zero(span) }
   @is_missing_wall(span) and @length(span) is some(forced) and forced <= 0
 }
+
+// Whether the ties force a length on a missing span, but not one that can be drawn. It's then left
+// to be measured.
+fn Frame.is_undrawable(self, span: Span) -> Bool { @is_swallowed(span) or @stays_below_zero(span) }
 
 fn Frame.check_sizes(self) {
   for span in @spans {
@@ -400,7 +375,7 @@ fn Frame.lengths(self) -> List<Int?> {
 
   var lengths = List<Int?>.filled(@sheet.measurements.size, none)
   for span in @spans {
-    if not @is_swallowed(span) { lengths[span.measurement] = @length(span) }
+    if not @is_undrawable(span) { lengths[span.measurement] = @length(span) }
   }
 
   for diagonal in @diagonals() { lengths[diagonal.length] = @diagonal_length(diagonal) }
@@ -411,7 +386,7 @@ fn Frame.lengths(self) -> List<Int?> {
 fn Frame.needed(self) -> List<Size> {
   var pretended = copy @ties, needed = List<Size>()
   for span in @spans {
-    if @is_swallowed(span) { needed.push(span.measurement) }
+    if @is_undrawable(span) { needed.push(span.measurement) }
     if pretended.distance(span.from, span.to) is not none { continue }
     pretended.tie(span.from, span.to, 0, [])
     needed.push(span.measurement)
