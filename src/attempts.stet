@@ -51,7 +51,6 @@ fn attempt(sheet: Sheet, readings: Readings, rooms: [Size], withheld: Withheld) 
 }
 
 fn Frame.share_after_fault(self, fault: Fault) -> Plan {
-  proved require not @excuses_blur
   claim if succeeds { result.is_plan_of(@sheet, @readings, @rooms) }
 
   if @sheet.tolerance == 0 or @margin(fault, @half_tolerance()) is not none {
@@ -71,7 +70,6 @@ fn Frame.share_after_fault(self, fault: Fault) -> Plan {
 // Sharing may make a plan that keeps the blurred sides. If not, it's the first way's diagonals that
 // are withheld.
 fn Frame.share_after_blur(self, blurred: Blurred) -> Plan {
-  proved require not @excuses_blur
   claim if succeeds { result.is_plan_of(@sheet, @readings, @rooms) }
 
   if @sheet.tolerance == 0 { fail blurred }

@@ -28,42 +28,24 @@ fn Frame.diagonal_length(self, diagonal: Diagonal) -> Int? {
   @hypotenuse(try @run_size(x), try @run_size(y))
 }
 
+spec fn Frame.meets_diagonal(self, diagonal: Diagonal) -> Bool {
+  if @diagonal_length(diagonal) is some(length) {
+    plans.is_near(length, @readings, diagonal.length, @sheet.tolerance)
+  }
+}
+
 spec fn Frame.meets_diagonals(self) -> Bool {
   every diagonal in @sheet.diagonals {
-    if @bearings.get(diagonal.from) is some(some(_))
-        and @diagonal_length(diagonal) is some(length) {
-      plans.is_near(length, @readings, diagonal.length, @sheet.tolerance)
-    }
+    if @bearings.get(diagonal.from) is some(some(_)) { @meets_diagonal(diagonal) }
   }
 }
 
-fn Frame.check_diagonals(self) {
-  claim if succeeds and not @excuses_blur { @meets_diagonals() }
+fn Frame.diagonal_flaw(self, diagonal: Diagonal) -> Flaw? {
+  claim if result is none { @meets_diagonal(diagonal) }
 
-  for diagonal in @diagonals() {
-    given = @readings.lengths[diagonal.length] else continue
-    forced = @diagonal_length(diagonal) else continue
-    if (given - forced).abs() > @sheet.tolerance and not @could_stretch(diagonal, given) {
-      (x, y) = @runs(diagonal)
-      problem = Problem.gap(diagonal.length, given, forced)
-      excess = (given - forced).abs() - @sheet.tolerance - @sheet.unit.step
-      fail @fault(problem, [x.from, x.to, y.from, y.to], [diagonal.length], excess)
-    }
-  }
-}
-
-// Whether the leeway in its runs could bring a diagonal within the tolerance of this length.
-fn Frame.could_stretch(self, diagonal: Diagonal, length: Int) -> Bool {
-  if not @excuses_blur { return false }
-  (x, y) = @runs(diagonal)
-  (some(width), some(depth)) = (@run_size(x), @run_size(y)) else return true
-  (dx, dy) = (@leeway([x.from, x.to]), @leeway([y.from, y.to]))
-  shortest = @hypotenuse(max(width - dx, 0), max(depth - dy, 0))
-  shortest - @sheet.tolerance <= length <= @hypotenuse(width + dx, depth + dy) + @sheet.tolerance
-}
-
-fn Frame.leeway(self, lines: [Size]) -> Int {
-  if @excuses_blur { @ties.blur(lines) } else { 0 }
+  (given, forced) = (try @readings.lengths[diagonal.length], try @diagonal_length(diagonal))
+  if (given - forced).abs() <= @sheet.tolerance { return none }
+  :wrong_diagonal(diagonal, given, forced)
 }
 
 // A length that's any less certain than this isn't forced, and has to be measured.
@@ -106,12 +88,11 @@ fn Frame.blur(self, triangle: Triangle) -> Int {
 
 // Checks the frame, and fills in what the diagonals force. The sharpest triangles are used first.
 fn Frame.solve_diagonals(edit self) {
-  proved require not @excuses_blur
   claim @ties.extends(old @ties)
   claim if succeeds { @meets_diagonals() }
 
   loop {
-    @check()
+    @refuse(@check_lengths())
     triangles = @diagonals()
       .filter_map(diagonal => @triangle(diagonal))
       .sorted_by(triangle => @blur(triangle))
@@ -180,19 +161,10 @@ fn Frame.verdict(self, triangle: Triangle, distance: Int, blur: Int) -> Verdict 
   room = @sheet.measurements[triangle.measurement].room
   var trial = copy self
   trial.ties.tie(triangle.open.from, triangle.open.to, distance, [], blur)
-  if trial.objection(room) is none {
-    loses_a_length = @spans.any(span => trial.is_undrawable(span) and not @is_undrawable(span))
-    return if loses_a_length { :might_fit } else { :fits }
+  flaws = (trial.check_lengths() + trial.placement([room]).flaws) catch fault {
+    return :ruled_out(fault)
   }
 
-  trial.excuses_blur = true
-  if trial.objection(room) is some(fault) { :ruled_out(fault) } else { :might_fit }
-}
-
-fn Frame.objection(self, room: Size) -> Fault? {
-  @check() catch fault { return fault }
-  lengths = @lengths()
-  @check_doors(lengths) catch fault { return fault }
-  _ = @place(room, lengths) catch fault { return fault }
-  none
+  loses_a_length = @spans.any(span => trial.is_undrawable(span) and not @is_undrawable(span))
+  if flaws.is_empty() and not loses_a_length { :fits } else { :might_fit }
 }

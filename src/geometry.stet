@@ -77,10 +77,9 @@ pub fn bounds(points: [Point]) -> Rectangle {
   Rectangle.between(low, high)
 }
 
-// Whether they'd still touch if either were moved by as much as `leeway`.
-fn Rectangle.touches(self, other: Rectangle, leeway: Int) -> Bool {
-  min(other.right - @left, @right - other.left) >= leeway
-    and min(other.bottom - @top, @bottom - other.top) >= leeway
+// How far either could be moved and still touch the other. It's below 0 if they're apart.
+fn Rectangle.reach_into(self, other: Rectangle) -> Int {
+  min(min(other.right - @left, @right - other.left), min(other.bottom - @top, @bottom - other.top))
 }
 
 // Whether it covers the smallest square whose top left corner is at (x, y).
@@ -100,21 +99,23 @@ pub fn Rectangle.overlaps(self, other: Rectangle) -> Bool {
     and max(@top, other.top) < min(@bottom, other.bottom)
 }
 
-// Returns the positions of two legs of a closed walk that meet, though they aren't neighbors, and
-// that moving the corners by `leeway` wouldn't part.
-pub fn first_crossing(points: [Point], leeway: Int = 0) -> (Size, Size)? {
+// The legs at these positions meet, and still would if either were moved by as much as `depth`.
+pub data Crossing { first: Size, second: Size, depth: Int }
+
+// Returns each pair of legs of a closed walk that meet, though they aren't neighbors.
+pub fn crossings(points: [Point]) -> List<Crossing> {
   last = points.size - 2
-  for i in 0..last {
-    leg = Rectangle.between(points[i], points[i + 1])
-    for j in i + 2..=last {
-      are_neighbors = i == 0 and j == last
-      if not are_neighbors and leg.touches(Rectangle.between(points[j], points[j + 1]), leeway) {
-        return (i, j)
-      }
+  var found = List<Crossing>()
+  for first in 0..last {
+    leg = Rectangle.between(points[first], points[first + 1])
+    for second in first + 2..=last {
+      are_neighbors = first == 0 and second == last
+      depth = leg.reach_into(Rectangle.between(points[second], points[second + 1]))
+      if not are_neighbors and depth >= 0 { found.push(Crossing { first, second, depth }) }
     }
   }
 
-  none
+  found
 }
 
 // Whether the wall from `a` to `b` runs past the squares whose top edges are at `y`.

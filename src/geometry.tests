@@ -30,7 +30,8 @@ test "a floor covers the squares inside its walls and no others" {
 }
 
 test "finds walls that cross or touch" {
-  expect first_crossing(floor_at(0, 0, horseshoe).points) is none
+  expect crossings(floor_at(0, 0, horseshoe).points).is_empty()
   depth = each(6, 7)
-  expect first_crossing(floor_at(0, 0, [9, 6, 3, depth, -3, -depth, 3, 6]).points) == (0, 3)
+  expect crossings(floor_at(0, 0, [9, 6, 3, depth, -3, -depth, 3, 6]).points)[0]
+    == Crossing { first: 0, second: 3, depth: depth - 6 }
 }

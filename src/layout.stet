@@ -1,12 +1,12 @@
 // Puts rooms together from one set of readings, or finds a fault in them.
 //
 // Each wall is a line in the Ties, under its own number, and each door adds a line for each jamb.
-part attempts, blurs, diagonals, extremes, flush, forced, loops, shares, slides
+part attempts, blurs, diagonals, extremes, flaws, flush, forced, loops, placement, shares, slides
 
 import ./amounts { Amount, thousandth }
 import ./bearings { Bearing }
 import ./faults { Fault, Problem }
-import ./geometry { Floor, Leg, Point, Rectangle }
+import ./geometry { Crossing, Floor, Leg, Point, Rectangle }
 import ./intervals { Interval }
 import ./plans { Piece, PlacedRoom, Plan }
 import ./quantities { Sizes }
@@ -42,7 +42,6 @@ type Frame {
   spans: List<Span> = [],
   clearances: List<Clearance> = [],
   is_shared: Bool = false,
-  excuses_blur: Bool = false,  // Only a trial sets this, and makes no plan.
 }
 
 // Lays out these rooms, as if the sheet had no others.
@@ -73,7 +72,6 @@ fn Frame.new(
 }
 
 fn Frame.assemble(edit self) -> Plan {
-  proved require not @excuses_blur
   claim if succeeds { result.is_plan_of(@sheet, @readings, @rooms) }
 
   @tie_spans()
@@ -245,24 +243,8 @@ fn Frame.tie_as_written(edit self) {
   }
 }
 
-// Checks as much as is forced so far.
-fn Frame.check(self) {
-  claim if succeeds and not @excuses_blur { @meets_diagonals() }
-
-  @check_sizes()
-  @check_diagonals()
-}
-
 fn Frame.is_missing_wall(self, span: Span) -> Bool {
   span.kind is :wall and @readings.lengths[span.measurement] is none
-}
-
-// Give or take the tape, a door may be flush with a corner, and a missing wall may be very short.
-fn Frame.shortest(self, span: Span) -> Int {
-  if @is_flush(span) { return 0 }
-  if span.kind is :offset { return -Int(@sheet.tolerance) }
-  if not @is_missing_wall(span) { return 1 }
-  1 - max(@sheet.tolerance, if @is_shared { @tape_error([span.from, span.to]) } else { 0 })
 }
 
 // Whether the tape's error has left nothing of a missing wall.
@@ -273,94 +255,6 @@ fn Frame.is_swallowed(self, span: Span) -> Bool {
 // Whether the ties force a length on a missing span, but not one that can be drawn. It's then left
 // to be measured.
 fn Frame.is_undrawable(self, span: Span) -> Bool { @is_swallowed(span) or @stays_below_zero(span) }
-
-fn Frame.check_sizes(self) {
-  for span in @spans {
-    forced = @length(span) else continue
-    if forced > 0 { continue }
-    excess = @shortest(span) - forced
-    if excess > 0 and excess > @leeway([span.from, span.to]) {
-      fail @fault(:too_short(span.measurement, forced), [span.from, span.to], excess: excess)
-    }
-  }
-
-  for clearance in @clearances {
-    end = @sheet.walls[clearance.wall].next
-    distance = @ties.distance(end, clearance.jamb) else {
-      @check_width(clearance.door, clearance.wall)
-      continue
-    }
-
-    overhang = clearance.sign * distance
-    excess = overhang - @sheet.tolerance
-    if excess > 0 and excess > @leeway([end, clearance.jamb]) {
-      problem = Problem.door_past_corner(clearance.door, clearance.wall, overhang)
-      fail @fault(problem, [end, clearance.jamb], excess: excess)
-    }
-  }
-}
-
-// How much wall two doors share, or none if the place or the width of either isn't known.
-fn overlap_of(first: Opening, second: Opening, lengths: [Int?]) -> Int? {
-  (a, b) = (try lengths[first.offset], try lengths[second.offset])
-  min(a + try lengths[first.width], b + try lengths[second.width]) - max(a, b)
-}
-
-fn Frame.check_doors(self, lengths: [Int?]) {
-  claim if succeeds and not @excuses_blur { plans.keeps_doors_apart(lengths, @sheet) }
-
-  for index, wall in @sheet.walls {
-    for j, second in wall.openings {
-      for first in wall.openings[..j] { @check_pair(index, first, second, lengths) }
-    }
-  }
-}
-
-fn Frame.check_pair(self, wall: Size, first: Opening, second: Opening, lengths: [Int?]) {
-  claim if succeeds and not @excuses_blur {
-    plans.are_clear(first, second, lengths, @sheet.tolerance)
-  }
-
-  overlap = overlap_of(first, second, lengths) else return
-  excess = overlap - @sheet.tolerance
-  if excess <= 0 { return }
-  ((a, b), (c, d)) = (@jambs(first.door), @jambs(second.door))
-  if excess > @leeway([a, b, c, d]) {
-    fail @fault(
-      :doors_overlap(first.door, second.door, wall, overlap),
-      [a, b, c, d],
-      excess: excess,
-    )
-  }
-}
-
-// Returns none if the length of a wall isn't forced.
-fn Frame.place(self, room: Size, lengths: [Int?]) -> PlacedRoom? {
-  claim if succeeds {
-    (result is not none) == plans.has_every_wall(@sheet, room, lengths)
-  }
-
-  claim if succeeds and result is some(placed) {
-    placed.room == room and plans.is_outline(placed.floor, @sheet, room, @bearings, lengths)
-  }
-
-  walls = @sheet.rooms[room].walls
-  var legs = List<Leg>()
-  for wall in walls {
-    legs.push(Leg { heading: @bearing(wall).along, length: try lengths[@sheet.walls[wall].length] })
-  }
-
-  (x_line, y_line) = @corner_lines(walls[0])
-  x = @ties.place(x_line)
-  y = @ties.place(y_line)
-  floor = Floor.enclosed_by(Point { x: x.coordinate, y: y.coordinate }, legs)
-    else panic("lengths that are differences of coordinates add up to nothing")
-  if geometry.first_crossing(floor.points, @leeway(walls)) is some((i, j)) {
-    fail @fault(:crossing(walls[i], walls[j]), walls)
-  }
-
-  PlacedRoom { room, piece: Piece { x_group: x.group, y_group: y.group }, floor }
-}
 
 // Returns the lines that give the x and the y of the corner where a wall starts.
 fn Frame.corner_lines(self, wall: Size) -> (Size, Size) {
@@ -393,34 +287,4 @@ fn Frame.needed(self) -> List<Size> {
   }
 
   needed.sorted()
-}
-
-fn Frame.plan(self) -> Plan {
-  claim if succeeds {
-    result.is_drawn_as_listed(@sheet) and result.draws_all(@sheet, @rooms)
-  }
-
-  claim if succeeds and @meets_spans() and @meets_diagonals() {
-    plans.are_near(result.lengths, @readings, @sheet.tolerance)
-  }
-
-  claim if succeeds and not @excuses_blur { plans.keeps_doors_apart(result.lengths, @sheet) }
-
-  lengths = @lengths()
-  @check_doors(lengths)
-  placed = @rooms.sorted().filter_map(room => @place(room, lengths))
-  plan = Plan.new(placed, @bearings, lengths, @needed()) catch plans.Overlap(overlap) {
-    fail @overlap_fault(overlap.first_room, overlap.second_room, overlap.depth)
-  }
-
-  for door in 0..@sheet.doors.size { @check_slide(plan.rooms, door) }
-  plan
-}
-
-fn Frame.overlap_fault(self, first: Size, second: Size, depth: Int) -> Fault {
-  @fault(
-    :overlap(first, second),
-    @sheet.rooms[first].walls + @sheet.rooms[second].walls,
-    excess: depth,
-  )
 }

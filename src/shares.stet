@@ -6,7 +6,6 @@ fn Frame.half_tolerance(self) -> Int { @sheet.tolerance - @sheet.tolerance_halve
 
 // Lays the rooms out again, where the first way has led to a fault.
 fn Frame.assemble_shared(self) -> Plan {
-  proved require not @excuses_blur
   claim if succeeds { result.is_plan_of(@sheet, @readings, @rooms) }
 
   var frame = Frame { ..self, ties: Ties.new(@ties.line_count()), is_shared: true }

@@ -57,8 +57,14 @@ fn Frame.jamb_range(self, door: Size, side: Side) -> Stretch {
   }
 }
 
-// Fails if the two pieces that this door joins would overlap wherever it is.
-fn Frame.check_slide(self, placed: [PlacedRoom], door: Size) {
+// Fails if the two pieces that this door joins would overlap wherever it is. Given some rooms, and
+// whether it's their horizontal walls that matter, `leeway_among` says how far off those may be.
+fn Frame.check_slide(
+  self,
+  placed: [PlacedRoom],
+  door: Size,
+  leeway_among: fn([Size], Bool) -> Int,
+) {
   front = @sheet.doors[door].front
   back = @sheet.doors[door].back else return
   if @ties.distance(front.wall, back.wall) is none { return }
@@ -73,7 +79,7 @@ fn Frame.check_slide(self, placed: [PlacedRoom], door: Size) {
   found = clashes(
     strips(placed, near.piece, is_horizontal),
     strips(placed, far.piece, is_horizontal),
-  ).filter(clash => clash.depth > @leeway_among(clash.rooms, is_horizontal))
+  ).filter(clash => clash.depth > leeway_among(clash.rooms, is_horizontal))
   (near_range, far_range) = (@jamb_range(door, front), @jamb_range(door, back))
 
   // The far piece starts at one end of its travel, and moves past whatever is in its way.
@@ -81,28 +87,12 @@ fn Frame.check_slide(self, placed: [PlacedRoom], door: Size) {
   for clash in found.sorted_by(clash => clash.shifts.low) {
     if not (clash.shifts.low < shift < clash.shifts.high) { continue }
     rooms.extend(clash.rooms)
-    leeway = @leeway_among(rooms, not is_horizontal)
+    leeway = leeway_among(rooms, not is_horizontal)
     if shift - clash.shifts.low <= leeway { continue }
     shift = clash.shifts.high
     if shift - leeway > near_range.high - far_range.low {
       (low, high) = @jambs(door)
       fail @fault(:no_place(door), rooms.flat_map(room => @sheet.rooms[room].walls) + [low, high])
     }
-  }
-}
-
-// A door that may be anywhere on its wall still has to fit there.
-fn Frame.check_width(self, door: Size, wall: Size) {
-  (low, high) = @jambs(door)
-  (start, end) = (@sheet.walls[wall].previous, @sheet.walls[wall].next)
-  width = @ties.distance(low, high) else return
-  length = @length(@wall_span(wall)) else return
-  excess = width - length - 2 * @sheet.tolerance
-  if excess > @leeway([low, high, start, end]) {
-    fail @fault(
-      :door_past_corner(door, wall, width - length),
-      [low, high, start, end],
-      excess: excess,
-    )
   }
 }

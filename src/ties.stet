@@ -171,7 +171,10 @@ pub fn Ties.reasons(self, lines: [Size]) -> List<Size> {
 }
 
 // How far off the distances among these lines may be, for having been worked out from diagonals.
-pub fn Ties.blur(self, lines: [Size]) -> Int { @paths(lines).sum(index => @ties[index].blur) }
+pub fn Ties.blur(self, lines: [Size]) -> Int {
+  if @ties.all(tie => tie.blur == 0) { return 0 }  // This is the usual case, and paths are slow.
+  @paths(lines).sum(index => @ties[index].blur)
+}
 
 // Returns the positions of the ties that join these lines to each other.
 fn Ties.paths(self, lines: [Size]) -> List<Size> {
