@@ -1,18 +1,15 @@
 // The whole diagnosis, on made-up apartments, against the plain judge in model.tests.
 import random { Rng }
-import ./builder { apartment }
+import ./builder { RoomCount, TwoToFour, apartment }
 import ./diagnosis { Diagnosis }
 import ./layout
-import ./mistakes { miscopied, neighbors, with_slip }
+import ./mistakes { miscopied, neighbors, tolerance, with_slip }
 import ./model { Sketch, SketchDoor, SketchRoom }
 import ./reader
 import ./search { Correction }
 
-type RoomCount = Int where 1 <= it <= 12
-type FewRooms = Int where 2 <= it <= 4
-
-fn diagnose(sketch: Sketch, tolerance: Int, missing: [Int] = []) -> Diagnosis {
-  diagnosis.diagnose(reader.parse(sketch.sheet(tolerance, missing)))
+fn diagnose(sketch: Sketch, tolerance_marks: Int, missing: [Int] = []) -> Diagnosis {
+  diagnosis.diagnose(reader.parse(sketch.sheet(tolerance_marks, missing)))
 }
 
 fn applied(sketch: Sketch, correction: Correction) -> Sketch {
@@ -54,7 +51,7 @@ fn check_one_slip(edit rng: Rng, truth: Sketch) {
 
 test "with a slip in each of two rooms, just the corrections that fit in pairs are shown" (
   seed: u32,
-  room_count: FewRooms,
+  room_count: TwoToFour,
 ) {
   set_time_limit(120s)
   var rng = random.new(seed), sketch = apartment(edit rng, room_count, 1)
@@ -86,7 +83,7 @@ test "what's filled in is what was there" (seed: u32, room_count: RoomCount) {
   missing = List.filled_by(rng.below(truth.numbers.size / 2), _ => rng.below(truth.numbers.size))
 
   // A diagonal is written to the nearest 1, which blurs a length that's worked out from it.
-  blur = if truth.rooms.any(room => not room.diagonals.is_empty()) { 20 } else { 0 }
+  blur = if truth.rooms.any(room => not room.diagonals.is_empty()) { tolerance } else { 0 }
   found = diagnose(truth, blur, missing)
   expect found.gaps.is_empty() and found.misfits.is_empty()
   for at, length in found.plan.lengths {
@@ -145,7 +142,7 @@ test "where a door's place is missing, there's a plan just if some place for it 
 
 test "with one more door or window in a wall, there's a plan just if it's clear of the others" (
   seed: u32,
-  room_count: FewRooms,
+  room_count: TwoToFour,
 ) {
   var rng = random.new(seed)
   truth = apartment(edit rng, room_count, 1, has_windows: seed % 2 == 0)
@@ -158,8 +155,8 @@ test "with one more door or window in a wall, there's a plan just if it's clear 
       sketch.numbers += [start, rng.between(1, 12) * mark]
       extra = SketchDoor { name: 0, wall: door.wall, offset: at, width: at + 1, thickness: none }
       sketch.rooms[index].doors.push(SketchDoor { ..extra, is_window: rng.chance(0.5) })
-      tolerance = rng.below(4)
-      expect diagnose(sketch, tolerance).is_settled() == sketch.is_plan(tolerance * mark)
+      marks = rng.below(4)
+      expect diagnose(sketch, marks).is_settled() == sketch.is_plan(marks * mark)
     }
   }
 }
@@ -171,20 +168,20 @@ test "the tape's own error raises no alarm, and hides no slip" (seed: u32, room_
     number = max(number + rng.between(-1, 1) * sketch.notation.mark, 0)
   }
 
-  expect diagnose(sketch, 20).is_settled()
+  expect diagnose(sketch, tolerance).is_settled()
 
   room = sketch.rooms[rng.below(sketch.rooms.size)]
   at = room.walls[rng.below(room.walls.size)].length
   slipped = miscopied(edit rng, sketch, at)
 
-  // Each wall that runs its way can hide 10 marks of the slip, and its own error one more.
-  hidden = max(40, 11 * room.walls.size / 2)
+  // Each wall that runs its way can hide half the tolerance, and its own error one more mark.
+  hidden = max(2 * tolerance, (tolerance / 2 + 1) * room.walls.size / 2)
   if (slipped.numbers[at] - sketch.numbers[at]).abs() <= hidden * sketch.notation.mark { return }
-  offered = diagnose(slipped, 20).gaps[0].corrections.map(fix => applied(slipped, fix))
+  offered = diagnose(slipped, tolerance).gaps[0].corrections.map(fix => applied(slipped, fix))
   expect offered.has(sketch)
 
   // Whichever correction is copied onto the sheet, the next run has nothing more to say.
-  expect offered.all(other => diagnose(other, 20).is_settled())
+  expect offered.all(other => diagnose(other, tolerance).is_settled())
 }
 
 test "the made-up apartments have every kind of thing that a sheet can" {

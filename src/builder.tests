@@ -2,6 +2,13 @@
 import random { Rng }
 import ./model { Notation, Sketch, SketchDiagonal, SketchDoor, SketchRoom, SketchWall, Spot }
 
+// How many rooms a test draws. The slower tests take fewer than an ordinary job may have.
+pub type RoomCount = Int where 1 <= it <= 12
+pub type UpToEight = Int where 1 <= it <= 8
+pub type UpToSix = Int where 1 <= it <= 6
+pub type TwoToSix = Int where 2 <= it <= 6
+pub type TwoToFour = Int where 2 <= it <= 4
+
 // A room is some 50 times `scale` across. A small scale makes for many coincidences. The rooms come
 // in any order, their doors often form loops, and now and then no door joins two parts.
 pub fn apartment(

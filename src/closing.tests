@@ -1,18 +1,15 @@
 // Which sheets close, on made-up apartments with an error in any length, against a plain judge of
 // loops. The judge uses none of the program's code.
 import random
-import ./builder { apartment }
+import ./builder { RoomCount, UpToSix, apartment }
 import ./diagnosis
 import ./faults { Fault }
 import ./layout
-import ./mistakes { some_missing, with_errors }
+import ./mistakes { some_missing, tolerance, with_errors }
 import ./model { Sketch }
 import ./plans { Plan }
 import ./reader
 import ./sheets { Sheet }
-
-type RoomCount = Int where 1 <= it <= 12
-type SomeRooms = Int where 1 <= it <= 6
 
 type Line = wall(room: Int, wall: Int) | jamb(door: Int, side: Int)
 
@@ -118,7 +115,7 @@ test "if every length is within half the tolerance, no walls or doors have a gap
   var rng = random.new(seed)
   truth = apartment(edit rng, room_count, 100)
   missing = if rng.chance(0.5) { some_missing(edit rng, truth) } else { List<Int>() }
-  check_no_loop_is_blamed(with_errors(edit rng, truth, 10).sheet(20, missing))
+  check_no_loop_is_blamed(with_errors(edit rng, truth, tolerance / 2).sheet(tolerance, missing))
 }
 
 fn check_no_loop_is_blamed(text: Str) {
@@ -130,9 +127,9 @@ fn check_no_loop_is_blamed(text: Str) {
 
 fn check_worst_errors(seed: u32) {
   var rng = random.new(seed), sketch = apartment(edit rng, 2 + Int(seed % 3), 100)
-  error = 10 * sketch.notation.mark
+  error = tolerance / 2 * sketch.notation.mark
   for edit number in sketch.numbers { number = max(number + 2 * error * rng.below(2) - error, 0) }
-  check_no_loop_is_blamed(sketch.sheet(20))
+  check_no_loop_is_blamed(sketch.sheet(tolerance))
 }
 
 test "the same holds if every length is off by just half the tolerance" (seed: u32) {
@@ -143,11 +140,11 @@ test "the same holds if every length is off by just half the tolerance" (seed: u
 test "the same holds in sixteenths, however half the tolerance has to be rounded" (seed: u32) {
   set_time_limit(120s)
   var rng = random.new(seed)
-  for tolerance in [20, 21, 22] {
+  for marks in tolerance..=tolerance + 2 {
     var sketch = apartment(edit rng, 2 + Int(seed % 3), 100, is_in_feet: true)
-    error = tolerance / 2 * sketch.notation.mark
+    error = marks / 2 * sketch.notation.mark
     for edit number in sketch.numbers { number = max(number + 2 * error * rng.below(2) - error, 0) }
-    check_no_loop_is_blamed(sketch.sheet(tolerance))
+    check_no_loop_is_blamed(sketch.sheet(marks))
   }
 }
 
@@ -162,20 +159,20 @@ fn move_of(tape: Tape, sketch: Sketch, plan: Plan) -> Int {
 
 test "a gap is shared if it can be, and only by the lengths on a loop with it" (
   seed: u32,
-  room_count: SomeRooms,
+  room_count: UpToSix,
 ) {
   set_time_limit(120s)
   var rng = random.new(seed)
   truth = apartment(edit rng, room_count, 100)
   tapes = tapes_of(truth)
-  half = 10 * truth.notation.mark
+  half = tolerance / 2 * truth.notation.mark
   for share in [0.05, 0.2, 1.0] {
     var sketch = with_errors(edit rng, truth, if share < 1.0 { 25 } else { 12 })
     for at, number in truth.numbers {
       if not rng.chance(share) { sketch.numbers[at] = number }
     }
 
-    sheet = reader.parse(sketch.sheet(20))
+    sheet = reader.parse(sketch.sheet(tolerance))
     plan = layout.lay_out(sheet, sheet.readings(), sheet.all_rooms()) catch fault {
       if not is_in_a_loop(sheet, fault) { continue }
 

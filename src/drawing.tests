@@ -1,5 +1,5 @@
 import random
-import ./helpers { room, wall_name }
+import ./helpers { between, room, wall_name }
 import ./reader
 
 fn picture_of(text: Str) -> Text {
@@ -64,10 +64,6 @@ fn pixel_of(coordinates: Str) -> Pixel {
 }
 
 fn Pixel.distance(self, other: Pixel) -> F64 { (@x - other.x).hypot(@y - other.y) }
-
-fn between(text: Str, start: Str, end: Str) -> Text {
-  (text.cut_text(start).1 else panic("there's no {start} in {text}")).cut_text(end).0
-}
 
 // The points of each shape that has this tag.
 fn shapes(picture: Str, tag: Str) -> List<List<Pixel>> {

@@ -3,6 +3,9 @@ import random { Rng }
 import ./builder { apartment }
 import ./model { Notation, Sketch, read_number }
 
+// The tolerance of the made-up sheets, in marks of the tape. It's the default of a metric sheet.
+pub const tolerance = 20
+
 // The numbers that a slip which README.md names would turn into this one.
 pub fn lookalikes(notation: Notation, number: Int) -> List<Int> {
   written = notation.write(number)
@@ -154,8 +157,7 @@ pub fn some_missing(edit rng: Rng, sketch: Sketch) -> List<Int> {
   missing
 }
 
-// Every length is within half of a tolerance of 20 marks, but for the slips.
-// Returns what's missing too.
+// Every length is within half the tolerance, but for the slips. Returns what's missing too.
 pub fn ordinary_job(
   seed: u32,
   room_count: Int,
@@ -165,7 +167,7 @@ pub fn ordinary_job(
   var rng = random.new(seed)
   truth = apartment(edit rng, room_count, 100, has_windows: seed % 2 == 1, is_in_feet: is_in_feet)
   missing = if rng.chance(0.5) { some_missing(edit rng, truth) } else { List<Int>() }
-  var sketch = with_errors(edit rng, truth, 10)
+  var sketch = with_errors(edit rng, truth, tolerance / 2)
   doors = sketch.rooms.flat_map(room => room.doors)
   for _ in 0..slip_count {
     sketch = if rng.chance(0.3) and rng.choice(doors) is some(door) {

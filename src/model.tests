@@ -81,7 +81,7 @@ pub fn Sketch.with_turn_reversed(self, at: Int) -> Sketch {
   changed
 }
 
-// `tolerance` counts marks, so 20 is the default of a metric sheet.
+// `tolerance` counts marks.
 pub fn Sketch.sheet(self, tolerance: Int, missing: [Int] = []) -> Text {
   var words = @numbers.map(number => @notation.write(number))
   for at in missing { words[at] = "?" }

@@ -1,18 +1,18 @@
 // Reads the report and the picture of made-up apartments as a renovator would, and compares them
 // with the sheet and with each other. Nothing here looks at the program's plan.
 import random { Rng }
-import ./builder { apartment }
+import ./builder { RoomCount, apartment }
 import ./diagnosis { Diagnosis }
 import ./drawing
-import ./helpers { wall_name }
+import ./helpers { between, wall_name }
 import ./layout
-import ./mistakes { misread, rounded, some_missing, with_errors, with_slip, with_tape_error }
+import ./mistakes {
+  misread, rounded, some_missing, tolerance, with_errors, with_slip, with_tape_error,
+}
 import ./model { Sketch, SketchRoom, Spot, read_number }
 import ./reader
 import ./report
 import ./sheets { Sheet }
-
-type RoomCount = Int where 1 <= it <= 12
 
 data Run {
   sketch: Sketch,
@@ -32,7 +32,7 @@ fn run(seed: u32, room_count: Int) -> Run {
 }
 
 fn run_on(take sketch: Sketch, take missing: List<Int>) -> Run {
-  sheet = reader.parse(sketch.sheet(20, missing))
+  sheet = reader.parse(sketch.sheet(tolerance, missing))
   found = diagnosis.diagnose(sheet)
   Run {
     sketch,
@@ -42,10 +42,6 @@ fn run_on(take sketch: Sketch, take missing: List<Int>) -> Run {
     found,
     sheet,
   }
-}
-
-fn between(text: Str, start: Str, end: Str) -> Text {
-  (text.cut_text(start).1 else panic("there's no {start} in {text}")).cut_text(end).0
 }
 
 fn number(written: Str) -> Int { read_number(written) else panic("{written} isn't a number") }
@@ -137,7 +133,7 @@ test "the report lists just the lengths and turns that it prints differently fro
       } else if reason != "filled in" {
         expect reason == "within the tolerance"
         expect (number(row[1]) - output.sketch.numbers[at]).abs()
-          <= 20 * output.sketch.notation.mark
+          <= tolerance * output.sketch.notation.mark
       }
     }
 
@@ -190,7 +186,7 @@ test "the printed rooms close, and are where the judge puts them" (
   }
 
   if not is_complete { return }
-  expect copied.is_plan(20 * copied.notation.mark)
+  expect copied.is_plan(tolerance * copied.notation.mark)
   for piece in copied.pieces() else [] {
     origin = rooms[piece.keys()[0]].corners[0]
     for room, outline in piece {
@@ -242,7 +238,7 @@ fn Run.is_listed(self, at: Int) -> Bool {
 
 fn check_mistake_is_listed(seed: u32, room_count: Int) {
   var rng = random.new(seed)
-  right = with_tape_error(edit rng, apartment(edit rng, room_count, 100), 20)
+  right = with_tape_error(edit rng, apartment(edit rng, room_count, 100), tolerance)
   check_mistakes_in(edit rng, right, some_missing(edit rng, right))
 }
 
@@ -283,9 +279,9 @@ test "if one mistake makes a sheet wrong, it's among the things to measure again
 
 fn check_mistake_among_errors(seed: u32, room_count: Int) {
   var rng = random.new(seed)
-  right = with_errors(edit rng, apartment(edit rng, room_count, 100), 10)
+  right = with_errors(edit rng, apartment(edit rng, room_count, 100), tolerance / 2)
   missing = some_missing(edit rng, right)
-  sheet = reader.parse(right.sheet(20, missing))
+  sheet = reader.parse(right.sheet(tolerance, missing))
   _ = layout.lay_out(sheet, sheet.readings(), sheet.all_rooms()) catch _ { return }
   check_mistakes_in(edit rng, right, missing)
 }

@@ -1,20 +1,18 @@
 // The quantities of made-up apartments. Corrections are written into the sheet, and the judge in
 // model.tests works out the figures for the plan that it then gets.
 import random { Rng }
-import ./builder { with_heights }
+import ./builder { RoomCount, UpToSix, with_heights }
 import ./diagnosis { Diagnosis }
 import ./estimates
 import ./intervals { Interval }
 import ./layout
-import ./mistakes { lookalikes, ordinary_job }
+import ./mistakes { lookalikes, ordinary_job, tolerance }
 import ./model { Sketch }
 import ./quantities { Quantities }
 import ./reader
 import ./search { Correction }
 import ./sheets { Sheet }
 
-type RoomCount = Int where 1 <= it <= 12
-type SomeRooms = Int where 1 <= it <= 6
 type SlipCount = Int where 0 <= it <= 3
 
 data Job { sketch: Sketch, missing: List<Int>, sheet: Sheet, found: Diagnosis }
@@ -23,7 +21,7 @@ fn job_of(seed: u32, room_count: Int, slip_count: Int, is_in_feet: Bool = false)
   var rng = random.new(seed)
   (flat, missing) = ordinary_job(seed, room_count, slip_count, is_in_feet)
   sketch = with_heights(edit rng, flat)
-  sheet = reader.parse(sketch.sheet(20, missing))
+  sheet = reader.parse(sketch.sheet(tolerance, missing))
   Job { sketch, missing, found: diagnosis.diagnose(sheet), sheet }
 }
 
@@ -46,7 +44,7 @@ fn Job.figures_with(self, corrections: [Correction]) -> List<Int>? {
 
   // Sixteenths and decimals together can force a length that no form writes.
   if not sketch.numbers.all(number => sketch.notation.can_write(number)) { return none }
-  sheet = reader.parse(sketch.sheet(20, @missing))
+  sheet = reader.parse(sketch.sheet(tolerance, @missing))
 
   // For speed.
   _ = layout.lay_out(sheet, sheet.readings(), sheet.all_rooms()) catch _ { return none }
@@ -91,7 +89,7 @@ test "with one correction for each gap written in, each figure is within what wa
 
 test "the same holds in feet and sixteenths" (
   seed: u32,
-  room_count: SomeRooms,
+  room_count: UpToSix,
   slip_count: SlipCount,
 ) {
   set_time_limit(300s)
@@ -143,7 +141,7 @@ test "a figure is unknown if a slip that isn't offered may be the truth" {
 
 test "with at most one gap, a figure runs from just the least to just the most" (
   seed: u32,
-  room_count: SomeRooms,
+  room_count: UpToSix,
 ) {
   set_time_limit(120s)
   var rng = random.new(seed)

@@ -1,24 +1,19 @@
 // The whole diagnosis, on made-up apartments whose sheets are like real ones: they have the default
 // tolerance, tape error and a few missing lengths.
 import random { Rng }
-import ./builder { apartment }
+import ./builder { RoomCount, TwoToSix, apartment }
 import ./diagnosis { Diagnosis }
 import ./faults { Problem }
 import ./layout
 import ./mistakes {
-  lookalikes, misread, ordinary_job, rounded, some_missing, with_errors, with_slight_slip,
-  with_slip, with_tape_error,
+  lookalikes, misread, ordinary_job, rounded, some_missing, tolerance, with_errors,
+  with_slight_slip, with_slip, with_tape_error,
 }
 import ./model { Sketch, SketchRoom }
 import ./plans { Plan }
 import ./reader
 import ./search { Correction }
 import ./sheets { Readings, Sheet }
-
-const tolerance = 20  // This counts marks.
-
-type RoomCount = Int where 1 <= it <= 12
-type SomeRooms = Int where 2 <= it <= 6
 
 // The judge needs every length, so it passes a plan that has some missing.
 fn passes_judge(sketch: Sketch, plan: Plan) -> Bool {
@@ -86,7 +81,7 @@ fn check_magnified_error(seed: u32, room_count: Int) {
 
 test "a right sheet isn't called wrong for the error that a diagonal magnifies" (
   seed: u32,
-  room_count: SomeRooms,
+  room_count: TwoToSix,
 ) {
   set_time_limit(120s)
   check_magnified_error(seed, room_count)
@@ -263,7 +258,7 @@ test "after one slip, the corrections shown are those that would settle the shee
   check_one_slip(with_slip(edit rng, sketch), missing)
 }
 
-test "the same holds at the edge of the tolerance" (seed: u32, room_count: SomeRooms) {
+test "the same holds at the edge of the tolerance" (seed: u32, room_count: TwoToSix) {
   set_time_limit(120s)
   var rng = random.new(seed)
   sketch = taped_apartment(edit rng, room_count)
@@ -305,7 +300,7 @@ fn check_two_slips(seed: u32, room_count: Int) {
 
 test "after two slips, each gap shows all that would settle the sheet along with the other's first" (
   seed: u32,
-  room_count: SomeRooms,
+  room_count: TwoToSix,
 ) {
   set_time_limit(120s)
   check_two_slips(seed, room_count)
@@ -361,7 +356,7 @@ fn check_gaps(sketch: Sketch, missing: [Int], sheet: Sheet, found: Diagnosis) {
 
 test "after up to four mistakes, each gap shows all that fits with the rest of the plan" (
   seed: u32,
-  room_count: SomeRooms,
+  room_count: TwoToSix,
 ) {
   set_time_limit(120s)
   check_several_mistakes(seed, room_count)
@@ -385,7 +380,7 @@ test "an ordinary job never reaches the limit" (seed: u32) {
 
 test "on an ordinary job with one slip, the corrections shown are those that would settle it" (
   seed: u32,
-  room_count: SomeRooms,
+  room_count: TwoToSix,
 ) {
   set_time_limit(120s)
   (sketch, missing) = ordinary_job(seed, room_count, 1)
@@ -394,7 +389,7 @@ test "on an ordinary job with one slip, the corrections shown are those that wou
 
 test "on an ordinary job with two slips, each gap shows all that fits with the rest of the plan" (
   seed: u32,
-  room_count: SomeRooms,
+  room_count: TwoToSix,
 ) {
   set_time_limit(120s)
   (sketch, missing) = ordinary_job(seed, room_count, 2)
@@ -425,7 +420,7 @@ fn check_pairs(seed: u32, room_count: Int) {
 
 test "on an ordinary job, each gap shows all that fits with any correction for the other" (
   seed: u32,
-  room_count: SomeRooms,
+  room_count: TwoToSix,
 ) {
   set_time_limit(120s)
   check_pairs(seed, room_count)

@@ -1,18 +1,14 @@
 // Sheets with slips in rooms that can't be drawn, against the apartments that they came from.
 import random
-import ./builder { with_heights }
+import ./builder { UpToEight, with_heights }
 import ./diagnosis
 import ./estimates
 import ./faults { Fault }
 import ./layout
-import ./mistakes { unfinished_job }
+import ./mistakes { tolerance, unfinished_job }
 import ./model { Sketch }
 import ./quantities { Quantities }
 import ./reader
-
-const tolerance = 20  // This counts marks.
-
-type RoomCount = Int where 1 <= it <= 8
 
 // Right numbers agree with each other, so a fault that rests on no others is the program's own.
 fn check_gaps_are_real(seed: u32, room_count: Int, slip_count: Int) {
@@ -37,7 +33,7 @@ fn is_exact(fault: Fault) -> Bool { fault.problem is :gap(_, _, _) | :wrong_turn
 
 test "each gap that's reported rests on a slip, and not on a correction" (
   seed: u32,
-  room_count: RoomCount,
+  room_count: UpToEight,
 ) {
   set_time_limit(300s)
   for slip_count in 1..=2 { check_gaps_are_real(seed, room_count, slip_count) }
@@ -88,7 +84,7 @@ fn check_true_figures(seed: u32, room_count: Int) {
 
 test "after one slip, each true figure is within what's shown, or is unknown" (
   seed: u32,
-  room_count: RoomCount,
+  room_count: UpToEight,
 ) {
   set_time_limit(300s)
   check_true_figures(seed, room_count)
