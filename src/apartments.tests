@@ -1,22 +1,15 @@
 // The whole diagnosis, on made-up apartments, against the plain judge in model.tests.
 import random { Rng }
+import ./answers { corrected }
 import ./builder { RoomCount, TwoToFour, apartment }
 import ./diagnosis { Diagnosis }
 import ./layout
 import ./mistakes { miscopied, neighbors, tolerance, with_slip }
 import ./model { Sketch, SketchDoor, SketchRoom }
 import ./reader
-import ./search { Correction }
 
 fn diagnose(sketch: Sketch, tolerance_marks: Int, missing: [Int] = []) -> Diagnosis {
   diagnosis.diagnose(reader.parse(sketch.sheet(tolerance_marks, missing)))
-}
-
-fn applied(sketch: Sketch, correction: Correction) -> Sketch {
-  match correction {
-    :length(at, value, _) => sketch.with_number(at, value)
-    :turn(at) => sketch.with_turn_reversed(at)
-  }
 }
 
 test "after one slip, every correction fits, and every one that fits is shown" (
@@ -43,7 +36,7 @@ fn check_one_slip(edit rng: Rng, truth: Sketch) {
   expect found.is_settled() == sketch.is_plan()
   if sketch.is_plan() { return }
   expect found.gaps.size == 1 and found.misfits.is_empty()
-  offered = found.gaps[0].corrections.map(correction => applied(sketch, correction))
+  offered = found.gaps[0].corrections.map(correction => corrected(sketch, [correction]))
   expect offered.all(other => other.is_plan())
   expect offered.has(truth)
   expect neighbors(sketch).all(other => offered.has(other) or not other.is_plan())
@@ -64,12 +57,12 @@ test "with a slip in each of two rooms, just the corrections that fit in pairs a
   expect found.gaps.size == 2 and found.misfits.is_empty()
   for gap in 0..2 {
     for mine in found.gaps[gap].corrections {
-      half = applied(sketch, mine)
-      expect found.gaps[1 - gap].corrections.any(theirs => applied(half, theirs).is_plan())
+      half = corrected(sketch, [mine])
+      expect found.gaps[1 - gap].corrections.any(theirs => corrected(half, [theirs]).is_plan())
     }
   }
 
-  offered = found.gaps.flat_map(gap => gap.corrections).map(fix => applied(sketch, fix))
+  offered = found.gaps.flat_map(gap => gap.corrections).map(fix => corrected(sketch, [fix]))
   for half in neighbors(sketch) {
     if not half.is_room(rooms[0]) { continue }
     can_be_finished = neighbors(half).any(whole => whole.is_room(rooms[1]) and whole.is_plan())
@@ -177,7 +170,7 @@ test "the tape's own error raises no alarm, and hides no slip" (seed: u32, room_
   // Each wall that runs its way can hide half the tolerance, and its own error one more mark.
   hidden = max(2 * tolerance, (tolerance / 2 + 1) * room.walls.size / 2)
   if (slipped.numbers[at] - sketch.numbers[at]).abs() <= hidden * sketch.notation.mark { return }
-  offered = diagnose(slipped, tolerance).gaps[0].corrections.map(fix => applied(slipped, fix))
+  offered = diagnose(slipped, tolerance).gaps[0].corrections.map(fix => corrected(slipped, [fix]))
   expect offered.has(sketch)
 
   // Whichever correction is copied onto the sheet, the next run has nothing more to say.

@@ -279,7 +279,7 @@ pub fn Sketch.is_plan(self, overhang: Int = 0) -> Bool {
 }
 
 // A room's floor, skirting and walls. The room has to close, and everything has to have a height.
-pub fn Sketch.figures(self, room: SketchRoom) -> List<Int> {
+fn Sketch.figures(self, room: SketchRoom) -> List<Int> {
   corners = @trace(room, 0, Spot { x: 0, y: 0 }, Spot { x: 1, y: 0 }) else panic("it closes")
   var twice = 0
   for at, corner in corners {
@@ -296,4 +296,11 @@ pub fn Sketch.figures(self, room: SketchRoom) -> List<Int> {
   }
 
   [twice.abs() / 2, max(skirting, 0), max(paint, 0)]
+}
+
+// Each room's three figures, and then their totals.
+pub fn Sketch.all_figures(self) -> List<Int> {
+  rooms = @rooms.map(room => @figures(room))
+  rooms.flat_map(figures => figures)
+    + List.filled_by(3, kind => rooms.sum(figures => figures[kind]))
 }

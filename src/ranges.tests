@@ -1,6 +1,7 @@
 // The quantities of made-up apartments. Corrections are written into the sheet, and the judge in
 // model.tests works out the figures for the plan that it then gets.
 import random { Rng }
+import ./answers { check_within, corrected, in_order }
 import ./builder { RoomCount, UpToSix, with_heights }
 import ./diagnosis { Diagnosis }
 import ./estimates
@@ -8,7 +9,6 @@ import ./intervals { Interval }
 import ./layout
 import ./mistakes { lookalikes, ordinary_job, tolerance }
 import ./model { Sketch }
-import ./quantities { Quantities }
 import ./reader
 import ./search { Correction }
 import ./sheets { Sheet }
@@ -25,22 +25,10 @@ fn job_of(seed: u32, room_count: Int, slip_count: Int, is_in_feet: Bool = false)
   Job { sketch, missing, found: diagnosis.diagnose(sheet), sheet }
 }
 
-// Each room's three figures, and then the totals.
-fn in_order(quantities: Quantities) -> List<Interval?> {
-  (quantities.rooms + [quantities.total]).flat_map(
-    one => [one.floor, one.skirting, one.walls].list()
-  )
-}
-
-// The judge's figures in the same order, or none if the sheet still has something to measure.
+// The judge's figures once these are written in, or none if the sheet still has something to
+// measure.
 fn Job.figures_with(self, corrections: [Correction]) -> List<Int>? {
-  var sketch = copy @sketch
-  for correction in corrections {
-    match correction {
-      :length(at, value, _) => sketch.numbers[at] = value
-      :turn(at) => sketch.turns[at] = -@sketch.turns[at]
-    }
-  }
+  var sketch = corrected(@sketch, corrections)
 
   // Sixteenths and decimals together can force a length that no form writes.
   if not sketch.numbers.all(number => sketch.notation.can_write(number)) { return none }
@@ -51,9 +39,7 @@ fn Job.figures_with(self, corrections: [Correction]) -> List<Int>? {
   found = diagnosis.diagnose(sheet)
   if not found.is_settled() { return none }
   sketch.numbers = found.plan.lengths.map(length => length else panic("nothing is left to measure"))
-  rooms = sketch.rooms.map(room => sketch.figures(room))
-  rooms.flat_map(figures => figures)
-    + List.filled_by(3, kind => rooms.sum(figures => figures[kind]))
+  sketch.all_figures()
 }
 
 // Every correction is in at least one of these.
@@ -68,14 +54,6 @@ fn Job.some_combinations(self, edit rng: Rng) -> List<List<Correction>> {
   }
 
   combinations
-}
-
-fn check_within(shown: [Interval?], outcomes: [List<Int>]) {
-  for figures in outcomes {
-    for at, figure in figures {
-      if shown[at] is some(range) { expect range.low <= figure <= range.high }
-    }
-  }
 }
 
 test "with one correction for each gap written in, each figure is within what was shown" (
@@ -100,13 +78,14 @@ fn check_ranges(seed: u32, room_count: Int, slip_count: Int, is_in_feet: Bool) {
   var rng = random.new(seed)
   job = job_of(seed, room_count, slip_count, is_in_feet)
   outcomes = job.some_combinations(edit rng).filter_map(chosen => job.figures_with(chosen))
-  tried = in_order(estimates.estimate(job.sheet, job.found))
-  check_within(tried, outcomes)
+  tried = estimates.estimate(job.sheet, job.found)
+  for figures in outcomes { check_within(tried, figures) }
 
   // With no budget, several gaps get the wider ranges. On an ordinary job, they're still numbers.
-  wider = in_order(estimates.estimate(job.sheet, job.found, budget: 0))
-  check_within(wider, outcomes)
-  for at, figure in tried {
+  hurried = estimates.estimate(job.sheet, job.found, budget: 0)
+  for figures in outcomes { check_within(hurried, figures) }
+  wider = in_order(hurried)
+  for at, figure in in_order(tried) {
     narrow = figure else continue
     expect wider[at] is not none or slip_count > 2
     wide = wider[at] else continue

@@ -1,5 +1,6 @@
 // Sheets with slips in rooms that can't be drawn, against the apartments that they came from.
 import random
+import ./answers { check_within }
 import ./builder { UpToEight, with_heights }
 import ./diagnosis
 import ./estimates
@@ -7,7 +8,6 @@ import ./faults { Fault }
 import ./layout
 import ./mistakes { tolerance, unfinished_job }
 import ./model { Sketch }
-import ./quantities { Quantities }
 import ./reader
 
 // Right numbers agree with each other, so a fault that rests on no others is the program's own.
@@ -41,24 +41,6 @@ test "each gap that's reported rests on a slip, and not on a correction" (
 
 test "the same holds on a sheet that once had a false gap" { check_gaps_are_real(2, 6, each(1, 2)) }
 
-// The judge's figures for each room, and then their totals.
-fn true_figures(truth: Sketch) -> List<List<Int>> {
-  rooms = truth.rooms.map(room => truth.figures(room))
-  rooms + [List.filled_by(3, kind => rooms.sum(figures => figures[kind]))]
-}
-
-fn covers(shown: Quantities, real: [List<Int>]) -> Bool {
-  for room, figures in shown.rooms + [shown.total] {
-    for kind, figure in [figures.floor, figures.skirting, figures.walls] {
-      if figure is some(range) and not (range.low <= real[room][kind] <= range.high) {
-        return false
-      }
-    }
-  }
-
-  true
-}
-
 fn check_true_figures(seed: u32, room_count: Int) {
   var rng = random.new(seed)
   (flat, slipped, missing) = unfinished_job(seed, room_count, 1)
@@ -79,7 +61,7 @@ fn check_true_figures(seed: u32, room_count: Int) {
 
   lengths = layout.forced_lengths(right, readings, found.rooms)
   if missing.any(at => lengths[at] is some(drawn) and drawn != truth.numbers[at]) { return }
-  expect covers(estimates.estimate(sheet, found), true_figures(truth))
+  check_within(estimates.estimate(sheet, found), truth.all_figures())
 }
 
 test "after one slip, each true figure is within what's shown, or is unknown" (
