@@ -22,7 +22,10 @@ test "after one slip, every correction fits, and every one that fits is shown" (
   check_one_slip(edit rng, truth)
 }
 
-test "the same holds in feet and sixteenths" (seed: u32, room_count: RoomCount) {
+test "after one slip in feet and sixteenths, the corrections shown are those that fit" (
+  seed: u32,
+  room_count: RoomCount,
+) {
   set_time_limit(120s)
   var rng = random.new(seed)
   truth = apartment(edit rng, room_count, 40, is_in_feet: true)

@@ -132,12 +132,12 @@ fn check_worst_errors(seed: u32) {
   check_no_loop_is_blamed(sketch.sheet(tolerance))
 }
 
-test "the same holds if every length is off by just half the tolerance" (seed: u32) {
+test "no loop has a gap if every length is off by just half the tolerance" (seed: u32) {
   set_time_limit(120s)
   check_worst_errors(seed)
 }
 
-test "the same holds in sixteenths, however half the tolerance has to be rounded" (seed: u32) {
+test "no loop has a gap in sixteenths, however half the tolerance is rounded" (seed: u32) {
   set_time_limit(120s)
   var rng = random.new(seed)
   for marks in tolerance..=tolerance + 2 {
@@ -148,7 +148,7 @@ test "the same holds in sixteenths, however half the tolerance has to be rounded
   }
 }
 
-test "the same holds where a correction for a diagonal would open a loop" {
+test "a right loop isn't blamed where a correction for a diagonal would open it" {
   check_worst_errors(2_633_870_275)
 }
 

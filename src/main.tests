@@ -374,7 +374,7 @@ test "a sheet with odd lengths and turns is diagnosed" (seed: u32, edit_count: u
   process_with_edits(example, odd_lengths, seed, edit_count)
 }
 
-test "so is one with odd feet and fractions" (seed: u32, edit_count: u8) {
+test "a sheet with odd feet and fractions is diagnosed" (seed: u32, edit_count: u8) {
   set_time_limit(120s)
   in_inches = example.replace("units cm", "units inches")
   process_with_edits(in_inches, odd_lengths + odd_inches, seed, edit_count)

@@ -286,16 +286,16 @@ fn check_mistake_among_errors(seed: u32, room_count: Int) {
   check_mistakes_in(edit rng, right, missing)
 }
 
-test "the same holds with an error in every length" (seed: u32, room_count: RoomCount) {
+test "one mistake is listed, though every length has an error" (seed: u32, room_count: RoomCount) {
   set_time_limit(300s)
   check_mistake_among_errors(seed, room_count)
 }
 
-test "the same holds where the other lengths would put the mistaken door past its corner" {
+test "a mistaken door is listed where the other lengths would put it past its corner" {
   check_mistake_among_errors(1_379_305_106, 11)
 }
 
-test "the same holds where two corrections elsewhere would make up for the mistake" {
+test "a mistake is listed where two corrections elsewhere would make up for it" {
   check_mistake_is_listed(4596, 5)
 }
 

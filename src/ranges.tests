@@ -65,7 +65,7 @@ test "with one correction for each gap written in, each figure is within what wa
   check_ranges(seed, room_count, slip_count, is_in_feet: false)
 }
 
-test "the same holds in feet and sixteenths" (
+test "with corrections written in feet and sixteenths, each figure is within what was shown" (
   seed: u32,
   room_count: UpToSix,
   slip_count: SlipCount,

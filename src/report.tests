@@ -179,7 +179,7 @@ test "a correction isn't made if it would open a loop that closes as written" {
   expect report_from("PLAN, in cm", text).contains("CHANGED FROM THE SHEET: nothing")
 }
 
-test "nor are such corrections made in several halls at once" {
+test "no correction opens a loop that closes as written, in several halls at once" {
   one = along_hall("210 width 80", "300 width 80")
   text = List
     .filled_by(5, at => one.replace("room ", "room {at}").replace("door ", "door {at}"))
@@ -188,7 +188,7 @@ test "nor are such corrections made in several halls at once" {
   expect report_from("PLAN, in cm", text).count("Living: 7.40 m²") == 5
 }
 
-test "nor is that loop said to keep a room from its own correction" {
+test "a loop that closes as written isn't said to keep a room from its own correction" {
   text = along_hall("210 width 80", "300 width 80", living: "370l 260l 370l 200l")
   expect advice(text).contains("Living, wall B (line 24)  260 -> 200")
   expect not advice(text).contains("780")

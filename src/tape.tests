@@ -87,9 +87,11 @@ test "a right sheet isn't called wrong for the error that a diagonal magnifies" 
   check_magnified_error(seed, room_count)
 }
 
-test "the same holds where that error would make two rooms overlap" { check_magnified_error(6, 4) }
+test "a right sheet isn't called wrong where a diagonal's error would make two rooms overlap" {
+  check_magnified_error(6, 4)
+}
 
-test "the same holds where it would put a door's missing distance just below 0" {
+test "a right sheet isn't called wrong where a diagonal's error would put a distance below 0" {
   check_magnified_error(4_013_834_106, 6)
 }
 
@@ -258,7 +260,10 @@ test "after one slip, the corrections shown are those that would settle the shee
   check_one_slip(with_slip(edit rng, sketch), missing)
 }
 
-test "the same holds at the edge of the tolerance" (seed: u32, room_count: TwoToSix) {
+test "after a slip at the edge of the tolerance, the corrections shown are those that settle it" (
+  seed: u32,
+  room_count: TwoToSix,
+) {
   set_time_limit(120s)
   var rng = random.new(seed)
   sketch = taped_apartment(edit rng, room_count)
@@ -362,7 +367,7 @@ test "after up to four mistakes, each gap shows all that fits with the rest of t
   check_several_mistakes(seed, room_count)
 }
 
-test "the same holds where the plan's correction for another gap is a misread length" {
+test "each gap shows all that fits where the plan's correction for another is a misread length" {
   check_several_mistakes(339, 3)
 }
 
@@ -426,10 +431,10 @@ test "on an ordinary job, each gap shows all that fits with any correction for t
   check_pairs(seed, room_count)
 }
 
-test "the same holds for the lengths of a room whose turn is corrected" {
+test "each pair of corrections is shown for the lengths of a room whose turn is corrected" {
   check_pairs(170_119_664, 4)
 }
 
-test "the same holds where one correction is offered for both gaps" {
+test "each pair of corrections is shown where one is offered for both gaps" {
   check_pairs(2_008_643_187, 6)
 }

@@ -39,7 +39,9 @@ test "each gap that's reported rests on a slip, and not on a correction" (
   for slip_count in 1..=2 { check_gaps_are_real(seed, room_count, slip_count) }
 }
 
-test "the same holds on a sheet that once had a false gap" { check_gaps_are_real(2, 6, each(1, 2)) }
+test "each gap rests on a slip, on a sheet that once had a false gap" {
+  check_gaps_are_real(2, 6, each(1, 2))
+}
 
 fn check_true_figures(seed: u32, room_count: Int) {
   var rng = random.new(seed)
@@ -72,15 +74,15 @@ test "after one slip, each true figure is within what's shown, or is unknown" (
   check_true_figures(seed, room_count)
 }
 
-test "the same holds where a correction to a right length is shared among others" {
+test "the true figures are covered where a correction to a right length is shared among others" {
   (seed, room_count) = each((347, 6), (2560, 5), (17_279, 6))
   check_true_figures(u32(seed), room_count)
 }
 
-test "the same holds where the true diagonal is too thin to give its room a shape" {
+test "the true figures are covered where the true diagonal is too thin to give its room a shape" {
   check_true_figures(40_458, 1)
 }
 
-test "the same holds where a slight slip only shows by putting a door past its corner" {
+test "the true figures are covered where a slight slip only puts a door past its corner" {
   check_true_figures(60_596, 3)
 }
