@@ -14,7 +14,7 @@ fn with_tool(scene: fn()) {
 test "prints the plan, and each length that isn't as written" with scenarios {
   hall = room("Hall", "401r ?r 400r 300r", ["door d on B at 20 width 80 thickness 10"])
   bath = room("Bath", "200r 350r 200r 350r", ["door d on D at 210 width 80"])
-  expected = """
+  check_report(hall + bath, 0, """
     PLAN, in cm
 
     Hall: 12.00 m², wall A starts at 0 east, 40 south
@@ -41,15 +41,12 @@ test "prints the plan, and each length that isn't as written" with scenarios {
 
     MEASURE AGAIN: nothing
 
-    """
-  with_tool(() => {
-    expect run_command("-", input: hall + bath) == CommandResult { stdout: expected }
-  })
+    """)
 }
 
 test "three walls share a gap of 3" with scenarios {
   sheet = room("Living", "466r 540r 309r 140l 154r 400r")
-  expected = """
+  check_report(sheet, 0, """
     PLAN, in cm
 
     Living: 22.94 m², wall A starts at 0 east, 0 south
@@ -68,10 +65,7 @@ test "three walls share a gap of 3" with scenarios {
 
     MEASURE AGAIN: nothing
 
-    """
-  with_tool(() => {
-    expect run_command("-", input: sheet) == CommandResult { stdout: expected }
-  })
+    """)
 }
 
 fn hall_and_study(first_offset: Int) -> Text {
@@ -85,7 +79,7 @@ fn hall_and_study(first_offset: Int) -> Text {
 
 test "four distances to doors share a gap of 4, but not one of 5" with scenarios {
   sheet = hall_and_study(21)
-  expected = """
+  check_report(sheet, 0, """
     PLAN, in cm
 
     Hall: 12.00 m², wall A starts at 0 east, 0 south
@@ -119,9 +113,8 @@ test "four distances to doors share a gap of 4, but not one of 5" with scenarios
 
     MEASURE AGAIN: nothing
 
-    """
+    """)
   with_tool(() => {
-    expect run_command("-", input: sheet) == CommandResult { stdout: expected }
     expect run_command("-", input: hall_and_study(22)).exit_code == 1
   })
 }
@@ -129,7 +122,7 @@ test "four distances to doors share a gap of 4, but not one of 5" with scenarios
 test "a correction fits if the walls can share what's left, but a misread length is exact"
     with scenarios {
   sheet = room("Living", "645r 540r 309r 140l 153r 400r")
-  expected = """
+  check_report(sheet, 1, """
     PLAN, in cm
 
     Living: 22.90 m², wall A starts at 0 east, 0 south
@@ -154,15 +147,12 @@ test "a correction fits if the walls can share what's left, but a misread length
          Living, wall C (line 4)  309 -> 492 (misread)
          Living, wall E (line 6)  153 -> 336 (misread)
 
-    """
-  with_tool(() => {
-    expect run_command("-", input: sheet) == CommandResult { exit_code: 1, stdout: expected }
-  })
+    """)
 }
 
 test "two walls can't share a gap of 3" with scenarios {
   sheet = room("Hall", "400r 300r 403r 300r")
-  expected = """
+  check_report(sheet, 1, """
     PLAN, in cm
 
     Hall: 12.09 m², wall A starts at 0 east, 0 south
@@ -182,15 +172,12 @@ test "two walls can't share a gap of 3" with scenarios {
          Hall, wall A (line 2)  400 -> 403, 402, 404, 401, 405 (one digit wrong)
          Hall, wall C (line 4)  403 -> 400, 401, 402 (one digit wrong)
 
-    """
-  with_tool(() => {
-    expect run_command("-", input: sheet) == CommandResult { exit_code: 1, stdout: expected }
-  })
+    """)
 }
 
 test "the longest wall takes up a gap that's within the tolerance" with scenarios {
   sheet = room("Living", "466r 540r 310r 140l 154r 400r")
-  expected = """
+  check_report(sheet, 0, """
     PLAN, in cm
 
     Living: 22.90 m², wall A starts at 0 east, 0 south
@@ -207,16 +194,13 @@ test "the longest wall takes up a gap that's within the tolerance" with scenario
 
     MEASURE AGAIN: nothing
 
-    """
-  with_tool(() => {
-    expect run_command("-", input: sheet) == CommandResult { stdout: expected }
-  })
+    """)
 }
 
 test "a window that overlaps a door is a gap" with scenarios {
   openings = ["door front on A at 30 width 90", "window north on A at 100 width 120"]
   sheet = room("Hall", "400r 300r 400r 300r", openings)
-  expected = """
+  check_report(sheet, 1, """
     PLAN, in cm
 
     Hall: 12.00 m², wall A starts at 0 east, 0 south
@@ -242,10 +226,7 @@ test "a window that overlaps a door is a gap" with scenarios {
          Hall, width of window north (line 7)     120 -> 1.2, 0.12 (wrong unit or decimal point)
          Hall, distance to window north (line 7)  100 -> 200, 120, 130, 140, 150, 160, 170, 180, 190 (one digit wrong)
 
-    """
-  with_tool(() => {
-    expect run_command("-", input: sheet) == CommandResult { exit_code: 1, stdout: expected }
-  })
+    """)
 }
 
 test "a window that's taller than its room is refused" with scenarios {
@@ -750,7 +731,7 @@ test "fractions fill in missing walls" with scenarios {
       wall E ? right
       wall F ? right
     """
-  expected = """
+  check_report(sheet, 0, """
     PLAN, in inches
 
     Living: 88.96 sq ft, wall A starts at 0 east, 0 south
@@ -768,10 +749,7 @@ test "fractions fill in missing walls" with scenarios {
 
     MEASURE AGAIN: nothing
 
-    """
-  with_tool(() => {
-    expect run_command("-", input: sheet) == CommandResult { stdout: expected }
-  })
+    """)
 }
 
 test "the tolerance and the height may have feet and fractions above the units" with scenarios {
@@ -825,7 +803,7 @@ test "a turn is corrected in a sheet of feet and fractions" with scenarios {
       wall D 5' right
       door bath on C at 3/4 width 28
     """
-  expected = """
+  check_report(sheet, 1, """
     PLAN, in inches
 
     Hall: 12.00 sq ft, wall A starts at 63.875 east, 64.5 south
@@ -856,10 +834,7 @@ test "a turn is corrected in a sheet of feet and fractions" with scenarios {
        One correction fits:
          Bath, turn after wall B (line 11)  left -> right (turn reversed)
 
-    """
-  with_tool(() => {
-    expect run_command("-", input: sheet) == CommandResult { exit_code: 1, stdout: expected }
-  })
+    """)
 }
 
 test "a length in a wrong form is refused at its line" with scenarios {
@@ -900,7 +875,7 @@ test "feet with leading zeros get their corrections" with scenarios {
     wall D 08'02 right
     door d on A at 03'03 width 08'08
     """
-  expected = """
+  check_report(sheet, 1, """
     PLAN, in inches
 
     K: 76.90 sq ft, wall A starts at 0 east, 0 south
@@ -922,10 +897,7 @@ test "feet with leading zeros get their corrections" with scenarios {
          K, distance to door d (line 7)  39 -> 3 (one digit wrong)
          K, width of door d (line 7)     104 -> 8, 20, 32, 44, 56, 68 (one digit wrong)
 
-    """
-  with_tool(() => {
-    expect run_command("-", input: sheet) == CommandResult { exit_code: 1, stdout: expected }
-  })
+    """)
 }
 
 test "a distance that comes out just below 0 is filled in as 0" with scenarios {
@@ -945,7 +917,7 @@ test "a distance that comes out just below 0 is filled in as 0" with scenarios {
     door x on A at ? width 80
     door y on A at 149 width 80
     """
-  expected = """
+  check_report(sheet, 0, """
     PLAN, in cm
 
     A: 12.00 m², wall A starts at 0 east, 0 south
@@ -977,10 +949,7 @@ test "a distance that comes out just below 0 is filled in as 0" with scenarios {
 
     MEASURE AGAIN: nothing
 
-    """
-  with_tool(() => {
-    expect run_command("-", input: sheet) == CommandResult { stdout: expected }
-  })
+    """)
 }
 
 test "a side that a diagonal puts into the next room is listed to be measured" with scenarios {
@@ -1001,7 +970,7 @@ test "a side that a diagonal puts into the next room is listed to be measured" w
     diagonal A C 513.8
     door hall on B at 15 width 80
     """
-  expected = """
+  check_report(sheet, 1, """
     PLAN, in cm
 
     Living: 27.43 m², wall A starts at 0 east, 0 south
@@ -1024,9 +993,8 @@ test "a side that a diagonal puts into the next room is listed to be measured" w
     1. Nothing forces these missing lengths:
          Hall, wall B (line 11)  ?
 
-    """
+    """)
   with_tool(() => {
-    expect run_command("-", input: sheet) == CommandResult { exit_code: 1, stdout: expected }
     expect run_command("-", input: sheet.replace("513.8", "531.8")).stdout
       .contains("1. Living overlaps Hall.")
   })
@@ -1063,7 +1031,7 @@ test "a slip in a hall's door is one gap" with scenarios {
     door living on A at 70 width 80
     door dining on D at 70 width 80
     """
-  expected = """
+  check_report(sheet, 1, """
     PLAN, in cm
 
     Hall: 12.00 m², wall A starts at 0 east, 210 south
@@ -1121,10 +1089,7 @@ test "a slip in a hall's door is one gap" with scenarios {
          Hall, distance to door wc (line 6)   210 -> 120 (digits swapped); 21, 2.1, 0.21 (wrong unit or decimal point); 110 (one digit wrong); 10, 20 (one digit too many)
          Hall, thickness at door wc (line 6)  10 -> 1000, 10000 (wrong unit or decimal point); 210, 310, 410, 510, 610, 710, 810, 910 (one digit left out)
 
-    """
-  with_tool(() => {
-    expect run_command("-", input: sheet) == CommandResult { exit_code: 1, stdout: expected }
-  })
+    """)
 }
 
 test "a turn that's listed with no correction spoils its room's figures" with scenarios {
@@ -1139,7 +1104,7 @@ test "a turn that's listed with no correction spoils its room's figures" with sc
     wall F ? left
     diagonal B E 442
     """
-  expected = """
+  check_report(sheet, 1, """
     PLAN, in cm
 
     Living: 4.11 m², wall A starts at 0 east, 0 south
@@ -1171,8 +1136,7 @@ test "a turn that's listed with no correction spoils its room's figures" with sc
     Living: floor ?, skirting ?, walls ?
     Total: floor ?, skirting ?, walls ?
 
-    """
-  check_report(sheet, 1, expected)
+    """)
 }
 
 test "a corrected width is unknown too, if its gap lists one with no correction" with scenarios {
@@ -1191,7 +1155,7 @@ test "a corrected width is unknown too, if its gap lists one with no correction"
     wall D 150 left
     door bath on A at 20 width 90
     """
-  expected = """
+  check_report(sheet, 1, """
     PLAN, in cm
 
     Bath: 3.00 m², wall A starts at 0 east, 150 south
@@ -1225,8 +1189,7 @@ test "a corrected width is unknown too, if its gap lists one with no correction"
     Bath: floor 3.00 m², skirting ?, walls ?
     Total: floor ?, skirting ?, walls ?
 
-    """
-  check_report(sheet, 1, expected)
+    """)
 }
 
 test "rooms that no door joins are separate pieces" with scenarios {
