@@ -146,5 +146,5 @@ fn describe(sheet: Sheet, problem: Problem) -> Text {
 fn wall_room(sheet: Sheet, wall: Size) -> Text { sheet.rooms[sheet.walls[wall].room].name }
 
 fn door_name(sheet: Sheet, door: Size) -> Text {
-  "door {sheet.doors[door].name} (line {sheet.doors[door].front.line})"
+  "door {sheet.doors[door].name} (line {sheet.front_of(door).line})"
 }

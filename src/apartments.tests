@@ -188,8 +188,12 @@ test "the made-up apartments have every kind of thing that a sheet can" {
   expect Set.of(sheets.map(sheet => sheet.unit)).size == 4
   expect doors.any(door => door.kind is :door and door.back is none)
   expect doors.any(door => door.kind is :window)
-  expect doors.any(door => door.back is some(back) and back.thickness is none)
-  expect doors.any(door => door.back is not none and door.front.thickness is none)
+  joining = sheets.flat_map(sheet => {
+    sheet.doors.filter_map(door => (sheet.sides[door.front], sheet.sides[try door.back]))
+  })
+
+  expect joining.any(((_, back)) => back.thickness is none)
+  expect joining.any(((front, _)) => front.thickness is none)
   expect sheets.any(sheet => sheet.doors.count(door => door.back is not none) >= 10)
   expect sketches.any(sketch => sketch.pieces() is some(pieces) and pieces.size > 1)
   expect sketches.any(sketch => sketch.rooms.any(room => room.diagonals.size > 1))

@@ -22,10 +22,10 @@ pub fn find(sheet: Sheet, turns: [Turn], rooms: [Size]) -> List<Bearing?> {
   }
 
   var passages = List.filled(sheet.walls.size, List<Passage>())
-  for index, door in sheet.doors {
-    back = door.back else continue
-    passages[door.front.wall].push(Passage { door: index, far_wall: back.wall })
-    passages[back.wall].push(Passage { door: index, far_wall: door.front.wall })
+  for door in 0..sheet.doors.size {
+    (front, back) = (sheet.front_of(door), sheet.back_of(door) else continue)
+    passages[front.wall].push(Passage { door, far_wall: back.wall })
+    passages[back.wall].push(Passage { door, far_wall: front.wall })
   }
 
   var bearings = List<Bearing?>.filled(sheet.walls.size, none)

@@ -6,7 +6,7 @@ import ./changes
 import ./diagnosis { Diagnosis }
 import ./geometry { Heading, Point }
 import ./plans { PlacedRoom, Plan }
-import ./sheets { Opening, Sheet }
+import ./sheets { Sheet, Side }
 
 // These are in pixels. The scale makes a room of average area `typical_room` across.
 const typical_room = 400.0
@@ -185,10 +185,11 @@ fn Canvas.add_wall(edit self, index: Size, corners: [Pixel], at: Size) {
   start = corners[at]
 
   // A door or a window whose place isn't known is left out.
-  openings = wall.openings
-    .filter(opening => [opening.offset, opening.width].all(one => @plan.lengths[one] is not none))
-    .sorted_by(opening => @known_length(opening.offset))
-  extra_lanes = F64(max(openings.size - 1, 0))
+  sides = wall.sides
+    .map(side => @sheet.sides[side])
+    .filter(side => [side.offset, side.width].all(one => @plan.lengths[one] is not none))
+    .sorted_by(side => @known_length(side.offset))
+  extra_lanes = F64(max(sides.size - 1, 0))
   depth =
     corners.map(corner => corner.beyond(start, bearing.inward)).max() else panic("it has corners")
 
@@ -197,8 +198,8 @@ fn Canvas.add_wall(edit self, index: Size, corners: [Pixel], at: Size) {
   lane = (spare / max(extra_lanes, 1.0)).clamp(narrowest_lane, widest_lane)
   inset = wall_inset + extra_lanes * lane
   @add_dimension(wall.length, "{wall.name}=", start, corners[at + 1], bearing, inset, 13)
-  for place, opening in openings {
-    @add_door(opening, start, bearing, door_inset + F64(place) * lane)
+  for place, side in sides {
+    @add_door(side, start, bearing, door_inset + F64(place) * lane)
   }
 }
 
@@ -206,21 +207,14 @@ fn Canvas.known_length(self, measurement: Size) -> Int {
   @plan.lengths[measurement] else panic("only a known length is drawn")
 }
 
-fn Canvas.add_door(
-  edit self,
-  opening: Opening,
-  corner: Pixel,
-  bearing: Bearing,
-  distance_inset: F64,
-) {
-  door = @sheet.doors[opening.door]
-  sides = door.sides()
-  thickness =
-    sides.filter_map(one => one.thickness).first_where(one => @plan.lengths[one] is not none)
-  near = corner.moved(bearing.along, @pixels(@known_length(opening.offset)))
-  far = near.moved(bearing.along, @pixels(@known_length(opening.width)))
+fn Canvas.add_door(edit self, side: Side, corner: Pixel, bearing: Bearing, distance_inset: F64) {
+  thickness = @sheet.sides_of(side.door)
+    .filter_map(one => one.thickness)
+    .first_where(one => @plan.lengths[one] is not none)
+  near = corner.moved(bearing.along, @pixels(@known_length(side.offset)))
+  far = near.moved(bearing.along, @pixels(@known_length(side.width)))
   depth = if thickness is some(known) { @pixels(@known_length(known)) } else { outer_wall }
-  match door.kind {
+  match @sheet.doors[side.door].kind {
     :door => @add_floor(
       [near, far, far.moved(bearing.inward, -depth), near.moved(bearing.inward, -depth)],
       "#e9d9b4",
@@ -228,13 +222,12 @@ fn Canvas.add_door(
     :window => @floor_layer.push(pane(near, far, bearing.inward.turned(2)))
   }
 
-  @add_dimension(opening.width, "", near, far, bearing, door_inset, 10)
-  @add_dimension(opening.offset, "", corner, near, bearing, distance_inset, 10)
+  @add_dimension(side.width, "", near, far, bearing, door_inset, 10)
+  @add_dimension(side.offset, "", corner, near, bearing, distance_inset, 10)
 
   // This leads from the end of the distance back to its jamb.
-  @add_line(near, near.moved(bearing.inward, distance_inset), @marks[opening.offset], "none")
-  if thickness is some(known)
-      and sides.any(side => side.offset == opening.offset and side.thickness == known) {
+  @add_line(near, near.moved(bearing.inward, distance_inset), @marks[side.offset], "none")
+  if thickness is some(known) and side.thickness == known {
     middle = near.toward(far, 0.5).moved(bearing.inward, -depth / 2.0)
     @add_number(known, "wall ", middle, bearing.along, 9)
   }

@@ -68,17 +68,17 @@ fn Frame.width_flaw(self, door: Size, wall: Size) -> Flaw? {
 }
 
 // How much wall two doors share, or none if the place or the width of either isn't known.
-fn overlap_of(first: Opening, second: Opening, lengths: [Int?]) -> Int? {
+fn overlap_of(first: Side, second: Side, lengths: [Int?]) -> Int? {
   (a, b) = (try lengths[first.offset], try lengths[second.offset])
   min(a + try lengths[first.width], b + try lengths[second.width]) - max(a, b)
 }
 
-fn Frame.pair_flaw(self, wall: Size, first: Opening, second: Opening, lengths: [Int?]) -> Flaw? {
+fn Frame.pair_flaw(self, first: Side, second: Side, lengths: [Int?]) -> Flaw? {
   claim if result is none { plans.are_clear(first, second, lengths, @sheet.tolerance) }
 
   overlap = try overlap_of(first, second, lengths)
   excess = overlap - @sheet.tolerance
   if excess <= 0 { return none }
   ((a, b), (c, d)) = (@jambs(first.door), @jambs(second.door))
-  :past_limit(:doors_overlap(first.door, second.door, wall, overlap), [a, b, c, d], excess)
+  :past_limit(:doors_overlap(first.door, second.door, first.wall, overlap), [a, b, c, d], excess)
 }

@@ -11,7 +11,7 @@ import ./intervals { Interval }
 import ./plans { Piece, PlacedRoom, Plan }
 import ./quantities { Sizes }
 import ./sharing { Rod }
-import ./sheets { Diagonal, Opening, Readings, Sheet, Side }
+import ./sheets { Diagonal, Readings, Sheet, Side }
 import ./spacings { Spacing }
 import ./ties { Ties }
 
@@ -145,14 +145,22 @@ fn Frame.add_walls(edit self) {
 }
 
 fn Frame.add_doors(edit self) {
-  for index in 0..@sheet.doors.size {
-    sides = @sheet.doors[index].sides().filter(side => @bearings[side.wall] is not none)
-    for side in sides { @add_side(index, side) }
-    [front, back] = sides else continue
-    sign = -@bearing(front.wall).inward.sign()
-    for measurement in sides.filter_map(side => side.thickness) {
-      @spans.push(Span { measurement, kind: :thickness, from: front.wall, to: back.wall, sign })
-    }
+  for door in 0..@sheet.doors.size {
+    front = @sheet.front_of(door)
+    has_front = @bearings[front.wall] is not none
+    if has_front { @add_side(front) }
+    back = @sheet.back_of(door) else continue
+    if @bearings[back.wall] is none { continue }
+    @add_side(back)
+    if has_front { @add_thicknesses(front, back) }
+  }
+}
+
+fn Frame.add_thicknesses(edit self, front: Side, back: Side) {
+  sign = -@bearing(front.wall).inward.sign()
+  for side in [front, back] {
+    measurement = side.thickness else continue
+    @spans.push(Span { measurement, kind: :thickness, from: front.wall, to: back.wall, sign })
   }
 }
 
@@ -162,15 +170,15 @@ fn Frame.jambs(self, door: Size) -> (Size, Size) {
   (low, low + 1)
 }
 
-fn Frame.add_side(edit self, door: Size, side: Side) {
+fn Frame.add_side(edit self, side: Side) {
   sign = @bearing(side.wall).along.sign()
-  (low, high) = @jambs(door)
+  (low, high) = @jambs(side.door)
   (near, far) = if sign > 0 { (low, high) } else { (high, low) }
   start = @sheet.walls[side.wall].previous
   @spans.push(Span { measurement: side.offset, kind: :offset, from: start, to: near, sign })
   @spans.push(Span { measurement: side.width, kind: :door_width, from: near, to: far, sign })
   for jamb in [far, near] {
-    @clearances.push(Clearance { door, wall: side.wall, jamb, sign })
+    @clearances.push(Clearance { door: side.door, wall: side.wall, jamb, sign })
   }
 }
 

@@ -72,10 +72,10 @@ fn Frame.check_doors(self, lengths: [Int?]) -> List<Flaw> {
   claim if succeeds and result.is_empty() { plans.keeps_doors_apart(lengths, @sheet) }
 
   var flaws = List<Flaw>()
-  for index, wall in @sheet.walls {
-    for j, second in wall.openings {
-      for first in wall.openings[..j] {
-        flaw = @pair_flaw(index, first, second, lengths) else continue
+  for wall in @sheet.walls {
+    for j, second in wall.sides {
+      for first in wall.sides[..j] {
+        flaw = @pair_flaw(@sheet.sides[first], @sheet.sides[second], lengths) else continue
         flaws.push(@put_down_to_blur(flaw))
       }
     }

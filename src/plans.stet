@@ -1,7 +1,7 @@
 // Rooms that have been put together.
 import ./bearings { Bearing }
 import ./geometry { Floor }
-import ./sheets { Opening, Readings, Sheet }
+import ./sheets { Readings, Sheet, Side }
 
 // Rooms are in the same piece if the measurements fix where one is from the other, both east to
 // west and north to south. Coordinates in different pieces have nothing to do with each other.
@@ -81,7 +81,7 @@ pub spec fn is_near(length: Int, readings: Readings, measurement: Int, tolerance
 }
 
 // No stretch of wall that's longer than the tolerance lies within both doors.
-pub spec fn are_clear(first: Opening, second: Opening, lengths: [Int?], tolerance: Int) -> Bool {
+pub spec fn are_clear(first: Side, second: Side, lengths: [Int?], tolerance: Int) -> Bool {
   every from: Int, to: Int {
     if covers(first, lengths, from, to) and covers(second, lengths, from, to) {
       to - from <= tolerance
@@ -89,18 +89,20 @@ pub spec fn are_clear(first: Opening, second: Opening, lengths: [Int?], toleranc
   }
 }
 
-spec fn covers(opening: Opening, lengths: [Int?], from: Int, to: Int) -> Bool {
-  lengths.get(opening.offset) is some(some(offset))
-    and lengths.get(opening.width) is some(some(width))
+spec fn covers(side: Side, lengths: [Int?], from: Int, to: Int) -> Bool {
+  lengths.get(side.offset) is some(some(offset))
+    and lengths.get(side.width) is some(some(width))
     and offset <= from
     and to <= offset + width
 }
 
 pub spec fn keeps_doors_apart(lengths: [Int?], sheet: Sheet) -> Bool {
   every wall in sheet.walls {
-    every j in 0..wall.openings.size {
+    every j in 0..wall.sides.size {
       every i in 0..j {
-        are_clear(wall.openings[i], wall.openings[j], lengths, sheet.tolerance)
+        sheet.sides.get(wall.sides[i]) is some(first)
+          and sheet.sides.get(wall.sides[j]) is some(second)
+          and are_clear(first, second, lengths, sheet.tolerance)
       }
     }
   }

@@ -1,7 +1,7 @@
 // How much flooring, skirting and paint a plan takes.
 import ./intervals { Interval, covers, exactly, hull, total }
 import ./plans { Plan }
-import ./sheets { Opening, Sheet }
+import ./sheets { Sheet, Side }
 
 // These are lengths, or products of two lengths. One that's unknown is none.
 pub data Figures { floor: Interval?, skirting: Interval?, walls: Interval? }
@@ -77,9 +77,10 @@ fn figures_of(index: Size, sheet: Sheet, sizes: Sizes) -> Figures {
     total(room.walls.map(wall => sizes.lengths[sheet.walls[wall].length])) else return unknown
   var widths = List<Interval?>(), areas = List<Interval?>()
   for wall in room.walls {
-    for opening in sheet.walls[wall].openings {
-      if sheet.doors[opening.door].kind is :door { widths.push(sizes.lengths[opening.width]) }
-      areas.push(area_of(opening, sheet, sizes))
+    for at in sheet.walls[wall].sides {
+      side = sheet.sides[at]
+      if sheet.doors[side.door].kind is :door { widths.push(sizes.lengths[side.width]) }
+      areas.push(area_of(side, sheet, sizes))
     }
   }
 
@@ -94,9 +95,6 @@ fn figures_of(index: Size, sheet: Sheet, sizes: Sizes) -> Figures {
   }
 }
 
-fn area_of(opening: Opening, sheet: Sheet, sizes: Sizes) -> Interval? {
-  door = sheet.doors[opening.door]
-  side = door.sides().first_where(one => one.width == opening.width)
-    else panic("an opening is one side of its door")
-  (try sizes.lengths[opening.width]).times(try door.height_source(side).height)
+fn area_of(side: Side, sheet: Sheet, sizes: Sizes) -> Interval? {
+  (try sizes.lengths[side.width]).times(try sheet.height_source(side).height)
 }

@@ -1,7 +1,7 @@
 // Reads a sheet's text. README.md describes the format.
 import printf
 import ./amounts { Amount, Unit, show }
-import ./sheets { Diagonal, Door, Measurement, Opening, Room, Sheet, Side, Turn, Wall }
+import ./sheets { Diagonal, Door, DoorKind, Measurement, Room, Sheet, Side, Turn, Wall }
 
 pub data SheetError { line: Int, message: Text }
 
@@ -80,11 +80,11 @@ fn Reader.read_line(edit self, words: [Str]) {
 fn Reader.read_opening(edit self, words: [Str], height: Str) {
   match words {
     ["door", name, "on", wall, "at", offset, "width", width] =>
-      @add_door(name, @read_side("door {name}", wall, offset, width, height), none)
+      @add_door(name, @read_side(:door, name, wall, offset, width, height), none)
     ["door", name, "on", wall, "at", offset, "width", width, "thickness", thickness] =>
-      @add_door(name, @read_side("door {name}", wall, offset, width, height), thickness)
+      @add_door(name, @read_side(:door, name, wall, offset, width, height), thickness)
     ["window", name, "on", wall, "at", offset, "width", width] =>
-      @add_window(name, @read_side("window {name}", wall, offset, width, height))
+      @add_window(name, @read_side(:window, name, wall, offset, width, height))
     else => fail @wrong_form(words[0])
   }
 }
@@ -197,64 +197,70 @@ fn Reader.add_diagonal(edit self, from_name: Str, to_name: Str, written: Str) {
   @sheet.diagonals.push(Diagonal { from, to, length })
 }
 
+// A door's name is known throughout the sheet, but a window is always a new one.
+fn Reader.opening_named(self, kind: DoorKind, name: Str) -> Size {
+  if kind is :window { return @sheet.doors.size }
+  @sheet.doors.find_where(door => door.kind is :door and door.name == name) else @sheet.doors.size
+}
+
 fn Reader.read_side(
   edit self,
-  label: Str,
+  kind: DoorKind,
+  name: Str,
   wall: Str,
   offset: Str,
   width: Str,
   height: Str,
 ) -> Side {
   Side {
+    door: @opening_named(kind, name),
     line: @line,
     wall: @wall_named(wall),
-    offset: @add_measurement("distance to {label}", offset),
-    width: @add_measurement("width of {label}", width),
+    offset: @add_measurement("distance to {kind.name} {name}", offset),
+    width: @add_measurement("width of {kind.name} {name}", width),
     thickness: none,
     height: @height(height),
   }
 }
 
-fn Reader.add_opening(edit self, door: Size, side: Side) {
-  @sheet.walls[side.wall].openings.push(Opening { door, offset: side.offset, width: side.width })
+fn Reader.add_side(edit self, side: Side) -> Size {
+  @sheet.walls[side.wall].sides.push(@sheet.sides.size)
+  @sheet.sides.push(side)
+  @sheet.sides.size - 1
 }
 
-fn Reader.add_window(edit self, name: Str, front: Side) {
+fn Reader.add_window(edit self, name: Str, side: Side) {
   is_taken = @sheet.doors.any(other => {
     other.kind is :window
       and other.name == name
-      and @sheet.room_of(other.front) == @sheet.room_of(front)
+      and @sheet.room_of(@sheet.sides[other.front]) == @sheet.room_of(side)
   })
 
   if is_taken { fail @error("this room already has a window {name}") }
-  @add_opening(@sheet.doors.size, front)
+  front = @add_side(side)
   @sheet.doors.push(Door { kind: :window, name, front })
 }
 
-fn Reader.add_door(edit self, name: Str, take side: Side, thickness: Str?) {
+fn Reader.add_door(edit self, name: Str, measured: Side, thickness: Str?) {
+  var side = measured
   if thickness is some(written) {
     side.thickness = @add_measurement("thickness at door {name}", written)
   }
 
-  index =
-    @sheet.doors.find_where(door => door.kind is :door and door.name == name) else @sheet.doors.size
-  @add_opening(index, side)
-  if index == @sheet.doors.size {
-    @sheet.doors.push(Door { kind: :door, name, front: side })
+  added = @add_side(side)
+  if side.door == @sheet.doors.size {
+    @sheet.doors.push(Door { kind: :door, name, front: added })
     return
   }
 
-  door = @sheet.doors[index]
-  if door.back is not none { fail @error("door {name} already joins two rooms") }
-  if @sheet.room_of(door.front) == @current_room() {
-    fail @error("this room already has a door {name}")
-  }
-
-  if door.front.thickness is none and side.thickness is none {
+  if @sheet.back_of(side.door) is not none { fail @error("door {name} already joins two rooms") }
+  front = @sheet.front_of(side.door)
+  if @sheet.room_of(front) == @current_room() { fail @error("this room already has a door {name}") }
+  if front.thickness is none and side.thickness is none {
     fail @error("door {name} needs the wall's thickness on one side, or \"thickness ?\"")
   }
 
-  @sheet.doors[index].back = side
+  @sheet.doors[side.door].back = added
 }
 
 fn Reader.check_complete(self) {
@@ -267,9 +273,10 @@ fn Reader.check_complete(self) {
 
   // A thickness lies between two rooms, so this is most likely a door whose name is misspelled.
   for door in @sheet.doors {
-    if door.back is none and door.front.thickness is not none {
+    front = @sheet.sides[door.front]
+    if door.back is none and front.thickness is not none {
       message = "door {door.name} has a thickness, but no other room has a door of that name"
-      fail SheetError { line: door.front.line, message }
+      fail SheetError { line: front.line, message }
     }
   }
 }
@@ -277,10 +284,10 @@ fn Reader.check_complete(self) {
 // A room's height may come after its doors, so this waits for the whole sheet.
 fn Reader.check_heights(self) {
   var errors = List<SheetError>()
-  for door in @sheet.doors {
-    for side in door.sides() {
+  for index, door in @sheet.doors {
+    for side in @sheet.sides_of(index) {
       room = @sheet.rooms[@sheet.room_of(side)]
-      source = door.height_source(side)
+      source = @sheet.height_source(side)
       (some(height), some(ceiling)) = (source.height, room.height) else continue
       if height <= ceiling { continue }
       message = "{door.label()} is {show(height)} high, but {room.name} is only {show(ceiling)}"

@@ -20,7 +20,7 @@ test "reads rooms, walls, diagonals and doors" {
   expect sheet.walls.map(wall => (wall.previous, wall.next)) == [(1, 1), (0, 0), (2, 2)]
   expect sheet.walls.map(wall => wall.turn.name).join(" ") == "right left right"
   expect sheet.diagonals == [Diagonal { from: 0, to: 1, length: 2 }]
-  expect sheet.doors[0].sides().map(side => side.wall) == [1, 2]
+  expect sheet.sides_of(0).map(side => side.wall) == [1, 2]
   expect sheet.measurements[1].value is none
   expect sheet.measurements[5] == Measurement {
     room: 0,
@@ -73,8 +73,8 @@ test "a window joins no rooms, and its name need only differ from its room's oth
   door = "door w on A at 0 width 1 thickness 1\n"
   sheet = parse("room R\n{room}{door}room S\n{room}{door}")
   expect sheet.doors.map(one => one.label()).join(", ") == "window w, door w, window w"
-  expect sheet.doors.map(one => one.sides().size) == [1, 2, 1]
-  expect sheet.walls.map(wall => wall.openings.map(opening => opening.door)) == [[0, 1], [2, 1]]
+  expect List.filled_by(sheet.doors.size, at => sheet.sides_of(at).size) == [1, 2, 1]
+  expect sheet.walls.map(wall => wall.sides.map(side => sheet.sides[side].door)) == [[0, 1], [2, 1]]
   expect refusal("room R\n{room}wall B 1 left\nwindow w on B at 0 width 1")
     == "5: this room already has a window w"
   expect refusal("room R\n{room}window v on A at 0 width 1 thickness 1")
@@ -97,8 +97,8 @@ fn hall_and_loft(hall_end: Str, loft_end: Str) -> Text {
 }
 
 fn door_heights(hall_end: Str, loft_end: Str) -> List<Int> {
-  door = parse(hall_and_loft(hall_end, loft_end)).doors[0]
-  door.sides().map(side => (door.height_source(side).height else 0) / units(1.0))
+  sheet = parse(hall_and_loft(hall_end, loft_end))
+  sheet.sides_of(0).map(side => (sheet.height_source(side).height else 0) / units(1.0))
 }
 
 test "a door's known height serves both its rooms, unless each gives one" {
@@ -145,7 +145,7 @@ test "any length in an inch sheet may have feet and fractions, even above the un
       wall A 1' left
       door d on A at 0' width 2'6
     """)
-  expect show(sheet.tolerance) == "0.0625" and sheet.doors[0].front.height == units(80.0)
+  expect show(sheet.tolerance) == "0.0625" and sheet.front_of(0).height == units(80.0)
   expect sheet.rooms.map(room => room.height else 0) == [units(90.0), units(96.0)]
   expect sheet.measurements.map(one => one.shown()).join(" ")
     == "149.5 10.5 12.25 0.75 30 4.5 12 0 30"

@@ -1,5 +1,5 @@
-// What the renovator wrote down. Rooms, walls and measurements refer to each other by their
-// positions in the Sheet's lists.
+// What the renovator wrote down. Rooms, walls, openings and measurements refer to each other by
+// their positions in the Sheet's lists.
 import ./amounts { Amount, Unit, thousandth }
 
 pub table Turn | quarters: Int {
@@ -23,11 +23,8 @@ pub fn Measurement.shown(self) -> Text {
 // `height` is the room's own, or else the ceiling's.
 pub data Room { name: Text, line: Int, height: Amount?, walls: List<Size> = [] }
 
-// A door or a window in a wall, with the measurements that say where it is.
-pub data Opening { door: Size, offset: Size, width: Size }
-
-// `turn` is the turn at the wall's far end, onto the next wall. `openings` are in the sheet's
-// order.
+// `turn` is the turn at the wall's far end, onto the next wall. `sides` are those of the doors
+// and windows in it, in the sheet's order.
 pub data Wall {
   room: Size,
   name: Text,
@@ -36,7 +33,7 @@ pub data Wall {
   next: Size,
   length: Size,
   turn: Turn,
-  openings: List<Opening> = [],
+  sides: List<Size> = [],
 }
 
 // Runs between the corners at which two walls of one room start.
@@ -45,6 +42,7 @@ pub data Diagonal { from: Size, to: Size, length: Size }
 // A door as it was measured from one room. `offset` runs from the wall's start to the nearer jamb.
 // `height` is just what's written on this side.
 pub data Side {
+  door: Size,
   line: Int,
   wall: Size,
   offset: Size,
@@ -57,7 +55,7 @@ pub type DoorKind = door | window
 
 // A door with no back leads out of the measured rooms. A window follows every rule for such a door,
 // so it's kept as one, and whatever the layout and its claims say of doors covers windows too.
-pub data Door { kind: DoorKind, name: Text, front: Side, back: Side? = none }
+pub data Door { kind: DoorKind, name: Text, front: Size, back: Size? = none }
 
 pub data Sheet {
   unit: Unit,
@@ -66,20 +64,25 @@ pub data Sheet {
   walls: List<Wall> = [],
   diagonals: List<Diagonal> = [],
   doors: List<Door> = [],
+  sides: List<Side> = [],
   measurements: List<Measurement> = [],
 }
 
 pub fn Door.label(self) -> Text { "{@kind.name} {@name}" }
 
-pub fn Door.sides(self) -> List<Side> {
-  if @back is some(back) { [@front, back] } else { [@front] }
+pub fn Sheet.front_of(self, door: Size) -> Side { @sides[@doors[door].front] }
+
+pub fn Sheet.back_of(self, door: Size) -> Side? { @sides[try @doors[door].back] }
+
+pub fn Sheet.sides_of(self, door: Size) -> List<Side> {
+  if @back_of(door) is some(back) { [@front_of(door), back] } else { [@front_of(door)] }
 }
 
 // Returns the side whose height serves this one. A known height serves both of a door's rooms,
 // unless each gives one.
-pub fn Door.height_source(self, side: Side) -> Side {
+pub fn Sheet.height_source(self, side: Side) -> Side {
   if side.height is not none { return side }
-  @sides().first_where(other => other.height is not none) else side
+  @sides_of(side.door).first_where(other => other.height is not none) else side
 }
 
 // Parts of the tolerance are rounded to a multiple of this, so that sharing gives lengths a fourth

@@ -42,9 +42,9 @@ fn clashes(near_strips: [Strip], far_strips: [Strip]) -> List<Clash> {
 }
 
 // Where the door's lower jamb can be, in the coordinates of the room on this side.
-fn Frame.jamb_range(self, door: Size, side: Side) -> Stretch {
+fn Frame.jamb_range(self, side: Side) -> Stretch {
   wall = @sheet.walls[side.wall]
-  (low, high) = @jambs(door)
+  (low, high) = @jambs(side.door)
   (start, end, jamb) = (@ties.place(wall.previous), @ties.place(wall.next), @ties.place(low))
   if jamb.group == start.group {
     return Stretch { low: jamb.coordinate, high: jamb.coordinate }
@@ -65,8 +65,7 @@ fn Frame.check_slide(
   door: Size,
   leeway_among: fn([Size], Bool) -> Int,
 ) {
-  front = @sheet.doors[door].front
-  back = @sheet.doors[door].back else return
+  (front, back) = (@sheet.front_of(door), @sheet.back_of(door) else return)
   if @ties.distance(front.wall, back.wall) is none { return }
   if @ties.distance(@sheet.walls[front.wall].next, @sheet.walls[back.wall].next) is not none {
     return
@@ -80,7 +79,7 @@ fn Frame.check_slide(
     strips(placed, near.piece, is_horizontal),
     strips(placed, far.piece, is_horizontal),
   ).filter(clash => clash.depth > leeway_among(clash.rooms, is_horizontal))
-  (near_range, far_range) = (@jamb_range(door, front), @jamb_range(door, back))
+  (near_range, far_range) = (@jamb_range(front), @jamb_range(back))
 
   // The far piece starts at one end of its travel, and moves past whatever is in its way.
   var shift = near_range.low - far_range.high, rooms: List<Size> = [near.room, far.room]
