@@ -128,12 +128,11 @@ fn describe(sheet: Sheet, problem: Problem) -> Text {
       "{length_name(sheet, measurement)} would have to be {show(forced)}."
     :impossible_diagonal(measurement) =>
       "{length_name(sheet, measurement)} fits no room that has these walls."
-    :door_past_corner(door, wall, excess) =>
-      "In {wall_room(sheet, wall)}, {sheet.doors[door].label()} runs {show(excess)} past the end "
-        + "of wall {sheet.walls[wall].name}."
-    :doors_overlap(first, second, wall, shared) =>
-      "In {wall_room(sheet, wall)}, {sheet.doors[first].label()} overlaps "
-        + "{sheet.doors[second].label()} by {show(shared)}."
+    :past_corner(opening, wall, excess) => "In {wall_room(sheet, wall)}, {sheet.openings[opening].label()} runs {show(excess)} past the end "
+      + "of wall {sheet.walls[wall].name}."
+    :openings_overlap(first, second, wall, shared) =>
+      "In {wall_room(sheet, wall)}, {sheet.openings[first].label()} overlaps "
+        + "{sheet.openings[second].label()} by {show(shared)}."
     :crossing(first, second) =>
       "In {wall_room(sheet, first)}, wall {sheet.walls[first].name} runs into "
         + "wall {sheet.walls[second].name}."
@@ -146,5 +145,5 @@ fn describe(sheet: Sheet, problem: Problem) -> Text {
 fn wall_room(sheet: Sheet, wall: Size) -> Text { sheet.rooms[sheet.walls[wall].room].name }
 
 fn door_name(sheet: Sheet, door: Size) -> Text {
-  "door {sheet.doors[door].name} (line {sheet.front_of(door).line})"
+  "door {sheet.openings[door].name} (line {sheet.front_of(door).line})"
 }

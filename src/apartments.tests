@@ -184,17 +184,17 @@ test "the made-up apartments have every kind of thing that a sheet can" {
   var rng = random.new(1)
   sketches = List.filled_by(30, _ => apartment(edit rng, 8, 100, has_windows: true))
   sheets = sketches.map(sketch => reader.parse(sketch.sheet(0)))
-  doors = sheets.flat_map(sheet => sheet.doors)
+  openings = sheets.flat_map(sheet => sheet.openings)
   expect Set.of(sheets.map(sheet => sheet.unit)).size == 4
-  expect doors.any(door => door.kind is :door and door.back is none)
-  expect doors.any(door => door.kind is :window)
+  expect openings.any(opening => opening.kind is :door and opening.back is none)
+  expect openings.any(opening => opening.kind is :window)
   joining = sheets.flat_map(sheet => {
-    sheet.doors.filter_map(door => (sheet.sides[door.front], sheet.sides[try door.back]))
+    sheet.openings.filter_map(door => (sheet.sides[door.front], sheet.sides[try door.back]))
   })
 
   expect joining.any(((_, back)) => back.thickness is none)
   expect joining.any(((front, _)) => front.thickness is none)
-  expect sheets.any(sheet => sheet.doors.count(door => door.back is not none) >= 10)
+  expect sheets.any(sheet => sheet.openings.count(door => door.back is not none) >= 10)
   expect sketches.any(sketch => sketch.pieces() is some(pieces) and pieces.size > 1)
   expect sketches.any(sketch => sketch.rooms.any(room => room.diagonals.size > 1))
 }

@@ -22,7 +22,7 @@ pub fn find(sheet: Sheet, turns: [Turn], rooms: [Size]) -> List<Bearing?> {
   }
 
   var passages = List.filled(sheet.walls.size, List<Passage>())
-  for door in 0..sheet.doors.size {
+  for door in 0..sheet.openings.size {
     (front, back) = (sheet.front_of(door), sheet.back_of(door) else continue)
     passages[front.wall].push(Passage { door, far_wall: back.wall })
     passages[back.wall].push(Passage { door, far_wall: front.wall })

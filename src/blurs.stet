@@ -38,7 +38,7 @@ fn Frame.diagonals_to_blame(self, fault: Fault) -> List<Size> {
   if suspected.is_empty() { return [] }
   placed = @placement(@rooms.sorted()).rooms
   parting = @parting_diagonals(placed)
-  for door in 0..@sheet.doors.size {
+  for door in 0..@sheet.openings.size {
     @check_slide(placed, door, (rooms, is_horizontal) => @blur_among(rooms, is_horizontal))
   }
 

@@ -12,7 +12,7 @@ import ./sheets { Sheet, Side }
 const typical_room = 400.0
 const margin = 40.0
 const outer_wall = 12.0
-const door_inset = 10.0
+const opening_inset = 10.0
 const wall_inset = 28.0
 const widest_lane = 14.0
 const narrowest_lane = 6.0
@@ -112,7 +112,7 @@ fn legend(sheet: Sheet, plan: Plan, top: F64) -> Html {
     )
   }
 
-  if sheet.doors.any(door => door.kind is :window) {
+  if sheet.openings.any(opening => opening.kind is :window) {
     corner = Pixel { x: legend_width - 90.0, y: top + 37.0 }
     keys.push(pane(corner, corner.moved(:east, 24.0), :north))
     keys.push("<text x='{corner.x + 30.0}' y='{baseline}' font-size='13'>window</text>\n")
@@ -177,8 +177,8 @@ fn Canvas.locate(self, point: Point, origin: Pixel) -> Pixel {
   Pixel { x: origin.x + @pixels(point.x), y: origin.y + @pixels(point.y) }
 }
 
-// The wall runs from the room's corner `at` to the next. Its doors are all measured from its start,
-// so each distance has a lane of its own, and the wall's length goes beyond them.
+// The wall runs from the room's corner `at` to the next. Its openings are all measured from its
+// start, so each distance has a lane of its own, and the wall's length goes beyond them.
 fn Canvas.add_wall(edit self, index: Size, corners: [Pixel], at: Size) {
   wall = @sheet.walls[index]
   bearing = @plan.bearings[index] else panic("a placed room's walls have bearings")
@@ -199,7 +199,7 @@ fn Canvas.add_wall(edit self, index: Size, corners: [Pixel], at: Size) {
   inset = wall_inset + extra_lanes * lane
   @add_dimension(wall.length, "{wall.name}=", start, corners[at + 1], bearing, inset, 13)
   for place, side in sides {
-    @add_door(side, start, bearing, door_inset + F64(place) * lane)
+    @add_opening(side, start, bearing, opening_inset + F64(place) * lane)
   }
 }
 
@@ -207,14 +207,14 @@ fn Canvas.known_length(self, measurement: Size) -> Int {
   @plan.lengths[measurement] else panic("only a known length is drawn")
 }
 
-fn Canvas.add_door(edit self, side: Side, corner: Pixel, bearing: Bearing, distance_inset: F64) {
-  thickness = @sheet.sides_of(side.door)
+fn Canvas.add_opening(edit self, side: Side, corner: Pixel, bearing: Bearing, distance_inset: F64) {
+  thickness = @sheet.sides_of(side.opening)
     .filter_map(one => one.thickness)
     .first_where(one => @plan.lengths[one] is not none)
   near = corner.moved(bearing.along, @pixels(@known_length(side.offset)))
   far = near.moved(bearing.along, @pixels(@known_length(side.width)))
   depth = if thickness is some(known) { @pixels(@known_length(known)) } else { outer_wall }
-  match @sheet.doors[side.door].kind {
+  match @sheet.openings[side.opening].kind {
     :door => @add_floor(
       [near, far, far.moved(bearing.inward, -depth), near.moved(bearing.inward, -depth)],
       "#e9d9b4",
@@ -222,7 +222,7 @@ fn Canvas.add_door(edit self, side: Side, corner: Pixel, bearing: Bearing, dista
     :window => @floor_layer.push(pane(near, far, bearing.inward.turned(2)))
   }
 
-  @add_dimension(side.width, "", near, far, bearing, door_inset, 10)
+  @add_dimension(side.width, "", near, far, bearing, opening_inset, 10)
   @add_dimension(side.offset, "", corner, near, bearing, distance_inset, 10)
 
   // This leads from the end of the distance back to its jamb.

@@ -6,8 +6,8 @@ pub type Problem =
   | gap(measurement: Size, given: Int, forced: Int)
   | too_short(measurement: Size, forced: Int)
   | impossible_diagonal(measurement: Size)
-  | door_past_corner(door: Size, wall: Size, excess: Int)
-  | doors_overlap(first_door: Size, second_door: Size, wall: Size, shared: Int)
+  | past_corner(opening: Size, wall: Size, excess: Int)
+  | openings_overlap(first_opening: Size, second_opening: Size, wall: Size, shared: Int)
   | crossing(first_wall: Size, second_wall: Size)
   | overlap(first_room: Size, second_room: Size)
   | no_place(door: Size)   // Rooms overlap wherever the door is on its wall.

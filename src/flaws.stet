@@ -32,7 +32,8 @@ fn Frame.refuse(self, flaws: [Flaw]) {
   if flaws is [first, ..] { fail @fault_of(first) }
 }
 
-// Give or take the tape, a door may be flush with a corner, and a missing wall may be very short.
+// Give or take the tape, an opening may be flush with a corner, and a missing wall may be very
+// short.
 fn Frame.shortest(self, span: Span) -> Int {
   if @is_flush(span) { return 0 }
   if span.kind is :offset { return -Int(@sheet.tolerance) }
@@ -49,25 +50,25 @@ fn Frame.span_flaw(self, span: Span) -> Flaw? {
 }
 
 fn Frame.clearance_flaw(self, clearance: Clearance) -> Flaw? {
-  Clearance { door, wall, jamb, sign } = clearance
+  Clearance { opening, wall, jamb, sign } = clearance
   end = @sheet.walls[wall].next
-  overhang = sign * (@ties.distance(end, jamb) else return @width_flaw(door, wall))
+  overhang = sign * (@ties.distance(end, jamb) else return @width_flaw(opening, wall))
   excess = overhang - @sheet.tolerance
   if excess <= 0 { return none }
-  :past_limit(:door_past_corner(door, wall, overhang), [end, jamb], excess)
+  :past_limit(:past_corner(opening, wall, overhang), [end, jamb], excess)
 }
 
-// A door that may be anywhere on its wall still has to fit there.
-fn Frame.width_flaw(self, door: Size, wall: Size) -> Flaw? {
-  (low, high) = @jambs(door)
+// An opening that may be anywhere on its wall still has to fit there.
+fn Frame.width_flaw(self, opening: Size, wall: Size) -> Flaw? {
+  (low, high) = @jambs(opening)
   (start, end) = (@sheet.walls[wall].previous, @sheet.walls[wall].next)
   overhang = try @ties.distance(low, high) - try @length(@wall_span(wall))
   excess = overhang - 2 * @sheet.tolerance
   if excess <= 0 { return none }
-  :past_limit(:door_past_corner(door, wall, overhang), [low, high, start, end], excess)
+  :past_limit(:past_corner(opening, wall, overhang), [low, high, start, end], excess)
 }
 
-// How much wall two doors share, or none if the place or the width of either isn't known.
+// How much wall two openings share, or none if the place or the width of either isn't known.
 fn overlap_of(first: Side, second: Side, lengths: [Int?]) -> Int? {
   (a, b) = (try lengths[first.offset], try lengths[second.offset])
   min(a + try lengths[first.width], b + try lengths[second.width]) - max(a, b)
@@ -79,6 +80,10 @@ fn Frame.pair_flaw(self, first: Side, second: Side, lengths: [Int?]) -> Flaw? {
   overlap = try overlap_of(first, second, lengths)
   excess = overlap - @sheet.tolerance
   if excess <= 0 { return none }
-  ((a, b), (c, d)) = (@jambs(first.door), @jambs(second.door))
-  :past_limit(:doors_overlap(first.door, second.door, first.wall, overlap), [a, b, c, d], excess)
+  ((a, b), (c, d)) = (@jambs(first.opening), @jambs(second.opening))
+  :past_limit(
+    :openings_overlap(first.opening, second.opening, first.wall, overlap),
+    [a, b, c, d],
+    excess,
+  )
 }

@@ -1,5 +1,5 @@
-// Doors that are flush with a corner. If such a door's distance is missing, the tape's error can
-// make it come out a little below 0, and the layout then starts again as if 0 were written.
+// Openings that are flush with a corner. If such an opening's distance is missing, the tape's error
+// can make it come out a little below 0, and the layout then starts again as if 0 were written.
 part of layout
 
 // If it `is_blurred`, one of them rests on a side that's worked out from a diagonal.

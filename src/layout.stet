@@ -1,6 +1,7 @@
 // Puts rooms together from one set of readings, or finds a fault in them.
 //
-// Each wall is a line in the Ties, under its own number, and each door adds a line for each jamb.
+// Each wall is a line in the Ties, under its own number, and each opening adds a line for each
+// jamb.
 part attempts, blurs, diagonals, extremes, flaws, flush, forced, loops, placement, shares, slides
 
 import ./amounts { Amount, thousandth }
@@ -18,19 +19,19 @@ import ./ties { Ties }
 // Measurements are tied in this order, and then shortest first. The one that completes a loop takes
 // up the tape's error, so a room's own gap goes to its longest wall, and no door reshapes a room.
 // If the error has to be shared instead, `stiffness` keeps it off the walls where that's possible.
-table Kind   | stage: Int | stiffness: Int {
-  wall       | 0          | 100
-  door_width | 1          | 1
-  thickness  | 2          | 1
-  offset     | 2          | 1
+table Kind  | stage: Int | stiffness: Int {
+  wall      | 0          | 100
+  width     | 1          | 1
+  thickness | 2          | 1
+  offset    | 2          | 1
 }
 
 // A measurement as the distance between two lines. `sign` is -1 if it runs down its axis.
 data Span { measurement: Size, kind: Kind, from: Size, to: Size, sign: Int }
   where sign == 1 or sign == -1
 
-// The span from a door's jamb to the far end of its wall, which nobody measures.
-data Clearance { door: Size, wall: Size, jamb: Size, sign: Int }
+// The span from an opening's jamb to the far end of its wall, which nobody measures.
+data Clearance { opening: Size, wall: Size, jamb: Size, sign: Int }
 
 type Frame {
   sheet: read Sheet,
@@ -63,11 +64,11 @@ fn Frame.new(
     rooms,
     withheld,
     bearings: bearings.find(sheet, readings.turns, rooms),
-    ties: Ties.new(sheet.walls.size + 2 * sheet.doors.size),
+    ties: Ties.new(sheet.walls.size + 2 * sheet.openings.size),
   }
 
   frame.add_walls()
-  frame.add_doors()
+  frame.add_openings()
   frame
 }
 
@@ -144,12 +145,12 @@ fn Frame.add_walls(edit self) {
   }
 }
 
-fn Frame.add_doors(edit self) {
-  for door in 0..@sheet.doors.size {
-    front = @sheet.front_of(door)
+fn Frame.add_openings(edit self) {
+  for opening in 0..@sheet.openings.size {
+    front = @sheet.front_of(opening)
     has_front = @bearings[front.wall] is not none
     if has_front { @add_side(front) }
-    back = @sheet.back_of(door) else continue
+    back = @sheet.back_of(opening) else continue
     if @bearings[back.wall] is none { continue }
     @add_side(back)
     if has_front { @add_thicknesses(front, back) }
@@ -165,20 +166,20 @@ fn Frame.add_thicknesses(edit self, front: Side, back: Side) {
 }
 
 // Both sides of a door share its jambs, which is what lines their rooms up. The lower comes first.
-fn Frame.jambs(self, door: Size) -> (Size, Size) {
-  low = @sheet.walls.size + 2 * door
+fn Frame.jambs(self, opening: Size) -> (Size, Size) {
+  low = @sheet.walls.size + 2 * opening
   (low, low + 1)
 }
 
 fn Frame.add_side(edit self, side: Side) {
   sign = @bearing(side.wall).along.sign()
-  (low, high) = @jambs(side.door)
+  (low, high) = @jambs(side.opening)
   (near, far) = if sign > 0 { (low, high) } else { (high, low) }
   start = @sheet.walls[side.wall].previous
   @spans.push(Span { measurement: side.offset, kind: :offset, from: start, to: near, sign })
-  @spans.push(Span { measurement: side.width, kind: :door_width, from: near, to: far, sign })
+  @spans.push(Span { measurement: side.width, kind: :width, from: near, to: far, sign })
   for jamb in [far, near] {
-    @clearances.push(Clearance { door: side.door, wall: side.wall, jamb, sign })
+    @clearances.push(Clearance { opening: side.opening, wall: side.wall, jamb, sign })
   }
 }
 

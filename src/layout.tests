@@ -92,7 +92,7 @@ test "a missing wall that's too short for the tape to show is no fault, and has 
 test "a door has to be on its wall" {
   expect plan_of(room("R", "400r 300r 400r 300r", ["door d on B at 222 width 80"])).has_room(0)
   expect blame(room("R", "400r 300r 400r 300r", ["door d on B at 223 width 80"])).0
-    == :door_past_corner(0, 1, units(3.0))
+    == :past_corner(0, 1, units(3.0))
 }
 
 fn hall_with_doors(first: Str, second: Str) -> Text {
@@ -103,10 +103,10 @@ test "two doors in one wall may overlap by the tolerance, and no more" {
   expect lengths_of(hall_with_doors("30 width 90", "118 width 80"))
     == "400 300 400 300 30 90 118 80"
   expect blame(hall_with_doors("30 width 90", "117.9 width 80"))
-    == (:doors_overlap(0, 1, 0, units(2.1)), [4, 5, 6, 7])
+    == (:openings_overlap(0, 1, 0, units(2.1)), [4, 5, 6, 7])
 
   expect blame(hall_with_doors("50 width 60", "30 width 90")).0
-    == :doors_overlap(0, 1, 0, units(60.0))
+    == :openings_overlap(0, 1, 0, units(60.0))
 }
 
 test "a door whose place or width isn't known isn't compared" {
@@ -147,7 +147,7 @@ test "a missing distance is 0 if it comes out below that by the tolerance at mos
 test "a door that's filled in as flush has to be clear of the next" {
   expect plan_of(flush_bath("179", ["window w on D at 78 width 50"])).lengths[14] == 0
   expect blame(flush_bath("179", ["window w on D at 77 width 50"]))
-    == (:doors_overlap(0, 2, 7, units(3.0)), [4, 5, 7, 14, 16, 18, 19])
+    == (:openings_overlap(0, 2, 7, units(3.0)), [4, 5, 7, 14, 16, 18, 19])
 }
 
 test "a missing distance has to be measured if a 0 would open a gap in a loop" {

@@ -32,11 +32,11 @@ fn figure(interval: Interval?, unit_name: Str, number: fn(i128) -> Text) -> Text
 // just where it first comes.
 fn without_height(sheet: Sheet) -> List<(Int, Text)> {
   rooms = sheet.rooms.filter(room => room.height is none).map(room => (room.line, room.name))
-  doors = sheet.doors.filter_map(door => {
-    front = sheet.sides[door.front]
+  openings = sheet.openings.filter_map(opening => {
+    front = sheet.sides[opening.front]
     if sheet.height_source(front).height is not none { return none }
-    (front.line, "{wall_room(sheet, front.wall)}, {door.label()}")
+    (front.line, "{wall_room(sheet, front.wall)}, {opening.label()}")
   })
 
-  (rooms + doors).sorted()
+  (rooms + openings).sorted()
 }

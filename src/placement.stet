@@ -33,9 +33,12 @@ fn Frame.check_lengths(self) -> List<Flaw> {
 // all known, and `flaws` are those that a diagonal's error could explain.
 data Placement { lengths: List<Int?>, rooms: List<PlacedRoom>, flaws: List<Flaw> }
 
-// Checks the doors in each wall, and then places and checks each of these rooms by itself.
+// Checks the openings in each wall, and then places and checks each of these rooms by itself.
 fn Frame.placement(self, rooms: [Size]) -> Placement {
-  claim if succeeds and result.flaws.is_empty() { plans.keeps_doors_apart(result.lengths, @sheet) }
+  claim if succeeds and result.flaws.is_empty() {
+    plans.keeps_openings_apart(result.lengths, @sheet)
+  }
+
   claim if succeeds and @meets_spans() and @meets_diagonals() {
     plans.are_near(result.lengths, @readings, @sheet.tolerance)
   }
@@ -55,7 +58,7 @@ fn Frame.placement(self, rooms: [Size]) -> Placement {
   }
 
   lengths = @lengths()
-  var flaws = @check_doors(lengths), placed_rooms = List<PlacedRoom>()
+  var flaws = @check_openings(lengths), placed_rooms = List<PlacedRoom>()
   for room in rooms {
     placed = @place(room, lengths) else continue
     for crossing in geometry.crossings(placed.floor.points) {
@@ -68,8 +71,8 @@ fn Frame.placement(self, rooms: [Size]) -> Placement {
   Placement { lengths, rooms: placed_rooms, flaws }
 }
 
-fn Frame.check_doors(self, lengths: [Int?]) -> List<Flaw> {
-  claim if succeeds and result.is_empty() { plans.keeps_doors_apart(lengths, @sheet) }
+fn Frame.check_openings(self, lengths: [Int?]) -> List<Flaw> {
+  claim if succeeds and result.is_empty() { plans.keeps_openings_apart(lengths, @sheet) }
 
   var flaws = List<Flaw>()
   for wall in @sheet.walls {
@@ -114,7 +117,7 @@ fn Frame.plan(self) -> Plan {
     plans.are_near(result.lengths, @readings, @sheet.tolerance)
   }
 
-  claim if succeeds { plans.keeps_doors_apart(result.lengths, @sheet) }
+  claim if succeeds { plans.keeps_openings_apart(result.lengths, @sheet) }
 
   Placement { lengths, rooms, flaws } = take @placement(@rooms.sorted())
   @refuse(flaws)
@@ -122,7 +125,7 @@ fn Frame.plan(self) -> Plan {
     fail @overlap_fault(overlap.first_room, overlap.second_room, overlap.depth)
   }
 
-  for door in 0..@sheet.doors.size { @check_slide(plan.rooms, door, (_, _) => 0) }
+  for door in 0..@sheet.openings.size { @check_slide(plan.rooms, door, (_, _) => 0) }
   plan
 }
 

@@ -80,7 +80,7 @@ pub spec fn is_near(length: Int, readings: Readings, measurement: Int, tolerance
     and (given - length).abs() > tolerance)
 }
 
-// No stretch of wall that's longer than the tolerance lies within both doors.
+// No stretch of wall that's longer than the tolerance lies within both openings.
 pub spec fn are_clear(first: Side, second: Side, lengths: [Int?], tolerance: Int) -> Bool {
   every from: Int, to: Int {
     if covers(first, lengths, from, to) and covers(second, lengths, from, to) {
@@ -96,7 +96,7 @@ spec fn covers(side: Side, lengths: [Int?], from: Int, to: Int) -> Bool {
     and to <= offset + width
 }
 
-pub spec fn keeps_doors_apart(lengths: [Int?], sheet: Sheet) -> Bool {
+pub spec fn keeps_openings_apart(lengths: [Int?], sheet: Sheet) -> Bool {
   every wall in sheet.walls {
     every j in 0..wall.sides.size {
       every i in 0..j {
@@ -113,7 +113,7 @@ pub spec fn Plan.is_plan_of(self, sheet: Sheet, readings: Readings, rooms: [Size
   @is_drawn_as_listed(sheet)
     and @draws_all(sheet, rooms)
     and are_near(@lengths, readings, sheet.tolerance)
-    and keeps_doors_apart(@lengths, sheet)
+    and keeps_openings_apart(@lengths, sheet)
 }
 
 pub data Overlap { first_room: Size, second_room: Size, depth: Int }

@@ -79,7 +79,7 @@ fn figures_of(index: Size, sheet: Sheet, sizes: Sizes) -> Figures {
   for wall in room.walls {
     for at in sheet.walls[wall].sides {
       side = sheet.sides[at]
-      if sheet.doors[side.door].kind is :door { widths.push(sizes.lengths[side.width]) }
+      if sheet.openings[side.opening].kind is :door { widths.push(sizes.lengths[side.width]) }
       areas.push(area_of(side, sheet, sizes))
     }
   }

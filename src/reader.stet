@@ -1,7 +1,7 @@
 // Reads a sheet's text. README.md describes the format.
 import printf
 import ./amounts { Amount, Unit, show }
-import ./sheets { Diagonal, Door, DoorKind, Measurement, Room, Sheet, Side, Turn, Wall }
+import ./sheets { Diagonal, Opening, OpeningKind, Measurement, Room, Sheet, Side, Turn, Wall }
 
 pub data SheetError { line: Int, message: Text }
 
@@ -198,14 +198,15 @@ fn Reader.add_diagonal(edit self, from_name: Str, to_name: Str, written: Str) {
 }
 
 // A door's name is known throughout the sheet, but a window is always a new one.
-fn Reader.opening_named(self, kind: DoorKind, name: Str) -> Size {
-  if kind is :window { return @sheet.doors.size }
-  @sheet.doors.find_where(door => door.kind is :door and door.name == name) else @sheet.doors.size
+fn Reader.opening_named(self, kind: OpeningKind, name: Str) -> Size {
+  if kind is :window { return @sheet.openings.size }
+  @sheet.openings.find_where(opening => opening.kind is :door and opening.name == name)
+    else @sheet.openings.size
 }
 
 fn Reader.read_side(
   edit self,
-  kind: DoorKind,
+  kind: OpeningKind,
   name: Str,
   wall: Str,
   offset: Str,
@@ -213,7 +214,7 @@ fn Reader.read_side(
   height: Str,
 ) -> Side {
   Side {
-    door: @opening_named(kind, name),
+    opening: @opening_named(kind, name),
     line: @line,
     wall: @wall_named(wall),
     offset: @add_measurement("distance to {kind.name} {name}", offset),
@@ -230,7 +231,7 @@ fn Reader.add_side(edit self, side: Side) -> Size {
 }
 
 fn Reader.add_window(edit self, name: Str, side: Side) {
-  is_taken = @sheet.doors.any(other => {
+  is_taken = @sheet.openings.any(other => {
     other.kind is :window
       and other.name == name
       and @sheet.room_of(@sheet.sides[other.front]) == @sheet.room_of(side)
@@ -238,7 +239,7 @@ fn Reader.add_window(edit self, name: Str, side: Side) {
 
   if is_taken { fail @error("this room already has a window {name}") }
   front = @add_side(side)
-  @sheet.doors.push(Door { kind: :window, name, front })
+  @sheet.openings.push(Opening { kind: :window, name, front })
 }
 
 fn Reader.add_door(edit self, name: Str, measured: Side, thickness: Str?) {
@@ -248,19 +249,19 @@ fn Reader.add_door(edit self, name: Str, measured: Side, thickness: Str?) {
   }
 
   added = @add_side(side)
-  if side.door == @sheet.doors.size {
-    @sheet.doors.push(Door { kind: :door, name, front: added })
+  if side.opening == @sheet.openings.size {
+    @sheet.openings.push(Opening { kind: :door, name, front: added })
     return
   }
 
-  if @sheet.back_of(side.door) is not none { fail @error("door {name} already joins two rooms") }
-  front = @sheet.front_of(side.door)
+  if @sheet.back_of(side.opening) is not none { fail @error("door {name} already joins two rooms") }
+  front = @sheet.front_of(side.opening)
   if @sheet.room_of(front) == @current_room() { fail @error("this room already has a door {name}") }
   if front.thickness is none and side.thickness is none {
     fail @error("door {name} needs the wall's thickness on one side, or \"thickness ?\"")
   }
 
-  @sheet.doors[side.door].back = added
+  @sheet.openings[side.opening].back = added
 }
 
 fn Reader.check_complete(self) {
@@ -272,7 +273,7 @@ fn Reader.check_complete(self) {
   }
 
   // A thickness lies between two rooms, so this is most likely a door whose name is misspelled.
-  for door in @sheet.doors {
+  for door in @sheet.openings {
     front = @sheet.sides[door.front]
     if door.back is none and front.thickness is not none {
       message = "door {door.name} has a thickness, but no other room has a door of that name"
@@ -281,16 +282,16 @@ fn Reader.check_complete(self) {
   }
 }
 
-// A room's height may come after its doors, so this waits for the whole sheet.
+// A room's height may come after its openings, so this waits for the whole sheet.
 fn Reader.check_heights(self) {
   var errors = List<SheetError>()
-  for index, door in @sheet.doors {
+  for index, opening in @sheet.openings {
     for side in @sheet.sides_of(index) {
       room = @sheet.rooms[@sheet.room_of(side)]
       source = @sheet.height_source(side)
       (some(height), some(ceiling)) = (source.height, room.height) else continue
       if height <= ceiling { continue }
-      message = "{door.label()} is {show(height)} high, but {room.name} is only {show(ceiling)}"
+      message = "{opening.label()} is {show(height)} high, but {room.name} is only {show(ceiling)}"
       errors.push(SheetError { line: source.line, message })
     }
   }

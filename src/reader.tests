@@ -72,9 +72,10 @@ test "a window joins no rooms, and its name need only differ from its room's oth
   room = "wall A 1 left\nwindow w on A at 0 width 1\n"
   door = "door w on A at 0 width 1 thickness 1\n"
   sheet = parse("room R\n{room}{door}room S\n{room}{door}")
-  expect sheet.doors.map(one => one.label()).join(", ") == "window w, door w, window w"
-  expect List.filled_by(sheet.doors.size, at => sheet.sides_of(at).size) == [1, 2, 1]
-  expect sheet.walls.map(wall => wall.sides.map(side => sheet.sides[side].door)) == [[0, 1], [2, 1]]
+  expect sheet.openings.map(one => one.label()).join(", ") == "window w, door w, window w"
+  expect List.filled_by(sheet.openings.size, at => sheet.sides_of(at).size) == [1, 2, 1]
+  expect sheet.walls.map(wall => wall.sides.map(side => sheet.sides[side].opening))
+    == [[0, 1], [2, 1]]
   expect refusal("room R\n{room}wall B 1 left\nwindow w on B at 0 width 1")
     == "5: this room already has a window w"
   expect refusal("room R\n{room}window v on A at 0 width 1 thickness 1")

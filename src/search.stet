@@ -36,8 +36,8 @@ spec fn Correction.is_on(self, plan: Plan, sheet: Sheet) -> Bool {
 }
 
 // The plan is of these rooms and has these corrections, and every other length on it is within the
-// tolerance of what's written. Its doors are apart, and like any Plan's, its floors close and don't
-// overlap.
+// tolerance of what's written. Its openings are apart, and like any Plan's, its floors close and
+// don't overlap.
 pub spec fn is_plan_with(
   plan: Plan,
   corrections: [Correction],
@@ -47,7 +47,7 @@ pub spec fn is_plan_with(
   opaque
   plan.is_drawn_as_listed(sheet)
     and plan.draws_all(sheet, rooms)
-    and plans.keeps_doors_apart(plan.lengths, sheet)
+    and plans.keeps_openings_apart(plan.lengths, sheet)
     and (every correction in corrections { correction.is_on(plan, sheet) })
     and every at, measurement in sheet.measurements {
       if measurement.value is some(written) and plan.lengths.get(at) is some(some(drawn)) {

@@ -39,10 +39,10 @@ pub data Wall {
 // Runs between the corners at which two walls of one room start.
 pub data Diagonal { from: Size, to: Size, length: Size }
 
-// A door as it was measured from one room. `offset` runs from the wall's start to the nearer jamb.
-// `height` is just what's written on this side.
+// An opening as it was measured from one room. `offset` runs from the wall's start to the nearer
+// jamb. `height` is just what's written on this side.
 pub data Side {
-  door: Size,
+  opening: Size,
   line: Int,
   wall: Size,
   offset: Size,
@@ -51,11 +51,11 @@ pub data Side {
   height: Amount?,
 }
 
-pub type DoorKind = door | window
+pub type OpeningKind = door | window
 
-// A door with no back leads out of the measured rooms. A window follows every rule for such a door,
-// so it's kept as one, and whatever the layout and its claims say of doors covers windows too.
-pub data Door { kind: DoorKind, name: Text, front: Size, back: Size? = none }
+// A door or a window. Only a door can have a `back`, and so join two rooms. One without leads out
+// of the measured rooms, and the layout treats it just as it does a window.
+pub data Opening { kind: OpeningKind, name: Text, front: Size, back: Size? = none }
 
 pub data Sheet {
   unit: Unit,
@@ -63,26 +63,26 @@ pub data Sheet {
   rooms: List<Room> = [],
   walls: List<Wall> = [],
   diagonals: List<Diagonal> = [],
-  doors: List<Door> = [],
+  openings: List<Opening> = [],
   sides: List<Side> = [],
   measurements: List<Measurement> = [],
 }
 
-pub fn Door.label(self) -> Text { "{@kind.name} {@name}" }
+pub fn Opening.label(self) -> Text { "{@kind.name} {@name}" }
 
-pub fn Sheet.front_of(self, door: Size) -> Side { @sides[@doors[door].front] }
+pub fn Sheet.front_of(self, opening: Size) -> Side { @sides[@openings[opening].front] }
 
-pub fn Sheet.back_of(self, door: Size) -> Side? { @sides[try @doors[door].back] }
+pub fn Sheet.back_of(self, opening: Size) -> Side? { @sides[try @openings[opening].back] }
 
-pub fn Sheet.sides_of(self, door: Size) -> List<Side> {
-  if @back_of(door) is some(back) { [@front_of(door), back] } else { [@front_of(door)] }
+pub fn Sheet.sides_of(self, opening: Size) -> List<Side> {
+  if @back_of(opening) is some(back) { [@front_of(opening), back] } else { [@front_of(opening)] }
 }
 
 // Returns the side whose height serves this one. A known height serves both of a door's rooms,
 // unless each gives one.
 pub fn Sheet.height_source(self, side: Side) -> Side {
   if side.height is not none { return side }
-  @sides_of(side.door).first_where(other => other.height is not none) else side
+  @sides_of(side.opening).first_where(other => other.height is not none) else side
 }
 
 // Parts of the tolerance are rounded to a multiple of this, so that sharing gives lengths a fourth

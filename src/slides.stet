@@ -44,7 +44,7 @@ fn clashes(near_strips: [Strip], far_strips: [Strip]) -> List<Clash> {
 // Where the door's lower jamb can be, in the coordinates of the room on this side.
 fn Frame.jamb_range(self, side: Side) -> Stretch {
   wall = @sheet.walls[side.wall]
-  (low, high) = @jambs(side.door)
+  (low, high) = @jambs(side.opening)
   (start, end, jamb) = (@ties.place(wall.previous), @ties.place(wall.next), @ties.place(low))
   if jamb.group == start.group {
     return Stretch { low: jamb.coordinate, high: jamb.coordinate }

@@ -1,6 +1,6 @@
 // Works out which distances are forced by those that are known.
 //
-// In a right-angled plan, each wall and each door jamb lies on a line with just one coordinate,
+// In a right-angled plan, each wall and each jamb lies on a line with just one coordinate,
 // and every measurement but a diagonal is the difference between two of them. Lines that a chain of
 // measurements joins form a group, within which every distance is known.
 
