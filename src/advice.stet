@@ -128,8 +128,9 @@ fn describe(sheet: Sheet, problem: Problem) -> Text {
       "{length_name(sheet, measurement)} would have to be {show(forced)}."
     :impossible_diagonal(measurement) =>
       "{length_name(sheet, measurement)} fits no room that has these walls."
-    :past_corner(opening, wall, excess) => "In {wall_room(sheet, wall)}, {sheet.openings[opening].label()} runs {show(excess)} past the end "
-      + "of wall {sheet.walls[wall].name}."
+    :past_corner(opening, wall, excess) =>
+      "In {wall_room(sheet, wall)}, {sheet.openings[opening].label()} runs {show(excess)} past "
+        + "the end of wall {sheet.walls[wall].name}."
     :openings_overlap(first, second, wall, shared) =>
       "In {wall_room(sheet, wall)}, {sheet.openings[first].label()} overlaps "
         + "{sheet.openings[second].label()} by {show(shared)}."

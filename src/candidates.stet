@@ -29,9 +29,9 @@ fn changes_to(
   for index in measurements {
     measurement = sheet.measurements[index]
     value = measurement.value else continue
-    estimate = loops.estimate(index)
+    by_loop = loops.length_of(index)
     for original, slip in slips.originals(measurement.written, value) {
-      if estimate is some(near) and not near.allows(original) { continue }
+      if by_loop is some(near) and not near.allows(original) { continue }
       found.push(:exact(:length(index, original, slip)))
     }
 

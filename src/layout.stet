@@ -2,7 +2,8 @@
 //
 // Each wall is a line in the Ties, under its own number, and each opening adds a line for each
 // jamb.
-part attempts, blurs, diagonals, extremes, flaws, flush, forced, loops, placement, shares, slides
+part attempts, blurs, diagonals, extremes, flaws, flush
+part forced, gap_sharing, loops, placement, slides
 
 import ./amounts { Amount, thousandth }
 import ./bearings { Bearing }
@@ -11,7 +12,7 @@ import ./geometry { Crossing, Floor, Leg, Point, Rectangle }
 import ./intervals { Interval }
 import ./plans { Piece, PlacedRoom, Plan }
 import ./quantities { Sizes }
-import ./sharing { Rod }
+import ./truss { Rod }
 import ./sheets { Diagonal, Readings, Sheet, Side }
 import ./spacings { Spacing }
 import ./ties { Ties }

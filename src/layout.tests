@@ -298,6 +298,6 @@ test "a triangle magnifies the error in a side that another has filled in" {
 test "the shortest loop of trusted measurements limits what a length can be" {
   sheet = reader.parse(room("R", "400r 200r 158l 300r 215r 500r", ["door d on A at 20 width 80"]))
   loops = Loops.new(sheet, sheet.readings(), [0], Set.of([Size(1)]))
-  expect loops.estimate(2) == Estimate { length: units(185.0), play: units(6.0) }
-  expect loops.estimate(each(3, 6)) is none
+  expect loops.length_of(2) == LoopLength { length: units(185.0), play: units(6.0) }
+  expect loops.length_of(each(3, 6)) is none
 }

@@ -30,22 +30,23 @@ pub fn Loops.new(sheet: Sheet, readings: Readings, rooms: [Size], doubted: Set<S
   loops
 }
 
-pub data Estimate { length: Int, play: Int }
+// What the rest of a loop adds up to, give or take `play`.
+pub data LoopLength { length: Int, play: Int }
 
-pub fn Estimate.allows(self, length: Int) -> Bool { (length - @length).abs() <= @play }
+pub fn LoopLength.allows(self, length: Int) -> Bool { (length - @length).abs() <= @play }
 
 // What the shortest loop makes this measurement, or none if it's in no loop.
-pub fn Loops.estimate(self, measurement: Size) -> Estimate? {
+pub fn Loops.length_of(self, measurement: Size) -> LoopLength? {
   span = try @spans.get(measurement)
-  var seen = Set.of([span.from]), waiting = Deque<(Size, Estimate)>()
-  waiting.push_back((span.from, Estimate { length: 0, play: @tolerance }))
+  var seen = Set.of([span.from]), waiting = Deque<(Size, LoopLength)>()
+  waiting.push_back((span.from, LoopLength { length: 0, play: @tolerance }))
   while waiting.pop_front() is some((line, so_far)) {
     if line == span.to { return so_far }
     for link in try @links.get(line) {
       if link.measurement == measurement or seen.has(link.to) { continue }
       seen.add(link.to)
       length = so_far.length + span.sign * link.distance
-      waiting.push_back((link.to, Estimate { length, play: so_far.play + @tolerance }))
+      waiting.push_back((link.to, LoopLength { length, play: so_far.play + @tolerance }))
     }
   }
 
@@ -53,4 +54,4 @@ pub fn Loops.estimate(self, measurement: Size) -> Estimate? {
 }
 
 // The measurements that are in some loop.
-pub fn Loops.members(self) -> List<Size> { @spans.keys().filter(at => @estimate(at) is not none) }
+pub fn Loops.members(self) -> List<Size> { @spans.keys().filter(at => @length_of(at) is not none) }

@@ -1,6 +1,6 @@
 // The text that the command prints: the plan's dimensions, how they differ from the sheet, and what
 // to measure again.
-part advice, order
+part advice, quantities_section
 
 import unicode
 import ./amounts { Unit, show }

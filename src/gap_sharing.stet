@@ -1,4 +1,5 @@
-// The second way to close a sheet, in which the lengths of each loop share its gap.
+// The second way to close a sheet, in which the lengths of each loop share its gap. The
+// arithmetic is in truss.stet, which knows nothing of rooms.
 part of layout
 
 // The furthest that sharing can move a length. Half of an odd tolerance is rounded up.
@@ -31,7 +32,7 @@ fn Frame.share_gaps(edit self) {
     }
   }
 
-  shifts = @shifts(spans) catch sharing.Jam(jam) {
+  shifts = @shifts(spans) catch truss.Jam(jam) {
     (span, given) = spans[jam.rods[0].0]
     forced = -jam.rods[1..].sum(((at, way)) => way * spans[at].1)
     fail Fault {
@@ -64,7 +65,7 @@ fn Frame.shifts_in_parts(self, spans: [(Span, Int)], parts: Int) -> List<Int> {
     Rod { from, to, error, low, high: play, stiffness: span.kind.stiffness }
   })
 
-  sharing.share(@ties.line_count(), rods)
+  truss.share(@ties.line_count(), rods)
 }
 
 // How far the distance between these lines may be from the truth, on a sheet that's right.
