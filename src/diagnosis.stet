@@ -12,6 +12,7 @@
 part candidates, choices, echoes, inquiry, unchecked
 
 import ./amounts { Amount }
+import ./budgets { ordinary_rooms, search_budget_for }
 import ./faults { Fault }
 import ./layout { Loops }
 import ./plans { Plan }
@@ -105,22 +106,11 @@ spec fn is_among(room: Int, rooms: [Size], misfits: [Misfit]) -> Bool {
   (any one in rooms { one == room }) or any misfit in misfits { misfit.room == room }
 }
 
-// An ordinary job has up to this many rooms, and mustn't reach the limit on the search.
-pub const ordinary_rooms = 12
-
-// This lasts ten seconds to a minute. The hardest of 2,600 made-up ordinary jobs took half of it,
-// so a sheet of their size gets four times as much.
-pub const usual_budget = 150_000_000
-
-fn budget_for(sheet: Sheet) -> Int {
-  if sheet.rooms.size <= ordinary_rooms { 4 * usual_budget } else { usual_budget }
-}
-
 pub fn diagnose(sheet: Sheet, budget: Int? = none) -> Diagnosis {
   claim result.is_true_to(sheet)
   claim every room in 0..sheet.rooms.size { is_among(room, result.rooms, result.misfits) }
 
-  var inquiry = Inquiry { sheet, budget: Budget.new(budget else budget_for(sheet)) }
+  var inquiry = Inquiry { sheet, budget: Budget.new(budget else search_budget_for(sheet)) }
   if inquiry.admit_whole_sheet() { return inquiry.conclude() }
 
   var postponed = List<Size>()

@@ -211,7 +211,7 @@ test "a room gets its corrections once a later room has filled in its walls" {
 
 test "a room that's barred gets no correction, though one would fit" {
   sheet = reader.parse(room("R", "412r 300r 421r 300r") + room("S", "412r 300r 421r 300r"))
-  var inquiry = Inquiry { sheet, budget: Budget.new(usual_budget), barred: [1] }
+  var inquiry = Inquiry { sheet, budget: Budget.new(budgets.search_budget), barred: [1] }
   inquiry.admit(sheet.all_rooms())
   expect inquiry.gaps.map(gap => gap.joiner) == [0]
   expect inquiry.misfits.map(misfit => misfit.room) == [1]

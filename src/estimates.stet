@@ -1,19 +1,14 @@
 // The quantities for a diagnosed sheet, as far as they can be relied on.
-import ./diagnosis { Diagnosis, Gap, are_offered, ordinary_rooms }
+import ./budgets { ordinary_rooms, ordinary_slips, quantities_budget }
+import ./diagnosis { Diagnosis, Gap, are_offered }
 import ./layout { Latitude }
 import ./quantities { Quantities, Sizes }
 import ./search { Correction }
 import ./sheets { Entry, Sheet }
 import ./slips
 
-// Like the search's budget, this counts the measurements that are laid out. It lasts a few seconds.
-const usual_budget = 5_000_000
-
-// An ordinary job has up to this many slips.
-const ordinary_slips = 2
-
 // Each figure covers what it comes to with any one correction for each gap, if those close.
-pub fn estimate(sheet: Sheet, diagnosis: Diagnosis, budget: Int = usual_budget) -> Quantities {
+pub fn estimate(sheet: Sheet, diagnosis: Diagnosis, budget: Int = quantities_budget) -> Quantities {
   claim every chosen: List<Correction> {
     if can_try_all(sheet, diagnosis.gaps, budget) and are_offered(chosen, diagnosis.gaps) {
       allows_for(result, chosen, sheet)

@@ -5,7 +5,7 @@ import ./report
 const square = "400r 300r 400r 300r"
 
 // Returns the lines of the section, from the first room's on.
-fn lines_for(text: Str, budget: Int = usual_budget) -> List<Text> {
+fn lines_for(text: Str, budget: Int = quantities_budget) -> List<Text> {
   sheet = reader.parse(text)
   section = report.quantities_section(sheet, estimate(sheet, diagnosis.diagnose(sheet), budget))
   section.lines()[2..].map(line => Text(line))

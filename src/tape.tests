@@ -1,6 +1,7 @@
 // The whole diagnosis, on made-up apartments whose sheets are like real ones: they have the default
 // tolerance, tape error and a few missing lengths.
 import random { Rng }
+import ./budgets
 import ./builder { RoomCount, TwoToSix, apartment }
 import ./diagnosis { Diagnosis }
 import ./faults { Problem }
@@ -375,7 +376,7 @@ test "each gap shows all that fits where the plan's correction for another is a 
 fn reaches_limit(seed: u32, room_count: Int, slip_count: Int) -> Bool {
   (sketch, missing) = ordinary_job(seed, room_count, slip_count)
   sheet = reader.parse(sketch.sheet(tolerance, missing))
-  diagnosis.diagnose(sheet, budget: diagnosis.usual_budget).is_cut_short
+  diagnosis.diagnose(sheet, budget: budgets.search_budget).is_cut_short
 }
 
 test "an ordinary job never reaches the limit" (seed: u32) {
