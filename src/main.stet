@@ -28,6 +28,17 @@ fn parse_sheet(file: cli.FileOrDash, bytes: [u8]) -> sheets.Sheet {
   }
 }
 
+// The --svg file is checked twice, and neither check does the other's job. `refuse_the_sheet` comes
+// before the search, which can take minutes, and catches the sheet even behind a stream, as in
+// `roomsketch sheet --svg /dev/stdout >> sheet`. `save_picture` lets streams through, but protects
+// every other file, as it is once the search is over.
+fn refuse_the_sheet(output: cli.File, sheet: cli.FileOrDash, input: [u8]) {
+  is_input = is_sheet(output, sheet, input) catch e { fail Failure.bad_input("{e}") }
+  if is_input {
+    fail Failure.bad_input("--svg would overwrite the sheet, {output.text()}")
+  }
+}
+
 // A sheet that came through standard input or a pipe has no name, so it's known by its bytes.
 fn is_sheet(output: cli.File, sheet: cli.FileOrDash, input: [u8]) -> Bool {
   if sheet.path() is some(path) and io.is_same_file(path, output.path()) { return true }
@@ -40,7 +51,7 @@ const streams: [Str] = ["/dev/stdout", "/dev/stderr", "/dev/fd/1", "/dev/fd/2"]
 
 const picture_start = "<svg"
 
-fn would_lose_contents(output: cli.File) -> Bool {
+fn holds_other_than_picture(output: cli.File) -> Bool {
   if streams.has(output.text()) { return false }
   stat = io.stat(output.path()) else return false
   if stat.kind is not :file or stat.size == 0 { return false }
@@ -48,9 +59,9 @@ fn would_lose_contents(output: cli.File) -> Bool {
   start != picture_start.bytes
 }
 
-// A search can take minutes, so the file is looked at only when it's about to be replaced.
+// The file may have changed during the search, so it's looked at when it's about to be replaced.
 fn save_picture(output: cli.File, picture: Str) {
-  is_in_use = would_lose_contents(output) catch e { fail Failure.bad_input("{e}") }
+  is_in_use = holds_other_than_picture(output) catch e { fail Failure.bad_input("{e}") }
   if is_in_use {
     fail Failure.bad_input("--svg would overwrite {output.text()}, which isn't a picture")
   }
@@ -66,13 +77,7 @@ fn run(options: Options) -> u8 {
   }
 
   sheet = parse_sheet(options.sheet, input)
-  if options.svg is some(file) {
-    is_input = is_sheet(file, options.sheet, input) catch e { fail Failure.bad_input("{e}") }
-    if is_input {
-      fail Failure.bad_input("--svg would overwrite the sheet, {file.text()}")
-    }
-  }
-
+  if options.svg is some(file) { refuse_the_sheet(file, options.sheet, input) }
   found = diagnosis.diagnose(sheet)
   if options.svg is some(file) { save_picture(file, drawing.draw(sheet, found)) }
 

@@ -41,6 +41,11 @@ for name in sheet ./sheet soft hard; do
   done
 done
 
+# It does even behind a stream, which would otherwise take the picture.
+expect_exit 2 sh -c '"$0" sheet --svg /dev/stdout >> sheet' "$PROGRAM"
+expect_text err 'would overwrite the sheet'
+cmp sheet original
+
 # So does any other file that isn't a picture, even behind a link.
 tr 4 5 < sheet > other
 cp other original
