@@ -1,24 +1,91 @@
 # roomsketch
 
-Assembles tape-measured rooms into a floor plan, fills in the lengths that the others force, and
-finds the miscopied length or wrong turn that would explain each gap. It also works out the
-flooring, skirting and paint to order.
+After you measure an apartment with a tape, the walls often don't meet on paper. roomsketch reads
+your measurements and puts the rooms together into a floor plan. It fills in the lengths that the
+others force, and finds the miscopied length or wrong turn that would explain each gap, so that you
+know what to measure again. It can also draw the plan, and work out the flooring, skirting and paint
+to order.
+
+## An example
+
+You write your measurements in a text file, which is called the sheet. This one is
+examples/kitchen.txt. One of the hall's walls wasn't measured, and one of the kitchen's was
+miscopied.
+
+    units cm
+    height 250
+
+    room Hall
+      wall A 400 right
+      wall B 300 right
+      wall C ?   right
+      wall D 300 right
+      door kitchen on B at 20 width 90 thickness 10 height 210
+
+    room Kitchen
+      wall A 412 right
+      wall B 305 right
+      wall C 421 right   # This was really 412.
+      wall D 305 right
+      door kitchen on D at 195 width 90
+      window sink on B at 100 width 100 height 120
+
+From the top of this project, build the program and run it on that sheet:
 
     stet release -o out/roomsketch
-    out/roomsketch examples/apartment.txt --svg plan.svg
+    out/roomsketch examples/kitchen.txt --quantities --svg plan.svg
 
-It prints each room's dimensions, everything that it drew differently from your sheet, and what to
-measure again. `--svg` also draws the plan, and `-` reads the sheet from standard input. The
-example's report ends:
+It draws the plan in plan.svg, and prints this report:
 
-    2. Kitchen, wall C (line 28) is 421, but the rest make it 412: a gap of 9.
+    PLAN, in cm
+
+    Hall: 12.00 m², wall A starts at 0 east, 0 south
+      wall A                     400  east
+      wall B                     300  south
+      wall C                     400  west
+      wall D                     300  north
+      distance to door kitchen    20
+      width of door kitchen       90
+      thickness at door kitchen   10
+
+    Kitchen: 12.84 m², wall A starts at 410 east, 0 south
+      wall A                    421  east
+      wall B                    305  south
+      wall C                    421  west
+      wall D                    305  north
+      distance to door kitchen  195
+      width of door kitchen      90
+      distance to window sink   100
+      width of window sink      100
+
+    CHANGED FROM THE SHEET
+
+      Hall, wall C (line 7)      ? -> 400    filled in
+      Kitchen, wall A (line 12)  412 -> 421  corrected
+
+    MEASURE AGAIN
+
+    1. Kitchen, wall C (line 14) is 421, but the rest make it 412: a gap of 9.
        Any one of these corrections fits, and the plan uses the first:
-         Kitchen, wall A (line 26)  412 -> 421 (digits swapped); 422 (one digit wrong)
-         Kitchen, wall C (line 28)  421 -> 412 (digits swapped); 411 (one digit wrong)
+         Kitchen, wall A (line 12)  412 -> 421 (digits swapped); 422, 419 (one digit wrong)
+         Kitchen, wall C (line 14)  421 -> 412 (digits swapped); 411 (one digit wrong)
 
-It exits with 0 if there's nothing to measure, 1 if there is, 2 if the sheet or the command line
-can't be read, and 3 if the output can't be written. It never changes the sheet. `--svg` replaces a
-file only if it's empty or begins with `<svg`. Otherwise it prints no report, and exits with 2.
+    QUANTITIES
+
+    Hall: floor 12.00 m², skirting 13.10 m, walls 33.11 m²
+    Kitchen: floor 12.54 to 12.84 m², skirting 13.42 to 13.62 m, walls 32.71 to 33.21 m²
+    Total: floor 24.54 to 24.84 m², skirting 26.52 to 26.72 m, walls 65.82 to 66.32 m²
+
+The report gives each room's dimensions, then everything that was drawn differently from your sheet,
+and then what to measure again. Here the sheet can't tell which of two kitchen walls is wrong, so
+both are listed, and the kitchen's quantities are ranges. Change the 421 to 412, and there's nothing
+left to measure. There's a larger sheet, with five rooms and two slips, in examples/apartment.txt.
+
+You can leave out either option, and give `-` in place of the file to read the sheet from standard
+input. The program exits with 0 if there's nothing to measure, 1 if there is, 2 if the sheet or the
+command line can't be read, and 3 if the output can't be written. It never changes the sheet.
+`--svg` replaces a file only if it's empty or begins with `<svg`. Otherwise it prints no report, and
+exits with 2.
 
 ## The sheet
 
@@ -85,15 +152,8 @@ inches with decimals. A sixteenth is kept exactly, so `12'5-1/16` is printed as 
 
 ## Quantities
 
-`--quantities` ends the report with what to order, in meters, or in feet for a sheet in inches:
-
-    Hall: floor 12.00 m², skirting 13.10 m, walls 31.43 m²
-    Kitchen: floor 12.54 to 12.84 m², skirting 13.42 to 13.62 m, walls ?
-    Total: floor 24.54 to 24.84 m², skirting 26.52 to 26.72 m, walls ?
-
-    No height: Kitchen, window sink (line 17)
-
-Figures use the lengths as drawn. Skirting is the length of a room's walls, less its doors. Walls is
+`--quantities` ends the report with what to order, in meters, or in feet for a sheet in inches. The
+figures use the lengths as drawn. Skirting is the length of a room's walls, less its doors. Walls is
 that length times the room's height, less its doors and windows. A figure is `?` if its room isn't
 on the plan, or it needs a length or a height that's unknown, or a length that's listed to measure
 again with no correction. Where a gap lists anything with no correction, that goes for every length
@@ -135,6 +195,8 @@ room that no single correction explains is left off the plan, with a list of wha
 With feet and fractions, it tries the digits that you copied down. So if `12'5` was copied as
 `21'5`, the report says `257 -> 149 (digits swapped)`.
 
+## How long it takes
+
 An apartment usually takes a few hundredths of a second, and 400 rooms with three slips take a few
 seconds, or longer if their gaps have to be shared. Several gaps take longer too, since their
 corrections are tried together, and about 1 in 100 twelve-room sheets with two slips takes from ten
@@ -142,9 +204,24 @@ seconds to a minute. The search has a limit, which is for large or badly wrong s
 gap's corrections are tried with just one for each of the others, and the report says that more may
 fit. It says so too if a building is too large to try every length against a slight gap.
 
+## Limits
+
+- **A diagonal that's just out can take minutes on a sheet of 100 rooms,** and longer on a larger
+  one. The search's limit doesn't cut that short, and nothing is printed in the meantime.
+- **A window above a door counts as an overlap,** and so does one above another window, since only
+  their places along the wall are compared. If you leave the window out, the paint is overstated.
+- **With `thickness ?`, a correction can put one room through another.** Rooms are only compared
+  where the measurements fix them to each other, so give the thickness if you can.
+- **A room with two slips is left off the plan, with only one of its gaps listed.** Walls of 412,
+  305, 421 and 350 get you only the 305 and the 350 to measure, so check all of such a room.
+- **Meters with no `units` line are read as cm, which hides slips.** The difference between 3.05 and
+  3.50 is then within the tolerance. The only signs are "PLAN, in cm" and an area of 0.00 m².
+
 ## What's proved, and what's tested
 
-Proved, for every sheet on which the program finishes:
+### Proved
+
+These rules are proved for every sheet on which the program finishes:
 - A word is read as a length just if it's in one of the forms above and below a million, and then as
   exactly the length that it stands for. Splitting a line into words, and refusing feet, fractions
   and `"` in a metric sheet, are only tested.
@@ -175,41 +252,47 @@ corrected turn or length is missing from it. The proofs stop short of printing t
 picture. Nor do they say that a sheet ever closes, that a correction is ever found, or that a
 missing length is filled in whenever it can be, and only then.
 
-Only tested, on made-up apartments of up to twelve rooms, in every unit, with tape error, missing
-lengths and up to two slips:
-- Every correction that fits is shown. The tests try every named slip on every number, and set
-  each one aside. On exact sheets, a separate judge says which slips fit. On the others, the
-  program's own layout says so, and the judge checks the plans that it makes. With up to four
-  mistakes in six rooms, each gap shows all that fit with the plan's other corrections. With two,
-  it shows all that fit with any for the other gap, though NOTES.md has an exception.
-- With twelve rooms, two slips and every other length within half the tolerance, the search doesn't
-  reach its limit. The hardest of 2,600 such sheets took an eighth of it.
-- If every length is within half the tolerance, no gap is reported in walls or in a loop of doors.
-  A loop that's blamed can't be closed, and a length moves only if it's on a loop with a gap.
-- If one mistake makes a sheet wrong, it's among the things to measure again.
-- With up to two slips, and rooms that can't be drawn, each gap that's reported rests on a slip, and
-  not just on a correction. Where the tape's error is shared, that's only tested by examples.
-- If one door's place is missing, there's a plan just if some place for it makes one.
-- A sheet whose errors add up to no more than the tolerance isn't called wrong, even if a diagonal
-  magnifies them and the walls are thin.
-- What's filled in on such a sheet is within the tolerance of the truth, or within five tolerances
-  for each diagonal on the sheet. A diagonal that runs too nearly along a wall fills in nothing.
-- No distance is filled in below 0. Where it would be, the plan is the one with 0 written, though
-  NOTES.md has an exception.
-- With one offered correction for each gap written into the sheet, and nothing left to measure, a
-  separate judge's figures lie within the ranges, and within the wider ones too. With one gap, they
-  reach both ends, unless the truth may lie beyond the corrections that are offered. With up to two
-  slips, the wider ranges turn no figure into `?`.
-- After one named slip in an otherwise exact sheet, each true figure is within what's shown, or is
-  `?`. A side that's worked out from a rounded diagonal counts as exact only if it comes out right.
-- In feet and sixteenths, the tests are fewer. On exact sheets with one slip, all that's shown fits,
-  and every slip of a digit or a turn that fits is shown. If every length is within half the
-  tolerance, no gap is reported in walls or a loop of doors. The figures lie within their ranges.
-- Leading zeros cost no correction. The test tries them on single lengths, in every unit.
-- A window gets the same report as a door that leads outside.
-- The report and the picture show the plan. The tests read both back, and compare them with the
-  sheet, the judge and each other. Each distance in the picture runs from its corner.
+### Only tested
+
+You can rely on the rules below as far as tests can show. They're tried on made-up apartments of up
+to twelve rooms, in every unit, with tape error, missing lengths and up to two slips. Most answers
+are compared with the true apartment, or with a separate judge that uses none of the program's code.
+Sheets in feet and sixteenths get fewer tests.
+
+- **You're shown every correction that fits.** Leading zeros cost none, which is tested on single
+  lengths. With two gaps, each shows all that fit with any correction for the other, apart from an
+  exception in NOTES.md. On a sheet with tape error, it's the program's own layout that tells the
+  tests what fits, and the judge checks the plans that it makes.
+- **An ordinary job doesn't reach the search's limit.** That's up to twelve rooms and two slips,
+  with every other length within half the tolerance.
+- **If one mistake makes your sheet wrong, it's among the things to measure again.**
+- **The tape's error raises no false alarm.** If every length is within half the tolerance, no gap
+  is reported in walls or in a loop of doors. If the errors add up to no more than the tolerance,
+  none is reported at all. A length is moved only if it's on a loop with a gap.
+- **Each gap that's reported comes from your sheet,** and not just from a correction to another gap.
+  Where the tape's error is shared, that's only tested by examples.
+- **What's filled in is near the truth.** If the errors add up to no more than the tolerance, it's
+  within the tolerance, or within five tolerances for each diagonal on the sheet. No distance is
+  filled in below 0.
+- **A door whose place is missing is no obstacle,** so long as some place for it makes a plan. If
+  none does, that's a gap.
+- **A range covers each way to correct your sheet.** If you write in one offered correction for each
+  gap, and nothing is left to measure, each figure is within its range. With one gap, the range is
+  no wider than that takes, unless the truth may lie beyond the corrections that are offered.
+- **After one slip that has a name, each true figure is within what's shown, or is `?`,** if the
+  sheet is otherwise exact. A side that's worked out from a rounded diagonal can still miss the true
+  figure very slightly.
+- **A window is treated as a door that leads outside is,** in the plan and in what to measure again.
+- **The report and the picture show the same plan,** with the lengths that the report lists.
 
 The sheet's format, the report's wording, which figures are `?`, and sheets with more slips are
-tested by examples. That the program never crashes or hangs is only tested, on damaged sheets and
-three with many gaps. So is that it never overwrites the sheet, or any other file but a picture.
+tested mostly by examples. That the program never crashes or hangs is only tested, on damaged sheets
+and a few with many gaps. So is that it never overwrites the sheet, or any other file but a picture.
+
+## Working on it
+
+NOTES.md has the rules that must always hold, and the finer ones that this page leaves out. A run
+starts in src/main.stet. reader.stet reads the sheet, layout.stet makes a plan of it or finds a
+fault, and diagnosis.stet looks for corrections. Then report.stet, drawing.stet and estimates.stet
+give the results. The tests of the whole command are in src/features/, with a file for each feature.
+A change has to pass `stet prove --thorough` and `stet test --thorough --scripts`.
