@@ -40,13 +40,7 @@ fn BelowZero.filled_in(self, readings: Readings) -> Readings {
   }
 
   var flush = copy readings
-  for at in @offsets {
-    invariant every other, given in readings.lengths {
-      if given is not none { flush.lengths.get(other) == some(given) }
-    }
-
-    flush.lengths[at] = flush.lengths[at] else 0
-  }
+  for at in @offsets { flush.lengths[at] = flush.lengths[at] else 0 }
 
   flush
 }

@@ -12,10 +12,10 @@ import ./geometry { Crossing, Floor, Leg, Point, Rectangle }
 import ./intervals { Interval }
 import ./plans { Piece, PlacedRoom, Plan }
 import ./quantities { Sizes }
-import ./truss { Rod }
 import ./sheets { Diagonal, Readings, Sheet, Side }
 import ./spacings { Spacing }
 import ./ties { Ties }
+import ./truss { Rod }
 
 // Measurements are tied in this order, and then shortest first. The one that completes a loop takes
 // up the tape's error, so a room's own gap goes to its longest wall, and no door reshapes a room.
